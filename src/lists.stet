@@ -1,0 +1,144 @@
+// The lists of departures and arrivals.
+//
+// Both are written the same way. Items fall into numbered cells, and go in the order of those.
+// After a count, each item has the gamma code of how far its cell is past the last one's, and then
+// its place in the cell, in a fixed number of bits. Splitting a gap in two always adds a bit or
+// more, so one more item makes a list longer by at least its `price`, wherever it falls.
+import arrays
+import ./codes { Malformed, Reader, Width, Writer }
+import ./space { Vector }
+import ./survey { Survey }
+
+// A cell's number has to fit in an Int.
+const max_cell_bits = 62
+
+// A departure is the index of a speck in the previous frame.
+pub data DepartureCode { place_bits: Width }
+
+// Returns a code that has about one cell for each departure.
+pub fn DepartureCode.for_count(count: Size, previous_size: Size) -> DepartureCode {
+  DepartureCode { place_bits: max(u64(previous_size / max(count, 1)).bit_width() - 1, 0) }
+}
+
+pub fn DepartureCode.price(self) -> Int { 1 + @place_bits }
+
+// The indexes have to rise.
+pub fn DepartureCode.write(self, departures: [Int], edit writer: Writer) {
+  writer.gamma(u64(@place_bits))
+  writer.gamma(u64(departures.size))
+  var cell = 0
+  for index in departures {
+    writer.gamma(u64((index >> @place_bits) - cell))
+    writer.fixed(u64(index), @place_bits)
+    cell = index >> @place_bits
+  }
+}
+
+pub fn read_departures(edit reader: Reader, previous_size: Size) -> List<Int> {
+  place_bits = reader.width()
+  var departures = List<Int>(), cell = 0
+  for _ in 0..reader.count() {
+    cell += reader.gamma_up_to((previous_size >> place_bits) - cell)
+    index = (u64(cell) <<% place_bits) | reader.fixed(place_bits)
+    if index >= previous_size or departures.last() is some(last) and index <= last {
+      fail Malformed {}
+    }
+
+    departures.push(Int(index))
+  }
+
+  departures
+}
+
+// How one coordinate's distance from the origin is split.
+pub data AxisCode { origin: Int, cell_bits: Width, place_bits: Width }
+
+// An arrival is a position. Its cell is a box, numbered by joining the axes' cell bits, x first.
+pub data ArrivalCode { axes: [AxisCode; 3] }
+
+// Returns a code for any of the surveyed specks, with about one arrival in each cell that has
+// smoke.
+pub fn ArrivalCode.for_count(count: Size, survey: Survey) -> ArrivalCode {
+  wanted = survey.room_bits() + (F64(max(survey.places, 1)) / F64(max(count, 1))).log2()
+  var cell_bits = [survey.bounds.width(0), survey.bounds.width(1), survey.bounds.width(2)]
+  var place_bits = [0; 3]
+
+  // Double each side in turn, so that cells stay close to cubes.
+  for _ in 0..63 {
+    for axis in 0..3 {
+      is_too_small = F64(place_bits.sum() + 1) <= wanted + 0.5 or cell_bits.sum() > max_cell_bits
+      if is_too_small and cell_bits[axis] > 0 {
+        cell_bits[axis] -= 1
+        place_bits[axis] += 1
+      }
+    }
+  }
+
+  ArrivalCode {
+    axes: arrays.filled_by(axis => AxisCode {
+      origin: survey.bounds.low[axis],
+      cell_bits: cell_bits[axis],
+      place_bits: place_bits[axis],
+    }),
+  }
+}
+
+pub fn ArrivalCode.price(self) -> Int { 1 + @axes.sum(axis => axis.place_bits) }
+
+fn ArrivalCode.cell(self, speck: Vector) -> Int {
+  var cell = 0
+  for index, axis in @axes {
+    offset = space.distance_up(axis.origin, speck[index])
+    cell = (cell << axis.cell_bits) | Int(offset >> axis.place_bits)
+  }
+
+  cell
+}
+
+pub fn ArrivalCode.write(self, arrivals: [Vector], edit writer: Writer) {
+  writer.gamma(u64(arrivals.size))
+  if arrivals.is_empty() { return }
+  for axis in @axes {
+    writer.signed(axis.origin, 0)
+    writer.gamma(u64(axis.cell_bits))
+    writer.gamma(u64(axis.place_bits))
+  }
+
+  var by_cell = List.filled_by(arrivals.size, index => (@cell(arrivals[index]), index))
+  by_cell.sort_by_int(((cell, _)) => cell)
+  var last_cell = 0
+  for (cell, index) in by_cell {
+    writer.gamma(u64(cell - last_cell))
+    last_cell = cell
+    for at, axis in @axes {
+      writer.fixed(space.distance_up(axis.origin, arrivals[index][at]), axis.place_bits)
+    }
+  }
+}
+
+pub fn read_arrivals(edit reader: Reader) -> List<Vector> {
+  count = reader.count()
+  if count == 0 { return [] }
+  axes = [read_axis(edit reader), read_axis(edit reader), read_axis(edit reader)]
+  cell_bits = axes[0].cell_bits + axes[1].cell_bits + axes[2].cell_bits
+  if cell_bits > max_cell_bits { fail Malformed {} }
+
+  var arrivals = List<Vector>(), cell = 0
+  for _ in 0..count {
+    cell += reader.gamma_up_to((1 << cell_bits) - 1 - cell)
+    var speck: Vector = [0; 3], shift = cell_bits
+    for index, axis in axes {
+      shift -= axis.cell_bits
+      corner = codes.low_part(u64(cell >> shift), axis.cell_bits) <<% axis.place_bits
+      speck[index] = axis.origin +% Int.wrap(corner | reader.fixed(axis.place_bits))
+    }
+
+    arrivals.push(speck)
+  }
+
+  arrivals
+}
+
+fn read_axis(edit reader: Reader) -> AxisCode {
+  AxisCode { origin: reader.signed(0), cell_bits: reader.width(), place_bits: reader.width() }
+}
