@@ -1,12 +1,109 @@
 // These tests run the real main on a simulated machine.
-import server/scenarios { CommandResult, run_command }
-
-fn with_tool(scene: fn()) {
-  scenarios.run(main, autostart: false, files: [("in", "3 4\n1 2\n\n5 6\n")], scene)
+import server/scenarios {
+  CommandResult, check_all_or_nothing, read_file, read_file_bytes, run_command, write_file,
 }
 
-test "each frame is printed in the standard order" with scenarios {
+const recorded = "3 4\n1 2\n3 4\n\n\n-5 6\n"
+const sorted = "1 2\n3 4\n3 4\n\n\n-5 6\n\n"
+
+fn with_tool(scene: fn()) {
+  scenarios.run(main, autostart: false, files: [("in", recorded)], scene)
+}
+
+fn failure(exit_code: Int, message: Str) -> CommandResult {
+  CommandResult { exit_code, stderr: "driftpack: {message}\n" }
+}
+
+fn packed_sample() -> List<u8> {
+  expect run_command("pack in -o packed") == CommandResult {}
+  read_file_bytes("packed") else panic("nothing was packed")
+}
+
+fn unpack_bytes(bytes: [u8]) -> CommandResult {
+  write_file("changed", bytes)
+  result = run_command("unpack changed -o out")
+  expect read_file("out") is none
+  result
+}
+
+test "a recording comes back in the standard order" with scenarios {
   with_tool(() => {
-    expect run_command("in") == CommandResult { stdout: "1 2\n3 4\n\n5 6\n\n" }
+    _ = packed_sample()
+    expect run_command("unpack packed") == CommandResult { stdout: sorted }
+    expect run_command("unpack packed --out out") == CommandResult {}
+    expect read_file("out") == sorted
+  })
+}
+
+test "the text matches a plain model" (frames: List<List<(Int, i8, Bool)>>) with scenarios {
+  var input = "", expected = ""
+  for frame in frames {
+    for (x, y, z) in frame { input += "{x}\t{y} {Int(z)}\r\n" }
+    for (x, y, z) in frame.sorted() { expected += "{x} {y} {Int(z)}\n" }
+    input += "\r\n"
+    expected += "\n"
+  }
+
+  with_tool(() => {
+    expect run_command("pack -o packed", input: input) == CommandResult {}
+    expect run_command("unpack packed") == CommandResult { stdout: expected }
+  })
+}
+
+test "a bad recording is refused, and the output is left as it was" with scenarios {
+  with_tool(() => {
+    write_file("packed", "old")
+    expect run_command("pack - -o packed", input: "1 2\n\n1 2.5\n")
+      == failure(1, "line 3: a coordinate isn't a whole number that fits in 64 bits")
+    expect read_file("packed") == "old"
+  })
+}
+
+test "mistakes on the command line exit with 2" with scenarios {
+  with_tool(() => {
+    expect run_command("pack x") == failure(2, "\"x\": no such file or folder")
+    expect run_command("pack in -o ./in") == failure(2, "the output would overwrite the input")
+    expect read_file("in") == recorded
+    expect run_command("squash in").exit_code == 2
+    expect run_command("--help").stdout.contains("unpack")
+  })
+}
+
+test "a packed file that's cut off anywhere, or runs on, is refused" with scenarios {
+  with_tool(() => {
+    packed = packed_sample()
+    for size in 0..packed.size {
+      reason = if size < 12 { Damage.not_packed } else { Damage.cut_off }
+      expect unpack_bytes(packed[..size]) == failure(1, reason.message)
+    }
+
+    expect unpack_bytes(packed + [0]) == failure(1, Damage.trailing_bytes.message)
+  })
+}
+
+test "a packed file with any byte changed is refused" with scenarios {
+  with_tool(() => {
+    packed = packed_sample()
+    for at in 0..packed.size {
+      var changed = copy packed
+      changed[at] ^= u8(1) << (at % 8)
+      expect unpack_bytes(changed).exit_code == 1
+    }
+  })
+}
+
+test "a packed file that has lost a whole frame is refused" with scenarios {
+  with_tool(() => {
+    packed = packed_sample()
+    second_block = 12 + 1 + Int(packed[12]) + 4
+    expect unpack_bytes(packed[..12] + packed[second_block..])
+      == failure(1, Damage.bad_checksum.message)
+  })
+}
+
+test "whatever fails, the output is the old file or the new one" with scenarios {
+  with_tool(() => {
+    write_file("packed", "old")
+    check_all_or_nothing("pack in -o packed")
   })
 }

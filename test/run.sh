@@ -1,7 +1,23 @@
 #!/bin/sh
-# Tries the built program, $PROGRAM, on a small recording. It runs in an empty folder.
+# Tries the built program, $PROGRAM, on files and pipes. It runs in an empty folder.
 set -e
 
 printf '3 4\n1 2\n\n5 6\n' > recording
 printf '1 2\n3 4\n\n5 6\n\n' > expected
-"$PROGRAM" recording | cmp - expected
+"$PROGRAM" pack recording -o packed
+"$PROGRAM" unpack packed | cmp - expected
+cat recording | "$PROGRAM" pack | "$PROGRAM" unpack | cmp - expected
+
+# Runs a command that has to exit with the given code.
+expect_exit() {
+  expected_code=$1
+  shift
+  code=0
+  "$@" || code=$?
+  [ "$code" = "$expected_code" ]
+}
+
+expect_exit 1 "$PROGRAM" unpack recording
+expect_exit 2 "$PROGRAM" pack recording -o recording
+expect_exit 2 "$PROGRAM" pack -o recording < recording
+printf '3 4\n1 2\n\n5 6\n' | cmp - recording

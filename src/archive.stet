@@ -1,0 +1,82 @@
+// The packed file: the signature, a block for each frame, and then an empty block.
+//
+// A block is its size in LEB128, its bytes, and a little-endian CRC-32. The CRC covers all of the
+// file so far except the earlier CRCs, so a block that's lost, repeated or moved is noticed too.
+import crc
+import io
+import leb128
+
+const signature = "driftpack 1\n"
+const read_size = 1 << 16
+
+pub table Damage | message: Str {
+  not_packed     | "this isn't a packed recording"
+  cut_off        | "the packed file is cut off"
+  bad_checksum   | "the packed file is damaged"
+  trailing_bytes | "there's more data after the end of the packed file"
+}
+
+pub type Writer { checksum: u32 }
+
+pub fn Writer.start(write: fn([u8]) fails io.Error) -> Writer {
+  write(signature)
+  Writer { checksum: crc.crc32(0, signature) }
+}
+
+pub fn Writer.add(edit self, frame: [u8], write: fn([u8]) fails io.Error) {
+  require not frame.is_empty()
+
+  write(@block(frame))
+}
+
+pub fn Writer.finish(edit self, write: fn([u8]) fails io.Error) { write(@block([])) }
+
+fn Writer.block(edit self, bytes: [u8]) -> List<u8> {
+  var block = List<u8>()
+  leb128.put(edit block, u64(bytes.size))
+  block.extend(bytes)
+  @checksum = crc.crc32(@checksum, block)
+  block.put_le32(@checksum)
+  block
+}
+
+// Calls `visit` with each frame's bytes, once their checksum has passed.
+pub fn each_frame<E>(edit input: io.Reader, visit: fn([u8]) fails E) {
+  _ = input.fill(signature.size)
+  if not input.buffered().starts_with(signature) { fail Damage.not_packed }
+  var checksum = crc.crc32(0, read_exactly(edit input, u64(signature.size)))
+
+  loop {
+    frame = read_block(edit input, edit checksum)
+    if frame.is_empty() { break }
+    visit(frame)
+  }
+
+  if input.fill(1) > 0 { fail Damage.trailing_bytes }
+}
+
+fn read_block(edit input: io.Reader, edit checksum: u32) -> List<u8> {
+  has_ended = input.fill(leb128.max_size) < leb128.max_size
+  var size_bytes = 0
+  size = leb128.read(input.buffered(), edit size_bytes)
+    else fail if has_ended { Damage.cut_off } else { Damage.bad_checksum }
+  checksum = crc.crc32(checksum, read_exactly(edit input, u64(size_bytes)))
+
+  bytes = read_exactly(edit input, size)
+  checksum = crc.crc32(checksum, bytes)
+  if read_exactly(edit input, 4) != checksum.le_bytes() { fail Damage.bad_checksum }
+  bytes
+}
+
+// The size may be damaged, so memory is only taken as the bytes really come.
+fn read_exactly(edit input: io.Reader, size: u64) -> List<u8> {
+  var bytes = List<u8>()
+  while bytes.size < size {
+    wanted = Int(min(size - u64(bytes.size), read_size))
+    if input.fill(wanted) < wanted { fail Damage.cut_off }
+    bytes.extend(input.buffered()[..wanted])
+    input.skip(wanted)
+  }
+
+  bytes
+}
