@@ -15,6 +15,20 @@ pub data Frame { axes: Axes, specks: List<Vector> }
 // The standard order is by x, then y, then z.
 pub fn comes_before(a: Vector, b: Vector) -> Bool { (a[0], a[1], a[2]) < (b[0], b[1], b[2]) }
 
+// Sums and differences wrap, so any two positions have a difference that leads from one to the
+// other.
+pub fn plus(a: Vector, b: Vector) -> Vector { [a[0] +% b[0], a[1] +% b[1], a[2] +% b[2]] }
+
+pub fn minus(a: Vector, b: Vector) -> Vector {
+  claim plus(b, result) == a
+
+  [a[0] -% b[0], a[1] -% b[1], a[2] -% b[2]]
+}
+
+pub fn length_squared(v: Vector) -> F64 {
+  F64(v[0]) * F64(v[0]) + F64(v[1]) * F64(v[1]) + F64(v[2]) * F64(v[2])
+}
+
 // How far it is from low up to high, which always fits in a u64, though not in an Int.
 pub fn distance_up(low: Int, high: Int) -> u64 {
   claim if low <= high { result == high - low }
