@@ -1,24 +1,57 @@
-// What's stored for one frame, and its bits:
+// What's stored for one frame, and its bits. lists.stet has the lists' codes.
 //
-//   1 bit      whether the frame has a third axis
-//   arrivals   as lists.stet has them
+//   1 bit        whether the frame has a third axis
+//   1 bit        whether it has motion. If not, all of the previous frame departs. If so:
+//     departures   the specks of the previous frame that have no match
+//     errors       for each of the others in order, its new position less its predicted one
+//   arrivals     the specks of this frame that have no match
+//
+// So each speck of the previous frame leads to at most one of this frame, whatever the bits say.
 import ./codes { Reader, Writer }
-import ./lists { ArrivalCode }
+import ./lists { ArrivalCode, DepartureCode, VectorCode }
 import ./space { Axes, Vector }
 
-pub data Delta { axes: Axes, arrivals: List<Vector> }
+pub data Motion { departures: List<Int>, errors: List<Vector> }
 
-pub fn Delta.write(self, arrival_code: ArrivalCode) -> Writer {
+pub data Delta { axes: Axes, motion: Motion?, arrivals: List<Vector> }
+
+// The codes that a frame is written in, which settle what each thing in it costs.
+pub data Tariff { error: VectorCode, departure: DepartureCode, arrival: ArrivalCode }
+
+// Whether a match with this error costs less than a departure plus an arrival.
+pub fn Tariff.pays(self, error: Vector) -> Bool {
+  @error.price(error) < @departure.price() + @arrival.price()
+}
+
+pub fn Delta.write(self, tariff: Tariff) -> Writer {
+  // No match is ever written unless it pays.
+  proved require if @motion is some(motion) {
+    every error in motion.errors { tariff.pays(error) }
+  }
+
   var writer = Writer()
   writer.fixed(u64(@axes - 2), 1)
-  arrival_code.write(@arrivals, edit writer)
+  writer.fixed(u64(@motion is not none), 1)
+  if @motion is some(motion) {
+    tariff.departure.write(motion.departures, edit writer)
+    tariff.error.write(motion.errors, edit writer)
+  }
+
+  tariff.arrival.write(@arrivals, edit writer)
   writer
 }
 
-pub fn Delta.read(bytes: [u8]) -> Delta {
+pub fn Delta.read(bytes: [u8], previous_size: Size) -> Delta {
   var reader = Reader(bytes)
   axes = if reader.fixed(1) == 1 { 3 } else { 2 }
+  motion = if reader.fixed(1) == 1 { read_motion(edit reader, previous_size, axes) } else { none }
   arrivals = lists.read_arrivals(edit reader)
   reader.finish()
-  Delta { axes, arrivals }
+  Delta { axes, motion, arrivals }
+}
+
+fn read_motion(edit reader: Reader, previous_size: Size, axes: Axes) -> Motion {
+  departures = lists.read_departures(edit reader, previous_size)
+  errors = lists.read_vectors(edit reader, previous_size - departures.size, axes)
+  Motion { departures, errors }
 }

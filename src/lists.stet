@@ -1,16 +1,58 @@
-// The lists of departures and arrivals.
+// The lists that a frame is made of: errors, departures and arrivals.
 //
-// Both are written the same way. Items fall into numbered cells, and go in the order of those.
-// After a count, each item has the gamma code of how far its cell is past the last one's, and then
-// its place in the cell, in a fixed number of bits. Splitting a gap in two always adds a bit or
-// more, so one more item makes a list longer by at least its `price`, wherever it falls.
+// The last two are written the same way. Items fall into numbered cells, and go in the order of
+// those. After a count, each item has the gamma code of how far its cell is past the last one's,
+// and then its place in the cell, in a fixed number of bits. Splitting a gap in two always adds a
+// bit or more, so one more item makes a list longer by at least its `price`, wherever it falls.
 import arrays
 import ./codes { Malformed, Reader, Width, Writer }
-import ./space { Vector }
+import ./space { Axes, Vector }
 import ./survey { Survey }
 
 // A cell's number has to fit in an Int.
 const max_cell_bits = 62
+
+// Enough vectors to choose a code by.
+const code_samples = 1024
+
+// Small vectors, such as errors. The list has each axis's order, and then signed codes in those
+// orders. Its size isn't written, since the reader can work that out.
+pub data VectorCode { axes: Axes, orders: [Width; 3] }
+
+pub fn VectorCode.for_vectors(vectors: [Vector], axes: Axes) -> VectorCode {
+  sample = survey.sample_indexes(vectors.size, code_samples)
+  VectorCode {
+    axes,
+    orders: arrays.filled_by(axis => codes.best_order(sample.map(index => vectors[index][axis]))),
+  }
+}
+
+pub fn VectorCode.price(self, vector: Vector) -> Int {
+  var bits = 0
+  for axis in 0..@axes { bits += codes.signed_bits(vector[axis], @orders[axis]) }
+  bits
+}
+
+pub fn VectorCode.write(self, vectors: [Vector], edit writer: Writer) {
+  for axis in 0..@axes { writer.gamma(u64(@orders[axis])) }
+  for vector in vectors {
+    for axis in 0..@axes { writer.signed(vector[axis], @orders[axis]) }
+  }
+}
+
+pub fn read_vectors(edit reader: Reader, count: Size, axes: Axes) -> List<Vector> {
+  claim if succeeds { result.size == count }
+
+  var orders: [Width; 3] = [0; 3], vectors = List<Vector>()
+  for axis in 0..axes { orders[axis] = reader.width() }
+  for _ in 0..count {
+    var vector: Vector = [0; 3]
+    for axis in 0..axes { vector[axis] = reader.signed(orders[axis]) }
+    vectors.push(vector)
+  }
+
+  vectors
+}
 
 // A departure is the index of a speck in the previous frame.
 pub data DepartureCode { place_bits: Width }
@@ -58,9 +100,9 @@ pub data ArrivalCode { axes: [AxisCode; 3] }
 
 // Returns a code for any of the surveyed specks, with about one arrival in each cell that has
 // smoke.
-pub fn ArrivalCode.for_count(count: Size, survey: Survey) -> ArrivalCode {
-  wanted = survey.room_bits() + (F64(max(survey.places, 1)) / F64(max(count, 1))).log2()
-  var cell_bits = [survey.bounds.width(0), survey.bounds.width(1), survey.bounds.width(2)]
+pub fn ArrivalCode.for_count(count: Size, spread: Survey) -> ArrivalCode {
+  wanted = spread.room_bits() + (F64(max(spread.places, 1)) / F64(max(count, 1))).log2()
+  var cell_bits = [spread.bounds.width(0), spread.bounds.width(1), spread.bounds.width(2)]
   var place_bits = [0; 3]
 
   // Double each side in turn, so that cells stay close to cubes.
@@ -76,7 +118,7 @@ pub fn ArrivalCode.for_count(count: Size, survey: Survey) -> ArrivalCode {
 
   ArrivalCode {
     axes: arrays.filled_by(axis => AxisCode {
-      origin: survey.bounds.low[axis],
+      origin: spread.bounds.low[axis],
       cell_bits: cell_bits[axis],
       place_bits: place_bits[axis],
     }),

@@ -67,3 +67,15 @@ test "scattered specks take little more than their entropy, even with a stray" {
   bits = written_arrivals(ArrivalCode.for_count(specks.size, Survey.of(specks)), specks).bit_count()
   expect bits < 4096 * if has_stray { 23 } else { 21 }
 }
+
+test "vectors read back, and each takes just its price" (vectors: List<Vector>, extra: Vector) {
+  code = VectorCode.for_vectors(vectors, 3)
+  var without = Writer(), writer = Writer()
+  code.write(vectors, edit without)
+  code.write(vectors + [extra], edit writer)
+  expect writer.bit_count() == without.bit_count() + code.price(extra)
+
+  bytes = writer.finish()
+  var reader = Reader(bytes)
+  expect read_vectors(edit reader, vectors.size + 1, 3) == vectors + [extra]
+}

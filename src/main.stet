@@ -11,25 +11,33 @@ import ./unpacker { Unpacker }
 // Packs frames of unlabeled particle positions without loss. A recording has a line of two or three
 // whole numbers for each speck, and a blank line after each frame.
 type Command =
-  | pack(file: cli.FileOrDash?, Output)    // pack a recording, from FILE or standard input
-  | unpack(file: cli.FileOrDash?, Output)  // write a packed recording out as text
+  | pack(file: cli.FileOrDash?, PackOptions)      // pack a recording, from FILE or standard input
+  | unpack(file: cli.FileOrDash?, UnpackOptions)  // write a packed recording out as text
 
-data Output {
+data PackOptions {
+  out: cli.FileOrDash?,  // where to write, in place of standard output
+  stats: Bool,           // print a line about each frame on standard error
+}
+
+data UnpackOptions {
   out: cli.FileOrDash?,  // where to write, in place of standard output
 }
 
 Command is cli.Cli
-Output is cli.Cli { out as "-o --out FILE" }
+PackOptions is cli.Cli { out as "-o --out FILE" }
+UnpackOptions is cli.Cli { out as "-o --out FILE" }
 
 data SameFile {}
 
-fn pack(take input: io.Reader, write: fn([u8]) fails io.Error) {
-  var parser = recording.Parser(), frames = Packer(), output = archive.Writer.start(write)
-  input.each_line(line => {
-    if parser.add_line(line) is some(frame) { output.add(frames.pack(frame), write) }
+fn pack(take input: io.Reader, shows_stats: Bool, write: fn([u8]) fails io.Error) {
+  var frames = Packer(), output = archive.Writer.start(write), number = 0
+  recording.each_frame(input, frame => {
+    packed = frames.pack(frame)
+    output.add(packed.bytes, write)
+    number += 1
+    if shows_stats { io.print_error("frame {number}: {packed.summary()}") }
   })
 
-  if parser.finish() is some(frame) { output.add(frames.pack(frame), write) }
   output.finish(write)
 }
 
@@ -59,7 +67,10 @@ fn run(command: Command) {
   match command {
     :pack(file, options) => {
       target = options.out?.path()
-      io.save_or_print(target, write => pack(open_input(file?.path(), target), write))
+      io.save_or_print(
+        target,
+        write => pack(open_input(file?.path(), target), options.stats, write),
+      )
     }
     :unpack(file, options) => {
       target = options.out?.path()

@@ -107,3 +107,13 @@ test "whatever fails, the output is the old file or the new one" with scenarios 
     check_all_or_nothing("pack in -o packed")
   })
 }
+
+test "--stats has a line for each frame" with scenarios {
+  with_tool(() => {
+    row = List.filled_by(50, i => "{i * 1000} {i * i * 7919 % 10_007}\n").join("")
+    stats = run_command("pack --stats -o packed", input: "{row}\n{row}").stderr.lines()
+    expect stats.size == 2
+    expect stats[0].starts_with("frame 1: 0 matched, 0 departed, 50 arrived, ")
+    expect stats[1].starts_with("frame 2: 50 matched, 0 departed, 0 arrived, ")
+  })
+}

@@ -1,21 +1,117 @@
-// Turns each frame into bytes.
-import ./delta { Delta }
-import ./lists { ArrivalCode }
-import ./space { Frame }
+// Turns each frame into bytes, and decides which matches are worth using.
+import ./delta { Delta, Motion, Tariff }
+import ./grid { Grid }
+import ./lists { ArrivalCode, DepartureCode, VectorCode }
+import ./matching { Matching }
+import ./space { Frame, Vector }
 import ./survey { Survey }
 import ./unpacker { Unpacker }
 
 // The packer remembers only what unpacking its own bytes gives, so the two can't drift apart.
 pub type Packer { past: Unpacker }
 
+pub data Packed { bytes: List<u8>, matched: Int, departed: Int, arrived: Int }
+
+pub fn Packed.summary(self) -> Text {
+  "{@matched} matched, {@departed} departed, {@arrived} arrived, {@bytes.size} bytes"
+}
+
 pub fn Packer.new() -> Packer { Packer { past: Unpacker() } }
 
-pub fn Packer.pack(edit self, frame: Frame) -> List<u8> {
-  code = ArrivalCode.for_count(frame.specks.size, Survey.of(frame.specks))
-  bytes = Delta { axes: frame.axes, arrivals: frame.specks }.write(code).finish()
+pub fn Packer.pack(edit self, frame: Frame) -> Packed {
+  // These bytes have been unpacked, and gave this very frame.
+  claim @past.frame == frame
+  claim Unpacker.advance(_, result.bytes) returned _
+
+  spread = Survey.of(frame.specks)
+  packed = @cheapest(frame, spread)
 
   // The recording may be deleted once it's packed, so every frame is tried before it's written.
-  @past.advance(bytes) catch _ { panic("a packed frame can't be unpacked") }
+  @past.advance(packed.bytes) catch _ { panic("a packed frame can't be unpacked") }
   if @past.frame != frame { panic("a packed frame unpacks to other positions") }
-  bytes
+  packed
+}
+
+// Between unrelated frames, chance matches can each pay, and still do worse than having none.
+fn Packer.cheapest(self, frame: Frame, spread: Survey) -> Packed {
+  previous = @past.frame
+  fresh = Plan.without_motion(frame, spread)
+  if previous.specks.is_empty() or frame.specks.is_empty() or previous.axes != frame.axes {
+    return fresh.packed(previous.specks.size)
+  }
+
+  tracked = @plan_motion(frame, spread).packed(previous.specks.size)
+  if 8 * tracked.bytes.size < frame.specks.size * fresh.tariff.arrival.price() { return tracked }
+  untracked = fresh.packed(previous.specks.size)
+  if tracked.bytes.size < untracked.bytes.size { tracked } else { untracked }
+}
+
+fn Packer.plan_motion(self, frame: Frame, spread: Survey) -> Plan {
+  predicted = @past.frame.specks
+  pairs = Matching.nearest(predicted, frame.specks, Grid(frame.specks, spread))
+  errors = List.filled_by(
+    predicted.size,
+    source => pairs.targets[source].map(
+      target => space.minus(frame.specks[target], predicted[source])
+    ),
+  )
+
+  tariff = choose_tariff(errors, frame, spread)
+  var motion = Motion { departures: [], errors: [] }
+  for source, error in errors {
+    invariant every kept in motion.errors { tariff.pays(kept) }
+
+    if error is some(found) and tariff.pays(found) {
+      motion.errors.push(found)
+    } else {
+      motion.departures.push(source)
+    }
+  }
+
+  var arrivals = List<Vector>()
+  for target, source in pairs.sources {
+    is_matched = source is some(index) and errors[index] is some(found) and tariff.pays(found)
+    if not is_matched { arrivals.push(frame.specks[target]) }
+  }
+
+  Plan { change: Delta { axes: frame.axes, motion, arrivals }, tariff }
+}
+
+// Prices depend on how many matches are kept, and that depends on the prices. Two rounds are enough
+// for good codes. Matches are judged afterward, in whichever codes this returns.
+fn choose_tariff(errors: [Vector?], frame: Frame, spread: Survey) -> Tariff {
+  var kept = errors.filter_map(error => error)
+  first = tariff_for(kept, errors.size, frame, spread)
+  kept.retain(error => first.pays(error))
+  tariff_for(kept, errors.size, frame, spread)
+}
+
+fn tariff_for(errors: [Vector], previous_size: Size, frame: Frame, spread: Survey) -> Tariff {
+  Tariff {
+    error: VectorCode.for_vectors(errors, frame.axes),
+    departure: DepartureCode.for_count(previous_size - errors.size, previous_size),
+    arrival: ArrivalCode.for_count(frame.specks.size - errors.size, spread),
+  }
+}
+
+type Plan { change: Delta, tariff: Tariff }
+  claim if @change.motion is some(motion) {
+    every error in motion.errors { @tariff.pays(error) }
+  }
+
+fn Plan.without_motion(frame: Frame, spread: Survey) -> Plan {
+  Plan {
+    change: Delta { axes: frame.axes, motion: none, arrivals: frame.specks },
+    tariff: tariff_for([], 0, frame, spread),
+  }
+}
+
+fn Plan.packed(self, previous_size: Size) -> Packed {
+  matched = @change.motion?.errors.size else 0
+  Packed {
+    bytes: @change.write(@tariff).finish(),
+    matched,
+    departed: previous_size - matched,
+    arrived: @change.arrivals.size,
+  }
 }

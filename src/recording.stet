@@ -1,5 +1,6 @@
 // Recordings as text. Each speck has a line of two or three whole numbers, and each blank line ends
 // a frame. The last frame needn't have its blank line.
+import io
 import ./space { Axes, Frame, Vector }
 
 const blanks = ascii_set(" \t")
@@ -12,13 +13,23 @@ pub table Problem | message: Str {
 
 pub data BadLine { number: Int, problem: Problem }
 
-// Collects lines into frames.
-pub type Parser { line_number: Int = 0, axes: Axes? = none, specks: List<Vector> = [] }
+// Calls `visit` with each frame as soon as it has been read.
+pub fn each_frame<E>(take input: io.Reader, visit: fn(Frame) fails E) {
+  var parser = Parser()
+  input.each_line(line => {
+    if parser.add_line(line) is some(frame) { visit(frame) }
+  })
 
-pub fn Parser.new() -> Parser { Parser {} }
+  if parser.finish() is some(frame) { visit(frame) }
+}
+
+// Collects lines into frames.
+type Parser { line_number: Int = 0, axes: Axes? = none, specks: List<Vector> = [] }
+
+fn Parser.new() -> Parser { Parser {} }
 
 // Returns a frame if this line ends one.
-pub fn Parser.add_line(edit self, line: [u8]) -> Frame? {
+fn Parser.add_line(edit self, line: [u8]) -> Frame? {
   @line_number += 1
   var speck: Vector = [0; 3], count = 0, at = line.skip(0, blanks)
   while at < line.size {
@@ -38,7 +49,7 @@ pub fn Parser.add_line(edit self, line: [u8]) -> Frame? {
 }
 
 // Returns the last frame, if no blank line ended it.
-pub fn Parser.finish(edit self) -> Frame? {
+fn Parser.finish(edit self) -> Frame? {
   if @specks.is_empty() { none } else { @end_frame() }
 }
 
