@@ -1,0 +1,144 @@
+// The coarse velocity field: a velocity at each node of a lattice, blended in between.
+//
+// The unpacker has to predict exactly what the packer did, so this is all in whole numbers.
+import arrays
+import ./codes { Malformed, Reader, Width, Writer }
+import ./lists { VectorCode }
+import ./space { Axes, Vector }
+
+// Speeds are in 256ths of a unit for each frame.
+pub const fine_bits = 8
+pub const weight_bits = 16
+
+const max_speed = 1 << 44
+
+pub type Speed = Int where -max_speed <= it <= max_speed
+pub type Velocity = [Speed; 3]
+
+// Speeds saturate, by the format's definition. That can make a prediction worse, but loses nothing.
+pub fn saturated(speed: i128) -> Speed { Int(speed.clamp(-max_speed, max_speed)) }
+
+type NodeCount = Int where 1 <= it <= 1 << 40
+type Weight = Int where 0 <= it < 1 << weight_bits
+
+// Nodes are 2^spacing_bits apart, and are numbered in the standard order.
+pub data Lattice { origin: Vector, spacing_bits: Width, counts: [NodeCount; 3] }
+
+// Where a point is along one axis: past the node at `index`, by `weight` of the way to the next.
+pub data Span { index: Int, weight: Weight }
+
+pub fn Lattice.size(self) -> Int { @counts[0] * @counts[1] * @counts[2] }
+
+pub fn Lattice.node(self, indexes: Vector) -> Int {
+  (indexes[0] * @counts[1] + indexes[1]) * @counts[2] + indexes[2]
+}
+
+pub fn Lattice.indexes(self, node: Int) -> Vector {
+  [node / @counts[2] / @counts[1], node / @counts[2] % @counts[1], node % @counts[2]]
+}
+
+fn Lattice.position(self, node: Int) -> Vector {
+  space.plus(@origin, arrays.map(@indexes(node), index => index <<% @spacing_bits))
+}
+
+// A point outside the lattice counts as being on its edge.
+pub fn Lattice.span(self, point: Vector, axis: Int) -> Span {
+  require 0 <= axis < 3
+  claim 0 <= result.index < @counts[axis]
+  claim result.weight == 0 or result.index + 1 < @counts[axis]
+
+  if point[axis] <= @origin[axis] { return Span { index: 0, weight: 0 } }
+  offset = space.distance_up(@origin[axis], point[axis])
+  index = offset >> @spacing_bits
+  if index >= @counts[axis] - 1 { return Span { index: @counts[axis] - 1, weight: 0 } }
+
+  // Shifting all the way up drops the index, and leaves the fraction at the top of the word.
+  fraction = (offset <<% (63 - @spacing_bits)) <<% 1
+  Span { index: Int(index), weight: Int(fraction >> (64 - weight_bits)) }
+}
+
+// The box of nodes around a point: its first node, and along each axis, the step in node numbers to
+// its far side and the weight of that side.
+pub data Cell { node: Int, steps: Vector, weights: [Weight; 3] }
+
+pub inline fn Lattice.cell(self, point: Vector) -> Cell {
+  (x, y, z) = (@span(point, 0), @span(point, 1), @span(point, 2))
+  Cell {
+    node: @node([x.index, y.index, z.index]),
+    steps: [
+      if x.weight > 0 { @counts[1] * @counts[2] } else { 0 },
+      if y.weight > 0 { @counts[2] } else { 0 },
+      Int(z.weight > 0),
+    ],
+    weights: [x.weight, y.weight, z.weight],
+  }
+}
+
+pub data Field { lattice: Lattice, nodes: List<Velocity> }
+
+pub fn Field.still() -> Field {
+  Field { lattice: Lattice { origin: [0; 3], spacing_bits: 0, counts: [1; 3] }, nodes: [[0; 3]] }
+}
+
+pub fn Field.at(self, point: Vector) -> Velocity {
+  cell = @lattice.cell(point)
+  blend(@on_face(cell, cell.node), @on_face(cell, cell.node + cell.steps[0]), cell.weights[0])
+}
+
+inline fn Field.on_face(self, cell: Cell, node: Int) -> Velocity {
+  blend(@on_edge(cell, node), @on_edge(cell, node + cell.steps[1]), cell.weights[1])
+}
+
+inline fn Field.on_edge(self, cell: Cell, node: Int) -> Velocity {
+  blend(@nodes[node], @nodes[node + cell.steps[2]], cell.weights[2])
+}
+
+inline fn blend(near: Velocity, far: Velocity, weight: Weight) -> Velocity {
+  arrays.filled_by(axis => near[axis] + (((far[axis] - near[axis]) * weight) >> weight_bits))
+}
+
+// The same flow on another lattice.
+pub fn Field.resampled(self, lattice: Lattice) -> Field {
+  Field { lattice, nodes: List.filled_by(lattice.size(), node => @at(lattice.position(node))) }
+}
+
+// How the field changes for a frame. It's resampled, and each node moves by some steps of
+// 2^step_bits. In a steady flow, nearly all of those are 0.
+pub data Update { lattice: Lattice, step_bits: Width, steps: List<Vector> }
+
+pub fn Field.updated(self, update: Update) -> Field {
+  var field = @resampled(update.lattice)
+  step = i128(u64(1) << update.step_bits)
+  for node, steps in update.steps {
+    edit velocity = field.nodes[node]
+    for axis in 0..3 {
+      velocity[axis] = saturated(step * steps[axis] + velocity[axis])
+    }
+  }
+
+  field
+}
+
+pub fn Update.write(self, axes: Axes, edit writer: Writer) {
+  writer.gamma(u64(@lattice.spacing_bits))
+  for axis in 0..3 {
+    writer.signed(@lattice.origin[axis], 0)
+    writer.gamma(u64(@lattice.counts[axis] - 1))
+  }
+
+  writer.gamma(u64(@step_bits))
+  VectorCode.for_vectors(@steps, axes).write(@steps, edit writer)
+}
+
+pub fn Update.read(edit reader: Reader, axes: Axes) -> Update {
+  var lattice = Lattice { origin: [0; 3], spacing_bits: reader.width(), counts: [1; 3] }
+  var size: Size = 1
+  for axis in 0..3 {
+    lattice.origin[axis] = reader.signed(0)
+    lattice.counts[axis] = NodeCount.of(reader.count() + 1) else fail Malformed {}
+    size = NodeCount.of(i128(size) * lattice.counts[axis]) else fail Malformed {}
+  }
+
+  step_bits = reader.width()
+  Update { lattice, step_bits, steps: lists.read_vectors(edit reader, size, axes) }
+}
