@@ -2,16 +2,18 @@
 //
 //   1 bit        whether the frame has a third axis
 //   1 bit        whether it has motion. If not, all of the previous frame departs. If so:
+//     update       how the velocity field changes, as flow.stet has it
 //     departures   the specks of the previous frame that have no match
 //     errors       for each of the others in order, its new position less its predicted one
 //   arrivals     the specks of this frame that have no match
 //
 // So each speck of the previous frame leads to at most one of this frame, whatever the bits say.
 import ./codes { Reader, Writer }
+import ./flow { Update }
 import ./lists { ArrivalCode, DepartureCode, VectorCode }
 import ./space { Axes, Vector }
 
-pub data Motion { departures: List<Int>, errors: List<Vector> }
+pub data Motion { update: Update, departures: List<Int>, errors: List<Vector> }
 
 pub data Delta { axes: Axes, motion: Motion?, arrivals: List<Vector> }
 
@@ -33,6 +35,7 @@ pub fn Delta.write(self, tariff: Tariff) -> Writer {
   writer.fixed(u64(@axes - 2), 1)
   writer.fixed(u64(@motion is not none), 1)
   if @motion is some(motion) {
+    motion.update.write(@axes, edit writer)
     tariff.departure.write(motion.departures, edit writer)
     tariff.error.write(motion.errors, edit writer)
   }
@@ -51,7 +54,8 @@ pub fn Delta.read(bytes: [u8], previous_size: Size) -> Delta {
 }
 
 fn read_motion(edit reader: Reader, previous_size: Size, axes: Axes) -> Motion {
+  update = Update.read(edit reader, axes)
   departures = lists.read_departures(edit reader, previous_size)
   errors = lists.read_vectors(edit reader, previous_size - departures.size, axes)
-  Motion { departures, errors }
+  Motion { update, departures, errors }
 }

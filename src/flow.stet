@@ -8,7 +8,7 @@ import ./space { Axes, Vector }
 
 // Speeds are in 256ths of a unit for each frame.
 pub const fine_bits = 8
-pub const weight_bits = 16
+const weight_bits = 16
 
 const max_speed = 1 << 44
 
@@ -74,6 +74,21 @@ pub inline fn Lattice.cell(self, point: Vector) -> Cell {
   }
 }
 
+// Calls `visit` with each corner, and its share in the blend. The shares add up to 1.
+pub inline fn Cell.each_node(self, visit: fn(Int, F64)) {
+  for corner in 0..8 {
+    var node = @node, share = 1.0
+    for axis in 0..3 {
+      far_share = F64(@weights[axis]) / F64(1 << weight_bits)
+      is_far = (corner >> axis) & 1 == 1
+      if is_far { node += @steps[axis] }
+      share *= if is_far { far_share } else { 1.0 - far_share }
+    }
+
+    visit(node, share)
+  }
+}
+
 pub data Field { lattice: Lattice, nodes: List<Velocity> }
 
 pub fn Field.still() -> Field {
@@ -95,6 +110,13 @@ inline fn Field.on_edge(self, cell: Cell, node: Int) -> Velocity {
 
 inline fn blend(near: Velocity, far: Velocity, weight: Weight) -> Velocity {
   arrays.filled_by(axis => near[axis] + (((far[axis] - near[axis]) * weight) >> weight_bits))
+}
+
+pub fn Field.nudge(edit self, node: Int, by: [F64; 3]) {
+  for axis in 0..3 {
+    edit speed = @nodes[node][axis]
+    speed = (F64(speed) + by[axis]).round().to_int_clamped(-max_speed, max_speed)
+  }
 }
 
 // The same flow on another lattice.

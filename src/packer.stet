@@ -1,14 +1,14 @@
 // Turns each frame into bytes, and decides which matches are worth using.
 import ./delta { Delta, Motion, Tariff }
 import ./grid { Grid }
+import ./learning { Tracking }
 import ./lists { ArrivalCode, DepartureCode, VectorCode }
-import ./matching { Matching }
 import ./space { Frame, Vector }
 import ./survey { Survey }
 import ./unpacker { Unpacker }
 
 // The packer remembers only what unpacking its own bytes gives, so the two can't drift apart.
-pub type Packer { past: Unpacker }
+pub type Packer { past: Unpacker, past_spread: Survey }
 
 pub data Packed { bytes: List<u8>, matched: Int, departed: Int, arrived: Int }
 
@@ -16,7 +16,7 @@ pub fn Packed.summary(self) -> Text {
   "{@matched} matched, {@departed} departed, {@arrived} arrived, {@bytes.size} bytes"
 }
 
-pub fn Packer.new() -> Packer { Packer { past: Unpacker() } }
+pub fn Packer.new() -> Packer { Packer { past: Unpacker(), past_spread: Survey.of([]) } }
 
 pub fn Packer.pack(edit self, frame: Frame) -> Packed {
   // These bytes have been unpacked, and gave this very frame.
@@ -29,6 +29,7 @@ pub fn Packer.pack(edit self, frame: Frame) -> Packed {
   // The recording may be deleted once it's packed, so every frame is tried before it's written.
   @past.advance(packed.bytes) catch _ { panic("a packed frame can't be unpacked") }
   if @past.frame != frame { panic("a packed frame unpacks to other positions") }
+  @past_spread = spread
   packed
 }
 
@@ -47,8 +48,10 @@ fn Packer.cheapest(self, frame: Frame, spread: Survey) -> Packed {
 }
 
 fn Packer.plan_motion(self, frame: Frame, spread: Survey) -> Plan {
-  predicted = @past.frame.specks
-  pairs = Matching.nearest(predicted, frame.specks, Grid(frame.specks, spread))
+  lattice = learning.choose_lattice(@past_spread, @past.field.lattice.spacing_bits)
+  Tracking { update, pairs } =
+    learning.track(@past, lattice, frame.specks, Grid(frame.specks, spread))
+  predicted = @past.places_after(@past.velocities(@past.field.updated(update)))
   errors = List.filled_by(
     predicted.size,
     source => pairs.targets[source].map(
@@ -57,7 +60,7 @@ fn Packer.plan_motion(self, frame: Frame, spread: Survey) -> Plan {
   )
 
   tariff = choose_tariff(errors, frame, spread)
-  var motion = Motion { departures: [], errors: [] }
+  var motion = Motion { update, departures: [], errors: [] }
   for source, error in errors {
     invariant every kept in motion.errors { tariff.pays(kept) }
 

@@ -72,7 +72,7 @@ test "breaking up any match makes the frame longer" (seed: u16, is_flat: Bool, n
   for frame in frames[..2] { _ = packer.pack(frame) }
   plan = packer.plan_motion(frames[2], Survey.of(frames[2].specks))
   motion = plan.change.motion else panic("the plan has no motion")
-  moved = packer.past.moved(motion)
+  moved = packer.past.moved(motion, packer.past.field.updated(motion.update))
   sources = List.filled_by(60, source => source).filter(source => not motion.departures.has(source))
 
   for at, source in sources {
@@ -82,4 +82,11 @@ test "breaking up any match makes the frame longer" (seed: u16, is_flat: Bool, n
     change = Delta { ..plan.change, motion: broken, arrivals: plan.change.arrivals + [moved[at]] }
     expect change.write(plan.tariff).bit_count() > plan.change.write(plan.tariff).bit_count()
   }
+}
+
+test "a gentle flow is learned, and then costs about as little as still air" {
+  axes: Axes = each(2, 3)
+  packed = pack_all(Tunnel { axes, wind: 10.0, shear: 0.01 }.record(4, seed: 3))
+  expect packed[3].matched > 1400
+  expect bits_per_speck(packed[3]) < 2.0 * F64(axes) + 2.0
 }

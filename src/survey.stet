@@ -5,9 +5,11 @@ import ./space { Bounds, Vector }
 
 const neighbor_count = 8
 const radius_samples = 31
+const bulk_samples = 1024
 
 pub data Survey {
   bounds: Bounds,
+  bulk: Bounds,  // A box around all but the outermost specks.
   places: Size,  // How many different positions there are.
   radius: u64,   // Half the side of the cube around a typical speck that holds its 8 nearest.
 }
@@ -22,6 +24,7 @@ pub fn Survey.of(specks: [Vector]) -> Survey {
 
   Survey {
     bounds: Bounds.around(places),
+    bulk: bulk_of(places),
     places: places.size,
     radius: if radii.is_empty() { 0 } else { radii[radii.size / 2] },
   }
@@ -35,6 +38,30 @@ pub fn Survey.room_bits(self) -> F64 {
   }
 
   room.log2()
+}
+
+// How many axes the smoke is spread along. A sheet that's thinner than a neighborhood has two.
+pub fn Survey.wide_axes(self) -> Int {
+  max([0, 1, 2].count(axis => @bulk.extent(axis) / 2 > @radius), 1)
+}
+
+// The side of a cube that holds about this many specks, around a typical one.
+pub fn Survey.side_holding(self, specks: F64) -> F64 {
+  2.0 * F64(max(@radius, 1)) * (specks / F64(neighbor_count)).pow(1.0 / F64(@wide_axes()))
+}
+
+fn bulk_of(places: [Vector]) -> Bounds {
+  var bulk = Bounds { low: [0; 3], high: [0; 3] }
+  if places.is_empty() { return bulk }
+  sample = sample_indexes(places.size, bulk_samples)
+  trimmed = sample.size / 200
+  for axis in 0..3 {
+    values = sample.map(index => places[index][axis]).sorted()
+    bulk.low[axis] = values[trimmed]
+    bulk.high[axis] = values[values.size - 1 - trimmed]
+  }
+
+  bulk
 }
 
 // Returns at most `limit` indexes, spread evenly over a list of this size.

@@ -3,10 +3,11 @@ fn sheet() -> List<Vector> { List.filled_by(900, i => [i / 30 * 10, i % 30 * 10,
 
 test "the radius reaches a speck's eight neighbors" { expect Survey.of(sheet()).radius == 10 }
 
-test "a stray speck and a heap of duplicates don't change the radius" {
+test "a stray speck and a heap of duplicates don't change the radius or the bulk" {
   specks = List.filled(2000, [-5000, 0, 0]) + sheet() + [[Int.max_value(), Int.min_value(), 7]]
   survey = Survey.of(specks)
   expect survey.radius == 10 and survey.places == 902
+  expect survey.bulk == Bounds { low: [0, 0, 0], high: [290, 290, 0] } and survey.wide_axes() == 2
 }
 
 test "tiny frames have a radius too" {

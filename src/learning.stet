@@ -1,0 +1,127 @@
+// Learns the flow from matches. A frame is matched by the field that earlier matches gave, and then
+// the field is fitted to the new ones.
+//
+// Only the packer runs this, and what it finds is written into the frame. So a mistake here, or in
+// the floats that it uses, can cost bits but never a position.
+import arrays
+import ./codes { Width }
+import ./flow { Field, Lattice, Update, Velocity }
+import ./grid { Grid }
+import ./matching { Matching }
+import ./space { Vector }
+import ./survey { Survey }
+import ./unpacker { Unpacker }
+
+const specks_per_node = 80.0
+const fewest_specks_per_node = 16
+const max_rounds = 5
+const miss_samples = 1024
+const unit = F64(1 << flow.fine_bits)
+
+// Returns a lattice over the bulk of a frame. Resampling blurs a field, so nodes stay on multiples
+// of their spacing, and the last spacing is kept while it's nearly right.
+pub fn choose_lattice(spread: Survey, last_spacing_bits: Width) -> Lattice {
+  ideal = spread.side_holding(specks_per_node).log2()
+  var spacing_bits = if (ideal - F64(last_spacing_bits)).abs() < 0.7 {
+    last_spacing_bits
+  } else {
+    ideal.round().to_int_clamped(0, 62)
+  }
+
+  // Thin smoke in a large box would need too many empty nodes. Three along each axis always do.
+  max_nodes = F64(max(spread.places / fewest_specks_per_node, 27))
+  loop {
+    origin: Vector = arrays.map(spread.bulk.low, low => low >> spacing_bits << spacing_bits)
+    gaps: [u64; 3] = arrays.filled_by(axis => {
+      extent = space.distance_up(origin[axis], spread.bulk.high[axis])
+      if spread.bulk.extent(axis) == 0 { 0 } else { extent.ceil_div(u64(1) << spacing_bits) }
+    })
+
+    if (F64(gaps[0]) + 1.0) * (F64(gaps[1]) + 1.0) * (F64(gaps[2]) + 1.0) <= max_nodes {
+      return Lattice { origin, spacing_bits, counts: arrays.map(gaps, gap => Int(gap) + 1) }
+    }
+
+    spacing_bits += 1
+  }
+}
+
+pub data Tracking { update: Update, pairs: Matching }
+
+// Matching and fitting take turns until the field settles, which in a steady flow is at once.
+pub fn track(past: Unpacker, lattice: Lattice, specks: [Vector], grid: Grid) -> Tracking {
+  known = past.field.resampled(lattice)
+  var field = copy known, round = 1
+  loop {
+    velocities = past.velocities(field)
+    pairs = Matching.nearest(past.places_after(velocities), specks, grid)
+    misses = List.filled_by(velocities.size, source => pairs.targets[source].map(target => {
+      miss(space.minus(specks[target], past.frame.specks[source]), velocities[source])
+    }))
+
+    typical = typical_miss(misses)
+    shift = fit(edit field, past.frame.specks, misses, typical)
+    if shift < typical / 4.0 or round == max_rounds {
+      return Tracking { update: update_between(known, field, typical), pairs }
+    }
+
+    round += 1
+  }
+}
+
+// How far a speck went beyond its predicted velocity, in the field's units.
+type Miss = [F64; 3]
+
+fn miss(displacement: Vector, velocity: Velocity) -> Miss {
+  arrays.filled_by(axis => F64(displacement[axis]) * unit - F64(velocity[axis]))
+}
+
+fn length_squared(v: Miss) -> F64 { v[0] * v[0] + v[1] * v[1] + v[2] * v[2] }
+
+// The median length. Positions are rounded, so it's never taken to be under a quarter of a unit.
+fn typical_miss(misses: [Miss?]) -> F64 {
+  squares = survey.sample_indexes(misses.size, miss_samples)
+    .filter_map(index => length_squared(try misses[index]))
+    .sorted_by(square => square)
+  median = if squares.is_empty() { 0.0 } else { squares[squares.size / 2].sqrt() }
+  max(median, unit / 4.0)
+}
+
+// Moves each node by the mean miss of the matches around it, and returns how far that typically
+// was. A large miss is probably a wrong match, so it counts for little.
+fn fit(edit field: Field, sources: [Vector], misses: [Miss?], typical: F64) -> F64 {
+  // For each node: the weighted sum of the misses along each axis, and then the sum of the weights.
+  var sums = List.filled(field.nodes.size, [0.0; 4])
+  falloff = 1.0 / (2.0 * typical).powi(2)
+  for source, found in misses {
+    off = found else continue
+    trust = 1.0 / (1.0 + length_squared(off) * falloff)
+    weighted = [off[0] * trust, off[1] * trust, off[2] * trust, trust]
+    field.lattice.cell(sources[source]).each_node((node, share) => {
+      for k in 0..4 { sums[node][k] += share * weighted[k] }
+    })
+  }
+
+  var total_squares = 0.0, total_weight = 1.0
+  for node, sum in sums {
+    // The old value counts as one match, which steadies a node that has few.
+    shift: Miss = arrays.filled_by(axis => sum[axis] / (sum[3] + 1.0))
+    field.nudge(node, shift)
+    total_squares += sum[3] * length_squared(shift)
+    total_weight += sum[3]
+  }
+
+  (total_squares / total_weight).sqrt()
+}
+
+// A step is a fraction of the typical miss. Finer ones would only record noise.
+fn update_between(known: Field, field: Field, typical: F64) -> Update {
+  step_bits = (typical / 4.0).log2().to_int_clamped(0, 44)
+  half_step = (1 << step_bits) / 2
+  steps: List<Vector> = List.filled_by(field.nodes.size, node => {
+    arrays.filled_by(
+      axis => (field.nodes[node][axis] - known.nodes[node][axis] + half_step) >> step_bits
+    )
+  })
+
+  Update { lattice: field.lattice, step_bits, steps }
+}
