@@ -25,15 +25,15 @@ type Weight = Int where 0 <= it < 1 << weight_bits
 pub data Lattice { origin: Vector, spacing_bits: Width, counts: [NodeCount; 3] }
 
 // Where a point is along one axis: past the node at `index`, by `weight` of the way to the next.
-pub data Span { index: Int, weight: Weight }
+data Span { index: Int, weight: Weight }
 
 pub fn Lattice.size(self) -> Int { @counts[0] * @counts[1] * @counts[2] }
 
-pub fn Lattice.node(self, indexes: Vector) -> Int {
+fn Lattice.node(self, indexes: Vector) -> Int {
   (indexes[0] * @counts[1] + indexes[1]) * @counts[2] + indexes[2]
 }
 
-pub fn Lattice.indexes(self, node: Int) -> Vector {
+fn Lattice.indexes(self, node: Int) -> Vector {
   [node / @counts[2] / @counts[1], node / @counts[2] % @counts[1], node % @counts[2]]
 }
 
@@ -42,7 +42,7 @@ fn Lattice.position(self, node: Int) -> Vector {
 }
 
 // A point outside the lattice counts as being on its edge.
-pub fn Lattice.span(self, point: Vector, axis: Int) -> Span {
+fn Lattice.span(self, point: Vector, axis: Int) -> Span {
   require 0 <= axis < 3
   claim 0 <= result.index < @counts[axis]
   claim result.weight == 0 or result.index + 1 < @counts[axis]
@@ -55,6 +55,27 @@ pub fn Lattice.span(self, point: Vector, axis: Int) -> Span {
   // Shifting all the way up drops the index, and leaves the fraction at the top of the word.
   fraction = (offset <<% (63 - @spacing_bits)) <<% 1
   Span { index: Int(index), weight: Int(fraction >> (64 - weight_bits)) }
+}
+
+pub fn Lattice.nearest_node(self, point: Vector) -> Int {
+  @node(arrays.filled_by(axis => {
+    span = @span(point, axis)
+    span.index + (span.weight >> (weight_bits - 1))
+  }))
+}
+
+// The nodes that are one step away along an axis.
+pub fn Lattice.neighbors(self, node: Int) -> List<Int> {
+  var neighbors = List<Int>()
+  for axis in 0..3 {
+    for step in [-1, 1] {
+      var indexes = @indexes(node)
+      indexes[axis] += step
+      if 0 <= indexes[axis] < @counts[axis] { neighbors.push(@node(indexes)) }
+    }
+  }
+
+  neighbors
 }
 
 // The box of nodes around a point: its first node, and along each axis, the step in node numbers to

@@ -2,6 +2,7 @@
 //
 // Cells are cubes that hold a few specks each. They're hashed into a table as large as the frame,
 // so empty space costs nothing. Duplicates share one entry.
+import arrays
 import ./codes { Width }
 import ./space { Vector }
 import ./survey { Survey }
@@ -12,12 +13,13 @@ const max_scan = 32
 // A position, and the index in the frame of the first speck that's there.
 pub data Place { position: Vector, first: Size }
 
-pub data Neighbor { first: Size, distance_squared: F64 }
+pub data Neighbor { position: Vector, first: Size, distance_squared: F64 }
 
 pub type Grid {
   origin: Vector,
   cell_bits: Width,     // A cell's side is 2 to this power.
   strides: Vector,      // How far one cell along each axis moves in the table.
+  is_thin: [Bool; 3],   // Whether the smoke is about one cell thick along each axis.
   starts: List<Int>,    // Where each bucket begins in `places`, and then where the last one ends.
   places: List<Place>,  // Each bucket is in the standard order.
 }
@@ -32,17 +34,18 @@ pub fn Grid.new(specks: [Vector], survey: Survey) -> Grid {
     cell_bits,
     // These fractions, from the R2 sequence, spread any block of rows evenly over the table.
     strides: [(bucket_count * 7549 / 10_000) | 1, (bucket_count * 5698 / 10_000) | 1, 1],
+    is_thin: arrays.filled_by(axis => survey.is_thin(axis)),
     starts: List.filled(bucket_count + 1, 0),
     places: List.filled(survey.places, Place { position: [0; 3], first: 0 }),
   }
 
   for index, speck in specks {
-    if is_first_at_place(specks, index) { grid.starts[grid.bucket(grid.cell(speck))] += 1 }
+    if space.is_first_at_place(specks, index) { grid.starts[grid.bucket(grid.cell(speck))] += 1 }
   }
 
   for bucket in 1..=bucket_count { grid.starts[bucket] += grid.starts[bucket - 1] }
   for index, speck in reverse specks {
-    if not is_first_at_place(specks, index) { continue }
+    if not space.is_first_at_place(specks, index) { continue }
     bucket = grid.bucket(grid.cell(speck))
     grid.starts[bucket] -= 1
     grid.places[grid.starts[bucket]] = Place { position: speck, first: index }
@@ -51,15 +54,21 @@ pub fn Grid.new(specks: [Vector], survey: Survey) -> Grid {
   grid
 }
 
-fn is_first_at_place(specks: [Vector], index: Int) -> Bool {
-  index == 0 or specks[index - 1] != specks[index]
-}
-
 pub fn Grid.cell_side(self) -> Int { 1 << @cell_bits }
 
 // Returns the nearest place that `is_open` accepts. It finds any within half a cell's side, unless
 // its bucket is crowded, and none that's a whole side away.
 pub inline fn Grid.nearest(self, point: Vector, is_open: fn(Size) -> Bool) -> Neighbor? {
+  @nearest_within(point, F64.infinity(), is_open)
+}
+
+// The same, but only closer than a limit, which is quicker.
+pub inline fn Grid.nearest_within(
+  self,
+  point: Vector,
+  limit_squared: F64,
+  is_open: fn(Size) -> Bool,
+) -> Neighbor? {
   side = @cell_side()
   home = @cell(point)
 
@@ -71,7 +80,7 @@ pub inline fn Grid.nearest(self, point: Vector, is_open: fn(Size) -> Bool) -> Ne
     gaps[axis] = F64(min(inside + 1, side - inside)).powi(2)
   }
 
-  var best: Size? = none, least = F64(side).powi(2)
+  var best: Place? = none, least = min(limit_squared, F64(side).powi(2))
   for corner in 0..8 {
     var bucket = @bucket(home), gap = 0.0
     for axis in 0..3 {
@@ -84,11 +93,35 @@ pub inline fn Grid.nearest(self, point: Vector, is_open: fn(Size) -> Bool) -> Ne
     if gap >= least { continue }
     for place in @candidates(bucket & @bucket_mask(), point) {
       distance = space.length_squared(space.minus(place.position, point))
-      if distance < least and is_open(place.first) { (best, least) = (place.first, distance) }
+      if distance < least and is_open(place.first) { (best, least) = (place, distance) }
     }
   }
 
-  Neighbor { first: try best, distance_squared: least }
+  found = try best
+  Neighbor { position: found.position, first: found.first, distance_squared: least }
+}
+
+// Calls `visit` with the places that are within `reach` cells of the point along each axis. Of a
+// crowded bucket, it only gets some.
+pub fn Grid.each_near(self, point: Vector, reach: Int, visit: fn(Vector)) {
+  home = @cell(point)
+  [x_reach, y_reach, z_reach] = arrays.map(@is_thin, is_thin => if is_thin { 1 } else { reach })
+  for x in -x_reach..=x_reach {
+    for y in -y_reach..=y_reach {
+      for z in -z_reach..=z_reach {
+        cell = space.plus(home, [x, y, z])
+        for place in @candidates(@bucket(cell), point) {
+          if @cell(place.position) == cell { visit(place.position) }
+        }
+      }
+    }
+  }
+}
+
+// The largest reach whose cube has no more than this many cells along the axes that aren't thin.
+pub fn Grid.reach_covering(self, cells: Size) -> Int {
+  wide_axes = max(@is_thin.count(is_thin => not is_thin), 1)
+  ((F64(cells).pow(1.0 / F64(wide_axes)) - 1.0) / 2.0).to_int_clamped(1, cells)
 }
 
 fn Grid.cell(self, point: Vector) -> Vector {

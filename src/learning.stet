@@ -8,6 +8,7 @@ import ./codes { Width }
 import ./flow { Field, Lattice, Update, Velocity }
 import ./grid { Grid }
 import ./matching { Matching }
+import ./search { Predicted }
 import ./space { Vector }
 import ./survey { Survey }
 import ./unpacker { Unpacker }
@@ -48,9 +49,21 @@ pub fn choose_lattice(spread: Survey, last_spacing_bits: Width) -> Lattice {
 pub data Tracking { update: Update, pairs: Matching }
 
 // Matching and fitting take turns until the field settles, which in a steady flow is at once.
-pub fn track(past: Unpacker, lattice: Lattice, specks: [Vector], grid: Grid) -> Tracking {
+pub fn track(past: Unpacker, lattice: Lattice, specks: [Vector], spread: Survey) -> Tracking {
+  grid = Grid(specks, spread)
   known = past.field.resampled(lattice)
   var field = copy known, round = 1
+  predicted = past.places_after(past.velocities(known))
+  offsets = search.find_offsets(
+    lattice,
+    Predicted { sources: past.frame.specks, places: predicted },
+    spread,
+    grid,
+  )
+  for node, offset in offsets {
+    field.nudge(node, arrays.map(offset, units => F64(units) * unit))
+  }
+
   loop {
     velocities = past.velocities(field)
     pairs = Matching.nearest(past.places_after(velocities), specks, grid)

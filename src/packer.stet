@@ -1,6 +1,5 @@
 // Turns each frame into bytes, and decides which matches are worth using.
 import ./delta { Delta, Motion, Tariff }
-import ./grid { Grid }
 import ./learning { Tracking }
 import ./lists { ArrivalCode, DepartureCode, VectorCode }
 import ./space { Frame, Vector }
@@ -49,8 +48,7 @@ fn Packer.cheapest(self, frame: Frame, spread: Survey) -> Packed {
 
 fn Packer.plan_motion(self, frame: Frame, spread: Survey) -> Plan {
   lattice = learning.choose_lattice(@past_spread, @past.field.lattice.spacing_bits)
-  Tracking { update, pairs } =
-    learning.track(@past, lattice, frame.specks, Grid(frame.specks, spread))
+  Tracking { update, pairs } = learning.track(@past, lattice, frame.specks, spread)
   predicted = @past.places_after(@past.velocities(@past.field.updated(update)))
   errors = List.filled_by(
     predicted.size,

@@ -90,3 +90,17 @@ test "a gentle flow is learned, and then costs about as little as still air" {
   expect packed[3].matched > 1400
   expect bits_per_speck(packed[3]) < 2.0 * F64(axes) + 2.0
 }
+
+test "a wind that carries specks past several others is found in the second frame" {
+  axes: Axes = each(2, 3)
+  packed = pack_all(Tunnel { axes, wind: 200.0, shear: 0.02 }.record(2, seed: 4))
+  expect packed[1].matched > 1150
+  expect bits_per_speck(packed[1]) < bits_per_speck(packed[0]) * 0.6
+}
+
+test "the flow is found again after a cut to another run, and after an empty frame" {
+  calm = Tunnel { axes: 2, wind: 10.0 }.record(2, seed: 5)
+  stormy = Tunnel { axes: 2, wind: 300.0 }.record(4, seed: 6)
+  packed = pack_all(calm + stormy[..2] + [Frame { axes: 2, specks: [] }] + stormy[2..])
+  expect packed.map(frame => frame.matched > 1300) == [false, true, false, true, false, false, true]
+}

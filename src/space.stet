@@ -1,4 +1,5 @@
 // Positions, and the standard order that frames are kept in.
+import arrays
 import sorted/numbers
 
 // A position or a displacement, as x, y and z. In a flat recording, z is 0.
@@ -27,6 +28,24 @@ pub fn minus(a: Vector, b: Vector) -> Vector {
 
 pub fn length_squared(v: Vector) -> F64 {
   F64(v[0]) * F64(v[0]) + F64(v[1]) * F64(v[1]) + F64(v[2]) * F64(v[2])
+}
+
+// For estimates, where the end of Int's range will do for anything beyond it.
+pub fn nearest_int(x: F64) -> Int { x.round().to_int_clamped(Int.min_value(), Int.max_value()) }
+
+// The mean position, roughly.
+pub fn center_of(specks: [Vector]) -> Vector {
+  var total = [0.0; 3]
+  for speck in specks {
+    for axis in 0..3 { total[axis] += F64(speck[axis]) }
+  }
+
+  arrays.map(total, sum => nearest_int(sum / F64(max(specks.size, 1))))
+}
+
+// Whether this speck of a frame isn't a duplicate of the one before it.
+pub fn is_first_at_place(specks: [Vector], index: Int) -> Bool {
+  index == 0 or specks[index - 1] != specks[index]
 }
 
 // How far it is from low up to high, which always fits in a u64, though not in an Int.

@@ -10,6 +10,7 @@ const bulk_samples = 1024
 pub data Survey {
   bounds: Bounds,
   bulk: Bounds,  // A box around all but the outermost specks.
+  center: Vector,
   places: Size,  // How many different positions there are.
   radius: u64,   // Half the side of the cube around a typical speck that holds its 8 nearest.
 }
@@ -25,6 +26,7 @@ pub fn Survey.of(specks: [Vector]) -> Survey {
   Survey {
     bounds: Bounds.around(places),
     bulk: bulk_of(places),
+    center: space.center_of(specks),
     places: places.size,
     radius: if radii.is_empty() { 0 } else { radii[radii.size / 2] },
   }
@@ -40,10 +42,10 @@ pub fn Survey.room_bits(self) -> F64 {
   room.log2()
 }
 
-// How many axes the smoke is spread along. A sheet that's thinner than a neighborhood has two.
-pub fn Survey.wide_axes(self) -> Int {
-  max([0, 1, 2].count(axis => @bulk.extent(axis) / 2 > @radius), 1)
-}
+// Whether the smoke is no thicker than a neighborhood along this axis, as a sheet is.
+pub fn Survey.is_thin(self, axis: Int) -> Bool { @bulk.extent(axis) / 2 <= @radius }
+
+pub fn Survey.wide_axes(self) -> Int { max([0, 1, 2].count(axis => not @is_thin(axis)), 1) }
 
 // The side of a cube that holds about this many specks, around a typical one.
 pub fn Survey.side_holding(self, specks: F64) -> F64 {
