@@ -3,17 +3,26 @@
 //   1 bit        whether the frame has a third axis
 //   1 bit        whether it has motion. If not, all of the previous frame departs. If so:
 //     update       how the velocity field changes, as flow.stet has it
+//     carry        a signed code of order 2
 //     departures   the specks of the previous frame that have no match
 //     errors       for each of the others in order, its new position less its predicted one
 //   arrivals     the specks of this frame that have no match
 //
 // So each speck of the previous frame leads to at most one of this frame, whatever the bits say.
-import ./codes { Reader, Writer }
+import ./codes { Malformed, Reader, Writer }
 import ./flow { Update }
 import ./lists { ArrivalCode, DepartureCode, VectorCode }
 import ./space { Axes, Vector }
 
-pub data Motion { update: Update, departures: List<Int>, errors: List<Vector> }
+pub const carry_bits = 4
+const carry_order = 2
+
+// How many 16ths of its slip a speck is expected to keep. Heavy specks and small eddies make that
+// most of it. Errors of measurement make it negative, since a speck that's seen too far ahead in
+// one frame seems to fall back in the next.
+pub type Carry = Int where -16 <= it <= 16
+
+pub data Motion { update: Update, carry: Carry, departures: List<Int>, errors: List<Vector> }
 
 pub data Delta { axes: Axes, motion: Motion?, arrivals: List<Vector> }
 
@@ -36,6 +45,7 @@ pub fn Delta.write(self, tariff: Tariff) -> Writer {
   writer.fixed(u64(@motion is not none), 1)
   if @motion is some(motion) {
     motion.update.write(@axes, edit writer)
+    writer.signed(motion.carry, carry_order)
     tariff.departure.write(motion.departures, edit writer)
     tariff.error.write(motion.errors, edit writer)
   }
@@ -55,7 +65,8 @@ pub fn Delta.read(bytes: [u8], previous_size: Size) -> Delta {
 
 fn read_motion(edit reader: Reader, previous_size: Size, axes: Axes) -> Motion {
   update = Update.read(edit reader, axes)
+  carry = Carry.of(reader.signed(carry_order)) else fail Malformed {}
   departures = lists.read_departures(edit reader, previous_size)
   errors = lists.read_vectors(edit reader, previous_size - departures.size, axes)
-  Motion { update, departures, errors }
+  Motion { update, carry, departures, errors }
 }

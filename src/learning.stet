@@ -5,6 +5,7 @@
 // the floats that it uses, can cost bits but never a position.
 import arrays
 import ./codes { Width }
+import ./delta { Carry }
 import ./flow { Field, Lattice, Update, Velocity }
 import ./grid { Grid }
 import ./matching { Matching }
@@ -13,10 +14,11 @@ import ./space { Vector }
 import ./survey { Survey }
 import ./unpacker { Unpacker }
 
-const specks_per_node = 80.0
+const specks_per_node = 60.0
 const fewest_specks_per_node = 16
 const max_rounds = 5
 const miss_samples = 1024
+const carries: List<Carry> = [-8, -6, -4, -2, 0, 2, 4, 6, 8, 10, 12, 14, 15, 16]
 const unit = F64(1 << flow.fine_bits)
 
 // Returns a lattice over the bulk of a frame. Resampling blurs a field, so nodes stay on multiples
@@ -46,42 +48,41 @@ pub fn choose_lattice(spread: Survey, last_spacing_bits: Width) -> Lattice {
   }
 }
 
-pub data Tracking { update: Update, pairs: Matching }
+pub data Tracking { update: Update, carry: Carry, pairs: Matching }
 
-// Matching and fitting take turns until the field settles, which in a steady flow is at once.
+// Matching and fitting take turns until the fit settles, which in a steady flow is at once.
 pub fn track(past: Unpacker, lattice: Lattice, specks: [Vector], spread: Survey) -> Tracking {
   grid = Grid(specks, spread)
   known = past.field.resampled(lattice)
-  var field = copy known, round = 1
-  predicted = past.places_after(past.velocities(known))
-  offsets = search.find_offsets(
-    lattice,
-    Predicted { sources: past.frame.specks, places: predicted },
-    spread,
-    grid,
-  )
+  var field = copy known, carry = past.carry, round = 1
+  places = past.places_after(past.velocities(field, carry))
+  offsets =
+    search.find_offsets(lattice, Predicted { sources: past.frame.specks, places }, spread, grid)
   for node, offset in offsets {
     field.nudge(node, arrays.map(offset, units => F64(units) * unit))
   }
 
   loop {
-    velocities = past.velocities(field)
-    pairs = Matching.nearest(past.places_after(velocities), specks, grid)
-    misses = List.filled_by(velocities.size, source => pairs.targets[source].map(target => {
-      miss(space.minus(specks[target], past.frame.specks[source]), velocities[source])
+    pairs = Matching.nearest(past.places_after(past.velocities(field, carry)), specks, grid)
+    misses = List.filled_by(pairs.targets.size, source => pairs.targets[source].map(target => {
+      speck = past.frame.specks[source]
+      miss(space.minus(specks[target], speck), field.at(speck))
     }))
 
     typical = typical_miss(misses)
     shift = fit(edit field, past.frame.specks, misses, typical)
-    if shift < typical / 4.0 or round == max_rounds {
-      return Tracking { update: update_between(known, field, typical), pairs }
+    last_carry = replace(edit carry, best_carry(carry, past.slips, misses))
+    has_settled = shift < typical / 4.0 and (carry - last_carry).abs() <= 2
+    if has_settled or round == max_rounds {
+      return Tracking { update: update_between(known, field, typical), carry, pairs }
     }
 
     round += 1
   }
 }
 
-// How far a speck went beyond its predicted velocity, in the field's units.
+// How far a speck went beyond the field's velocity, in its units. Slips are left out of this. If
+// the field were fitted to what they leave over, it could wander off while they made up for it.
 type Miss = [F64; 3]
 
 fn miss(displacement: Vector, velocity: Velocity) -> Miss {
@@ -124,6 +125,26 @@ fn fit(edit field: Field, sources: [Vector], misses: [Miss?], typical: F64) -> F
   }
 
   (total_squares / total_weight).sqrt()
+}
+
+// Returns the carry that best explains the misses. It adds up logarithms, as the codes roughly do,
+// so the slips of wrong matches don't sway it.
+fn best_carry(used: Carry, slips: [Velocity], misses: [Miss?]) -> Carry {
+  sample = survey.sample_indexes(misses.size, miss_samples)
+  var best = used, least = F64.infinity()
+  for carry in [used] + carries {
+    share = F64(carry) / F64(1 << delta.carry_bits)
+    var cost = 0.0
+    for source in sample {
+      off = misses[source] else continue
+      other: Miss = arrays.filled_by(axis => off[axis] - share * F64(slips[source][axis]))
+      cost += (length_squared(other) + unit * unit).ln()
+    }
+
+    if cost < least { (best, least) = (carry, cost) }
+  }
+
+  best
 }
 
 // A step is a fraction of the typical miss. Finer ones would only record noise.

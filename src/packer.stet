@@ -48,8 +48,8 @@ fn Packer.cheapest(self, frame: Frame, spread: Survey) -> Packed {
 
 fn Packer.plan_motion(self, frame: Frame, spread: Survey) -> Plan {
   lattice = learning.choose_lattice(@past_spread, @past.field.lattice.spacing_bits)
-  Tracking { update, pairs } = learning.track(@past, lattice, frame.specks, spread)
-  predicted = @past.places_after(@past.velocities(@past.field.updated(update)))
+  Tracking { update, carry, pairs } = learning.track(@past, lattice, frame.specks, spread)
+  predicted = @past.places_after(@past.velocities(@past.field.updated(update), carry))
   errors = List.filled_by(
     predicted.size,
     source => pairs.targets[source].map(
@@ -58,7 +58,7 @@ fn Packer.plan_motion(self, frame: Frame, spread: Survey) -> Plan {
   )
 
   tariff = choose_tariff(errors, frame, spread)
-  var motion = Motion { update, departures: [], errors: [] }
+  var motion = Motion { update, carry, departures: [], errors: [] }
   for source, error in errors {
     invariant every kept in motion.errors { tariff.pays(kept) }
 

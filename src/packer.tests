@@ -72,14 +72,16 @@ test "breaking up any match makes the frame longer" (seed: u16, is_flat: Bool, n
   for frame in frames[..2] { _ = packer.pack(frame) }
   plan = packer.plan_motion(frames[2], Survey.of(frames[2].specks))
   motion = plan.change.motion else panic("the plan has no motion")
-  moved = packer.past.moved(motion, packer.past.field.updated(motion.update))
+  velocities = packer.past.velocities(packer.past.field.updated(motion.update), motion.carry)
+  predicted = packer.past.places_after(velocities)
   sources = List.filled_by(60, source => source).filter(source => not motion.departures.has(source))
 
   for at, source in sources {
     var broken = motion
     broken.errors.remove(at)
     broken.departures = (motion.departures + [source]).sorted()
-    change = Delta { ..plan.change, motion: broken, arrivals: plan.change.arrivals + [moved[at]] }
+    arrival = space.plus(predicted[source], motion.errors[at])
+    change = Delta { ..plan.change, motion: broken, arrivals: plan.change.arrivals + [arrival] }
     expect change.write(plan.tariff).bit_count() > plan.change.write(plan.tariff).bit_count()
   }
 }
@@ -103,4 +105,9 @@ test "the flow is found again after a cut to another run, and after an empty fra
   stormy = Tunnel { axes: 2, wind: 300.0 }.record(4, seed: 6)
   packed = pack_all(calm + stormy[..2] + [Frame { axes: 2, specks: [] }] + stormy[2..])
   expect packed.map(frame => frame.matched > 1300) == [false, true, false, true, false, false, true]
+}
+
+test "a speck's own steady speed is predicted once it has been seen" {
+  packed = pack_all(Tunnel { axes: 3, own_speed: 8.0, noise: 0.0 }.record(4, seed: 7))
+  expect bits_per_speck(packed[1]) > 15.0 and bits_per_speck(packed[3]) < 8.0
 }
