@@ -16,7 +16,15 @@ pub type Speed = Int where -max_speed <= it <= max_speed
 pub type Velocity = [Speed; 3]
 
 // Speeds saturate, by the format's definition. That can make a prediction worse, but loses nothing.
-pub fn saturated(speed: i128) -> Speed { Int(speed.clamp(-max_speed, max_speed)) }
+fn saturated(speed: i128) -> Speed { Int(speed.clamp(-max_speed, max_speed)) }
+
+// How much faster than the wind a speck went. This saturates too.
+pub fn slip(displacement: Vector, wind: Velocity) -> Velocity {
+  arrays.filled_by(axis => {
+    speed = displacement[axis].clamp(-max_speed, max_speed) * (1 << fine_bits)
+    (speed - wind[axis]).clamp(-max_speed, max_speed)
+  })
+}
 
 type NodeCount = Int where 1 <= it <= 1 << 40
 type Weight = Int where 0 <= it < 1 << weight_bits
@@ -116,7 +124,7 @@ pub fn Field.still() -> Field {
   Field { lattice: Lattice { origin: [0; 3], spacing_bits: 0, counts: [1; 3] }, nodes: [[0; 3]] }
 }
 
-pub fn Field.at(self, point: Vector) -> Velocity {
+pub inline fn Field.at(self, point: Vector) -> Velocity {
   cell = @lattice.cell(point)
   blend(@on_face(cell, cell.node), @on_face(cell, cell.node + cell.steps[0]), cell.weights[0])
 }

@@ -4,19 +4,20 @@
 // Only the packer runs this, and what it finds is written into the frame. So a mistake here, or in
 // the floats that it uses, can cost bits but never a position.
 import arrays
+import parallel
 import ./codes { Width }
 import ./delta { Carry }
 import ./flow { Field, Lattice, Update, Velocity }
 import ./grid { Grid }
 import ./matching { Matching }
-import ./search { Predicted }
+import ./search
 import ./space { Vector }
 import ./survey { Survey }
 import ./unpacker { Unpacker }
 
 const specks_per_node = 60.0
 const fewest_specks_per_node = 16
-const max_rounds = 5
+const rehearsals = 4
 const miss_samples = 1024
 const carries: List<Carry> = [-8, -6, -4, -2, 0, 2, 4, 6, 8, 10, 12, 14, 15, 16]
 const unit = F64(1 << flow.fine_bits)
@@ -50,67 +51,99 @@ pub fn choose_lattice(spread: Survey, last_spacing_bits: Width) -> Lattice {
 
 pub data Tracking { update: Update, carry: Carry, pairs: Matching }
 
-// Matching and fitting take turns until the fit settles, which in a steady flow is at once.
 pub fn track(past: Unpacker, lattice: Lattice, specks: [Vector], spread: Survey) -> Tracking {
   grid = Grid(specks, spread)
   known = past.field.resampled(lattice)
-  var field = copy known, carry = past.carry, round = 1
-  places = past.places_after(past.velocities(field, carry))
-  offsets =
-    search.find_offsets(lattice, Predicted { sources: past.frame.specks, places }, spread, grid)
+  var model = Model { field: known, carry: past.carry }
+  offsets = search.find_offsets(lattice, past.frame.specks, spread, grid, source => {
+    past.predict(source, known.at(past.frame.specks[source]), past.carry)
+  })
+
   for node, offset in offsets {
-    field.nudge(node, arrays.map(offset, units => F64(units) * unit))
+    model.field.nudge(node, arrays.map(offset, units => F64(units) * unit))
   }
 
-  loop {
-    pairs = Matching.nearest(past.places_after(past.velocities(field, carry)), specks, grid)
-    misses = List.filled_by(pairs.targets.size, source => pairs.targets[source].map(target => {
-      speck = past.frame.specks[source]
-      miss(space.minus(specks[target], speck), field.at(speck))
-    }))
+  // In a steady flow, the first rehearsal finds nothing to change.
+  for round in 0..rehearsals {
+    if model.learn(past, model.rehearse(past, grid, round)).has_settled { break }
+  }
 
-    typical = typical_miss(misses)
-    shift = fit(edit field, past.frame.specks, misses, typical)
-    last_carry = replace(edit carry, best_carry(carry, past.slips, misses))
-    has_settled = shift < typical / 4.0 and (carry - last_carry).abs() <= 2
-    if has_settled or round == max_rounds {
-      return Tracking { update: update_between(known, field, typical), carry, pairs }
+  winds = past.winds(model.field)
+  pairs = Matching.nearest(specks, grid, winds.size, source => {
+    past.predict(source, winds[source], model.carry)
+  })
+
+  var misses = List<Miss>()
+  for source, found in pairs.targets {
+    if found is some(target) {
+      misses.push(Miss.of(past, source, specks[target], winds[source]))
     }
+  }
 
-    round += 1
+  lesson = model.learn(past, misses)
+  Tracking {
+    update: update_between(known, model.field, lesson.typical_miss),
+    carry: model.carry,
+    pairs,
+  }
+}
+
+type Model { field: Field, carry: Carry }
+
+// A cheap stand-in for matching. One speck in every few just takes the nearest to its prediction.
+fn Model.rehearse(self, past: Unpacker, grid: Grid, round: Int) -> List<Miss> {
+  misses = parallel.filled_by(past.frame.specks.size / rehearsals, step => {
+    source = step * rehearsals + round
+    wind = @field.at(past.frame.specks[source])
+    grid
+      .nearest(past.predict(source, wind, @carry), _ => true)
+      .map(neighbor => Miss.of(past, source, neighbor.position, wind))
+  })
+
+  misses.filter_map(miss => miss)
+}
+
+data Lesson { typical_miss: F64, has_settled: Bool }
+
+fn Model.learn(edit self, past: Unpacker, misses: [Miss]) -> Lesson {
+  sample = survey.sample_indexes(misses.size, miss_samples).map(index => misses[index])
+  typical_miss = median_length(sample)
+  shift = fit(edit @field, past.frame.specks, misses, typical_miss)
+  last_carry = replace(edit @carry, best_carry(@carry, past.slips, sample))
+  Lesson {
+    typical_miss,
+    has_settled: shift < typical_miss / 3.0 and (@carry - last_carry).abs() <= 2,
   }
 }
 
 // How far a speck went beyond the field's velocity, in its units. Slips are left out of this. If
 // the field were fitted to what they leave over, it could wander off while they made up for it.
-type Miss = [F64; 3]
+data Miss { source: Size, by: [F64; 3] }
 
-fn miss(displacement: Vector, velocity: Velocity) -> Miss {
-  arrays.filled_by(axis => F64(displacement[axis]) * unit - F64(velocity[axis]))
+fn Miss.of(past: Unpacker, source: Size, position: Vector, wind: Velocity) -> Miss {
+  displacement = space.minus(position, past.frame.specks[source])
+  Miss { source, by: arrays.filled_by(axis => F64(displacement[axis]) * unit - F64(wind[axis])) }
 }
 
-fn length_squared(v: Miss) -> F64 { v[0] * v[0] + v[1] * v[1] + v[2] * v[2] }
+fn length_squared(v: [F64; 3]) -> F64 { v[0] * v[0] + v[1] * v[1] + v[2] * v[2] }
 
-// The median length. Positions are rounded, so it's never taken to be under a quarter of a unit.
-fn typical_miss(misses: [Miss?]) -> F64 {
-  squares = survey.sample_indexes(misses.size, miss_samples)
-    .filter_map(index => length_squared(try misses[index]))
-    .sorted_by(square => square)
+// Positions are rounded, so this is never taken to be under a quarter of a unit.
+fn median_length(misses: [Miss]) -> F64 {
+  squares = misses.map(miss => length_squared(miss.by)).sorted_by(square => square)
   median = if squares.is_empty() { 0.0 } else { squares[squares.size / 2].sqrt() }
   max(median, unit / 4.0)
 }
 
 // Moves each node by the mean miss of the matches around it, and returns how far that typically
 // was. A large miss is probably a wrong match, so it counts for little.
-fn fit(edit field: Field, sources: [Vector], misses: [Miss?], typical: F64) -> F64 {
+fn fit(edit field: Field, sources: [Vector], misses: [Miss], typical: F64) -> F64 {
   // For each node: the weighted sum of the misses along each axis, and then the sum of the weights.
   var sums = List.filled(field.nodes.size, [0.0; 4])
   falloff = 1.0 / (2.0 * typical).powi(2)
-  for source, found in misses {
-    off = found else continue
-    trust = 1.0 / (1.0 + length_squared(off) * falloff)
-    weighted = [off[0] * trust, off[1] * trust, off[2] * trust, trust]
-    field.lattice.cell(sources[source]).each_node((node, share) => {
+  for miss in misses {
+    trust = 1.0 / (1.0 + length_squared(miss.by) * falloff)
+    weighted = [miss.by[0] * trust, miss.by[1] * trust, miss.by[2] * trust, trust]
+    field.lattice.cell(sources[miss.source]).each_node((node, share) => {
       for k in 0..4 { sums[node][k] += share * weighted[k] }
     })
   }
@@ -118,7 +151,7 @@ fn fit(edit field: Field, sources: [Vector], misses: [Miss?], typical: F64) -> F
   var total_squares = 0.0, total_weight = 1.0
   for node, sum in sums {
     // The old value counts as one match, which steadies a node that has few.
-    shift: Miss = arrays.filled_by(axis => sum[axis] / (sum[3] + 1.0))
+    shift: [F64; 3] = arrays.filled_by(axis => sum[axis] / (sum[3] + 1.0))
     field.nudge(node, shift)
     total_squares += sum[3] * length_squared(shift)
     total_weight += sum[3]
@@ -129,16 +162,15 @@ fn fit(edit field: Field, sources: [Vector], misses: [Miss?], typical: F64) -> F
 
 // Returns the carry that best explains the misses. It adds up logarithms, as the codes roughly do,
 // so the slips of wrong matches don't sway it.
-fn best_carry(used: Carry, slips: [Velocity], misses: [Miss?]) -> Carry {
-  sample = survey.sample_indexes(misses.size, miss_samples)
+fn best_carry(used: Carry, slips: [Velocity], misses: [Miss]) -> Carry {
   var best = used, least = F64.infinity()
   for carry in [used] + carries {
     share = F64(carry) / F64(1 << delta.carry_bits)
     var cost = 0.0
-    for source in sample {
-      off = misses[source] else continue
-      other: Miss = arrays.filled_by(axis => off[axis] - share * F64(slips[source][axis]))
-      cost += (length_squared(other) + unit * unit).ln()
+    for miss in misses {
+      left: [F64; 3] =
+        arrays.filled_by(axis => miss.by[axis] - share * F64(slips[miss.source][axis]))
+      cost += (length_squared(left) + unit * unit).ln()
     }
 
     if cost < least { (best, least) = (carry, cost) }

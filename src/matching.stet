@@ -1,4 +1,5 @@
 // Works out which speck became which.
+import parallel
 import ./grid { Grid }
 import ./space { Vector }
 
@@ -29,19 +30,25 @@ fn Matching.join(edit self, source: Size, target: Size) {
 
 data Bid { source: Size, first: Size, distance_squared: F64 }
 
-// Matches each predicted place with a speck near it. Where several want one speck, the closest
-// wins.
-pub fn Matching.nearest(predicted: [Vector], specks: [Vector], grid: Grid) -> Matching {
-  var matching = Matching(predicted.size, specks.size), unclaimed = run_lengths(specks)
-  var waiting: List<Size> = List.filled_by(predicted.size, source => source)
+// Matches each speck of the previous frame with one near its predicted place. Where several want
+// one speck, the closest wins.
+pub fn Matching.nearest(
+  specks: [Vector],
+  grid: Grid,
+  previous_size: Size,
+  predict: pure fn(Size) -> Vector,
+) -> Matching {
+  var matching = Matching(previous_size, specks.size), unclaimed = run_lengths(specks)
+  var waiting: List<Size> = List.filled_by(previous_size, source => source)
   for _ in 0..rounds {
-    bids = waiting.filter_map(source => {
-      neighbor = try grid.nearest(predicted[source], first => unclaimed[first] > 0)
-      Bid { source, first: neighbor.first, distance_squared: neighbor.distance_squared }
+    bids = parallel.map(waiting, source => {
+      grid.nearest(predict(source), first => unclaimed[first] > 0).map(neighbor => {
+        Bid { source, first: neighbor.first, distance_squared: neighbor.distance_squared }
+      })
     })
 
     waiting.clear()
-    for bid in in_order_of_service(bids, specks.size) {
+    for bid in in_order_of_service(bids.filter_map(bid => bid), specks.size) {
       if unclaimed[bid.first] == 0 {
         waiting.push(bid.source)
       } else {

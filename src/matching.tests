@@ -1,7 +1,12 @@
 import ./survey { Survey }
 
 fn match_up(predicted: [Vector], specks: [Vector]) -> Matching {
-  Matching.nearest(predicted, specks, Grid(specks, Survey.of(specks)))
+  Matching.nearest(
+    specks,
+    Grid(specks, Survey.of(specks)),
+    predicted.size,
+    source => predicted[source],
+  )
 }
 
 fn on_a_line(xs: [Int]) -> List<Vector> { xs.map(x => [x, 0, 0]) }

@@ -1,4 +1,5 @@
 // Turns each frame into bytes, and decides which matches are worth using.
+import parallel
 import ./delta { Delta, Motion, Tariff }
 import ./learning { Tracking }
 import ./lists { ArrivalCode, DepartureCode, VectorCode }
@@ -49,13 +50,11 @@ fn Packer.cheapest(self, frame: Frame, spread: Survey) -> Packed {
 fn Packer.plan_motion(self, frame: Frame, spread: Survey) -> Plan {
   lattice = learning.choose_lattice(@past_spread, @past.field.lattice.spacing_bits)
   Tracking { update, carry, pairs } = learning.track(@past, lattice, frame.specks, spread)
-  predicted = @past.places_after(@past.velocities(@past.field.updated(update), carry))
-  errors = List.filled_by(
-    predicted.size,
-    source => pairs.targets[source].map(
-      target => space.minus(frame.specks[target], predicted[source])
-    ),
-  )
+  field = @past.field.updated(update)
+  errors = parallel.filled_by(pairs.targets.size, source => pairs.targets[source].map(target => {
+    predicted = @past.predict(source, field.at(@past.frame.specks[source]), carry)
+    space.minus(frame.specks[target], predicted)
+  }))
 
   tariff = choose_tariff(errors, frame, spread)
   var motion = Motion { update, carry, departures: [], errors: [] }

@@ -72,15 +72,15 @@ test "breaking up any match makes the frame longer" (seed: u16, is_flat: Bool, n
   for frame in frames[..2] { _ = packer.pack(frame) }
   plan = packer.plan_motion(frames[2], Survey.of(frames[2].specks))
   motion = plan.change.motion else panic("the plan has no motion")
-  velocities = packer.past.velocities(packer.past.field.updated(motion.update), motion.carry)
-  predicted = packer.past.places_after(velocities)
+  winds = packer.past.winds(packer.past.field.updated(motion.update))
   sources = List.filled_by(60, source => source).filter(source => not motion.departures.has(source))
 
   for at, source in sources {
     var broken = motion
     broken.errors.remove(at)
     broken.departures = (motion.departures + [source]).sorted()
-    arrival = space.plus(predicted[source], motion.errors[at])
+    arrival =
+      space.plus(packer.past.predict(source, winds[source], motion.carry), motion.errors[at])
     change = Delta { ..plan.change, motion: broken, arrivals: plan.change.arrivals + [arrival] }
     expect change.write(plan.tariff).bit_count() > plan.change.write(plan.tariff).bit_count()
   }

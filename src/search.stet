@@ -4,6 +4,7 @@
 // them keeps its shape, so each node of the lattice looks for its own patch in the next frame. A
 // few nodes search far and wide, and each one that's found tells its neighbors where to look.
 import arrays
+import parallel
 import ./flow { Lattice }
 import ./grid { Grid }
 import ./space { Vector }
@@ -37,13 +38,15 @@ type Search {
 }
 
 // Returns how far the predictions around each node are off, which is zero where they're right.
+// `predict` takes an index in `sources`, the previous frame.
 pub fn find_offsets(
   lattice: Lattice,
-  predicted: Predicted,
+  sources: [Vector],
   next: Survey,
   grid: Grid,
+  predict: pure fn(Size) -> Vector,
 ) -> List<Vector> {
-  patches = find_patches(lattice, predicted, next.wide_axes())
+  patches = find_patches(lattice, sources, next.wide_axes(), predict)
   var search = Search { lattice, patches, offsets: List.filled(patches.size, none) }
   var found = List<Int>()
   for node, patch in search.patches {
@@ -54,23 +57,24 @@ pub fn find_offsets(
 
   for node in found { search.offsets[node] = [0; 3] }
   _ = search.spread_from(found, grid)
-  search.search_far(predicted, next, grid)
+
+  // Some nodes are always lost, such as those at the outlet, and aren't worth a wide search.
+  if 4 * search.lost_nodes().size > search.patch_count() {
+    cloud_shift = space.minus(next.center, space.center_of(List.filled_by(sources.size, predict)))
+    search.search_far(
+      max(sources.size / specks_per_far_search, fewest_far_searches),
+      cloud_shift,
+      grid,
+    )
+  }
+
   search.filled_offsets()
 }
 
-// The previous frame's specks, and where each is expected next.
-pub data Predicted { sources: [Vector], places: [Vector] }
-
-// Some nodes are always lost, such as those at the outlet, so this only runs if many are.
-fn Search.search_far(edit self, predicted: Predicted, next: Survey, grid: Grid) {
-  patch_count = @patches.count(patch => patch is not none)
-  if 4 * @lost_nodes().size <= patch_count { return }
-
-  // Look around the prediction, and by turns around where the whole cloud seems to have gone.
-  cloud_shift = space.minus(next.center, space.center_of(predicted.places))
+// Looks around the prediction, and by turns around where the whole cloud seems to have gone.
+fn Search.search_far(edit self, searches: Size, cloud_shift: Vector, grid: Grid) {
   reach = grid.reach_covering(cells_far)
   lost = @lost_nodes()
-  searches = max(predicted.places.size / specks_per_far_search, fewest_far_searches)
   for turn in 0..searches {
     node = lost[(2 * turn + 1) * lost.size / (2 * searches)]
     if @offsets[node] is not none { continue }
@@ -81,11 +85,13 @@ fn Search.search_far(edit self, predicted: Predicted, next: Survey, grid: Grid) 
 
     // A find that no neighbor bears out was probably chance.
     gained = @spread_from([node], grid)
-    if gained.size < min(3, (patch_count + 1) / 2) {
+    if gained.size < min(3, (@patch_count() + 1) / 2) {
       for doubted in gained { @offsets[doubted] = none }
     }
   }
 }
+
+fn Search.patch_count(self) -> Int { @patches.count(patch => patch is not none) }
 
 fn Search.lost_nodes(self) -> List<Int> {
   List
@@ -179,15 +185,20 @@ fn Patch.probe(self, offset: Vector, hits_needed: Int, grid: Grid) -> Sighting? 
   Sighting { offset: space.plus(offset, mean), hits, squared_errors }
 }
 
-fn find_patches(lattice: Lattice, predicted: Predicted, wide_axes: Int) -> List<Patch?> {
-  var members = List.filled(lattice.size(), List<Int>())
-  for source, speck in predicted.sources {
-    if space.is_first_at_place(predicted.sources, source) {
+fn find_patches(
+  lattice: Lattice,
+  sources: [Vector],
+  wide_axes: Int,
+  predict: pure fn(Size) -> Vector,
+) -> List<Patch?> {
+  var members = List.filled(lattice.size(), List<Size>())
+  for source, speck in sources {
+    if space.is_first_at_place(sources, source) {
       members[lattice.nearest_node(speck)].push(source)
     }
   }
 
-  var patches = members.map(group => Patch.of(group, predicted, wide_axes))
+  var patches = parallel.map(members, group => Patch.of(group, sources, wide_axes, predict))
 
   // A patch that's sparse by chance would have targets so large that it's found anywhere.
   tolerances = patches.filter_map(patch => patch?.tolerance_squared).sorted_by(square => square)
@@ -200,18 +211,22 @@ fn find_patches(lattice: Lattice, predicted: Predicted, wide_axes: Int) -> List<
   patches
 }
 
-fn Patch.of(group: [Int], predicted: Predicted, wide_axes: Int) -> Patch? {
+fn Patch.of(
+  group: [Size],
+  sources: [Vector],
+  wide_axes: Int,
+  predict: pure fn(Size) -> Vector,
+) -> Patch? {
   if group.size < patch_size { return none }
-  sources = group.map(source => predicted.sources[source])
-  center = space.center_of(sources)
-  by_distance = List
-    .filled_by(group.size, at => (space.length_squared(space.minus(sources[at], center)), at))
-    .sorted_by(((square, _)) => square)
+  center = space.center_of(group.map(source => sources[source]))
+  var by_distance =
+    group.map(source => (space.length_squared(space.minus(sources[source], center)), source))
+  by_distance.sort_by(((square, _)) => square)
 
   // The patch's own radius shows how dense the smoke is here.
   shrink = (chance_per_target / F64(patch_size)).pow(2.0 / F64(wide_axes))
   Patch {
-    places: arrays.filled_by(rank => predicted.places[group[by_distance[rank].1]]),
+    places: arrays.filled_by(rank => predict(by_distance[rank].1)),
     tolerance_squared: by_distance[patch_size - 1].0 * shrink,
   }
 }

@@ -1,5 +1,6 @@
 // Turns each frame's bytes back into its positions. The packer makes its predictions here too.
 import arrays
+import parallel
 import ./delta { Carry, Delta, Motion }
 import ./flow { Field, Velocity }
 import ./space { Frame, Vector }
@@ -17,28 +18,21 @@ pub fn Unpacker.new() -> Unpacker {
   Unpacker { frame: Frame { axes: 2, specks: [] }, field: Field.still(), slips: [], carry: 0 }
 }
 
-// How fast each speck is expected to go.
-pub fn Unpacker.velocities(self, field: Field, carry: Carry) -> List<Velocity> {
-  List.filled_by(@frame.specks.size, source => {
-    with_slip(field.at(@frame.specks[source]), @slips[source], carry)
-  })
+// The field's velocity at each speck.
+pub fn Unpacker.winds(self, field: Field) -> List<Velocity> {
+  parallel.map(@frame.specks, speck => field.at(speck))
 }
 
-fn with_slip(wind: Velocity, slip: Velocity, carry: Carry) -> Velocity {
-  arrays.filled_by(axis => flow.saturated(wind[axis] + ((slip[axis] * carry) >> delta.carry_bits)))
-}
-
-// Where each speck would be in the next frame, to the nearest unit.
-pub fn Unpacker.places_after(self, velocities: [Velocity]) -> List<Vector> {
-  List.filled_by(
-    @frame.specks.size,
-    source => place_after(@frame.specks[source], velocities[source]),
-  )
-}
-
-fn place_after(speck: Vector, velocity: Velocity) -> Vector {
+// Where a speck is expected in the next frame: moved by its wind and a share of its slip, to the
+// nearest unit.
+pub fn Unpacker.predict(self, source: Size, wind: Velocity, carry: Carry) -> Vector {
   half = 1 << (flow.fine_bits - 1)
-  space.plus(speck, arrays.map(velocity, speed => (speed + half) >> flow.fine_bits))
+  step: Vector = arrays.filled_by(axis => {
+    speed = wind[axis] + ((@slips[source][axis] * carry) >> delta.carry_bits)
+    (speed + half) >> flow.fine_bits
+  })
+
+  space.plus(@frame.specks[source], step)
 }
 
 // Moves on to the frame that these bytes hold. A frame with no motion leaves the field as it was.
@@ -61,24 +55,15 @@ pub fn Unpacker.advance(edit self, bytes: [u8]) {
 // Returns the new positions and slips of the specks that don't depart.
 fn Unpacker.moved(self, motion: Motion) -> (List<Vector>, List<Velocity>) {
   var specks = List<Vector>(), slips = List<Velocity>(), departed = 0
-  for source, speck in @frame.specks {
+  for source, wind in @winds(@field) {
     if motion.departures.get(departed) == source {
       departed += 1
-      continue
+    } else {
+      position = space.plus(@predict(source, wind, motion.carry), motion.errors[specks.size])
+      specks.push(position)
+      slips.push(flow.slip(space.minus(position, @frame.specks[source]), wind))
     }
-
-    wind = @field.at(speck)
-    predicted = place_after(speck, with_slip(wind, @slips[source], motion.carry))
-    position = space.plus(predicted, motion.errors[specks.size])
-    specks.push(position)
-    slips.push(slip_of(space.minus(position, speck), wind))
   }
 
   (specks, slips)
-}
-
-fn slip_of(displacement: Vector, wind: Velocity) -> Velocity {
-  arrays.filled_by(
-    axis => flow.saturated(i128(displacement[axis]) * (1 << flow.fine_bits) - wind[axis])
-  )
 }
