@@ -55,6 +55,8 @@ pub fn Delta.write(self, tariff: Tariff) -> Writer {
 }
 
 pub fn Delta.read(bytes: [u8], previous_size: Size) -> Delta {
+  claim never panics
+
   var reader = Reader(bytes)
   axes = if reader.fixed(1) == 1 { 3 } else { 2 }
   motion = if reader.fixed(1) == 1 { read_motion(edit reader, previous_size, axes) } else { none }

@@ -77,9 +77,12 @@ pub fn DepartureCode.write(self, departures: [Int], edit writer: Writer) {
 }
 
 pub fn read_departures(edit reader: Reader, previous_size: Size) -> List<Int> {
+  claim if succeeds { result.size <= previous_size }
+
   place_bits = reader.width()
   var departures = List<Int>(), cell = 0
   for _ in 0..reader.count() {
+    invariant if departures.last() is some(last) { departures.size - 1 <= last < previous_size }
     cell += reader.gamma_up_to((previous_size >> place_bits) - cell)
     index = (u64(cell) <<% place_bits) | reader.fixed(place_bits)
     if index >= previous_size or departures.last() is some(last) and index <= last {
