@@ -117,3 +117,15 @@ test "--stats has a line for each frame" with scenarios {
     expect stats[1].starts_with("frame 2: 50 matched, 0 departed, 0 arrived, ")
   })
 }
+
+// A round trip would still pass if a change to the predictor spoiled every file that's been packed.
+// This one has a field, slips, departures and arrivals. Never pack it again to mend this test.
+const old_packed: [u8] = embed "../test/golden/smoke.packed"
+const old_recording: [u8] = embed "../test/golden/smoke.txt"
+
+test "a file that the first version packed still unpacks" with scenarios {
+  with_tool(() => {
+    write_file("old", old_packed)
+    expect run_command("unpack old").stdout.bytes == old_recording
+  })
+}

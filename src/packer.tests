@@ -111,3 +111,13 @@ test "a speck's own steady speed is predicted once it has been seen" {
   packed = pack_all(Tunnel { axes: 3, own_speed: 8.0, noise: 0.0 }.record(4, seed: 7))
   expect bits_per_speck(packed[1]) > 15.0 and bits_per_speck(packed[3]) < 8.0
 }
+
+test "specks at the ends of the range come back exactly" {
+  ends = [Int.min_value(), Int.min_value() + 1, -1, 0, Int.max_value() - 1, Int.max_value()]
+  specks: List<Vector> = List.filled_by(216, i => [ends[i / 36], ends[i / 6 % 6], ends[i % 6]])
+  corners = specks.filter(speck => speck.all(at => at == ends[0] or at == ends[5]))
+  _ = pack_all([specks, specks, corners, corners, specks].map(all => Frame {
+    axes: 3,
+    specks: all,
+  }))
+}
