@@ -51,6 +51,7 @@ pub fn choose_lattice(spread: Survey, last_spacing_bits: Width) -> Lattice {
 
 pub data Tracking { update: Update, carry: Carry, pairs: Matching }
 
+// Matches the last frame with these specks, and returns the predictor that suits those matches.
 pub fn track(past: Unpacker, lattice: Lattice, specks: [Vector], spread: Survey) -> Tracking {
   grid = Grid(specks, spread)
   known = past.field.resampled(lattice)

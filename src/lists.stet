@@ -83,6 +83,7 @@ pub fn read_departures(edit reader: Reader, previous_size: Size) -> List<Int> {
   var departures = List<Int>(), cell = 0
   for _ in 0..reader.count() {
     invariant if departures.last() is some(last) { departures.size - 1 <= last < previous_size }
+
     cell += reader.gamma_up_to((previous_size >> place_bits) - cell)
     index = (u64(cell) <<% place_bits) | reader.fixed(place_bits)
     if index >= previous_size or departures.last() is some(last) and index <= last {

@@ -36,14 +36,15 @@ pub fn Packer.pack(edit self, frame: Frame) -> Packed {
 // Between unrelated frames, chance matches can each pay, and still do worse than having none.
 fn Packer.cheapest(self, frame: Frame, spread: Survey) -> Packed {
   previous = @past.frame
-  fresh = Plan.without_motion(frame, spread)
   if previous.specks.is_empty() or frame.specks.is_empty() or previous.axes != frame.axes {
-    return fresh.packed(previous.specks.size)
+    return Plan.without_motion(frame, spread).packed(previous.specks.size)
   }
 
   tracked = @plan_motion(frame, spread).packed(previous.specks.size)
-  if 8 * tracked.bytes.size < frame.specks.size * fresh.tariff.arrival.price() { return tracked }
-  untracked = fresh.packed(previous.specks.size)
+  fewest_bits_untracked =
+    frame.specks.size * ArrivalCode.for_count(frame.specks.size, spread).price()
+  if 8 * tracked.bytes.size < fewest_bits_untracked { return tracked }
+  untracked = Plan.without_motion(frame, spread).packed(previous.specks.size)
   if tracked.bytes.size < untracked.bytes.size { tracked } else { untracked }
 }
 
