@@ -5,6 +5,7 @@
 - **Are positions flat or in space?** Both are taken: two coordinates or three, the same all through a recording. A coordinate is any signed 64-bit number.
 - **What's the standard order?** It's taken to be by x, then y, then z, as numbers.
 - **What does a match "cost"?** It's taken to be bits in the packed file, in the codes that its frame uses.
+- **What counts toward "three frames in memory"?** It's taken to be moments of the recording: the frame in hand, the last one, and each speck's step from the one before that. The working space for matching them is several times their size.
 
 ## Rules that must always hold
 1. Every frame comes back with exactly the positions that went in, duplicates included, in the standard order.
@@ -14,3 +15,10 @@
 5. No more than three frames stay in memory, however long the recording is.
 6. A damaged or cut-off packed file is refused, and never unpacks to wrong positions.
 7. A run that fails leaves the output file as it was, and no run overwrites its own input.
+
+## Other rules
+- Every blank line ends a frame, so two in a row make an empty frame. The last frame needn't have one.
+- Coordinates are separated by spaces or tabs, and may have a sign. The text that comes back has single spaces, LF line ends and a blank line after every frame, whatever went in.
+- A frame has no matches at all if it's no larger that way. That's usual for the first frame, for one of only a few specks, and for one that's unrelated to the last.
+- A frame can only be unpacked after all those before it. On standard output, the frames before any damage are printed, and then the run fails.
+- A packed file must still unpack in later versions. The prediction in flow.stet and unpacker.stet is part of the format, so a change to it needs a new signature.
