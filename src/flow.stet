@@ -1,10 +1,9 @@
 // The coarse velocity field: a velocity at each node of a lattice, blended in between.
 //
 // The unpacker has to predict exactly what the packer did, so this is all in whole numbers.
-import arrays
 import ./codes { Malformed, Reader, Width, Writer }
 import ./lists { VectorCode }
-import ./space { Axes, Vector }
+import ./space { Axes, Vector, map_axes, per_axis }
 
 // Speeds are in 256ths of a unit for each frame.
 pub const fine_bits = 8
@@ -20,7 +19,7 @@ fn saturated(speed: i128) -> Speed { Int(speed.clamp(-max_speed, max_speed)) }
 
 // How much faster than the wind a speck went. This saturates too.
 pub fn slip(displacement: Vector, wind: Velocity) -> Velocity {
-  arrays.filled_by(axis => {
+  per_axis(axis => {
     speed = displacement[axis].clamp(-max_speed, max_speed) * (1 << fine_bits)
     (speed - wind[axis]).clamp(-max_speed, max_speed)
   })
@@ -46,7 +45,7 @@ fn Lattice.indexes(self, node: Int) -> Vector {
 }
 
 fn Lattice.position(self, node: Int) -> Vector {
-  space.plus(@origin, arrays.map(@indexes(node), index => index <<% @spacing_bits))
+  space.plus(@origin, map_axes(@indexes(node), index => index <<% @spacing_bits))
 }
 
 // A point outside the lattice counts as being on its edge.
@@ -66,7 +65,7 @@ fn Lattice.span(self, point: Vector, axis: Int) -> Span {
 }
 
 pub fn Lattice.nearest_node(self, point: Vector) -> Int {
-  @node(arrays.filled_by(axis => {
+  @node(per_axis(axis => {
     span = @span(point, axis)
     span.index + (span.weight >> (weight_bits - 1))
   }))
@@ -138,7 +137,7 @@ inline fn Field.on_edge(self, cell: Cell, node: Int) -> Velocity {
 }
 
 inline fn blend(near: Velocity, far: Velocity, weight: Weight) -> Velocity {
-  arrays.filled_by(axis => near[axis] + (((far[axis] - near[axis]) * weight) >> weight_bits))
+  per_axis(axis => near[axis] + (((far[axis] - near[axis]) * weight) >> weight_bits))
 }
 
 pub fn Field.nudge(edit self, node: Int, by: [F64; 3]) {

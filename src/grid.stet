@@ -2,9 +2,8 @@
 //
 // Cells are cubes that hold a few specks each. They're hashed into a table as large as the frame,
 // so empty space costs nothing. Duplicates share one entry.
-import arrays
 import ./codes { Width }
-import ./space { Vector }
+import ./space { Vector, map_axes, per_axis }
 import ./survey { Survey }
 
 // No lookup tries more of a bucket than this. That keeps matching linear, however crowded it gets.
@@ -34,7 +33,7 @@ pub fn Grid.new(specks: [Vector], survey: Survey) -> Grid {
     cell_bits,
     // These fractions, from the R2 sequence, spread any block of rows evenly over the table.
     strides: [(bucket_count * 7549 / 10_000) | 1, (bucket_count * 5698 / 10_000) | 1, 1],
-    is_thin: arrays.filled_by(axis => survey.is_thin(axis)),
+    is_thin: per_axis(axis => survey.is_thin(axis)),
     starts: List.filled(bucket_count + 1, 0),
     places: List.filled(survey.places, Place { position: [0; 3], first: 0 }),
   }
@@ -105,7 +104,7 @@ pub inline fn Grid.nearest_within(
 // crowded bucket, it only gets some.
 pub fn Grid.each_near(self, point: Vector, reach: Int, visit: fn(Vector)) {
   home = @cell(point)
-  [x_reach, y_reach, z_reach] = arrays.map(@is_thin, is_thin => if is_thin { 1 } else { reach })
+  [x_reach, y_reach, z_reach] = map_axes(@is_thin, is_thin => if is_thin { 1 } else { reach })
   for x in -x_reach..=x_reach {
     for y in -y_reach..=y_reach {
       for z in -z_reach..=z_reach {

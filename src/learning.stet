@@ -3,7 +3,6 @@
 //
 // Only the packer runs this, and what it finds is written into the frame. So a mistake here, or in
 // the floats that it uses, can cost bits but never a position.
-import arrays
 import parallel
 import ./codes { Width }
 import ./delta { Carry }
@@ -11,7 +10,7 @@ import ./flow { Field, Lattice, Update, Velocity }
 import ./grid { Grid }
 import ./matching { Matching }
 import ./search
-import ./space { Vector }
+import ./space { Vector, map_axes, per_axis }
 import ./survey { Survey }
 import ./unpacker { Unpacker }
 
@@ -35,14 +34,14 @@ pub fn choose_lattice(spread: Survey, last_spacing_bits: Width) -> Lattice {
   // Thin smoke in a large box would need too many empty nodes. Three along each axis always do.
   max_nodes = F64(max(spread.places / fewest_specks_per_node, 27))
   loop {
-    origin: Vector = arrays.map(spread.bulk.low, low => low >> spacing_bits << spacing_bits)
-    gaps: [u64; 3] = arrays.filled_by(axis => {
+    origin: Vector = map_axes(spread.bulk.low, low => low >> spacing_bits << spacing_bits)
+    gaps: [u64; 3] = per_axis(axis => {
       extent = space.distance_up(origin[axis], spread.bulk.high[axis])
       if spread.bulk.extent(axis) == 0 { 0 } else { extent.ceil_div(u64(1) << spacing_bits) }
     })
 
     if (F64(gaps[0]) + 1.0) * (F64(gaps[1]) + 1.0) * (F64(gaps[2]) + 1.0) <= max_nodes {
-      return Lattice { origin, spacing_bits, counts: arrays.map(gaps, gap => Int(gap) + 1) }
+      return Lattice { origin, spacing_bits, counts: map_axes(gaps, gap => Int(gap) + 1) }
     }
 
     spacing_bits += 1
@@ -61,7 +60,7 @@ pub fn track(past: Unpacker, lattice: Lattice, specks: [Vector], spread: Survey)
   })
 
   for node, offset in offsets {
-    model.field.nudge(node, arrays.map(offset, units => F64(units) * unit))
+    model.field.nudge(node, map_axes(offset, units => F64(units) * unit))
   }
 
   // In a steady flow, the first rehearsal finds nothing to change.
@@ -123,7 +122,7 @@ data Miss { source: Size, by: [F64; 3] }
 
 fn Miss.of(past: Unpacker, source: Size, position: Vector, wind: Velocity) -> Miss {
   displacement = space.minus(position, past.frame.specks[source])
-  Miss { source, by: arrays.filled_by(axis => F64(displacement[axis]) * unit - F64(wind[axis])) }
+  Miss { source, by: per_axis(axis => F64(displacement[axis]) * unit - F64(wind[axis])) }
 }
 
 fn length_squared(v: [F64; 3]) -> F64 { v[0] * v[0] + v[1] * v[1] + v[2] * v[2] }
@@ -152,7 +151,7 @@ fn fit(edit field: Field, sources: [Vector], misses: [Miss], typical: F64) -> F6
   var total_squares = 0.0, total_weight = 1.0
   for node, sum in sums {
     // The old value counts as one match, which steadies a node that has few.
-    shift: [F64; 3] = arrays.filled_by(axis => sum[axis] / (sum[3] + 1.0))
+    shift: [F64; 3] = per_axis(axis => sum[axis] / (sum[3] + 1.0))
     field.nudge(node, shift)
     total_squares += sum[3] * length_squared(shift)
     total_weight += sum[3]
@@ -169,8 +168,7 @@ fn best_carry(used: Carry, slips: [Velocity], misses: [Miss]) -> Carry {
     share = F64(carry) / F64(1 << delta.carry_bits)
     var cost = 0.0
     for miss in misses {
-      left: [F64; 3] =
-        arrays.filled_by(axis => miss.by[axis] - share * F64(slips[miss.source][axis]))
+      left: [F64; 3] = per_axis(axis => miss.by[axis] - share * F64(slips[miss.source][axis]))
       cost += (length_squared(left) + unit * unit).ln()
     }
 
@@ -185,9 +183,7 @@ fn update_between(known: Field, field: Field, typical: F64) -> Update {
   step_bits = (typical / 4.0).log2().to_int_clamped(0, 44)
   half_step = (1 << step_bits) / 2
   steps: List<Vector> = List.filled_by(field.nodes.size, node => {
-    arrays.filled_by(
-      axis => (field.nodes[node][axis] - known.nodes[node][axis] + half_step) >> step_bits
-    )
+    per_axis(axis => (field.nodes[node][axis] - known.nodes[node][axis] + half_step) >> step_bits)
   })
 
   Update { lattice: field.lattice, step_bits, steps }

@@ -4,9 +4,8 @@
 // those. After a count, each item has the gamma code of how far its cell is past the last one's,
 // and then its place in the cell, in a fixed number of bits. Splitting a gap in two always adds a
 // bit or more, so one more item makes a list longer by at least its `price`, wherever it falls.
-import arrays
 import ./codes { Malformed, Reader, Width, Writer }
-import ./space { Axes, Vector }
+import ./space { Axes, Vector, per_axis }
 import ./survey { Survey }
 
 // A cell's number has to fit in an Int.
@@ -23,7 +22,7 @@ pub fn VectorCode.for_vectors(vectors: [Vector], axes: Axes) -> VectorCode {
   sample = survey.sample_indexes(vectors.size, code_samples)
   VectorCode {
     axes,
-    orders: arrays.filled_by(axis => codes.best_order(sample.map(index => vectors[index][axis]))),
+    orders: per_axis(axis => codes.best_order(sample.map(index => vectors[index][axis]))),
   }
 }
 
@@ -121,7 +120,7 @@ pub fn ArrivalCode.for_count(count: Size, spread: Survey) -> ArrivalCode {
   }
 
   ArrivalCode {
-    axes: arrays.filled_by(axis => AxisCode {
+    axes: per_axis(axis => AxisCode {
       origin: spread.bounds.low[axis],
       cell_bits: cell_bits[axis],
       place_bits: place_bits[axis],

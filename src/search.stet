@@ -3,11 +3,10 @@
 // Once specks move farther than they are apart, the nearest one is no guide. But a small patch of
 // them keeps its shape, so each node of the lattice looks for its own patch in the next frame. A
 // few nodes search far and wide, and each one that's found tells its neighbors where to look.
-import arrays
 import parallel
 import ./flow { Lattice }
 import ./grid { Grid }
-import ./space { Vector }
+import ./space { Vector, map_axes }
 import ./survey { Survey }
 
 const patch_size = 16
@@ -181,7 +180,7 @@ fn Patch.probe(self, offset: Vector, hits_needed: Int, grid: Grid) -> Sighting? 
   }
 
   if hits < hits_needed { return none }
-  mean = arrays.map(total, sum => space.nearest_int(sum / F64(hits)))
+  mean = map_axes(total, sum => space.nearest_int(sum / F64(hits)))
   Sighting { offset: space.plus(offset, mean), hits, squared_errors }
 }
 
@@ -225,8 +224,7 @@ fn Patch.of(
 
   // The patch's own radius shows how dense the smoke is here.
   shrink = (chance_per_target / F64(patch_size)).pow(2.0 / F64(wide_axes))
-  Patch {
-    places: arrays.filled_by(rank => predict(by_distance[rank].1)),
-    tolerance_squared: by_distance[patch_size - 1].0 * shrink,
-  }
+  var places = [[0; 3]; patch_size]
+  for rank in 0..patch_size { places[rank] = predict(by_distance[rank].1) }
+  Patch { places, tolerance_squared: by_distance[patch_size - 1].0 * shrink }
 }

@@ -1,5 +1,4 @@
 // Positions, and the standard order that frames are kept in.
-import arrays
 import sorted/numbers
 
 // A position or a displacement, as x, y and z. In a flat recording, z is 0.
@@ -12,6 +11,12 @@ pub type BitCount = Int where 0 <= it <= 64
 
 // The specks of one moment, in the standard order.
 pub data Frame { axes: Axes, specks: List<Vector> }
+
+pub inline fn per_axis<T: Plain>(f: fn(Int) -> T) -> [T; 3] { [f(0), f(1), f(2)] }
+
+pub inline fn map_axes<T: Plain, U: Plain>(v: [T; 3], f: fn(T) -> U) -> [U; 3] {
+  [f(v[0]), f(v[1]), f(v[2])]
+}
 
 // The standard order is by x, then y, then z.
 pub fn comes_before(a: Vector, b: Vector) -> Bool { (a[0], a[1], a[2]) < (b[0], b[1], b[2]) }
@@ -40,7 +45,7 @@ pub fn center_of(specks: [Vector]) -> Vector {
     for axis in 0..3 { total[axis] += F64(speck[axis]) }
   }
 
-  arrays.map(total, sum => nearest_int(sum / F64(max(specks.size, 1))))
+  map_axes(total, sum => nearest_int(sum / F64(max(specks.size, 1))))
 }
 
 // Whether this speck of a frame isn't a duplicate of the one before it.

@@ -1,9 +1,8 @@
 // Turns each frame's bytes back into its positions. The packer makes its predictions here too.
-import arrays
 import parallel
 import ./delta { Carry, Delta, Motion }
 import ./flow { Field, Velocity }
-import ./space { Frame, Vector }
+import ./space { Frame, Vector, per_axis }
 
 // All that's remembered between frames. Of the frame before this one, only the slips are left.
 pub type Unpacker {
@@ -27,7 +26,7 @@ pub fn Unpacker.winds(self, field: Field) -> List<Velocity> {
 // nearest unit.
 pub fn Unpacker.predict(self, source: Size, wind: Velocity, carry: Carry) -> Vector {
   half = 1 << (flow.fine_bits - 1)
-  step: Vector = arrays.filled_by(axis => {
+  step: Vector = per_axis(axis => {
     speed = wind[axis] + ((@slips[source][axis] * carry) >> delta.carry_bits)
     (speed + half) >> flow.fine_bits
   })
