@@ -1,0 +1,82 @@
+// A speck in one word, which is how the modules in this folder hold it. They take any frame whose
+// coordinates have up to six digits, and leave the rest to the general code in src/.
+import /src/space { Axes, Frame, Vector }
+
+// Each coordinate plus 2^20, in 21 bits, with x highest. So keys sort in the standard order.
+pub type Key = u64
+
+// A difference of two keys, modulo 2^64. One sum moves all three coordinates.
+pub type Offset = u64
+
+pub type Axis = Int where 0 <= it < 3
+
+pub const max_coordinate = 999_999
+pub const field_bits = 21
+const bias = 1 << (field_bits - 1)
+
+// The key of (0, 0, 0), which is also the top bit of each field.
+pub const zero: Key = diagonal(bias)
+
+// The specks of one moment, in the standard order.
+pub data KeyFrame { axes: Axes, keys: List<Key> }
+
+pub inline fn offset(x: Int, y: Int, z: Int) -> Offset {
+  (u64.wrap(x) <<% (2 * field_bits)) +% (u64.wrap(y) <<% field_bits) +% u64.wrap(z)
+}
+
+pub inline fn diagonal(length: Int) -> Offset { offset(length, length, length) }
+
+// A coordinate plus the bias, which is never negative.
+pub inline fn field(key: Key, axis: Axis) -> Int {
+  Int((key >> ((2 - axis) * field_bits)) & ((1 << field_bits) - 1))
+}
+
+pub inline fn coordinate(key: Key, axis: Axis) -> Int { field(key, axis) - bias }
+
+pub inline fn component(by: Offset, axis: Axis) -> Int { coordinate(by +% zero, axis) }
+
+pub inline fn position(key: Key) -> Vector { space.per_axis(axis => coordinate(key, axis)) }
+
+pub inline fn displacement(by: Offset) -> Vector { position(by +% zero) }
+
+// Returns none if a coordinate is longer than the limit.
+pub inline fn offset_within(vector: Vector, limit: Int) -> Offset? {
+  require 0 <= limit < bias
+
+  [x, y, z] = vector
+  if -limit <= min(x, min(y, z)) and max(x, max(y, z)) <= limit { offset(x, y, z) } else { none }
+}
+
+pub inline fn key_of(speck: Vector) -> Key? { zero +% try offset_within(speck, max_coordinate) }
+
+// This is zero if the offset is within `reach`, a diagonal, along every axis. A field that goes
+// below zero in either sum sets its top bit.
+pub inline fn excess(by: Offset, reach: Offset) -> u64 { ((reach +% by) | (reach -% by)) & zero }
+
+pub fn keys_of(specks: [Vector]) -> List<Key>? {
+  var keys = List<Key>()
+  for speck in specks { keys.push(try key_of(speck)) }
+  keys
+}
+
+pub fn KeyFrame.of(frame: Frame) -> KeyFrame? {
+  KeyFrame { axes: frame.axes, keys: try keys_of(frame.specks) }
+}
+
+pub fn KeyFrame.widened(self) -> Frame { Frame { axes: @axes, specks: @keys.map(position) } }
+
+// Work is split by its size alone, so that a recording packs the same on any number of cores.
+pub fn share_count(specks: Size) -> Int {
+  claim 1 <= result <= 8
+
+  (specks / 2048).clamp(1, 8)
+}
+
+// Calls `work` with each number below the count, on whichever core is free.
+pub inline fn share_out<T: Owned>(count: Size, work: pure fn(Size) -> T) -> List<T> {
+  var results: List<T?> = List.filled_by(count, _ => none)
+  results.threaded_each((share, edit result) => { result = work(share) })
+  var done = List<T>()
+  for result in take results { done.push(result else panic("every share is done")) }
+  done
+}

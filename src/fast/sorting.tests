@@ -1,0 +1,35 @@
+import random
+
+// Each axis is spread over its own number of bits, so there are lines, walls and heaps too.
+fn scattered(seed: Int, count: Size) -> List<Key> {
+  var rng = random.new(seed)
+  sides = [1 << rng.below(20), 1 << rng.below(20), 1 << rng.below(20)]
+  List.filled_by(count, _ => {
+    stretch = if rng.chance(0.01) { [999_999; 3] } else { sides }
+    keys.zero +% keys.offset(rng.below(stretch[0]), -rng.below(stretch[1]), rng.below(stretch[2]))
+  })
+}
+
+test "keys sort as a plain sort has them" (seed: u32, sizes: [u8; 3]) {
+  lists = List.filled_by(3, list => scattered(Int(seed) + list / 2, 3 * Int(sizes[list])))
+  expect sorted_keys(lists) == lists.flatten().sorted()
+}
+
+test "so does a frame that's large enough to share out" {
+  lists = List.filled(3, scattered(each(0..6), 3000))
+  expect sorted_keys(lists) == lists.flatten().sorted()
+}
+
+test "equal keys keep their order, whatever the scale" (seed: u32, size: u8, ends: [u8; 2]) {
+  all = scattered(seed, 1 + 3 * Int(size))
+  items = List.filled_by(2 * all.size, index => (all[index % all.size], index))
+  (a, b) = (all[Int(ends[0]) % all.size], all[Int(ends[1]) % all.size])
+  scale = Scale.between(min(a, b), max(a, b), items.size)
+  hands = items.chunks(100).map(chunk => scale.deal(chunk, item => item.0))
+  var sorted = List<(Key, Int)>()
+  for run in scale.runs(hands) {
+    run.each_sorted(hands, item => item.0, bucket => sorted.extend(bucket))
+  }
+
+  expect sorted == items.sorted()
+}
