@@ -4,8 +4,9 @@ import io
 import system
 import ./archive { Damage }
 import ./codes { Malformed }
+import ./input
 import ./packer { Packer }
-import ./recording { BadLine }
+import ./recording { AnyFrame, BadLine }
 import ./unpacker { Unpacker }
 
 // Packs frames of unlabeled particle positions without loss. A recording has a line of two or three
@@ -29,10 +30,26 @@ UnpackOptions is cli.Cli { out as "-o --out FILE" }
 
 data SameFile {}
 
-fn pack(take input: io.Reader, shows_stats: Bool, write: fn([u8]) fails io.Error) {
+type Source = stream(io.Reader) | large_file(io.File)
+
+fn Source.into_reader(take self) -> io.Reader {
+  match take self {
+    :stream(reader) => reader
+    :large_file(file) => file.into_reader()
+  }
+}
+
+fn Source.each_frame<E>(take self, visit: fn(take AnyFrame) fails E) {
+  match take self {
+    :stream(reader) => input.each_frame_of_stream(reader, visit)
+    :large_file(file) => input.each_frame_of_file(file, input.window_bytes, visit)
+  }
+}
+
+fn pack(take source: Source, shows_stats: Bool, write: fn([u8]) fails io.Error) {
   var frames = Packer(), output = archive.Writer.start(write), number = 0
-  recording.each_frame(input, frame => {
-    packed = frames.pack(frame)
+  source.each_frame((take frame) => {
+    packed = frames.pack(frame.widened())
     output.add(packed.bytes, write)
     number += 1
     if shows_stats { io.print_error("frame {number}: {packed.summary()}") }
@@ -41,26 +58,29 @@ fn pack(take input: io.Reader, shows_stats: Bool, write: fn([u8]) fails io.Error
   output.finish(write)
 }
 
-fn unpack(take input: io.Reader, write: fn([u8]) fails io.Error) {
-  var frames = Unpacker()
-  archive.each_frame(edit input, bytes => {
+fn unpack(take source: Source, write: fn([u8]) fails io.Error) {
+  var frames = Unpacker(), reader = source.into_reader()
+  archive.each_frame(edit reader, bytes => {
     frames.advance(bytes)
     write(recording.to_text(frames.frame))
   })
 }
 
-fn open_input(source: Path?, target: Path?) -> io.Reader {
+fn open_input(source: Path?, target: Path?) -> Source {
   if source is some(from) {
     if target is some(to) and io.is_same_file(from, to) { fail SameFile {} }
-    return io.reader(from)
+    reader = io.reader(from)
+    is_large = reader.size() is some(size) and size > input.window_bytes
+    return if is_large { :large_file(io.open(from)) } else { :stream(reader) }
   }
 
-  redirected = io.open_stdin() else return io.stdin()
+  redirected = io.open_stdin() else return :stream(io.stdin())
   if target is some(to) and io.stat(to) is some(output) and output.is_same_file(redirected.stat()) {
     fail SameFile {}
   }
 
-  redirected.into_reader()
+  is_large = redirected.size() > input.window_bytes
+  if is_large { :large_file(redirected) } else { :stream(redirected.into_reader()) }
 }
 
 fn run(command: Command) {

@@ -1,9 +1,15 @@
 // Recordings as text. Each speck has a line of two or three whole numbers, and each blank line ends
 // a frame. The last frame needn't have its blank line.
-import io
+import ./fast/keys { Key, KeyFrame }
+import ./fast/parsing { Sheet }
+import ./fast/sorting
 import ./space { Axes, Frame, Vector }
 
 const blanks = ascii_set(" \t")
+const byte_order_mark: [u8; 3] = [0xef, 0xbb, 0xbf]
+
+// Each list of keys is a job for the sort, so one that's shorter than this is added to.
+const short_list = 4096
 
 pub table Problem | message: Str {
   not_a_number    | "a coordinate isn't a whole number that fits in 64 bits"
@@ -13,51 +19,107 @@ pub table Problem | message: Str {
 
 pub data BadLine { number: Int, problem: Problem }
 
-// Calls `visit` with each frame as soon as it has been read.
-pub fn each_frame<E>(take input: io.Reader, visit: fn(Frame) fails E) {
-  var parser = Parser()
-  input.each_line(line => {
-    if parser.add_line(line) is some(frame) { visit(frame) }
-  })
+pub type Line = blank | speck(Axes, Vector)
 
-  if parser.finish() is some(frame) { visit(frame) }
-}
-
-// Collects lines into frames.
-type Parser { line_number: Int = 0, axes: Axes? = none, specks: List<Vector> = [] }
-
-fn Parser.new() -> Parser { Parser {} }
-
-// Returns a frame if this line ends one.
-fn Parser.add_line(edit self, line: [u8]) -> Frame? {
-  @line_number += 1
+// Takes a line without its ending.
+pub fn read_line(line: [u8]) -> Line {
   var speck: Vector = [0; 3], count = 0, at = line.skip(0, blanks)
   while at < line.size {
-    if count == 3 { fail @bad_line(:wrong_count) }
+    if count == 3 { fail Problem.wrong_count }
     end = at + line[at..].find_in_or_end(blanks)
-    speck[count] = line[at..end].to_int() else fail @bad_line(:not_a_number)
+    speck[count] = line[at..end].to_int() else fail Problem.not_a_number
     count += 1
     at = line.skip(end, blanks)
   }
 
-  if count == 0 { return @end_frame() }
-  axes = Axes.of(count) else fail @bad_line(:wrong_count)
+  if count == 0 { return :blank }
+  :speck(Axes.of(count) else fail Problem.wrong_count, speck)
+}
+
+// A frame is held as keys whenever all of its specks have one.
+pub type AnyFrame = keyed(KeyFrame) | wide(Frame)
+
+pub fn AnyFrame.widened(take self) -> Frame {
+  match take self {
+    :keyed(frame) => frame.widened()
+    :wide(frame) => frame
+  }
+}
+
+// Collects lines into frames, and calls `visit` with each as soon as it has ended.
+pub type Parser {
+  line_number: Int = 0,
+  axes: Axes? = none,
+  lists: List<List<Key>> = [],  // The specks of the frame so far,
+  wide: List<Vector> = [],      // apart from these, which have no keys.
+}
+
+pub fn Parser.new() -> Parser { Parser {} }
+
+// Takes whole lines, and what parsing.parse made of them.
+pub fn Parser.add<E>(edit self, text: [u8], take parsed: Sheet?, visit: fn(take AnyFrame) fails E) {
+  if parsed is some(sheet) and (@axes is none or sheet.axes is none or sheet.axes == @axes) {
+    @add_sheet((take parsed) else panic("it was just seen"), visit)
+    return
+  }
+
+  var rest = text
+  while rest.cut('\n') is (line, some(after)) {
+    @add_line(line.strip_suffix("\r") else line, visit)
+    rest = after
+  }
+}
+
+// Takes what follows the last line end.
+pub fn Parser.finish<E>(edit self, rest: [u8], visit: fn(take AnyFrame) fails E) {
+  if not rest.is_empty() { @add_line(rest, visit) }
+  if not @lists.is_empty() or not @wide.is_empty() { visit(@end_frame()) }
+}
+
+fn Parser.add_sheet<E>(edit self, take sheet: Sheet, visit: fn(take AnyFrame) fails E) {
+  @line_number += sheet.keys.size + sheet.ends.size
+  var start = 0
+  for end in sheet.ends {
+    if end > 0 { @axes = sheet.axes }
+    @add_keys(copy sheet.keys[start..end])
+    visit(@end_frame())
+    start = end
+  }
+
+  @axes = @axes else sheet.axes
+  sheet.keys.remove_range(0, start)
+  @add_keys(take sheet.keys)
+}
+
+fn Parser.add_keys(edit self, take list: List<Key>) {
+  if list.is_empty() { return }
+  if edit @lists.last() is some(last) and last.size < short_list {
+    last.extend(list)
+  } else {
+    @lists.push(list)
+  }
+}
+
+fn Parser.add_line<E>(edit self, text: [u8], visit: fn(take AnyFrame) fails E) {
+  @line_number += 1
+  line = if @line_number == 1 { text.strip_prefix(byte_order_mark) else text } else { text }
+  found = read_line(line) catch problem { fail @bad_line(problem) }
+  :speck(axes, speck) = found else return visit(@end_frame())
   if @axes is some(first) and first != axes { fail @bad_line(:mixed_axes) }
   @axes = axes
-  @specks.push(speck)
-  none
+  if keys.key_of(speck) is some(key) { @add_keys([key]) } else { @wide.push(speck) }
 }
 
-// Returns the last frame, if no blank line ended it.
-fn Parser.finish(edit self) -> Frame? {
-  if @specks.is_empty() { none } else { @end_frame() }
-}
-
-fn Parser.end_frame(edit self) -> Frame {
+fn Parser.end_frame(edit self) -> AnyFrame {
   // Only an empty frame can come before the axes are known, and it's the same with either.
-  frame = Frame { axes: @axes else 2, specks: space.in_standard_order(@specks) }
-  @specks.clear()
-  frame
+  axes = @axes else 2
+  if @wide.is_empty() {
+    return :keyed(KeyFrame { axes, keys: sorting.sorted_keys(@lists.take()) })
+  }
+
+  var specks = @wide.take()
+  for list in @lists.take() { specks.append(list.map(keys.position)) }
+  :wide(Frame { axes, specks: space.in_standard_order(specks) })
 }
 
 fn Parser.bad_line(self, problem: Problem) -> BadLine { BadLine { number: @line_number, problem } }

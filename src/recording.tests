@@ -1,10 +1,12 @@
 fn parse(text: [u8]) -> List<Frame> {
   var parser = Parser(), frames = List<Frame>()
-  for line in text.lines() {
-    if parser.add_line(line) is some(frame) { frames.push(frame) }
-  }
-
-  if parser.finish() is some(frame) { frames.push(frame) }
+  whole = text.find_last('\n').map(last => last + 1) else 0
+  parser.add(
+    text[..whole],
+    parsing.parse(text, 0, whole),
+    (take frame) => frames.push(frame.widened()),
+  )
+  parser.finish(text[whole..], (take frame) => frames.push(frame.widened()))
   frames
 }
 

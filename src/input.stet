@@ -1,0 +1,67 @@
+// Feeds a recording to the parser, from a stream or a large file.
+import io
+import parallel
+import ./fast/keys
+import ./fast/parsing
+import ./recording { AnyFrame, Parser }
+
+// A large file is read a window at a time, on one core, while the others parse the last window.
+pub const window_bytes = 1 << 19
+const shares = 6
+
+// Calls `visit` with each frame as soon as it has been read.
+pub fn each_frame_of_stream<E>(take input: io.Reader, visit: fn(take AnyFrame) fails E) {
+  var parser = Parser(), searched = 0
+  while input.fill(searched + 1) > searched {
+    text = input.buffered()
+    whole = text[searched..].find_last('\n').map(last => searched + last + 1) else 0
+    parser.add(text[..whole], parsing.parse(text, 0, whole), visit)
+    searched = text.size - whole
+    input.skip(whole)
+  }
+
+  parser.finish(input.buffered(), visit)
+}
+
+// As a Reader does, this stops at the size that the file has now, and fails if it gets shorter.
+pub fn each_frame_of_file<E>(file: io.File, window: Size, visit: fn(take AnyFrame) fails E) {
+  require window > 0
+
+  size = file.size()
+  var parser = Parser(), text = List<u8>(), next = List<u8>(), at = 0
+  while at + text.size < size or text.has('\n') {
+    whole = text.find_last('\n').map(last => last + 1) else 0
+    at += whole
+    bounds = line_bounds(text[..whole])
+    wanted = min(max(window, 2 * (text.size - whole)), size - at)
+    (_, sheets) = parallel.both_complete(
+      () => read_exactly(file, at, wanted, edit next),
+      () => keys.share_out(shares, share => parsing.parse(text, bounds[share], bounds[share + 1])),
+    )
+
+    for share, sheet in take sheets {
+      parser.add(text[bounds[share]..bounds[share + 1]], sheet, visit)
+    }
+
+    swap(edit text, edit next)
+  }
+
+  parser.finish(text, visit)
+}
+
+// Divides whole lines into shares of about one size.
+fn line_bounds(text: [u8]) -> List<Size> {
+  List.filled_by(shares + 1, share => {
+    text[..text.size * share / shares].find_last('\n').map(last => last + 1) else 0
+  })
+}
+
+// File.read_at may wait, which a call that runs beside a parallel loop may not.
+fn read_exactly(file: io.File, at: Size, size: Size, edit into: List<u8>) {
+  into.truncate(size)
+  into.grow_to(size, 0)
+  match Disk.read_at(file.handle, at, edit into) {
+    :ok(count) => if count < size { fail file.error(:busy) }
+    :failed(reason) => fail file.error(reason)
+  }
+}
