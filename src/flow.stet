@@ -7,7 +7,7 @@ import ./space { Axes, Vector, map_axes, per_axis }
 
 // Speeds are in 256ths of a unit for each frame.
 pub const fine_bits = 8
-const weight_bits = 16
+pub const weight_bits = 16
 
 const max_speed = 1 << 44
 

@@ -17,6 +17,12 @@ pub fn Unpacker.new() -> Unpacker {
   Unpacker { frame: Frame { axes: 2, specks: [] }, field: Field.still(), slips: [], carry: 0 }
 }
 
+pub fn Unpacker.resume(take frame: Frame, take field: Field, take slips: List<Velocity>, carry: Carry) -> Unpacker {
+  require slips.size == frame.specks.size
+
+  Unpacker { frame, field, slips, carry }
+}
+
 // The field's velocity at each speck.
 pub fn Unpacker.winds(self, field: Field) -> List<Velocity> {
   parallel.map(@frame.specks, speck => field.at(speck))
