@@ -9,7 +9,7 @@
 import leb128
 import cursor/low_bits
 
-const escape = 6
+pub const escape = 6
 
 pub type Width = Int where 0 <= it <= 63
 
@@ -29,6 +29,19 @@ pub fn signed_bits(value: Int, order: Width) -> Int {
 
   high = leb128.zigzag(value) >> order
   order + if high < escape { Int(high) + 1 } else { escape + gamma_bits(high - escape) }
+}
+
+// The signed code of a small folded number, and its length. It has no branch, so it suits vectors.
+pub inline fn short_signed(folded: u32, order: Int) -> (u64, u32) {
+  require 0 <= order < 16
+
+  high = (folded & 0xffff) >> order
+  rest = max(high, escape) - (escape - 1)  // One more than what a gamma code would hold.
+  width = (F32(i32(rest)).bits() >> 23) -% 127
+  zeros = min(high, escape) +% width
+  tail =
+    (rest ^ (u32(1) << Int(width & 31))) | ((folded & ((u32(1) << order) - 1)) <<% Int(width & 31))
+  (u64(2 *% tail +% 1) <<% Int(zeros & 31), zeros +% width +% u32(order + 1))
 }
 
 // Returns the order in which these numbers take the fewest bits.
@@ -80,11 +93,17 @@ pub fn Writer.signed(edit self, value: Int, order: Width) {
   @fixed(folded, order)
 }
 
-pub type Reader { bytes: [u8], position: Int = 0 } where 0 <= position <= 8 * bytes.size
+pub type Reader { bytes: [u8], pub readonly position: Int = 0 }
+  where 0 <= position <= 8 * bytes.size
 
 pub fn Reader.new(bytes: [u8]) -> Reader { Reader { bytes } }
 
 pub fn Reader.bits_left(self) -> Int { 8 * @bytes.size - @position }
+
+pub fn Reader.seek(edit self, position: Size) {
+  if position > 8 * @bytes.size { fail Malformed {} }
+  @position = position
+}
 
 // Fails unless only the last byte's padding is left.
 pub fn Reader.finish(self) {

@@ -78,3 +78,16 @@ test "bits that run out, overflow or are left over are refused" {
   reader = Reader(long_list)
   expect reader.count() fails Malformed {}
 }
+
+test "a short code is the same as a written one" {
+  for order in 0..16 {
+    for folded in 0..300 {
+      for number in [u32(folded), u32(65_535 - 211 * folded)] {
+        (code, length) = short_signed(number, order)
+        written = write([:signed(leb128.from_zigzag(number), order)])
+        expect written.bit_count() == length
+        expect written.finish() == write([:fixed(code, Int(length))]).finish()
+      }
+    }
+  }
+}

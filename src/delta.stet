@@ -65,9 +65,13 @@ pub fn Delta.read(bytes: [u8], previous_size: Size) -> Delta {
   Delta { axes, motion, arrivals }
 }
 
+pub fn read_carry(edit reader: Reader) -> Carry {
+  Carry.of(reader.signed(carry_order)) else fail Malformed {}
+}
+
 fn read_motion(edit reader: Reader, previous_size: Size, axes: Axes) -> Motion {
   update = Update.read(edit reader, axes)
-  carry = Carry.of(reader.signed(carry_order)) else fail Malformed {}
+  carry = read_carry(edit reader)
   departures = lists.read_departures(edit reader, previous_size)
   errors = lists.read_vectors(edit reader, previous_size - departures.size, axes)
   Motion { update, carry, departures, errors }

@@ -39,11 +39,17 @@ pub fn VectorCode.write(self, vectors: [Vector], edit writer: Writer) {
   }
 }
 
+pub fn read_orders(edit reader: Reader, axes: Axes) -> [Width; 3] {
+  var orders: [Width; 3] = [0; 3]
+  for axis in 0..axes { orders[axis] = reader.width() }
+  orders
+}
+
 pub fn read_vectors(edit reader: Reader, count: Size, axes: Axes) -> List<Vector> {
   claim if succeeds { result.size == count }
 
-  var orders: [Width; 3] = [0; 3], vectors = List<Vector>()
-  for axis in 0..axes { orders[axis] = reader.width() }
+  orders = read_orders(edit reader, axes)
+  var vectors = List<Vector>()
   for _ in 0..count {
     var vector: Vector = [0; 3]
     for axis in 0..axes { vector[axis] = reader.signed(orders[axis]) }
@@ -164,7 +170,7 @@ pub fn ArrivalCode.write(self, arrivals: [Vector], edit writer: Writer) {
 pub fn read_arrivals(edit reader: Reader) -> List<Vector> {
   count = reader.count()
   if count == 0 { return [] }
-  axes = [read_axis(edit reader), read_axis(edit reader), read_axis(edit reader)]
+  axes = ArrivalCode.read(edit reader).axes
   cell_bits = axes[0].cell_bits + axes[1].cell_bits + axes[2].cell_bits
   if cell_bits > max_cell_bits { fail Malformed {} }
 
@@ -182,6 +188,10 @@ pub fn read_arrivals(edit reader: Reader) -> List<Vector> {
   }
 
   arrivals
+}
+
+pub fn ArrivalCode.read(edit reader: Reader) -> ArrivalCode {
+  ArrivalCode { axes: [read_axis(edit reader), read_axis(edit reader), read_axis(edit reader)] }
 }
 
 fn read_axis(edit reader: Reader) -> AxisCode {

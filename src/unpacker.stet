@@ -17,7 +17,12 @@ pub fn Unpacker.new() -> Unpacker {
   Unpacker { frame: Frame { axes: 2, specks: [] }, field: Field.still(), slips: [], carry: 0 }
 }
 
-pub fn Unpacker.resume(take frame: Frame, take field: Field, take slips: List<Velocity>, carry: Carry) -> Unpacker {
+pub fn Unpacker.resume(
+  take frame: Frame,
+  take field: Field,
+  take slips: List<Velocity>,
+  carry: Carry,
+) -> Unpacker {
   require slips.size == frame.specks.size
 
   Unpacker { frame, field, slips, carry }
