@@ -40,20 +40,25 @@ fn Writer.block(edit self, bytes: [u8]) -> List<u8> {
   block
 }
 
-// Calls `visit` with each frame's bytes, once their checksum has passed.
-pub fn each_frame<E>(edit input: io.Reader, visit: fn([u8]) fails E) {
+// The frames of a packed file, in turn.
+pub type Blocks { input: io.Reader, checksum: u32 }
+
+pub fn Blocks.open(take input: io.Reader) -> Blocks {
   _ = input.fill(signature.size)
   if not input.buffered().starts_with(signature) { fail Damage.not_packed }
-  var checksum = crc.crc32(0, read_exactly(edit input, u64(signature.size)))
-
-  loop {
-    frame = read_block(edit input, edit checksum)
-    if frame.is_empty() { break }
-    visit(frame)
-  }
-
-  if input.fill(1) > 0 { fail Damage.trailing_bytes }
+  checksum = crc.crc32(0, read_exactly(edit input, u64(signature.size)))
+  Blocks { input, checksum }
 }
+
+// Returns a frame's bytes once their checksum has passed, or none at the end of the file.
+pub fn Blocks.next(edit self) -> List<u8>? {
+  frame = read_block(edit @input, edit @checksum)
+  if not frame.is_empty() { return frame }
+  if @input.fill(1) > 0 { fail Damage.trailing_bytes }
+  none
+}
+
+pub fn Blocks.has_more_at_hand(self) -> Bool { not @input.buffered().is_empty() }
 
 fn read_block(edit input: io.Reader, edit checksum: u32) -> List<u8> {
   has_ended = input.fill(leb128.max_size) < leb128.max_size

@@ -1,13 +1,15 @@
 // The command line, and the files and streams.
 import cli
+import file_changes
+import file_details
 import io
 import system
-import ./archive { Damage }
+import ./archive { Blocks, Damage }
 import ./codes { Malformed }
 import ./input
 import ./packer { Packer }
+import ./playback { Pieces }
 import ./recording { AnyFrame, BadLine }
-import ./unpacker { Unpacker }
 
 // Packs frames of unlabeled particle positions without loss. A recording has a line of two or three
 // whole numbers for each speck, and a blank line after each frame.
@@ -58,12 +60,49 @@ fn pack(take source: Source, shows_stats: Bool, write: fn([u8]) fails io.Error) 
   output.finish(write)
 }
 
-fn unpack(take source: Source, write: fn([u8]) fails io.Error) {
-  var frames = Unpacker(), reader = source.into_reader()
-  archive.each_frame(edit reader, bytes => {
-    frames.advance(bytes)
-    write(recording.to_text(frames.frame))
-  })
+// The function that save_or_print passes can't be called beside a parallel loop, so plain files and
+// standard output are written in ways that can.
+fn unpack(source: Path?, target: Path?) {
+  if target is some(path) and is_plain_file(path) {
+    file_changes.save_by_writer(path, f: (edit file) => {
+      playback.play(
+        open_blocks(source, target),
+        _ => {},
+        text => {
+          for piece in text { file.add(piece) }
+        },
+      )
+    })
+  } else if target is none {
+    io.with_stdout(write => {
+      playback.play(
+        open_blocks(source, target),
+        text => if is_short(text) { write(text.flatten()) },
+        text => if not is_short(text) { print_now(text) },
+      )
+    })
+  } else {
+    io.save_or_print(target, write => {
+      playback.play(open_blocks(source, target), text => write(text.flatten()), _ => {})
+    })
+  }
+}
+
+fn is_short(text: Pieces) -> Bool { text.sum(piece => piece.size) < 1 << 16 }
+
+fn print_now(text: Pieces) {
+  for piece in text { Stdout.write(piece) }
+  if Stdout.flush() is :failed(reason) { fail io.Error { path: "standard output", reason } }
+}
+
+// Whether it's one now, or will be created as one.
+fn is_plain_file(path: Path) -> Bool {
+  found = file_details.metadata(path, follow: false) else return true
+  found.kind is :file
+}
+
+fn open_blocks(source: Path?, target: Path?) -> Blocks {
+  Blocks.open(open_input(source, target).into_reader())
 }
 
 fn open_input(source: Path?, target: Path?) -> Source {
@@ -92,10 +131,7 @@ fn run(command: Command) {
         write => pack(open_input(file?.path(), target), options.stats, write),
       )
     }
-    :unpack(file, options) => {
-      target = options.out?.path()
-      io.save_or_print(target, write => unpack(open_input(file?.path(), target), write))
-    }
+    :unpack(file, options) => unpack(file?.path(), options.out?.path())
   }
 }
 

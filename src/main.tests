@@ -101,10 +101,27 @@ test "a packed file that has lost a whole frame is refused" with scenarios {
   })
 }
 
+test "the frames before any damage are printed" with scenarios {
+  with_tool(() => {
+    packed = packed_sample()
+    write_file("changed", packed[..packed.size - 6])
+    expect run_command("unpack changed")
+      == CommandResult { ..failure(1, Damage.cut_off.message), stdout: "1 2\n3 4\n3 4\n\n\n" }
+  })
+}
+
 test "whatever fails, the output is the old file or the new one" with scenarios {
   with_tool(() => {
     write_file("packed", "old")
     check_all_or_nothing("pack in -o packed")
+  })
+}
+
+test "so it is when unpacking" with scenarios {
+  with_tool(() => {
+    _ = packed_sample()
+    write_file("out", "old")
+    check_all_or_nothing("unpack packed -o out")
   })
 }
 

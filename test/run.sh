@@ -21,3 +21,17 @@ expect_exit 1 "$PROGRAM" unpack recording
 expect_exit 2 "$PROGRAM" pack recording -o recording
 expect_exit 2 "$PROGRAM" pack -o recording < recording
 printf '3 4\n1 2\n\n5 6\n' | cmp - recording
+
+# Output that's lost is noticed, whether a frame's text is long or short.
+if [ -w /dev/full ]; then
+  seq 20000 | sed 's/$/ 1/' | "$PROGRAM" pack -o long
+  expect_exit 2 "$PROGRAM" unpack long > /dev/full
+  expect_exit 2 "$PROGRAM" unpack packed > /dev/full
+fi
+
+# An output that isn't a plain file is written through.
+ln -s unpacked link
+"$PROGRAM" unpack packed -o link
+[ -L link ]
+cmp unpacked expected
+"$PROGRAM" unpack packed -o /dev/stdout | cmp - expected

@@ -49,8 +49,13 @@ pub inline fn offset_within(vector: Vector, limit: Int) -> Offset? {
 
 pub inline fn key_of(speck: Vector) -> Key? { zero +% try offset_within(speck, max_coordinate) }
 
-// This is zero if the offset is within `reach`, a diagonal, along every axis. A field that goes
-// below zero in either sum sets its top bit.
+pub inline fn is_in_range(key: Key) -> Bool {
+  [x, y, z] = position(key)
+  (x.abs() <= max_coordinate) & (y.abs() <= max_coordinate) & (z.abs() <= max_coordinate)
+}
+
+// This is zero if the offset is within `reach`, a diagonal under 2^19, along every axis. A field
+// that goes below zero in either sum sets its top bit.
 pub inline fn excess(by: Offset, reach: Offset) -> u64 { ((reach +% by) | (reach -% by)) & zero }
 
 pub fn keys_of(specks: [Vector]) -> List<Key>? {

@@ -5,10 +5,12 @@ import ./keys { Axis, Key }
 const block_size = 128
 const longest_line = 24
 
+type WordSize = Int where 0 <= it <= 8
+
 // A number with its sign and separator fits in a word, with its first byte lowest.
 data Column {
   words: [u64; block_size] = [0; block_size],
-  sizes: [u8; block_size] = [0; block_size],
+  sizes: [WordSize; block_size] = [0; block_size],
 }
 
 // Room for a block's text, and for the numbers on their way to it.
@@ -35,42 +37,52 @@ pub simd fn Printer.add_lines(edit self, specks: [Key], axes: Axes, edit text: L
       if axes == 3 { spell(eight, 2, '\n', 8 * row, edit @columns[2]) }
     }
 
-    var size = 0
-    for at in 0..block.size {
-      for axis in 0..3 {
-        if axis >= axes { continue }
-        @text.store_le64(size, @columns[axis].words[at])
-        size += @columns[axis].sizes[at]
-      }
-    }
-
+    size = if axes == 3 { @join_columns(block.size, 3) } else { @join_columns(block.size, 2) }
     text.extend(@text[..size])
   }
 }
 
-// Divides by multiplying, in ever narrower lanes: into thousands, then hundreds, then tens.
+inline fn Printer.join_columns(edit self, lines: Size, axes: Axes) -> Size {
+  require lines <= block_size
+
+  var size = 0
+  for at in 0..lines {
+    for axis in 0..axes {
+      @text.store_le64(size, @columns[axis].words[at])
+      size += @columns[axis].sizes[at]
+    }
+  }
+
+  size
+}
+
+// Divides by multiplying: first into three pairs of digits, and then all the pairs at once.
 inline fn spell(specks: [Key; 8], axis: Axis, separator: u8, at: Size, edit column: Column) {
   require at + 8 <= block_size
 
-  var words = [u64(0); 8], sizes = [u64(0); 8]
+  var values = [0; 8], bytes = [u8(0); 64], pairs = [u16(0); 32]
+  for k in 0..8 { values[k] = keys.coordinate(specks[k], axis) }
   for k in 0..8 {
-    value = keys.coordinate(specks[k], axis)
-    size = u64(value.abs())
-    high = (size * 1_099_511_628) >> 40
-    halves = high | ((size -% 1000 * high) <<% 24)
-    hundreds = ((halves *% 41) >> 12) & 0x0f00_000f
-    rests = halves -% hundreds *% 100
-    tens = ((rests *% 103) >> 10) & 0x0f00_000f
-    digits = hundreds | (tens <<% 8) | ((rests -% tens *% 10) <<% 16)
+    size = u64(values[k].abs())
+    (hundreds, myriads) = ((size * 42_949_673) >> 32, (size * 109_951_163) >> 40)
+    (middle, last) = (hundreds -% 100 * myriads, size -% 100 * hundreds)
+    bytes.store_le64(8 * k, myriads | (middle <<% 16) | (last <<% 32))
+  }
 
-    var zeros = u64(0)
-    for power in [10, 100, 1000, 10_000, 100_000] { zeros += u64(size < power) }
-    word = (digits | 0x3030_3030_3030 | (u64(separator) << 48)) >> Int(8 * zeros)
-    words[k] = if value < 0 { (word <<% 8) | '-' } else { word }
-    sizes[k] = 7 + u64(value < 0) -% zeros
+  for k in 0..32 { pairs[k] = bytes.load_le16(2 * k) }
+  for k in 0..32 {
+    tens = (pairs[k] *% 103) >> 10
+    bytes.store_le16(2 * k, tens | ((pairs[k] -% 10 * tens) <<% 8))
   }
 
   for k in 0..8 {
-    (column.words[at + k], column.sizes[at + k]) = (words[k], u8.wrap(sizes[k]))
+    var skipped = 0
+    for power in [10, 100, 1000, 10_000, 100_000] {
+      skipped = if values[k].abs() < power { skipped + 8 } else { skipped }
+    }
+
+    word = (bytes.load_le64(8 * k) | 0x3030_3030_3030 | (u64(separator) << 48)) >> skipped
+    column.words[at + k] = if values[k] < 0 { (word <<% 8) | '-' } else { word }
+    column.sizes[at + k] = (if values[k] < 0 { 8 } else { 7 }) - (skipped >> 3)
   }
 }

@@ -16,8 +16,8 @@ test "keys print as the general code prints them" (specks: List<[Coordinate; 3]>
   })
 }
 
-test "so does every group of three digits, in either half of a number" {
-  all = List.filled_by(1000, n => keys.zero +% keys.offset(n, -1000 * n, 1000 * n + 999))
+test "so do the numbers on both sides of every hundred, and the longest lines" {
+  hundreds = List.filled_by(10_000, n => keys.zero +% keys.offset(100 * n, 100 * n + 99, n))
   longest = List.filled(300, keys.zero -% keys.diagonal(keys.max_coordinate))
-  expect_plain_text(KeyFrame { axes: each(2, 3), keys: all + longest })
+  expect_plain_text(KeyFrame { axes: each(2, 3), keys: hundreds + longest })
 }

@@ -13,10 +13,9 @@ const samples_per_list = 16
 pub type Scale { low: Key, shift: Int, buckets: Int }
   where 0 <= shift < 64 and 1 <= buckets <= max_buckets
 
-// Returns a scale for this many keys, which lie mostly between the two.
-pub fn Scale.between(low: Key, high: Key, count: Size) -> Scale {
-  require low <= high
-
+// Returns a scale for this many keys, which lie mostly among the sample's.
+pub fn Scale.around(sample: [Key], count: Size) -> Scale {
+  (low, high) = (sample.min() else 0, sample.max() else 0)
   wanted = (count / keys_per_bucket).clamp(1, max_buckets)
   shift = min(((high - low) / u64(wanted)).bit_width(), 63)
   Scale { low, shift, buckets: min(Int((high - low) >> shift) + 1, wanted) }
@@ -148,7 +147,7 @@ pub fn sorted_keys(take lists: List<List<Key>>) -> List<Key> {
   })
 
   total = lists.sum(list => list.size)
-  scale = Scale.between(sample.min() else 0, sample.max() else 0, total)
+  scale = Scale.around(sample, total)
   var hands = List<Hand<Key>>()
   for list in take lists { hands.push(Hand { items: list, starts: [] }) }
   hands.threaded_each((_, edit hand) => { hand = scale.deal(hand.items, key => key) })

@@ -24,7 +24,7 @@ test "equal keys keep their order, whatever the scale" (seed: u32, size: u8, end
   all = scattered(seed, 1 + 3 * Int(size))
   items = List.filled_by(2 * all.size, index => (all[index % all.size], index))
   (a, b) = (all[Int(ends[0]) % all.size], all[Int(ends[1]) % all.size])
-  scale = Scale.between(min(a, b), max(a, b), items.size)
+  scale = Scale.around([a, b], items.size)
   hands = items.chunks(100).map(chunk => scale.deal(chunk, item => item.0))
   var sorted = List<(Key, Int)>()
   for run in scale.runs(hands) {
