@@ -3,9 +3,9 @@
 // instead.
 import ./space { Bounds, Vector }
 
-const neighbor_count = 8
+pub const neighbor_count = 8
 const radius_samples = 31
-const bulk_samples = 1024
+pub const bulk_samples = 1024
 
 pub data Survey {
   bounds: Bounds,

@@ -1,5 +1,6 @@
 // A speck in one word, which is how the modules in this folder hold it. They take any frame whose
 // coordinates have up to six digits, and leave the rest to the general code in src/.
+import masks
 import /src/space { Axes, Frame, Vector }
 
 // Each coordinate plus 2^20, in 21 bits, with x highest. So keys sort in the standard order.
@@ -12,6 +13,7 @@ pub type Axis = Int where 0 <= it < 3
 
 pub const max_coordinate = 999_999
 pub const field_bits = 21
+pub const max_reach = 1 << 19
 const bias = 1 << (field_bits - 1)
 
 // The key of (0, 0, 0), which is also the top bit of each field.
@@ -54,9 +56,36 @@ pub inline fn is_in_range(key: Key) -> Bool {
   (x.abs() <= max_coordinate) & (y.abs() <= max_coordinate) & (z.abs() <= max_coordinate)
 }
 
-// This is zero if the offset is within `reach`, a diagonal under 2^19, along every axis. A field
-// that goes below zero in either sum sets its top bit.
+// This is zero if the offset is within `reach`, a diagonal under max_reach, along every axis. A
+// field that goes below zero in either sum sets its top bit.
 pub inline fn excess(by: Offset, reach: Offset) -> u64 { ((reach +% by) | (reach -% by)) & zero }
+
+// A bit for each of 16 keys that's within reach of the center.
+pub inline fn near_x16(others: [Key], center: Key, reach: Int) -> u16 {
+  require others.size == 16
+
+  masks.bitmask_x16(k => excess(others[k] -% center, diagonal(reach)) == 0)
+}
+
+pub inline fn apart(a: Key, b: Key, axis: Axis) -> Int { (field(a, axis) - field(b, axis)).abs() }
+
+// Along the axis where it's greatest.
+pub inline fn distance(a: Key, b: Key) -> Int {
+  max(apart(a, b, 0), max(apart(a, b, 1), apart(a, b, 2)))
+}
+
+// The lowest and highest corners of the box around some keys.
+pub inline fn corners_of<T: Plain>(items: [T], key: fn(T) -> Key) -> (Key, Key) {
+  var low = [u32.max_value(); 3], high = [u32(0); 3]
+  for item in items {
+    for axis in 0..3 {
+      low[axis] = min(low[axis], u32(field(key(item), axis)))
+      high[axis] = max(high[axis], u32(field(key(item), axis)))
+    }
+  }
+
+  (offset(low[0], low[1], low[2]), offset(high[0], high[1], high[2]))
+}
 
 pub fn keys_of(specks: [Vector]) -> List<Key>? {
   var keys = List<Key>()

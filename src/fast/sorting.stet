@@ -2,6 +2,7 @@
 // then each sorts a run of those buckets. The sort is stable.
 import parallel
 import sorted/numbers
+import /src/space
 import /src/survey
 import ./keys { Key }
 
@@ -103,18 +104,10 @@ simd fn sort_pile<T: Plain>(
     return
   }
 
-  var low = [u32.max_value(); 3], high = [u32(0); 3]
-  for item in pile {
-    for axis in 0..3 {
-      low[axis] = min(low[axis], u32(keys.field(key(item), axis)))
-      high[axis] = max(high[axis], u32(keys.field(key(item), axis)))
-    }
-  }
-
-  corner = keys.offset(low[0], low[1], low[2])
-  x_shift = min(64 - (high[0] - low[0]).bit_width(), 63)
-  y_shift = x_shift - (high[1] - low[1]).bit_width()
-  z_shift = y_shift - (high[2] - low[2]).bit_width()
+  (corner, far_corner) = keys.corners_of(pile, key)
+  widths = space.per_axis(axis => u32(keys.apart(corner, far_corner, axis)).bit_width())
+  x_shift = min(64 - widths[0], 63)
+  (y_shift, z_shift) = (x_shift - widths[1], x_shift - widths[1] - widths[2])
   index_mask = (u32(1) << index_bits) - 1
   ranks.grow_to(pile.size, 0)
   edit order = ranks[..pile.size]
