@@ -99,6 +99,35 @@ pub fn KeyFrame.of(frame: Frame) -> KeyFrame? {
 
 pub fn KeyFrame.widened(self) -> Frame { Frame { axes: @axes, specks: @keys.map(position) } }
 
+// The numbers below the count that pass a test, which is made on 64 at a time.
+pub inline fn positions_where(count: Size, test: fn(Size) -> Bool) -> List<u32> {
+  require count < 1 << 32
+
+  var marks = List.filled_by(count / 64, block => masks.bitmask_x64(k => test(64 * block + k)))
+  marks.push(0)
+  for at in count / 64 * 64..count { marks[count / 64] |= u64(test(at)) << (at % 64) }
+
+  // Storing a few too many is quicker than a loop whose length can't be predicted.
+  var found = List.filled(marks.sum(mark => mark.count_ones()) + 8, u32(0)), size = 0
+  for block, mark in marks {
+    var left = mark, at = size
+    size += mark.count_ones()
+    loop {
+      edit eight = found[at..at + 8]
+      for k in 0..8 {
+        eight[k] = u32.wrap(64 * block + masks.first_set_bit(left))
+        left = masks.clear_first_set_bit(left)
+      }
+
+      at += 8
+      if left == 0 { break }
+    }
+  }
+
+  found.truncate(size)
+  found
+}
+
 // Work is split by its size alone, so that a recording packs the same on any number of cores.
 pub fn share_count(specks: Size) -> Int {
   claim 1 <= result <= 8

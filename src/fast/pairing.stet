@@ -1,0 +1,280 @@
+// Works out which speck became which, for one strip of the last frame.
+//
+// It goes in rounds that reach ever farther. Each hashes the specks that are still free into a grid
+// of cubes, and each speck that's still waiting looks at the last two in the cube where it's
+// predicted to be. That takes no branch and a fixed time. It misses a speck that's just over the
+// side of a cube, or in a crowded one, so each round has its cubes somewhere else.
+import hint
+import /src/survey { Survey }
+import ./keys { Key, Offset }
+import ./winds
+
+// For each round, how many specks would be in reach by chance, and the fraction of a cube by which
+// its grid is moved, in 16ths.
+const chances = [0.0005, 0.005, 0.03, 0.2]
+const grid_shifts = [0, 8, 5, 11]
+
+// A match from before this round is unlikely to be chance.
+pub const first_doubtful_round = 3
+
+// A cube has no more than this many free specks, on average.
+const specks_per_cube = 0.6
+
+const block_size = 256
+const source_bits = 28
+pub const max_specks = 1 << source_bits
+
+// A round and a source, with the round highest. The lower of two claims is the better.
+pub type Claim = u32
+pub const unclaimed: Claim = u32.max_value()
+
+pub inline fn round_of(held: Claim) -> u32 { held >> source_bits }
+
+pub inline fn source_of(held: Claim) -> Size { Int(held & (max_specks - 1)) }
+
+// The targets are a range of the next frame, and are numbered from its first. A source with no
+// match has the size of that range for its target.
+pub data Pairs { first: Size, targets: List<u32>, claims: List<Claim> }
+
+pub fn Pairs.end(self) -> Size { @first + @claims.size }
+
+pub fn reach_of(round: Int, spread: Survey) -> Int {
+  (spread.side_holding(chances[round]) / 2.0).to_int_clamped(0, winds.max_error)
+}
+
+// Specks that have no partner yet, and their numbers.
+data Waiting { keys: List<Key>, numbers: List<u32> }
+
+// Takes the predicted places of the strip's specks, and the whole of the next frame.
+pub fn pair_up(aims: [Key], frame: [Key], spread: Survey) -> Pairs {
+  require aims.size < max_specks, frame.size < max_specks
+
+  // No speck of either frame has two partners.
+  tested claim every source, target in result.targets {
+    target == result.claims.size or source_of(result.claims[target]) == source
+  }
+
+  tested claim every target, held in result.claims {
+    held == unclaimed or result.targets[source_of(held)] == target
+  }
+
+  (first, end) = range_in_reach(aims, frame, reach_of(chances.size - 1, spread))
+  targets = frame[first..end]
+  var pairs = Pairs {
+    first,
+    targets: List.filled(aims.size, u32(targets.size)),
+    claims: List.filled(targets.size + 1, unclaimed),
+  }
+
+  var sources = Waiting { keys: [], numbers: numbers_below(aims.size) }
+  var free = Waiting { keys: [], numbers: numbers_below(targets.size) }
+  var chains = Chains { heads: [], links: List.filled(targets.size, 0) }
+  for round in 0..chances.size {
+    if sources.numbers.is_empty() or free.numbers.is_empty() { break }
+    (source_keys, free_keys) = if round == 0 {
+      (aims, targets)
+    } else {
+      (sources.keys[..], free.keys[..])
+    }
+
+    crowding = F64(free_keys.size) / F64(targets.size)
+    grid = Grid.new(round, spread.side_holding(specks_per_cube / crowding), free_keys.size)
+    chains.fill(grid, free_keys, free.numbers)
+    picks = chains.pick(grid, source_keys, targets, keys.diagonal(reach_of(round, spread)))
+    pairs.grant(round, picks, sources.numbers, aims, targets)
+    if round + 1 == chances.size { break }
+
+    nobody = u32(targets.size)
+    sources = still_waiting(round, sources.numbers, aims, pairs.targets, nobody)
+    free = still_waiting(round, free.numbers, targets, pairs.claims, unclaimed)
+  }
+
+  pairs.claims.pop()
+  pairs
+}
+
+simd fn numbers_below(count: Size) -> List<u32> {
+  List.filled_by(count, number => u32.wrap(number))
+}
+
+// The part of the frame that's within reach of any of these places, along x.
+simd fn range_in_reach(aims: [Key], frame: [Key], reach: Int) -> (Size, Size) {
+  var low = u32.max_value(), high = u32(0)
+  for aim in aims {
+    (low, high) = (min(low, u32(keys.field(aim, 0))), max(high, u32(keys.field(aim, 0))))
+  }
+
+  first = frame.partition_point(key => keys.field(key, 0) < Int(low) - reach)
+  (first, max(frame.partition_point(key => keys.field(key, 0) <= Int(high) + reach), first))
+}
+
+// Hashes cubes whose side is a power of two.
+data Grid { shift: Offset, cube_mask: u64, slot_bits: Int where 1 <= it <= 32 }
+
+fn Grid.new(round: Int, longest_side: F64, specks: Size) -> Grid {
+  side = 1 << (u64(longest_side.to_int_clamped(1, 1 << 16)).bit_width() - 1)
+  Grid {
+    shift: keys.diagonal(side * grid_shifts[round] / 16),
+    cube_mask: ~keys.diagonal(side - 1),
+    slot_bits: u64(specks).bit_width() + 1,
+  }
+}
+
+inline fn Grid.hash(self, specks: [Key], edit slots: [u32; block_size]) {
+  require specks.size <= block_size
+
+  (shift, cube_mask, dropped) = (@shift, @cube_mask, 64 - @slot_bits)
+  for at, key in specks {
+    cube = (key +% shift) & cube_mask
+    slots[at] = u32.wrap(((cube ^ (cube >> 29)) *% 0x9e37_79b9_7f4a_7c15) >> dropped)
+  }
+}
+
+// For each slot, the last target that went into it, and for each target, the one before it. Where
+// there's none, they lead to some other target, which is harmless.
+data Chains { heads: List<u32>, links: List<u32> }
+
+simd fn Chains.fill(edit self, grid: Grid, specks: [Key], numbers: [u32]) {
+  require numbers.size == specks.size, specks.size > 0
+
+  @heads.clear()
+  @heads.grow_to(1 << grid.slot_bits, numbers[0])
+  edit heads = @heads[..]
+  edit links = @links[..]
+  var slots = [u32(0); block_size]
+  for first in 0..specks.size by block_size {
+    end = min(first + block_size, specks.size)
+    grid.hash(specks[first..end], edit slots)
+    for at, number in numbers[first..end] { links[number] = replace(edit heads[slots[at]], number) }
+  }
+}
+
+// Returns a target for each aim, or the count of targets where neither of the two is in reach.
+simd fn Chains.pick(self, grid: Grid, aims: [Key], targets: [Key], reach: Offset) -> List<u32> {
+  require @links.size == targets.size
+
+  (heads, links, nobody) = (@heads[..], @links[..], u32(targets.size))
+  var picks = List.filled(aims.size, u32(0)), slots = [u32(0); block_size]
+  var lasts = [u32(0); block_size], last_keys = [Key(0); block_size]
+  var others = [u32(0); block_size], other_keys = [Key(0); block_size]
+  for first in 0..aims.size by block_size {
+    block = aims[first..min(first + block_size, aims.size)]
+    grid.hash(block, edit slots)
+    for at in 0..block.size { lasts[at] = heads[slots[at]] }
+    for at in 0..block.size {
+      other = links[lasts[at]]
+      (others[at], last_keys[at], other_keys[at]) = (other, targets[lasts[at]], targets[other])
+    }
+
+    edit picked = picks[first..first + block.size]
+    for at, aim in block {
+      second = if keys.excess(other_keys[at] -% aim, reach) == 0 { others[at] } else { nobody }
+      picked[at] = if keys.excess(last_keys[at] -% aim, reach) == 0 { lasts[at] } else { second }
+    }
+  }
+
+  picks
+}
+
+simd fn Pairs.grant(
+  edit self,
+  round: Int,
+  picks: [u32],
+  sources: [u32],
+  aims: [Key],
+  targets: [Key],
+) {
+  require picks.size == sources.size, 0 <= round < 15
+
+  rank = u32(round) << source_bits
+  nobody = targets.size
+  var contested = List<(u32, u32)>()
+  edit claims = @claims[..]
+  edit found = @targets[..]
+  for at, pick in picks {
+    if claims[pick] != unclaimed {
+      hint.cold_path()
+      contested.push((pick, sources[at]))
+      continue
+    }
+
+    claims[pick] = rank | sources[at]
+    claims[nobody] = unclaimed
+    found[sources[at]] = pick
+  }
+
+  @settle(contested, rank, aims, targets)
+}
+
+// A source whose pick was taken gets a free duplicate of it if there's one, or else the closer
+// wins.
+fn Pairs.settle(
+  edit self,
+  take contested: List<(u32, u32)>,
+  rank: u32,
+  aims: [Key],
+  targets: [Key],
+) {
+  contested.sort_by_int(((pick, _)) => Int(pick))
+  var spare = 0
+  for at, (pick, source) in contested {
+    if at == 0 or contested[at - 1].0 != pick { spare = Int(pick) }
+    while spare > 0 and targets[spare - 1] == targets[pick] and @claims[spare] != unclaimed {
+      spare -= 1
+    }
+
+    if @claims[spare] == unclaimed {
+      (@claims[spare], @targets[source]) = (rank | source, u32(spare))
+      continue
+    }
+
+    holder = source_of(@claims[pick])
+    if keys.distance(aims[source], targets[pick]) < keys.distance(aims[holder], targets[pick]) {
+      (@claims[pick], @targets[source]) = (rank | source, pick)
+      @targets[holder] = u32(targets.size)
+    }
+  }
+}
+
+// Those of the numbers whose state is still `idle`. In the first round, they're all of the numbers.
+simd fn still_waiting(
+  round: Int,
+  numbers: [u32],
+  specks: [Key],
+  states: [u32],
+  idle: u32,
+) -> Waiting {
+  var left = List<u32>()
+  if round == 0 {
+    left = keys.positions_where(numbers.size, at => states[at] == idle)
+  } else {
+    var count = 0
+    left.grow_to(numbers.size + 1, 0)
+    for number in numbers {
+      left[count] = number
+      count += Int(states[number] == idle)
+    }
+
+    left.truncate(count)
+  }
+
+  Waiting { keys: left.map(number => specks[number]), numbers: left }
+}
+
+// Strips may claim the same speck. It goes to the earliest round, and then to the earliest strip.
+// This takes the claims of one strip, and calls `lose` with each that doesn't stand.
+pub inline fn each_lost_claim(all: [Pairs], strip: Size, lose: fn(Size)) {
+  own = all[strip]
+  for rival_strip, rival in all {
+    (first, end) = (max(own.first, rival.first), min(own.end(), rival.end()))
+    if rival_strip == strip or first >= end { continue }
+    mine = own.claims[first - own.first..end - own.first]
+    theirs = rival.claims[first - rival.first..end - rival.first]
+    handicap = u32(rival_strip < strip)
+    lost = keys.positions_where(mine.size, at => {
+      (mine[at] != unclaimed) & (round_of(theirs[at]) < round_of(mine[at]) + handicap)
+    })
+
+    for at in lost { lose(first - own.first + at) }
+  }
+}
