@@ -44,8 +44,15 @@ fn Lattice.indexes(self, node: Int) -> Vector {
   [node / @counts[2] / @counts[1], node / @counts[2] % @counts[1], node % @counts[2]]
 }
 
-fn Lattice.position(self, node: Int) -> Vector {
+pub fn Lattice.position(self, node: Int) -> Vector {
   space.plus(@origin, map_axes(@indexes(node), index => index <<% @spacing_bits))
+}
+
+// Whether it runs past the end of Int's range, so that some nodes aren't at their own positions.
+fn Lattice.wraps(self) -> Bool {
+  [0, 1, 2].any(axis => {
+    @counts[axis] - 1 > space.distance_up(@origin[axis], Int.max_value()) >> @spacing_bits
+  })
 }
 
 // A point outside the lattice counts as being on its edge.
@@ -69,6 +76,11 @@ pub fn Lattice.nearest_node(self, point: Vector) -> Int {
     span = @span(point, axis)
     span.index + (span.weight >> (weight_bits - 1))
   }))
+}
+
+// How far each corner of a cell is from its first, in node numbers.
+pub fn Lattice.corner_steps(self) -> List<Int> {
+  List.filled_by(8, corner => @node([corner / 4, corner / 2 % 2, corner % 2]))
 }
 
 // The nodes that are one step away along an axis.
@@ -149,6 +161,7 @@ pub fn Field.nudge(edit self, node: Int, by: [F64; 3]) {
 
 // The same flow on another lattice.
 pub fn Field.resampled(self, lattice: Lattice) -> Field {
+  if lattice == @lattice and not lattice.wraps() { return self }
   Field { lattice, nodes: List.filled_by(lattice.size(), node => @at(lattice.position(node))) }
 }
 

@@ -35,3 +35,14 @@ test "an update reads back" (origin: Vector, spacing_bits: Width, step_bits: Wid
   var reader = Reader(bytes)
   expect Update.read(edit reader, 3) == update
 }
+
+test "resampling on the same lattice gives the field's value at each node" (
+  origin: Vector,
+  spacing_bits: Width,
+) {
+  near_the_end = [0, Int.max_value() - each(0, 1 << 40), 0]
+  lattice = Lattice { origin: each(origin, near_the_end), spacing_bits, counts: [3, 2, 2] }
+  field = Field { lattice, nodes: even_field().nodes }
+  expect field.resampled(lattice).nodes
+    == List.filled_by(12, node => field.at(lattice.position(node)))
+}

@@ -18,7 +18,7 @@ const specks_per_node = 60.0
 const fewest_specks_per_node = 16
 const rehearsals = 4
 const miss_samples = 1024
-const carries: List<Carry> = [-8, -6, -4, -2, 0, 2, 4, 6, 8, 10, 12, 14, 15, 16]
+pub const carries: List<Carry> = [-8, -6, -4, -2, 0, 2, 4, 6, 8, 10, 12, 14, 15, 16]
 const unit = F64(1 << flow.fine_bits)
 
 // Returns a lattice over the bulk of a frame. Resampling blurs a field, so nodes stay on multiples
@@ -179,7 +179,7 @@ fn best_carry(used: Carry, slips: [Velocity], misses: [Miss]) -> Carry {
 }
 
 // A step is a fraction of the typical miss. Finer ones would only record noise.
-fn update_between(known: Field, field: Field, typical: F64) -> Update {
+pub fn update_between(known: Field, field: Field, typical: F64) -> Update {
   step_bits = (typical / 4.0).log2().to_int_clamped(0, 44)
   half_step = (1 << step_bits) / 2
   steps: List<Vector> = List.filled_by(field.nodes.size, node => {

@@ -71,6 +71,19 @@ pub inline fn locate(lattice: Lattice, specks: [Key], edit cells: Cells) {
   }
 }
 
+// A range of nodes that has the cells of all these specks, which have to be in order.
+pub fn cells_around(lattice: Lattice, specks: [Key]) -> (Size, Size) {
+  require not specks.is_empty()
+
+  slab = lattice.counts[1] * lattice.counts[2]
+  (slab * slab_of(lattice, specks[0]), slab * (slab_of(lattice, specks[specks.size - 1]) + 1))
+}
+
+fn slab_of(lattice: Lattice, key: Key) -> Int {
+  depth = max(keys.coordinate(key, 0) - lattice.origin[0], 0)
+  min(depth >> lattice.spacing_bits, lattice.counts[0] - 1)
+}
+
 // Moves each key to its predicted place, and sets its slip to what that would be if it landed
 // there.
 pub simd fn Winds.aim(self, carry: Carry, edit specks: [Key], edit slips: [Offset]) {
