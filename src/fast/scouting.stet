@@ -17,11 +17,14 @@ const chance_per_hit = 0.03
 const max_scan = 1 << 15
 const max_votes = 512
 
-// `spacings` is how far to look, in the room that a speck has.
+// How far to look, in spacings between specks.
+pub const near = 0.5
+pub const far = 3.0
+
 pub fn find_offset(aims: [Key], frame: [Key], spread: Survey, spacings: F64) -> Offset? {
   reach = (spacings * spread.side_holding(1.0)).to_int_clamped(1, keys.max_reach / 4)
   tolerance = (spread.side_holding(chance_per_hit) / 2.0).to_int_clamped(0, reach)
-  votes = aims.map(aim => offsets_near(aim, frame, reach))
+  votes = aims.map(aim => indexes_near(aim, frame, reach).map(at => frame[at] -% aim))
   var best = List<Offset>()
   for suggestions in votes.first_items(anchors) {
     for offset in suggestions {
@@ -38,15 +41,15 @@ pub fn find_offset(aims: [Key], frame: [Key], spread: Survey, spacings: F64) -> 
   keys.offset(x, y, z)
 }
 
-simd fn offsets_near(aim: Key, frame: [Key], reach: Int) -> List<Offset> {
-  middle = frame.partition_point(key => key < aim)
-  nearby = frame[max(middle - max_scan / 2, 0)..min(middle + max_scan / 2, frame.size)]
-  first = nearby.partition_point(key => keys.field(key, 0) < keys.field(aim, 0) - reach)
-  window =
-    nearby[first..nearby.partition_point(key => keys.field(key, 0) <= keys.field(aim, 0) + reach)]
-  limit = keys.diagonal(reach)
-  found = keys.positions_where(window.size, at => keys.excess(window[at] -% aim, limit) == 0)
-  found.first_items(max_votes).map(at => window[at] -% aim)
+// The indexes of the specks that are within reach of a place. Of a crowd, it only gets some.
+pub simd fn indexes_near(center: Key, specks: [Key], reach: Int) -> List<Int> {
+  middle = specks.partition_point(key => key < center)
+  x = keys.field(center, 0)
+  first = max(specks.partition_point(key => keys.field(key, 0) < x - reach), middle - max_scan / 2)
+  end = min(specks.partition_point(key => keys.field(key, 0) <= x + reach), middle + max_scan / 2)
+  (window, limit) = (specks[first..end], keys.diagonal(reach))
+  found = keys.positions_where(window.size, at => keys.excess(window[at] -% center, limit) == 0)
+  found.first_items(max_votes).map(at => first + at)
 }
 
 // A vote near the offset, from each speck that has one. It gives up once most have had none.

@@ -1,0 +1,174 @@
+// Tells where the field has lost the flow, and gives those nodes a new guess.
+import /src/flow { Field, Lattice, fine_bits }
+import /src/space { Bounds, Vector, per_axis }
+import /src/survey { Survey }
+import ./history { History }
+import ./keys { Key, Offset }
+import ./scouting
+import ./winds { Cells, Winds, block_size }
+
+// A place has lost the flow if under a quarter of the specks around it are found.
+const found_one_in = 4
+const fewest_to_judge = 12
+
+const scouts = 16
+const specks_per_scout = 48.0
+
+// Of some specks, how many were predicted to be in view, and how many of those were found.
+data Tally { sought: u32 = 0, found: u32 = 0 }
+
+// A tally for each of a run of cells.
+pub type Census { first: Size, tallies: List<Tally> }
+
+// Takes a sample of a strip, in order, with the predicted place of each, and whether it was found.
+pub simd fn Census.of(
+  lattice: Lattice,
+  specks: [Key],
+  aims: [Key],
+  is_found: [Bool],
+  view: Bounds,
+) -> Census {
+  require aims.size == specks.size, is_found.size == specks.size
+
+  if specks.is_empty() { return Census { first: 0, tallies: [] } }
+  (first, end) = winds.cells_around(lattice, specks)
+  (low, high) = (view.low, view.high)
+  var tallies = List.filled(end - first, Tally {}), cells = Cells {}, in_view = [u32(0); block_size]
+  for start in 0..specks.size by block_size {
+    count = min(specks.size - start, block_size)
+    winds.locate(lattice, specks[start..start + count], edit cells)
+    for at, aim in aims[start..start + count] {
+      var is_inside = true
+      for axis in 0..3 {
+        is_inside &= (low[axis] <= keys.coordinate(aim, axis))
+          & (keys.coordinate(aim, axis) <= high[axis])
+      }
+
+      in_view[at] = u32(is_inside)
+    }
+
+    for at, found in is_found[start..start + count] {
+      edit tally = tallies[Int(cells.nodes[at]) - first]
+      tally.sought += in_view[at] | u32(found)
+      tally.found += u32(found)
+    }
+  }
+
+  Census { first, tallies }
+}
+
+// A tally for each node, of the cells that it's a corner of.
+pub type Standing { tallies: List<Tally> }
+
+pub simd fn Standing.of(lattice: Lattice, strips: [Census]) -> Standing {
+  var tallies = List.filled(lattice.size(), Tally {})
+  for corner, step in lattice.corner_steps() {
+    // A lattice that's one node thick has no far side.
+    if [0, 1, 2].any(axis => (corner << axis) & 4 != 0 and lattice.counts[axis] == 1) { continue }
+    for census in strips {
+      edit corners = tallies[min(census.first + step, lattice.size())..]
+      for cell in 0..min(census.tallies.size, corners.size) {
+        corners[cell].sought +%= census.tallies[cell].sought
+        corners[cell].found +%= census.tallies[cell].found
+      }
+    }
+  }
+
+  Standing { tallies }
+}
+
+inline fn Tally.is_lost(self) -> Bool { Int(@found) * found_one_in < @sought }
+
+inline fn Tally.is_found(self) -> Bool { @sought >= fewest_to_judge and not @is_lost() }
+
+// The share of the smoke that's around lost nodes. With none in view, that's all of it.
+pub simd fn Standing.lost_share(self) -> F64 {
+  var lost = 0, all = 0
+  for tally in @tallies {
+    lost +%= if tally.is_lost() { Int(tally.sought) } else { 0 }
+    all +%= tally.sought
+  }
+
+  if all == 0 { 1.0 } else { F64(lost) / F64(all) }
+}
+
+// The two frames that are being matched.
+pub data Scene { past: read History, frame: [Key], spread: Survey }
+
+// Sends scouts to some of the lost nodes, which depend on the pass. Then each node that isn't found
+// is taken to be as far from `expected` as the nearest that are. Returns false if none is found.
+pub fn Scene.rescue(
+  self,
+  edit field: Field,
+  expected: Field,
+  standing: Standing,
+  pass: Int,
+) -> Bool {
+  wind = Winds.of(field) else return false
+  expected_wind = Winds.of(expected) else return false
+  var is_found = standing.tallies.map(tally => tally.is_found())
+  lost =
+    List.filled_by(is_found.size, node => node).filter(node => standing.tallies[node].is_lost())
+  chosen = survey.sample_indexes(lost.size, scouts).map(at => lost[(at + 7 * pass) % lost.size])
+  sightings = keys.share_out(chosen.size, at => {
+    (node, place) = (chosen[at], field.lattice.position(chosen[at]))
+    @scout(place, wind).map(offset => (field.nodes[node], offset))
+      else @scout(place, expected_wind).map(offset => (expected.nodes[node], offset))
+  })
+
+  for at, sighting in sightings {
+    (velocity, offset) = sighting else continue
+    field.nodes[chosen[at]] = velocity
+    nudge_by(edit field, chosen[at], offset)
+    is_found[chosen[at]] = true
+  }
+
+  if not is_found.has(true) { return false }
+  spread_out(edit field, expected, is_found)
+  true
+}
+
+pub fn nudge_by(edit field: Field, node: Int, offset: Offset) {
+  field.nudge(node, per_axis(axis => F64(keys.component(offset, axis) * (1 << fine_bits))))
+}
+
+// How far the predictions around a place are off.
+fn Scene.scout(self, place: Vector, wind: Winds) -> Offset? {
+  center = try keys.key_of(
+    per_axis(axis => place[axis].clamp(@spread.bounds.low[axis], @spread.bounds.high[axis]))
+  )
+  reach = (@spread.side_holding(specks_per_scout) / 2.0).to_int_clamped(1, keys.max_reach / 4)
+  var specks = List<Key>(), slips = List<Offset>()
+  for strip in @past.strips {
+    for at in scouting.indexes_near(center, strip.keys, reach) {
+      specks.push(strip.keys[at])
+      slips.push(strip.slips[at])
+    }
+  }
+
+  wind.aim(@past.carry, edit specks, edit slips)
+  patch = survey.sample_indexes(specks.size, scouting.patch_size).map(at => specks[at])
+  scouting.find_offset(patch, @frame, @spread, scouting.far)
+}
+
+// Works outward from the nodes that are found, a layer at a time.
+fn spread_out(edit field: Field, expected: Field, take is_found: List<Bool>) {
+  lattice = field.lattice
+  var layer = List.filled_by(is_found.size, node => node).filter(node => is_found[node])
+  while not layer.is_empty() {
+    layer =
+      layer.flat_map(node => lattice.neighbors(node)).filter(node => not is_found[node]).sorted()
+    layer.dedup()
+    for node in layer {
+      guides = lattice.neighbors(node).filter(other => is_found[other])
+      shift = per_axis(axis => {
+        total = guides.sum(guide => field.nodes[guide][axis] - expected.nodes[guide][axis])
+        F64(total / guides.size + expected.nodes[node][axis] - field.nodes[node][axis])
+      })
+
+      field.nudge(node, shift)
+    }
+
+    for node in layer { is_found[node] = true }
+  }
+}

@@ -1,0 +1,212 @@
+// Follows the flow from one frame of keys to the next: guesses the field, matches by it, and fits
+// it to the matches. Where that loses the flow, scouts look for it, and it goes round again.
+import /src/delta { Carry }
+import /src/flow { Field, Lattice, Update }
+import /src/learning
+import /src/space { per_axis }
+import ./fitting { Pulls, Sample, unit }
+import ./history { Strip }
+import ./keys { Offset }
+import ./pairing { Pairs }
+import ./rescue { Census, Scene, Standing }
+import ./scouting
+import ./winds { Winds }
+
+const max_passes = 12
+const max_refits = 2
+
+// If more of the flow than this is lost, the general code gets to search for it.
+const most_lost = 0.25
+
+// A large frame is fitted to about one speck in this many.
+const sample_step = 4
+const small_frame = 16_384
+const code_samples = 512
+
+// Some of the smoke may be lost for good, as where it's torn apart. So after a search, this much
+// more has to be lost, or this many frames go by, before there's another.
+const tolerance = 0.02
+const frames_between_searches = 64
+
+// What's known of the flow, besides the field.
+pub data Tracker {
+  change: List<[F32; 3]> = [],  // How each node changed in the last frame,
+  momentum: F32 = 0.0,          // and the share of that which is likely to be repeated.
+  is_gusty: Bool = true,        // Whether the last guess was far off.
+  lost_share: F64 = 0.0,
+  frames: Int = 0,
+}
+
+// The matches for each strip, and the predictor that suits them.
+pub data Tracking {
+  update: Update,
+  field: Field,
+  wind: Winds,
+  carry: Carry,
+  pairs: List<Pairs>,
+  sample: Sample,
+}
+
+// What a pass made of one strip.
+data Report { pairs: Pairs, sample: Sample, census: Census }
+
+// What the last pass came to.
+data Outcome { reports: List<Report>, typical_miss: F32, lost_share: F64 }
+
+// Returns none if much of the flow can't be found, or it's too fast for keys.
+pub fn Tracker.track(edit self, scene: Scene, lattice: Lattice) -> Tracking? {
+  known = scene.past.field.resampled(lattice)
+  var expected = copy known
+  if lattice != scene.past.field.lattice { @change.clear() }
+  for node, change in @change {
+    expected.nudge(node, space.map_axes(change, speed => F64(speed * @momentum)))
+  }
+
+  var fitted = copy expected
+  if @is_gusty and gust(scene, try Winds.of(expected)) is some(offset) {
+    for node in 0..fitted.nodes.size { rescue.nudge_by(edit fitted, node, offset) }
+  }
+
+  bearable = if @frames % frames_between_searches == 0 { 0.0 } else { @lost_share }
+  Outcome { reports, typical_miss, lost_share } =
+    try follow(scene, edit fitted, expected, bearable + tolerance)
+  if lost_share > most_lost { return none }
+
+  update = learning.update_between(known, fitted, F64(typical_miss))
+  field = known.updated(update)
+  wind = try Winds.of(field)
+  @remember(known, expected, field, first_reach(scene))
+  (@lost_share, @frames) = (lost_share, @frames + 1)
+  sample = thinned(reports)
+  var pairs = List<Pairs>()
+  for report in take reports { pairs.push(take report.pairs) }
+  Tracking { update, carry: sample.best_carry(wind, scene.past.carry), field, wind, pairs, sample }
+}
+
+// Matches and fits until the field stays put. In a steady flow, that takes one pass.
+fn follow(scene: Scene, edit field: Field, expected: Field, bearable: F64) -> Outcome? {
+  var pass = 0, was_lost = F64.infinity(), leeway = F32(0)
+  loop {
+    wind = try Winds.of(field)
+    results = keys.share_out(scene.past.strips.size, strip => {
+      found = report(scene, scene.past.strips[strip], wind)
+      pulls = found.sample.pulls(wind, scene.past.carry, leeway)
+      (found, pulls)
+    })
+
+    var reports = List<Report>(), pulls = List<Pulls>()
+    for (found, pull) in take results {
+      reports.push(found)
+      pulls.push(pull)
+    }
+
+    first_shift = fitting.fit(edit field, pulls)
+    var shift = first_shift
+    for _ in 0..max_refits {
+      if shift < typical_of(pulls) / 2.0 { break }
+      refitted = try Winds.of(field)
+      pulls = keys.share_out(reports.size, strip => {
+        reports[strip].sample.pulls(refitted, scene.past.carry, leeway)
+      })
+
+      shift = fitting.fit(edit field, pulls)
+    }
+
+    standing = Standing.of(field.lattice, reports.map(found => found.census))
+    (typical_miss, lost_share) = (typical_of(pulls), standing.lost_share())
+    pass += 1
+    if pass == max_passes { return Outcome { reports, typical_miss, lost_share } }
+
+    // A node that has just been given a guess is still some way off, so its misses need leeway.
+    is_worth_search = bearable < lost_share < was_lost - tolerance / 4.0
+    if is_worth_search and scene.rescue(edit field, expected, standing, pass) {
+      leeway = 2.0 * first_reach(scene)
+    } else if leeway > 0.0 or first_shift > max(first_reach(scene) / 2.0, typical_miss / 3.0) {
+      leeway = 0.0
+    } else {
+      return Outcome { reports, typical_miss, lost_share }
+    }
+
+    was_lost = lost_share
+  }
+}
+
+// How far the first round of pairing reaches, in the field's units.
+fn first_reach(scene: Scene) -> F32 { F32(pairing.reach_of(0, scene.spread) + 1) * unit }
+
+fn typical_of(strips: [Pulls]) -> F32 {
+  max(strips.map(pulls => pulls.typical).sorted_by(typical => typical)[strips.size / 2], unit / 4.0)
+}
+
+// Works out how well the last change foretold this one, and whether the whole flow leapt.
+fn Tracker.remember(edit self, known: Field, expected: Field, field: Field, reach: F32) {
+  var agreement = F32(0), strength = F32(1), surprise = [0; 3]
+  @change.grow_to(field.nodes.size, [0.0; 3])
+  for node, velocity in field.nodes {
+    edit last = @change[node]
+    change = per_axis(axis => F32(velocity[axis] - known.nodes[node][axis]))
+    for axis in 0..3 {
+      surprise[axis] += velocity[axis] - expected.nodes[node][axis]
+    }
+
+    // Each node has the same say, so that the few that are adrift don't decide.
+    weight = 1.0 / (fitting.length_squared(last) + fitting.length_squared(change) + unit * unit)
+    agreement += weight * (change[0] * last[0] + change[1] * last[1] + change[2] * last[2])
+    strength += weight * fitting.length_squared(last)
+    last = change
+  }
+
+  @momentum = (agreement / strength).clamp(0.0, 1.0)
+  @is_gusty = surprise.any(total => F32(total.abs() / field.nodes.size) > reach / 4.0)
+}
+
+// How far the whole flow has moved from the field.
+fn gust(scene: Scene, wind: Winds) -> Offset? {
+  var patch = scene.past.sample(scouting.patch_size)
+  wind.aim(scene.past.carry, edit patch.keys, edit patch.slips)
+  scouting.find_offset(patch.keys, scene.frame, scene.spread, scouting.near)
+    else scouting.find_offset(patch.keys, scene.frame, scene.spread, scouting.far)
+}
+
+simd fn report(scene: Scene, strip: Strip, wind: Winds) -> Report {
+  var aims = copy strip.keys, rests = copy strip.slips
+  wind.aim(scene.past.carry, edit aims, edit rests)
+  pairs = pairing.pair_up(aims, scene.frame, scene.spread)
+
+  step = if scene.frame.size < small_frame { 1 } else { sample_step }
+  count = strip.keys.size / step
+  found = List.filled_by(count, at => pairs.targets[at * step])
+  nobody = u32(pairs.claims.size)
+  matched = keys.positions_where(count, at => found[at] != nobody)
+  var is_sure = List.filled(count, false)
+  for at in matched {
+    is_sure[at] = pairing.round_of(pairs.claims[found[at]]) < pairing.first_doubtful_round
+  }
+
+  specks = List.filled_by(count, at => strip.keys[at * step])
+  places = List.filled_by(count, at => aims[at * step])
+  Report {
+    census: Census.of(wind.lattice, specks, places, is_sure, scene.spread.bounds),
+    sample: Sample {
+      keys: matched.map(at => specks[at]),
+      slips: matched.map(at => strip.slips[Int(at) * step]),
+      targets: matched.map(at => scene.frame[pairs.first + found[at]]),
+    },
+    pairs,
+  }
+}
+
+// Enough of the matches to choose a carry and codes by.
+fn thinned(reports: [Report]) -> Sample {
+  step = max(reports.sum(found => found.sample.keys.size) / code_samples, 1)
+  var thin = Sample {}
+  for found in reports {
+    for at in step / 2..found.sample.keys.size by step {
+      thin.keys.push(found.sample.keys[at])
+      thin.slips.push(found.sample.slips[at])
+      thin.targets.push(found.sample.targets[at])
+    }
+  }
+
+  thin
+}

@@ -1,0 +1,38 @@
+import /src/space { Axes, Frame, Vector }
+import /src/tunnel { Tunnel }
+import ./history { History }
+import ./surveying
+
+// Tracks specks from where nothing is known of the flow.
+fn first_tracking(before: [Vector], after: [Vector]) -> Tracking? {
+  (specks, frame) = (try keys.keys_of(before), try keys.keys_of(after.sorted()))
+  past = History { ..History(), strips: [Strip { keys: specks, slips: specks.map(_ => 0) }] }
+  lattice = learning.choose_lattice(surveying.survey_of(specks), 0)
+  var tracker = Tracker {}
+  tracker.track(Scene { past, frame, spread: surveying.survey_of(frame) }, lattice)
+}
+
+fn Tracking.matched(self) -> Int {
+  @pairs.sum(pairs => pairs.claims.count(held => held != pairing.unclaimed))
+}
+
+test "a sheared wind that carries specks past several others is found" {
+  frames = Tunnel { axes: each(2, 3), wind: 200.0, shear: 0.02 }.record(2, seed: 4)
+  found = try first_tracking(frames[0].specks, frames[1].specks)
+  expect found.matched() > 1150
+  middle = space.center_of(frames[0].specks)
+  expect (found.field.at(middle)[0] - 256 * (10_000 + middle[1]) / 50).abs() < 256
+}
+
+test "two streams that slide past each other are both found" {
+  before = Tunnel { axes: 2, specks: 2000 }.record(1, seed: 2)[0].specks
+  after = before.map(speck => space.plus(speck, [if speck[1] < 2500 { 200 } else { -200 }, 0, 0]))
+  found = try first_tracking(before, after)
+  expect (found.field.at([2000, 500, 0])[0] - 200 * 256).abs() < 256
+  expect (found.field.at([2000, 4000, 0])[0] + 200 * 256).abs() < 256
+}
+
+test "nothing is found between unrelated clouds" {
+  frames = Tunnel { axes: each(2, 3), turnover: 1.0 }.record(2, seed: 2)
+  expect first_tracking(frames[0].specks, frames[1].specks) is none
+}
