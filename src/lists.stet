@@ -146,15 +146,19 @@ fn ArrivalCode.cell(self, speck: Vector) -> Int {
   cell
 }
 
-pub fn ArrivalCode.write(self, arrivals: [Vector], edit writer: Writer) {
-  writer.gamma(u64(arrivals.size))
-  if arrivals.is_empty() { return }
+// Writes what comes before the arrivals themselves.
+pub fn ArrivalCode.write_head(self, count: Size, edit writer: Writer) {
+  writer.gamma(u64(count))
+  if count == 0 { return }
   for axis in @axes {
     writer.signed(axis.origin, 0)
     writer.gamma(u64(axis.cell_bits))
     writer.gamma(u64(axis.place_bits))
   }
+}
 
+pub fn ArrivalCode.write(self, arrivals: [Vector], edit writer: Writer) {
+  @write_head(arrivals.size, edit writer)
   var by_cell = List.filled_by(arrivals.size, index => (@cell(arrivals[index]), index))
   by_cell.sort_by_int(((cell, _)) => cell)
   var last_cell = 0
