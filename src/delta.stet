@@ -15,7 +15,7 @@ import ./lists { ArrivalCode, DepartureCode, VectorCode }
 import ./space { Axes, Vector }
 
 pub const carry_bits = 4
-const carry_order = 2
+pub const carry_order = 2
 
 // How many 16ths of its slip a speck is expected to keep. Heavy specks and small eddies make that
 // most of it. Errors of measurement make it negative, since a speck that's seen too far ahead in

@@ -69,10 +69,15 @@ pub fn DepartureCode.for_count(count: Size, previous_size: Size) -> DepartureCod
 
 pub fn DepartureCode.price(self) -> Int { 1 + @place_bits }
 
+// Writes what comes before the departures themselves.
+pub fn DepartureCode.write_head(self, count: Size, edit writer: Writer) {
+  writer.gamma(u64(@place_bits))
+  writer.gamma(u64(count))
+}
+
 // The indexes have to rise.
 pub fn DepartureCode.write(self, departures: [Int], edit writer: Writer) {
-  writer.gamma(u64(@place_bits))
-  writer.gamma(u64(departures.size))
+  @write_head(departures.size, edit writer)
   var cell = 0
   for index in departures {
     writer.gamma(u64((index >> @place_bits) - cell))

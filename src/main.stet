@@ -7,8 +7,8 @@ import system
 import ./archive { Blocks, Damage }
 import ./codes { Malformed }
 import ./input
-import ./packer { Packer }
 import ./playback { Pieces }
+import ./recorder { Recorder }
 import ./recording { AnyFrame, BadLine }
 
 // Packs frames of unlabeled particle positions without loss. A recording has a line of two or three
@@ -49,9 +49,9 @@ fn Source.each_frame<E>(take self, visit: fn(take AnyFrame) fails E) {
 }
 
 fn pack(take source: Source, shows_stats: Bool, write: fn([u8]) fails io.Error) {
-  var frames = Packer(), output = archive.Writer.start(write), number = 0
+  var frames = Recorder(), output = archive.Writer.start(write), number = 0
   source.each_frame((take frame) => {
-    packed = frames.pack(frame.widened())
+    packed = frames.pack(frame)
     output.add(packed.bytes, write)
     number += 1
     if shows_stats { io.print_error("frame {number}: {packed.summary()}") }

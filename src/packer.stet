@@ -8,7 +8,7 @@ import ./survey { Survey }
 import ./unpacker { Unpacker }
 
 // The packer remembers only what unpacking its own bytes gives, so the two can't drift apart.
-pub type Packer { past: Unpacker, past_spread: Survey }
+pub type Packer { pub readonly past: Unpacker, past_spread: Survey }
 
 pub data Packed { bytes: List<u8>, matched: Int, departed: Int, arrived: Int }
 
@@ -17,6 +17,10 @@ pub fn Packed.summary(self) -> Text {
 }
 
 pub fn Packer.new() -> Packer { Packer { past: Unpacker(), past_spread: Survey.of([]) } }
+
+pub fn Packer.resume(take past: Unpacker) -> Packer {
+  Packer { past_spread: Survey.of(past.frame.specks), past }
+}
 
 pub fn Packer.pack(edit self, frame: Frame) -> Packed {
   // These bytes have been unpacked, and gave this very frame.

@@ -185,6 +185,10 @@ pub fn Layout.of(code: ArrivalCode) -> Layout {
 
 pub fn Layout.all_place_bits(self) -> Width { @cell_shifts[2] }
 
+pub fn Layout.x_cell(self, key: Key) -> Int {
+  (keys.coordinate(key, 0) - @origin[0]) >> @place_bits[0]
+}
+
 pub simd fn Layout.read_arrivals(
   self,
   bytes: [u8],

@@ -18,9 +18,6 @@ const max_refits = 2
 // If more of the flow than this is lost, the general code gets to search for it.
 const most_lost = 0.25
 
-// A large frame is fitted to about one speck in this many.
-const sample_step = 4
-const small_frame = 16_384
 const code_samples = 512
 
 // Some of the smoke may be lost for good, as where it's torn apart. So after a search, this much
@@ -45,6 +42,7 @@ pub data Tracking {
   carry: Carry,
   pairs: List<Pairs>,
   sample: Sample,
+  matched: Size,  // About how many matches there are.
 }
 
 // What a pass made of one strip.
@@ -78,9 +76,18 @@ pub fn Tracker.track(edit self, scene: Scene, lattice: Lattice) -> Tracking? {
   @remember(known, expected, field, first_reach(scene))
   (@lost_share, @frames) = (lost_share, @frames + 1)
   sample = thinned(reports)
+  matched = reports.sum(found => found.sample.keys.size) * sample_step(scene)
   var pairs = List<Pairs>()
   for report in take reports { pairs.push(take report.pairs) }
-  Tracking { update, carry: sample.best_carry(wind, scene.past.carry), field, wind, pairs, sample }
+  Tracking {
+    update,
+    carry: sample.best_carry(wind, scene.past.carry),
+    field,
+    wind,
+    pairs,
+    sample,
+    matched,
+  }
 }
 
 // Matches and fits until the field stays put. In a steady flow, that takes one pass.
@@ -168,12 +175,17 @@ fn gust(scene: Scene, wind: Winds) -> Offset? {
     else scouting.find_offset(patch.keys, scene.frame, scene.spread, scouting.far)
 }
 
+// The field is fitted to one speck in this many.
+fn sample_step(scene: Scene) -> Int {
+  if scene.frame.size < 16_384 { 1 } else { 4 }
+}
+
 simd fn report(scene: Scene, strip: Strip, wind: Winds) -> Report {
   var aims = copy strip.keys, rests = copy strip.slips
   wind.aim(scene.past.carry, edit aims, edit rests)
   pairs = pairing.pair_up(aims, scene.frame, scene.spread)
 
-  step = if scene.frame.size < small_frame { 1 } else { sample_step }
+  step = sample_step(scene)
   count = strip.keys.size / step
   found = List.filled_by(count, at => pairs.targets[at * step])
   nobody = u32(pairs.claims.size)

@@ -12,14 +12,10 @@ fn first_tracking(before: [Vector], after: [Vector]) -> Tracking? {
   tracker.track(Scene { past, frame, spread: surveying.survey_of(frame) }, lattice)
 }
 
-fn Tracking.matched(self) -> Int {
-  @pairs.sum(pairs => pairs.claims.count(held => held != pairing.unclaimed))
-}
-
 test "a sheared wind that carries specks past several others is found" {
   frames = Tunnel { axes: each(2, 3), wind: 200.0, shear: 0.02 }.record(2, seed: 4)
   found = try first_tracking(frames[0].specks, frames[1].specks)
-  expect found.matched() > 1150
+  expect found.matched > 1150
   middle = space.center_of(frames[0].specks)
   expect (found.field.at(middle)[0] - 256 * (10_000 + middle[1]) / 50).abs() < 256
 }

@@ -1,0 +1,186 @@
+// Unpacks a frame that has just been packed, and compares it with what went in. The recording may
+// be deleted afterward, so this is done for every frame.
+//
+// It reads every bit with the unpacker's own code. To be quick, it takes hints from the packer and
+// checks them: where each run of bits begins, and where each speck ends up once they're sorted. And
+// once it has read the same predictor that the packer used, it uses the same predictions.
+import /src/codes { Reader, Width }
+import /src/delta
+import /src/flow { Update }
+import /src/lists { ArrivalCode }
+import ./decoding { Bookmark, ErrorTable, Layout }
+import ./drafting { Arrivals, Draft, Motion, Moves }
+import ./history { Strip }
+import ./keys { Key, KeyFrame, Offset }
+import ./winds
+
+// The bytes don't unpack to the frame.
+pub data Mismatch {}
+
+fn insist(holds: Bool) {
+  if not holds { fail Mismatch {} }
+}
+
+// For a range of the frame, the slip of each speck that one strip led to, as a key. Others have 0.
+data Landings { first: Size, slips: List<Key> }
+
+// Returns the frame with its slips, as an unpacker would remember it.
+pub fn unpacked(draft: Draft, motion: read Motion?, frame: KeyFrame) -> List<Strip> {
+  var reader = Reader(draft.bytes), landings = List<Landings>()
+  insist(2 + Int(reader.fixed(1)) == frame.axes)
+  insist((reader.fixed(1) == 1) == (motion is not none))
+  if motion is some(known) { landings = read_motion(edit reader, draft, known, frame) }
+
+  // With as many specks as the frame has, and one for each of its own, none can be there twice.
+  arrived = reader.count()
+  insist(arrived == draft.arrivals.sum(part => part.indexes.size))
+  insist(arrived + (motion?.matched() else 0) == frame.keys.size)
+  layout = if arrived == 0 { none } else { Layout.of(ArrivalCode.read(edit reader)) }
+  skip_runs(edit reader, draft.arrival_marks)
+  reader.finish()
+
+  count = keys.share_count(frame.keys.size)
+  insist(draft.arrivals.size == count)
+  strips: List<Strip?> = keys.share_out(count, share => {
+    (first, end) = (frame.keys.size * share / count, frame.keys.size * (share + 1) / count)
+    {
+      if layout is some(known) { read_arrivals(draft, share, known, frame.keys) }
+      gathered(frame.keys, first, end, landings, draft.arrivals)
+    } catch _ {
+      none
+    }
+  })
+
+  var all = List<Strip>()
+  for strip in take strips { all.push(strip else fail Mismatch {}) }
+  all
+}
+
+// Each run is checked to end where the next begins.
+fn skip_runs(edit reader: Reader, marks: [Bookmark]) {
+  insist(marks[0] == Bookmark { position: reader.position })
+  reader.seek(marks[marks.size - 1].position)
+}
+
+fn read_motion(
+  edit reader: Reader,
+  draft: Draft,
+  motion: Motion,
+  frame: KeyFrame,
+) -> List<Landings> {
+  insist(Update.read(edit reader, frame.axes) == motion.update)
+  insist(delta.read_carry(edit reader) == motion.carry)
+  place_bits = reader.width()
+  insist(reader.count() == motion.strips.sum(moves => moves.departures.size))
+  skip_runs(edit reader, draft.departure_marks)
+  table = ErrorTable(frame.axes, lists.read_orders(edit reader, frame.axes), motion.matched())
+  skip_runs(edit reader, draft.error_marks.map(position => Bookmark { position }))
+
+  if motion.has_duplicates { check_duplicates(motion.strips, frame.keys) }
+  landed: List<Landings?> = keys.share_out(motion.strips.size, strip => {
+    read_strip(draft, motion.strips, strip, place_bits, table, frame.keys) catch _ { none }
+  })
+
+  var all = List<Landings>()
+  for landings in take landed { all.push(landings else fail Mismatch {}) }
+  all
+}
+
+simd fn read_strip(
+  draft: Draft,
+  strips: [Moves],
+  strip: Size,
+  place_bits: Width,
+  table: ErrorTable,
+  frame: [Key],
+) -> Landings {
+  moves = strips[strip]
+  (aims, rests, targets) = (moves.aimed.keys[..], moves.aimed.slips[..], moves.targets[..])
+  insist(rests.size == aims.size and targets.size == aims.size)
+  start = strips[..strip].sum(earlier => earlier.aimed.keys.size)
+  var departures = List.filled(moves.departures.size, u64(0)), stays = List.filled(aims.size, true)
+  marks = draft.departure_marks[strip..strip + 2]
+  insist(
+    decoding.read_departures(draft.bytes, marks[0], place_bits, start + aims.size, edit departures)
+      == marks[1]
+  )
+  for index in departures {
+    insist(index >= start)
+    stays[Int(index) - start] = false
+  }
+
+  sources = keys.positions_where(stays.size, source => stays[source])
+  var errors = List.filled(sources.size, Offset(0))
+  insist(
+    table.read(draft.bytes, draft.error_marks[strip], edit errors) == draft.error_marks[strip + 1]
+  )
+
+  places = frame[moves.first..moves.end()]
+  var slips = List.filled(places.size, Key(0)), differences = u64(0)
+  for at, source in sources {
+    target = Int(targets[source])
+    insist(target < places.size)
+    differences |= (aims[source] +% errors[at]) ^ places[target]
+    slips[target] = winds.landed(rests[source], errors[at]) +% keys.zero
+  }
+
+  insist(differences == 0)
+  Landings { first: moves.first, slips }
+}
+
+// A stable sort puts a speck after just those duplicates of it that have earlier sources.
+fn check_duplicates(strips: [Moves], frame: [Key]) {
+  var is_placed = List.filled(frame.size, false)
+  for moves in strips {
+    for target in moves.targets {
+      if target >= moves.is_taken.size { continue }
+      at = moves.first + target
+      insist(at == 0 or frame[at - 1] != frame[at] or is_placed[at - 1])
+      is_placed[at] = true
+    }
+  }
+}
+
+fn read_arrivals(draft: Draft, share: Size, layout: Layout, frame: [Key]) {
+  part = draft.arrivals[share]
+  var arrivals = List.filled(part.indexes.size, Key(0)), differences = u64(0)
+  marks = draft.arrival_marks[share..share + 2]
+  insist(layout.read_arrivals(draft.bytes, marks[0], edit arrivals) == marks[1])
+  for at, index in part.indexes { differences |= arrivals[at] ^ frame[part.first + index] }
+  insist(differences == 0)
+}
+
+// Collects the slips of a range of the frame, all of whose specks have to be accounted for.
+simd fn gathered(
+  frame: [Key],
+  first: Size,
+  end: Size,
+  landings: [Landings],
+  arrivals: [Arrivals],
+) -> Strip {
+  var slips = List.filled(end - first + 1, Key(0))
+  for part in arrivals {
+    if part.end <= first or part.first >= end { continue }
+    for index in part.indexes {
+      slips[Int(min(u64.wrap(part.first + index - first), u64(end - first)))] = keys.zero
+    }
+  }
+
+  slips.pop()
+  for landed in landings {
+    (from, to) = (max(first, landed.first), min(end, landed.first + landed.slips.size))
+    if from >= to { continue }
+    edit own = slips[from - first..to - first]
+    for at, slip in landed.slips[from - landed.first..to - landed.first] { own[at] |= slip }
+  }
+
+  // A speck that nothing led to is left with a slip that isn't tame.
+  var are_tame = true
+  for edit slip in slips {
+    slip -%= keys.zero
+    are_tame &= winds.is_tame(slip)
+  }
+
+  insist(are_tame)
+  Strip { keys: copy frame[first..end], slips }
+}

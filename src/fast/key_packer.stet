@@ -1,0 +1,94 @@
+// Packs frames of keys, as packer.stet packs any frames.
+import /src/delta { Tariff }
+import /src/learning
+import /src/lists { ArrivalCode, DepartureCode }
+import /src/packer { Packed }
+import /src/survey { Survey }
+import ./checking
+import ./decoding { Layout }
+import ./drafting { Draft, Motion }
+import ./encoding
+import ./history { History }
+import ./keys { KeyFrame, Offset }
+import ./pairing
+import ./rescue { Scene }
+import ./surveying
+import ./tracking { Tracker, Tracking }
+
+// It remembers only what unpacking its own bytes gives, so the two can't drift apart.
+pub type KeyPacker { pub readonly past: History, past_spread: Survey, tracker: Tracker }
+
+pub fn KeyPacker.resume(take past: History) -> KeyPacker {
+  past_spread = surveying.survey_of(past.strips.flat_map(strip => strip.keys))
+  KeyPacker { past, past_spread, tracker: Tracker {} }
+}
+
+// Returns none, and leaves the past as it was, if the frame is better left to the general code.
+pub fn KeyPacker.pack(edit self, frame: KeyFrame) -> Packed? {
+  previous_size = @past.size()
+  if max(previous_size, frame.keys.size) >= pairing.max_specks { return none }
+  spread = surveying.survey_of(frame.keys)
+  untracked = tariff_for([], 0, 0, frame, spread)
+  untracked_layout = Layout.of(untracked.arrival) catch _ { return none }
+
+  var best: Draft? = none, motion: Motion? = none
+  if previous_size > 0 and not frame.keys.is_empty() and @past.axes == frame.axes {
+    lattice = learning.choose_lattice(@past_spread, @past.field.lattice.spacing_bits)
+    var found = try @tracker.track(Scene { past: @past, frame: frame.keys, spread }, lattice)
+    tariff = choose_tariff(found, previous_size, frame, spread)
+    layout = Layout.of(tariff.arrival) catch _ { return none }
+    motion = Motion.of(@past.strips.take(), found, frame, spread.places < frame.keys.size, tariff)
+    best = Draft.of(frame, motion, tariff, layout)
+  }
+
+  // Between unrelated frames, chance matches can each pay, and still do worse than having none.
+  if 8 * (best?.bytes.size else Int.max_value() / 8)
+      >= frame.keys.size * untracked.arrival.price() {
+    draft = Draft.of(frame, none, untracked, untracked_layout)
+    if draft.bytes.size <= (best?.bytes.size else Int.max_value()) {
+      (best, motion) = (draft, none)
+    }
+  }
+
+  var draft = (take best) else panic("there's always a draft")
+  @past.strips.clear()
+  @past.strips = checking.unpacked(draft, motion, frame) catch _ {
+    panic("a packed frame doesn't unpack to the same positions")
+  }
+
+  (@past.axes, @past_spread) = (frame.axes, spread)
+  matched = motion?.matched() else 0
+  if take motion is some(used) { (@past.field, @past.carry) = (take used.field, used.carry) }
+  Packed {
+    bytes: take draft.bytes,
+    matched,
+    departed: previous_size - matched,
+    arrived: frame.keys.size - matched,
+  }
+}
+
+// Prices depend on how many matches are kept, and that depends on the prices. Two rounds are enough
+// for good codes. Matches are judged afterward, in whichever codes this returns.
+fn choose_tariff(found: Tracking, previous_size: Size, frame: KeyFrame, spread: Survey) -> Tariff {
+  var errors = copy found.sample.keys, rests = copy found.sample.slips
+  found.wind.aim(found.carry, edit errors, edit rests)
+  for at, target in found.sample.targets { errors[at] = target -% errors[at] }
+  matched = min(found.matched, frame.keys.size)
+  first = tariff_for(errors, matched, previous_size, frame, spread)
+  kept = errors.filter(error => first.pays(keys.displacement(error)))
+  tariff_for(kept, matched * kept.size / max(errors.size, 1), previous_size, frame, spread)
+}
+
+fn tariff_for(
+  sample: [Offset],
+  matched: Size,
+  previous_size: Size,
+  frame: KeyFrame,
+  spread: Survey,
+) -> Tariff {
+  Tariff {
+    error: encoding.error_code(sample, frame.axes),
+    departure: DepartureCode.for_count(previous_size - matched, previous_size),
+    arrival: ArrivalCode.for_count(frame.keys.size - matched, spread),
+  }
+}

@@ -1,0 +1,107 @@
+import ./codes { Reader }
+import ./delta { Delta, Tariff }
+import ./fast/keys { KeyFrame }
+import ./flow { Update }
+import ./lists { ArrivalCode, DepartureCode, VectorCode }
+import ./space { Axes, Frame, Vector }
+import ./tunnel { Tunnel }
+import ./unpacker { Unpacker }
+
+data Result { packed: Packed, is_keyed: Bool }
+
+// Every frame is also unpacked by the general code, which has to be left with the same slips.
+fn record_all(frames: [Frame]) -> List<Result> {
+  var recorder = Recorder(), general = Unpacker()
+  frames.map(frame => {
+    packed = recorder.pack(KeyFrame.of(frame).map(keyed => AnyFrame.keyed(keyed)) else :wide(frame))
+    expect packed.matched + packed.departed == general.frame.specks.size
+    expect packed.matched + packed.arrived == frame.specks.size
+    expect_matches_to_pay(packed, general.frame.specks.size)
+    general.advance(packed.bytes)
+    expect general.frame == frame
+    if recorder is :keyed(packer) { expect packer.past.widened().slips == general.slips }
+    Result { packed, is_keyed: recorder is :keyed(_) }
+  })
+}
+
+// This takes the prices from the frame's own bytes.
+fn expect_matches_to_pay(packed: Packed, previous_size: Size) {
+  change = Delta.read(packed.bytes, previous_size)
+  motion = change.motion else return
+  expect motion.errors.size == packed.matched
+  if change.arrivals.is_empty() { return }  // Then their code isn't written.
+
+  var reader = Reader(packed.bytes)
+  _ = reader.fixed(2)
+  _ = (Update.read(edit reader, change.axes), delta.read_carry(edit reader))
+  var ahead = copy reader
+  departure = DepartureCode { place_bits: ahead.width() }
+  _ = lists.read_departures(edit reader, previous_size)
+  start = reader.position
+  error = VectorCode { axes: change.axes, orders: lists.read_orders(edit reader, change.axes) }
+  reader.seek(start)
+  _ = (lists.read_vectors(edit reader, packed.matched, change.axes), reader.count())
+  tariff = Tariff { error, departure, arrival: ArrivalCode.read(edit reader) }
+  expect motion.errors.all(each => tariff.pays(each))
+}
+
+fn general_size(frames: [Frame]) -> Int {
+  var packer = Packer()
+  frames.sum(frame => packer.pack(frame).bytes.size)
+}
+
+test "any smoke comes back exactly" (seed: u16, axes: Axes, knobs: [u8; 4]) {
+  tunnel = Tunnel {
+    axes,
+    specks: 300,
+    spacing: [2.0, 20.0, 300.0, 30_000.0][knobs[0] % 4],
+    wind: F64(knobs[1]) / 4.0,
+    noise: F64(knobs[2]) / 64.0,
+    turnover: F64(knobs[3]) / 512.0,
+  }
+
+  _ = record_all(tunnel.record(3, seed))
+}
+
+test "keys take the usual flows, and pack them about as well as the general code" {
+  set_time_limit(120s)
+  axes: Axes = each(2, 3)
+  frames = each(
+    Tunnel { axes },
+    Tunnel { axes, wind: 10.0, shear: 0.01 },
+    Tunnel { axes, wind: 200.0, shear: 0.02, turnover: 0.2 },
+    Tunnel { axes, own_speed: 3.0, noise: 0.0 },
+  ).record(4, seed: 3)
+
+  results = record_all(frames)
+  expect results.all(result => result.is_keyed)
+  expect 100 * results.sum(result => result.packed.bytes.size) < 105 * general_size(frames)
+}
+
+test "so they do when frames are shared out, and have duplicates with different slips" {
+  set_time_limit(120s)
+  frames = Tunnel { axes: each(2, 3), specks: 3200, wind: 150.0 }.record(3, seed: 5).map(frame => {
+    twins = frame.specks.filter(speck => speck[1] % 2 == 0)
+    Frame { ..frame, specks: (frame.specks + twins + twins.first_items(99)).sorted() }
+  })
+
+  results = record_all(frames)
+  expect results.all(result => result.is_keyed) and results[2].packed.matched > 2800
+}
+
+test "either packer takes over from the other" {
+  calm = Tunnel { axes: 3, specks: 400, wind: 10.0 }.record(7, seed: 5)
+  stray = Frame { axes: 3, specks: calm[2].specks + [[1 << 40, 0, 0]] }
+  empty = Frame { axes: 3, specks: [] }
+  other = Tunnel { axes: 3, specks: 400 }.record(2, seed: 6)
+  results = record_all(calm[..2] + [stray] + calm[3..5] + [empty] + calm[5..] + other)
+  expect results.map(result => Int(result.is_keyed)) == [1, 1, 0, 0, 1, 0, 1, 1, 0, 1]
+  expect results.map(result => Int(result.packed.matched > 350)) == [0, 1, 1, 1, 1, 0, 0, 1, 0, 1]
+}
+
+test "specks at the ends of the range of keys come back exactly" {
+  ends = [-999_999, -999_998, -1, 0, 1, 999_998, 999_999]
+  specks: List<Vector> = List.filled_by(343, i => [ends[i / 49], ends[i / 7 % 7], ends[i % 7]])
+  heap = List.filled(300, specks[each(0, 342)])
+  _ = record_all([specks, specks, heap, heap, specks].map(all => Frame { axes: 3, specks: all }))
+}
