@@ -10,6 +10,7 @@ import leb128
 import cursor/low_bits
 
 pub const escape = 6
+pub const max_short = 4095
 
 pub type Width = Int where 0 <= it <= 63
 
@@ -31,17 +32,18 @@ pub fn signed_bits(value: Int, order: Width) -> Int {
   order + if high < escape { Int(high) + 1 } else { escape + gamma_bits(high - escape) }
 }
 
-// The signed code of a small folded number, and its length. It has no branch, so it suits vectors.
-pub inline fn short_signed(folded: u32, order: Int) -> (u64, u32) {
+// The signed code of a folded number up to max_short, and its length. It has no branch, so it suits
+// vectors, where some lanes may hold anything.
+pub inline fn short_signed(folded: u32, order: Int) -> (u32, u32) {
   require 0 <= order < 16
 
-  high = (folded & 0xffff) >> order
+  high = folded >> order
   rest = max(high, escape) - (escape - 1)  // One more than what a gamma code would hold.
-  width = (F32(i32(rest)).bits() >> 23) -% 127
-  zeros = min(high, escape) +% width
-  tail =
-    (rest ^ (u32(1) << Int(width & 31))) | ((folded & ((u32(1) << order) - 1)) <<% Int(width & 31))
-  (u64(2 *% tail +% 1) <<% Int(zeros & 31), zeros +% width +% u32(order + 1))
+  width = ((F32(i32.wrap(rest)).bits() >> 23) -% 127) & 31
+  zeros = min(high, escape) + width
+  low = folded & ((u32(1) << order) - 1)
+  tail = (rest ^ (u32(1) << Int(width))) | (low <<% Int(width))
+  ((2 *% tail +% 1) <<% Int(zeros & 31), zeros + width + u32(order + 1))
 }
 
 // Returns the order in which these numbers take the fewest bits.

@@ -82,7 +82,7 @@ test "bits that run out, overflow or are left over are refused" {
 test "a short code is the same as a written one" {
   for order in 0..16 {
     for folded in 0..300 {
-      for number in [u32(folded), u32(65_535 - 211 * folded)] {
+      for number in [u32(folded), u32(max_short - 13 * folded)] {
         (code, length) = short_signed(number, order)
         written = write([:signed(leb128.from_zigzag(number), order)])
         expect written.bit_count() == length

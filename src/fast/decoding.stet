@@ -39,7 +39,7 @@ pub fn ErrorTable.new(axes: Axes, orders: [Width; 3], count: Size) -> ErrorTable
         if codes.signed_bits(value, orders[axis]) > room { break }
         (more, more_length) = codes.short_signed(u32(folded), orders[axis])
         moved = error +% (u64.wrap(value) <<% ((2 - axis) * keys.field_bits))
-        known.push((code | (more << length), length + Int(more_length), moved))
+        known.push((code | (u64(more) << length), length + Int(more_length), moved))
       }
     }
   }

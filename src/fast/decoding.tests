@@ -16,12 +16,19 @@ fn Change.widened(self) -> Delta {
   }
 }
 
-test "frames read as the general code reads them" (seed: u16, axes: Axes, noise: u8) {
+test "frames read as the general code reads them, if their errors fit" (
+  seed: u16,
+  axes: Axes,
+  noise: u8,
+) {
   var packer = Packer(), previous_size = 0
   tunnel = Tunnel { axes, specks: 300, spacing: 2000.0, noise: F64(noise) / 8.0, turnover: 0.2 }
   for frame in tunnel.record(2, seed) {
     bytes = packer.pack(frame).bytes
-    expect Change.read(bytes, previous_size)?.widened() == Delta.read(bytes, previous_size)
+    general = Delta.read(bytes, previous_size)
+    errors = general.motion?.errors[..] else []
+    fits = errors.all(error => error.all(length => length.abs() <= winds.max_error))
+    expect Change.read(bytes, previous_size)?.widened() == if fits { general } else { none }
     previous_size = frame.specks.size
   }
 }

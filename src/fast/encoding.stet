@@ -7,7 +7,7 @@ import /src/lists { VectorCode }
 import /src/space { Axes }
 import ./decoding { Bookmark, Layout }
 import ./keys { Key, Offset }
-import ./winds { block_size }
+import ./winds
 
 // Up to 56 bits, above a byte that has their count.
 type Code = u64
@@ -15,6 +15,9 @@ const max_code_bits = 56
 
 // No order above this suits an error that fits.
 const max_order = 10
+
+// Stands in for an error that can't be written.
+const unfit: Offset = keys.zero
 
 inline fn code_of(bits: u64, length: u64) -> Code { (bits <<% 8) | length }
 
@@ -33,8 +36,7 @@ pub fn Bits.finish(take self) -> List<u8> { take @bytes }
 
 simd fn Bits.add_codes(edit self, all: [Code]) {
   var at = @count / 8, pending = u64(@count % 8)
-  @count += all.sum(code => Int(code & 0xff))
-  @bytes.grow_to(@count / 8 + 8, 0)
+  @bytes.grow_to(at + max_code_bits / 8 * all.size + 8, 0)
   edit out = @bytes[..]
   var word = u64(out[at])
   for code in all {
@@ -46,6 +48,7 @@ simd fn Bits.add_codes(edit self, all: [Code]) {
     pending &= 7
   }
 
+  @count = 8 * at + Int(pending)
   @bytes.truncate(@count.ceil_div(8))
 }
 
@@ -146,17 +149,19 @@ inline fn order_of_cells(items: [u64], place_bits: Width) -> List<u32> {
   order
 }
 
-// An error that's too large has a code too, though it's never written.
-inline fn folded(error: Offset, axis: keys.Axis) -> u32 {
-  value = i32(keys.component(error, axis))
-  min(u32.wrap((value <<% 1) ^ (value >> 31)), 0xffff)
+// Folds one component of an error, which is in the low bits as a key's field.
+inline fn folded(field: u32) -> u32 {
+  value = i32.wrap((field ^ (1 << (keys.field_bits - 1))) <<% (32 - keys.field_bits))
+    >> (32 - keys.field_bits)
+  u32.wrap((value <<% 1) ^ (value >> 31))
 }
 
 // Returns the code in which these errors take the fewest bits, give or take a fluke.
 pub simd fn error_code(errors: [Offset], axes: Axes) -> VectorCode {
   var orders: [Width; 3] = [0; 3]
   for axis in 0..axes {
-    column = errors.map(error => folded(error, axis))
+    column =
+      errors.map(error => min(folded(u32(keys.field(error +% keys.zero, axis))), codes.max_short))
     var fewest = Int.max_value()
     for order in 0..=max_order {
       bits = column.sum(number => Int(codes.short_signed(number, order).1))
@@ -189,52 +194,88 @@ pub simd fn Bits.add_errors(
 
   if frame.is_empty() { return List.filled_by(aims.size, source => u32(source)) }
   longest = min(tariff.departure.price() + tariff.arrival.price() - 1, max_code_bits)
-  var departures = List<u32>(), errors = [Offset(0); block_size], all = [Code(0); block_size]
-  for first in 0..aims.size by block_size {
-    end = min(first + block_size, aims.size)
-    (own, own_aims, own_rests) = (targets[first..end], aims[first..end], rests[first..end])
-    for at, target in own { errors[at] = frame[min(Int(target), frame.size - 1)] }
-    for at, target in own {
-      error = errors[at] -% own_aims[at]
-      fits = (target < u32.wrap(frame.size)) & winds.is_tame(winds.landed(own_rests[at], error))
-      errors[at] = if fits { error } else { keys.zero }
-    }
-
-    code_errors(errors, own.size, tariff.error, longest, edit all)
-    @add_codes(all[..own.size])
-    for at in keys.positions_where(own.size, at => all[at] == 0) {
-      departures.push(u32(first) + at)
-    }
+  var departures = List<u32>(), all = List<Code>()
+  for first in 0..aims.size by 1024 {
+    end = min(first + 1024, aims.size)
+    all.grow_to((end - first).round_up(16), 0)
+    find_errors(
+      aims[first..end],
+      rests[first..end],
+      targets[first..end],
+      frame,
+      edit all[..end - first],
+    )
+    code_errors(edit all, tariff.error, longest)
+    written = all[..end - first]
+    @add_codes(written)
+    left = keys.positions_where(written.size, at => written[at] == 0)
+    departures.append(left.map(at => u32.wrap(first) +% at))
   }
 
   departures
 }
 
-// An error that's too large, or whose code is too long, gets an empty one.
-inline fn code_errors(
-  errors: [Offset; block_size],
-  count: Size,
-  code: VectorCode,
-  longest: Int,
-  edit all: [Code; block_size],
+simd fn find_errors(
+  aims: [Key],
+  rests: [Offset],
+  targets: [u32],
+  frame: [Key],
+  edit errors: [Offset],
 ) {
-  require count <= block_size, code.orders.all(order => order <= max_order)
+  require rests.size == aims.size, targets.size == aims.size, errors.size == aims.size
+  require not frame.is_empty()
 
-  (orders, z_mask) = (code.orders, if code.axes == 3 { u32.max_value() } else { 0 })
-  for row in 0..(count + 15) / 16 {
-    var own = [Offset(0); 16]
-    for k in 0..16 { own[k] = errors[16 * row + k] }
+  for at, target in targets { errors[at] = frame[min(Int(target), frame.size - 1)] }
+  for at, target in targets {
+    error = errors[at] -% aims[at]
+    excess = keys.excess(winds.landed(rests[at], error), keys.diagonal(winds.max_slip))
+      | keys.excess(error, keys.diagonal(winds.max_error))
+    errors[at] = if (excess == 0) & (Int(target) < frame.size) { error } else { unfit }
+  }
+}
+
+simd fn code_errors(edit errors: [u64], code: VectorCode, longest: Int) {
+  require code.orders.all(order => order <= max_order)
+
+  (orders, has_z) = (code.orders, code.axes == 3)
+  for first in 0..errors.size / 16 {
+    var row = [u64(0); 16]
+    for k in 0..16 { row[k] = errors[16 * first + k] }
+    code_row(edit row, orders, has_z, longest)
+    for k in 0..16 { errors[16 * first + k] = row[k] }
+  }
+}
+
+// Replaces 16 errors with their codes. One that's unfit, or whose code is too long, gets an empty
+// one.
+inline fn code_row(edit row: [u64; 16], orders: [Width; 3], has_z: Bool, longest: Int) {
+  require orders.all(order => order <= max_order)
+
+  var numbers = [[u32(0); 16]; 3], bits = [[u32(0); 16]; 3], lengths = [[u32(0); 16]; 3]
+  for axis in 0..3 {
     for k in 0..16 {
-      (x, y, z) = (folded(own[k], 0), folded(own[k], 1), folded(own[k], 2))
-      (x_bits, x_length) = codes.short_signed(x, orders[0])
-      (y_bits, y_length) = codes.short_signed(y, orders[1])
-      (z_bits, z_length) = codes.short_signed(z, orders[2])
-      length = x_length +% y_length +% (z_length & z_mask)
-      later = y_bits | ((z_bits & u64(z_mask)) <<% Int(y_length & 63))
-      is_kept = (length <= u32.wrap(longest)) & (max(x, max(y, z)) <= 2 * winds.max_error)
-      own[k] = if is_kept { code_of(x_bits | (later <<% Int(x_length & 63)), length) } else { 0 }
+      numbers[axis][k] = u32.wrap((row[k] +% keys.zero) >> ((2 - axis) * keys.field_bits))
     }
+  }
 
-    for k in 0..16 { all[16 * row + k] = own[k] }
+  for axis in 0..3 {
+    mask = if axis < 2 or has_z { u32.max_value() } else { 0 }
+    for k in 0..16 {
+      (code, length) = codes.short_signed(folded(numbers[axis][k]), orders[axis])
+      (bits[axis][k], lengths[axis][k]) = (code & mask, length & mask)
+    }
+  }
+
+  for k in 0..16 {
+    lengths[1][k] +%= lengths[0][k]
+    lengths[2][k] +%= lengths[1][k]
+  }
+
+  for k in 0..16 {
+    joined = u64(bits[0][k])
+      | (u64(bits[1][k]) <<% Int(lengths[0][k] & 63))
+      | (u64(bits[2][k]) <<% Int(lengths[1][k] & 63))
+    is_kept = (Int(lengths[2][k]) <= longest) & (row[k] != unfit)
+    row[k] = if is_kept { code_of(joined, lengths[2][k]) } else { 0 }
   }
 }

@@ -2,7 +2,7 @@
 // packer runs this, so a mistake here can cost bits but never a position.
 import sorted/numbers
 import /src/delta { Carry, carry_bits }
-import /src/flow { Field, fine_bits, weight_bits }
+import /src/flow { Field, Lattice, fine_bits }
 import /src/learning
 import /src/space
 import /src/survey
@@ -10,8 +10,7 @@ import ./keys { Key, Offset }
 import ./winds { Cells, Winds, block_size }
 
 pub const unit = F32(1 << fine_bits)
-const per_share = 1.0 / F32(1 << (3 * weight_bits))
-const typical_samples = 63
+const typical_samples = 80
 
 // If the field were fitted to just what slips leave over, it could wander off while they made up
 // for it. So the fit allows for only this much of the share that they're given.
@@ -20,12 +19,22 @@ const slip_trust: F32 = 0.75
 // Specks of the last frame in the standard order, with their slips, and where they went.
 pub data Sample { keys: List<Key> = [], slips: List<Offset> = [], targets: List<Key> = [] }
 
+// The target of a speck that has no match. It's out of the range of keys.
+pub const nowhere: Key = 0
+
 // How far each speck went beyond the field's velocity, in its units.
 pub fn Sample.misses(self, wind: Winds) -> List<Offset> {
-  var aims = copy @keys, misses = copy @slips
-  wind.aim(0, edit aims, edit misses)
-  for at, target in @targets { misses[at] = winds.landed(misses[at], target -% aims[at]) }
-  misses
+  var aims = copy @keys, rests = copy @slips
+  wind.aim(0, edit aims, edit rests)
+  @misses_of(aims, rests)
+}
+
+// The same, from what Winds.aim made of the specks.
+pub simd fn Sample.misses_of(self, aims: [Key], take rests: List<Offset>) -> List<Offset> {
+  require aims.size == @targets.size, rests.size == @targets.size
+
+  for at, target in @targets { rests[at] = winds.landed(rests[at], target -% aims[at]) }
+  rests
 }
 
 // For a run of nodes: the weighted sum of the misses around each, along each axis, and then the sum
@@ -43,40 +52,64 @@ pub inline fn length_squared(v: [F32; 3]) -> F32 { v[0] * v[0] + v[1] * v[1] + v
 
 // A miss that's much longer than the typical one, or than `leeway`, is probably a wrong match, so
 // it counts for little.
-pub simd fn Sample.pulls(self, wind: Winds, carry: Carry, leeway: F32) -> Pulls {
-  if @keys.is_empty() { return Pulls {} }
-  misses = @misses(wind)
+pub simd fn Sample.pulls(
+  self,
+  misses: [Offset],
+  lattice: Lattice,
+  carry: Carry,
+  leeway: F32,
+) -> Pulls {
   share = F32(carry) / F32(1 << carry_bits) * slip_trust
   var squares = survey.sample_indexes(misses.size, typical_samples)
+    .filter(at => @targets[at] != nowhere)
     .map(at => length_squared(residue(misses[at], @slips[at], share)).bits())
+  if squares.is_empty() { return Pulls {} }
   numbers.sort_u32s(edit squares)
   typical = max(F32.from_bits(squares[squares.size / 2]).sqrt(), unit / 4.0)
   falloff = 1.0 / (2.0 * max(typical, leeway)).powi(2)
 
-  lattice = wind.lattice
   (first, end) = winds.cells_around(lattice, @keys)
+  per_weight = 1.0 / F32(1 << winds.precision(lattice))
   var corners = List.filled(end - first, [[F32(0); 16]; 2]), cells = Cells {}
   var pulls = [F32(0); 4 * block_size]
+  var faces = [F32(0); 4 * block_size]
+  var fars = [F32(0); block_size]
   for start in 0..@keys.size by block_size {
-    count = min(@keys.size - start, block_size)
-    winds.locate(lattice, @keys[start..start + count], edit cells)
-    (own, slips) = (misses[start..start + count], @slips[start..start + count])
-    for at in 0..count {
+    stop = min(start + block_size, @keys.size)
+    winds.locate(lattice, @keys[start..stop], edit cells)
+    (own, slips, targets) = (misses[start..stop], @slips[start..stop], @targets[start..stop])
+    for at in 0..own.size {
       left = residue(own[at], slips[at], share)
-      trust = 1.0 / (1.0 + length_squared(left) * falloff)
+      trust = if targets[at] == nowhere {
+        0.0
+      } else {
+        1.0 / (1.0 + length_squared(left) * falloff)
+      }
+
       for axis in 0..3 { pulls[4 * at + axis] = left[axis] * trust }
       pulls[4 * at + 3] = trust
     }
 
-    for at in 0..count {
-      add_pull(
-        edit corners[Int(cells.nodes[at]) - first],
-        pulls[4 * at..4 * at + 4],
-        cells.x[at],
-        cells.y[at],
-        cells.z[at],
-      )
+    for at in 0..own.size {
+      (y, z) = (F32(cells.y[at]) * per_weight, F32(cells.z[at]) * per_weight)
+      fars[at] = F32(cells.x[at]) * per_weight
+      (faces[4 * at], faces[4 * at + 1]) = ((1.0 - y) * (1.0 - z), (1.0 - y) * z)
+      (faces[4 * at + 2], faces[4 * at + 3]) = (y * (1.0 - z), y * z)
     }
+
+    // A cell has four lanes for each corner. Its first row has both sides along x, and its second
+    // has the far one.
+    for at in 0..own.size {
+      edit cell = corners[Int(cells.nodes[at]) - first]
+      var shares = [F32(0); 16]
+      for k in 0..16 { shares[k] = faces[4 * at + k / 4] * pulls[4 * at + k % 4] }
+      for k in 0..16 { cell[0][k] += shares[k] }
+      for k in 0..16 { cell[1][k] = shares[k].mul_add(fars[at], cell[1][k]) }
+    }
+  }
+
+  for edit cell in corners {
+    for k in 0..16 { cell[0][k] -= cell[1][k] }
   }
 
   var sums =
@@ -91,26 +124,6 @@ pub simd fn Sample.pulls(self, wind: Winds, carry: Carry, leeway: F32) -> Pulls 
 
   sums.truncate(lattice.size() - first)
   Pulls { first, sums, typical }
-}
-
-// A cell has four lanes for each corner, and its far side along x is its second row.
-inline fn add_pull(edit cell: [[F32; 16]; 2], pull: [F32], x: i32, y: i32, z: i32) {
-  require pull.size == 4
-
-  whole = i32(1 << weight_bits)
-  var shares = [F32(0); 16]
-  for k in 0..16 {
-    along_y = if k / 8 == 1 { y } else { whole -% y }
-    along_z = if k / 4 % 2 == 1 { z } else { whole -% z }
-    shares[k] = F32(along_y) * F32(along_z) * pull[k % 4]
-  }
-
-  far = F32(x) * per_share
-  for k in 0..16 {
-    cell[0][k] = shares[k].mul_add(F32(whole) * per_share - far, cell[0][k])
-  }
-
-  for k in 0..16 { cell[1][k] = shares[k].mul_add(far, cell[1][k]) }
 }
 
 // Moves each node by the mean miss of the matches around it, and returns how far that typically

@@ -19,10 +19,13 @@ test "a sheared flow is fitted, in two strips, though one match in ten is wrong"
   var field = still_field(), shift = F32(0)
   for _ in 0..6 {
     wind = try Winds.of(field)
-    shift = fit(edit field, [(0, 700), (700, 1500)].map(((start, end)) => {
+    pulls = [(0, 700), (700, 1500)].map(((start, end)) => {
       slips = List.filled(end - start, Offset(0))
-      Sample { keys: specks[start..end], slips, targets: targets[start..end] }.pulls(wind, 0, 0.0)
-    }))
+      sample = Sample { keys: specks[start..end], slips, targets: targets[start..end] }
+      sample.pulls(sample.misses(wind), field.lattice, 0, 0.0)
+    })
+
+    shift = fit(edit field, pulls)
   }
 
   expect shift < unit / 10.0

@@ -49,6 +49,9 @@ pub inline fn offset_within(vector: Vector, limit: Int) -> Offset? {
   if -limit <= min(x, min(y, z)) and max(x, max(y, z)) <= limit { offset(x, y, z) } else { none }
 }
 
+// For a place that's known to be in range.
+pub inline fn key_at(place: Vector) -> Key { zero +% offset(place[0], place[1], place[2]) }
+
 pub inline fn key_of(speck: Vector) -> Key? { zero +% try offset_within(speck, max_coordinate) }
 
 pub inline fn is_in_range(key: Key) -> Bool {

@@ -14,8 +14,8 @@ import ./winds
 const chances = [0.0005, 0.005, 0.03, 0.2]
 const grid_shifts = [0, 8, 5, 11]
 
-// A match from before this round is unlikely to be chance.
-pub const first_doubtful_round = 3
+// A match from a later round than this may well be chance.
+pub const last_sure_round = 2
 
 // A cube has no more than this many free specks, on average.
 const specks_per_cube = 0.6

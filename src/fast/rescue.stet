@@ -1,9 +1,11 @@
 // Tells where the field has lost the flow, and gives those nodes a new guess.
 import /src/flow { Field, Lattice, fine_bits }
-import /src/space { Bounds, Vector, per_axis }
+import /src/space { Vector, per_axis }
 import /src/survey { Survey }
+import ./fitting { Sample }
 import ./history { History }
 import ./keys { Key, Offset }
+import ./pairing
 import ./scouting
 import ./winds { Cells, Winds, block_size }
 
@@ -15,43 +17,38 @@ const scouts = 16
 const specks_per_scout = 48.0
 
 // Of some specks, how many were predicted to be in view, and how many of those were found.
-data Tally { sought: u32 = 0, found: u32 = 0 }
+// The second count is in the high half, so that tallies add up in one sum.
+type Tally = u64
+const one_found: Tally = (1 << 32) + 1
+
+inline fn sought(tally: Tally) -> Int { Int(tally & 0xffff_ffff) }
 
 // A tally for each of a run of cells.
 pub type Census { first: Size, tallies: List<Tally> }
 
-// Takes a sample of a strip, in order, with the predicted place of each, and whether it was found.
-pub simd fn Census.of(
-  lattice: Lattice,
-  specks: [Key],
-  aims: [Key],
-  is_found: [Bool],
-  view: Bounds,
-) -> Census {
-  require aims.size == specks.size, is_found.size == specks.size
-
-  if specks.is_empty() { return Census { first: 0, tallies: [] } }
-  (first, end) = winds.cells_around(lattice, specks)
-  (low, high) = (view.low, view.high)
-  var tallies = List.filled(end - first, Tally {}), cells = Cells {}, in_view = [u32(0); block_size]
-  for start in 0..specks.size by block_size {
-    count = min(specks.size - start, block_size)
-    winds.locate(lattice, specks[start..start + count], edit cells)
-    for at, aim in aims[start..start + count] {
-      var is_inside = true
+// Takes a sample of a strip, and the predicted place of each speck in it.
+pub simd fn Census.of(lattice: Lattice, sample: Sample, aims: [Key], spread: Survey) -> Census {
+  if aims.is_empty() { return Census { first: 0, tallies: [] } }
+  (first, end) = winds.cells_around(lattice, sample.keys)
+  (low, high) = (keys.key_at(spread.bounds.low), keys.key_at(spread.bounds.high))
+  reach = keys.diagonal(pairing.reach_of(pairing.last_sure_round, spread))
+  var tallies = List.filled(end - first, Tally(0)), cells = Cells {}, marks = [Tally(0); block_size]
+  for start in 0..aims.size by block_size {
+    stop = min(start + block_size, aims.size)
+    winds.locate(lattice, sample.keys[start..stop], edit cells)
+    (own, targets) = (aims[start..stop], sample.targets[start..stop])
+    for at, aim in own {
+      var is_in_view = true
       for axis in 0..3 {
-        is_inside &= (low[axis] <= keys.coordinate(aim, axis))
-          & (keys.coordinate(aim, axis) <= high[axis])
+        along = keys.field(aim, axis)
+        is_in_view &= (keys.field(low, axis) <= along) & (along <= keys.field(high, axis))
       }
 
-      in_view[at] = u32(is_inside)
+      is_found = (targets[at] != fitting.nowhere) & (keys.excess(targets[at] -% aim, reach) == 0)
+      marks[at] = if is_found { one_found } else { u64(is_in_view) }
     }
 
-    for at, found in is_found[start..start + count] {
-      edit tally = tallies[Int(cells.nodes[at]) - first]
-      tally.sought += in_view[at] | u32(found)
-      tally.found += u32(found)
-    }
+    for at in 0..own.size { tallies[Int(cells.nodes[at]) - first] +%= marks[at] }
   }
 
   Census { first, tallies }
@@ -61,15 +58,14 @@ pub simd fn Census.of(
 pub type Standing { tallies: List<Tally> }
 
 pub simd fn Standing.of(lattice: Lattice, strips: [Census]) -> Standing {
-  var tallies = List.filled(lattice.size(), Tally {})
+  var tallies = List.filled(lattice.size(), Tally(0))
   for corner, step in lattice.corner_steps() {
     // A lattice that's one node thick has no far side.
     if [0, 1, 2].any(axis => (corner << axis) & 4 != 0 and lattice.counts[axis] == 1) { continue }
     for census in strips {
       edit corners = tallies[min(census.first + step, lattice.size())..]
       for cell in 0..min(census.tallies.size, corners.size) {
-        corners[cell].sought +%= census.tallies[cell].sought
-        corners[cell].found +%= census.tallies[cell].found
+        corners[cell] +%= census.tallies[cell]
       }
     }
   }
@@ -77,16 +73,14 @@ pub simd fn Standing.of(lattice: Lattice, strips: [Census]) -> Standing {
   Standing { tallies }
 }
 
-inline fn Tally.is_lost(self) -> Bool { Int(@found) * found_one_in < @sought }
-
-inline fn Tally.is_found(self) -> Bool { @sought >= fewest_to_judge and not @is_lost() }
+inline fn is_lost(tally: Tally) -> Bool { Int(tally >> 32) * found_one_in < sought(tally) }
 
 // The share of the smoke that's around lost nodes. With none in view, that's all of it.
 pub simd fn Standing.lost_share(self) -> F64 {
   var lost = 0, all = 0
   for tally in @tallies {
-    lost +%= if tally.is_lost() { Int(tally.sought) } else { 0 }
-    all +%= tally.sought
+    lost +%= if is_lost(tally) { sought(tally) } else { 0 }
+    all +%= sought(tally)
   }
 
   if all == 0 { 1.0 } else { F64(lost) / F64(all) }
@@ -106,9 +100,9 @@ pub fn Scene.rescue(
 ) -> Bool {
   wind = Winds.of(field) else return false
   expected_wind = Winds.of(expected) else return false
-  var is_found = standing.tallies.map(tally => tally.is_found())
-  lost =
-    List.filled_by(is_found.size, node => node).filter(node => standing.tallies[node].is_lost())
+  var is_found =
+    standing.tallies.map(tally => sought(tally) >= fewest_to_judge and not is_lost(tally))
+  lost = List.filled_by(is_found.size, node => node).filter(node => is_lost(standing.tallies[node]))
   chosen = survey.sample_indexes(lost.size, scouts).map(at => lost[(at + 7 * pass) % lost.size])
   sightings = keys.share_out(chosen.size, at => {
     (node, place) = (chosen[at], field.lattice.position(chosen[at]))

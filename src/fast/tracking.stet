@@ -46,7 +46,7 @@ pub data Tracking {
 }
 
 // What a pass made of one strip.
-data Report { pairs: Pairs, sample: Sample, census: Census }
+data Report { pairs: Pairs, sample: Sample, census: Census, matched: Size }
 
 // What the last pass came to.
 data Outcome { reports: List<Report>, typical_miss: F32, lost_share: F64 }
@@ -76,7 +76,7 @@ pub fn Tracker.track(edit self, scene: Scene, lattice: Lattice) -> Tracking? {
   @remember(known, expected, field, first_reach(scene))
   (@lost_share, @frames) = (lost_share, @frames + 1)
   sample = thinned(reports)
-  matched = reports.sum(found => found.sample.keys.size) * sample_step(scene)
+  matched = min(reports.sum(found => found.matched) * sample_step(scene), scene.past.size())
   var pairs = List<Pairs>()
   for report in take reports { pairs.push(take report.pairs) }
   Tracking {
@@ -96,9 +96,7 @@ fn follow(scene: Scene, edit field: Field, expected: Field, bearable: F64) -> Ou
   loop {
     wind = try Winds.of(field)
     results = keys.share_out(scene.past.strips.size, strip => {
-      found = report(scene, scene.past.strips[strip], wind)
-      pulls = found.sample.pulls(wind, scene.past.carry, leeway)
-      (found, pulls)
+      report(scene, scene.past.strips[strip], wind, leeway)
     })
 
     var reports = List<Report>(), pulls = List<Pulls>()
@@ -113,7 +111,8 @@ fn follow(scene: Scene, edit field: Field, expected: Field, bearable: F64) -> Ou
       if shift < typical_of(pulls) / 2.0 { break }
       refitted = try Winds.of(field)
       pulls = keys.share_out(reports.size, strip => {
-        reports[strip].sample.pulls(refitted, scene.past.carry, leeway)
+        sample = reports[strip].sample
+        sample.pulls(sample.misses(refitted), refitted.lattice, scene.past.carry, leeway)
       })
 
       shift = fitting.fit(edit field, pulls)
@@ -180,40 +179,51 @@ fn sample_step(scene: Scene) -> Int {
   if scene.frame.size < 16_384 { 1 } else { 4 }
 }
 
-simd fn report(scene: Scene, strip: Strip, wind: Winds) -> Report {
+// Specks that are in order along x are scattered along the other axes, so a sample can take them a
+// few at a time.
+simd fn sampled<T: Plain>(items: [T], step: Int) -> List<T> {
+  require step > 0
+
+  var sample = List<T>()
+  sample.reserve(items.size / step + 16)
+  for first in 0..items.size by 16 * step {
+    if first + 16 <= items.size {
+      sample.extend(items[first..first + 16])
+    } else {
+      sample.extend(items[first..])
+    }
+  }
+
+  sample
+}
+
+simd fn report(scene: Scene, strip: Strip, wind: Winds, leeway: F32) -> (Report, Pulls) {
   var aims = copy strip.keys, rests = copy strip.slips
   wind.aim(scene.past.carry, edit aims, edit rests)
-  pairs = pairing.pair_up(aims, scene.frame, scene.spread)
-
   step = sample_step(scene)
-  count = strip.keys.size / step
-  found = List.filled_by(count, at => pairs.targets[at * step])
-  nobody = u32(pairs.claims.size)
-  matched = keys.positions_where(count, at => found[at] != nobody)
-  var is_sure = List.filled(count, false)
-  for at in matched {
-    is_sure[at] = pairing.round_of(pairs.claims[found[at]]) < pairing.first_doubtful_round
-  }
+  rests = sampled(rests, step)
+  pairs = pairing.pair_up(aims, scene.frame, scene.spread)
+  aims = sampled(aims, step)
 
-  specks = List.filled_by(count, at => strip.keys[at * step])
-  places = List.filled_by(count, at => aims[at * step])
-  Report {
-    census: Census.of(wind.lattice, specks, places, is_sure, scene.spread.bounds),
-    sample: Sample {
-      keys: matched.map(at => specks[at]),
-      slips: matched.map(at => strip.slips[Int(at) * step]),
-      targets: matched.map(at => scene.frame[pairs.first + found[at]]),
-    },
-    pairs,
-  }
+  found = sampled(pairs.targets, step)
+  places = scene.frame[pairs.first..pairs.end()]
+  var targets = List.filled(found.size, fitting.nowhere)
+  matched = keys.positions_where(found.size, at => found[at] < u32.wrap(places.size))
+  for at in matched { targets[at] = places[found[at]] }
+
+  sample = Sample { keys: sampled(strip.keys, step), slips: sampled(strip.slips, step), targets }
+  census = Census.of(wind.lattice, sample, aims, scene.spread)
+  pulls = sample.pulls(sample.misses_of(aims, rests), wind.lattice, scene.past.carry, leeway)
+  (Report { pairs, sample, census, matched: matched.size }, pulls)
 }
 
 // Enough of the matches to choose a carry and codes by.
 fn thinned(reports: [Report]) -> Sample {
-  step = max(reports.sum(found => found.sample.keys.size) / code_samples, 1)
+  step = max(reports.sum(found => found.matched) / code_samples, 1)
   var thin = Sample {}
   for found in reports {
     for at in step / 2..found.sample.keys.size by step {
+      if found.sample.targets[at] == fitting.nowhere { continue }
       thin.keys.push(found.sample.keys[at])
       thin.slips.push(found.sample.slips[at])
       thin.targets.push(found.sample.targets[at])

@@ -15,9 +15,16 @@ const max_nodes = 1 << 26
 
 pub const block_size = 256
 
-// A field, laid out for vectors. An edge has a node's speeds in its first four lanes, and those of
-// the next node along x in the others.
-pub type Winds { pub readonly lattice: Lattice, edges: List<[Int; 8]> }
+type Row = [i32; 16]
+
+// A field, laid out for vectors.
+pub type Winds {
+  pub readonly lattice: Lattice,
+  // For each node, the corners of the square from it along x and then y, in four lanes each.
+  squares: List<Row>,
+  // Whether a difference of speeds times a weight may need more than 32 bits.
+  is_steep: Bool,
+}
 
 // Returns none if the field is too fast, or reaches far beyond any key.
 pub fn Winds.of(field: Field) -> Winds? {
@@ -28,24 +35,37 @@ pub fn Winds.of(field: Field) -> Winds? {
     if lattice.counts[axis] - 1 > max_extent >> lattice.spacing_bits { return none }
   }
 
-  // Beyond the far sides, any speed will do, since it has no weight.
-  x_step = lattice.counts[1] * lattice.counts[2]
-  var edges = List.filled(field.nodes.size + lattice.counts[2] + 1, [0; 8])
+  // Beyond the far sides, any speed in the field's range will do, since it has no weight.
+  y_step = lattice.counts[2]
+  x_step = y_step * lattice.counts[1]
+  var fastest = 0, speeds = List.filled(field.nodes.size + x_step + y_step + 1, [i32(0); 4])
   for node, velocity in field.nodes {
     for axis, speed in velocity {
-      if speed.abs() > max_speed { return none }
-      edges[node][axis] = speed
-      if node >= x_step { edges[node - x_step][4 + axis] = speed }
+      fastest = max(fastest, speed.abs())
+      speeds[node][axis] = i32.wrap(speed)
     }
   }
 
-  Winds { lattice, edges }
+  if fastest > max_speed { return none }
+  squares = List.filled_by(field.nodes.size + 1, node => {
+    var square: Row = [0; 16]
+    for corner, step in [0, x_step, y_step, x_step + y_step] {
+      square[4 * corner..4 * corner + 4].copy_from(speeds[node + step])
+    }
+
+    square
+  })
+
+  Winds { lattice, squares, is_steep: (2 * fastest) << precision(lattice) >= 1 << 31 }
 }
+
+// How many bits of a weight can be other than zero.
+pub inline fn precision(lattice: Lattice) -> Int { min(lattice.spacing_bits, weight_bits) }
 
 // Where a block of specks is in the lattice. A speck that's outside counts as being on its edge.
 pub data Cells {
   nodes: [u32; block_size] = [0; block_size],  // The first corner of each one's cell,
-  x: [i32; block_size] = [0; block_size],      // and the weights of its far sides.
+  x: [i32; block_size] = [0; block_size],  // and the weights of its far sides, in `precision` bits.
   y: [i32; block_size] = [0; block_size],
   z: [i32; block_size] = [0; block_size],
 }
@@ -54,7 +74,7 @@ pub inline fn locate(lattice: Lattice, specks: [Key], edit cells: Cells) {
   require specks.size <= block_size, lattice.spacing_bits <= max_spacing_bits
 
   shift = lattice.spacing_bits
-  (up, down) = (max(weight_bits - shift, 0), max(shift - weight_bits, 0))
+  (inside, dropped) = ((i32(1) << shift) - 1, shift - precision(lattice))
   origin = per_axis(axis => i32(lattice.origin[axis]))
   extents = per_axis(axis => i32((lattice.counts[axis] - 1) << shift))
   counts = per_axis(axis => i32(lattice.counts[axis]))
@@ -65,9 +85,9 @@ pub inline fn locate(lattice: Lattice, specks: [Key], edit cells: Cells) {
 
     node = ((x >> shift) *% counts[1] +% (y >> shift)) *% counts[2] +% (z >> shift)
     cells.nodes[at] = u32.wrap(node)
-    cells.x[at] = ((x <<% up) >> down) & 0xffff
-    cells.y[at] = ((y <<% up) >> down) & 0xffff
-    cells.z[at] = ((z <<% up) >> down) & 0xffff
+    cells.x[at] = (x & inside) >> dropped
+    cells.y[at] = (y & inside) >> dropped
+    cells.z[at] = (z & inside) >> dropped
   }
 }
 
@@ -93,43 +113,60 @@ pub simd fn Winds.aim(self, carry: Carry, edit specks: [Key], edit slips: [Offse
   for first in 0..specks.size by block_size {
     end = min(first + block_size, specks.size)
     locate(@lattice, specks[first..end], edit cells)
-    blend_cells(@edges, @lattice.counts[2], cells, end - first, edit winds)
+    if @is_steep {
+      blend_cells(@squares, cells, end - first, precision(@lattice), true, edit winds)
+    } else {
+      blend_cells(@squares, cells, end - first, precision(@lattice), false, edit winds)
+    }
+
     take_steps(winds, carry, edit specks[first..end], edit slips[first..end])
   }
 }
 
-// Takes two specks at a time, and leaves four lanes for each in `winds`.
+// Takes four specks at a time, and leaves four lanes for each in `winds`. Each blend halves the
+// lanes that a speck needs: along z, then y, then x.
 inline fn blend_cells(
-  edges: [[Int; 8]],
-  y_step: Size,
+  squares: [Row],
   cells: Cells,
   count: Size,
+  bits: Int,
+  is_steep: Bool,
   edit winds: [i32; 4 * block_size],
 ) {
-  require count <= block_size, y_step < edges.size
+  require count <= block_size, 0 <= bits <= weight_bits
 
-  (nears, fars) = (edges[..edges.size - y_step], edges[y_step..])
-  for pair in 0..(count + 1) / 2 {
-    var faces = [[0; 8]; 2]
-    for side in 0..2 {
-      at = 2 * pair + side
-      (node, y, z) = (Int(cells.nodes[at]), cells.y[at], cells.z[at])
-      (d, c, b, a) = (fars[node + 1], fars[node], nears[node + 1], nears[node])
-      for k in 0..8 {
-        faces[side][k] = blend(blend(a[k], b[k], z), blend(c[k], d[k], z), y)
+  for four in 0..(count + 3) / 4 {
+    var faces: [Row; 4] = [[0; 16]; 4], edges: [Row; 2] = [[0; 16]; 2]
+    for speck in 0..4 {
+      node = Int(cells.nodes[4 * four + speck])
+      (far, near, z) = (squares[node + 1], squares[node], cells.z[4 * four + speck])
+      for k in 0..16 { faces[speck][k] = blend(near[k], far[k], z, bits, is_steep) }
+    }
+
+    for pair in 0..2 {
+      for k in 0..16 {
+        speck = 2 * pair + k / 8
+        y = cells.y[4 * four + speck]
+        edges[pair][k] = blend(faces[speck][k % 8], faces[speck][8 + k % 8], y, bits, is_steep)
       }
     }
 
-    for k in 0..8 {
-      x = cells.x[2 * pair + k / 4]
-      winds[8 * pair + k] = i32.wrap(blend(faces[k / 4][k % 4], faces[k / 4][4 + k % 4], x))
+    for k in 0..16 {
+      lane = 8 * (k / 4 % 2) + k % 4
+      x = cells.x[4 * four + k / 4]
+      winds[16 * four + k] = blend(edges[k / 8][lane], edges[k / 8][lane + 4], x, bits, is_steep)
     }
   }
 }
 
-// Only the low 32 bits of a lane matter, so that this takes one multiplication of 32-bit numbers.
-inline fn blend(near: Int, far: Int, weight: i32) -> Int {
-  near +% Int.wrap(u64.wrap(Int(i32.wrap(far -% near)) * Int(weight)) >> weight_bits)
+// Winds.of has seen to it that nothing here wraps.
+inline fn blend(near: i32, far: i32, weight: i32, bits: Int, is_steep: Bool) -> i32 {
+  require 0 <= bits <= weight_bits
+
+  gap = far -% near
+  if not is_steep { return near +% ((gap *% weight) >> bits) }
+  low_part = u32.wrap(gap) & ((u32(1) << bits) - 1)
+  near +% (gap >> bits) *% weight +% i32.wrap((low_part *% u32.wrap(weight)) >> bits)
 }
 
 inline fn take_steps(

@@ -29,9 +29,11 @@ test "predictions and slips are those of the general unpacker" (seed: u32, carry
     counts: per_axis(_ => rng.between(1, 3)),
   }
 
+  // The second is the most that a field can have without being steep.
+  top_speed = each(max_speed, min((1 << (30 - precision(lattice))) - 1, max_speed))
   field = Field {
     lattice,
-    nodes: List.filled_by(lattice.size(), _ => any_velocity(edit rng, max_speed)),
+    nodes: List.filled_by(lattice.size(), _ => any_velocity(edit rng, top_speed)),
   }
 
   specks = List.filled_by(rng.below(300), _ => any_vector(edit rng, reach))
