@@ -1,8 +1,7 @@
 // Feeds a recording to the parser, from a stream or a large file.
 import io
 import parallel
-import ./fast/keys
-import ./fast/parsing
+import ./fast/parsing { Sheet }
 import ./recording { AnyFrame, Parser }
 
 // A large file is read a window at a time, on one core, while the others parse the last window.
@@ -10,12 +9,12 @@ pub const window_bytes = 1 << 19
 const shares = 6
 
 // Calls `visit` with each frame as soon as it has been read.
-pub fn each_frame_of_stream<E>(take input: io.Reader, visit: fn(take AnyFrame) fails E) {
+pub fn each_frame_of_stream<E>(take input: io.Reader, visit: fn(AnyFrame) fails E) {
   var parser = Parser(), searched = 0
   while input.fill(searched + 1) > searched {
     text = input.buffered()
     whole = text[searched..].find_last('\n').map(last => searched + last + 1) else 0
-    parser.add(text[..whole], parsing.parse(text, 0, whole), visit)
+    parser.add(text[..whole], parsing.parse(text, 0, whole, parser.spare_list()), visit)
     searched = text.size - whole
     input.skip(whole)
   }
@@ -24,7 +23,7 @@ pub fn each_frame_of_stream<E>(take input: io.Reader, visit: fn(take AnyFrame) f
 }
 
 // As a Reader does, this stops at the size that the file has now, and fails if it gets shorter.
-pub fn each_frame_of_file<E>(file: io.File, window: Size, visit: fn(take AnyFrame) fails E) {
+pub fn each_frame_of_file<E>(file: io.File, window: Size, visit: fn(AnyFrame) fails E) {
   require window > 0
 
   size = file.size()
@@ -34,9 +33,12 @@ pub fn each_frame_of_file<E>(file: io.File, window: Size, visit: fn(take AnyFram
     at += whole
     bounds = line_bounds(text[..whole])
     wanted = min(max(window, 2 * (text.size - whole)), size - at)
-    (_, sheets) = parallel.both_complete(
+    var sheets = List.filled_by(shares, _ => Sheet { keys: parser.spare_list() })
+    _ = parallel.both_complete(
       () => read_exactly(file, at, wanted, edit next),
-      () => keys.share_out(shares, share => parsing.parse(text, bounds[share], bounds[share + 1])),
+      () => sheets.parallel_each((share, edit sheet) => {
+        sheet = parsing.parse(text, bounds[share], bounds[share + 1], sheet.keys.take())
+      }),
     )
 
     for share, sheet in take sheets {

@@ -44,9 +44,9 @@ fn expect_plain_outcome(text: [u8], window: Size) {
     var frames = List<Frame>(), bad_line: BadLine? = none
     {
       if is_stream {
-        each_frame_of_stream(io.reader("in"), (take frame) => frames.push(frame.widened()))
+        each_frame_of_stream(io.reader("in"), frame => frames.push(frame.widened()))
       } else {
-        each_frame_of_file(io.open("in"), window, (take frame) => frames.push(frame.widened()))
+        each_frame_of_file(io.open("in"), window, frame => frames.push(frame.widened()))
       }
     } catch BadLine(line) {
       bad_line = line

@@ -41,7 +41,7 @@ fn Source.into_reader(take self) -> io.Reader {
   }
 }
 
-fn Source.each_frame<E>(take self, visit: fn(take AnyFrame) fails E) {
+fn Source.each_frame<E>(take self, visit: fn(AnyFrame) fails E) {
   match take self {
     :stream(reader) => input.each_frame_of_stream(reader, visit)
     :large_file(file) => input.each_frame_of_file(file, input.window_bytes, visit)
@@ -50,7 +50,7 @@ fn Source.each_frame<E>(take self, visit: fn(take AnyFrame) fails E) {
 
 fn pack(take source: Source, shows_stats: Bool, write: fn([u8]) fails io.Error) {
   var frames = Recorder(), output = archive.Writer.start(write), number = 0
-  source.each_frame((take frame) => {
+  source.each_frame(frame => {
     packed = frames.pack(frame)
     output.add(packed.bytes, write)
     number += 1

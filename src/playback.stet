@@ -7,14 +7,24 @@ import ./recording
 import ./unpacker { Unpacker }
 import ./fast/decoding { Change }
 import ./fast/history { History }
+import ./fast/key_unpacker { KeyUnpacker }
 
 // The last frame is held in keys whenever it fits.
-pub type Past = keyed(History) | wide(Unpacker)
+type Past = keyed(KeyUnpacker) | wide(Unpacker)
 
-pub fn Past.size(self) -> Size {
+fn Past.new() -> Past { :keyed(KeyUnpacker.resume(History())) }
+
+fn Past.size(self) -> Size {
   match self {
-    :keyed(history) => history.size()
+    :keyed(unpacker) => unpacker.past.size()
     :wide(unpacker) => unpacker.frame.specks.size
+  }
+}
+
+fn Past.widened(take self) -> Unpacker {
+  match take self {
+    :keyed(unpacker) => unpacker.past.widened()
+    :wide(unpacker) => unpacker
   }
 }
 
@@ -23,12 +33,17 @@ pub type Pieces = List<List<u8>>
 // A frame's bytes, and what they say, unless they're unfit for keys.
 data Block { bytes: List<u8>, change: Change? }
 
-fn Block.read(take bytes: List<u8>?, previous_size: Size) -> Block? {
+fn Block.read(take bytes: List<u8>?, previous_size: Size, take last: Change?) -> Block? {
   found = try take bytes
-  Block { change: Change.read(found, previous_size), bytes: found }
+  Block { change: Change.read(found, previous_size, last), bytes: found }
 }
 
-type Player { past: Past, waiting: Block? = none, text: Pieces = [] }
+type Player {
+  past: Past = Past(),
+  waiting: Block? = none,  // The next frame.
+  text: Pieces = [],       // The last frame's, until it's written.
+  spare: Pieces = [],      // The one before, whose lists are used again.
+}
 
 // Each frame's text is passed to `before`, and then to `beside` while other cores work on the next
 // frame. Either may write it.
@@ -37,7 +52,7 @@ pub fn play(
   before: fn(Pieces) fails io.Error,
   beside: nonblocking fn(Pieces) fails io.Error,
 ) {
-  var player = Player { past: :keyed(History()) }
+  var player = Player {}
   loop {
     // A frame shouldn't be held back because a later one is slow to come, or damaged.
     if not blocks.has_more_at_hand() { player.catch_up(before, beside) }
@@ -69,34 +84,37 @@ fn Player.step(
   var upcoming = next
   before(text)
   _ = parallel.both_complete(() => beside(text), () => @advance(upcoming.take()))
+  @spare = text
 }
 
+// Unpacks the waiting frame, and reads the bits of the next.
 fn Player.advance(edit self, take next: List<u8>?) {
   var upcoming = next
-  if @waiting.take() is some(block) {
-    if edit @past is :keyed(history)
-        and block.change is some(change)
-        and history.move(change) is some(moved) {
-      size = change.size()
-      (@waiting, @text) =
-        parallel.both_complete(() => Block.read(upcoming.take(), size), () => history.settle(moved))
-
-      return
-    }
-
-    @advance_wide(block.bytes)
+  var block = @waiting.take() else {
+    @waiting = Block.read(upcoming, @past.size(), none)
+    return
   }
 
-  @waiting = Block.read(upcoming, @past.size())
-}
+  if edit @past is :keyed(unpacker) and block.change is some(change) and unpacker.move(change) {
+    size = change.size()
+    var text = @spare.take()
+    (@waiting, _) = parallel.both_complete(
+      () => Block.read(upcoming.take(), size, block.change.take()),
+      () => unpacker.settle(edit text),
+    )
 
-fn Player.advance_wide(edit self, bytes: [u8]) {
-  var unpacker = match replace(edit @past, :keyed(History())) {
-    :keyed(history) => history.widened()
-    :wide(wide) => wide
+    @text = text
+    return
   }
 
-  unpacker.advance(bytes)
-  @text = [recording.to_text(unpacker.frame)]
-  @past = if History.of(unpacker) is some(history) { :keyed(history) } else { :wide(unpacker) }
+  var general = replace(edit @past, Past()).widened()
+  general.advance(block.bytes)
+  @text = [recording.to_text(general.frame)]
+  @past = if History.of(general) is some(past) {
+    :keyed(KeyUnpacker.resume(past))
+  } else {
+    :wide(general)
+  }
+
+  @waiting = Block.read(upcoming, @past.size(), none)
 }

@@ -4,26 +4,19 @@ import ./packer { Packer }
 import ./space { Frame }
 import ./tunnel { Tunnel }
 
-fn Past.widened(self) -> Unpacker {
-  match self {
-    :keyed(history) => history.widened()
-    :wide(unpacker) => unpacker
-  }
-}
-
 // Returns whether the frame is held in keys afterward.
 fn expect_general_step(edit player: Player, edit general: Unpacker, bytes: [u8]) -> Bool {
   player.advance(copy bytes)
   player.advance(none)
   general.advance(bytes)
   expect player.text.take().flatten() == recording.to_text(general.frame)
-  past = player.past.widened()
+  past = (copy player.past).widened()
   expect past.slips == general.slips and past.field == general.field and past.carry == general.carry
   player.past is :keyed(_)
 }
 
 fn play_all(frames: [Frame]) -> List<Bool> {
-  var packer = Packer(), player = Player { past: :keyed(History()) }, general = Unpacker()
+  var packer = Packer(), player = Player {}, general = Unpacker()
   frames.map(frame => expect_general_step(edit player, edit general, packer.pack(frame).bytes))
 }
 
@@ -54,7 +47,7 @@ test "a cloud can drift out of the range of keys, and back in" {
 }
 
 test "changed bytes give what the general unpacker gives, or fail as it does" {
-  var packer = Packer(), player = Player { past: :keyed(History()) }, general = Unpacker()
+  var packer = Packer(), player = Player {}, general = Unpacker()
   for frame in Tunnel { axes: each(2, 3), specks: 40, wind: 9.0, turnover: 0.1 }.record(
     3,
     seed: 1,

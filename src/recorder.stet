@@ -12,7 +12,7 @@ pub type Recorder = keyed(KeyPacker) | general(Packer)
 
 pub fn Recorder.new() -> Recorder { :general(Packer()) }
 
-pub fn Recorder.pack(edit self, take frame: AnyFrame) -> Packed {
+pub fn Recorder.pack(edit self, frame: AnyFrame) -> Packed {
   if frame is :keyed(keyed) and keyed.keys.size >= fewest_keyed {
     if self is :general(packer) and History.of(packer.past) is some(past) {
       self = :keyed(KeyPacker.resume(past))
@@ -23,5 +23,8 @@ pub fn Recorder.pack(edit self, take frame: AnyFrame) -> Packed {
 
   if self is :keyed(packer) { self = :general(Packer.resume(packer.past.widened())) }
   :general(packer) = edit self else panic("it has just been made general")
-  packer.pack(frame.widened())
+  match frame {
+    :keyed(keyed) => packer.pack(keyed.widened())
+    :wide(wide) => packer.pack(wide)
+  }
 }

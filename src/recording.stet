@@ -9,7 +9,7 @@ const blanks = ascii_set(" \t")
 const byte_order_mark: [u8; 3] = [0xef, 0xbb, 0xbf]
 
 // Each list of keys is a job for the sort, so one that's shorter than this is added to.
-const short_list = 4096
+const long_list = 2048
 
 pub table Problem | message: Str {
   not_a_number    | "a coordinate isn't a whole number that fits in 64 bits"
@@ -39,8 +39,8 @@ pub fn read_line(line: [u8]) -> Line {
 // A frame is held as keys whenever all of its specks have one.
 pub type AnyFrame = keyed(KeyFrame) | wide(Frame)
 
-pub fn AnyFrame.widened(take self) -> Frame {
-  match take self {
+pub fn AnyFrame.widened(self) -> Frame {
+  match self {
     :keyed(frame) => frame.widened()
     :wide(frame) => frame
   }
@@ -50,19 +50,28 @@ pub fn AnyFrame.widened(take self) -> Frame {
 pub type Parser {
   line_number: Int = 0,
   axes: Axes? = none,
-  lists: List<List<Key>> = [],  // The specks of the frame so far,
-  wide: List<Vector> = [],      // apart from these, which have no keys.
+  lists: List<List<Key>> = [],   // The specks of the frame so far,
+  wide: List<Vector> = [],       // apart from these, which have no keys.
+  spares: List<List<Key>> = [],  // These, and room for a sorted frame, are kept to be used again.
+  sorted: List<Key> = [],
 }
 
 pub fn Parser.new() -> Parser { Parser {} }
 
+// Returns an empty list, for parsing.parse.
+pub fn Parser.spare_list(edit self) -> List<Key> {
+  var list = @spares.pop() else []
+  list.clear()
+  list
+}
+
 // Takes whole lines, and what parsing.parse made of them.
-pub fn Parser.add<E>(edit self, text: [u8], take parsed: Sheet?, visit: fn(take AnyFrame) fails E) {
-  if parsed is some(sheet) and (@axes is none or sheet.axes is none or sheet.axes == @axes) {
-    @add_sheet((take parsed) else panic("it was just seen"), visit)
-    return
+pub fn Parser.add<E>(edit self, text: [u8], take sheet: Sheet, visit: fn(AnyFrame) fails E) {
+  if sheet.is_whole and (@axes is none or sheet.axes is none or sheet.axes == @axes) {
+    return @add_sheet(sheet, visit)
   }
 
+  @spares.push(take sheet.keys)
   var rest = text
   while rest.cut('\n') is (line, some(after)) {
     @add_line(line.strip_suffix("\r") else line, visit)
@@ -71,55 +80,58 @@ pub fn Parser.add<E>(edit self, text: [u8], take parsed: Sheet?, visit: fn(take 
 }
 
 // Takes what follows the last line end.
-pub fn Parser.finish<E>(edit self, rest: [u8], visit: fn(take AnyFrame) fails E) {
+pub fn Parser.finish<E>(edit self, rest: [u8], visit: fn(AnyFrame) fails E) {
   if not rest.is_empty() { @add_line(rest, visit) }
-  if not @lists.is_empty() or not @wide.is_empty() { visit(@end_frame()) }
+  if not @lists.is_empty() or not @wide.is_empty() { @end_frame(visit) }
 }
 
-fn Parser.add_sheet<E>(edit self, take sheet: Sheet, visit: fn(take AnyFrame) fails E) {
+fn Parser.add_sheet<E>(edit self, take sheet: Sheet, visit: fn(AnyFrame) fails E) {
   @line_number += sheet.keys.size + sheet.ends.size
   var start = 0
   for end in sheet.ends {
     if end > 0 { @axes = sheet.axes }
-    @add_keys(copy sheet.keys[start..end])
-    visit(@end_frame())
+    @copy_keys(sheet.keys[start..end])
+    @end_frame(visit)
     start = end
   }
 
   @axes = @axes else sheet.axes
-  sheet.keys.remove_range(0, start)
-  @add_keys(take sheet.keys)
+  if start == 0 and sheet.keys.size >= long_list { return @lists.push(take sheet.keys) }
+  @copy_keys(sheet.keys[start..])
+  @spares.push(take sheet.keys)
 }
 
-fn Parser.add_keys(edit self, take list: List<Key>) {
-  if list.is_empty() { return }
-  if edit @lists.last() is some(last) and last.size < short_list {
-    last.extend(list)
-  } else {
-    @lists.push(list)
-  }
+fn Parser.copy_keys(edit self, more: [Key]) {
+  if more.is_empty() { return }
+  if (@lists.last()?.size else long_list) >= long_list { @lists.push(@spare_list()) }
+  @lists[@lists.size - 1].extend(more)
 }
 
-fn Parser.add_line<E>(edit self, text: [u8], visit: fn(take AnyFrame) fails E) {
+fn Parser.add_line<E>(edit self, text: [u8], visit: fn(AnyFrame) fails E) {
   @line_number += 1
   line = if @line_number == 1 { text.strip_prefix(byte_order_mark) else text } else { text }
   found = read_line(line) catch problem { fail @bad_line(problem) }
-  :speck(axes, speck) = found else return visit(@end_frame())
+  :speck(axes, speck) = found else return @end_frame(visit)
   if @axes is some(first) and first != axes { fail @bad_line(:mixed_axes) }
   @axes = axes
-  if keys.key_of(speck) is some(key) { @add_keys([key]) } else { @wide.push(speck) }
+  if keys.key_of(speck) is some(key) { @copy_keys([key]) } else { @wide.push(speck) }
 }
 
-fn Parser.end_frame(edit self) -> AnyFrame {
+fn Parser.end_frame<E>(edit self, visit: fn(AnyFrame) fails E) {
   // Only an empty frame can come before the axes are known, and it's the same with either.
   axes = @axes else 2
   if @wide.is_empty() {
-    return :keyed(KeyFrame { axes, keys: sorting.sorted_keys(@lists.take()) })
+    sorting.sort_keys(edit @lists, edit @sorted)
+    frame = AnyFrame.keyed(KeyFrame { axes, keys: @sorted.take() })
+    visit(frame)
+    if take frame is :keyed(keyed) { @sorted = take keyed.keys }
+  } else {
+    for list in @lists { @wide.append(list.map(keys.position)) }
+    visit(:wide(Frame { axes, specks: space.in_standard_order(@wide) }))
+    @wide.clear()
   }
 
-  var specks = @wide.take()
-  for list in @lists.take() { specks.append(list.map(keys.position)) }
-  :wide(Frame { axes, specks: space.in_standard_order(specks) })
+  @spares.append(@lists.take())
 }
 
 fn Parser.bad_line(self, problem: Problem) -> BadLine { BadLine { number: @line_number, problem } }

@@ -3,10 +3,10 @@ fn parse(text: [u8]) -> List<Frame> {
   whole = text.find_last('\n').map(last => last + 1) else 0
   parser.add(
     text[..whole],
-    parsing.parse(text, 0, whole),
-    (take frame) => frames.push(frame.widened()),
+    parsing.parse(text, 0, whole, []),
+    frame => frames.push(frame.widened()),
   )
-  parser.finish(text[whole..], (take frame) => frames.push(frame.widened()))
+  parser.finish(text[whole..], frame => frames.push(frame.widened()))
   frames
 }
 

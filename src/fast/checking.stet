@@ -4,14 +4,14 @@
 // It reads every bit with the unpacker's own code. To be quick, it takes hints from the packer and
 // checks them: where each run of bits begins, and where each speck ends up once they're sorted. And
 // once it has read the same predictor that the packer used, it uses the same predictions.
+import parallel
 import /src/codes { Reader, Width }
 import /src/delta
 import /src/flow { Update }
 import /src/lists { ArrivalCode }
 import ./decoding { Bookmark, ErrorTable, Layout }
 import ./drafting { Arrivals, Draft, Motion, Moves }
-import ./history { Strip }
-import ./keys { Key, KeyFrame, Offset }
+import ./keys { Key, KeyFrame, Offset, Strip }
 import ./winds
 
 // The bytes don't unpack to the frame.
@@ -41,7 +41,7 @@ pub fn unpacked(draft: Draft, motion: read Motion?, frame: KeyFrame) -> List<Str
 
   count = keys.share_count(frame.keys.size)
   insist(draft.arrivals.size == count)
-  strips: List<Strip?> = keys.share_out(count, share => {
+  strips: List<Strip?> = parallel.filled_by(count, share => {
     (first, end) = (frame.keys.size * share / count, frame.keys.size * (share + 1) / count)
     {
       if layout is some(known) { read_arrivals(draft, share, known, frame.keys) }
@@ -77,7 +77,7 @@ fn read_motion(
   skip_runs(edit reader, draft.error_marks.map(position => Bookmark { position }))
 
   if motion.has_duplicates { check_duplicates(motion.strips, frame.keys) }
-  landed: List<Landings?> = keys.share_out(motion.strips.size, strip => {
+  landed: List<Landings?> = parallel.filled_by(motion.strips.size, strip => {
     read_strip(draft, motion.strips, strip, place_bits, table, frame.keys) catch _ { none }
   })
 

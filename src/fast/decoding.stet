@@ -226,34 +226,47 @@ pub data Change { axes: Axes, motion: Motion?, arrivals: List<Key> }
 
 pub fn Change.size(self) -> Size { @arrivals.size + (@motion?.errors.size else 0) }
 
-// Returns none if the frame is unfit.
-pub fn Change.read(bytes: [u8], previous_size: Size) -> Change? {
-  read_change(bytes, previous_size) catch _ { none }
+// Returns none if the frame is unfit. It uses the lists of the last change again.
+pub fn Change.read(bytes: [u8], previous_size: Size, take last: Change? = none) -> Change? {
+  var departures = List<u64>(), errors = List<Offset>(), arrivals = List<Key>()
+  if take last is some(change) {
+    arrivals = take change.arrivals
+    if take change.motion is some(motion) {
+      (departures, errors) = (take motion.departures, take motion.errors)
+    }
+  }
+
+  read_change(bytes, previous_size, departures, errors, arrivals) catch _ { none }
 }
 
-fn read_change(bytes: [u8], previous_size: Size) -> Change? {
-  var reader = Reader(bytes), motion: Motion? = none, arrivals = List<Key>()
+fn read_change(
+  bytes: [u8],
+  previous_size: Size,
+  take departures: List<u64>,
+  take errors: List<Offset>,
+  take arrivals: List<Key>,
+) -> Change? {
+  var reader = Reader(bytes), motion: Motion? = none
   axes = 2 + Int(reader.fixed(1))
   if reader.fixed(1) == 1 {
     update = Update.read(edit reader, axes)
     carry = delta.read_carry(edit reader)
     place_bits = reader.width()
-    var departures = List.filled(reader.count(), u64(0))
+    keys.reuse(edit departures, reader.count(), 0)
     start = Bookmark { position: reader.position }
     reader.seek(read_departures(bytes, start, place_bits, previous_size, edit departures).position)
 
-    var errors = List.filled(previous_size - departures.size, Offset(0))
+    keys.reuse(edit errors, previous_size - departures.size, 0)
     table = ErrorTable(axes, lists.read_orders(edit reader, axes), errors.size)
     reader.seek(table.read(bytes, reader.position, edit errors))
     motion = Motion { update, carry, departures, errors }
   }
 
-  arrivals.grow_to(reader.count(), 0)
+  keys.reuse(edit arrivals, reader.count(), 0)
   if not arrivals.is_empty() {
     layout = Layout.of(ArrivalCode.read(edit reader))
-    reader.seek(
-      layout.read_arrivals(bytes, Bookmark { position: reader.position }, edit arrivals).position
-    )
+    start = Bookmark { position: reader.position }
+    reader.seek(layout.read_arrivals(bytes, start, edit arrivals).position)
   }
 
   reader.finish()

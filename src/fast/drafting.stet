@@ -4,8 +4,7 @@ import /src/delta { Carry, Tariff }
 import /src/flow { Field, Update }
 import ./decoding { Bookmark, Layout }
 import ./encoding { Bits, CellRun }
-import ./history { Strip }
-import ./keys { Key, KeyFrame }
+import ./keys { Key, KeyFrame, Strip }
 import ./pairing { Pairs }
 import ./tracking { Tracking }
 
@@ -58,8 +57,8 @@ pub fn Motion.of(
       found.update.write(frame.axes, edit writer)
       writer.signed(found.carry, delta.carry_order)
     }),
-    () => all.threaded_each((index, edit moves) => {
-      found.wind.aim(found.carry, edit moves.aimed.keys, edit moves.aimed.slips)
+    () => all.parallel_each((index, edit moves) => {
+      moves.aimed = found.wind.aimed(found.carry, moves.aimed.keys, moves.aimed.slips)
       moves.take_targets(found.pairs, index)
       moves.code(starts[index], frame.keys, tariff)
     }),
@@ -164,7 +163,7 @@ pub fn Draft.of(frame: KeyFrame, motion: read Motion?, tariff: Tariff, layout: L
   strips = motion?.strips[..] else []
   bounds = cell_bounds(frame.keys, layout)
   var draft = Draft {
-    arrivals: keys.share_out(bounds.size - 1, share => {
+    arrivals: parallel.filled_by(bounds.size - 1, share => {
       Arrivals.of(frame.keys, bounds[share], bounds[share + 1], strips, layout)
     }),
   }

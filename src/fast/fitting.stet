@@ -24,9 +24,8 @@ pub const nowhere: Key = 0
 
 // How far each speck went beyond the field's velocity, in its units.
 pub fn Sample.misses(self, wind: Winds) -> List<Offset> {
-  var aims = copy @keys, rests = copy @slips
-  wind.aim(0, edit aims, edit rests)
-  @misses_of(aims, rests)
+  aimed = wind.aimed(0, @keys, @slips)
+  @misses_of(aimed.keys, aimed.slips)
 }
 
 // The same, from what Winds.aim made of the specks.

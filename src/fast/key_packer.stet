@@ -70,9 +70,8 @@ pub fn KeyPacker.pack(edit self, frame: KeyFrame) -> Packed? {
 // Prices depend on how many matches are kept, and that depends on the prices. Two rounds are enough
 // for good codes. Matches are judged afterward, in whichever codes this returns.
 fn choose_tariff(found: Tracking, previous_size: Size, frame: KeyFrame, spread: Survey) -> Tariff {
-  var errors = copy found.sample.keys, rests = copy found.sample.slips
-  found.wind.aim(found.carry, edit errors, edit rests)
-  for at, target in found.sample.targets { errors[at] = target -% errors[at] }
+  aims = found.wind.aimed(found.carry, found.sample.keys, found.sample.slips).keys
+  errors = List.filled_by(aims.size, at => found.sample.targets[at] -% aims[at])
   matched = min(found.matched, frame.keys.size)
   first = tariff_for(errors, matched, previous_size, frame, spread)
   kept = errors.filter(error => first.pays(keys.displacement(error)))

@@ -22,6 +22,9 @@ pub const zero: Key = diagonal(bias)
 // The specks of one moment, in the standard order.
 pub data KeyFrame { axes: Axes, keys: List<Key> }
 
+// A run of specks, which one core works on.
+pub data Strip { keys: List<Key> = [], slips: List<Offset> = [] }
+
 pub inline fn offset(x: Int, y: Int, z: Int) -> Offset {
   (u64.wrap(x) <<% (2 * field_bits)) +% (u64.wrap(y) <<% field_bits) +% u64.wrap(z)
 }
@@ -90,6 +93,11 @@ pub inline fn corners_of<T: Plain>(items: [T], key: fn(T) -> Key) -> (Key, Key) 
   (offset(low[0], low[1], low[2]), offset(high[0], high[1], high[2]))
 }
 
+pub fn Strip.reuse(edit self, size: Size) {
+  reuse(edit @keys, size, 0)
+  reuse(edit @slips, size, 0)
+}
+
 pub fn keys_of(specks: [Vector]) -> List<Key>? {
   var keys = List<Key>()
   for speck in specks { keys.push(try key_of(speck)) }
@@ -133,16 +141,16 @@ pub inline fn positions_where(count: Size, test: fn(Size) -> Bool) -> List<u32> 
 
 // Work is split by its size alone, so that a recording packs the same on any number of cores.
 pub fn share_count(specks: Size) -> Int {
-  claim 1 <= result <= 8
+  claim 1 <= result <= 16
 
-  (specks / 2048).clamp(1, 8)
+  (specks / 2048).clamp(1, 16)
 }
 
-// Calls `work` with each number below the count, on whichever core is free.
-pub inline fn share_out<T: Owned>(count: Size, work: pure fn(Size) -> T) -> List<T> {
-  var results: List<T?> = List.filled_by(count, _ => none)
-  results.threaded_each((share, edit result) => { result = work(share) })
-  var done = List<T>()
-  for result in take results { done.push(result else panic("every share is done")) }
-  done
+// Gives a list that's used for one frame after another its new size. It's left with stale items,
+// since its user is about to set them all. The allocator is slow to reuse large blocks whose sizes
+// vary, so keeping the list takes half the memory.
+pub fn reuse<T: Plain>(edit list: List<T>, size: Size, filler: T) {
+  if list.is_empty() { list.reserve(size + size / 4) }
+  list.truncate(size)
+  list.grow_to(size, filler)
 }

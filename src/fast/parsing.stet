@@ -17,16 +17,21 @@ const max_numbers = batch_bytes + 64 + group_size
 
 const each_byte: u64 = 0x0101_0101_0101_0101
 
-// The specks of some lines, and for each blank line, how many specks come before it.
-pub data Sheet { axes: Axes? = none, keys: List<Key> = [], ends: List<Size> = [] }
+// The specks of some lines, and for each blank line, how many specks come before it. It isn't whole
+// if a line is bad, a speck has no key, or two have different axes.
+pub data Sheet {
+  axes: Axes? = none,
+  keys: List<Key> = [],
+  ends: List<Size> = [],
+  is_whole: Bool = false,
+}
 
-// Reads text[start..end], which is whole lines. Returns none if a line is bad, a speck has no key,
-// or two have different axes.
-pub fn parse(text: [u8], start: Size, end: Size) -> Sheet? {
+// Reads text[start..end], which is whole lines, into a list that's empty.
+pub fn parse(text: [u8], start: Size, end: Size, take room: List<Key>) -> Sheet {
   require start <= end <= text.size
 
-  var sheet = Sheet {}, words = [u64(0); max_numbers], at = start
-  sheet.keys.reserve((end - start) / 14)
+  var sheet = Sheet { keys: room }, words = [u64(0); max_numbers], at = start
+  sheet.keys.reserve((end - start) / 12)
   while at < end {
     limit = min(at + batch_bytes, min(end, text.size - margin_after))
     var stop = at + 1
@@ -40,11 +45,12 @@ pub fn parse(text: [u8], start: Size, end: Size) -> Sheet? {
 
     while at < stop {
       line_end = at + text[at..end].find_or_end('\n')
-      if not sheet.add_line(text[at..line_end]) { return none }
+      if not sheet.add_line(text[at..line_end]) { return sheet }
       at = line_end + 1
     }
   }
 
+  sheet.is_whole = true
   sheet
 }
 

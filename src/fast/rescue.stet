@@ -1,4 +1,5 @@
 // Tells where the field has lost the flow, and gives those nodes a new guess.
+import parallel
 import /src/flow { Field, Lattice, fine_bits }
 import /src/space { Vector, per_axis }
 import /src/survey { Survey }
@@ -104,7 +105,7 @@ pub fn Scene.rescue(
     standing.tallies.map(tally => sought(tally) >= fewest_to_judge and not is_lost(tally))
   lost = List.filled_by(is_found.size, node => node).filter(node => is_lost(standing.tallies[node]))
   chosen = survey.sample_indexes(lost.size, scouts).map(at => lost[(at + 7 * pass) % lost.size])
-  sightings = keys.share_out(chosen.size, at => {
+  sightings = parallel.filled_by(chosen.size, at => {
     (node, place) = (chosen[at], field.lattice.position(chosen[at]))
     @scout(place, wind).map(offset => (field.nodes[node], offset))
       else @scout(place, expected_wind).map(offset => (expected.nodes[node], offset))
@@ -140,8 +141,8 @@ fn Scene.scout(self, place: Vector, wind: Winds) -> Offset? {
     }
   }
 
-  wind.aim(@past.carry, edit specks, edit slips)
-  patch = survey.sample_indexes(specks.size, scouting.patch_size).map(at => specks[at])
+  aims = wind.aimed(@past.carry, specks, slips).keys
+  patch = survey.sample_indexes(specks.size, scouting.patch_size).map(at => aims[at])
   scouting.find_offset(patch, @frame, @spread, scouting.far)
 }
 

@@ -10,6 +10,12 @@ fn scattered(seed: Int, count: Size) -> List<Key> {
   })
 }
 
+fn sorted_keys(take lists: List<List<Key>>) -> List<Key> {
+  var stale: List<Key> = [3, 2, 1]
+  sort_keys(edit lists, edit stale)
+  stale
+}
+
 test "keys sort as a plain sort has them" (seed: u32, sizes: [u8; 3]) {
   lists = List.filled_by(3, list => scattered(Int(seed) + list / 2, 3 * Int(sizes[list])))
   expect sorted_keys(lists) == lists.flatten().sorted()
@@ -25,10 +31,19 @@ test "equal keys keep their order, whatever the scale" (seed: u32, size: u8, end
   items = List.filled_by(2 * all.size, index => (all[index % all.size], index))
   (a, b) = (all[Int(ends[0]) % all.size], all[Int(ends[1]) % all.size])
   scale = Scale.around([a, b], items.size)
-  hands = items.chunks(100).map(chunk => scale.deal(chunk, item => item.0))
+  hands = items.chunks(100).map(chunk => {
+    var hand = Hand<(Key, Int)> {}
+    hand.deal(scale, chunk, item => item.0)
+    hand
+  })
+
   var sorted = List<(Key, Int)>()
   for run in scale.runs(hands) {
-    run.each_sorted(hands, item => item.0, bucket => sorted.extend(bucket))
+    run.each_sorted(
+      hands,
+      item => item.0,
+      (pile, order) => sorted.extend(order.map(at => pile[at])),
+    )
   }
 
   expect sorted == items.sorted()

@@ -1,11 +1,12 @@
 // Makes the Survey of a frame of keys, on all cores. It measures what survey.stet does, from
 // samples of its own.
+import parallel
 import sorted/numbers
 import /src/space { Bounds, per_axis }
 import /src/survey { Survey, bulk_samples, neighbor_count, sample_indexes }
 import ./keys { Key }
 
-const radius_samples = 24
+const radius_samples = 32
 
 // What one core found in its share of the frame.
 data Findings { bounds: Bounds, repeats: Size, radii: List<Int>, sample: List<Key> }
@@ -14,7 +15,7 @@ data Findings { bounds: Bounds, repeats: Size, radii: List<Int>, sample: List<Ke
 pub fn survey_of(specks: [Key]) -> Survey {
   if specks.is_empty() { return Survey.of([]) }
   count = keys.share_count(specks.size)
-  shares = keys.share_out(count, share => {
+  shares = parallel.filled_by(count, share => {
     look_over(specks, specks.size * share / count, specks.size * (share + 1) / count, count)
   })
 

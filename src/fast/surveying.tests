@@ -11,7 +11,7 @@ test "a sheet measures as the general survey has it, even with a stray and a hea
 
 test "tiny frames do too" (small: List<(i16, i8, Bool)>) {
   specks: List<Vector> =
-    small.first_items(23).map(((x, y, z)) => [Int(x) * 30, Int(y), Int(z)]).sorted()
+    small.first_items(31).map(((x, y, z)) => [Int(x) * 30, Int(y), Int(z)]).sorted()
   found = survey_of(try keys.keys_of(specks))
   expect found == Survey { ..Survey.of(specks), center: found.center }
 }

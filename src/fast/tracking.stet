@@ -1,12 +1,12 @@
 // Follows the flow from one frame of keys to the next: guesses the field, matches by it, and fits
 // it to the matches. Where that loses the flow, scouts look for it, and it goes round again.
+import parallel
 import /src/delta { Carry }
 import /src/flow { Field, Lattice, Update }
 import /src/learning
 import /src/space { per_axis }
 import ./fitting { Pulls, Sample, unit }
-import ./history { Strip }
-import ./keys { Offset }
+import ./keys { Offset, Strip }
 import ./pairing { Pairs }
 import ./rescue { Census, Scene, Standing }
 import ./scouting
@@ -95,7 +95,7 @@ fn follow(scene: Scene, edit field: Field, expected: Field, bearable: F64) -> Ou
   var pass = 0, was_lost = F64.infinity(), leeway = F32(0)
   loop {
     wind = try Winds.of(field)
-    results = keys.share_out(scene.past.strips.size, strip => {
+    results = parallel.filled_by(scene.past.strips.size, strip => {
       report(scene, scene.past.strips[strip], wind, leeway)
     })
 
@@ -110,7 +110,7 @@ fn follow(scene: Scene, edit field: Field, expected: Field, bearable: F64) -> Ou
     for _ in 0..max_refits {
       if shift < typical_of(pulls) / 2.0 { break }
       refitted = try Winds.of(field)
-      pulls = keys.share_out(reports.size, strip => {
+      pulls = parallel.filled_by(reports.size, strip => {
         sample = reports[strip].sample
         sample.pulls(sample.misses(refitted), refitted.lattice, scene.past.carry, leeway)
       })
@@ -168,8 +168,8 @@ fn Tracker.remember(edit self, known: Field, expected: Field, field: Field, reac
 
 // How far the whole flow has moved from the field.
 fn gust(scene: Scene, wind: Winds) -> Offset? {
-  var patch = scene.past.sample(scouting.patch_size)
-  wind.aim(scene.past.carry, edit patch.keys, edit patch.slips)
+  sample = scene.past.sample(scouting.patch_size)
+  patch = wind.aimed(scene.past.carry, sample.keys, sample.slips)
   scouting.find_offset(patch.keys, scene.frame, scene.spread, scouting.near)
     else scouting.find_offset(patch.keys, scene.frame, scene.spread, scouting.far)
 }
@@ -198,8 +198,8 @@ simd fn sampled<T: Plain>(items: [T], step: Int) -> List<T> {
 }
 
 simd fn report(scene: Scene, strip: Strip, wind: Winds, leeway: F32) -> (Report, Pulls) {
-  var aims = copy strip.keys, rests = copy strip.slips
-  wind.aim(scene.past.carry, edit aims, edit rests)
+  var aimed = wind.aimed(scene.past.carry, strip.keys, strip.slips)
+  var aims = take aimed.keys, rests = take aimed.slips
   step = sample_step(scene)
   rests = sampled(rests, step)
   pairs = pairing.pair_up(aims, scene.frame, scene.spread)

@@ -2,7 +2,7 @@
 import /src/delta { Carry, carry_bits }
 import /src/flow { Field, Lattice, fine_bits, weight_bits }
 import /src/space { per_axis }
-import ./keys { Key, Offset }
+import ./keys { Key, Offset, Strip }
 
 // Within these limits, no field of a key or a slip overflows on the way to the next frame.
 pub const max_speed = 1 << 23
@@ -104,11 +104,18 @@ fn slab_of(lattice: Lattice, key: Key) -> Int {
   min(depth >> lattice.spacing_bits, lattice.counts[0] - 1)
 }
 
-// Moves each key to its predicted place, and sets its slip to what that would be if it landed
-// there.
-pub simd fn Winds.aim(self, carry: Carry, edit specks: [Key], edit slips: [Offset]) {
+// Returns each speck's predicted place, and the slip that it would have if it landed there.
+pub fn Winds.aimed(self, carry: Carry, specks: [Key], slips: [Offset]) -> Strip {
+  var aimed = Strip { keys: copy specks, slips: copy slips }
+  @aim(carry, specks, slips, edit aimed)
+  aimed
+}
+
+// The same, into a strip that's reused.
+pub simd fn Winds.aim(self, carry: Carry, specks: [Key], slips: [Offset], edit aimed: Strip) {
   require specks.size == slips.size
 
+  aimed.reuse(specks.size)
   var cells = Cells {}, winds = [i32(0); 4 * block_size]
   for first in 0..specks.size by block_size {
     end = min(first + block_size, specks.size)
@@ -119,7 +126,9 @@ pub simd fn Winds.aim(self, carry: Carry, edit specks: [Key], edit slips: [Offse
       blend_cells(@squares, cells, end - first, precision(@lattice), false, edit winds)
     }
 
-    take_steps(winds, carry, edit specks[first..end], edit slips[first..end])
+    edit aims = aimed.keys[first..end]
+    edit rests = aimed.slips[first..end]
+    take_steps(winds, carry, specks[first..end], slips[first..end], edit aims, edit rests)
   }
 }
 
@@ -172,34 +181,37 @@ inline fn blend(near: i32, far: i32, weight: i32, bits: Int, is_steep: Bool) -> 
 inline fn take_steps(
   winds: [i32; 4 * block_size],
   carry: Carry,
-  edit specks: [Key],
-  edit slips: [Offset],
+  specks: [Key],
+  slips: [Offset],
+  edit aims: [Key],
+  edit rests: [Offset],
 ) {
-  require specks.size <= block_size, slips.size == specks.size
+  require specks.size <= block_size
+  require slips.size == specks.size, aims.size == specks.size, rests.size == specks.size
 
   for row in 0..specks.size / 16 {
-    var places = [Key(0); 16], rests = [Offset(0); 16], speeds = [[i32(0); 16]; 3]
+    var places = [Key(0); 16], lags = [Offset(0); 16], speeds = [[i32(0); 16]; 3]
     for axis in 0..3 {
       for k in 0..16 { speeds[axis][k] = winds[64 * row + 4 * k + axis] }
     }
 
     for k in 0..16 {
-      (places[k], rests[k]) = (specks[16 * row + k], slips[16 * row + k])
+      (places[k], lags[k]) = (specks[16 * row + k], slips[16 * row + k])
     }
 
     for k in 0..16 {
       wind = [speeds[0][k], speeds[1][k], speeds[2][k]]
-      (places[k], rests[k]) = stepped(places[k], rests[k], wind, carry)
+      (places[k], lags[k]) = stepped(places[k], lags[k], wind, carry)
     }
 
     for k in 0..16 {
-      (specks[16 * row + k], slips[16 * row + k]) = (places[k], rests[k])
+      (aims[16 * row + k], rests[16 * row + k]) = (places[k], lags[k])
     }
   }
 
   for at in specks.size / 16 * 16..specks.size {
     wind = [winds[4 * at], winds[4 * at + 1], winds[4 * at + 2]]
-    (specks[at], slips[at]) = stepped(specks[at], slips[at], wind, carry)
+    (aims[at], rests[at]) = stepped(specks[at], slips[at], wind, carry)
   }
 }
 

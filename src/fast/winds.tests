@@ -40,15 +40,15 @@ test "predictions and slips are those of the general unpacker" (seed: u32, carry
   slips = List.filled_by(specks.size, _ => any_velocity(edit rng, max_slip))
   plain = Unpacker.resume(Frame { axes: 3, specks }, field, slips, carry)
 
-  var aims = try keys.keys_of(specks), rests = slips.map(slip => offset_of(slip))
-  (try Winds.of(field)).aim(carry, edit aims, edit rests)
+  aimed =
+    (try Winds.of(field)).aimed(carry, try keys.keys_of(specks), slips.map(slip => offset_of(slip)))
   for source, wind in plain.winds(field) {
     predicted = plain.predict(source, wind, carry)
-    expect keys.position(aims[source]) == predicted
+    expect keys.position(aimed.keys[source]) == predicted
 
     error = any_vector(edit rng, max_error)
     slip = flow.slip(space.minus(space.plus(predicted, error), specks[source]), wind)
-    expect keys.displacement(landed(rests[source], keys.offset(error[0], error[1], error[2])))
+    expect keys.displacement(landed(aimed.slips[source], keys.offset(error[0], error[1], error[2])))
       == [slip[0], slip[1], slip[2]]
     expect is_tame(offset_of(slip)) == slip.all(speed => speed.abs() <= max_slip)
   }
