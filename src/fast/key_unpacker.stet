@@ -27,9 +27,7 @@ pub fn KeyUnpacker.move(edit self, change: Change) -> Bool {
   landmarks = survey.sample_indexes(arrivals.size, scale_samples).map(at => arrivals[at])
   motion = change.motion else {
     (@past.axes, @scale) = (change.axes, Scale.around(landmarks, arrivals.size))
-    @hands.truncate(1)
-    @hands.grow_to(1, Hand {})
-    deal_arrivals(edit @hands[0], @scale, arrivals)
+    deal(edit @hands, @scale, 0, _ => [], arrivals)
     return true
   }
 
@@ -41,19 +39,10 @@ pub fn KeyUnpacker.move(edit self, change: Change) -> Bool {
     change.size(),
   )
 
-  // Arrivals come last among duplicates.
   past = @past
-  edit hands = @hands
-  hands.truncate(past.strips.size + 1)
-  hands.grow_to(past.strips.size + 1, Hand {})
-  hands.parallel_each((share, edit hand) => {
-    if share == past.strips.size { return deal_arrivals(edit hand, scale, arrivals) }
-    hand.deal(
-      scale,
-      moved(past.strips[share], past.start_of(share), wind, motion),
-      speck => speck.key,
-    )
-  }) catch _ {
+  deal(edit @hands, scale, past.strips.size, strip => {
+    moved(past.strips[strip], past.start_of(strip), wind, motion)
+  }, arrivals) catch _ {
     return false
   }
 
@@ -61,8 +50,27 @@ pub fn KeyUnpacker.move(edit self, change: Change) -> Bool {
   true
 }
 
-fn deal_arrivals(edit hand: Hand<Speck>, scale: Scale, arrivals: [Key]) {
-  hand.deal(scale, arrivals.map(key => Speck { key, slip: 0 }), speck => speck.key)
+// Deals the specks of each strip, and then the arrivals, which is their order among duplicates.
+fn deal<E>(
+  edit hands: List<Hand<Speck>>,
+  scale: Scale,
+  strips: Size,
+  specks_of: pure fn(Size) -> List<Speck> fails E,
+  arrivals: [Key],
+) {
+  lots = keys.share_count(arrivals.size / 2)
+  hands.truncate(strips + lots)
+  hands.grow_to(strips + lots, Hand {})
+  hands.parallel_each((share, edit hand) => {
+    if share < strips {
+      return hand.deal(scale, specks_of(share), speck => speck.key)
+    }
+
+    lot = arrivals[
+      arrivals.size * (share - strips) / lots..arrivals.size * (share - strips + 1) / lots
+    ]
+    hand.deal(scale, lot.map(key => Speck { key, slip: 0 }), speck => speck.key)
+  })
 }
 
 // Returns where the specks land that don't depart. `start` is the strip's index in the frame.

@@ -60,29 +60,28 @@ inline fn Printer.join_columns(edit self, lines: Size, axes: Axes) -> Size {
 inline fn spell(specks: [Key; 8], axis: Axis, separator: u8, at: Size, edit column: Column) {
   require at + 8 <= block_size
 
-  var values = [0; 8], bytes = [u8(0); 64], pairs = [u16(0); 32]
-  for k in 0..8 { values[k] = keys.coordinate(specks[k], axis) }
+  // Each 16-bit lane of `own` has the number down to one pair, and that of `above` down to the
+  // last.
+  var own = [u8(0); 64], above = [u8(0); 64], digits = [u8(0); 64]
   for k in 0..8 {
-    size = u64(values[k].abs())
-    (hundreds, myriads) = ((size * 42_949_673) >> 32, (size * 109_951_163) >> 40)
-    (middle, last) = (hundreds -% 100 * myriads, size -% 100 * hundreds)
-    bytes.store_le64(8 * k, myriads | (middle <<% 16) | (last <<% 32))
+    size = u64(keys.coordinate(specks[k], axis).abs())
+    leading = ((size * 109_951_163) >> 40) | (((size * 42_949_673) >> 32) <<% 16)
+    own.store_le64(8 * k, leading | ((size & 0xffff) << 32))
+    above.store_le64(8 * k, leading <<% 16)
   }
 
-  for k in 0..32 { pairs[k] = bytes.load_le16(2 * k) }
   for k in 0..32 {
-    tens = (pairs[k] *% 103) >> 10
-    bytes.store_le16(2 * k, tens | ((pairs[k] -% 10 * tens) <<% 8))
+    pair = own.load_le16(2 * k) -% 100 *% above.load_le16(2 * k)
+    tens = (pair *% 103) >> 10
+    digits.store_le16(2 * k, (pair <<% 8) -% tens *% (10 * 256 - 1))
   }
 
   for k in 0..8 {
-    var skipped = 0
-    for power in [10, 100, 1000, 10_000, 100_000] {
-      skipped = if values[k].abs() < power { skipped + 8 } else { skipped }
-    }
-
-    word = (bytes.load_le64(8 * k) | 0x3030_3030_3030 | (u64(separator) << 48)) >> skipped
-    column.words[at + k] = if values[k] < 0 { (word <<% 8) | '-' } else { word }
-    column.sizes[at + k] = (if values[k] < 0 { 8 } else { 7 }) - (skipped >> 3)
+    is_negative = keys.coordinate(specks[k], axis) < 0
+    padded = digits.load_le64(8 * k)
+    skipped = (padded | (1 << 40)).trailing_zeros() & 56
+    word = (padded | 0x3030_3030_3030 | (u64(separator) << 48)) >> skipped
+    column.words[at + k] = if is_negative { (word <<% 8) | '-' } else { word }
+    column.sizes[at + k] = (if is_negative { 8 } else { 7 }) - (skipped >> 3)
   }
 }
