@@ -12,6 +12,7 @@ import /src/lists { ArrivalCode }
 import ./decoding { Bookmark, ErrorTable, Layout }
 import ./drafting { Arrivals, Draft, Motion, Moves }
 import ./keys { Key, KeyFrame, Offset, Strip }
+import ./tracking { Lead }
 import ./winds
 
 // The bytes don't unpack to the frame.
@@ -24,12 +25,26 @@ fn insist(holds: Bool) {
 // For a range of the frame, the slip of each speck that one strip led to, as a key. Others have 0.
 data Landings { first: Size, slips: List<Key> }
 
-// Returns the frame with its slips, as an unpacker would remember it.
-pub fn unpacked(draft: Draft, motion: read Motion?, frame: KeyFrame) -> List<Strip> {
+// Sets the strips to the frame with its slips, as an unpacker would remember it.
+pub fn unpack(
+  draft: Draft,
+  motion: read Motion?,
+  edit leads: [Lead],
+  frame: KeyFrame,
+  edit strips: List<Strip>,
+) {
   var reader = Reader(draft.bytes), landings = List<Landings>()
   insist(2 + Int(reader.fixed(1)) == frame.axes)
   insist((reader.fixed(1) == 1) == (motion is not none))
-  if motion is some(known) { landings = read_motion(edit reader, draft, known, frame) }
+  if motion is some(known) {
+    // Three lists of slips take turns in two: the old ones, the landings, and the predicted ones.
+    for edit strip in strips {
+      landings.push(Landings { first: 0, slips: strip.slips.take() })
+    }
+
+    read_motion(edit reader, draft, known, leads, frame, edit landings)
+    for at, edit strip in strips { strip.slips = leads[at].aimed.slips.take() }
+  }
 
   // With as many specks as the frame has, and one for each of its own, none can be there twice.
   arrived = reader.count()
@@ -41,19 +56,17 @@ pub fn unpacked(draft: Draft, motion: read Motion?, frame: KeyFrame) -> List<Str
 
   count = keys.share_count(frame.keys.size)
   insist(draft.arrivals.size == count)
-  strips: List<Strip?> = parallel.filled_by(count, share => {
+  strips.truncate(count)
+  strips.grow_to(count, Strip {})
+  strips.parallel_each((share, edit strip) => {
+    if layout is some(known) { read_arrivals(draft, share, known, frame.keys) }
     (first, end) = (frame.keys.size * share / count, frame.keys.size * (share + 1) / count)
-    {
-      if layout is some(known) { read_arrivals(draft, share, known, frame.keys) }
-      gathered(frame.keys, first, end, landings, draft.arrivals)
-    } catch _ {
-      none
-    }
+    gather(first, end, landings, draft.arrivals, edit strip.slips)
+    keys.reuse(edit strip.keys, end - first, 0)
+    strip.keys.copy_from(frame.keys[first..end])
   })
 
-  var all = List<Strip>()
-  for strip in take strips { all.push(strip else fail Mismatch {}) }
-  all
+  for at, landed in take landings { leads[at].aimed.slips = take landed.slips }
 }
 
 // Each run is checked to end where the next begins.
@@ -66,38 +79,48 @@ fn read_motion(
   edit reader: Reader,
   draft: Draft,
   motion: Motion,
+  leads: [Lead],
   frame: KeyFrame,
-) -> List<Landings> {
-  insist(Update.read(edit reader, frame.axes) == motion.update)
-  insist(delta.read_carry(edit reader) == motion.carry)
+  edit landings: [Landings],
+) {
+  // The head takes a while to read, so the lists don't wait for it.
+  var head = copy reader
+  reader.seek(reader.position + motion.head.count)
+  head_end = reader.position
   place_bits = reader.width()
   insist(reader.count() == motion.strips.sum(moves => moves.departures.size))
   skip_runs(edit reader, draft.departure_marks)
   table = ErrorTable(frame.axes, lists.read_orders(edit reader, frame.axes), motion.matched())
   skip_runs(edit reader, draft.error_marks.map(position => Bookmark { position }))
 
-  if motion.has_duplicates { check_duplicates(motion.strips, frame.keys) }
-  landed: List<Landings?> = parallel.filled_by(motion.strips.size, strip => {
-    read_strip(draft, motion.strips, strip, place_bits, table, frame.keys) catch _ { none }
-  })
-
-  var all = List<Landings>()
-  for landings in take landed { all.push(landings else fail Mismatch {}) }
-  all
+  _ = parallel.both_complete(
+    () => {
+      insist(Update.read(edit head, frame.axes) == motion.update)
+      insist(delta.read_carry(edit head) == motion.carry and head.position == head_end)
+      if motion.has_duplicates { check_duplicates(leads, frame.keys) }
+    },
+    () => landings.parallel_each((strip, edit landed) => {
+      landed.read(draft, motion.strips[strip], leads[..strip + 1], place_bits, table, frame.keys)
+    }),
+  )
 }
 
-simd fn read_strip(
+// Takes the leads up to and including its own.
+simd fn Landings.read(
+  edit self,
   draft: Draft,
-  strips: [Moves],
-  strip: Size,
+  moves: Moves,
+  leads: [Lead],
   place_bits: Width,
   table: ErrorTable,
   frame: [Key],
-) -> Landings {
-  moves = strips[strip]
-  (aims, rests, targets) = (moves.aimed.keys[..], moves.aimed.slips[..], moves.targets[..])
+) {
+  strip = leads.size - 1
+  lead = leads[strip]
+  (aims, rests, targets) = (lead.aimed.keys[..], lead.aimed.slips[..], lead.pairs.targets[..])
   insist(rests.size == aims.size and targets.size == aims.size)
-  start = strips[..strip].sum(earlier => earlier.aimed.keys.size)
+  insist(moves.matched + moves.departures.size == aims.size)
+  start = leads[..strip].sum(earlier => earlier.aimed.keys.size)
   var departures = List.filled(moves.departures.size, u64(0)), stays = List.filled(aims.size, true)
   marks = draft.departure_marks[strip..strip + 2]
   insist(
@@ -109,32 +132,34 @@ simd fn read_strip(
     stays[Int(index) - start] = false
   }
 
-  sources = keys.positions_where(stays.size, source => stays[source])
-  var errors = List.filled(sources.size, Offset(0))
-  insist(
-    table.read(draft.bytes, draft.error_marks[strip], edit errors) == draft.error_marks[strip + 1]
-  )
-
+  @first = moves.first
   places = frame[moves.first..moves.end()]
-  var slips = List.filled(places.size, Key(0)), differences = u64(0)
-  for at, source in sources {
-    target = Int(targets[source])
-    insist(target < places.size)
-    differences |= (aims[source] +% errors[at]) ^ places[target]
-    slips[target] = winds.landed(rests[source], errors[at]) +% keys.zero
+  keys.reuse(edit @slips, places.size, 0)
+  @slips.fill(0)
+  edit slips = @slips[..places.size]
+  var errors = List.filled(1024, Offset(0))
+  var position = draft.error_marks[strip]
+  var differences = u64(0)
+  for sources in keys.positions_where(stays.size, source => stays[source]).chunks(1024) {
+    position = table.read(draft.bytes, position, edit errors[..sources.size])
+    for at, source in sources {
+      target = Int(targets[source])
+      insist(target < places.size)
+      differences |= (aims[source] +% errors[at]) ^ places[target]
+      slips[target] = winds.landed(rests[source], errors[at]) +% keys.zero
+    }
   }
 
-  insist(differences == 0)
-  Landings { first: moves.first, slips }
+  insist(differences == 0 and position == draft.error_marks[strip + 1])
 }
 
 // A stable sort puts a speck after just those duplicates of it that have earlier sources.
-fn check_duplicates(strips: [Moves], frame: [Key]) {
+fn check_duplicates(leads: [Lead], frame: [Key]) {
   var is_placed = List.filled(frame.size, false)
-  for moves in strips {
-    for target in moves.targets {
-      if target >= moves.is_taken.size { continue }
-      at = moves.first + target
+  for lead in leads {
+    for target in lead.pairs.targets {
+      if target >= lead.pairs.claims.size { continue }
+      at = lead.pairs.first + target
       insist(at == 0 or frame[at - 1] != frame[at] or is_placed[at - 1])
       is_placed[at] = true
     }
@@ -151,14 +176,16 @@ fn read_arrivals(draft: Draft, share: Size, layout: Layout, frame: [Key]) {
 }
 
 // Collects the slips of a range of the frame, all of whose specks have to be accounted for.
-simd fn gathered(
-  frame: [Key],
+simd fn gather(
   first: Size,
   end: Size,
   landings: [Landings],
   arrivals: [Arrivals],
-) -> Strip {
-  var slips = List.filled(end - first + 1, Key(0))
+  edit slips: List<Offset>,
+) {
+  // Arrivals that are outside the range go to one more place at its end.
+  keys.reuse(edit slips, end - first + 1, 0)
+  slips.fill(0)
   for part in arrivals {
     if part.end <= first or part.first >= end { continue }
     for index in part.indexes {
@@ -182,5 +209,4 @@ simd fn gathered(
   }
 
   insist(are_tame)
-  Strip { keys: copy frame[first..end], slips }
 }

@@ -8,7 +8,7 @@ import ./rescue { Scene }
 import ./surveying
 import ./tracking { Tracker }
 
-data Trial { draft: Draft, motion: Motion, frame: KeyFrame }
+data Trial { draft: Draft, motion: Motion, leads: List<Lead>, frame: KeyFrame }
 
 // Each frame ends with two specks in one place.
 fn trial() -> Trial? {
@@ -19,21 +19,25 @@ fn trial() -> Trial? {
   (before, frame) = (frames[0].keys, frames[1])
   past = History { ..History(), strips: [Strip { keys: before, slips: before.map(_ => 0) }] }
   spread = surveying.survey_of(frame.keys)
-  var tracker = Tracker {}
-  found =
-    try tracker.track(Scene { past, frame: frame.keys, spread }, learning.choose_lattice(spread, 0))
+  var tracker = Tracker {}, leads = List<Lead>()
+  found = try tracker.track(
+    Scene { past, frame: frame.keys, spread },
+    learning.choose_lattice(spread, 0),
+    edit leads,
+  )
   tariff = Tariff {
     error: VectorCode { axes: 3, orders: [1; 3] },
     departure: DepartureCode { place_bits: 3 },
     arrival: ArrivalCode.for_count(10, spread),
   }
 
-  motion = Motion.of(past.strips, found, frame, true, tariff)
-  Trial { draft: Draft.of(frame, motion, tariff, Layout.of(tariff.arrival)), motion, frame }
+  motion = Motion.of(past, edit leads, found, frame, true, tariff)
+  Trial { draft: Draft.of(frame, motion, tariff, Layout.of(tariff.arrival)), motion, leads, frame }
 }
 
 fn Trial.passes(self) -> Bool {
-  _ = unpacked(@draft, @motion, @frame) catch _ { return false }
+  var leads = copy @leads, strips: List<Strip> = [Strip {}]
+  unpack(@draft, @motion, edit leads, @frame, edit strips) catch _ { return false }
   true
 }
 
@@ -58,7 +62,7 @@ test "so is a frame that differs from the draft, and a hint that's wrong" {
     1 => wrong.frame.keys.push(keys.zero +% keys.diagonal(600))
     2 => wrong.draft.error_marks[1] -= 1
     3 => wrong.draft.arrivals[0].indexes[0] = wrong.draft.arrivals[0].indexes[1]
-    else => wrong.motion.strips[0].targets.swap(100, 101)
+    else => wrong.leads[0].pairs.targets.swap(100, 101)
   }
 
   expect not wrong.passes()

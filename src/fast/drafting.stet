@@ -4,17 +4,17 @@ import /src/delta { Carry, Tariff }
 import /src/flow { Field, Update }
 import ./decoding { Bookmark, Layout }
 import ./encoding { Bits, CellRun }
-import ./keys { Key, KeyFrame, Strip }
+import ./history { History }
+import ./keys { Key, KeyFrame }
 import ./pairing { Pairs }
-import ./tracking { Tracking }
+import ./tracking { Lead, Tracking }
 
-// A strip of the last frame, once Winds.aim has moved it, and the specks of the next that it leads
-// to.
+// What's written for a strip of the last frame, and which specks of the next it leads to, among
+// those that its pairs are numbered over.
 pub data Moves {
-  aimed: Strip,
-  first: Size,         // Its targets are numbered from this index in the next frame.
-  targets: List<u32>,  // For each speck. One that departs has the size of `is_taken`.
+  first: Size = 0,
   is_taken: List<Bool> = [],
+  matched: Size = 0,
   departures: CellRun = CellRun {},
   errors: Bits = Bits(),
 }
@@ -30,41 +30,44 @@ pub data Motion {
   strips: List<Moves>,
 }
 
-pub fn Motion.matched(self) -> Size {
-  @strips.sum(moves => moves.targets.size - moves.departures.size)
-}
+pub fn Motion.matched(self) -> Size { @strips.sum(moves => moves.matched) }
 
-// Keeps the matches that pay, and codes them.
+// Keeps the matches that pay, and codes them. The leads are left with the final predictions, and
+// with just those matches.
 pub fn Motion.of(
-  take strips: List<Strip>,
+  past: History,
+  edit leads: [Lead],
   take found: Tracking,
   frame: KeyFrame,
   has_duplicates: Bool,
   tariff: Tariff,
 ) -> Motion {
-  var all = List<Moves>(), starts: List<Size> = [0]
-  for index, strip in take strips {
-    starts.push(starts[index] + strip.keys.size)
-    all.push(Moves {
-      aimed: strip,
-      first: found.pairs[index].first,
-      targets: found.pairs[index].targets.take(),
-    })
-  }
+  // Each core needs to read the claims of other strips, while it edits the rest of its own lead.
+  var rivals = List.filled_by(leads.size, strip => {
+    Pairs { first: leads[strip].pairs.first, claims: leads[strip].pairs.claims.take() }
+  })
 
+  var all = List.filled(leads.size, Moves {})
   (head, _) = parallel.both_complete(
     () => Bits.written((edit writer) => {
       found.update.write(frame.axes, edit writer)
       writer.signed(found.carry, delta.carry_order)
     }),
-    () => all.parallel_each((index, edit moves) => {
-      moves.aimed = found.wind.aimed(found.carry, moves.aimed.keys, moves.aimed.slips)
-      moves.take_targets(found.pairs, index)
-      moves.code(starts[index], frame.keys, tariff)
+    () => parallel.each_index(leads.size, strip => {
+      edit lead = leads[strip]
+      found.wind.aim(
+        found.carry,
+        past.strips[strip].keys,
+        past.strips[strip].slips,
+        edit lead.aimed,
+      )
+      all[strip] = Moves.granted(rivals, strip, edit lead.pairs.targets)
+      all[strip].code(edit lead, past.start_of(strip), frame.keys, tariff)
     }),
   )
 
-  if has_duplicates { line_up_duplicates(edit all, frame.keys) }
+  for strip, edit lead in leads { lead.pairs.claims = rivals[strip].claims.take() }
+  if has_duplicates { line_up_duplicates(edit all, edit leads, frame.keys) }
   Motion {
     update: take found.update,
     field: take found.field,
@@ -75,39 +78,46 @@ pub fn Motion.of(
   }
 }
 
-simd fn Moves.take_targets(edit self, all: [Pairs], strip: Size) {
-  claims = all[strip].claims[..]
-  @is_taken = claims.map(held => held != pairing.unclaimed)
-  pairing.each_lost_claim(all, strip, target => {
-    @is_taken[target] = false
-    @targets[pairing.source_of(claims[target])] = u32(claims.size)
+// Takes the targets that no other strip has a better claim to.
+simd fn Moves.granted(rivals: [Pairs], strip: Size, edit targets: [u32]) -> Moves {
+  claims = rivals[strip].claims[..]
+  var is_taken = claims.map(held => held != pairing.unclaimed)
+  pairing.each_lost_claim(rivals, strip, target => {
+    is_taken[target] = false
+    targets[pairing.source_of(claims[target])] = u32(claims.size)
   })
+
+  Moves { first: rivals[strip].first, is_taken }
 }
 
 // `start` is the strip's index in its own frame.
-fn Moves.code(edit self, start: Size, frame: [Key], tariff: Tariff) {
+fn Moves.code(edit self, edit lead: Lead, start: Size, frame: [Key], tariff: Tariff) {
+  edit targets = lead.pairs.targets[..]
   departures =
-    @errors.add_errors(@aimed.keys, @aimed.slips, @targets, frame[@first..@end()], tariff)
+    @errors.add_errors(lead.aimed.keys, lead.aimed.slips, targets, frame[@first..@end()], tariff)
   nobody = u32(@is_taken.size)
-  @is_taken.push(false)
-  for source in departures { @is_taken[replace(edit @targets[source], nobody)] = false }
-  @is_taken.pop()
+  for source in departures {
+    target = replace(edit targets[source], nobody)
+    if target != nobody { @is_taken[target] = false }
+  }
+
+  @matched = targets.size - departures.size
   @departures =
     CellRun.of(departures.map(source => u64(start + source)), tariff.departure.place_bits)
 }
 
 // An unpacker puts duplicates in the order of their sources, with arrivals last. That settles which
 // of them has which slip, so the packer has to do the same.
-fn line_up_duplicates(edit all: [Moves], frame: [Key]) {
+fn line_up_duplicates(edit all: [Moves], edit leads: [Lead], frame: [Key]) {
   var firsts = List.filled_by(frame.size, at => u32(at))
   for at in 1..frame.size {
     if frame[at - 1] == frame[at] { firsts[at] = firsts[at - 1] }
   }
 
   var counts = List.filled(frame.size, u32(0))
-  for edit moves in all {
+  for strip, edit moves in all {
     moves.is_taken.fill(false)
-    for edit target in moves.targets {
+    for edit target in leads[strip].pairs.targets {
       if target == moves.is_taken.size { continue }
       first = firsts[moves.first + target]
       target = first + counts[first] - u32(moves.first)

@@ -13,14 +13,19 @@ import ./keys { KeyFrame, Offset }
 import ./pairing
 import ./rescue { Scene }
 import ./surveying
-import ./tracking { Tracker, Tracking }
+import ./tracking { Lead, Tracker, Tracking }
 
 // It remembers only what unpacking its own bytes gives, so the two can't drift apart.
-pub type KeyPacker { pub readonly past: History, past_spread: Survey, tracker: Tracker }
+pub type KeyPacker {
+  pub readonly past: History,
+  past_spread: Survey,
+  tracker: Tracker,
+  leads: List<Lead>,
+}
 
 pub fn KeyPacker.resume(take past: History) -> KeyPacker {
   past_spread = surveying.survey_of(past.strips.flat_map(strip => strip.keys))
-  KeyPacker { past, past_spread, tracker: Tracker {} }
+  KeyPacker { past, past_spread, tracker: Tracker {}, leads: [] }
 }
 
 // Returns none, and leaves the past as it was, if the frame is better left to the general code.
@@ -34,10 +39,11 @@ pub fn KeyPacker.pack(edit self, frame: KeyFrame) -> Packed? {
   var best: Draft? = none, motion: Motion? = none
   if previous_size > 0 and not frame.keys.is_empty() and @past.axes == frame.axes {
     lattice = learning.choose_lattice(@past_spread, @past.field.lattice.spacing_bits)
-    var found = try @tracker.track(Scene { past: @past, frame: frame.keys, spread }, lattice)
+    scene = Scene { past: @past, frame: frame.keys, spread }
+    found = try @tracker.track(scene, lattice, edit @leads)
     tariff = choose_tariff(found, previous_size, frame, spread)
     layout = Layout.of(tariff.arrival) catch _ { return none }
-    motion = Motion.of(@past.strips.take(), found, frame, spread.places < frame.keys.size, tariff)
+    motion = Motion.of(@past, edit @leads, found, frame, spread.places < frame.keys.size, tariff)
     best = Draft.of(frame, motion, tariff, layout)
   }
 
@@ -51,8 +57,7 @@ pub fn KeyPacker.pack(edit self, frame: KeyFrame) -> Packed? {
   }
 
   var draft = (take best) else panic("there's always a draft")
-  @past.strips.clear()
-  @past.strips = checking.unpacked(draft, motion, frame) catch _ {
+  checking.unpack(draft, motion, edit @leads, frame, edit @past.strips) catch _ {
     panic("a packed frame doesn't unpack to the same positions")
   }
 

@@ -34,7 +34,7 @@ pub inline fn source_of(held: Claim) -> Size { Int(held & (max_specks - 1)) }
 
 // The targets are a range of the next frame, and are numbered from its first. A source with no
 // match has the size of that range for its target.
-pub data Pairs { first: Size, targets: List<u32>, claims: List<Claim> }
+pub data Pairs { first: Size = 0, targets: List<u32> = [], claims: List<Claim> = [] }
 
 pub fn Pairs.end(self) -> Size { @first + @claims.size }
 
@@ -46,25 +46,25 @@ pub fn reach_of(round: Int, spread: Survey) -> Int {
 data Waiting { keys: List<Key>, numbers: List<u32> }
 
 // Takes the predicted places of the strip's specks, and the whole of the next frame.
-pub fn pair_up(aims: [Key], frame: [Key], spread: Survey) -> Pairs {
+pub fn Pairs.pair_up(edit self, aims: [Key], frame: [Key], spread: Survey) {
   require aims.size < max_specks, frame.size < max_specks
 
   // No speck of either frame has two partners.
-  tested claim every source, target in result.targets {
-    target == result.claims.size or source_of(result.claims[target]) == source
+  tested claim every source, target in @targets {
+    target == @claims.size or source_of(@claims[target]) == source
   }
 
-  tested claim every target, held in result.claims {
-    held == unclaimed or result.targets[source_of(held)] == target
+  tested claim every target, held in @claims {
+    held == unclaimed or @targets[source_of(held)] == target
   }
 
   (first, end) = range_in_reach(aims, frame, reach_of(chances.size - 1, spread))
   targets = frame[first..end]
-  var pairs = Pairs {
-    first,
-    targets: List.filled(aims.size, u32(targets.size)),
-    claims: List.filled(targets.size + 1, unclaimed),
-  }
+  @first = first
+  keys.reuse(edit @targets, aims.size, 0)
+  @targets.fill(u32(targets.size))
+  keys.reuse(edit @claims, targets.size + 1, 0)
+  @claims.fill(unclaimed)
 
   var sources = Waiting { keys: [], numbers: numbers_below(aims.size) }
   var free = Waiting { keys: [], numbers: numbers_below(targets.size) }
@@ -81,16 +81,15 @@ pub fn pair_up(aims: [Key], frame: [Key], spread: Survey) -> Pairs {
     grid = Grid.new(round, spread.side_holding(specks_per_cube / crowding), free_keys.size)
     chains.fill(grid, free_keys, free.numbers)
     picks = chains.pick(grid, source_keys, targets, keys.diagonal(reach_of(round, spread)))
-    pairs.grant(round, picks, sources.numbers, aims, targets)
+    @grant(round, picks, sources.numbers, aims, targets)
     if round + 1 == chances.size { break }
 
     nobody = u32(targets.size)
-    sources = still_waiting(round, sources.numbers, aims, pairs.targets, nobody)
-    free = still_waiting(round, free.numbers, targets, pairs.claims, unclaimed)
+    sources = still_waiting(round, sources.numbers, aims, @targets, nobody)
+    free = still_waiting(round, free.numbers, targets, @claims, unclaimed)
   }
 
-  pairs.claims.pop()
-  pairs
+  @claims.pop()
 }
 
 simd fn numbers_below(count: Size) -> List<u32> {

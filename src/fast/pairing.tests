@@ -5,6 +5,12 @@ import ./surveying
 
 fn keyed(specks: [Vector]) -> List<Key> { keys.keys_of(specks) else panic("a speck has no key") }
 
+fn pair_up(aims: [Key], frame: [Key], spread: Survey) -> Pairs {
+  var stale = Pairs { first: 7, targets: [0, 0], claims: [0, 0, 0] }
+  stale.pair_up(aims, frame, spread)
+  stale
+}
+
 // Each source's partner, as an index in the frame.
 fn partners(aims: [Key], frame: [Key]) -> List<Int?> {
   pairs = pair_up(aims, frame, surveying.survey_of(frame))

@@ -27,9 +27,11 @@ inline fn sought(tally: Tally) -> Int { Int(tally & 0xffff_ffff) }
 // A tally for each of a run of cells.
 pub type Census { first: Size, tallies: List<Tally> }
 
+pub fn Census.empty() -> Census { Census { first: 0, tallies: [] } }
+
 // Takes a sample of a strip, and the predicted place of each speck in it.
 pub simd fn Census.of(lattice: Lattice, sample: Sample, aims: [Key], spread: Survey) -> Census {
-  if aims.is_empty() { return Census { first: 0, tallies: [] } }
+  if aims.is_empty() { return Census.empty() }
   (first, end) = winds.cells_around(lattice, sample.keys)
   (low, high) = (keys.key_at(spread.bounds.low), keys.key_at(spread.bounds.high))
   reach = keys.diagonal(pairing.reach_of(pairing.last_sure_round, spread))

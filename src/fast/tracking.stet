@@ -34,25 +34,35 @@ pub data Tracker {
   frames: Int = 0,
 }
 
-// The matches for each strip, and the predictor that suits them.
+// The predictor that suits a frame's matches.
 pub data Tracking {
   update: Update,
   field: Field,
   wind: Winds,
   carry: Carry,
-  pairs: List<Pairs>,
   sample: Sample,
   matched: Size,  // About how many matches there are.
 }
 
-// What a pass made of one strip.
-data Report { pairs: Pairs, sample: Sample, census: Census, matched: Size }
+// Where the specks of one strip were predicted to be, and what was found there. Its lists are kept
+// from frame to frame.
+pub data Lead { aimed: Strip = Strip {}, pairs: Pairs = Pairs {}, sample: Sample = Sample {} }
+
+// What else a pass made of a strip.
+data Report { census: Census, pulls: Pulls, matched: Size }
 
 // What the last pass came to.
-data Outcome { reports: List<Report>, typical_miss: F32, lost_share: F64 }
+data Outcome { typical_miss: F32, lost_share: F64, matched: Size }
 
 // Returns none if much of the flow can't be found, or it's too fast for keys.
-pub fn Tracker.track(edit self, scene: Scene, lattice: Lattice) -> Tracking? {
+pub fn Tracker.track(
+  edit self,
+  scene: Scene,
+  lattice: Lattice,
+  edit leads: List<Lead>,
+) -> Tracking? {
+  leads.truncate(scene.past.strips.size)
+  leads.grow_to(scene.past.strips.size, Lead {})
   known = scene.past.field.resampled(lattice)
   var expected = copy known
   if lattice != scene.past.field.lattice { @change.clear() }
@@ -66,8 +76,8 @@ pub fn Tracker.track(edit self, scene: Scene, lattice: Lattice) -> Tracking? {
   }
 
   bearable = if @frames % frames_between_searches == 0 { 0.0 } else { @lost_share }
-  Outcome { reports, typical_miss, lost_share } =
-    try follow(scene, edit fitted, expected, bearable + tolerance)
+  Outcome { typical_miss, lost_share, matched } =
+    try follow(scene, edit leads, edit fitted, expected, bearable + tolerance)
   if lost_share > most_lost { return none }
 
   update = learning.update_between(known, fitted, F64(typical_miss))
@@ -75,53 +85,54 @@ pub fn Tracker.track(edit self, scene: Scene, lattice: Lattice) -> Tracking? {
   wind = try Winds.of(field)
   @remember(known, expected, field, first_reach(scene))
   (@lost_share, @frames) = (lost_share, @frames + 1)
-  sample = thinned(reports)
-  matched = min(reports.sum(found => found.matched) * sample_step(scene), scene.past.size())
-  var pairs = List<Pairs>()
-  for report in take reports { pairs.push(take report.pairs) }
+  sample = thinned(leads, matched / sample_step(scene))
   Tracking {
     update,
     carry: sample.best_carry(wind, scene.past.carry),
     field,
     wind,
-    pairs,
     sample,
     matched,
   }
 }
 
 // Matches and fits until the field stays put. In a steady flow, that takes one pass.
-fn follow(scene: Scene, edit field: Field, expected: Field, bearable: F64) -> Outcome? {
+fn follow(
+  scene: Scene,
+  edit leads: [Lead],
+  edit field: Field,
+  expected: Field,
+  bearable: F64,
+) -> Outcome? {
   var pass = 0, was_lost = F64.infinity(), leeway = F32(0)
   loop {
     wind = try Winds.of(field)
-    results = parallel.filled_by(scene.past.strips.size, strip => {
-      report(scene, scene.past.strips[strip], wind, leeway)
+    var reports =
+      List.filled(leads.size, Report { census: Census.empty(), pulls: Pulls {}, matched: 0 })
+    parallel.each_index(leads.size, strip => {
+      reports[strip] = leads[strip].follow(scene, scene.past.strips[strip], wind, leeway)
     })
 
-    var reports = List<Report>(), pulls = List<Pulls>()
-    for (found, pull) in take results {
-      reports.push(found)
-      pulls.push(pull)
-    }
-
+    var pulls = List.filled_by(reports.size, strip => replace(edit reports[strip].pulls, Pulls {}))
     first_shift = fitting.fit(edit field, pulls)
     var shift = first_shift
     for _ in 0..max_refits {
       if shift < typical_of(pulls) / 2.0 { break }
       refitted = try Winds.of(field)
       pulls = parallel.filled_by(reports.size, strip => {
-        sample = reports[strip].sample
+        sample = leads[strip].sample
         sample.pulls(sample.misses(refitted), refitted.lattice, scene.past.carry, leeway)
       })
 
       shift = fitting.fit(edit field, pulls)
     }
 
-    standing = Standing.of(field.lattice, reports.map(found => found.census))
+    standing = Standing.of(field.lattice, reports.map(report => report.census))
     (typical_miss, lost_share) = (typical_of(pulls), standing.lost_share())
+    matched = min(reports.sum(report => report.matched) * sample_step(scene), scene.past.size())
+    outcome = Outcome { typical_miss, lost_share, matched }
     pass += 1
-    if pass == max_passes { return Outcome { reports, typical_miss, lost_share } }
+    if pass == max_passes { return outcome }
 
     // A node that has just been given a guess is still some way off, so its misses need leeway.
     is_worth_search = bearable < lost_share < was_lost - tolerance / 4.0
@@ -130,7 +141,7 @@ fn follow(scene: Scene, edit field: Field, expected: Field, bearable: F64) -> Ou
     } else if leeway > 0.0 or first_shift > max(first_reach(scene) / 2.0, typical_miss / 3.0) {
       leeway = 0.0
     } else {
-      return Outcome { reports, typical_miss, lost_share }
+      return outcome
     }
 
     was_lost = lost_share
@@ -181,10 +192,10 @@ fn sample_step(scene: Scene) -> Int {
 
 // Specks that are in order along x are scattered along the other axes, so a sample can take them a
 // few at a time.
-simd fn sampled<T: Plain>(items: [T], step: Int) -> List<T> {
+inline fn take_sample<T: Plain>(items: [T], step: Int, edit sample: List<T>) {
   require step > 0
 
-  var sample = List<T>()
+  sample.clear()
   sample.reserve(items.size / step + 16)
   for first in 0..items.size by 16 * step {
     if first + 16 <= items.size {
@@ -193,40 +204,44 @@ simd fn sampled<T: Plain>(items: [T], step: Int) -> List<T> {
       sample.extend(items[first..])
     }
   }
-
-  sample
 }
 
-simd fn report(scene: Scene, strip: Strip, wind: Winds, leeway: F32) -> (Report, Pulls) {
-  var aimed = wind.aimed(scene.past.carry, strip.keys, strip.slips)
-  var aims = take aimed.keys, rests = take aimed.slips
+simd fn Lead.follow(edit self, scene: Scene, strip: Strip, wind: Winds, leeway: F32) -> Report {
+  wind.aim(scene.past.carry, strip.keys, strip.slips, edit @aimed)
+  @pairs.pair_up(@aimed.keys, scene.frame, scene.spread)
+
   step = sample_step(scene)
-  rests = sampled(rests, step)
-  pairs = pairing.pair_up(aims, scene.frame, scene.spread)
-  aims = sampled(aims, step)
+  var aimed = Strip {}, found = List<u32>()
+  take_sample(strip.keys, step, edit @sample.keys)
+  take_sample(strip.slips, step, edit @sample.slips)
+  take_sample(@aimed.keys, step, edit aimed.keys)
+  take_sample(@aimed.slips, step, edit aimed.slips)
+  take_sample(@pairs.targets, step, edit found)
 
-  found = sampled(pairs.targets, step)
-  places = scene.frame[pairs.first..pairs.end()]
-  var targets = List.filled(found.size, fitting.nowhere)
+  places = scene.frame[@pairs.first..@pairs.end()]
   matched = keys.positions_where(found.size, at => found[at] < u32.wrap(places.size))
-  for at in matched { targets[at] = places[found[at]] }
+  @sample.targets.clear()
+  @sample.targets.grow_to(found.size, fitting.nowhere)
+  for at in matched { @sample.targets[at] = places[found[at]] }
 
-  sample = Sample { keys: sampled(strip.keys, step), slips: sampled(strip.slips, step), targets }
-  census = Census.of(wind.lattice, sample, aims, scene.spread)
-  pulls = sample.pulls(sample.misses_of(aims, rests), wind.lattice, scene.past.carry, leeway)
-  (Report { pairs, sample, census, matched: matched.size }, pulls)
+  misses = @sample.misses_of(aimed.keys, take aimed.slips)
+  Report {
+    census: Census.of(wind.lattice, @sample, aimed.keys, scene.spread),
+    pulls: @sample.pulls(misses, wind.lattice, scene.past.carry, leeway),
+    matched: matched.size,
+  }
 }
 
-// Enough of the matches to choose a carry and codes by.
-fn thinned(reports: [Report]) -> Sample {
-  step = max(reports.sum(found => found.matched) / code_samples, 1)
+// Enough of the sampled matches to choose a carry and codes by.
+fn thinned(leads: [Lead], matches: Size) -> Sample {
+  step = max(matches / code_samples, 1)
   var thin = Sample {}
-  for found in reports {
-    for at in step / 2..found.sample.keys.size by step {
-      if found.sample.targets[at] == fitting.nowhere { continue }
-      thin.keys.push(found.sample.keys[at])
-      thin.slips.push(found.sample.slips[at])
-      thin.targets.push(found.sample.targets[at])
+  for lead in leads {
+    for at in step / 2..lead.sample.keys.size by step {
+      if lead.sample.targets[at] == fitting.nowhere { continue }
+      thin.keys.push(lead.sample.keys[at])
+      thin.slips.push(lead.sample.slips[at])
+      thin.targets.push(lead.sample.targets[at])
     }
   }
 

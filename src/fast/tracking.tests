@@ -8,8 +8,8 @@ fn first_tracking(before: [Vector], after: [Vector]) -> Tracking? {
   (specks, frame) = (try keys.keys_of(before), try keys.keys_of(after.sorted()))
   past = History { ..History(), strips: [Strip { keys: specks, slips: specks.map(_ => 0) }] }
   lattice = learning.choose_lattice(surveying.survey_of(specks), 0)
-  var tracker = Tracker {}
-  tracker.track(Scene { past, frame, spread: surveying.survey_of(frame) }, lattice)
+  var tracker = Tracker {}, leads = List<Lead>()
+  tracker.track(Scene { past, frame, spread: surveying.survey_of(frame) }, lattice, edit leads)
 }
 
 test "a sheared wind that carries specks past several others is found" {
