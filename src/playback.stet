@@ -9,7 +9,10 @@ import ./fast/decoding { Change }
 import ./fast/history { History }
 import ./fast/key_unpacker { KeyUnpacker }
 
-// The last frame is held in keys whenever it fits.
+// A frame of fewer bytes than this, after one of fewer specks, isn't worth sharing out.
+const few = 64
+
+// The last frame is held in keys whenever it fits, unless it's one of those.
 type Past = keyed(KeyUnpacker) | wide(Unpacker)
 
 fn Past.new() -> Past { :keyed(KeyUnpacker.resume(History())) }
@@ -18,13 +21,6 @@ fn Past.size(self) -> Size {
   match self {
     :keyed(unpacker) => unpacker.past.size()
     :wide(unpacker) => unpacker.frame.specks.size
-  }
-}
-
-fn Past.widened(take self) -> Unpacker {
-  match take self {
-    :keyed(unpacker) => unpacker.past.widened()
-    :wide(unpacker) => unpacker
   }
 }
 
@@ -61,8 +57,24 @@ pub fn play(
       fail failure
     }
 
-    if bytes is none { return player.catch_up(before, beside) }
-    player.step(bytes, before, beside)
+    block = (take bytes) else return player.catch_up(before, beside)
+    if block.size < few and player.latest_size() < few {
+      player.catch_up(before, beside)
+      text = player.advance_generally(block)
+      before(text)
+      beside(text)
+    } else {
+      player.step(block, before, beside)
+    }
+  }
+}
+
+// How many specks the latest frame has, as far as that's known yet.
+fn Player.latest_size(self) -> Size {
+  if @waiting is some(block) and block.change is some(change) {
+    change.size()
+  } else {
+    @past.size()
   }
 }
 
@@ -107,14 +119,19 @@ fn Player.advance(edit self, take next: List<u8>?) {
     return
   }
 
-  var general = replace(edit @past, Past()).widened()
-  general.advance(block.bytes)
-  @text = [recording.to_text(general.frame)]
-  @past = if History.of(general) is some(past) {
-    :keyed(KeyUnpacker.resume(past))
-  } else {
-    :wide(general)
+  (block.change, @spare) = (none, [])
+  @text = @advance_generally(block.bytes)
+  if @past is :wide(general) and History.of(general) is some(past) {
+    @past = :keyed(KeyUnpacker.resume(past))
   }
 
   @waiting = Block.read(upcoming, @past.size(), none)
+}
+
+// Returns the frame's text.
+fn Player.advance_generally(edit self, bytes: [u8]) -> Pieces {
+  if @past is :keyed(unpacker) { @past = :wide(unpacker.past.widened()) }
+  :wide(general) = edit @past else panic("it has just been widened")
+  general.advance(bytes)
+  [recording.to_text(general.frame)]
 }

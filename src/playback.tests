@@ -10,7 +10,11 @@ fn expect_general_step(edit player: Player, edit general: Unpacker, bytes: [u8])
   player.advance(none)
   general.advance(bytes)
   expect player.text.take().flatten() == recording.to_text(general.frame)
-  past = (copy player.past).widened()
+  past = match player.past {
+    :keyed(unpacker) => unpacker.past.widened()
+    :wide(unpacker) => copy unpacker
+  }
+
   expect past.slips == general.slips and past.field == general.field and past.carry == general.carry
   player.past is :keyed(_)
 }

@@ -2,29 +2,44 @@
 // format, and either can take over from the other.
 import ./fast/history { History }
 import ./fast/key_packer { KeyPacker }
+import ./fast/keys { KeyFrame }
 import ./packer { Packed, Packer }
 import ./recording { AnyFrame }
 
 // Fewer specks than this have too little in them for scouts, or for vectors.
 const fewest_keyed = 256
 
-pub type Recorder = keyed(KeyPacker) | general(Packer)
+// While keys keep failing, they're tried ever less often, down to once in this many frames.
+const longest_wait = 16
 
-pub fn Recorder.new() -> Recorder { :general(Packer()) }
+type Method = keyed(KeyPacker) | general(Packer)
+
+// `failures` counts the frames in a row that keys failed on, or would likely have.
+pub type Recorder { method: Method, failures: Int }
+
+pub fn Recorder.new() -> Recorder { Recorder { method: :general(Packer()), failures: 0 } }
 
 pub fn Recorder.pack(edit self, frame: AnyFrame) -> Packed {
   if frame is :keyed(keyed) and keyed.keys.size >= fewest_keyed {
-    if self is :general(packer) and History.of(packer.past) is some(past) {
-      self = :keyed(KeyPacker.resume(past))
+    is_due = @failures % longest_wait == 0 or @failures is 1 | 2 | 4 | 8
+    if is_due and @method.pack_in_keys(keyed) is some(packed) {
+      @failures = 0
+      return packed
     }
 
-    if edit self is :keyed(packer) and packer.pack(keyed) is some(packed) { return packed }
+    @failures += 1
   }
 
-  if self is :keyed(packer) { self = :general(Packer.resume(packer.past.widened())) }
-  :general(packer) = edit self else panic("it has just been made general")
+  if @method is :keyed(packer) { @method = :general(Packer.resume(packer.past.widened())) }
+  :general(packer) = edit @method else panic("it has just been made general")
   match frame {
     :keyed(keyed) => packer.pack(keyed.widened())
     :wide(wide) => packer.pack(wide)
   }
+}
+
+fn Method.pack_in_keys(edit self, frame: KeyFrame) -> Packed? {
+  if self is :general(packer) { self = :keyed(KeyPacker.resume(try History.of(packer.past))) }
+  :keyed(packer) = edit self else panic("it has just been made keyed")
+  packer.pack(frame)
 }

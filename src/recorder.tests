@@ -1,6 +1,5 @@
 import ./codes { Reader }
 import ./delta { Delta, Tariff }
-import ./fast/keys { KeyFrame }
 import ./flow { Update }
 import ./lists { ArrivalCode, DepartureCode, VectorCode }
 import ./space { Axes, Frame, Vector }
@@ -19,8 +18,8 @@ fn record_all(frames: [Frame]) -> List<Result> {
     expect_matches_to_pay(packed, general.frame.specks.size)
     general.advance(packed.bytes)
     expect general.frame == frame
-    if recorder is :keyed(packer) { expect packer.past.widened().slips == general.slips }
-    Result { packed, is_keyed: recorder is :keyed(_) }
+    if recorder.method is :keyed(packer) { expect packer.past.widened().slips == general.slips }
+    Result { packed, is_keyed: recorder.method is :keyed(_) }
   })
 }
 
@@ -97,6 +96,21 @@ test "either packer takes over from the other" {
   results = record_all(calm[..2] + [stray] + calm[3..5] + [empty] + calm[5..] + other)
   expect results.map(result => Int(result.is_keyed)) == [1, 1, 0, 0, 1, 0, 1, 1, 0, 1]
   expect results.map(result => Int(result.packed.matched > 350)) == [0, 1, 1, 1, 1, 0, 0, 1, 0, 1]
+}
+
+test "keys are tried less often while they fail, and take over again afterward" {
+  unrelated = List.filled_by(5, seed => Tunnel { axes: 3, specks: 300 }.record(1, u16(seed))[0])
+  results = record_all(unrelated + Tunnel { axes: 3, specks: 300 }.record(6, seed: 9))
+  expect results.map(result => Int(result.is_keyed)) == [1, 0, 0, 0, 0, 0, 0, 0, 0, 1, 1]
+  expect results[6..].all(result => result.packed.matched > 250)
+}
+
+test "a wall or a line of specks is followed in keys" {
+  set_time_limit(120s)
+  row = each(64, 4200)
+  frame = Frame { axes: 3, specks: List.filled_by(4200, i => [5, 7 * (i / row), 9 * (i % row)]) }
+  result = record_all([frame, frame])[1]
+  expect result.is_keyed and result.packed.matched > 4100
 }
 
 test "specks at the ends of the range of keys come back exactly" {

@@ -22,6 +22,13 @@ expect_exit 2 "$PROGRAM" pack recording -o recording
 expect_exit 2 "$PROGRAM" pack -o recording < recording
 printf '3 4\n1 2\n\n5 6\n' | cmp - recording
 
+# Frames of different sizes take different ways out, and still come in order.
+for size in 1 20000 20000 1 0 2 300 1 20000 0 0; do seq $size | sed 's/$/ 1/'; echo; done > mixed
+"$PROGRAM" pack mixed -o mixed.packed
+"$PROGRAM" unpack mixed.packed | cmp - mixed
+"$PROGRAM" unpack mixed.packed -o mixed.again
+cmp mixed.again mixed
+
 # Output that's lost is noticed, whether a frame's text is long or short.
 if [ -w /dev/full ]; then
   seq 20000 | sed 's/$/ 1/' | "$PROGRAM" pack -o long

@@ -96,15 +96,25 @@ simd fn numbers_below(count: Size) -> List<u32> {
   List.filled_by(count, number => u32.wrap(number))
 }
 
-// The part of the frame that's within reach of any of these places, along x.
+// The part of the frame that's within reach of any of these places, along the first axis on which
+// its specks differ.
 simd fn range_in_reach(aims: [Key], frame: [Key], reach: Int) -> (Size, Size) {
-  var low = u32.max_value(), high = u32(0)
-  for aim in aims {
-    (low, high) = (min(low, u32(keys.field(aim, 0))), max(high, u32(keys.field(aim, 0))))
+  differences = (frame.first() else 0) ^ (frame.last() else 0)
+  axis = if keys.field(differences, 0) != 0 {
+    0
+  } else if keys.field(differences, 1) != 0 {
+    1
+  } else {
+    2
   }
 
-  first = frame.partition_point(key => keys.field(key, 0) < Int(low) - reach)
-  (first, max(frame.partition_point(key => keys.field(key, 0) <= Int(high) + reach), first))
+  var low = u32.max_value(), high = u32(0)
+  for aim in aims {
+    (low, high) = (min(low, u32(keys.field(aim, axis))), max(high, u32(keys.field(aim, axis))))
+  }
+
+  first = frame.partition_point(key => keys.field(key, axis) < Int(low) - reach)
+  (first, max(frame.partition_point(key => keys.field(key, axis) <= Int(high) + reach), first))
 }
 
 // Hashes cubes whose side is a power of two.
