@@ -16,6 +16,11 @@ const typical_samples = 80
 // for it. So the fit allows for only this much of the share that they're given.
 const slip_trust: F32 = 0.75
 
+// A mean of the misses around a node smooths the change that it needs, so it's moved a bit farther.
+// Its old value counts as a fraction of a match, which steadies a node that has hardly any.
+const overshoot: F32 = 1.15
+const inertia: F32 = 0.1
+
 // Specks of the last frame in the standard order, with their slips, and where they went.
 pub data Sample { keys: List<Key> = [], slips: List<Offset> = [], targets: List<Key> = [] }
 
@@ -138,8 +143,7 @@ pub fn fit(edit field: Field, strips: [Pulls]) -> F32 {
 
   var total_squares = F32(0), total_weight = F32(1)
   for node, sum in sums {
-    // The old value counts as one match, which steadies a node that has few.
-    scale = 1.0 / (sum[3] + 1.0)
+    scale = overshoot / (sum[3] + inertia)
     shift = space.per_axis(axis => sum[axis] * scale)
     field.nudge(node, space.map_axes(shift, speed => F64(speed)))
     total_squares += sum[3] * length_squared(shift)
