@@ -1,6 +1,5 @@
 // Reads the lists of a frame as keys and offsets. lists.stet describes their codes, and stays the
 // judge of them: a frame that fails here, as malformed or as unfit, is read again there.
-import hint
 import leb128
 import cursor/low_bits { peek_at }
 import /src/codes { Reader, Width }
@@ -126,7 +125,6 @@ pub simd fn read_cells(
       item = (bits >> (2 * zeros + 1)) & place_mask
       position += 2 * zeros + 1 + place_bits
     } else {
-      hint.cold_path()
       var reader = Reader(bytes)
       reader.seek(position)
       cell += reader.gamma_up_to(last_cell - cell)

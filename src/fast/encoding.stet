@@ -189,7 +189,8 @@ pub simd fn Bits.add_errors(
 
   // No match is written unless it pays.
   tested claim every source, target in targets {
-    result.has(u32(source)) or tariff.pays(keys.displacement(frame[target] -% aims[source]))
+    result.get(result.partition_point(departure => departure < source)) == u32(source)
+      or tariff.pays(keys.displacement(frame[target] -% aims[source]))
   }
 
   if frame.is_empty() { return List.filled_by(aims.size, source => u32(source)) }

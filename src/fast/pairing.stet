@@ -4,7 +4,6 @@
 // of cubes, and each speck that's still waiting looks at the last two in the cube where it's
 // predicted to be. That takes no branch and a fixed time. It misses a speck that's just over the
 // side of a cube, or in a crowded one, so each round has its cubes somewhere else.
-import hint
 import /src/survey { Survey }
 import ./keys { Key, Offset }
 import ./winds
@@ -202,7 +201,6 @@ simd fn Pairs.grant(
   edit found = @targets[..]
   for at, pick in picks {
     if claims[pick] != unclaimed {
-      hint.cold_path()
       contested.push((pick, sources[at]))
       continue
     }
