@@ -27,7 +27,8 @@ const frames_between_searches = 64
 
 // What's known of the flow, besides the field.
 pub data Tracker {
-  change: List<[F32; 3]> = [],  // How each node changed in the last frame,
+  lattice: Lattice? = none,
+  change: List<[F32; 3]> = [],  // How each of its nodes changed in the last frame,
   momentum: F32 = 0.0,          // and the share of that which is likely to be repeated.
   is_gusty: Bool = true,        // Whether the last guess was far off.
   lost_share: F64 = 0.0,
@@ -65,7 +66,7 @@ pub fn Tracker.track(
   leads.grow_to(scene.past.strips.size, Lead {})
   known = scene.past.field.resampled(lattice)
   var expected = copy known
-  if lattice != scene.past.field.lattice { @change.clear() }
+  if @lattice != lattice { (@lattice, @change) = (lattice, []) }
   for node, change in @change {
     expected.nudge(node, space.map_axes(change, speed => F64(speed * @momentum)))
   }

@@ -32,3 +32,17 @@ test "nothing is found between unrelated clouds" {
   frames = Tunnel { axes: each(2, 3), turnover: 1.0 }.record(2, seed: 2)
   expect first_tracking(frames[0].specks, frames[1].specks) is none
 }
+
+// The packer may throw a tracking away, and then the past keeps its older, coarser lattice.
+test "what was learned on one lattice isn't applied to another" {
+  var tracker = Tracker {}, leads = List<Lead>()
+  for size in [2000, 300] {
+    specks = try keys.keys_of(Tunnel { axes: 3, specks: size }.record(1, seed: 1)[0].specks)
+    spread = surveying.survey_of(specks)
+    lattice = learning.choose_lattice(spread, 0)
+    strips = [Strip { keys: specks, slips: specks.map(_ => 0) }]
+    past = History { ..History(), field: Field.still().resampled(lattice), strips }
+    found = try tracker.track(Scene { past, frame: specks, spread }, lattice, edit leads)
+    expect found.matched == size
+  }
+}
