@@ -12,17 +12,24 @@ const fewest_keyed = 256
 // While keys keep failing, they're tried ever less often, down to once in this many frames.
 const longest_wait = 16
 
+// Keys miss more matches in clumpy smoke. So where they match less than this share of a frame, it
+// goes to the general code, unless that did little better the last time that it found any.
+const good_share = 0.6
+const tolerance = 0.9
+
 type Method = keyed(KeyPacker) | general(Packer)
 
 // `failures` counts the frames in a row that keys failed on, or would likely have.
-pub type Recorder { method: Method, failures: Int }
+pub type Recorder { method: Method, failures: Int, least_share: F64 }
 
-pub fn Recorder.new() -> Recorder { Recorder { method: :general(Packer()), failures: 0 } }
+pub fn Recorder.new() -> Recorder {
+  Recorder { method: :general(Packer()), failures: 0, least_share: good_share }
+}
 
 pub fn Recorder.pack(edit self, frame: AnyFrame) -> Packed {
   if frame is :keyed(keyed) and keyed.keys.size >= fewest_keyed {
     is_due = @failures % longest_wait == 0 or @failures is 1 | 2 | 4 | 8
-    if is_due and @method.pack_in_keys(keyed) is some(packed) {
+    if is_due and @method.pack_in_keys(keyed, @least_share) is some(packed) {
       @failures = 0
       return packed
     }
@@ -32,14 +39,21 @@ pub fn Recorder.pack(edit self, frame: AnyFrame) -> Packed {
 
   if @method is :keyed(packer) { @method = :general(Packer.resume(packer.past.widened())) }
   :general(packer) = edit @method else panic("it has just been made general")
-  match frame {
+  packed = match frame {
     :keyed(keyed) => packer.pack(keyed.widened())
     :wide(wide) => packer.pack(wide)
   }
+
+  if packed.matched > 0 {
+    share = F64(packed.matched) / F64(packed.matched + min(packed.departed, packed.arrived))
+    @least_share = min(tolerance * share, good_share)
+  }
+
+  packed
 }
 
-fn Method.pack_in_keys(edit self, frame: KeyFrame) -> Packed? {
+fn Method.pack_in_keys(edit self, frame: KeyFrame, least_share: F64) -> Packed? {
   if self is :general(packer) { self = :keyed(KeyPacker.resume(try History.of(packer.past))) }
   :keyed(packer) = edit self else panic("it has just been made keyed")
-  packer.pack(frame)
+  packer.pack(frame, least_share)
 }

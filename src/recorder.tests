@@ -105,6 +105,11 @@ test "keys are tried less often while they fail, and take over again afterward" 
   expect results[6..].all(result => result.packed.matched > 250)
 }
 
+test "where few specks stay, the general code has a try, and then keys go on" {
+  results = record_all(Tunnel { axes: 3, turnover: 0.45 }.record(5, seed: 2))
+  expect results.map(result => Int(result.is_keyed)) == [1, 0, 1, 1, 1]
+}
+
 test "a wall or a line of specks is followed in keys" {
   set_time_limit(120s)
   row = each(64, 4200)

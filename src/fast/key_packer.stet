@@ -29,7 +29,8 @@ pub fn KeyPacker.resume(take past: History) -> KeyPacker {
 }
 
 // Returns none, and leaves the past as it was, if the frame is better left to the general code.
-pub fn KeyPacker.pack(edit self, frame: KeyFrame) -> Packed? {
+// That includes when under `least_share` of the specks that could be matched are.
+pub fn KeyPacker.pack(edit self, frame: KeyFrame, least_share: F64) -> Packed? {
   previous_size = @past.size()
   if max(previous_size, frame.keys.size) >= pairing.max_specks { return none }
   spread = surveying.survey_of(frame.keys)
@@ -44,6 +45,10 @@ pub fn KeyPacker.pack(edit self, frame: KeyFrame) -> Packed? {
     tariff = choose_tariff(found, previous_size, frame, spread)
     layout = Layout.of(tariff.arrival) catch _ { return none }
     motion = Motion.of(@past, edit @leads, found, frame, spread.places < frame.keys.size, tariff)
+    if F64(motion?.matched() else 0) < least_share * F64(min(previous_size, frame.keys.size)) {
+      return none
+    }
+
     best = Draft.of(frame, motion, tariff, layout)
   }
 
