@@ -1,6 +1,7 @@
 #!/usr/bin/env python3
 """Runs the built program, $PROGRAM, on frames of 100,000 specks, and checks what comes back against
 Python's own sort. It also checks the size, how the time grows, and that memory doesn't."""
+import filecmp
 import os
 import random
 import resource
@@ -54,6 +55,7 @@ AWKWARD = {
     "on a wall": lambda index: (0,) + cube(2000)[1:],
     "a dense core in thin smoke": lambda index: cube(30 if index % 5 < 2 else 10**6),
     "far clusters": lambda index: cube(100, center=index % 64 << 40),
+    "near clusters": lambda index: cube(100, center=index % 64 * 10_000),
     "all of 64 bits": lambda index: cube(2**63),
 }
 
@@ -68,6 +70,27 @@ def check_awkward_frames():
             seconds.append(round_trip([first, moved, unrelated])[1])
         print(f"{name}: {seconds[0]:.2f} s, then {seconds[1]:.2f} s")
         assert seconds[1] < 20 * max(seconds[0], 0.05)
+
+
+def check_long_file():
+    """A file is read in windows, unlike a pipe. This one is the ticket's size, at 300 frames."""
+    there = list(record(FULL, frames=4, wind=0.1, swirl=0.001))
+    lap = there + there[-2:0:-1]
+    with open("long", "wb") as recording:
+        recording.writelines(["".join(map(text_of, lap)).encode()] * 50)
+    subprocess.run([PROGRAM, "pack", "long", "-o", "long.packed"], check=True)
+    one_core = {**os.environ, "STET_CORES": "1"}
+    subprocess.run([PROGRAM, "pack", "long", "-o", "long.again"], check=True, env=one_core)
+    assert filecmp.cmp("long.packed", "long.again", shallow=False)
+    os.remove("long")
+
+    subprocess.run([PROGRAM, "unpack", "long.packed", "-o", "long"], check=True)
+    expected = "".join(text_of(sorted(frame)) for frame in lap).encode()
+    with open("long", "rb") as unpacked:
+        assert all(unpacked.read(len(expected)) == expected for _ in range(50))
+        assert unpacked.read() == b""
+    os.remove("long")
+    print(f"300 frames: {os.path.getsize('long.packed'):,} bytes")
 
 
 def peak_memory(action, pieces, out):
@@ -96,6 +119,7 @@ def check_memory():
 
 
 check_tunnel()
+check_long_file()
 check_awkward_frames()
 if os.path.exists("/proc/self/status"):
     check_memory()
