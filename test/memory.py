@@ -1,0 +1,69 @@
+#!/usr/bin/env python3
+"""Checks that the built program, $PROGRAM, has no room for a fourth frame.
+
+Each limit is what three frames and their working space take today, and half a frame more. On one
+core and without huge pages, a run from a file takes the same memory every time."""
+import ctypes
+import os
+import shutil
+import subprocess
+import sys
+
+sys.dont_write_bytecode = True
+from tunnel import record, text_of
+
+PROGRAM = os.environ["PROGRAM"]
+SPECKS = 250_000
+PR_SET_THP_DISABLE = 41
+
+
+def peak_bytes(*arguments, piped=None):
+    """A child's peak starts at its parent's, so it's run by a program that's smaller than this."""
+    subprocess.run(["time", "-o", "peak", "-f", "%M", PROGRAM, *arguments], input=piped, check=True)
+    with open("peak") as peak:
+        return 1024 * int(peak.read())
+
+
+def peaks(text):
+    """To pack from a file, to pack from a pipe, and to unpack."""
+    with open("recording", "wb") as recording:
+        recording.write(text)
+    return [
+        peak_bytes("pack", "recording", "-o", "packed"),
+        peak_bytes("pack", "-o", "packed", piped=text),
+        peak_bytes("unpack", "packed", "-o", "recording"),
+    ]
+
+
+def check_count(name, frames, frame_bytes, limits):
+    """The limits are for recordings of some lengths. All sizes are in bytes a speck."""
+    there = [text_of(frame).encode() for frame in frames]
+    lap = there + there[-2:0:-1]
+    for count, most in limits.items():
+        found = [peak / SPECKS for peak in peaks(b"".join((lap * count)[:count]))]
+        print(f"{count} frames {name}: " + ", ".join(f"{size:.1f}" for size in found))
+        assert all(size < limit + frame_bytes / 2 for size, limit in zip(found, most))
+
+
+def check_small_frames(lap, size):
+    """Of a large file, only a window is read ahead, and nothing is kept for each frame."""
+    short, long = (peaks(lap.encode() * (times * size // len(lap))) for times in [1, 6])
+    print(f"small frames: {short} bytes, and {long} for six times as many")
+    assert all(more < less + (1 << 20) for less, more in zip(short, long))
+
+
+if sys.platform != "linux" or not shutil.which("time"):
+    with open(os.environ["SKIP_FILE"], "w") as reason:
+        reason.write("it needs Linux and GNU time")
+    sys.exit()
+
+os.environ["STET_CORES"] = "1"
+ctypes.CDLL(None).prctl(PR_SET_THP_DISABLE, *map(ctypes.c_ulong, [1, 0, 0, 0]))
+smoke = list(record(SPECKS, frames=3, wind=0.1, swirl=0.001))
+far_off = [[(x + 10**9, y, z) for x, y, z in frame] for frame in smoke]
+
+# A pipe's pieces vary from run to run, so its limits have a frame to spare.
+check_count("in keys", smoke, 8, {3: [113, 110 + 8, 102], 40: [123, 124 + 8, 105]})
+check_count("in the general code", far_off, 24, {3: [308, 303 + 24, 203], 8: [337, 325 + 24, 233]})
+check_small_frames("".join(map(text_of, record(300, frames=2, wind=0.01, swirl=0.001))), 3 << 20)
+check_small_frames("1000 2000 3000\n" * 8 + "\n", 3 << 20)
