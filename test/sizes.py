@@ -1,0 +1,84 @@
+#!/usr/bin/env python3
+"""Checks that the built program, $PROGRAM, packs each kind of smoke as small as it does today.
+
+A change that makes one larger has to say why, and one that makes it smaller should lower its size
+here. The first version's sizes show what there is to win back."""
+import os
+import random
+import subprocess
+import sys
+
+sys.dont_write_bytecode = True
+from tunnel import record, text_of
+
+PROGRAM = os.environ["PROGRAM"]
+SPECKS = 30_000
+ALLOWANCE = 1.01
+
+
+def measured(rng, place):
+    return tuple(round(rng.gauss(at, 0.5)) for at in place)
+
+
+def cylinder(specks, frames):
+    """A steady wind round an obstacle. Specks that hit it or leave come back in at the inlet."""
+    rng = random.Random(1)
+
+    def new_speck(length):
+        return [rng.uniform(0, length), rng.uniform(0, 10_000), rng.uniform(0, 5000)]
+
+    def from_axis(speck):
+        return complex(speck[0] - 8000, speck[1] - 5000) / 1250
+
+    smoke = [new_speck(20_000) for _ in range(specks)]
+    for _ in range(frames):
+        smoke = [speck if abs(from_axis(speck)) > 1 and speck[0] < 20_000 else new_speck(100)
+                 for speck in smoke]
+        yield [measured(rng, speck) for speck in smoke]
+        for speck in smoke:
+            velocity = 100 * (1 - from_axis(speck) ** -2)
+            speck[0], speck[1] = speck[0] + velocity.real, speck[1] - velocity.imag
+
+
+def clumps(count, spread, share):
+    """Smoke that drifts as one, with a share of its specks in clumps."""
+    rng = random.Random(1)
+    centers = [[rng.randrange(20_000) for _ in range(3)] for _ in range(count)]
+    smoke = [[rng.gauss(at, spread) for at in rng.choice(centers)] if rng.random() < share
+             else [rng.randrange(20_000) for _ in range(3)] for _ in range(SPECKS)]
+    for time in range(6):
+        yield [measured(rng, (x + 40 * time, y + 3 * time, z)) for x, y, z in smoke]
+
+
+def with_heap(frames):
+    return (frame + [(0, 0, 0)] * (len(frame) // 10) for frame in frames)
+
+
+# Each has its size in bytes today, and in the first version.
+RECORDINGS = [
+    ("a tunnel", record(SPECKS, 6), 233_394, 235_242),
+    ("a flat tunnel", record(SPECKS, 6, axes=2), 127_929, 123_595),
+    ("a dense flat tunnel", record(100_000, 4, axes=2), 294_244, 283_372),
+    ("a plume", record(SPECKS, 6, plume=True), 215_217, 229_646),
+    ("heavy specks", record(SPECKS, 6, own_speed=3.0), 285_417, 281_939),
+    ("a tunnel with a heap", with_heap(record(SPECKS, 6)), 279_408, 297_750),
+    ("a cylinder", cylinder(SPECKS, 6), 244_980, 277_347),
+    ("a cylinder with a heap", with_heap(cylinder(100_000, 12)), 1_556_635, 1_333_495),
+    ("ten clumps", clumps(10, 100, 0.6), 238_581, 295_704),
+    ("a hundred clumps", clumps(100, 30, 0.3), 376_927, 249_300),
+    ("a thousand clumps", clumps(1000, 10, 0.3), 321_238, 234_558),
+    ("nothing but clumps", clumps(30, 200, 1.0), 193_589, 192_585),
+]
+
+larger = []
+for name, frames, today, first in RECORDINGS:
+    frames = list(frames)
+    recording = "".join(map(text_of, frames)).encode()
+    packed = subprocess.check_output([PROGRAM, "pack"], input=recording)
+    text = subprocess.check_output([PROGRAM, "unpack"], input=packed).decode()
+    assert text == "".join(text_of(sorted(frame)) for frame in frames), name
+    print(f"{name}: {len(packed):,} bytes, against {today:,} and at first {first:,}")
+    if len(packed) > ALLOWANCE * today:
+        larger.append(name)
+
+assert not larger, larger
