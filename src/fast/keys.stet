@@ -113,20 +113,81 @@ pub fn KeyFrame.widened(self) -> Frame { Frame { axes: @axes, specks: @keys.map(
 // The numbers below the count that pass a test, which is made on 64 at a time.
 pub inline fn positions_where(count: Size, test: fn(Size) -> Bool) -> List<u32> {
   require count < 1 << 32
+  claim is_rising(result)
+  claim every at in result { at < count and test(at) }
+  claim every at in 0..count {
+    if test(at) { result.has(u32(at)) }
+  }
 
   var marks = List.filled_by(count / 64, block => masks.bitmask_x64(k => test(64 * block + k)))
-  marks.push(0)
-  for at in count / 64 * 64..count { marks[count / 64] |= u64(test(at)) << (at % 64) }
+  var last = u64(0)
+  for at in count / 64 * 64..count {
+    invariant every k in 0..64 {
+      has_bit(last, k) == (count / 64 * 64 + k < at and test(count / 64 * 64 + k))
+    }
+
+    proof set_bit_if(last, at % 64, test(at))
+    last |= if test(at) { u64(1) <<% (at % 64) } else { 0 }
+  }
+
+  marks.push(last)
+  prove every at in 0..64 * marks.size { is_marked(marks, at) == (at < count and test(at)) }
+  marked_positions(marks)
+}
+
+pub spec fn is_rising(numbers: [u32]) -> Bool {
+  every j in 0..numbers.size {
+    every i in 0..j { numbers[i] < numbers[j] }
+  }
+}
+
+spec fn is_marked(marks: [u64], at: Int) -> Bool {
+  0 <= at < 64 * marks.size and has_bit(marks[at / 64], at % 64)
+}
+
+// Whether these are the marked positions that are below a limit, in order.
+spec fn lists_marks(found: [u32], marks: [u64], limit: Int) -> Bool {
+  is_rising(found)
+    and (every at in found { at < limit and is_marked(marks, at) })
+    and (every at in 0..limit {
+      if is_marked(marks, at) { found.has(u32.wrap(at)) }
+    })
+}
+
+inline fn marked_positions(marks: [u64]) -> List<u32> {
+  proved require marks.size <= 1 << 26
+  claim lists_marks(result, marks, 64 * marks.size)
+  claim never panics
 
   // Storing a few too many is quicker than a loop whose length can't be predicted.
   var found = List.filled(marks.sum(mark => mark.count_ones()) + 8, u32(0)), size = 0
   for block, mark in marks {
+    invariant size == marks[..block].sum(each => each.count_ones())
+    invariant found.size == marks.sum(each => each.count_ones()) + 8
+    invariant 0 <= size <= found.size and lists_marks(found[..size], marks, 64 * block)
+
     var left = mark, at = size
     size += mark.count_ones()
+    prove size + 8 <= found.size
     loop {
-      edit eight = found[at..at + 8]
+      invariant found.size == marks.sum(each => each.count_ones()) + 8
+      invariant 0 <= at == size - left.count_ones() and is_left_of(left, mark)
+      invariant lists_marks(found[..at], marks, 64 * block + masks.first_set_bit(left))
+
       for k in 0..8 {
-        eight[k] = u32.wrap(64 * block + masks.first_set_bit(left))
+        invariant found.size == marks.sum(each => each.count_ones()) + 8
+        invariant min(at + k, size) == size - left.count_ones() and is_left_of(left, mark)
+        invariant lists_marks(
+          found[..min(at + k, size)],
+          marks,
+          64 * block + masks.first_set_bit(left),
+        )
+
+        spec before = found[..min(at + k, size)]
+        proof next_mark(before, marks, block, left)
+        found[at + k] = u32.wrap(64 * block + masks.first_set_bit(left))
+        prove found[..min(at + k + 1, size)]
+          == if left == 0 { before } else { before + [found[at + k]] }
         left = masks.clear_first_set_bit(left)
       }
 
@@ -137,6 +198,28 @@ pub inline fn positions_where(count: Size, test: fn(Size) -> Bool) -> List<u32> 
 
   found.truncate(size)
   found
+}
+
+// Whether `left` is the mark without some of its lowest bits.
+spec fn is_left_of(left: u64, mark: u64) -> Bool {
+  every k in masks.first_set_bit(left)..64 { has_bit(left, k) == has_bit(mark, k) }
+}
+
+proof fn next_mark(found: [u32], marks: [u64], block: Int, left: u64) {
+  require 0 <= block < marks.size <= 1 << 26, is_left_of(left, marks[block])
+  require lists_marks(found, marks, 64 * block + masks.first_set_bit(left))
+
+  spec rest = masks.clear_first_set_bit(left)
+  claim is_left_of(rest, marks[block])
+  claim (left.count_ones() == 0) == (left == 0)
+  claim if left != 0 { rest.count_ones() == left.count_ones() - 1 }
+  claim if left != 0 {
+    lists_marks(
+      found + [u32.wrap(64 * block + masks.first_set_bit(left))],
+      marks,
+      64 * block + masks.first_set_bit(rest),
+    )
+  }
 }
 
 // Work is split by its size alone, so that a recording packs the same on any number of cores.
@@ -150,6 +233,8 @@ pub fn share_count(specks: Size) -> Int {
 // since its user is about to set them all. The allocator is slow to reuse large blocks whose sizes
 // vary, so keeping the list takes half the memory.
 pub fn reuse<T: Plain>(edit list: List<T>, size: Size, filler: T) {
+  claim list.size == size
+
   if list.is_empty() { list.reserve(size + size / 4) }
   list.truncate(size)
   list.grow_to(size, filler)

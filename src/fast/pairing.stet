@@ -37,6 +37,21 @@ pub data Pairs { first: Size = 0, targets: List<u32> = [], claims: List<Claim> =
 
 pub fn Pairs.end(self) -> Size { @first + @claims.size }
 
+// Each list is the other's inverse, so no speck of either frame has two partners.
+pub spec fn is_one_to_one(targets: [u32], claims: [Claim], nobody: Int) -> Bool {
+  0 <= nobody <= claims.size
+    and (every source, target in targets {
+      target == nobody
+        or target < nobody and claims[target] != unclaimed and source_of(claims[target]) == source
+    })
+    and (every target, held in claims {
+      held == unclaimed
+        or target < nobody and source_of(held) < targets.size and targets[source_of(held)] == target
+    })
+}
+
+pub spec fn Pairs.is_valid(self) -> Bool { is_one_to_one(@targets, @claims, @claims.size) }
+
 pub fn reach_of(round: Int, spread: Survey) -> Int {
   (spread.side_holding(chances[round]) / 2.0).to_int_clamped(0, winds.max_error)
 }
@@ -49,13 +64,13 @@ pub fn Pairs.pair_up(edit self, aims: [Key], frame: [Key], spread: Survey) {
   require aims.size < max_specks, frame.size < max_specks
 
   // No speck of either frame has two partners.
-  tested claim every source, target in @targets {
+  claim every source, target in @targets {
     target == @claims.size or source_of(@claims[target]) == source
   }
 
-  tested claim every target, held in @claims {
-    held == unclaimed or @targets[source_of(held)] == target
-  }
+  claim every target, held in @claims { held == unclaimed or @targets[source_of(held)] == target }
+
+  claim @is_valid() and @targets.size == aims.size
 
   (first, end) = range_in_reach(aims, frame, reach_of(chances.size - 1, spread))
   targets = frame[first..end]
@@ -69,6 +84,11 @@ pub fn Pairs.pair_up(edit self, aims: [Key], frame: [Key], spread: Survey) {
   var free = Waiting { keys: [], numbers: numbers_below(targets.size) }
   var chains = Chains { heads: [], links: List.filled(targets.size, 0) }
   for round in 0..chances.size {
+    invariant @targets.size == aims.size and @claims.size == targets.size + 1
+    invariant is_one_to_one(@targets, @claims, targets.size)
+    invariant are_waiting(sources.numbers, @targets, targets.size) and keys.is_rising(free.numbers)
+    invariant round > 0 or sources.numbers.size == aims.size and free.numbers.size == targets.size
+
     if sources.numbers.is_empty() or free.numbers.is_empty() { break }
     (source_keys, free_keys) = if round == 0 {
       (aims, targets)
@@ -91,7 +111,15 @@ pub fn Pairs.pair_up(edit self, aims: [Key], frame: [Key], spread: Survey) {
   @claims.pop()
 }
 
+// Whether these are different specks, none of which has a partner.
+spec fn are_waiting(numbers: [u32], states: [u32], idle: Int) -> Bool {
+  keys.is_rising(numbers)
+    and every number in numbers { states.get(number) is some(state) and state == idle }
+}
+
 simd fn numbers_below(count: Size) -> List<u32> {
+  claim result.size == count and every at, number in result { number == u32.wrap(at) }
+
   List.filled_by(count, number => u32.wrap(number))
 }
 
@@ -193,6 +221,12 @@ simd fn Pairs.grant(
   targets: [Key],
 ) {
   require picks.size == sources.size, 0 <= round < 15
+  proved require @targets.size == aims.size < max_specks,
+    @claims.size == targets.size + 1 <= max_specks
+  proved require is_one_to_one(@targets, @claims, targets.size)
+  proved require are_waiting(sources, @targets, targets.size)
+  claim @targets.size == aims.size and @claims.size == targets.size + 1
+  claim is_one_to_one(@targets, @claims, targets.size)
 
   rank = u32(round) << source_bits
   nobody = targets.size
@@ -200,6 +234,14 @@ simd fn Pairs.grant(
   edit claims = @claims[..]
   edit found = @targets[..]
   for at, pick in picks {
+    invariant is_one_to_one(found, claims, nobody)
+    invariant every later in at..sources.size { found[sources[later]] == nobody }
+    invariant are_contested(contested, found, nobody)
+    invariant every entry in contested {
+      every later in at..sources.size { entry.1 < sources[later] }
+    }
+
+    proof claim_reads_back(u32(round), sources[at])
     if claims[pick] != unclaimed {
       contested.push((pick, sources[at]))
       continue
@@ -213,6 +255,22 @@ simd fn Pairs.grant(
   @settle(contested, rank, aims, targets)
 }
 
+proof fn claim_reads_back(round: u32, source: u32) {
+  require round < 15, source < max_specks
+  claim source_of((round << source_bits) | source) == source
+  claim (round << source_bits) | source != unclaimed
+}
+
+// Whether these picks are of real targets, by different sources that have none yet.
+spec fn are_contested(contested: [(u32, u32)], targets: [u32], nobody: Int) -> Bool {
+  (every (pick, source) in contested {
+    pick < nobody and source < targets.size and targets[source] == nobody
+  })
+    and every j in 0..contested.size {
+      every i in 0..j { contested[i].1 != contested[j].1 }
+    }
+}
+
 // A source whose pick was taken gets a free duplicate of it if there's one, or else the closer
 // wins.
 fn Pairs.settle(
@@ -222,9 +280,24 @@ fn Pairs.settle(
   aims: [Key],
   targets: [Key],
 ) {
+  proved require @targets.size == aims.size < max_specks,
+    @claims.size == targets.size + 1 <= max_specks
+  proved require is_one_to_one(@targets, @claims, targets.size)
+  proved require are_contested(contested, @targets, targets.size)
+  proved require rank >> source_bits < 15 and rank == (rank >> source_bits) << source_bits
+  claim @targets.size == aims.size and @claims.size == targets.size + 1
+  claim is_one_to_one(@targets, @claims, targets.size)
+
   contested.sort_by_int(((pick, _)) => Int(pick))
+  prove are_contested(contested, @targets, targets.size)
   var spare = 0
   for at, (pick, source) in contested {
+    invariant @targets.size == aims.size and @claims.size == targets.size + 1
+    invariant is_one_to_one(@targets, @claims, targets.size)
+    invariant every later in at..contested.size { @targets[contested[later].1] == targets.size }
+    invariant at == 0 or spare < targets.size
+
+    proof claim_reads_back(rank >> source_bits, source)
     if at == 0 or contested[at - 1].0 != pick { spare = Int(pick) }
     while spare > 0 and targets[spare - 1] == targets[pick] and @claims[spare] != unclaimed {
       spare -= 1
@@ -251,13 +324,22 @@ simd fn still_waiting(
   states: [u32],
   idle: u32,
 ) -> Waiting {
+  proved require keys.is_rising(numbers), round > 0 or numbers.size <= states.size
+  claim are_waiting(result.numbers, states, idle)
+
   var left = List<u32>()
   if round == 0 {
     left = keys.positions_where(numbers.size, at => states[at] == idle)
   } else {
     var count = 0
     left.grow_to(numbers.size + 1, 0)
-    for number in numbers {
+    for at, number in numbers {
+      invariant 0 <= count <= at and left.size == numbers.size + 1
+      invariant are_waiting(left[..count], states, idle)
+      invariant every i in 0..count {
+        every later in at..numbers.size { left[i] < numbers[later] }
+      }
+
       left[count] = number
       count += Int(states[number] == idle)
     }
