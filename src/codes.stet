@@ -19,8 +19,11 @@ pub data Malformed {}
 
 pub fn low_part(value: u64, width: Width) -> u64 { value & ((u64(1) << width) - 1) }
 
+pub spec fn gamma_length(value: Int) -> Int { 2 * u64.wrap(value + 1).bit_width() - 1 }
+
 pub fn gamma_bits(value: u64) -> Int {
   require value < u64.max_value()
+  claim result == gamma_length(value)
 
   2 * (value + 1).bit_width() - 1
 }
@@ -28,7 +31,11 @@ pub fn gamma_bits(value: u64) -> Int {
 pub fn signed_bits(value: Int, order: Width) -> Int {
   claim 1 <= result <= 200
 
-  high = leb128.zigzag(value) >> order
+  folded_bits(leb128.zigzag(value), order)
+}
+
+pub inline fn folded_bits(folded: u64, order: Width) -> Int {
+  high = folded >> order
   order + if high < escape { Int(high) + 1 } else { escape + gamma_bits(high - escape) }
 }
 
@@ -36,10 +43,11 @@ pub fn signed_bits(value: Int, order: Width) -> Int {
 // vectors, where some lanes may hold anything.
 pub inline fn short_signed(folded: u32, order: Int) -> (u32, u32) {
   require 0 <= order < 16
+  claim if folded <= max_short { result.1 == folded_bits(u64(folded), order) }
 
   high = folded >> order
   rest = max(high, escape) - (escape - 1)  // One more than what a gamma code would hold.
-  width = ((F32(i32.wrap(rest)).bits() >> 23) -% 127) & 31
+  width = u32.wrap(31 - rest.leading_zeros()) & 31
   zeros = min(high, escape) + width
   low = folded & ((u32(1) << order) - 1)
   tail = (rest ^ (u32(1) << Int(width))) | (low <<% Int(width))
@@ -60,21 +68,39 @@ pub fn best_order(values: [Int]) -> Width {
 
 pub type Writer { bits: low_bits.Writer }
 
-pub fn Writer.new() -> Writer { Writer { bits: low_bits.Writer.new() } }
+// How many bits have really been written.
+pub spec fn Writer.length(self) -> Int { @bits.position() }
 
-pub fn Writer.bit_count(self) -> Int { 8 * @bits.out.size + @bits.pending }
+pub fn Writer.new() -> Writer {
+  claim result.length() == 0
+
+  Writer { bits: low_bits.Writer.new() }
+}
+
+pub fn Writer.bit_count(self) -> Int {
+  claim result == @length()
+
+  8 * @bits.out.size + @bits.pending
+}
 
 // Pads the last byte with zeros.
-pub fn Writer.finish(take self) -> List<u8> { (take @bits).finish() }
+pub fn Writer.finish(take self) -> List<u8> {
+  claim result.size == (@length() + 7) / 8
+
+  (take @bits).finish()
+}
 
 // Writes the lowest bits of the value.
 pub fn Writer.fixed(edit self, value: u64, width: Width) {
+  claim @length() == (old self).length() + width
+
   @bits.put(Int(u32.wrap(value)), min(width, 32))
   if width > 32 { @bits.put(Int(value >> 32), width - 32) }
 }
 
 pub fn Writer.gamma(edit self, value: u64) {
   require value < u64.max_value()
+  claim @length() == (old self).length() + gamma_length(value)
 
   width = (value + 1).bit_width() - 1
   @fixed(0, width)
@@ -83,6 +109,8 @@ pub fn Writer.gamma(edit self, value: u64) {
 }
 
 pub fn Writer.signed(edit self, value: Int, order: Width) {
+  claim @length() == (old self).length() + signed_bits(value, order)
+
   folded = leb128.zigzag(value)
   high = folded >> order
   if high < escape {

@@ -27,9 +27,10 @@ pub fn VectorCode.for_vectors(vectors: [Vector], axes: Axes) -> VectorCode {
 }
 
 pub fn VectorCode.price(self, vector: Vector) -> Int {
-  var bits = 0
-  for axis in 0..@axes { bits += codes.signed_bits(vector[axis], @orders[axis]) }
-  bits
+  claim 2 <= result <= 600
+
+  flat = codes.signed_bits(vector[0], @orders[0]) + codes.signed_bits(vector[1], @orders[1])
+  if @axes == 2 { flat } else { flat + codes.signed_bits(vector[2], @orders[2]) }
 }
 
 pub fn VectorCode.write(self, vectors: [Vector], edit writer: Writer) {
@@ -139,7 +140,9 @@ pub fn ArrivalCode.for_count(count: Size, spread: Survey) -> ArrivalCode {
   }
 }
 
-pub fn ArrivalCode.price(self) -> Int { 1 + @axes.sum(axis => axis.place_bits) }
+pub fn ArrivalCode.price(self) -> Int {
+  1 + @axes[0].place_bits + @axes[1].place_bits + @axes[2].place_bits
+}
 
 fn ArrivalCode.cell(self, speck: Vector) -> Int {
   var cell = 0

@@ -1,5 +1,8 @@
 // Writes the lists of a frame from keys, in runs that are made on separate cores and then joined.
 // lists.stet describes their codes.
+part proofs/encoding
+
+import leb128
 import sorted/numbers
 import /src/codes { Width, Writer }
 import /src/delta { Tariff }
@@ -21,6 +24,8 @@ const unfit: Offset = keys.zero
 
 inline fn code_of(bits: u64, length: u64) -> Code { (bits <<% 8) | length }
 
+spec fn length_of(code: Code) -> Int { Int(code & 0xff) }
+
 // Bits in the order of codes.stet. The last byte is padded with zeros.
 pub type Bits { pub readonly bytes: List<u8>, pub readonly count: Size }
 
@@ -35,11 +40,15 @@ pub fn Bits.written(write: fn(edit Writer)) -> Bits {
 pub fn Bits.finish(take self) -> List<u8> { take @bytes }
 
 simd fn Bits.add_codes(edit self, all: [Code]) {
+  claim @count == old @count + all.sum(length_of)
+
   var at = @count / 8, pending = u64(@count % 8)
   @bytes.grow_to(at + max_code_bits / 8 * all.size + 8, 0)
   edit out = @bytes[..]
   var word = u64(out[at])
-  for code in all {
+  for done, code in all {
+    invariant 8 * at + pending == old @count + all[..done].sum(length_of)
+
     word |= (code >> 8) <<% Int(pending)
     out.store_le64(at, word)
     pending += code & 0xff
@@ -151,6 +160,10 @@ inline fn order_of_cells(items: [u64], place_bits: Width) -> List<u32> {
 
 // Folds one component of an error, which is in the low bits as a key's field.
 inline fn folded(field: u32) -> u32 {
+  claim result == leb128.zigzag(
+    Int(field & ((1 << keys.field_bits) - 1)) - (1 << (keys.field_bits - 1))
+  ) by bits
+
   value = i32.wrap((field ^ (1 << (keys.field_bits - 1))) <<% (32 - keys.field_bits))
     >> (32 - keys.field_bits)
   u32.wrap((value <<% 1) ^ (value >> 31))
@@ -185,18 +198,37 @@ pub simd fn Bits.add_errors(
   tariff: Tariff,
 ) -> List<u32> {
   require rests.size == aims.size, targets.size == aims.size
-  require tariff.error.orders.all(order => order <= max_order)
+  require tariff.error.orders.all(order => order <= max_order), aims.size < 1 << 32
 
   // No match is written unless it pays.
-  tested claim every source, target in targets {
-    result.get(result.partition_point(departure => departure < source)) == u32(source)
-      or tariff.pays(keys.displacement(frame[target] -% aims[source]))
+  claim every source, target in targets {
+    result.has(u32.wrap(source))
+      or target < frame.size and tariff.pays(keys.displacement(frame[target] -% aims[source]))
   }
 
+  // Each match that's worth it is written, in just as many bits as its price.
+  spec costs = range_list(0, aims.size).map(
+    at => cost_of(
+      error_of(aims[at], rests[at], targets[at], frame),
+      tariff.error,
+      longest_code(tariff),
+    )
+  )
+  claim keys.is_rising(result)
+    and every source in result { source < aims.size and costs[source] == 0 }
+  claim @count == old @count + costs.sum()
+
   if frame.is_empty() { return List.filled_by(aims.size, source => u32(source)) }
-  longest = min(tariff.departure.price() + tariff.arrival.price() - 1, max_code_bits)
+  longest = longest_code(tariff)
   var departures = List<u32>(), all = List<Code>()
-  for first in 0..aims.size by 1024 {
+  var first = 0
+  while first < aims.size {
+    invariant 0 <= first <= aims.size and all.size % 16 == 0
+    invariant keys.is_rising(departures)
+    invariant every source in departures { source < first and costs[source] == 0 }
+    invariant every source in 0..first { costs[source] > 0 or departures.has(u32.wrap(source)) }
+    invariant @count == old @count + costs[..first].sum()
+
     end = min(first + 1024, aims.size)
     all.grow_to((end - first).round_up(16), 0)
     find_errors(
@@ -208,12 +240,50 @@ pub simd fn Bits.add_errors(
     )
     code_errors(edit all, tariff.error, longest)
     written = all[..end - first]
+    prove every at, code in written {
+      length_of(code) == costs[first + at] and (code == 0) == (costs[first + at] == 0)
+    }
+
+    prove written.map(length_of) == costs[first..end]
     @add_codes(written)
     left = keys.positions_where(written.size, at => written[at] == 0)
-    departures.append(left.map(at => u32.wrap(first) +% at))
+    added = left.map(at => u32.wrap(first) +% at)
+    prove every at, number in added { number == first + left[at] }
+    prove every source in first..end { costs[source] > 0 or added.has(u32.wrap(source)) } by {
+      prove costs[source] > 0 or written[source - first] == 0
+      prove costs[source] > 0 or left.has(u32.wrap(source - first))
+    }
+
+    departures.append(added)
+    first = end
   }
 
   departures
+}
+
+fn longest_code(tariff: Tariff) -> Int {
+  min(tariff.departure.price() + tariff.arrival.price() - 1, max_code_bits)
+}
+
+spec fn is_small(error: Offset) -> Bool { keys.excess(error, keys.diagonal(winds.max_error)) == 0 }
+
+spec fn error_of(aim: Key, rest: Offset, target: u32, frame: [Key]) -> Offset {
+  if target >= frame.size { return unfit }
+  error = frame[target] -% aim
+  if is_small(error) and winds.is_tame(winds.landed(rest, error)) { error } else { unfit }
+}
+
+// The bits that are written for an error, which are none if it's left out.
+spec fn cost_of(error: Offset, code: VectorCode, longest: Int) -> Int {
+  price = code.price(keys.displacement(error))
+  if error != unfit and price <= longest { price } else { 0 }
+}
+
+spec fn is_coded(written: Code, error: Offset, code: VectorCode, longest: Int) -> Bool {
+  if error == unfit or is_small(error) {
+    length_of(written) == cost_of(error, code, longest)
+      and (written == 0) == (length_of(written) == 0)
+  }
 }
 
 simd fn find_errors(
@@ -225,9 +295,18 @@ simd fn find_errors(
 ) {
   require rests.size == aims.size, targets.size == aims.size, errors.size == aims.size
   require not frame.is_empty()
+  claim every at, error in errors { error == error_of(aims[at], rests[at], targets[at], frame) }
 
   for at, target in targets { errors[at] = frame[min(Int(target), frame.size - 1)] }
   for at, target in targets {
+    invariant every done in 0..at {
+      errors[done] == error_of(aims[done], rests[done], targets[done], frame)
+    }
+
+    invariant every left in at..targets.size {
+      errors[left] == frame[min(Int(targets[left]), frame.size - 1)]
+    }
+
     error = errors[at] -% aims[at]
     excess = keys.excess(winds.landed(rests[at], error), keys.diagonal(winds.max_slip))
       | keys.excess(error, keys.diagonal(winds.max_error))
@@ -237,46 +316,74 @@ simd fn find_errors(
 
 simd fn code_errors(edit errors: [u64], code: VectorCode, longest: Int) {
   require code.orders.all(order => order <= max_order)
+  proved require errors.size % 16 == 0, longest <= max_code_bits
+  claim every at, written in errors { is_coded(written, (old errors)[at], code, longest) }
 
-  (orders, has_z) = (code.orders, code.axes == 3)
   for first in 0..errors.size / 16 {
+    invariant every at in 0..16 * first { is_coded(errors[at], (old errors)[at], code, longest) }
+    invariant every at in 16 * first..errors.size { errors[at] == (old errors)[at] }
+
     var row = [u64(0); 16]
     for k in 0..16 { row[k] = errors[16 * first + k] }
-    code_row(edit row, orders, has_z, longest)
+    code_row(edit row, code, longest)
     for k in 0..16 { errors[16 * first + k] = row[k] }
   }
 }
 
 // Replaces 16 errors with their codes. One that's unfit, or whose code is too long, gets an empty
 // one.
-inline fn code_row(edit row: [u64; 16], orders: [Width; 3], has_z: Bool, longest: Int) {
-  require orders.all(order => order <= max_order)
+inline fn code_row(edit row: [u64; 16], code: VectorCode, longest: Int) {
+  require code.orders.all(order => order <= max_order)
+  proved require longest <= max_code_bits, every axis in 0..3 { code.orders[axis] <= max_order }
+  claim every k in 0..16 { is_coded(row[k], (old row)[k], code, longest) }
 
-  var numbers = [[u32(0); 16]; 3], bits = [[u32(0); 16]; 3], lengths = [[u32(0); 16]; 3]
-  for axis in 0..3 {
-    for k in 0..16 {
-      numbers[axis][k] = u32.wrap((row[k] +% keys.zero) >> ((2 - axis) * keys.field_bits))
-    }
-  }
+  (x, y, z) = (axis_codes(row, 0, code), axis_codes(row, 1, code), axis_codes(row, 2, code))
+  var through_y = [u32(0); 16], lengths = [u32(0); 16], written = [Code(0); 16]
+  for k in 0..16 {
+    invariant every done in 0..k { lengths[done] == lanes_length(row[done], code) }
 
-  for axis in 0..3 {
-    mask = if axis < 2 or has_z { u32.max_value() } else { 0 }
-    for k in 0..16 {
-      (code, length) = codes.short_signed(folded(numbers[axis][k]), orders[axis])
-      (bits[axis][k], lengths[axis][k]) = (code & mask, length & mask)
-    }
+    through_y[k] = y.lengths[k] +% x.lengths[k]
+    lengths[k] = z.lengths[k] +% through_y[k]
   }
 
   for k in 0..16 {
-    lengths[1][k] +%= lengths[0][k]
-    lengths[2][k] +%= lengths[1][k]
+    invariant every done in 0..k { is_coded(written[done], row[done], code, longest) }
+
+    joined = u64(x.bits[k])
+      | (u64(y.bits[k]) <<% Int(x.lengths[k] & 63))
+      | (u64(z.bits[k]) <<% Int(through_y[k] & 63))
+    is_kept = (Int(lengths[k]) <= longest) & (row[k] != unfit)
+    written[k] = if is_kept { code_of(joined, lengths[k]) } else { 0 }
+    proof kept_code_is_right(row[k], joined, code, longest)
   }
 
+  row = written
+}
+
+data AxisCodes { bits: [u32; 16] = [0; 16], lengths: [u32; 16] = [0; 16] }
+
+inline fn axis_codes(row: [Offset; 16], axis: keys.Axis, code: VectorCode) -> AxisCodes {
+  require code.orders[axis] <= max_order
+  claim every k in 0..16 { result.lengths[k] == lane_length(row[k], axis, code) }
+
+  var numbers = [u32(0); 16], found = AxisCodes {}
   for k in 0..16 {
-    joined = u64(bits[0][k])
-      | (u64(bits[1][k]) <<% Int(lengths[0][k] & 63))
-      | (u64(bits[2][k]) <<% Int(lengths[1][k] & 63))
-    is_kept = (Int(lengths[2][k]) <= longest) & (row[k] != unfit)
-    row[k] = if is_kept { code_of(joined, lengths[2][k]) } else { 0 }
+    invariant every done in 0..k { numbers[done] == lane_of(row[done], axis) }
+
+    numbers[k] = lane_of(row[k], axis)
   }
+
+  mask = if axis < code.axes { u32.max_value() } else { 0 }
+  for k in 0..16 {
+    invariant every done in 0..k { found.lengths[done] == lane_length(row[done], axis, code) }
+
+    (bits, length) = codes.short_signed(folded(numbers[k]), code.orders[axis])
+    (found.bits[k], found.lengths[k]) = (bits & mask, length & mask)
+  }
+
+  found
+}
+
+inline fn lane_of(error: Offset, axis: keys.Axis) -> u32 {
+  u32.wrap((error +% keys.zero) >> ((2 - axis) * keys.field_bits))
 }
