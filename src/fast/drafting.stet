@@ -1,4 +1,6 @@
 // Turns a frame's matches into its bytes, in the layout of delta.stet, on all cores.
+part proofs/drafting
+
 import parallel
 import /src/delta { Carry, Tariff }
 import /src/flow { Field, Update }
@@ -7,6 +9,7 @@ import ./encoding { Bits, CellRun }
 import ./history { History }
 import ./keys { Key, KeyFrame }
 import ./pairing { Pairs }
+import ./seating { Seats }
 import ./tracking { Lead, Tracking }
 
 // What's written for a strip of the last frame, and which specks of the next it leads to, among
@@ -32,6 +35,39 @@ pub data Motion {
 
 pub fn Motion.matched(self) -> Size { @strips.sum(moves => moves.matched) }
 
+// The index in the next frame of a speck's partner, or -1 if it has none.
+pub spec fn Moves.partner(self, targets: [u32], source: Int) -> Int {
+  if 0 <= source < targets.size and targets[source] < @is_taken.size {
+    @first + targets[source]
+  } else {
+    -1
+  }
+}
+
+// No two specks have the same partner, whichever strips they're in.
+pub spec fn are_one_to_one(all: [Moves], leads: [Lead]) -> Bool {
+  all.size == leads.size and every a, one in leads {
+    every b, other in leads {
+      every i in 0..one.pairs.targets.size {
+        every j in 0..other.pairs.targets.size {
+          if 0 <= all[a].partner(one.pairs.targets, i) == all[b].partner(other.pairs.targets, j) {
+            a == b and i == j
+          }
+        }
+      }
+    }
+  }
+}
+
+// Each speck that has a partner is cheaper to write as its error than as a departure and an
+// arrival.
+pub spec fn Moves.all_pay(self, lead: Lead, frame: [Key], tariff: Tariff) -> Bool {
+  lead.aimed.keys.size == lead.pairs.targets.size and every source, aim in lead.aimed.keys {
+    partner = @partner(lead.pairs.targets, source)
+    partner < 0 or partner < frame.size and tariff.pays(keys.displacement(frame[partner] -% aim))
+  }
+}
+
 // Keeps the matches that pay, and codes them. The leads are left with the final predictions, and
 // with just those matches.
 pub fn Motion.of(
@@ -42,10 +78,22 @@ pub fn Motion.of(
   has_duplicates: Bool,
   tariff: Tariff,
 ) -> Motion {
+  proved require every lead in leads { lead.pairs.is_valid() }
+  claim are_one_to_one(result.strips, leads)
+  claim every strip, moves in result.strips { moves.all_pay(leads[strip], frame.keys, tariff) }
+
   // Each core needs to read the claims of other strips, while it edits the rest of its own lead.
-  var rivals = List.filled_by(leads.size, strip => {
-    Pairs { first: leads[strip].pairs.first, claims: leads[strip].pairs.claims.take() }
-  })
+  var rivals = List<Pairs>()
+  for strip in 0..leads.size {
+    invariant rivals.size == strip
+    invariant every done, rival in rivals {
+      pairing.is_one_to_one(leads[done].pairs.targets, rival.claims, rival.claims.size)
+    }
+
+    invariant every left in strip..leads.size { leads[left].pairs.is_valid() }
+
+    rivals.push(Pairs { first: leads[strip].pairs.first, claims: leads[strip].pairs.claims.take() })
+  }
 
   var all = List.filled(leads.size, Moves {})
   (head, _) = parallel.both_complete(
@@ -53,20 +101,21 @@ pub fn Motion.of(
       found.update.write(frame.axes, edit writer)
       writer.signed(found.carry, delta.carry_order)
     }),
-    () => parallel.each_index(leads.size, strip => {
-      edit lead = leads[strip]
-      found.wind.aim(
-        found.carry,
-        past.strips[strip].keys,
-        past.strips[strip].slips,
-        edit lead.aimed,
-      )
-      all[strip] = Moves.granted(rivals, strip, edit lead.pairs.targets)
-      all[strip].code(edit lead, past.start_of(strip), frame.keys, tariff)
-    }),
+    () => code_strips(past, rivals, found, frame.keys, tariff, edit leads, edit all),
   )
 
-  for strip, edit lead in leads { lead.pairs.claims = rivals[strip].claims.take() }
+  proof winners_are_one_to_one(rivals, all, leads)
+  spec coded = leads
+  for strip in 0..leads.size {
+    invariant every at, lead in leads {
+      lead.pairs.targets == coded[at].pairs.targets and lead.aimed == coded[at].aimed
+    }
+
+    leads[strip].pairs.claims = rivals[strip].claims.take()
+  }
+
+  prove are_one_to_one(all, leads)
+  prove every strip, moves in all { moves.all_pay(leads[strip], frame.keys, tariff) }
   if has_duplicates { line_up_duplicates(edit all, edit leads, frame.keys) }
   Motion {
     update: take found.update,
@@ -78,52 +127,205 @@ pub fn Motion.of(
   }
 }
 
-// Takes the targets that no other strip has a better claim to.
-simd fn Moves.granted(rivals: [Pairs], strip: Size, edit targets: [u32]) -> Moves {
-  claims = rivals[strip].claims[..]
-  var is_taken = claims.map(held => held != pairing.unclaimed)
-  pairing.each_lost_claim(rivals, strip, target => {
-    is_taken[target] = false
-    targets[pairing.source_of(claims[target])] = u32(claims.size)
-  })
+fn code_strips(
+  past: History,
+  rivals: [Pairs],
+  found: Tracking,
+  frame: [Key],
+  tariff: Tariff,
+  edit leads: [Lead],
+  edit all: [Moves],
+) {
+  proved require rivals.size == leads.size == all.size
+  proved require every strip, rival in rivals {
+    pairing.is_one_to_one(leads[strip].pairs.targets, rival.claims, rival.claims.size)
+  }
 
-  Moves { first: rivals[strip].first, is_taken }
+  claim every strip, lead in leads { all[strip].is_won(rivals, strip, lead.pairs.targets) }
+  claim every strip, lead in leads { all[strip].all_pay(lead, frame, tariff) }
+
+  parallel.each_index(leads.size, strip => {
+    invariant every done in 0..strip { all[done].is_won(rivals, done, leads[done].pairs.targets) }
+    invariant every done in 0..strip { all[done].all_pay(leads[done], frame, tariff) }
+    invariant every left in strip..leads.size {
+      leads[left].pairs.targets == (old leads)[left].pairs.targets
+    }
+
+    edit lead = leads[strip]
+    found.wind.aim(found.carry, past.strips[strip].keys, past.strips[strip].slips, edit lead.aimed)
+    all[strip] = Moves.of(rivals, strip, edit lead, past.start_of(strip), frame, tariff)
+  })
 }
 
 // `start` is the strip's index in its own frame.
-fn Moves.code(edit self, edit lead: Lead, start: Size, frame: [Key], tariff: Tariff) {
+fn Moves.of(
+  rivals: [Pairs],
+  strip: Size,
+  edit lead: Lead,
+  start: Size,
+  frame: [Key],
+  tariff: Tariff,
+) -> Moves {
+  require strip < rivals.size
+  proved require pairing.is_one_to_one(
+    lead.pairs.targets,
+    rivals[strip].claims,
+    rivals[strip].claims.size,
+  )
+  claim result.is_won(rivals, strip, lead.pairs.targets) and result.all_pay(lead, frame, tariff)
+  claim lead.aimed == old lead.aimed
+
+  var moves = Moves.granted(rivals, strip, edit lead.pairs.targets)
   edit targets = lead.pairs.targets[..]
-  departures =
-    @errors.add_errors(lead.aimed.keys, lead.aimed.slips, targets, frame[@first..@end()], tariff)
-  nobody = u32(@is_taken.size)
-  for source in departures {
+  spec granted = targets
+  departures = moves.errors.add_errors(
+    lead.aimed.keys,
+    lead.aimed.slips,
+    targets,
+    frame[moves.first..moves.end()],
+    tariff,
+  )
+  nobody = u32(moves.is_taken.size)
+  for done, source in departures {
+    invariant moves.is_taken.size == nobody
+    invariant every at, target in targets { target == nobody or target == granted[at] }
+    invariant every earlier in departures[..done] {
+      earlier < targets.size and targets[earlier] == nobody
+    }
+
     target = replace(edit targets[source], nobody)
-    if target != nobody { @is_taken[target] = false }
+    if target != nobody { moves.is_taken[target] = false }
   }
 
-  @matched = targets.size - departures.size
-  @departures =
+  moves.matched = targets.size - departures.size
+  moves.departures =
     CellRun.of(departures.map(source => u64(start + source)), tariff.departure.place_bits)
+  moves
+}
+
+// Takes the targets that no other strip has a better claim to.
+simd fn Moves.granted(rivals: [Pairs], strip: Size, edit targets: [u32]) -> Moves {
+  require strip < rivals.size
+  proved require pairing.is_one_to_one(targets, rivals[strip].claims, rivals[strip].claims.size)
+  claim result.is_won(rivals, strip, targets)
+
+  claims = rivals[strip].claims[..]
+  var is_taken = claims.map(held => held != pairing.unclaimed)
+  lost = pairing.lost_claims(rivals, strip)
+  for done, target in lost {
+    invariant is_taken.size == claims.size
+    invariant every source, left in targets {
+      left == claims.size
+        or left == (old targets)[source] and every earlier in lost[..done] { earlier != left }
+    }
+
+    is_taken[target] = false
+    targets[pairing.source_of(claims[target])] = u32(claims.size)
+  }
+
+  Moves { first: rivals[strip].first, is_taken }
 }
 
 // An unpacker puts duplicates in the order of their sources, with arrivals last. That settles which
 // of them has which slip, so the packer has to do the same.
 fn line_up_duplicates(edit all: [Moves], edit leads: [Lead], frame: [Key]) {
-  var firsts = List.filled_by(frame.size, at => u32(at))
-  for at in 1..frame.size {
-    if frame[at - 1] == frame[at] { firsts[at] = firsts[at - 1] }
+  proved require are_one_to_one(all, leads)
+  proved require every strip, lead in leads {
+    every source in 0..lead.pairs.targets.size {
+      all[strip].partner(lead.pairs.targets, source) < frame.size
+    }
   }
 
-  var counts = List.filled(frame.size, u32(0))
-  for strip, edit moves in all {
-    moves.is_taken.fill(false)
-    for edit target in leads[strip].pairs.targets {
-      if target == moves.is_taken.size { continue }
-      first = firsts[moves.first + target]
-      target = first + counts[first] - u32(moves.first)
-      counts[first] += 1
-      moves.is_taken[target] = true
+  claim are_one_to_one(all, leads)
+  claim every strip, lead in leads {
+    lead.aimed == (old leads)[strip].aimed
+      and keeps_places(
+        (old all)[strip],
+        (old leads)[strip].pairs.targets,
+        all[strip],
+        lead.pairs.targets,
+        frame,
+      )
+  }
+
+  var seats = Seats.of(frame)
+  for strip in 0..all.size {
+    invariant seats.frame == frame
+    invariant every left in strip..all.size {
+      all[left] == (old all)[left] and leads[left] == (old leads)[left]
     }
+
+    invariant every left in strip..all.size {
+      every source in 0..leads[left].pairs.targets.size {
+        seats.may_ask(all[left].partner(leads[left].pairs.targets, source))
+      }
+    }
+
+    invariant every done in 0..strip {
+      every source in 0..leads[done].pairs.targets.size {
+        partner = all[done].partner(leads[done].pairs.targets, source)
+        partner < 0 or seats.is_given(partner)
+      }
+    }
+
+    invariant are_one_to_one(all[..strip], leads[..strip])
+    invariant every done in 0..strip {
+      leads[done].aimed == (old leads)[done].aimed
+        and keeps_places(
+          (old all)[done],
+          (old leads)[done].pairs.targets,
+          all[done],
+          leads[done].pairs.targets,
+          frame,
+        )
+    }
+
+    all[strip].line_up(edit leads[strip].pairs.targets, edit seats)
+  }
+}
+
+fn Moves.line_up(edit self, edit targets: [u32], edit seats: Seats) {
+  proved require @has_no_rivals(targets)
+  proved require every source in 0..targets.size { seats.may_ask(@partner(targets, source)) }
+  claim @has_no_rivals(targets) and seats.frame == old seats.frame
+  claim keeps_places(old self, old targets, self, targets, seats.frame)
+  claim every source in 0..targets.size {
+    partner = @partner(targets, source)
+    partner < 0 or seats.is_given(partner) and not (old seats).is_given(partner)
+  }
+
+  claim every at in 0..seats.frame.size { seats.is_given(at) or not (old seats).is_given(at) }
+  claim every at in 0..seats.frame.size {
+    seats.may_ask(at)
+      or not (old seats).may_ask(at)
+      or any source in 0..targets.size { (old self).partner(old targets, source) == at }
+  }
+
+  @is_taken.fill(false)
+  for source in 0..targets.size {
+    invariant @is_taken.size == old @is_taken.size and seats.frame == old seats.frame
+    invariant every left in source..targets.size {
+      targets[left] == (old targets)[left] and seats.may_ask(@partner(targets, left))
+    }
+
+    invariant @has_no_rivals(targets[..source])
+    invariant keeps_places(old self, (old targets)[..source], self, targets[..source], seats.frame)
+    invariant every done in 0..source {
+      partner = @partner(targets, done)
+      partner < 0 or seats.is_given(partner) and not (old seats).is_given(partner)
+    }
+
+    invariant every at in 0..seats.frame.size { seats.is_given(at) or not (old seats).is_given(at) }
+    invariant every at in 0..seats.frame.size {
+      seats.may_ask(at)
+        or not (old seats).may_ask(at)
+        or any done in 0..source { (old self).partner(old targets, done) == at }
+    }
+
+    if targets[source] >= @is_taken.size { continue }
+    target = u32(seats.next(@first + targets[source]) - @first)
+    @is_taken[target] = true
+    targets[source] = target
   }
 }
 

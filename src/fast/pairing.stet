@@ -351,19 +351,54 @@ simd fn still_waiting(
 }
 
 // Strips may claim the same speck. It goes to the earliest round, and then to the earliest strip.
-// This takes the claims of one strip, and calls `lose` with each that doesn't stand.
-pub inline fn each_lost_claim(all: [Pairs], strip: Size, lose: fn(Size)) {
+pub spec fn loses_to(all: [Pairs], strip: Int, target: Int, rival: Int) -> Bool {
+  require 0 <= strip < all.size, 0 <= rival < all.size
+
+  theirs = all[strip].first + target - all[rival].first
+  rival != strip
+    and 0 <= target < all[strip].claims.size
+    and 0 <= theirs < all[rival].claims.size
+    and all[strip].claims[target] != unclaimed
+    and round_of(all[rival].claims[theirs])
+      < round_of(all[strip].claims[target]) + if rival < strip { 1 } else { 0 }
+}
+
+// Returns the targets of one strip whose claims don't stand.
+pub simd fn lost_claims(all: [Pairs], strip: Size) -> List<Size> {
+  require strip < all.size
+  claim every rival in 0..all.size {
+    every target in 0..all[strip].claims.size {
+      if loses_to(all, strip, target, rival) { result.has(target) }
+    }
+  }
+
   own = all[strip]
+  var lost = List<Size>()
   for rival_strip, rival in all {
+    invariant every earlier in 0..rival_strip {
+      every target in 0..own.claims.size {
+        if loses_to(all, strip, target, earlier) { lost.has(target) }
+      }
+    }
+
     (first, end) = (max(own.first, rival.first), min(own.end(), rival.end()))
     if rival_strip == strip or first >= end { continue }
     mine = own.claims[first - own.first..end - own.first]
     theirs = rival.claims[first - rival.first..end - rival.first]
     handicap = u32(rival_strip < strip)
-    lost = keys.positions_where(mine.size, at => {
+    found = keys.positions_where(mine.size, at => {
       (mine[at] != unclaimed) & (round_of(theirs[at]) < round_of(mine[at]) + handicap)
     })
 
-    for at in lost { lose(first - own.first + at) }
+    more: List<Size> = found.map(at => first - own.first + at)
+    prove every target in 0..own.claims.size {
+      if loses_to(all, strip, target, rival_strip) { more.has(target) }
+    } by {
+      prove found.has(u32(own.first + target - first))
+    }
+
+    lost.append(more)
   }
+
+  lost
 }

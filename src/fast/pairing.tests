@@ -55,7 +55,7 @@ test "a speck that several strips claim stays with just one" (seed: u16) {
   var holders = List.filled(200, 0), is_claimed = List.filled(200, false)
   for strip, pairs in all {
     var claims = copy pairs.claims
-    each_lost_claim(all, strip, target => { claims[target] = unclaimed })
+    for target in lost_claims(all, strip) { claims[target] = unclaimed }
     for target, held in claims {
       holders[pairs.first + target] += Int(held != unclaimed)
       is_claimed[pairs.first + target] |= pairs.claims[target] != unclaimed

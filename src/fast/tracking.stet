@@ -62,6 +62,10 @@ pub fn Tracker.track(
   lattice: Lattice,
   edit leads: List<Lead>,
 ) -> Tracking? {
+  claim if result is not none {
+    every lead in leads { lead.pairs.is_valid() }
+  }
+
   leads.truncate(scene.past.strips.size)
   leads.grow_to(scene.past.strips.size, Lead {})
   known = scene.past.field.resampled(lattice)
@@ -105,12 +109,18 @@ fn follow(
   expected: Field,
   bearable: F64,
 ) -> Outcome? {
+  claim if result is not none {
+    every lead in leads { lead.pairs.is_valid() }
+  }
+
   var pass = 0, was_lost = F64.infinity(), leeway = F32(0)
   loop {
     wind = try Winds.of(field)
     var reports =
       List.filled(leads.size, Report { census: Census.empty(), pulls: Pulls {}, matched: 0 })
     parallel.each_index(leads.size, strip => {
+      invariant every done in 0..strip { leads[done].pairs.is_valid() }
+
       reports[strip] = leads[strip].follow(scene, scene.past.strips[strip], wind, leeway)
     })
 
@@ -208,6 +218,8 @@ inline fn take_sample<T: Plain>(items: [T], step: Int, edit sample: List<T>) {
 }
 
 simd fn Lead.follow(edit self, scene: Scene, strip: Strip, wind: Winds, leeway: F32) -> Report {
+  claim @pairs.is_valid()
+
   wind.aim(scene.past.carry, strip.keys, strip.slips, edit @aimed)
   @pairs.pair_up(@aimed.keys, scene.frame, scene.spread)
 
