@@ -25,34 +25,58 @@ pub type ErrorTable {
   entries: List<u16>,
   errors: List<Offset>,
 }
+  claim @entries.size > 0
+  claim every entry in @entries {
+    entry == 0 or entry >> 4 < @errors.size and entry & 15 <= max_table_bits
+  }
 
 // The table is no larger than this many errors are worth.
 pub fn ErrorTable.new(axes: Axes, orders: [Width; 3], count: Size) -> ErrorTable {
+  claim never panics
+
   bits = min(u64(count / 16).bit_width(), max_table_bits)
-  var known: List<(u64, Int, Offset)> = [(0, 0, 0)]
-  for axis in 0..axes {
-    for (code, length, error) in known.take() {
-      room = bits - length - (axes - 1 - axis)
-      for folded in 0..64 {
-        value = leb128.from_zigzag(u64(folded))
-        if codes.signed_bits(value, orders[axis]) > room { break }
-        (more, more_length) = codes.short_signed(u32(folded), orders[axis])
-        moved = error +% (u64.wrap(value) <<% ((2 - axis) * keys.field_bits))
-        known.push((code | (u64(more) << length), length + Int(more_length), moved))
+  var entries = List.filled(1 << bits, u16(0)), errors = List<Offset>()
+  for first in 0..1 << bits {
+    invariant entries.size == 1 << bits and errors.size <= first
+    invariant every entry in entries {
+      entry == 0 or entry >> 4 < errors.size and entry & 15 <= max_table_bits
+    }
+
+    if entries[first] != 0 { continue }
+    (error, length) = error_in(u64(first), axes, orders) else continue
+    if length > bits { continue }
+    own = u16(16 * errors.size + length)
+    errors.push(error)
+    for at in first..1 << bits by 1 << length {
+      invariant entries.size == 1 << bits
+      invariant every entry in entries {
+        entry == 0 or entry >> 4 < errors.size and entry & 15 <= max_table_bits
       }
+
+      entries[at] = own
     }
   }
 
-  var entries = List.filled(1 << bits, u16(0))
-  for index, (code, length, _) in known {
-    for at in Int(code)..entries.size by 1 << length { entries[at] = u16((index << 4) | length) }
-  }
+  ErrorTable { axes, orders, entries, errors }
+}
 
-  ErrorTable { axes, orders, entries, errors: known.map(((_, _, error)) => error) }
+// The error whose code begins these bits, and the length of that. It's none if it's too long.
+inline fn error_in(bits: u64, axes: Axes, orders: [Width; 3]) -> (Offset, Int)? {
+  claim if result is some((_, length)) { 0 < length <= max_table_bits }
+
+  (x, after_x) = try signed_in(bits, orders[0])
+  (y, y_length) = try signed_in(bits >> after_x, orders[1])
+  after_y = after_x + y_length
+  if after_y > max_table_bits { return none }
+  (z, z_length) = if axes == 3 { try signed_in(bits >> after_y, orders[2]) } else { (0, 0) }
+  if after_y + z_length > max_table_bits { return none }
+  (keys.offset(x, y, z), after_y + z_length)
 }
 
 // Fills `errors` from the bits at `start`, and returns where they end.
 pub simd fn ErrorTable.read(self, bytes: [u8], start: Size, edit errors: [Offset]) -> Size {
+  claim never panics
+
   (entries, known) = (@entries[..], @errors[..])
   mask = u64(entries.size - 1)
   var position = start, at = 0
@@ -73,13 +97,10 @@ pub simd fn ErrorTable.read(self, bytes: [u8], start: Size, edit errors: [Offset
     }
 
     if at == errors.size { break }
-    var error = Offset(0)
-    for axis in 0..@axes {
-      value = read_signed(bytes, edit position, @orders[axis])
-      error +%= u64.wrap(value) <<% ((2 - axis) * keys.field_bits)
-    }
-
-    errors[at] = error
+    x = read_signed(bytes, edit position, @orders[0])
+    y = read_signed(bytes, edit position, @orders[1])
+    z = if @axes == 3 { read_signed(bytes, edit position, @orders[2]) } else { 0 }
+    errors[at] = keys.offset(x, y, z)
     at += 1
   }
 
@@ -88,9 +109,20 @@ pub simd fn ErrorTable.read(self, bytes: [u8], start: Size, edit errors: [Offset
 }
 
 inline fn read_signed(bytes: [u8], edit position: Size, order: Width) -> Int {
-  bits = peek_at(bytes, position)
+  (value, length) = signed_in(peek_at(bytes, position), order) else fail Unfit {}
+  if position + length > 8 * bytes.size { fail Unfit {} }
+  position += length
+  value
+}
+
+// The number whose signed code begins these bits, and the length of that, if it fits an error.
+inline fn signed_in(bits: u64, order: Width) -> (Int, Int)? {
+  claim if result is some((value, length)) {
+    -winds.max_error <= value <= winds.max_error and 0 < length <= 43
+  }
+
   zeros = bits.trailing_zeros()
-  if zeros + order > 24 { fail Unfit {} }
+  if zeros + order > 24 { return none }
   var high = u64(zeros), length = zeros + 1
   if zeros >= codes.escape {
     width = zeros - codes.escape
@@ -98,10 +130,9 @@ inline fn read_signed(bytes: [u8], edit position: Size, order: Width) -> Int {
     length += width
   }
 
-  position += length + order
   folded = (high << order) | codes.low_part(bits >> length, order)
-  if folded > 2 * winds.max_error { fail Unfit {} }
-  leb128.from_zigzag(folded)
+  if folded > 2 * winds.max_error { return none }
+  (leb128.from_zigzag(folded), length + order)
 }
 
 // Where a list of departures or arrivals has got to.
@@ -115,9 +146,13 @@ pub simd fn read_cells(
   last_cell: Size,
   edit items: [u64],
 ) -> Bookmark {
-  var position = start.position, cell = start.cell
+  claim never panics
+
+  var position: Int = start.position, cell: Int = start.cell
   place_mask = codes.low_part(u64.max_value(), place_bits)
   for edit item in items {
+    invariant 0 <= position <= 1 << 56 and 0 <= cell <= 1 << 56
+
     bits = peek_at(bytes, position)
     zeros = bits.trailing_zeros()
     if 2 * zeros + 1 + place_bits <= peek_bits {
@@ -132,11 +167,10 @@ pub simd fn read_cells(
       position = reader.position
     }
 
-    if cell > last_cell { fail Unfit {} }
+    if (cell > last_cell) | (position > 8 * bytes.size) { fail Unfit {} }
     item |= u64(cell) <<% place_bits
   }
 
-  if position > 8 * bytes.size { fail Unfit {} }
   Bookmark { position, cell }
 }
 
@@ -147,9 +181,17 @@ pub fn read_departures(
   previous_size: Size,
   edit indexes: [u64],
 ) -> Bookmark {
+  claim never panics
+  claim if succeeds { indexes.size <= previous_size }
+
   end = read_cells(bytes, start, place_bits, previous_size >> place_bits, edit indexes)
   var is_rising = true
-  for at in 1..indexes.size { is_rising &= indexes[at - 1] < indexes[at] }
+  for at in 1..indexes.size {
+    invariant if is_rising and at <= indexes.size { indexes[at - 1] >= at - 1 }
+
+    is_rising &= indexes[at - 1] < indexes[at]
+  }
+
   if not is_rising or indexes.last() is some(last) and last >= previous_size { fail Unfit {} }
   end
 }
@@ -162,8 +204,12 @@ pub data Layout {
   cell_bits: [Width; 3],
   cell_shifts: [Width; 3],
 }
+  where cell_bits[0] + cell_bits[1] + cell_bits[2] <= 56
+    and origin.all(at => -keys.max_coordinate <= at <= keys.max_coordinate)
 
 pub fn Layout.of(code: ArrivalCode) -> Layout {
+  claim never panics
+
   for axis in code.axes {
     if axis.cell_bits + axis.place_bits > keys.field_bits { fail Unfit {} }
     if not -keys.max_coordinate <= axis.origin <= keys.max_coordinate { fail Unfit {} }
@@ -193,6 +239,8 @@ pub simd fn Layout.read_arrivals(
   start: Bookmark,
   edit arrivals: [Key],
 ) -> Bookmark {
+  claim never panics
+
   last_cell = (1 << (@cell_bits[0] + @cell_bits[1] + @cell_bits[2])) - 1
   end = read_cells(bytes, start, @all_place_bits(), last_cell, edit arrivals)
   place_masks = space.per_axis(axis => codes.low_part(u64.max_value(), @place_bits[axis]))
@@ -226,6 +274,8 @@ pub fn Change.size(self) -> Size { @arrivals.size + (@motion?.errors.size else 0
 
 // Returns none if the frame is unfit. It uses the lists of the last change again.
 pub fn Change.read(bytes: [u8], previous_size: Size, take last: Change? = none) -> Change? {
+  claim never panics
+
   var departures = List<u64>(), errors = List<Offset>(), arrivals = List<Key>()
   if take last is some(change) {
     arrivals = take change.arrivals
