@@ -24,6 +24,11 @@ pub type Carry = Int where -16 <= it <= 16
 
 pub data Motion { update: Update, carry: Carry, departures: List<Int>, errors: List<Vector> }
 
+// Each speck of the previous frame either departs or has an error.
+pub spec fn Motion.covers(self, previous_size: Int) -> Bool {
+  lists.are_indexes(@departures, previous_size) and @departures.size + @errors.size == previous_size
+}
+
 pub data Delta { axes: Axes, motion: Motion?, arrivals: List<Vector> }
 
 // The codes that a frame is written in, which settle what each thing in it costs.
@@ -56,6 +61,7 @@ pub fn Delta.write(self, tariff: Tariff) -> Writer {
 
 pub fn Delta.read(bytes: [u8], previous_size: Size) -> Delta {
   claim never panics
+  claim if succeeds and result.motion is some(motion) { motion.covers(previous_size) }
 
   var reader = Reader(bytes)
   axes = if reader.fixed(1) == 1 { 3 } else { 2 }

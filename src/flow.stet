@@ -25,16 +25,36 @@ pub fn slip(displacement: Vector, wind: Velocity) -> Velocity {
   })
 }
 
-type NodeCount = Int where 1 <= it <= 1 << 40
+const max_nodes = 1 << 40
+
+type NodeCount = Int where 1 <= it <= max_nodes
 type Weight = Int where 0 <= it < 1 << weight_bits
 
 // Nodes are 2^spacing_bits apart, and are numbered in the standard order.
 pub data Lattice { origin: Vector, spacing_bits: Width, counts: [NodeCount; 3] }
+  where i128(counts[0]) * counts[1] <= max_nodes
+    and i128(counts[0] * counts[1]) * counts[2] <= max_nodes
 
 // Where a point is along one axis: past the node at `index`, by `weight` of the way to the next.
 data Span { index: Int, weight: Weight }
 
-pub fn Lattice.size(self) -> Int { @counts[0] * @counts[1] * @counts[2] }
+pub fn Lattice.size(self) -> Int {
+  claim result == @counts[0] * @counts[1] * @counts[2] and 1 <= result <= max_nodes
+
+  @counts[0] * @counts[1] * @counts[2]
+}
+
+spec fn Lattice.has(self, indexes: Vector) -> Bool {
+  0 <= indexes[0] < @counts[0] and 0 <= indexes[1] < @counts[1] and 0 <= indexes[2] < @counts[2]
+}
+
+proof fn node_is_inside(lattice: Lattice, indexes: Vector) {
+  require lattice.has(indexes)
+  claim 0 <= indexes[0] * lattice.counts[1] + indexes[1] < lattice.counts[0] * lattice.counts[1]
+  claim 0
+    <= (indexes[0] * lattice.counts[1] + indexes[1]) * lattice.counts[2] + indexes[2]
+    < lattice.size()
+}
 
 fn Lattice.node(self, indexes: Vector) -> Int {
   (indexes[0] * @counts[1] + indexes[1]) * @counts[2] + indexes[2]
@@ -102,7 +122,17 @@ pub fn Lattice.neighbors(self, node: Int) -> List<Int> {
 pub data Cell { node: Int, steps: Vector, weights: [Weight; 3] }
 
 pub inline fn Lattice.cell(self, point: Vector) -> Cell {
+  claim never panics
+  claim 0 <= result.node and every step in result.steps { step >= 0 }
+  claim result.node + result.steps[0] + result.steps[1] + result.steps[2] < @size()
+
   (x, y, z) = (@span(point, 0), @span(point, 1), @span(point, 2))
+  proof node_is_inside(self, [x.index, y.index, z.index])
+  proof node_is_inside(self, [
+    x.index + Int(x.weight > 0),
+    y.index + Int(y.weight > 0),
+    z.index + Int(z.weight > 0),
+  ])
   Cell {
     node: @node([x.index, y.index, z.index]),
     steps: [
@@ -129,13 +159,15 @@ pub inline fn Cell.each_node(self, visit: fn(Int, F64)) {
   }
 }
 
-pub data Field { lattice: Lattice, nodes: List<Velocity> }
+pub data Field { lattice: Lattice, nodes: List<Velocity> } where nodes.size == lattice.size()
 
 pub fn Field.still() -> Field {
   Field { lattice: Lattice { origin: [0; 3], spacing_bits: 0, counts: [1; 3] }, nodes: [[0; 3]] }
 }
 
 pub inline fn Field.at(self, point: Vector) -> Velocity {
+  claim never panics
+
   cell = @lattice.cell(point)
   blend(@on_face(cell, cell.node), @on_face(cell, cell.node + cell.steps[0]), cell.weights[0])
 }
@@ -149,7 +181,14 @@ inline fn Field.on_edge(self, cell: Cell, node: Int) -> Velocity {
 }
 
 inline fn blend(near: Velocity, far: Velocity, weight: Weight) -> Velocity {
-  per_axis(axis => near[axis] + (((far[axis] - near[axis]) * weight) >> weight_bits))
+  per_axis(axis => between(near[axis], far[axis], weight))
+}
+
+pub inline fn between(near: Speed, far: Speed, weight: Weight) -> Speed {
+  claim never panics
+  claim min(near, far) <= result <= max(near, far)
+
+  near + (((far - near) * weight) >> weight_bits)
 }
 
 pub fn Field.nudge(edit self, node: Int, by: [F64; 3]) {
@@ -161,6 +200,9 @@ pub fn Field.nudge(edit self, node: Int, by: [F64; 3]) {
 
 // The same flow on another lattice.
 pub fn Field.resampled(self, lattice: Lattice) -> Field {
+  claim never panics
+  claim result.lattice == lattice
+
   if lattice == @lattice and not lattice.wraps() { return self }
   Field { lattice, nodes: List.filled_by(lattice.size(), node => @at(lattice.position(node))) }
 }
@@ -168,8 +210,11 @@ pub fn Field.resampled(self, lattice: Lattice) -> Field {
 // How the field changes for a frame. It's resampled, and each node moves by some steps of
 // 2^step_bits. In a steady flow, nearly all of those are 0.
 pub data Update { lattice: Lattice, step_bits: Width, steps: List<Vector> }
+  where steps.size == lattice.size()
 
 pub fn Field.updated(self, update: Update) -> Field {
+  claim never panics
+
   var field = @resampled(update.lattice)
   step = i128(u64(1) << update.step_bits)
   for node, steps in update.steps {
@@ -194,14 +239,18 @@ pub fn Update.write(self, axes: Axes, edit writer: Writer) {
 }
 
 pub fn Update.read(edit reader: Reader, axes: Axes) -> Update {
-  var lattice = Lattice { origin: [0; 3], spacing_bits: reader.width(), counts: [1; 3] }
-  var size: Size = 1
+  claim never panics
+
+  spacing_bits = reader.width()
+  var origin: Vector = [0; 3], counts: [NodeCount; 3] = [1; 3]
   for axis in 0..3 {
-    lattice.origin[axis] = reader.signed(0)
-    lattice.counts[axis] = NodeCount.of(reader.count() + 1) else fail Malformed {}
-    size = NodeCount.of(i128(size) * lattice.counts[axis]) else fail Malformed {}
+    origin[axis] = reader.signed(0)
+    counts[axis] = NodeCount.of(reader.count() + 1) else fail Malformed {}
   }
 
+  area = NodeCount.of(i128(counts[0]) * counts[1]) else fail Malformed {}
+  if i128(area) * counts[2] > max_nodes { fail Malformed {} }
+  lattice = Lattice { origin, spacing_bits, counts }
   step_bits = reader.width()
-  Update { lattice, step_bits, steps: lists.read_vectors(edit reader, size, axes) }
+  Update { lattice, step_bits, steps: lists.read_vectors(edit reader, lattice.size(), axes) }
 }

@@ -87,13 +87,31 @@ pub fn DepartureCode.write(self, departures: [Int], edit writer: Writer) {
   }
 }
 
+// They rise, and are all inside a list of this size.
+pub spec fn are_indexes(indexes: [Int], size: Int) -> Bool {
+  every j, index in indexes {
+    0 <= index < size and every i in 0..j { indexes[i] < index }
+  }
+}
+
+pub proof fn room_is_left(indexes: [Int], size: Int, at: Int) {
+  require are_indexes(indexes, size), 0 <= at < indexes.size
+  claim indexes[at] + indexes.size - at <= size
+  decreases indexes.size - at
+
+  if at + 1 < indexes.size { room_is_left(indexes, size, at + 1) }
+}
+
 pub fn read_departures(edit reader: Reader, previous_size: Size) -> List<Int> {
-  claim if succeeds { result.size <= previous_size }
+  claim if succeeds {
+    result.size <= previous_size and are_indexes(result, previous_size)
+  }
 
   place_bits = reader.width()
   var departures = List<Int>(), cell = 0
   for _ in 0..reader.count() {
     invariant if departures.last() is some(last) { departures.size - 1 <= last < previous_size }
+    invariant are_indexes(departures, previous_size)
 
     cell += reader.gamma_up_to((previous_size >> place_bits) - cell)
     index = (u64(cell) <<% place_bits) | reader.fixed(place_bits)

@@ -2,6 +2,7 @@
 import parallel
 import ./delta { Carry, Delta, Motion }
 import ./flow { Field, Velocity }
+import ./lists
 import ./space { Frame, Vector, per_axis }
 
 // All that's remembered between frames. Of the frame before this one, only the slips are left.
@@ -12,6 +13,7 @@ pub type Unpacker {
   pub readonly slips: List<Velocity>,
   pub readonly carry: Carry,
 }
+  claim @slips.size == @frame.specks.size
 
 pub fn Unpacker.new() -> Unpacker {
   Unpacker { frame: Frame { axes: 2, specks: [] }, field: Field.still(), slips: [], carry: 0 }
@@ -47,6 +49,8 @@ pub fn Unpacker.predict(self, source: Size, wind: Velocity, carry: Carry) -> Vec
 
 // Moves on to the frame that these bytes hold. A frame with no motion leaves the field as it was.
 pub fn Unpacker.advance(edit self, bytes: [u8]) {
+  claim never panics
+
   change = Delta.read(bytes, @frame.specks.size)
   var specks = List<Vector>(), slips = List<Velocity>()
   if change.motion is some(motion) {
@@ -64,8 +68,20 @@ pub fn Unpacker.advance(edit self, bytes: [u8]) {
 
 // Returns the new positions and slips of the specks that don't depart.
 fn Unpacker.moved(self, motion: Motion) -> (List<Vector>, List<Velocity>) {
+  proved require motion.covers(@frame.specks.size)
+  claim never panics
+  claim result.0.size == result.1.size
+
   var specks = List<Vector>(), slips = List<Velocity>(), departed = 0
   for source, wind in @winds(@field) {
+    invariant 0 <= departed <= motion.departures.size
+      and specks.size == slips.size == source - departed
+    invariant departed == motion.departures.size or motion.departures[departed] >= source
+
+    proof if departed < motion.departures.size {
+      lists.room_is_left(motion.departures, @frame.specks.size, departed)
+    }
+
     if motion.departures.get(departed) == source {
       departed += 1
     } else {
