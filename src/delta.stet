@@ -39,23 +39,63 @@ pub fn Tariff.pays(self, error: Vector) -> Bool {
   @error.price(error) < @departure.price() + @arrival.price()
 }
 
+pub spec fn Tariff.length(self, departures: [Int], errors: [Vector], arrivals: [Vector]) -> Int {
+  @departure.length(departures) + @error.length(errors) + @arrival.length(arrivals)
+}
+
+// Writing a match that pays as a departure and an arrival would make the frame longer, wherever
+// those fell. `departures` includes that one, at `departed`.
+pub proof fn a_match_saves_bits(
+  tariff: Tariff,
+  departures: [Int],
+  departed: Int,
+  errors: [Vector],
+  matched: Int,
+  arrivals: [Vector],
+  arrival: Vector,
+) {
+  require lists.are_indexes(departures, 1 << 56), 0 <= departed < departures.size <= 1 << 56
+  require arrivals.size <= 1 << 56, 0 <= matched < errors.size, tariff.pays(errors[matched])
+  claim tariff.length(departures.without(departed), errors, arrivals)
+    < tariff.length(departures, errors.without(matched), arrivals + [arrival])
+
+  lists.departure_costs_its_price(tariff.departure, departures, departed)
+  lists.arrival_costs_its_price(tariff.arrival, arrivals, arrival)
+}
+
 pub fn Delta.write(self, tariff: Tariff) -> Writer {
   // No match is ever written unless it pays.
   proved require if @motion is some(motion) {
     every error in motion.errors { tariff.pays(error) }
   }
 
+  // The lists take just the bits that the tariff says.
+  claim result.length()
+    == @head().length() + match @motion {
+      some(motion) => tariff.length(motion.departures, motion.errors, @arrivals)
+      none => tariff.arrival.length(@arrivals)
+    }
+
+  var writer = @head()
+  if @motion is some(motion) {
+    tariff.departure.write(motion.departures, edit writer)
+    tariff.error.write(motion.errors, edit writer)
+  }
+
+  tariff.arrival.write(@arrivals, edit writer)
+  writer
+}
+
+// Writes what comes before the lists.
+pub fn Delta.head(self) -> Writer {
   var writer = Writer()
   writer.fixed(u64(@axes - 2), 1)
   writer.fixed(u64(@motion is not none), 1)
   if @motion is some(motion) {
     motion.update.write(@axes, edit writer)
     writer.signed(motion.carry, carry_order)
-    tariff.departure.write(motion.departures, edit writer)
-    tariff.error.write(motion.errors, edit writer)
   }
 
-  tariff.arrival.write(@arrivals, edit writer)
   writer
 }
 

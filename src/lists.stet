@@ -4,7 +4,10 @@
 // those. After a count, each item has the gamma code of how far its cell is past the last one's,
 // and then its place in the cell, in a fixed number of bits. Splitting a gap in two always adds a
 // bit or more, so one more item makes a list longer by at least its `price`, wherever it falls.
-import ./codes { Malformed, Reader, Width, Writer }
+part proofs/lists
+
+import sorted/numbers
+import ./codes { Malformed, Reader, Width, Writer, gamma_length }
 import ./space { Axes, Vector, per_axis }
 import ./survey { Survey }
 
@@ -33,9 +36,20 @@ pub fn VectorCode.price(self, vector: Vector) -> Int {
   if @axes == 2 { flat } else { flat + codes.signed_bits(vector[2], @orders[2]) }
 }
 
+pub spec fn VectorCode.length(self, vectors: [Vector]) -> Int {
+  head = gamma_length(@orders[0])
+    + gamma_length(@orders[1])
+    + if @axes == 3 { gamma_length(@orders[2]) } else { 0 }
+  head + vectors.sum(vector => @price(vector))
+}
+
 pub fn VectorCode.write(self, vectors: [Vector], edit writer: Writer) {
+  claim writer.length() == (old writer).length() + @length(vectors)
+
   for axis in 0..@axes { writer.gamma(u64(@orders[axis])) }
-  for vector in vectors {
+  for done, vector in vectors {
+    invariant writer.length() == (old writer).length() + @length(vectors[..done])
+
     for axis in 0..@axes { writer.signed(vector[axis], @orders[axis]) }
   }
 }
@@ -60,6 +74,13 @@ pub fn read_vectors(edit reader: Reader, count: Size, axes: Axes) -> List<Vector
   vectors
 }
 
+// The bits that it takes to give these cells in turn, starting from another.
+pub spec fn gaps_length(start: Int, cells: [Int]) -> Int {
+  last = cells.last() else return 0
+  earlier = cells[..cells.size - 1]
+  gaps_length(start, earlier) + gamma_length(last - (earlier.last() else start))
+}
+
 // A departure is the index of a speck in the previous frame.
 pub data DepartureCode { place_bits: Width }
 
@@ -76,11 +97,29 @@ pub fn DepartureCode.write_head(self, count: Size, edit writer: Writer) {
   writer.gamma(u64(count))
 }
 
+pub spec fn DepartureCode.cells(self, departures: [Int]) -> [Int] {
+  departures.map(index => index >> @place_bits)
+}
+
+pub spec fn DepartureCode.length(self, departures: [Int]) -> Int {
+  gamma_length(@place_bits)
+    + gamma_length(departures.size)
+    + gaps_length(0, @cells(departures))
+    + departures.size * @place_bits
+}
+
 // The indexes have to rise.
 pub fn DepartureCode.write(self, departures: [Int], edit writer: Writer) {
+  claim writer.length() == (old writer).length() + @length(departures)
+
   @write_head(departures.size, edit writer)
+  spec start = writer.length()
   var cell = 0
-  for index in departures {
+  for done, index in departures {
+    invariant writer.length()
+      == start + gaps_length(0, @cells(departures)[..done]) + done * @place_bits
+    invariant cell == (@cells(departures)[..done].last() else 0)
+
     writer.gamma(u64((index >> @place_bits) - cell))
     writer.fixed(u64(index), @place_bits)
     cell = index >> @place_bits
@@ -92,14 +131,6 @@ pub spec fn are_indexes(indexes: [Int], size: Int) -> Bool {
   every j, index in indexes {
     0 <= index < size and every i in 0..j { indexes[i] < index }
   }
-}
-
-pub proof fn room_is_left(indexes: [Int], size: Int, at: Int) {
-  require are_indexes(indexes, size), 0 <= at < indexes.size
-  claim indexes[at] + indexes.size - at <= size
-  decreases indexes.size - at
-
-  if at + 1 < indexes.size { room_is_left(indexes, size, at + 1) }
 }
 
 pub fn read_departures(edit reader: Reader, previous_size: Size) -> List<Int> {
@@ -162,18 +193,33 @@ pub fn ArrivalCode.price(self) -> Int {
   1 + @axes[0].place_bits + @axes[1].place_bits + @axes[2].place_bits
 }
 
-fn ArrivalCode.cell(self, speck: Vector) -> Int {
-  var cell = 0
-  for index, axis in @axes {
-    offset = space.distance_up(axis.origin, speck[index])
-    cell = (cell << axis.cell_bits) | Int(offset >> axis.place_bits)
-  }
+// For a speck that's outside the code's box, this means nothing.
+pub fn ArrivalCode.cell(self, speck: Vector) -> Int {
+  claim 0 <= result < 1 << max_cell_bits
 
-  cell
+  [x, y, z] =
+    per_axis(axis => space.distance_up(@axes[axis].origin, speck[axis]) >> @axes[axis].place_bits)
+  Int(codes.low_part((((x <<% @axes[1].cell_bits) | y) <<% @axes[2].cell_bits) | z, max_cell_bits))
+}
+
+pub spec fn ArrivalCode.head_length(self, count: Int) -> Int {
+  if count == 0 { return gamma_length(0) }
+  gamma_length(count) + @axes[0].length() + @axes[1].length() + @axes[2].length()
+}
+
+pub spec fn AxisCode.length(self) -> Int {
+  codes.signed_bits(@origin, 0) + gamma_length(@cell_bits) + gamma_length(@place_bits)
+}
+
+pub spec fn ArrivalCode.length(self, arrivals: [Vector]) -> Int {
+  cells = numbers.sorted_copy(arrivals.map(speck => @cell(speck)))
+  @head_length(arrivals.size) + gaps_length(0, cells) + arrivals.size * (@price() - 1)
 }
 
 // Writes what comes before the arrivals themselves.
 pub fn ArrivalCode.write_head(self, count: Size, edit writer: Writer) {
+  claim writer.length() == (old writer).length() + @head_length(count)
+
   writer.gamma(u64(count))
   if count == 0 { return }
   for axis in @axes {
@@ -184,16 +230,34 @@ pub fn ArrivalCode.write_head(self, count: Size, edit writer: Writer) {
 }
 
 pub fn ArrivalCode.write(self, arrivals: [Vector], edit writer: Writer) {
+  claim writer.length() == (old writer).length() + @length(arrivals)
+
   @write_head(arrivals.size, edit writer)
   var by_cell = List.filled_by(arrivals.size, index => (@cell(arrivals[index]), index))
+  spec unsorted = by_cell.map(entry => entry.0)
+  prove unsorted == arrivals.map(speck => @cell(speck))
   by_cell.sort_by_int(((cell, _)) => cell)
+  spec cells = by_cell.map(entry => entry.0)
+  prove is_permutation(cells, unsorted)
+  proof is_the_sorted_one(cells, unsorted)
+  spec start = writer.length()
   var last_cell = 0
-  for (cell, index) in by_cell {
+  for done, (cell, index) in by_cell {
+    invariant writer.length() == start + gaps_length(0, cells[..done]) + done * (@price() - 1)
+    invariant last_cell == (cells[..done].last() else 0)
+
     writer.gamma(u64(cell - last_cell))
     last_cell = cell
-    for at, axis in @axes {
-      writer.fixed(space.distance_up(axis.origin, arrivals[index][at]), axis.place_bits)
-    }
+    @write_place(arrivals[index], edit writer)
+    prove (done + 1) * (@price() - 1) == done * (@price() - 1) + @price() - 1
+  }
+}
+
+fn ArrivalCode.write_place(self, speck: Vector, edit writer: Writer) {
+  claim writer.length() == (old writer).length() + @price() - 1
+
+  for at, axis in @axes {
+    writer.fixed(space.distance_up(axis.origin, speck[at]), axis.place_bits)
   }
 }
 

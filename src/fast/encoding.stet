@@ -22,7 +22,11 @@ const max_order = 10
 // Stands in for an error that can't be written.
 const unfit: Offset = keys.zero
 
-inline fn code_of(bits: u64, length: u64) -> Code { (bits <<% 8) | length }
+inline fn code_of(bits: u64, length: u64) -> Code {
+  claim if length < 256 { length_of(result) == length }
+
+  (bits <<% 8) | length
+}
 
 spec fn length_of(code: Code) -> Int { Int(code & 0xff) }
 
@@ -62,6 +66,8 @@ simd fn Bits.add_codes(edit self, all: [Code]) {
 }
 
 pub simd fn Bits.append(edit self, more: Bits) {
+  claim @count == old @count + more.count
+
   (start, shift) = (@count / 8, @count % 8)
   @count += more.count
   if shift == 0 or more.count == 0 { return @bytes.extend(more.bytes) }
@@ -82,11 +88,25 @@ pub data CellRun { size: Size = 0, first_cell: Size = 0, last_cell: Size = 0, bi
 
 // Takes cells and places, each joined as one number, in the order of the cells.
 pub simd fn CellRun.of(items: [u64], place_bits: Width) -> CellRun {
+  // With its first gap, a run is as long as the general code's.
+  spec cells = items.map(item => Int.wrap(item >> place_bits))
+  claim if items.size > 0 and cells.all(cell => cell >= 0) {
+    result.first_cell == cells[0]
+      and result.last_cell == cells[items.size - 1]
+      and result.bits.count == lists.gaps_length(cells[0], cells[1..]) + items.size * place_bits
+  }
+
   first_cell = (items.first() else return CellRun {}) >> place_bits
   var all = List<Code>(), cell = first_cell
   all.reserve(items.size + 1)
   add_long_code(edit all, items[0], place_bits)
-  for item in items[1..] {
+  for done, item in items[1..] {
+    invariant cell == items[done] >> place_bits
+    invariant if cells.all(each => each >= 0) {
+      all.sum(length_of)
+        == lists.gaps_length(cells[0], cells[1..][..done]) + (done + 1) * place_bits
+    }
+
     gap = (item >> place_bits) - cell + 1
     cell = item >> place_bits
     width = gap.bit_width() - 1
@@ -106,6 +126,8 @@ pub simd fn CellRun.of(items: [u64], place_bits: Width) -> CellRun {
 }
 
 fn add_long_code(edit all: List<Code>, value: u64, width: Width) {
+  claim all.sum(length_of) == (old all).sum(length_of) + width
+
   bits = codes.low_part(value, width)
   all.push(code_of(bits & 0xffff_ffff, u64(min(width, 32))))
   all.push(code_of(bits >> 32, u64(max(width - 32, 0))))
@@ -113,6 +135,11 @@ fn add_long_code(edit all: List<Code>, value: u64, width: Width) {
 
 // Adds a run to the list that has got to the bookmark, and returns where it gets to.
 pub fn Bits.add_run(edit self, run: CellRun, last: Bookmark) -> Bookmark {
+  claim if run.size > 0 {
+    @count == old @count + codes.gamma_length(run.first_cell - last.cell) + run.bits.count
+      and result.cell == run.last_cell
+  }
+
   if run.size == 0 { return last }
   @append(Bits.written((edit writer) => writer.gamma(u64(run.first_cell - last.cell))))
   @append(run.bits)
