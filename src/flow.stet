@@ -1,6 +1,8 @@
 // The coarse velocity field: a velocity at each node of a lattice, blended in between.
 //
 // The unpacker has to predict exactly what the packer did, so this is all in whole numbers.
+part proofs/flow
+
 import ./codes { Malformed, Reader, Width, Writer }
 import ./lists { VectorCode }
 import ./space { Axes, Vector, map_axes, per_axis }
@@ -36,24 +38,12 @@ pub data Lattice { origin: Vector, spacing_bits: Width, counts: [NodeCount; 3] }
     and i128(counts[0] * counts[1]) * counts[2] <= max_nodes
 
 // Where a point is along one axis: past the node at `index`, by `weight` of the way to the next.
-data Span { index: Int, weight: Weight }
+pub data Span { index: Int, weight: Weight }
 
 pub fn Lattice.size(self) -> Int {
   claim result == @counts[0] * @counts[1] * @counts[2] and 1 <= result <= max_nodes
 
   @counts[0] * @counts[1] * @counts[2]
-}
-
-spec fn Lattice.has(self, indexes: Vector) -> Bool {
-  0 <= indexes[0] < @counts[0] and 0 <= indexes[1] < @counts[1] and 0 <= indexes[2] < @counts[2]
-}
-
-proof fn node_is_inside(lattice: Lattice, indexes: Vector) {
-  require lattice.has(indexes)
-  claim 0 <= indexes[0] * lattice.counts[1] + indexes[1] < lattice.counts[0] * lattice.counts[1]
-  claim 0
-    <= (indexes[0] * lattice.counts[1] + indexes[1]) * lattice.counts[2] + indexes[2]
-    < lattice.size()
 }
 
 fn Lattice.node(self, indexes: Vector) -> Int {
@@ -76,7 +66,7 @@ fn Lattice.wraps(self) -> Bool {
 }
 
 // A point outside the lattice counts as being on its edge.
-fn Lattice.span(self, point: Vector, axis: Int) -> Span {
+pub fn Lattice.span(self, point: Vector, axis: Int) -> Span {
   require 0 <= axis < 3
   claim 0 <= result.index < @counts[axis]
   claim result.weight == 0 or result.index + 1 < @counts[axis]

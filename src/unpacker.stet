@@ -35,16 +35,17 @@ pub fn Unpacker.winds(self, field: Field) -> List<Velocity> {
   parallel.map(@frame.specks, speck => field.at(speck))
 }
 
-// Where a speck is expected in the next frame: moved by its wind and a share of its slip, to the
-// nearest unit.
+// Where a speck is expected in the next frame.
 pub fn Unpacker.predict(self, source: Size, wind: Velocity, carry: Carry) -> Vector {
-  half = 1 << (flow.fine_bits - 1)
-  step: Vector = per_axis(axis => {
-    speed = wind[axis] + ((@slips[source][axis] * carry) >> delta.carry_bits)
-    (speed + half) >> flow.fine_bits
-  })
+  space.plus(@frame.specks[source], expected_step(wind, @slips[source], carry))
+}
 
-  space.plus(@frame.specks[source], step)
+// A speck's wind and a share of its slip, to the nearest unit.
+pub inline fn expected_step(wind: Velocity, slip: Velocity, carry: Carry) -> Vector {
+  half = 1 << (flow.fine_bits - 1)
+  per_axis(
+    axis => (wind[axis] + ((slip[axis] * carry) >> delta.carry_bits) + half) >> flow.fine_bits
+  )
 }
 
 // Moves on to the frame that these bytes hold. A frame with no motion leaves the field as it was.

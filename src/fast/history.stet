@@ -39,11 +39,9 @@ pub fn History.of(past: Unpacker) -> History? {
 
 pub fn History.widened(self) -> Unpacker {
   specks = @strips.flat_map(strip => strip.keys.map(keys.position))
-  slips: List<Velocity> = @strips.flat_map(strip => strip.slips.map(velocity_of))
+  slips: List<Velocity> = @strips.flat_map(strip => strip.slips.map(winds.velocity_of))
   Unpacker.resume(Frame { axes: @axes, specks }, @field, slips, @carry)
 }
-
-fn velocity_of(slip: Offset) -> Velocity { space.per_axis(axis => keys.component(slip, axis)) }
 
 // About this many specks, spread evenly over the frame.
 pub fn History.sample(self, count: Size) -> Strip {

@@ -54,6 +54,12 @@ pub inline fn offset_within(vector: Vector, limit: Int) -> Offset? {
   if -limit <= min(x, min(y, z)) and max(x, max(y, z)) <= limit { offset(x, y, z) } else { none }
 }
 
+pub spec fn offset_of(by: Vector) -> Offset { offset(by[0], by[1], by[2]) }
+
+pub spec fn is_within(vector: Vector, limit: Int) -> Bool {
+  -limit <= vector[0] <= limit and -limit <= vector[1] <= limit and -limit <= vector[2] <= limit
+}
+
 // For a place that's known to be in range.
 pub inline fn key_at(place: Vector) -> Key { zero +% offset(place[0], place[1], place[2]) }
 
@@ -96,6 +102,8 @@ pub inline fn corners_of<T: Plain>(items: [T], key: fn(T) -> Key) -> (Key, Key) 
 }
 
 pub fn Strip.reuse(edit self, size: Size) {
+  claim @keys.size == size and @slips.size == size
+
   reuse(edit @keys, size, 0)
   reuse(edit @slips, size, 0)
 }

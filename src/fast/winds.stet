@@ -1,7 +1,10 @@
 // Predicts where specks go, many at a time. It gives exactly what unpacker.stet does.
+part proofs/winds
+
 import /src/delta { Carry, carry_bits }
-import /src/flow { Field, Lattice, fine_bits, weight_bits }
-import /src/space { per_axis }
+import /src/flow { Field, Lattice, Velocity, fine_bits, weight_bits }
+import /src/space { Vector, per_axis }
+import /src/unpacker
 import ./keys { Key, Offset, Strip }
 
 // Within these limits, no field of a key or a slip overflows on the way to the next frame.
@@ -24,10 +27,48 @@ pub type Winds {
   squares: List<Row>,
   // Whether a difference of speeds times a weight may need more than 32 bits.
   is_steep: Bool,
+  pub readonly field: ProofOnly<Field>,
+  fastest: ProofOnly<Int>,
+}
+  claim @lattice == @field.lattice and is_near_keys(@lattice)
+  claim @fastest <= max_speed and is_no_faster(@field, @fastest)
+  claim @is_steep or (2 * @fastest) << precision(@lattice) < 1 << 31
+  claim @squares.size == @field.nodes.size + 1
+    and every node, square in @squares { is_square(square, @field, node) }
+
+pub inline fn velocity_of(slip: Offset) -> Velocity { per_axis(axis => keys.component(slip, axis)) }
+
+// Where the general unpacker predicts a speck to be,
+pub spec fn aim_of(field: Field, carry: Carry, key: Key, slip: Offset) -> Key {
+  key +% keys.offset_of(
+    unpacker.expected_step(field.at(keys.position(key)), velocity_of(slip), carry)
+  )
+}
+
+// and the slip that it would have if it landed there.
+pub spec fn rest_of(field: Field, carry: Carry, key: Key, slip: Offset) -> Offset {
+  [x, y, z] = field.at(keys.position(key))
+  landed(0 -% keys.offset(x, y, z), aim_of(field, carry, key, slip) -% key)
+}
+
+pub spec fn is_aimed(
+  aimed: Strip,
+  field: Field,
+  carry: Carry,
+  specks: [Key],
+  slips: [Offset],
+) -> Bool {
+  aimed.keys.size == aimed.slips.size == specks.size == slips.size and every at, key in specks {
+    aimed.keys[at] == aim_of(field, carry, key, slips[at])
+      and aimed.slips[at] == rest_of(field, carry, key, slips[at])
+  }
 }
 
 // Returns none if the field is too fast, or reaches far beyond any key.
 pub fn Winds.of(field: Field) -> Winds? {
+  claim never panics
+  claim if result is some(winds) { winds.field == field }
+
   lattice = field.lattice
   if lattice.spacing_bits > max_spacing_bits or field.nodes.size > max_nodes { return none }
   for axis in 0..3 {
@@ -35,28 +76,57 @@ pub fn Winds.of(field: Field) -> Winds? {
     if lattice.counts[axis] - 1 > max_extent >> lattice.spacing_bits { return none }
   }
 
+  prove is_near_keys(lattice)
+
   // Beyond the far sides, any speed in the field's range will do, since it has no weight.
   y_step = lattice.counts[2]
   x_step = y_step * lattice.counts[1]
-  var fastest = 0, speeds = List.filled(field.nodes.size + x_step + y_step + 1, [i32(0); 4])
-  for node, velocity in field.nodes {
-    for axis, speed in velocity {
-      fastest = max(fastest, speed.abs())
-      speeds[node][axis] = i32.wrap(speed)
+  var fastest = 0
+  for node, [x, y, z] in field.nodes {
+    invariant 0 <= fastest and every done in field.nodes[..node] {
+      every speed in done { -fastest <= speed <= fastest }
     }
+
+    fastest = max(max(fastest, x.abs()), max(y.abs(), z.abs()))
   }
 
   if fastest > max_speed { return none }
-  squares = List.filled_by(field.nodes.size + 1, node => {
-    var square: Row = [0; 16]
-    for corner, step in [0, x_step, y_step, x_step + y_step] {
-      square[4 * corner..4 * corner + 4].copy_from(speeds[node + step])
-    }
+  prove 0 < x_step <= field.nodes.size and y_step <= x_step
+  var speeds = field.nodes.map(velocity => [
+    i32.wrap(velocity[0]),
+    i32.wrap(velocity[1]),
+    i32.wrap(velocity[2]),
+    0,
+  ])
+  speeds.grow_by(x_step + y_step + 1, [0; 4])
+  prove every node, lanes in speeds {
+    every axis in 0..3 { lanes[axis] == field.speed(node, axis) }
+  }
 
-    square
+  squares = List.filled_by(field.nodes.size + 1, node => {
+    square_of(
+      speeds[node],
+      speeds[node + x_step],
+      speeds[node + y_step],
+      speeds[node + x_step + y_step],
+    )
   })
 
-  Winds { lattice, squares, is_steep: (2 * fastest) << precision(lattice) >= 1 << 31 }
+  is_steep = (2 * fastest) << precision(lattice) >= 1 << 31
+  Winds { lattice, squares, is_steep, field: proof_only(field), fastest: proof_only(fastest) }
+}
+
+inline fn square_of(a: [i32; 4], b: [i32; 4], c: [i32; 4], d: [i32; 4]) -> Row {
+  claim every k in 0..4 {
+    result[k] == a[k] and result[4 + k] == b[k] and result[8 + k] == c[k] and result[12 + k] == d[k]
+  }
+
+  var square: Row = [0; 16]
+  for k in 0..4 {
+    (square[k], square[4 + k], square[8 + k], square[12 + k]) = (a[k], b[k], c[k], d[k])
+  }
+
+  square
 }
 
 // How many bits of a weight can be other than zero.
@@ -72,6 +142,11 @@ pub data Cells {
 
 pub inline fn locate(lattice: Lattice, specks: [Key], edit cells: Cells) {
   require specks.size <= block_size, lattice.spacing_bits <= max_spacing_bits
+  claim if is_near_keys(lattice) {
+    every at, key in specks { cells.spot(at) == spot_of(lattice, key) }
+  }
+
+  claim every at in specks.size..block_size { cells.nodes[at] == (old cells).nodes[at] }
 
   shift = lattice.spacing_bits
   (inside, dropped) = ((i32(1) << shift) - 1, shift - precision(lattice))
@@ -79,11 +154,24 @@ pub inline fn locate(lattice: Lattice, specks: [Key], edit cells: Cells) {
   extents = per_axis(axis => i32((lattice.counts[axis] - 1) << shift))
   counts = per_axis(axis => i32(lattice.counts[axis]))
   for at, key in specks {
+    invariant if is_near_keys(lattice) {
+      every done in 0..at { cells.spot(done) == spot_of(lattice, specks[done]) }
+    }
+
+    invariant every left in at..block_size { cells.nodes[left] == (old cells).nodes[left] }
+
     [x, y, z] = per_axis(axis => {
       min(max(i32(keys.coordinate(key, axis)) -% origin[axis], 0), extents[axis])
     })
 
     node = ((x >> shift) *% counts[1] +% (y >> shift)) *% counts[2] +% (z >> shift)
+    prove if is_near_keys(lattice) {
+      x == depth_of(lattice, key, 0)
+        and y == depth_of(lattice, key, 1)
+        and z == depth_of(lattice, key, 2)
+    }
+
+    proof if is_near_keys(lattice) { spot_is_found(lattice, key, x, y, z) }
     cells.nodes[at] = u32.wrap(node)
     cells.x[at] = (x & inside) >> dropped
     cells.y[at] = (y & inside) >> dropped
@@ -106,6 +194,8 @@ fn slab_of(lattice: Lattice, key: Key) -> Int {
 
 // Returns each speck's predicted place, and the slip that it would have if it landed there.
 pub fn Winds.aimed(self, carry: Carry, specks: [Key], slips: [Offset]) -> Strip {
+  claim is_aimed(result, @field, carry, specks, slips)
+
   var aimed = Strip { keys: copy specks, slips: copy slips }
   @aim(carry, specks, slips, edit aimed)
   aimed
@@ -114,21 +204,46 @@ pub fn Winds.aimed(self, carry: Carry, specks: [Key], slips: [Offset]) -> Strip 
 // The same, into a strip that's reused.
 pub simd fn Winds.aim(self, carry: Carry, specks: [Key], slips: [Offset], edit aimed: Strip) {
   require specks.size == slips.size
+  claim never panics
+  claim is_aimed(aimed, @field, carry, specks, slips)
 
   aimed.reuse(specks.size)
-  var cells = Cells {}, winds = [i32(0); 4 * block_size]
-  for first in 0..specks.size by block_size {
-    end = min(first + block_size, specks.size)
-    locate(@lattice, specks[first..end], edit cells)
-    if @is_steep {
-      blend_cells(@squares, cells, end - first, precision(@lattice), true, edit winds)
-    } else {
-      blend_cells(@squares, cells, end - first, precision(@lattice), false, edit winds)
+  bits = precision(@lattice)
+  var cells = Cells {}, winds = [i32(0); 4 * block_size], first = 0
+  while first < specks.size {
+    invariant 0 <= first <= specks.size and aimed.keys.size == aimed.slips.size == specks.size
+    invariant every node in cells.nodes { node < @field.nodes.size }
+    invariant every at in 0..first {
+      aimed.keys[at] == aim_of(@field, carry, specks[at], slips[at])
+        and aimed.slips[at] == rest_of(@field, carry, specks[at], slips[at])
     }
 
-    edit aims = aimed.keys[first..end]
-    edit rests = aimed.slips[first..end]
-    take_steps(winds, carry, specks[first..end], slips[first..end], edit aims, edit rests)
+    end = min(first + block_size, specks.size)
+    (block, lags) = (specks[first..end], slips[first..end])
+    locate(@lattice, block, edit cells)
+    prove every at, key in block { cells.nodes[at] < @field.nodes.size } by {
+      spot_is_inside(@lattice, key)
+    }
+
+    if @is_steep {
+      blend_cells(@squares, cells, block.size, bits, true, edit winds)
+    } else {
+      blend_cells(@squares, cells, block.size, bits, false, edit winds)
+    }
+
+    prove every at, key in block {
+      wind_in(winds, at) == wind_at(@squares, spot_of(@lattice, key), bits, @is_steep)
+    }
+
+    prove every at, key in block {
+      stepped(key, lags[at], wind_in(winds, at), carry)
+        == (aim_of(@field, carry, key, lags[at]), rest_of(@field, carry, key, lags[at]))
+    } by {
+      predicts_as_general(self, carry, key, lags[at])
+    }
+
+    take_steps(winds, carry, block, lags, edit aimed.keys[first..end], edit aimed.slips[first..end])
+    first = end
   }
 }
 
@@ -143,29 +258,140 @@ inline fn blend_cells(
   edit winds: [i32; 4 * block_size],
 ) {
   require count <= block_size, 0 <= bits <= weight_bits
+  proved require every node in cells.nodes { node + 1 < squares.size }
+  claim never panics
+  claim every at in 0..count {
+    wind_in(winds, at) == wind_at(squares, cells.spot(at), bits, is_steep)
+  }
 
   for four in 0..(count + 3) / 4 {
-    var faces: [Row; 4] = [[0; 16]; 4], edges: [Row; 2] = [[0; 16]; 2]
-    for speck in 0..4 {
-      node = Int(cells.nodes[4 * four + speck])
-      (far, near, z) = (squares[node + 1], squares[node], cells.z[4 * four + speck])
-      for k in 0..16 { faces[speck][k] = blend(near[k], far[k], z, bits, is_steep) }
+    invariant every at in 0..4 * four {
+      wind_in(winds, at) == wind_at(squares, cells.spot(at), bits, is_steep)
     }
 
-    for pair in 0..2 {
-      for k in 0..16 {
-        speck = 2 * pair + k / 8
-        y = cells.y[4 * four + speck]
-        edges[pair][k] = blend(faces[speck][k % 8], faces[speck][8 + k % 8], y, bits, is_steep)
-      }
-    }
-
+    row = blend_four(squares, cells, four, bits, is_steep)
+    spec before = winds
     for k in 0..16 {
-      lane = 8 * (k / 4 % 2) + k % 4
-      x = cells.x[4 * four + k / 4]
-      winds[16 * four + k] = blend(edges[k / 8][lane], edges[k / 8][lane + 4], x, bits, is_steep)
+      invariant every at in 0..16 * four { winds[at] == before[at] }
+      invariant every at in 0..k { winds[16 * four + at] == row[at] }
+
+      winds[16 * four + k] = row[k]
     }
+
+    prove every at in 0..4 * four { wind_in(winds, at) == wind_in(before, at) }
+    prove every speck in 0..4 { wind_in(winds, 4 * four + speck) == wind_in(row, speck) }
   }
+}
+
+inline fn blend_four(squares: [Row], cells: Cells, four: Size, bits: Int, is_steep: Bool) -> Row {
+  require four < block_size / 4, 0 <= bits <= weight_bits
+  proved require every node in cells.nodes { node + 1 < squares.size }
+  claim never panics
+  claim every speck in 0..4 {
+    wind_in(result, speck) == wind_at(squares, cells.spot(4 * four + speck), bits, is_steep)
+  }
+
+  at = 4 * four
+  first = blend_pair(
+    blend_face(squares, cells, at, bits, is_steep),
+    blend_face(squares, cells, at + 1, bits, is_steep),
+    cells,
+    at,
+    bits,
+    is_steep,
+  )
+  second = blend_pair(
+    blend_face(squares, cells, at + 2, bits, is_steep),
+    blend_face(squares, cells, at + 3, bits, is_steep),
+    cells,
+    at + 2,
+    bits,
+    is_steep,
+  )
+  edges = [first, second]
+  var row: Row = [0; 16]
+  for k in 0..16 {
+    invariant every done in 0..k {
+      row[done] == blend(
+        edges[done / 8][8 * (done / 4 % 2) + done % 4],
+        edges[done / 8][8 * (done / 4 % 2) + done % 4 + 4],
+        cells.x[at + done / 4],
+        bits,
+        is_steep,
+      )
+    }
+
+    lane = 8 * (k / 4 % 2) + k % 4
+    row[k] = blend(edges[k / 8][lane], edges[k / 8][lane + 4], cells.x[at + k / 4], bits, is_steep)
+  }
+
+  prove every k in 0..8 {
+    first[k] == edge_at(squares, cells.spot(at), k, bits, is_steep)
+      and first[8 + k] == edge_at(squares, cells.spot(at + 1), k, bits, is_steep)
+      and second[k] == edge_at(squares, cells.spot(at + 2), k, bits, is_steep)
+      and second[8 + k] == edge_at(squares, cells.spot(at + 3), k, bits, is_steep)
+  }
+
+  prove wind_in(row, 0) == wind_at(squares, cells.spot(at), bits, is_steep)
+  prove wind_in(row, 1) == wind_at(squares, cells.spot(at + 1), bits, is_steep)
+  prove wind_in(row, 2) == wind_at(squares, cells.spot(at + 2), bits, is_steep)
+  prove wind_in(row, 3) == wind_at(squares, cells.spot(at + 3), bits, is_steep)
+  row
+}
+
+inline fn blend_face(squares: [Row], cells: Cells, at: Size, bits: Int, is_steep: Bool) -> Row {
+  require at < block_size, 0 <= bits <= weight_bits
+  proved require cells.nodes[at] + 1 < squares.size
+  claim every k in 0..16 {
+    result[k] == face_at(squares, cells.spot(at), k, bits, is_steep)
+  }
+
+  node = Int(cells.nodes[at])
+  (far, near, z) = (squares[node + 1], squares[node], cells.z[at])
+  var face: Row = [0; 16]
+  for k in 0..16 {
+    invariant every done in 0..k {
+      face[done] == blend(near[done], far[done], z, bits, is_steep)
+    }
+
+    face[k] = blend(near[k], far[k], z, bits, is_steep)
+  }
+
+  face
+}
+
+inline fn blend_pair(
+  first: Row,
+  second: Row,
+  cells: Cells,
+  at: Size,
+  bits: Int,
+  is_steep: Bool,
+) -> Row {
+  require at + 1 < block_size, 0 <= bits <= weight_bits
+  claim every k in 0..8 {
+    result[k] == blend(first[k], first[8 + k], cells.y[at], bits, is_steep)
+      and result[8 + k] == blend(second[k], second[8 + k], cells.y[at + 1], bits, is_steep)
+  }
+
+  faces = [first, second]
+  var edges: Row = [0; 16]
+  for k in 0..16 {
+    invariant every done in 0..k {
+      edges[done] == blend(
+        faces[done / 8][done % 8],
+        faces[done / 8][8 + done % 8],
+        cells.y[at + done / 8],
+        bits,
+        is_steep,
+      )
+    }
+
+    edges[k] =
+      blend(faces[k / 8][k % 8], faces[k / 8][8 + k % 8], cells.y[at + k / 8], bits, is_steep)
+  }
+
+  edges
 }
 
 // Winds.of has seen to it that nothing here wraps.
@@ -188,31 +414,62 @@ inline fn take_steps(
 ) {
   require specks.size <= block_size
   require slips.size == specks.size, aims.size == specks.size, rests.size == specks.size
+  claim never panics
+  claim every at, key in specks {
+    (aims[at], rests[at]) == stepped(key, slips[at], wind_in(winds, at), carry)
+  }
 
   for row in 0..specks.size / 16 {
-    var places = [Key(0); 16], lags = [Offset(0); 16], speeds = [[i32(0); 16]; 3]
-    for axis in 0..3 {
-      for k in 0..16 { speeds[axis][k] = winds[64 * row + 4 * k + axis] }
+    invariant every at in 0..16 * row {
+      (aims[at], rests[at]) == stepped(specks[at], slips[at], wind_in(winds, at), carry)
     }
 
+    var places = [Key(0); 16], lags = [Offset(0); 16], aimed = [Key(0); 16], left = [Offset(0); 16]
+    (x, y, z) = (speeds_of(winds, row, 0), speeds_of(winds, row, 1), speeds_of(winds, row, 2))
     for k in 0..16 {
+      invariant every done in 0..k {
+        places[done] == specks[16 * row + done] and lags[done] == slips[16 * row + done]
+      }
+
       (places[k], lags[k]) = (specks[16 * row + k], slips[16 * row + k])
     }
 
     for k in 0..16 {
-      wind = [speeds[0][k], speeds[1][k], speeds[2][k]]
-      (places[k], lags[k]) = stepped(places[k], lags[k], wind, carry)
+      invariant every done in 0..k {
+        (aimed[done], left[done])
+          == stepped(places[done], lags[done], wind_in(winds, 16 * row + done), carry)
+      }
+
+      prove [x[k], y[k], z[k]] == wind_in(winds, 16 * row + k)
+      (aimed[k], left[k]) = stepped(places[k], lags[k], [x[k], y[k], z[k]], carry)
     }
 
     for k in 0..16 {
-      (aims[16 * row + k], rests[16 * row + k]) = (places[k], lags[k])
+      invariant every at in 0..16 * row + k {
+        (aims[at], rests[at]) == stepped(specks[at], slips[at], wind_in(winds, at), carry)
+      }
+
+      (aims[16 * row + k], rests[16 * row + k]) = (aimed[k], left[k])
     }
   }
 
   for at in specks.size / 16 * 16..specks.size {
+    invariant every done in 0..at {
+      (aims[done], rests[done]) == stepped(specks[done], slips[done], wind_in(winds, done), carry)
+    }
+
     wind = [winds[4 * at], winds[4 * at + 1], winds[4 * at + 2]]
     (aims[at], rests[at]) = stepped(specks[at], slips[at], wind, carry)
   }
+}
+
+inline fn speeds_of(winds: [i32; 4 * block_size], row: Size, axis: keys.Axis) -> Row {
+  require row < block_size / 16
+  claim every k in 0..16 { result[k] == winds[64 * row + 4 * k + axis] }
+
+  var speeds: Row = [0; 16]
+  for k in 0..16 { speeds[k] = winds[64 * row + 4 * k + axis] }
+  speeds
 }
 
 inline fn stepped(key: Key, slip: Offset, wind: [i32; 3], carry: Carry) -> (Key, Offset) {

@@ -1,4 +1,4 @@
-// Why positions_where lists just the positions that pass.
+// Why positions_where lists just the positions that pass, and why offsets add as vectors do.
 part of keys
 
 spec fn is_marked(marks: [u64], at: Int) -> Bool {
@@ -34,4 +34,18 @@ proof fn next_mark(found: [u32], marks: [u64], block: Int, left: u64) {
       64 * block + masks.first_set_bit(rest),
     )
   }
+}
+
+pub proof fn offset_is_sum(x: Int, y: Int, z: Int) {
+  require -(1 << 40) <= x <= 1 << 40, -(1 << 40) <= y <= 1 << 40, -(1 << 40) <= z <= 1 << 40
+  claim offset(x, y, z) == ((x << (2 * field_bits)) + (y << field_bits) + z).floor_mod(1 << 64)
+}
+
+pub proof fn offset_reads_back(vector: Vector) {
+  require is_within(vector, bias - 1)
+  claim displacement(offset_of(vector)) == vector and position(key_at(vector)) == vector
+
+  [x, y, z] = vector
+  offset_is_sum(x, y, z)
+  prove key_at(vector) == ((x + bias) << (2 * field_bits)) + ((y + bias) << field_bits) + z + bias
 }
