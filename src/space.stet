@@ -196,7 +196,8 @@ inline fn Packing.index_in(self, word: u64) -> Int {
   Int.wrap(word & ((u64(1) <<% (@index_width & 63)) -% 1))
 }
 
-inline fn joined(high: u64, low: u64, width: BitCount) -> u64 { (high <<% (width & 63)) | low }
+// Puts a number of this width below another.
+pub inline fn joined(high: u64, low: u64, width: BitCount) -> u64 { (high <<% (width & 63)) | low }
 
 pub fn in_standard_order(specks: [Vector]) -> List<Vector> {
   standard_order(specks).map(index => specks[index])

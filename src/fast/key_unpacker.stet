@@ -6,12 +6,14 @@ import ./decoding { Change, Motion }
 import ./history { History }
 import ./keys { Key, Offset, Strip }
 import ./printing { Printer }
-import ./sorting { Hand, Run, Scale }
+import ./sorting { Hand, Pile, Run, Scale }
 import ./winds { Winds }
 
 const scale_samples = 64
 
 data Speck { key: Key, slip: Offset }
+
+inline fn key_of(speck: Speck) -> Key { speck.key }
 
 // Between `move` and `settle`, the next frame's specks are in the hands, and the past has no frame.
 pub type KeyUnpacker { pub readonly past: History, scale: Scale, hands: List<Hand<Speck>> }
@@ -109,36 +111,40 @@ simd fn moved(strip: Strip, start: Size, wind: Winds, motion: Motion) -> List<Sp
 
 // Sorts the moved specks into the new frame, and sets `text` to its lines, in pieces.
 pub fn KeyUnpacker.settle(edit self, edit text: List<List<u8>>) {
-  runs = @scale.runs(@hands)
-  (axes, hands) = (@past.axes, @hands[..])
+  runs = @scale.runs(@hands, key_of)
+  (axes, scale, hands) = (@past.axes, @scale, @hands[..])
   edit strips = @past.strips
   strips.truncate(runs.size)
   strips.grow_to(runs.size, Strip {})
   text.truncate(runs.size)
   text.grow_to(runs.size, [])
   parallel.each_index(runs.size, share => {
-    settle_run(runs[share], hands, axes, edit strips[share], edit text[share])
+    settle_run(runs[share], scale, hands, axes, edit strips[share], edit text[share])
   })
 
   text[runs.size - 1].push('\n')
 }
 
-fn settle_run(run: Run, hands: [Hand<Speck>], axes: Axes, edit strip: Strip, edit text: List<u8>) {
+fn settle_run(
+  run: Run,
+  scale: Scale,
+  hands: [Hand<Speck>],
+  axes: Axes,
+  edit strip: Strip,
+  edit text: List<u8>,
+) {
   strip.reuse(run.size)
-  var done = 0
-  run.each_sorted(
-    hands,
-    speck => speck.key,
-    (pile, order) => {
-      edit places = strip.keys[done..done + order.size]
-      edit slips = strip.slips[done..done + order.size]
-      for at, index in order {
-        (places[at], slips[at]) = (pile[index].key, pile[index].slip)
-      }
+  var pile = Pile<Speck> {}, done = 0
+  for bucket in run.first..run.end {
+    pile.gather(scale, hands, bucket, key_of)
+    edit places = strip.keys[done..done + pile.order.size]
+    edit slips = strip.slips[done..done + pile.order.size]
+    for at, index in pile.order {
+      (places[at], slips[at]) = (pile.items[index].key, pile.items[index].slip)
+    }
 
-      done += order.size
-    },
-  )
+    done += pile.order.size
+  }
 
   if text.is_empty() { text.reserve(20 * run.size) }
   text.clear()

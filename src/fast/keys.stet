@@ -16,6 +16,7 @@ pub type Axis = Int where 0 <= it < 3
 pub const max_coordinate = 999_999
 pub const field_bits = 21
 pub const max_reach = 1 << 19
+const max_field = (1 << field_bits) - 1
 const bias = 1 << (field_bits - 1)
 
 // The key of (0, 0, 0), which is also the top bit of each field.
@@ -90,15 +91,31 @@ pub inline fn distance(a: Key, b: Key) -> Int {
 
 // The lowest and highest corners of the box around some keys.
 pub inline fn corners_of<T: Plain>(items: [T], key: fn(T) -> Key) -> (Key, Key) {
-  var low = [u32.max_value(); 3], high = [u32(0); 3]
-  for item in items {
+  claim every item in items { is_between(result.0, key(item), result.1) }
+  claim items.is_empty() or result.0 < 1 << 63
+
+  var low = [u32(max_field); 3], high = [u32(0); 3]
+  for at, item in items {
+    invariant every axis in 0..3 { low[axis] <= max_field and high[axis] <= max_field }
+    invariant every done in items[..at] {
+      every axis in 0..3 { low[axis] <= field(key(done), axis) <= high[axis] }
+    }
+
     for axis in 0..3 {
       low[axis] = min(low[axis], u32(field(key(item), axis)))
       high[axis] = max(high[axis], u32(field(key(item), axis)))
     }
   }
 
+  proof fields_read_back(low[0], low[1], low[2])
+  proof fields_read_back(high[0], high[1], high[2])
   (offset(low[0], low[1], low[2]), offset(high[0], high[1], high[2]))
+}
+
+pub spec fn is_between(low: Key, key: Key, high: Key) -> Bool {
+  field(low, 0) <= field(key, 0) <= field(high, 0)
+    and field(low, 1) <= field(key, 1) <= field(high, 1)
+    and field(low, 2) <= field(key, 2) <= field(high, 2)
 }
 
 pub fn Strip.reuse(edit self, size: Size) {

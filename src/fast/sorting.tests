@@ -37,13 +37,12 @@ test "equal keys keep their order, whatever the scale" (seed: u32, size: u8, end
     hand
   })
 
-  var sorted = List<(Key, Int)>()
-  for run in scale.runs(hands) {
-    run.each_sorted(
-      hands,
-      item => item.0,
-      (pile, order) => sorted.extend(order.map(at => pile[at])),
-    )
+  var sorted = List<(Key, Int)>(), pile = Pile<(Key, Int)> {}
+  for run in scale.runs(hands, item => item.0) {
+    for bucket in run.first..run.end {
+      pile.gather(scale, hands, bucket, item => item.0)
+      sorted.extend(pile.order.map(at => pile.items[at]))
+    }
   }
 
   expect sorted == items.sorted()

@@ -1,7 +1,7 @@
 // Why words sort as the specks in them do.
 part of space
 
-spec fn is_within(value: u64, width: Int) -> Bool {
+pub spec fn is_within(value: u64, width: Int) -> Bool {
   width >= 64 or 0 <= width and value >> width == 0
 }
 
@@ -11,7 +11,7 @@ spec fn Packing.holds(self, speck: Vector, index: Int) -> Bool {
   }
 }
 
-proof fn fits_width(value: u64, most: u64) {
+pub proof fn fits_width(value: u64, most: u64) {
   require value <= most
   claim is_within(value, most.bit_width()) by bits
 }
@@ -32,7 +32,7 @@ proof fn joined_is_sum(high: u64, low: u64, high_width: BitCount, width: BitCoun
   shifts_add(joined(high, low, width), width, high_width)
 }
 
-proof fn joined_sorts(a: u64, x: u64, b: u64, y: u64, high_width: BitCount, width: BitCount) {
+pub proof fn joined_sorts(a: u64, x: u64, b: u64, y: u64, high_width: BitCount, width: BitCount) {
   require high_width + width < 64
   require is_within(a, high_width),
     is_within(b, high_width),

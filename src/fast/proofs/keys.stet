@@ -49,3 +49,17 @@ pub proof fn offset_reads_back(vector: Vector) {
   offset_is_sum(x, y, z)
   prove key_at(vector) == ((x + bias) << (2 * field_bits)) + ((y + bias) << field_bits) + z + bias
 }
+
+pub proof fn fields_read_back(x: Int, y: Int, z: Int) {
+  require 0 <= x <= max_field, 0 <= y <= max_field, 0 <= z <= max_field
+
+  spec key = offset(x, y, z)
+  claim key < 1 << 63 and field(key, 0) == x and field(key, 1) == y and field(key, 2) == z
+
+  offset_is_sum(x, y, z)
+}
+
+pub proof fn key_is_sum(key: Key) {
+  require key < 1 << 63
+  claim key == (field(key, 0) << (2 * field_bits)) + (field(key, 1) << field_bits) + field(key, 2)
+}
