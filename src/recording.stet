@@ -136,9 +136,22 @@ fn Parser.end_frame<E>(edit self, visit: fn(AnyFrame) fails E) {
 
 fn Parser.bad_line(self, problem: Problem) -> BadLine { BadLine { number: @line_number, problem } }
 
+pub spec fn line_of(speck: Vector, axes: Axes) -> [u8] {
+  flat = signed_decimal(speck[0]) + [' '] + signed_decimal(speck[1])
+  if axes == 2 { flat + ['\n'] } else { flat + [' '] + signed_decimal(speck[2]) + ['\n'] }
+}
+
+pub spec fn lines_of(specks: [Vector], axes: Axes) -> [u8] {
+  specks.flat_map(speck => line_of(speck, axes))
+}
+
 pub fn to_text(frame: Frame) -> List<u8> {
+  claim result == lines_of(frame.specks, frame.axes) + ['\n']
+
   var text = List<u8>()
-  for speck in frame.specks {
+  for done, speck in frame.specks {
+    invariant text == lines_of(frame.specks[..done], frame.axes)
+
     for axis in 0..frame.axes {
       text.extend_number(speck[axis], 10)
       text.push(if axis + 1 < frame.axes { ' ' } else { '\n' })
