@@ -8,6 +8,7 @@
 //           From 6 up, it's 6 0s and the gamma code of the rest, so that no code is very long.
 import leb128
 import cursor/low_bits
+import ./meaning { fixed_at, gamma_at, gamma_end, signed_at, signed_end }
 
 pub const escape = 6
 pub const max_short = 4095
@@ -123,7 +124,7 @@ pub fn Writer.signed(edit self, value: Int, order: Width) {
   @fixed(folded, order)
 }
 
-pub type Reader { bytes: [u8], pub readonly position: Int = 0 }
+pub type Reader { pub readonly bytes: [u8], pub readonly position: Int = 0 }
   where 0 <= position <= 8 * bytes.size
 
 pub fn Reader.new(bytes: [u8]) -> Reader { Reader { bytes } }
@@ -131,6 +132,8 @@ pub fn Reader.new(bytes: [u8]) -> Reader { Reader { bytes } }
 pub fn Reader.bits_left(self) -> Int { 8 * @bytes.size - @position }
 
 pub fn Reader.seek(edit self, position: Size) {
+  claim if succeeds { @position == position }
+
   if position > 8 * @bytes.size { fail Malformed {} }
   @position = position
 }
@@ -141,6 +144,17 @@ pub fn Reader.finish(self) {
 }
 
 pub fn Reader.fixed(edit self, width: Width) -> u64 {
+  claim if succeeds {
+    result == fixed_at(@bytes, old @position, width) and @position == old @position + width
+  }
+
+  proof meaning.peek_holds(@bytes, @position)
+  proof if width > 32 {
+    meaning.halves_join(@bytes, @position, width)
+  } else {
+    meaning.has_fixed(@peek(), @bytes, @position, 57, 0, width)
+  }
+
   var value = @peek()
   if width > 32 {
     value = low_part(value, 32) | (low_bits.peek_at(@bytes, @position + 32) <<% 32)
@@ -151,12 +165,22 @@ pub fn Reader.fixed(edit self, width: Width) -> u64 {
 }
 
 pub fn Reader.gamma(edit self) -> u64 {
+  claim if succeeds {
+    result == gamma_at(@bytes, old @position) and @position == gamma_end(@bytes, old @position)
+  }
+
+  proof meaning.peek_holds(@bytes, @position)
+  proof meaning.has_zeros(@peek(), @bytes, @position, 57)
   var zeros = min(@peek().trailing_zeros(), 32)
   if zeros == 32 {
+    proof meaning.zeros_go_on(@bytes, @position, 32)
+    proof meaning.peek_holds(@bytes, @position + 32)
+    proof meaning.has_zeros(low_bits.peek_at(@bytes, @position + 32), @bytes, @position + 32, 57)
     zeros += low_bits.peek_at(@bytes, @position + 32).trailing_zeros()
   }
 
   width = Width.of(zeros) else fail Malformed {}
+  prove width == meaning.zeros_at(@bytes, @position)
   @skip(width + 1)
   (u64(1) << width) - 1 + @fixed(width)
 }
@@ -164,6 +188,9 @@ pub fn Reader.gamma(edit self) -> u64 {
 // Reads a gamma code that may not be above a limit.
 pub fn Reader.gamma_up_to(edit self, limit: Int) -> Int {
   claim if succeeds { 0 <= result <= limit }
+  claim if succeeds {
+    result == gamma_at(@bytes, old @position) and @position == gamma_end(@bytes, old @position)
+  }
 
   value = @gamma()
   if value > limit { fail Malformed {} }
@@ -176,6 +203,13 @@ pub fn Reader.count(edit self) -> Size { @gamma_up_to(min(@bits_left(), 1 << 56)
 pub fn Reader.width(edit self) -> Width { @gamma_up_to(63) }
 
 pub fn Reader.signed(edit self, order: Width) -> Int {
+  claim if succeeds {
+    result == signed_at(@bytes, old @position, order)
+      and @position == signed_end(@bytes, old @position, order)
+  }
+
+  proof meaning.peek_holds(@bytes, @position)
+  proof meaning.has_zeros(@peek(), @bytes, @position, 57)
   zeros = @peek().trailing_zeros()
   var high = u64(zeros)
   if zeros < escape {

@@ -12,6 +12,7 @@
 import ./codes { Malformed, Reader, Writer }
 import ./flow { Update }
 import ./lists { ArrivalCode, DepartureCode, VectorCode }
+import ./meaning
 import ./space { Axes, Vector }
 
 pub const carry_bits = 4
@@ -99,13 +100,63 @@ pub fn Delta.head(self) -> Writer {
   writer
 }
 
+// What comes before the lists, and the bit at which it ends.
+pub data Head { axes: Axes, predictor: Predictor?, end: Size }
+
+pub data Predictor { update: Update, carry: Carry }
+
+pub fn Head.read(bytes: [u8]) -> Head {
+  claim never panics
+
+  var reader = Reader(bytes), predictor: Predictor? = none
+  axes = if reader.fixed(1) == 1 { 3 } else { 2 }
+  if reader.fixed(1) == 1 {
+    predictor = Predictor { update: Update.read(edit reader, axes), carry: read_carry(edit reader) }
+  }
+
+  Head { axes, predictor, end: Size.of(reader.position) else fail Malformed {} }
+}
+
+pub spec fn Head.departures(self, bytes: [u8]) -> [Int] { meaning.departures_at(bytes, @end) }
+
+pub spec fn Head.errors(self, bytes: [u8], count: Int) -> [Vector] {
+  meaning.errors_at(bytes, meaning.departures_end(bytes, @end), @axes, count)
+}
+
+pub spec fn Head.arrivals(self, bytes: [u8], error_count: Int) -> [Vector] {
+  if @predictor is none { return meaning.arrivals_at(bytes, @end) }
+  meaning.arrivals_at(
+    bytes,
+    meaning.errors_end(bytes, meaning.departures_end(bytes, @end), @axes, error_count),
+  )
+}
+
+pub spec fn Delta.is_read_from(self, bytes: [u8], head: Head) -> Bool {
+  @axes == head.axes and match @motion {
+    some(motion) => head.predictor == Predictor { update: motion.update, carry: motion.carry }
+      and motion.departures == head.departures(bytes)
+      and motion.errors == head.errors(bytes, motion.errors.size)
+      and @arrivals == head.arrivals(bytes, motion.errors.size)
+    none => head.predictor is none and @arrivals == head.arrivals(bytes, 0)
+  }
+}
+
 pub fn Delta.read(bytes: [u8], previous_size: Size) -> Delta {
   claim never panics
   claim if succeeds and result.motion is some(motion) { motion.covers(previous_size) }
+  claim if succeeds {
+    Head.read(bytes) returns head and result.is_read_from(bytes, head)
+  }
 
-  var reader = Reader(bytes)
-  axes = if reader.fixed(1) == 1 { 3 } else { 2 }
-  motion = if reader.fixed(1) == 1 { read_motion(edit reader, previous_size, axes) } else { none }
+  Head { axes, predictor, end } = Head.read(bytes)
+  var reader = Reader(bytes), motion: Motion? = none
+  reader.seek(end)
+  if take predictor is some(known) {
+    departures = lists.read_departures(edit reader, previous_size)
+    errors = lists.read_vectors(edit reader, previous_size - departures.size, axes)
+    motion = Motion { update: take known.update, carry: known.carry, departures, errors }
+  }
+
   arrivals = lists.read_arrivals(edit reader)
   reader.finish()
   Delta { axes, motion, arrivals }
@@ -113,12 +164,4 @@ pub fn Delta.read(bytes: [u8], previous_size: Size) -> Delta {
 
 pub fn read_carry(edit reader: Reader) -> Carry {
   Carry.of(reader.signed(carry_order)) else fail Malformed {}
-}
-
-fn read_motion(edit reader: Reader, previous_size: Size, axes: Axes) -> Motion {
-  update = Update.read(edit reader, axes)
-  carry = read_carry(edit reader)
-  departures = lists.read_departures(edit reader, previous_size)
-  errors = lists.read_vectors(edit reader, previous_size - departures.size, axes)
-  Motion { update, carry, departures, errors }
 }

@@ -8,6 +8,7 @@ part proofs/lists
 
 import sorted/numbers
 import ./codes { Malformed, Reader, Width, Writer, gamma_length }
+import ./meaning { Mark }
 import ./space { Axes, Vector, per_axis }
 import ./survey { Survey }
 
@@ -55,20 +56,33 @@ pub fn VectorCode.write(self, vectors: [Vector], edit writer: Writer) {
 }
 
 pub fn read_orders(edit reader: Reader, axes: Axes) -> [Width; 3] {
-  var orders: [Width; 3] = [0; 3]
-  for axis in 0..axes { orders[axis] = reader.width() }
-  orders
+  claim if succeeds {
+    result == meaning.vector_code_at(reader.bytes, old reader.position, axes).orders
+      and reader.position == meaning.vector_code_end(reader.bytes, old reader.position, axes)
+  }
+
+  [reader.width(), reader.width(), if axes == 3 { reader.width() } else { 0 }]
 }
 
 pub fn read_vectors(edit reader: Reader, count: Size, axes: Axes) -> List<Vector> {
   claim if succeeds { result.size == count }
+  claim if succeeds {
+    result == meaning.errors_at(reader.bytes, old reader.position, axes, count)
+      and reader.position == meaning.errors_end(reader.bytes, old reader.position, axes, count)
+  }
 
   orders = read_orders(edit reader, axes)
+  spec (start, code) = (reader.position, VectorCode { axes, orders })
   var vectors = List<Vector>()
-  for _ in 0..count {
-    var vector: Vector = [0; 3]
-    for axis in 0..axes { vector[axis] = reader.signed(orders[axis]) }
-    vectors.push(vector)
+  for done in 0..count {
+    invariant vectors.size == done
+      and reader.position == meaning.vectors_end(reader.bytes, start, code, done)
+    invariant every at, vector in vectors {
+      vector == meaning.nth_vector(reader.bytes, start, code, at)
+    }
+
+    (x, y) = (reader.signed(orders[0]), reader.signed(orders[1]))
+    vectors.push([x, y, if axes == 3 { reader.signed(orders[2]) } else { 0 }])
   }
 
   vectors
@@ -138,9 +152,26 @@ pub fn read_departures(edit reader: Reader, previous_size: Size) -> List<Int> {
     result.size <= previous_size and are_indexes(result, previous_size)
   }
 
+  claim if succeeds {
+    result == meaning.departures_at(reader.bytes, old reader.position)
+      and reader.position == meaning.departures_end(reader.bytes, old reader.position)
+  }
+
   place_bits = reader.width()
   var departures = List<Int>(), cell = 0
-  for _ in 0..reader.count() {
+  count = reader.count()
+  for done in 0..count {
+    invariant departures.size == done
+      and Mark { position: reader.position, cell }
+        == meaning.departure_mark(reader.bytes, old reader.position, done)
+    invariant every at, index in departures {
+      index == meaning.item_before(
+        reader.bytes,
+        meaning.departure_mark(reader.bytes, old reader.position, at + 1),
+        place_bits,
+      )
+    }
+
     invariant if departures.last() is some(last) { departures.size - 1 <= last < previous_size }
     invariant are_indexes(departures, previous_size)
 
@@ -262,29 +293,60 @@ fn ArrivalCode.write_place(self, speck: Vector, edit writer: Writer) {
 }
 
 pub fn read_arrivals(edit reader: Reader) -> List<Vector> {
+  claim if succeeds {
+    result == meaning.arrivals_at(reader.bytes, old reader.position)
+  }
+
   count = reader.count()
   if count == 0 { return [] }
-  axes = ArrivalCode.read(edit reader).axes
-  cell_bits = axes[0].cell_bits + axes[1].cell_bits + axes[2].cell_bits
+  code = ArrivalCode.read(edit reader)
+  cell_bits = code.axes[0].cell_bits + code.axes[1].cell_bits + code.axes[2].cell_bits
   if cell_bits > max_cell_bits { fail Malformed {} }
 
+  spec start = Mark { position: reader.position, cell: 0 }
   var arrivals = List<Vector>(), cell = 0
-  for _ in 0..count {
-    cell += reader.gamma_up_to((1 << cell_bits) - 1 - cell)
-    var speck: Vector = [0; 3], shift = cell_bits
-    for index, axis in axes {
-      shift -= axis.cell_bits
-      corner = codes.low_part(u64(cell >> shift), axis.cell_bits) <<% axis.place_bits
-      speck[index] = axis.origin +% Int.wrap(corner | reader.fixed(axis.place_bits))
+  for done in 0..count {
+    invariant arrivals.size == done and 0 <= cell < 1 << max_cell_bits
+    invariant Mark { position: reader.position, cell }
+      == meaning.mark_after(reader.bytes, start, code.price() - 1, done)
+    invariant every at, speck in arrivals {
+      speck == meaning.nth_arrival(reader.bytes, start, code, at)
     }
 
-    arrivals.push(speck)
+    cell += reader.gamma_up_to((1 << cell_bits) - 1 - cell)
+    arrivals.push(code.read_place(edit reader, u64(cell)))
   }
 
   arrivals
 }
 
+fn ArrivalCode.read_place(self, edit reader: Reader, cell: u64) -> Vector {
+  claim if succeeds { reader.position == old reader.position + @price() - 1 }
+  claim if succeeds {
+    result == meaning.arrival_before(reader.bytes, Mark { position: reader.position, cell }, self)
+  }
+
+  [x, y, z] = @axes
+  row = cell >> z.cell_bits
+  [
+    x.read_place(edit reader, row >> y.cell_bits),
+    y.read_place(edit reader, row),
+    z.read_place(edit reader, cell),
+  ]
+}
+
+// Takes a cell's number with this axis's bits lowest.
+fn AxisCode.read_place(self, edit reader: Reader, cell: u64) -> Int {
+  corner = codes.low_part(cell, @cell_bits) <<% @place_bits
+  @origin +% Int.wrap(corner | reader.fixed(@place_bits))
+}
+
 pub fn ArrivalCode.read(edit reader: Reader) -> ArrivalCode {
+  claim if succeeds {
+    result == meaning.arrival_code_at(reader.bytes, old reader.position)
+      and reader.position == meaning.arrival_code_end(reader.bytes, old reader.position)
+  }
+
   ArrivalCode { axes: [read_axis(edit reader), read_axis(edit reader), read_axis(edit reader)] }
 }
 
