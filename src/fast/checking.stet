@@ -8,7 +8,7 @@ import parallel
 import /src/codes { Reader, Width }
 import /src/delta
 import /src/flow { Update }
-import /src/lists { ArrivalCode }
+import /src/lists { ArrivalCode, VectorCode }
 import ./decoding { Bookmark, ErrorTable, Layout }
 import ./drafting { Arrivals, Draft, Motion, Moves }
 import ./keys { Key, KeyFrame, Offset, Strip }
@@ -90,7 +90,8 @@ fn read_motion(
   place_bits = reader.width()
   insist(reader.count() == motion.strips.sum(moves => moves.departures.size))
   skip_runs(edit reader, draft.departure_marks)
-  table = ErrorTable(frame.axes, lists.read_orders(edit reader, frame.axes), motion.matched())
+  code = VectorCode { axes: frame.axes, orders: lists.read_orders(edit reader, frame.axes) }
+  table = ErrorTable(code, motion.matched())
   skip_runs(edit reader, draft.error_marks.map(position => Bookmark { position }))
 
   _ = parallel.both_complete(

@@ -148,15 +148,13 @@ pub fn Bits.add_run(edit self, run: CellRun, last: Bookmark) -> Bookmark {
 
 // Returns the run for some arrivals, and the order that they have in it.
 pub simd fn arrival_run(arrivals: [Key], layout: Layout) -> (CellRun, List<u32>) {
-  corner = keys.zero +% keys.offset(layout.origin[0], layout.origin[1], layout.origin[2])
-  Layout { place_bits, place_shifts, cell_shifts, .. } = layout
-  place_masks = space.per_axis(axis => codes.low_part(u64.max_value(), place_bits[axis]))
+  (axes, shifts, corner) = (layout.code.axes, layout.shifts(), layout.corner())
   items = arrivals.map(key => {
     var item = u64(0)
     for axis in 0..3 {
       along = u64(keys.field(key -% corner, axis))
-      item |= (along >> place_bits[axis]) <<% cell_shifts[axis]
-      item |= (along & place_masks[axis]) <<% place_shifts[axis]
+      item |= (along >> axes[axis].place_bits) <<% shifts[axis].cell
+      item |= codes.low_part(along, axes[axis].place_bits) <<% shifts[axis].place
     }
 
     item

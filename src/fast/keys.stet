@@ -61,6 +61,16 @@ pub spec fn is_within(vector: Vector, limit: Int) -> Bool {
   -limit <= vector[0] <= limit and -limit <= vector[1] <= limit and -limit <= vector[2] <= limit
 }
 
+// Whether this word is the key of a speck.
+pub spec fn is_key(key: Key) -> Bool {
+  is_within(position(key), max_coordinate) and key == key_at(position(key))
+}
+
+// Whether this word is the offset of a vector that's no longer than the limit along any axis.
+pub spec fn is_offset(by: Offset, limit: Int) -> Bool {
+  is_within(displacement(by), limit) and by == offset_of(displacement(by))
+}
+
 // For a place that's known to be in range.
 pub inline fn key_at(place: Vector) -> Key { zero +% offset(place[0], place[1], place[2]) }
 

@@ -14,12 +14,12 @@ pub proof fn fewer_agree(a: u64, b: u64, count: Int, fewer: Int) {
   claim agree(a, b, fewer) by bits
 }
 
-proof fn shifted_agree(a: u64, b: u64, count: Int, shift: Int) {
+pub proof fn shifted_agree(a: u64, b: u64, count: Int, shift: Int) {
   require 0 <= shift <= count < 64, agree(a, b, count)
   claim agree(a >> shift, b >> shift, count - shift) by { cases shift }
 }
 
-proof fn zeros_agree(a: u64, b: u64, count: Int) {
+pub proof fn zeros_agree(a: u64, b: u64, count: Int) {
   require 0 <= count < 64, agree(a, b, count)
   claim min(a.trailing_zeros(), count) == min(b.trailing_zeros(), count) by { cases count }
 }

@@ -16,15 +16,16 @@ pub proof fn fits_width(value: u64, most: u64) {
   claim is_within(value, most.bit_width()) by bits
 }
 
-proof fn shifts_add(value: u64, first: BitCount, second: BitCount) {
+pub proof fn shifts_add(value: u64, first: BitCount, second: BitCount) {
   require first + second < 64
   claim (value >> first) >> second == value >> (first + second)
 }
 
-proof fn joined_is_sum(high: u64, low: u64, high_width: BitCount, width: BitCount) {
+pub proof fn joined_is_sum(high: u64, low: u64, high_width: BitCount, width: BitCount) {
   require high_width + width < 64, is_within(high, high_width), is_within(low, width)
   claim joined(high, low, width) == high * (1 << width) + low and low < 1 << width
   claim is_within(joined(high, low, width), high_width + width)
+    and joined(high, low, width) >> width == high
 
   prove joined(high, low, width) >> width == high by bits
   prove joined(high, low, width) & ((u64(1) <<% width) -% 1) == low by bits

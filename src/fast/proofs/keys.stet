@@ -44,6 +44,7 @@ pub proof fn offset_is_sum(x: Int, y: Int, z: Int) {
 pub proof fn offset_reads_back(vector: Vector) {
   require is_within(vector, bias - 1)
   claim displacement(offset_of(vector)) == vector and position(key_at(vector)) == vector
+  claim key_at(vector) < 1 << 63
 
   [x, y, z] = vector
   offset_is_sum(x, y, z)
@@ -62,4 +63,15 @@ pub proof fn fields_read_back(x: Int, y: Int, z: Int) {
 pub proof fn key_is_sum(key: Key) {
   require key < 1 << 63
   claim key == (field(key, 0) << (2 * field_bits)) + (field(key, 1) << field_bits) + field(key, 2)
+}
+
+pub proof fn offsets_add(a: Vector, b: Vector) {
+  require is_within(a, 1 << 39), is_within(b, 1 << 39)
+  claim offset_of(a) +% offset_of(b) == offset(a[0] + b[0], a[1] + b[1], a[2] + b[2])
+  claim offset_of(a) -% offset_of(b) == offset(a[0] - b[0], a[1] - b[1], a[2] - b[2])
+
+  offset_is_sum(a[0], a[1], a[2])
+  offset_is_sum(b[0], b[1], b[2])
+  offset_is_sum(a[0] + b[0], a[1] + b[1], a[2] + b[2])
+  offset_is_sum(a[0] - b[0], a[1] - b[1], a[2] - b[2])
 }
