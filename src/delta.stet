@@ -13,6 +13,7 @@ import ./codes { Malformed, Reader, Writer }
 import ./flow { Update }
 import ./lists { ArrivalCode, DepartureCode, VectorCode }
 import ./meaning
+import ./memory { Step }
 import ./space { Axes, Vector }
 
 pub const carry_bits = 4
@@ -138,6 +139,20 @@ pub spec fn Delta.is_read_from(self, bytes: [u8], head: Head) -> Bool {
       and motion.errors == head.errors(bytes, motion.errors.size)
       and @arrivals == head.arrivals(bytes, motion.errors.size)
     none => head.predictor is none and @arrivals == head.arrivals(bytes, 0)
+  }
+}
+
+pub spec fn Delta.step(self) -> Step {
+  arrivals = @arrivals.map(memory.arrived)
+  motion = @motion
+    else return Step { axes: @axes, predictor: none, departures: [], errors: [], arrivals }
+  predictor = Predictor { update: motion.update, carry: motion.carry }
+  Step {
+    axes: @axes,
+    predictor,
+    departures: motion.departures,
+    errors: motion.errors.map(error => memory.Error { by: error }),
+    arrivals,
   }
 }
 
