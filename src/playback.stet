@@ -3,11 +3,14 @@
 import io
 import parallel
 import ./archive { Blocks }
-import ./recording
+import ./delta { Head }
+import ./memory { Memory, Step }
+import ./recording { lines_of }
 import ./unpacker { Unpacker }
 import ./fast/decoding { Change }
 import ./fast/history { History }
 import ./fast/key_unpacker { KeyUnpacker }
+import ./fast/sorting { joined }
 
 // A frame of fewer bytes than this, after one of fewer specks, isn't worth sharing out.
 const few = 64
@@ -17,7 +20,23 @@ type Past = keyed(KeyUnpacker) | wide(Unpacker)
 
 fn Past.new() -> Past { :keyed(KeyUnpacker.resume(History())) }
 
+spec fn Past.memory(self) -> Memory {
+  match self {
+    :keyed(unpacker) => unpacker.past.memory()
+    :wide(unpacker) => unpacker.memory()
+  }
+}
+
+// Whether these bytes lead from one memory to the next, and this is the text of that.
+spec fn is_played(earlier: Memory, bytes: [u8], next: Memory, text: Pieces) -> Bool {
+  Head.read(bytes) returns head
+    and earlier.leads_to(Step.of(bytes, head, earlier.specks.size), next)
+    and joined(text) == lines_of(next.positions(), next.axes) + ['\n']
+}
+
 fn Past.size(self) -> Size {
+  claim result == @memory().specks.size
+
   match self {
     :keyed(unpacker) => unpacker.past.size()
     :wide(unpacker) => unpacker.frame.specks.size
@@ -29,7 +48,14 @@ pub type Pieces = List<List<u8>>
 // A frame's bytes, and what they say, unless they're unfit for keys.
 data Block { bytes: List<u8>, change: Change? }
 
+spec fn Block.follows(self, previous_size: Int) -> Bool {
+  if @change is some(change) { change.is_from(@bytes, previous_size) }
+}
+
 fn Block.read(take bytes: List<u8>?, previous_size: Size, take last: Change?) -> Block? {
+  claim never panics
+  claim result?.bytes == bytes and if result is some(block) { block.follows(previous_size) }
+
   found = try take bytes
   Block { change: Change.read(found, previous_size, last), bytes: found }
 }
@@ -40,6 +66,7 @@ type Player {
   text: Pieces = [],       // The last frame's, until it's written.
   spare: Pieces = [],      // The one before, whose lists are used again.
 }
+  claim if @waiting is some(block) { block.follows(@past.memory().specks.size) }
 
 // Each frame's text is passed to `before`, and then to `beside` while other cores work on the next
 // frame. Either may write it.
@@ -83,6 +110,8 @@ fn Player.catch_up(
   before: fn(Pieces) fails io.Error,
   beside: nonblocking fn(Pieces) fails io.Error,
 ) {
+  claim if succeeds { @waiting is none }
+
   while @waiting is not none or not @text.is_empty() { @step(none, before, beside) }
 }
 
@@ -101,24 +130,44 @@ fn Player.step(
 
 // Unpacks the waiting frame, and reads the bits of the next.
 fn Player.advance(edit self, take next: List<u8>?) {
+  // Whichever code takes the frame, it comes out as the format says.
+  claim never panics
+  claim if succeeds { @waiting?.bytes == next }
+  claim if succeeds {
+    match old @waiting {
+      some(block) => is_played((old @past).memory(), block.bytes, @past.memory(), @text)
+      none => @past == old @past
+    }
+  }
+
   var upcoming = next
   var block = @waiting.take() else {
     @waiting = Block.read(upcoming, @past.size(), none)
     return
   }
 
+  earlier: ProofOnly<Memory> = proof_only(@past.memory())
   if edit @past is :keyed(unpacker) and block.change is some(change) and unpacker.move(change) {
     size = change.size()
+    step: ProofOnly<Step> = proof_only(change.step())
+    proof if change.motion is some(motion) {
+      memory.stayers_are_counted(
+        step.departures, earlier.specks.size, earlier.specks.size, motion.departures.size,
+      )
+    }
+
+    prove size == earlier.unsorted(step, unpacker.past.field).size
     var text = @spare.take()
     (@waiting, _) = parallel.both_complete(
       () => Block.read(upcoming.take(), size, block.change.take()),
-      () => unpacker.settle(edit text),
+      () => unpacker.settle(edit text, earlier, step),
     )
 
     @text = text
     return
   }
 
+  prove @past.memory() == earlier
   (block.change, @spare) = (none, [])
   @text = @advance_generally(block.bytes)
   if @past is :wide(general) and History.of(general) is some(past) {
@@ -130,8 +179,16 @@ fn Player.advance(edit self, take next: List<u8>?) {
 
 // Returns the frame's text.
 fn Player.advance_generally(edit self, bytes: [u8]) -> Pieces {
+  proved require @waiting is none
+  claim never panics
+  claim @waiting is none
+    and if succeeds {
+      is_played((old @past).memory(), bytes, @past.memory(), result)
+    }
+
   if @past is :keyed(unpacker) { @past = :wide(unpacker.past.widened()) }
   :wide(general) = edit @past else panic("it has just been widened")
   general.advance(bytes)
+  prove general.memory().positions() == general.frame.specks
   [recording.to_text(general.frame)]
 }

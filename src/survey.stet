@@ -68,6 +68,8 @@ fn bulk_of(places: [Vector]) -> Bounds {
 
 // Returns at most `limit` indexes, spread evenly over a list of this size.
 pub fn sample_indexes(size: Size, limit: Size) -> List<Int> {
+  claim every index in result { 0 <= index < size }
+
   count = min(size, limit)
   List.filled_by(count, step => (2 * step + 1) * size / (2 * count))
 }

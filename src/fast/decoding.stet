@@ -9,6 +9,7 @@ import /src/delta { Carry, Head, Predictor }
 import /src/flow { Update }
 import /src/lists { ArrivalCode, AxisCode, VectorCode }
 import /src/meaning { Mark, holds }
+import /src/memory { Step }
 import /src/space { Axes, Vector }
 import ./keys { Key, Offset }
 import ./winds
@@ -418,14 +419,30 @@ pub spec fn Change.is_read_from(self, bytes: [u8], head: Head) -> Bool {
   }
 }
 
+pub spec fn Change.step(self) -> Step {
+  arrivals = @arrivals.map(key => memory.arrived(keys.position(key)))
+  motion = @motion
+    else return Step { axes: @axes, predictor: none, departures: [], errors: [], arrivals }
+  Step {
+    axes: @axes,
+    predictor: Predictor { update: motion.update, carry: motion.carry },
+    departures: as_ints(motion.departures),
+    errors: motion.errors.map(error => memory.Error { by: keys.displacement(error) }),
+    arrivals,
+  }
+}
+
+// Whether it's fit for keys, and is just what these bytes say.
+pub spec fn Change.is_from(self, bytes: [u8], previous_size: Int) -> Bool {
+  @is_fit(previous_size)
+    and Head.read(bytes) returns head
+    and @step() == Step.of(bytes, head, previous_size)
+}
+
 // Returns none if the frame is unfit. It uses the lists of the last change again.
 pub fn Change.read(bytes: [u8], previous_size: Size, take last: Change? = none) -> Change? {
   claim never panics
-  claim if result is some(change) {
-    change.is_fit(previous_size)
-      and Head.read(bytes) returns head
-      and change.is_read_from(bytes, head)
-  }
+  claim if result is some(change) { change.is_from(bytes, previous_size) }
 
   var departures = List<u64>(), errors = List<Offset>(), arrivals = List<Key>()
   if take last is some(change) {

@@ -28,6 +28,12 @@ pub data KeyFrame { axes: Axes, keys: List<Key> }
 // A run of specks, which one core works on.
 pub data Strip { keys: List<Key> = [], slips: List<Offset> = [] }
 
+pub data Speck { key: Key, slip: Offset }
+
+pub spec fn Strip.specks(self) -> [Speck] {
+  range_list(0, min(@keys.size, @slips.size)).map(at => Speck { key: @keys[at], slip: @slips[at] })
+}
+
 pub inline fn offset(x: Int, y: Int, z: Int) -> Offset {
   (u64.wrap(x) <<% (2 * field_bits)) +% (u64.wrap(y) <<% field_bits) +% u64.wrap(z)
 }
@@ -74,7 +80,13 @@ pub spec fn is_offset(by: Offset, limit: Int) -> Bool {
 // For a place that's known to be in range.
 pub inline fn key_at(place: Vector) -> Key { zero +% offset(place[0], place[1], place[2]) }
 
-pub inline fn key_of(speck: Vector) -> Key? { zero +% try offset_within(speck, max_coordinate) }
+pub inline fn key_of(speck: Vector) -> Key? {
+  claim (result is not none) == is_within(speck, max_coordinate)
+  claim if result is some(key) { is_key(key) and position(key) == speck }
+
+  proof if is_within(speck, max_coordinate) { offset_reads_back(speck) }
+  zero +% try offset_within(speck, max_coordinate)
+}
 
 pub inline fn is_in_range(key: Key) -> Bool {
   [x, y, z] = position(key)
@@ -136,6 +148,11 @@ pub fn Strip.reuse(edit self, size: Size) {
 }
 
 pub fn keys_of(specks: [Vector]) -> List<Key>? {
+  claim if result is some(found) {
+    found.size == specks.size
+      and every at, key in found { is_key(key) and position(key) == specks[at] }
+  }
+
   var keys = List<Key>()
   for speck in specks { keys.push(try key_of(speck)) }
   keys

@@ -3,9 +3,10 @@ part proofs/winds
 
 import /src/delta { Carry, carry_bits }
 import /src/flow { Field, Lattice, Velocity, fine_bits, weight_bits }
+import /src/memory
 import /src/space { Vector, per_axis }
 import /src/unpacker
-import ./keys { Key, Offset, Strip }
+import ./keys { Key, Offset, Speck, Strip }
 
 // Within these limits, no field of a key or a slip overflows on the way to the next frame.
 pub const max_speed = 1 << 23
@@ -37,6 +38,14 @@ pub type Winds {
     and every node, square in @squares { is_square(square, @field, node) }
 
 pub inline fn velocity_of(slip: Offset) -> Velocity { per_axis(axis => keys.component(slip, axis)) }
+
+pub spec fn widened(speck: Speck) -> memory.Speck {
+  memory.Speck { position: keys.position(speck.key), slip: velocity_of(speck.slip) }
+}
+
+pub spec fn is_fit(speck: Speck) -> Bool {
+  keys.is_key(speck.key) and keys.is_offset(speck.slip, max_slip)
+}
 
 // Where the general unpacker predicts a speck to be,
 pub spec fn aim_of(field: Field, carry: Carry, key: Key, slip: Offset) -> Key {

@@ -75,3 +75,13 @@ pub proof fn offsets_add(a: Vector, b: Vector) {
   offset_is_sum(a[0] + b[0], a[1] + b[1], a[2] + b[2])
   offset_is_sum(a[0] - b[0], a[1] - b[1], a[2] - b[2])
 }
+
+pub proof fn keys_sort_as_positions(a: Key, b: Key) {
+  require is_key(a), is_key(b)
+  claim a < 1 << 63 and (a < b) == space.comes_before(position(a), position(b))
+
+  offset_reads_back(position(a))
+  offset_reads_back(position(b))
+  key_is_sum(a)
+  key_is_sum(b)
+}

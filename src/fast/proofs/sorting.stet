@@ -442,3 +442,15 @@ proof fn hands_are_joined(hands: [Hand<Key>], lists: [List<Key>]) {
     hands_are_joined(hands[..hands.size - 1], lists[..hands.size - 1])
   }
 }
+
+pub proof fn range_has_given_items<T: Plain>(
+  scale: Scale,
+  sorted: [T],
+  all: [T],
+  key: fn(T) -> Key,
+  first: Int,
+  end: Int,
+) {
+  require scale.is_sorted_range(sorted, all, key, first, end)
+  claim every item in sorted { all.has(item) } by { prove having(sorted, key, key(item)).has(item) }
+}

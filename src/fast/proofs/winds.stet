@@ -296,3 +296,98 @@ proof fn steps_as_general(key: Key, slip: Offset, wind: [i32; 3], general: Veloc
 
   prove every axis in 0..3 { -(1 << 24) <= keys.component(slip, axis) * carry <= 1 << 24 }
 }
+
+pub proof fn tame_is_within(slip: Offset) {
+  claim if is_tame(slip) { keys.is_within(keys.displacement(slip), max_slip) } by bits
+}
+
+proof fn landed_is_sum(wind: Vector, step: Vector, error: Vector) {
+  require keys.is_within(wind, 1 << 24),
+    keys.is_within(step, 1 << 20),
+    keys.is_within(error, 1 << 20)
+  claim landed(landed(0 -% keys.offset_of(wind), keys.offset_of(step)), keys.offset_of(error))
+    == keys.offset(
+      256 * (step[0] + error[0]) - wind[0],
+      256 * (step[1] + error[1]) - wind[1],
+      256 * (step[2] + error[2]) - wind[2],
+    )
+
+  keys.offset_is_sum(wind[0], wind[1], wind[2])
+  keys.offset_is_sum(step[0], step[1], step[2])
+  keys.offset_is_sum(error[0], error[1], error[2])
+  keys.offset_is_sum(
+    256 * (step[0] + error[0]) - wind[0],
+    256 * (step[1] + error[1]) - wind[1],
+    256 * (step[2] + error[2]) - wind[2],
+  )
+}
+
+proof fn step_is_small(wind: Velocity, slip: Velocity, carry: Carry, axis: keys.Axis) {
+  require -max_speed <= wind[axis] <= max_speed, -max_slip <= slip[axis] <= max_slip
+
+  spec step = unpacker.expected_step(wind, slip, carry)[axis]
+  claim -40_000 <= step <= 40_000 and -max_slip - 256 <= 256 * step - wind[axis] <= max_slip + 256
+
+  prove -16 * max_slip <= slip[axis] * carry <= 16 * max_slip
+}
+
+proof fn key_moves(from: Vector, step: Vector) {
+  require keys.is_within(from, 1 << 30), keys.is_within(step, 1 << 30)
+
+  spec to = keys.key_at([from[0] + step[0], from[1] + step[1], from[2] + step[2]])
+  claim keys.key_at(from) +% keys.offset_of(step) == to
+    and to -% keys.key_at(from) == keys.offset_of(step)
+
+  keys.offsets_add(from, step)
+  sums_regroup(keys.zero, keys.offset_of(from), keys.offset_of(step))
+}
+
+proof fn sums_regroup(a: u64, b: u64, c: u64) {
+  claim (a +% b) +% c == a +% (b +% c) and (a +% (b +% c)) -% (a +% b) == c
+}
+
+// One sum moves a speck just as the general unpacker does, and another gives its slip.
+pub proof fn lands_as_general(winds: Winds, carry: Carry, speck: Speck, error: Offset) {
+  require is_fit(speck), keys.is_offset(error, max_error)
+
+  spec next = Speck {
+    key: aim_of(winds.field, carry, speck.key, speck.slip) +% error,
+    slip: landed(rest_of(winds.field, carry, speck.key, speck.slip), error),
+  }
+
+  claim widened(next)
+    == memory.landing(widened(speck), winds.field, carry, keys.displacement(error))
+  claim if keys.is_in_range(next.key) and is_tame(next.slip) { is_fit(next) }
+
+  (from, off, lag) = (keys.position(speck.key), keys.displacement(error), velocity_of(speck.slip))
+  wind = winds.field.at(from)
+  step = unpacker.expected_step(wind, lag, carry)
+  prove every axis in 0..3 { -max_speed <= wind[axis] <= max_speed } by {
+    lane_is_general(winds, speck.key, axis)
+  }
+
+  prove every axis in 0..3 { -max_slip <= lag[axis] <= max_slip }
+  step_is_small(wind, lag, carry, 0)
+  step_is_small(wind, lag, carry, 1)
+  step_is_small(wind, lag, carry, 2)
+  aim: Vector = [from[0] + step[0], from[1] + step[1], from[2] + step[2]]
+  to: Vector = [aim[0] + off[0], aim[1] + off[1], aim[2] + off[2]]
+  slip: Vector = [
+    256 * (step[0] + off[0]) - wind[0],
+    256 * (step[1] + off[1]) - wind[1],
+    256 * (step[2] + off[2]) - wind[2],
+  ]
+  key_moves(from, step)
+  key_moves(aim, off)
+  prove aim_of(winds.field, carry, speck.key, speck.slip) == keys.key_at(aim)
+  prove keys.key_at(aim) -% speck.key == keys.offset_of(step)
+  landed_is_sum([wind[0], wind[1], wind[2]], step, off)
+  prove next.key == keys.key_at(to)
+  prove next.slip == keys.offset_of(slip)
+  keys.offset_reads_back(to)
+  keys.offset_reads_back(slip)
+  tame_is_within(next.slip)
+  prove space.plus(space.plus(from, step), off) == to
+  prove every axis in 0..3 { flow.slip(space.minus(to, from), wind)[axis] == slip[axis] }
+  prove velocity_of(next.slip) == flow.slip(space.minus(to, from), wind)
+}
