@@ -3,6 +3,7 @@
 import ./fast/keys { Key, KeyFrame }
 import ./fast/parsing { Sheet }
 import ./fast/sorting
+import ./rows { Row }
 import ./space { Axes, Frame, Vector }
 
 const blanks = ascii_set(" \t")
@@ -21,15 +22,34 @@ pub data BadLine { number: Int, problem: Problem }
 
 pub type Line = blank | speck(Axes, Vector)
 
+pub spec fn Line.row(self) -> Row {
+  if self is :speck(axes, speck) { rows.row_of(speck, axes) } else { rows.blank() }
+}
+
 // Takes a line without its ending.
 pub fn read_line(line: [u8]) -> Line {
+  claim if succeeds { result.row() == rows.row_in(line) }
+  claim if succeeds and result is :speck(axes, speck) { axes == 3 or speck[2] == 0 }
+
   var speck: Vector = [0; 3], count = 0, at = line.skip(0, blanks)
+  proof rows.blanks_are_skipped(line, at)
   while at < line.size {
+    invariant 0 <= count <= 3 and 0 <= at <= line.size and (count == 3 or speck[2] == 0)
+    invariant at == line.size or not rows.is_blank(line[at])
+    invariant rows.numbers_in(line)
+      == speck[..count].map(number => some(number)) + rows.numbers_in(line[at..])
+
     if count == 3 { fail Problem.wrong_count }
     end = at + line[at..].find_in_or_end(blanks)
+    proof rows.word_is_read(line[at..], end - at)
+    prove line[at..][..end - at] == line[at..end] and line[at..][end - at..] == line[end..]
+    spec earlier = speck[..count]
     speck[count] = line[at..end].to_int() else fail Problem.not_a_number
     count += 1
+    prove speck[..count] == earlier + [speck[count - 1]]
     at = line.skip(end, blanks)
+    proof rows.blanks_are_skipped(line[end..], at - end)
+    prove line[end..][at - end..] == line[at..]
   }
 
   if count == 0 { return :blank }
