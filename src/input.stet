@@ -3,6 +3,7 @@ import io
 import parallel
 import ./fast/parsing { Sheet }
 import ./recording { AnyFrame, Parser }
+import ./rows
 
 // A large file is read a window at a time, on one core, while the others parse the last window.
 pub const window_bytes = 1 << 19
@@ -36,9 +37,7 @@ pub fn each_frame_of_file<E>(file: io.File, window: Size, visit: fn(AnyFrame) fa
     var sheets = List.filled_by(shares, _ => Sheet { keys: parser.spare_list() })
     _ = parallel.both_complete(
       () => read_exactly(file, at, wanted, edit next),
-      () => sheets.parallel_each((share, edit sheet) => {
-        sheet = parsing.parse(text, bounds[share], bounds[share + 1], sheet.keys.take())
-      }),
+      () => parse_shares(text, bounds, edit sheets),
     )
 
     for share, sheet in take sheets {
@@ -51,8 +50,30 @@ pub fn each_frame_of_file<E>(file: io.File, window: Size, visit: fn(AnyFrame) fa
   parser.finish(text, visit)
 }
 
+fn parse_shares(text: [u8], bounds: [Size], edit sheets: [Sheet]) {
+  proved require are_bounds(bounds, text), sheets.size == shares
+  claim every share, sheet in sheets { sheet.is_from(text[bounds[share]..bounds[share + 1]]) }
+
+  parallel.each_index(shares, share => {
+    invariant every done in 0..share { sheets[done].is_from(text[bounds[done]..bounds[done + 1]]) }
+
+    sheets[share] = parsing.parse(text, bounds[share], bounds[share + 1], sheets[share].keys.take())
+  })
+}
+
+spec fn are_bounds(bounds: [Size], text: [u8]) -> Bool {
+  bounds.size == shares + 1 and every share in 0..shares {
+    bounds[share] <= bounds[share + 1] <= text.size
+      and rows.is_whole(text[bounds[share]..bounds[share + 1]])
+  }
+}
+
 // Divides whole lines into shares of about one size.
 fn line_bounds(text: [u8]) -> List<Size> {
+  claim are_bounds(result, text)
+    and result[0] == 0
+    and if rows.is_whole(text) { result[shares] == text.size }
+
   List.filled_by(shares + 1, share => {
     text[..text.size * share / shares].find_last('\n').map(last => last + 1) else 0
   })

@@ -1,8 +1,10 @@
 // Recordings as text. Each speck has a line of two or three whole numbers, and each blank line ends
 // a frame. The last frame needn't have its blank line.
+part proofs/recording
+
 import ./fast/keys { Key, KeyFrame }
 import ./fast/parsing { Sheet }
-import ./fast/sorting
+import ./fast/sorting { joined }
 import ./rows { Row }
 import ./space { Axes, Frame, Vector }
 
@@ -66,92 +68,221 @@ pub fn AnyFrame.widened(self) -> Frame {
   }
 }
 
+// Whether it has just these specks, each as often, in the standard order.
+pub spec fn AnyFrame.is_made_of(self, specks: [Vector], axes: Axes) -> Bool {
+  frame = @widened()
+  frame.axes == axes and is_permutation(frame.specks, specks) and every j, speck in frame.specks {
+    every i in 0..j { not space.comes_before(speck, frame.specks[i]) }
+  }
+}
+
 // Collects lines into frames, and calls `visit` with each as soon as it has ended.
 pub type Parser {
-  line_number: Int = 0,
+  line_number: Int where it >= 0 = 0,
   axes: Axes? = none,
-  lists: List<List<Key>> = [],   // The specks of the frame so far,
-  wide: List<Vector> = [],       // apart from these, which have no keys.
+  held: Held = Held {},
+  ended: ProofOnly<List<Row>> = proof_only([]),  // The lines of the frames that were visited.
+}
+  claim @axes is not none or @held.specks.size == 0
+
+// The specks of the frame so far.
+type Held {
+  lists: List<List<Key>> = [],
+  wide: List<Vector> = [],       // Those that have no keys.
   spares: List<List<Key>> = [],  // These, and room for a sorted frame, are kept to be used again.
   sorted: List<Key> = [],
+  specks: ProofOnly<List<Vector>> = proof_only([]),  // All of them, as they came.
 }
+  claim every key in joined(@lists) { keys.is_key(key) }
+  claim is_permutation(joined(@lists).map(keys.position) + @wide, @specks)
 
 pub fn Parser.new() -> Parser { Parser {} }
 
+// All the lines that it has taken.
+pub spec fn Parser.rows(self) -> [Row] {
+  @ended + @held.specks.map(speck => rows.row_of(speck, @axes else 2))
+}
+
 // Returns an empty list, for parsing.parse.
 pub fn Parser.spare_list(edit self) -> List<Key> {
-  var list = @spares.pop() else []
-  list.clear()
-  list
+  claim @rows() == (old self).rows()
+
+  @held.spare_list()
 }
 
 // Takes whole lines, and what parsing.parse made of them.
 pub fn Parser.add<E>(edit self, text: [u8], take sheet: Sheet, visit: fn(AnyFrame) fails E) {
+  proved require rows.is_whole(text) and sheet.is_from(text)
+  claim if succeeds and not text.starts_with(byte_order_mark) {
+    @rows() == (old self).rows() + rows.rows_in(text)
+  }
+
   if sheet.is_whole and (@axes is none or sheet.axes is none or sheet.axes == @axes) {
     return @add_sheet(sheet, visit)
   }
 
-  @spares.push(take sheet.keys)
-  var rest = text
-  while rest.cut('\n') is (line, some(after)) {
-    @add_line(line.strip_suffix("\r") else line, visit)
-    rest = after
+  @held.keep_spare(take sheet.keys)
+  var at = 0
+  while at < text.size {
+    invariant 0 <= at <= text.size and rows.is_whole(text[..at]) and @line_number >= at.clamp(0, 1)
+    invariant if not text.starts_with(byte_order_mark) {
+      @rows() == (old self).rows() + rows.rows_in(text[..at])
+    }
+
+    end = at + text[at..].find_or_end('\n')
+    proof rows.one_more_line(text, at, end)
+    @add_line(text[at..end].strip_suffix("\r") else text[at..end], visit)
+    at = end + 1
   }
 }
 
 // Takes what follows the last line end.
 pub fn Parser.finish<E>(edit self, rest: [u8], visit: fn(AnyFrame) fails E) {
+  claim if succeeds { @held.specks.size == 0 }
+
   if not rest.is_empty() { @add_line(rest, visit) }
-  if not @lists.is_empty() or not @wide.is_empty() { @end_frame(visit) }
+  if not @held.is_empty() { @end_frame(visit) }
 }
 
 fn Parser.add_sheet<E>(edit self, take sheet: Sheet, visit: fn(AnyFrame) fails E) {
+  proved require sheet.is_fit() and (@axes is none or sheet.axes is none or sheet.axes == @axes)
+  claim if succeeds { @rows() == (old self).rows() + sheet.rows() }
+
   @line_number += sheet.keys.size + sheet.ends.size
   var start = 0
-  for end in sheet.ends {
+  for done, end in sheet.ends {
+    invariant start == (sheet.ends.get(done - 1) else 0)
+      and (@axes is none or sheet.axes is none or sheet.axes == @axes)
+    invariant @rows()
+      == (old self).rows()
+        + parsing.rows_between(sheet.keys[..start], sheet.ends[..done], sheet.axes else 2)
+
+    spec earlier = @rows()
     if end > 0 { @axes = sheet.axes }
-    @copy_keys(sheet.keys[start..end])
+    @held.add_keys(sheet.keys[start..end])
+    prove @rows() == earlier + parsing.rows_of(sheet.keys[start..end], sheet.axes else 2)
     @end_frame(visit)
+    proof parsing.frame_is_ended(sheet, done)
     start = end
   }
 
+  proof parsing.rest_is_added(sheet)
+  spec (earlier, more) = (@rows(), parsing.rows_of(sheet.keys[start..], sheet.axes else 2))
   @axes = @axes else sheet.axes
-  if start == 0 and sheet.keys.size >= long_list { return @lists.push(take sheet.keys) }
-  @copy_keys(sheet.keys[start..])
-  @spares.push(take sheet.keys)
-}
-
-fn Parser.copy_keys(edit self, more: [Key]) {
-  if more.is_empty() { return }
-  if (@lists.last()?.size else long_list) >= long_list { @lists.push(@spare_list()) }
-  @lists[@lists.size - 1].extend(more)
+  @held.add_list(take sheet.keys, start)
+  prove @rows() == earlier + more
 }
 
 fn Parser.add_line<E>(edit self, text: [u8], visit: fn(AnyFrame) fails E) {
+  claim if succeeds { @line_number == old @line_number + 1 }
+  claim if succeeds and (old @line_number > 0 or not text.starts_with(byte_order_mark)) {
+    @rows() == (old self).rows() + [rows.row_in(text)]
+  }
+
   @line_number += 1
   line = if @line_number == 1 { text.strip_prefix(byte_order_mark) else text } else { text }
   found = read_line(line) catch problem { fail @bad_line(problem) }
   :speck(axes, speck) = found else return @end_frame(visit)
   if @axes is some(first) and first != axes { fail @bad_line(:mixed_axes) }
   @axes = axes
-  if keys.key_of(speck) is some(key) { @copy_keys([key]) } else { @wide.push(speck) }
+  @held.add(speck)
 }
 
 fn Parser.end_frame<E>(edit self, visit: fn(AnyFrame) fails E) {
+  claim @rows() == (old self).rows() + [rows.blank()] and @held.specks.size == 0
+  claim @axes == old @axes and @line_number == old @line_number
+
   // Only an empty frame can come before the axes are known, and it's the same with either.
-  axes = @axes else 2
-  if @wide.is_empty() {
-    sorting.sort_keys(edit @lists, edit @sorted)
-    frame = AnyFrame.keyed(KeyFrame { axes, keys: @sorted.take() })
-    visit(frame)
-    if take frame is :keyed(keyed) { @sorted = take keyed.keys }
+  @ended = proof_only(@rows() + [rows.blank()])
+  frame = @held.take_frame(@axes else 2)
+  visit(frame)
+  if take frame is :keyed(keyed) { @held.keep_room(keyed.into_keys()) }
+}
+
+fn Held.is_empty(self) -> Bool {
+  claim if result { @specks.size == 0 }
+
+  @lists.is_empty() and @wide.is_empty()
+}
+
+fn Held.spare_list(edit self) -> List<Key> {
+  claim @specks == old @specks and @lists == old @lists and @wide == old @wide and result.size == 0
+
+  var list = @spares.pop() else []
+  list.clear()
+  list
+}
+
+fn Held.keep_spare(edit self, take list: List<Key>) { @spares.push(list) }
+
+fn Held.keep_room(edit self, take list: List<Key>) { @sorted = list }
+
+fn Held.add(edit self, speck: Vector) {
+  claim @specks == (old @specks) + [speck]
+
+  if keys.key_of(speck) is some(key) { return @add_keys([key]) }
+  @wide.push(speck)
+  @specks = proof_only(@specks + [speck])
+}
+
+fn Held.add_keys(edit self, more: [Key]) {
+  proved require every key in more { keys.is_key(key) }
+  claim @specks == (old @specks) + more.map(keys.position)
+
+  if more.is_empty() { return }
+  var list = if (@lists.last()?.size else long_list) >= long_list {
+    @spare_list()
   } else {
-    for list in @lists { @wide.append(list.map(keys.position)) }
-    visit(:wide(Frame { axes, specks: space.in_standard_order(@wide) }))
-    @wide.clear()
+    @lists.pop() else []
   }
 
-  @spares.append(@lists.take())
+  prove joined(@lists) + list == joined(old @lists)
+  list.extend(more)
+  @lists.push(list)
+  prove joined(@lists) == joined(old @lists) + more
+  @specks = proof_only(@specks + more.map(keys.position))
+}
+
+// Adds the keys from `start` on.
+fn Held.add_list(edit self, take list: List<Key>, start: Size) {
+  proved require start <= list.size, every key in list { keys.is_key(key) }
+  claim @specks == (old @specks) + list[start..].map(keys.position)
+
+  if start == 0 and list.size >= long_list {
+    spec more = list
+    proof more_are_held(joined(@lists), @wide, @specks, more)
+    @specks = proof_only(@specks + list.map(keys.position))
+    @lists.push(list)
+    prove joined(@lists) == joined(old @lists) + more
+  } else {
+    @add_keys(list[start..])
+    @spares.push(list)
+  }
+}
+
+fn Held.take_frame(edit self, axes: Axes) -> AnyFrame {
+  claim result.is_made_of(old @specks, axes) and @specks.size == 0
+
+  var lists = @lists.take(), wide = @wide.take()
+  spec (found, others) = (joined(lists), wide)
+  @specks = proof_only([])
+  if wide.is_empty() {
+    proof keys_are_short(lists)
+    sorting.sort_keys(edit lists, edit @sorted)
+    proof keys_are_in_order(@sorted, found)
+    @spares.append(lists)
+    return :keyed(KeyFrame(axes, @sorted.take()))
+  }
+
+  for done, list in lists {
+    invariant wide == others + joined(lists[..done]).map(keys.position)
+
+    prove lists[..done + 1] == lists[..done] + [list]
+    wide.append(list.map(keys.position))
+  }
+
+  @spares.append(lists)
+  :wide(Frame { axes, specks: space.in_standard_order(wide) })
 }
 
 fn Parser.bad_line(self, problem: Problem) -> BadLine { BadLine { number: @line_number, problem } }

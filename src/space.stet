@@ -200,5 +200,12 @@ inline fn Packing.index_in(self, word: u64) -> Int {
 pub inline fn joined(high: u64, low: u64, width: BitCount) -> u64 { (high <<% (width & 63)) | low }
 
 pub fn in_standard_order(specks: [Vector]) -> List<Vector> {
-  standard_order(specks).map(index => specks[index])
+  claim is_permutation(result, specks)
+  claim every j, speck in result {
+    every i in 0..j { not comes_before(speck, result[i]) }
+  }
+
+  order = standard_order(specks)
+  proof order_is_permutation(specks, order)
+  order.map(index => specks[index])
 }

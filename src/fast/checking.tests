@@ -57,13 +57,15 @@ test "a draft with any bit changed is caught" {
 
 test "so is a frame that differs from the draft, and a hint that's wrong" {
   var wrong = try trial()
+  var specks = copy wrong.frame.keys
   match each(0..5) {
-    0 => wrong.frame.keys[each(0..102)] += 1
-    1 => wrong.frame.keys.push(keys.zero +% keys.diagonal(600))
+    0 => specks[each(0..102)] += 1
+    1 => specks.push(keys.zero +% keys.diagonal(600))
     2 => wrong.draft.error_marks[1] -= 1
     3 => wrong.draft.arrivals[0].indexes[0] = wrong.draft.arrivals[0].indexes[1]
     else => wrong.leads[0].pairs.targets.swap(100, 101)
   }
 
+  wrong.frame = KeyFrame(3, specks.sorted())
   expect not wrong.passes()
 }

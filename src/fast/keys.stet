@@ -23,7 +23,14 @@ const bias = 1 << (field_bits - 1)
 pub const zero: Key = diagonal(bias)
 
 // The specks of one moment, in the standard order.
-pub data KeyFrame { axes: Axes, keys: List<Key> }
+pub type KeyFrame { pub readonly axes: Axes, pub readonly keys: List<Key> }
+  claim are_in_order(@keys)
+
+pub spec fn are_in_order(keys: [Key]) -> Bool {
+  every j, key in keys {
+    is_key(key) and every i in 0..j { keys[i] <= key }
+  }
+}
 
 // A run of specks, which one core works on.
 pub data Strip { keys: List<Key> = [], slips: List<Offset> = [] }
@@ -158,9 +165,20 @@ pub fn keys_of(specks: [Vector]) -> List<Key>? {
   keys
 }
 
-pub fn KeyFrame.of(frame: Frame) -> KeyFrame? {
-  KeyFrame { axes: frame.axes, keys: try keys_of(frame.specks) }
+pub fn KeyFrame.new(axes: Axes, take keys: List<Key>) -> KeyFrame {
+  proved require are_in_order(keys)
+  claim result.axes == axes and result.keys == keys
+
+  KeyFrame { axes, keys }
 }
+
+// Returns none if a speck has no key, or they're out of order.
+pub fn KeyFrame.of(frame: Frame) -> KeyFrame? {
+  keys = try keys_of(frame.specks)
+  if keys.is_sorted() { KeyFrame(frame.axes, keys) } else { none }
+}
+
+pub fn KeyFrame.into_keys(take self) -> List<Key> { take @keys }
 
 pub fn KeyFrame.widened(self) -> Frame { Frame { axes: @axes, specks: @keys.map(position) } }
 

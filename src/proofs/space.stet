@@ -73,3 +73,29 @@ proof fn words_sort(packing: Packing, a: Vector, i: Int, b: Vector, j: Int) {
     packing.index_width,
   )
 }
+
+proof fn distinct_are_counted_once(indexes: [Int], index: Int) {
+  require every j in 0..indexes.size {
+    every i in 0..j { indexes[i] != indexes[j] }
+  }
+
+  claim indexes.count_of(index) == Int(indexes.has(index))
+}
+
+proof fn order_is_permutation(specks: [Vector], order: [Int]) {
+  require is_standard_order(specks, order)
+  claim is_permutation(order.map(index => specks[index]), specks)
+
+  all = range_list(0, specks.size)
+  pigeonhole_in_range(order, index => index, 0, specks.size)
+  prove every index in all { order.has(index) }
+  prove every index in order { all.has(index) } by { prove all[index] == index }
+  prove every index in order + all { order.count_of(index) == 1 and all.count_of(index) == 1 } by {
+    distinct_are_counted_once(order, index)
+    distinct_are_counted_once(all, index)
+  }
+
+  permutation_map(order, all, index => specks.get(index) else [0; 3])
+  prove all.map(index => specks.get(index) else [0; 3]) == specks
+  prove order.map(index => specks.get(index) else [0; 3]) == order.map(index => specks[index])
+}

@@ -454,3 +454,29 @@ proof fn line_is_added(earlier: Sheet, sheet: Sheet, text: [u8], start: Int, at:
     and text[start..][..end - start + 1] == text[start..end + 1]
   prove text[start..][at - start..end - start] == text[at..end]
 }
+
+pub proof fn frame_is_ended(sheet: Sheet, done: Int) {
+  require sheet.is_fit(), 0 <= done < sheet.ends.size
+
+  spec (start, end, axes) = (sheet.ends.get(done - 1) else 0, sheet.ends[done], sheet.axes else 2)
+  claim rows_between(sheet.keys[..end], sheet.ends[..done + 1], axes)
+    == rows_between(sheet.keys[..start], sheet.ends[..done], axes)
+      + rows_of(sheet.keys[start..end], axes)
+      + [rows.blank()]
+
+  prove sheet.keys[..end] == sheet.keys[..start] + sheet.keys[start..end]
+    and sheet.keys[..end][..end] == sheet.keys[..end]
+  prove sheet.ends[..done + 1][..done] == sheet.ends[..done]
+  keys_are_added(sheet.keys[..start], sheet.keys[start..end], sheet.ends[..done], axes)
+}
+
+pub proof fn rest_is_added(sheet: Sheet) {
+  require sheet.is_fit()
+
+  spec (start, axes) = (sheet.ends.get(sheet.ends.size - 1) else 0, sheet.axes else 2)
+  claim sheet.rows()
+    == rows_between(sheet.keys[..start], sheet.ends, axes) + rows_of(sheet.keys[start..], axes)
+
+  prove sheet.keys == sheet.keys[..start] + sheet.keys[start..]
+  keys_are_added(sheet.keys[..start], sheet.keys[start..], sheet.ends, axes)
+}
