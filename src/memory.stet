@@ -3,7 +3,7 @@
 import ./delta { Carry, Head, Predictor }
 import ./flow { Field, Velocity }
 import ./lists
-import ./space { Axes, Vector }
+import ./space { Axes, Frame, Vector }
 import ./unpacker
 
 part proofs/memory
@@ -14,6 +14,10 @@ pub data Error { by: Vector }
 
 // All that's remembered between frames.
 pub spec data Memory { axes: Axes, field: Field, carry: Carry, specks: List<Speck> }
+
+pub spec fn at_first() -> Memory {
+  Memory { axes: 2, field: Field.still(), carry: 0, specks: [] }
+}
 
 pub spec fn Memory.positions(self) -> [Vector] { @specks.map(speck => speck.position) }
 
@@ -83,6 +87,15 @@ pub spec fn Memory.leads_to(self, step: Step, next: Memory) -> Bool {
     and is_sorted_from(next.specks, @unsorted(step, next.field))
 }
 
+// Whether a frame's bytes lead from this memory to the next.
+pub spec fn Memory.unpacks_to(self, bytes: [u8], next: Memory) -> Bool {
+  Head.read(bytes) returns head and @leads_to(Step.of(bytes, head, @specks.size), next)
+}
+
+pub spec fn Memory.has_packed(self, frame: Frame, bytes: [u8], next: Memory) -> Bool {
+  @unpacks_to(bytes, next) and next.axes == frame.axes and next.positions() == frame.specks
+}
+
 // Whether `sorted` is just the specks, in the standard order, with duplicates in their own.
 pub spec fn is_sorted_from(sorted: [Speck], specks: [Speck]) -> Bool {
   opaque
@@ -104,8 +117,8 @@ pub spec fn those_at(specks: [Speck], position: Vector) -> [Speck] {
 }
 
 // So whichever code unpacks a frame, the result is the same.
-pub proof fn leads_to_just_one(past: Memory, step: Step, one: Memory, other: Memory) {
-  require past.leads_to(step, one), past.leads_to(step, other)
+pub proof fn unpacks_to_just_one(past: Memory, bytes: [u8], one: Memory, other: Memory) {
+  require past.unpacks_to(bytes, one), past.unpacks_to(bytes, other)
   claim one == other
 
   sorts_agree(one.specks, other.specks)

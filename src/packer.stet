@@ -19,12 +19,15 @@ pub fn Packed.summary(self) -> Text {
 pub fn Packer.new() -> Packer { Packer { past: Unpacker(), past_spread: Survey.of([]) } }
 
 pub fn Packer.resume(take past: Unpacker) -> Packer {
+  claim result.past == past
+
   Packer { past_spread: Survey.of(past.frame.specks), past }
 }
 
 pub fn Packer.pack(edit self, frame: Frame) -> Packed {
   // These bytes have been unpacked, and gave this very frame.
   claim @past.frame == frame
+    and (old @past).memory().has_packed(frame, result.bytes, @past.memory())
   claim Unpacker.advance(_, result.bytes) returned _
 
   spread = Survey.of(frame.specks)

@@ -3,9 +3,9 @@
 import io
 import parallel
 import ./archive { Blocks }
-import ./delta { Head }
 import ./memory { Memory, Step }
 import ./recording { lines_of }
+import ./space { Frame }
 import ./unpacker { Unpacker }
 import ./fast/decoding { Change }
 import ./fast/history { History }
@@ -18,7 +18,11 @@ const few = 64
 // The last frame is held in keys whenever it fits, unless it's one of those.
 type Past = keyed(KeyUnpacker) | wide(Unpacker)
 
-fn Past.new() -> Past { :keyed(KeyUnpacker.resume(History())) }
+fn Past.new() -> Past {
+  claim result.memory() == memory.at_first()
+
+  :keyed(KeyUnpacker.resume(History()))
+}
 
 spec fn Past.memory(self) -> Memory {
   match self {
@@ -29,9 +33,23 @@ spec fn Past.memory(self) -> Memory {
 
 // Whether these bytes lead from one memory to the next, and this is the text of that.
 spec fn is_played(earlier: Memory, bytes: [u8], next: Memory, text: Pieces) -> Bool {
-  Head.read(bytes) returns head
-    and earlier.leads_to(Step.of(bytes, head, earlier.specks.size), next)
-    and joined(text) == lines_of(next.positions(), next.axes) + ['\n']
+  earlier.unpacks_to(bytes, next) and joined(text) == lines_of(next.positions(), next.axes) + ['\n']
+}
+
+// So a frame that's packed and played from the same memory comes back as its own lines, and leaves
+// both sides with the same memory again.
+pub proof fn frame_comes_back(
+  earlier: Memory,
+  frame: Frame,
+  bytes: [u8],
+  packed: Memory,
+  played: Memory,
+  text: Pieces,
+) {
+  require earlier.has_packed(frame, bytes, packed), is_played(earlier, bytes, played, text)
+  claim played == packed and joined(text) == lines_of(frame.specks, frame.axes) + ['\n']
+
+  memory.unpacks_to_just_one(earlier, bytes, packed, played)
 }
 
 fn Past.size(self) -> Size {

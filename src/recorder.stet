@@ -3,6 +3,7 @@
 import ./fast/history { History }
 import ./fast/key_packer { KeyPacker }
 import ./fast/keys { KeyFrame }
+import ./memory { Memory }
 import ./packer { Packed, Packer }
 import ./recording { AnyFrame }
 
@@ -22,11 +23,25 @@ type Method = keyed(KeyPacker) | general(Packer)
 // `failures` counts the frames in a row that keys failed on, or would likely have.
 pub type Recorder { method: Method, failures: Int, least_share: F64 }
 
+spec fn Method.memory(self) -> Memory {
+  match self {
+    :keyed(packer) => packer.past.memory()
+    :general(packer) => packer.past.memory()
+  }
+}
+
+pub spec fn Recorder.memory(self) -> Memory { @method.memory() }
+
 pub fn Recorder.new() -> Recorder {
+  claim result.memory() == memory.at_first()
+
   Recorder { method: :general(Packer()), failures: 0, least_share: good_share }
 }
 
 pub fn Recorder.pack(edit self, frame: AnyFrame) -> Packed {
+  // Whichever code packs the frame and whichever unpacks it, the bytes lead to this very frame.
+  claim (old self).memory().has_packed(frame.widened(), result.bytes, @memory())
+
   if frame is :keyed(keyed) and keyed.keys.size >= fewest_keyed {
     is_due = @failures % longest_wait == 0 or @failures is 1 | 2 | 4 | 8
     if is_due and @method.pack_in_keys(keyed, @least_share) is some(packed) {
@@ -53,6 +68,11 @@ pub fn Recorder.pack(edit self, frame: AnyFrame) -> Packed {
 }
 
 fn Method.pack_in_keys(edit self, frame: KeyFrame, least_share: F64) -> Packed? {
+  claim match result {
+    some(packed) => (old self).memory().has_packed(frame.widened(), packed.bytes, @memory())
+    none => @memory() == (old self).memory()
+  }
+
   if self is :general(packer) { self = :keyed(KeyPacker.resume(try History.of(packer.past))) }
   :keyed(packer) = edit self else panic("it has just been made keyed")
   packer.pack(frame, least_share)

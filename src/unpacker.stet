@@ -66,10 +66,7 @@ pub spec fn Unpacker.memory(self) -> Memory {
 // Moves on to the frame that these bytes hold. A frame with no motion leaves the field as it was.
 pub fn Unpacker.advance(edit self, bytes: [u8]) {
   claim never panics
-  claim if succeeds {
-    Head.read(bytes) returns head
-      and (old self).memory().leads_to(Step.of(bytes, head, old @frame.specks.size), @memory())
-  }
+  claim if succeeds { (old self).memory().unpacks_to(bytes, @memory()) }
 
   change = Delta.read(bytes, @frame.specks.size)
   spec (past, step) = (@memory(), change.step())

@@ -3,12 +3,18 @@ import /src/learning
 import /src/lists { DepartureCode, VectorCode }
 import /src/space
 import /src/tunnel { Tunnel }
-import ./history { History }
 import ./rescue { Scene }
 import ./surveying
 import ./tracking { Tracker }
 
-data Trial { draft: Draft, motion: Motion, leads: List<Lead>, frame: KeyFrame }
+data Trial {
+  draft: Draft,
+  motion: Motion,
+  leads: List<Lead>,
+  frame: KeyFrame,
+  past: History,
+  has_duplicates: Bool = true,
+}
 
 // Each frame ends with two specks in one place.
 fn trial() -> Trial? {
@@ -32,12 +38,21 @@ fn trial() -> Trial? {
   }
 
   motion = Motion.of(past, edit leads, found, frame, true, tariff)
-  Trial { draft: Draft.of(frame, motion, tariff, Layout.of(tariff.arrival)), motion, leads, frame }
+  Trial {
+    draft: Draft.of(frame, motion, tariff, Layout.of(tariff.arrival)),
+    motion,
+    leads,
+    frame,
+    past,
+  }
 }
 
 fn Trial.passes(self) -> Bool {
-  var leads = copy @leads, strips: List<Strip> = [Strip {}]
-  unpack(@draft, @motion, edit leads, @frame, edit strips) catch _ { return false }
+  var leads = copy @leads, past = copy @past
+  unpack(@draft, copy @motion, edit leads, @frame, @has_duplicates, edit past) catch _ {
+    return false
+  }
+
   true
 }
 
@@ -58,11 +73,12 @@ test "a draft with any bit changed is caught" {
 test "so is a frame that differs from the draft, and a hint that's wrong" {
   var wrong = try trial()
   var specks = copy wrong.frame.keys
-  match each(0..5) {
+  match each(0..6) {
     0 => specks[each(0..102)] += 1
     1 => specks.push(keys.zero +% keys.diagonal(600))
     2 => wrong.draft.error_marks[1] -= 1
     3 => wrong.draft.arrivals[0].indexes[0] = wrong.draft.arrivals[0].indexes[1]
+    4 => wrong.has_duplicates = false
     else => wrong.leads[0].pairs.targets.swap(100, 101)
   }
 

@@ -11,6 +11,7 @@ import ./keys { Key, KeyFrame }
 import ./pairing { Pairs }
 import ./seating { Seats }
 import ./tracking { Lead, Tracking }
+import ./winds { Winds }
 
 // What's written for a strip of the last frame, and which specks of the next it leads to, among
 // those that its pairs are numbered over.
@@ -27,13 +28,28 @@ pub fn Moves.end(self) -> Size { @first + @is_taken.size }
 pub data Motion {
   update: Update,
   field: Field,
+  wind: ProofOnly<Winds>,
   carry: Carry,
-  has_duplicates: Bool,
   head: Bits,
   strips: List<Moves>,
 }
 
 pub fn Motion.matched(self) -> Size { @strips.sum(moves => moves.matched) }
+
+// Whether the leads have just the predictions that an unpacker would make by this motion.
+pub spec fn Motion.is_aimed(self, leads: [Lead], past: History) -> Bool {
+  opaque
+
+  @field == past.field.updated(@update)
+    and @wind.field == @field
+    and are_aimed(leads, past, @field, @carry)
+}
+
+spec fn are_aimed(leads: [Lead], past: History, field: Field, carry: Carry) -> Bool {
+  leads.size == past.strips.size and every at, strip in past.strips {
+    winds.is_aimed(leads[at].aimed, field, carry, strip.keys, strip.slips)
+  }
+}
 
 // The index in the next frame of a speck's partner, or -1 if it has none.
 pub spec fn Moves.partner(self, targets: [u32], source: Int) -> Int {
@@ -79,7 +95,8 @@ pub fn Motion.of(
   tariff: Tariff,
 ) -> Motion {
   proved require every lead in leads { lead.pairs.is_valid() }
-  claim are_one_to_one(result.strips, leads)
+  proved require past.is_fit() and leads.size == past.strips.size and found.follows(past)
+  claim are_one_to_one(result.strips, leads) and result.is_aimed(leads, past)
   claim every strip, moves in result.strips { moves.all_pay(leads[strip], frame.keys, tariff) }
 
   // Each core needs to read the claims of other strips, while it edits the rest of its own lead.
@@ -114,14 +131,14 @@ pub fn Motion.of(
     leads[strip].pairs.claims = rivals[strip].claims.take()
   }
 
-  prove are_one_to_one(all, leads)
+  prove are_one_to_one(all, leads) and are_aimed(leads, past, found.field, found.carry)
   prove every strip, moves in all { moves.all_pay(leads[strip], frame.keys, tariff) }
   if has_duplicates { line_up_duplicates(edit all, edit leads, frame.keys) }
   Motion {
     update: take found.update,
     field: take found.field,
+    wind: proof_only(found.wind),
     carry: found.carry,
-    has_duplicates,
     head,
     strips: all,
   }
@@ -136,17 +153,28 @@ fn code_strips(
   edit leads: [Lead],
   edit all: [Moves],
 ) {
-  proved require rivals.size == leads.size == all.size
+  proved require rivals.size == leads.size == all.size == past.strips.size and past.is_fit()
   proved require every strip, rival in rivals {
     pairing.is_one_to_one(leads[strip].pairs.targets, rival.claims, rival.claims.size)
   }
 
   claim every strip, lead in leads { all[strip].is_won(rivals, strip, lead.pairs.targets) }
   claim every strip, lead in leads { all[strip].all_pay(lead, frame, tariff) }
+  claim are_aimed(leads, past, found.wind.field, found.carry)
 
   parallel.each_index(leads.size, strip => {
     invariant every done in 0..strip { all[done].is_won(rivals, done, leads[done].pairs.targets) }
     invariant every done in 0..strip { all[done].all_pay(leads[done], frame, tariff) }
+    invariant every done in 0..strip {
+      winds.is_aimed(
+        leads[done].aimed,
+        found.wind.field,
+        found.carry,
+        past.strips[done].keys,
+        past.strips[done].slips,
+      )
+    }
+
     invariant every left in strip..leads.size {
       leads[left].pairs.targets == (old leads)[left].pairs.targets
     }

@@ -66,6 +66,18 @@ pub fn History.start_of(self, strip: Size) -> Size {
   start
 }
 
+pub spec fn History.has_starts(self, starts: [Size]) -> Bool {
+  starts.size == @strips.size + 1
+    and every strip, start in starts { start == specks_in(@strips[..strip]).size }
+}
+
+pub fn History.starts(self) -> List<Size> {
+  proved require @is_fit()
+  claim @has_starts(result)
+
+  List.filled_by(@strips.size + 1, strip => @start_of(strip))
+}
+
 // Returns none if a speck has no key, or a slip is too large.
 pub fn History.of(past: Unpacker) -> History? {
   claim never panics

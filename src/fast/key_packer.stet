@@ -22,8 +22,12 @@ pub type KeyPacker {
   tracker: Tracker,
   leads: List<Lead>,
 }
+  claim @past.is_fit()
 
 pub fn KeyPacker.resume(take past: History) -> KeyPacker {
+  proved require past.is_fit()
+  claim result.past == past
+
   past_spread = surveying.survey_of(past.strips.flat_map(strip => strip.keys))
   KeyPacker { past, past_spread, tracker: Tracker {}, leads: [] }
 }
@@ -31,12 +35,19 @@ pub fn KeyPacker.resume(take past: History) -> KeyPacker {
 // Returns none, and leaves the past as it was, if the frame is better left to the general code.
 // That includes when under `least_share` of the specks that could be matched are.
 pub fn KeyPacker.pack(edit self, frame: KeyFrame, least_share: F64) -> Packed? {
+  // Whichever code unpacks these bytes, they lead to this very frame.
+  claim match result {
+    some(packed) => (old @past).memory().has_packed(frame.widened(), packed.bytes, @past.memory())
+    none => @past == old @past
+  }
+
   previous_size = @past.size()
   if max(previous_size, frame.keys.size) >= pairing.max_specks { return none }
   spread = surveying.survey_of(frame.keys)
   untracked = tariff_for([], 0, 0, frame, spread)
   untracked_layout = Layout.of(untracked.arrival) catch _ { return none }
 
+  has_duplicates = spread.places < frame.keys.size
   var best: Draft? = none, motion: Motion? = none
   if previous_size > 0 and not frame.keys.is_empty() and @past.axes == frame.axes {
     lattice = learning.choose_lattice(@past_spread, @past.field.lattice.spacing_bits)
@@ -44,7 +55,7 @@ pub fn KeyPacker.pack(edit self, frame: KeyFrame, least_share: F64) -> Packed? {
     found = try @tracker.track(scene, lattice, edit @leads)
     tariff = choose_tariff(found, previous_size, frame, spread)
     layout = Layout.of(tariff.arrival) catch _ { return none }
-    motion = Motion.of(@past, edit @leads, found, frame, spread.places < frame.keys.size, tariff)
+    motion = Motion.of(@past, edit @leads, found, frame, has_duplicates, tariff)
     if F64(motion?.matched() else 0) < least_share * F64(min(previous_size, frame.keys.size)) {
       return none
     }
@@ -62,13 +73,12 @@ pub fn KeyPacker.pack(edit self, frame: KeyFrame, least_share: F64) -> Packed? {
   }
 
   var draft = (take best) else panic("there's always a draft")
-  checking.unpack(draft, motion, edit @leads, frame, edit @past.strips) catch _ {
+  matched = motion?.matched() else 0
+  checking.unpack(draft, motion, edit @leads, frame, has_duplicates, edit @past) catch _ {
     panic("a packed frame doesn't unpack to the same positions")
   }
 
-  (@past.axes, @past_spread) = (frame.axes, spread)
-  matched = motion?.matched() else 0
-  if take motion is some(used) { (@past.field, @past.carry) = (take used.field, used.carry) }
+  @past_spread = spread
   Packed {
     bytes: take draft.bytes,
     matched,

@@ -241,8 +241,8 @@ simd fn moved(
   if fits { specks } else { none }
 }
 
-simd fn indexes_of_set(flags: [Bool]) -> List<u32> {
-  proved require flags.size <= 1024
+pub simd fn indexes_of_set(flags: [Bool]) -> List<u32> {
+  proved require flags.size < 1 << 32
   claim never panics
   claim keys.is_rising(result) and every at in result { at < flags.size and flags[at] }
   claim every at, is_set in flags {
@@ -276,7 +276,7 @@ inline fn land(
 }
 
 // Whether each speck of a strip stays. `before` is how many departures come before the strip.
-inline fn stays_in(departures: [u64], before: Size, start: Size, size: Size) -> List<Bool> {
+pub inline fn stays_in(departures: [u64], before: Size, start: Size, size: Size) -> List<Bool> {
   proved require before <= departures.size,
     every j, index in departures { (j < before) == (index < start) }
   proved require every j, index in departures {
@@ -368,6 +368,13 @@ fn settle_runs(
       runs[share].end,
     )
     prove text[..share + 1] == text[..share] + [text[share]]
+    proof texts_join(
+      text[..share],
+      text[share],
+      specks_in(strips[..share]),
+      strips[share].specks(),
+      axes,
+    )
   })
 
   proof sorting.all_buckets_are_sorted(scale, specks_in(strips), given_to(hands), key_of)

@@ -6,6 +6,7 @@ import /src/flow { Field, Lattice, Update }
 import /src/learning
 import /src/space { per_axis }
 import ./fitting { Pulls, Sample, unit }
+import ./history { History }
 import ./keys { Offset, Strip }
 import ./pairing { Pairs }
 import ./rescue { Census, Scene, Standing }
@@ -45,6 +46,10 @@ pub data Tracking {
   matched: Size,  // About how many matches there are.
 }
 
+pub spec fn Tracking.follows(self, past: History) -> Bool {
+  @field == past.field.updated(@update) and @wind.field == @field
+}
+
 // Where the specks of one strip were predicted to be, and what was found there. Its lists are kept
 // from frame to frame.
 pub data Lead { aimed: Strip = Strip {}, pairs: Pairs = Pairs {}, sample: Sample = Sample {} }
@@ -62,8 +67,11 @@ pub fn Tracker.track(
   lattice: Lattice,
   edit leads: List<Lead>,
 ) -> Tracking? {
-  claim if result is not none {
-    every lead in leads { lead.pairs.is_valid() }
+  proved require scene.past.is_fit()
+  claim if result is some(found) {
+    found.follows(scene.past)
+      and leads.size == scene.past.strips.size
+      and every lead in leads { lead.pairs.is_valid() }
   }
 
   leads.truncate(scene.past.strips.size)
@@ -86,7 +94,7 @@ pub fn Tracker.track(
   if lost_share > most_lost { return none }
 
   update = learning.update_between(known, fitted, F64(typical_miss))
-  field = known.updated(update)
+  field = scene.past.field.updated(update)
   wind = try Winds.of(field)
   @remember(known, expected, field, first_reach(scene))
   (@lost_share, @frames) = (lost_share, @frames + 1)
@@ -109,6 +117,7 @@ fn follow(
   expected: Field,
   bearable: F64,
 ) -> Outcome? {
+  proved require scene.past.is_fit()
   claim if result is not none {
     every lead in leads { lead.pairs.is_valid() }
   }
@@ -190,6 +199,8 @@ fn Tracker.remember(edit self, known: Field, expected: Field, field: Field, reac
 
 // How far the whole flow has moved from the field.
 fn gust(scene: Scene, wind: Winds) -> Offset? {
+  proved require scene.past.is_fit()
+
   sample = scene.past.sample(scouting.patch_size)
   patch = wind.aimed(scene.past.carry, sample.keys, sample.slips)
   scouting.find_offset(patch.keys, scene.frame, scene.spread, scouting.near)

@@ -119,3 +119,24 @@ pub proof fn halves_join(bytes: [u8], at: Int, width: Width) {
   prove agree(codes.low_part(low, 32) | (high <<% 32), word, 63) by bits
   fewer_agree(whole, word, 63, width)
 }
+
+pub proof fn vectors_go_on(bytes: [u8], start: Int, code: VectorCode, count: Int, more: Int) {
+  require 0 <= count, 0 <= more
+
+  spec middle = vectors_end(bytes, start, code, count)
+  claim vectors_end(bytes, start, code, count + more) == vectors_end(bytes, middle, code, more)
+  claim nth_vector(bytes, start, code, count + more) == nth_vector(bytes, middle, code, more)
+
+  decreases more
+
+  if more > 0 { vectors_go_on(bytes, start, code, count, more - 1) }
+}
+
+pub proof fn marks_go_on(bytes: [u8], start: Mark, place_bits: Int, count: Int, more: Int) {
+  require 0 <= count, 0 <= more
+  claim mark_after(bytes, start, place_bits, count + more)
+    == mark_after(bytes, mark_after(bytes, start, place_bits, count), place_bits, more)
+  decreases more
+
+  if more > 0 { marks_go_on(bytes, start, place_bits, count, more - 1) }
+}

@@ -6,7 +6,7 @@ spec fn are_fit(specks: [Speck]) -> Bool {
 }
 
 // It's fit if it passes the tests that the code makes.
-spec fn is_sound(speck: Speck) -> Bool {
+pub spec fn is_sound(speck: Speck) -> Bool {
   opaque
 
   if keys.is_in_range(speck.key) and winds.is_tame(speck.slip) { winds.is_fit(speck) }
@@ -26,7 +26,7 @@ pub spec fn are_dealt(hands: [Hand<Speck>], scale: Scale, specks: [memory.Speck]
     and given_to(hands).map(widened) == specks
 }
 
-spec fn is_part(strip: Strip, start: Int, past: Memory) -> Bool {
+pub spec fn is_part(strip: Strip, start: Int, past: Memory) -> Bool {
   history.is_fit(strip)
     and 0 <= start
     and start + strip.keys.size <= past.specks.size
@@ -85,9 +85,9 @@ proof fn one_more_is_dealt(
   prove given_to(hands + [hand]) == given_to(hands) + hand.given
 }
 
-proof fn sources_are_stayers(sources: [u32], flags: [Bool], departures: [Int], start: Int) {
+pub proof fn sources_are_stayers(sources: [u32], flags: [Bool], departures: [Int], start: Int) {
   require 0 <= start <= 1 << 56,
-    flags.size <= 1024,
+    flags.size < 1 << 32,
     keys.is_rising(sources),
     every at in sources { at < flags.size and flags[at] }
   require every at, stays in flags {
@@ -149,7 +149,13 @@ spec fn landing_at(aimed: Strip, sources: [u32], errors: [keys.Offset], turn: In
   }
 }
 
-proof fn one_landing(wind: Winds, carry: delta.Carry, from: Speck, error: keys.Offset, to: Speck) {
+pub proof fn one_landing(
+  wind: Winds,
+  carry: delta.Carry,
+  from: Speck,
+  error: keys.Offset,
+  to: Speck,
+) {
   require winds.is_fit(from), keys.is_offset(error, winds.max_error)
   require to.key == winds.aim_of(wind.field, carry, from.key, from.slip) +% error
   require to.slip == winds.landed(winds.rest_of(wind.field, carry, from.key, from.slip), error)
@@ -265,4 +271,13 @@ proof fn keys_sort_as_general(sorted: [Speck], specks: [Speck]) {
     found_by_key(sorted, position)
     found_by_key(specks, position)
   }
+}
+
+proof fn texts_join(text: [List<u8>], piece: List<u8>, specks: [Speck], more: [Speck], axes: Axes) {
+  require sorting.joined(text) == text_of(specks, axes), piece == text_of(more, axes)
+  claim sorting.joined(text + [piece]) == text_of(specks + more, axes)
+
+  prove (specks + more).map(widened).map(speck => speck.position)
+    == specks.map(widened).map(speck => speck.position)
+      + more.map(widened).map(speck => speck.position)
 }
