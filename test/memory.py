@@ -64,6 +64,6 @@ far_off = [[(x + 10**9, y, z) for x, y, z in frame] for frame in smoke]
 
 # A pipe's pieces vary from run to run, so its limits have a frame to spare.
 check_count("in keys", smoke, 8, {3: [113, 110 + 8, 102], 40: [123, 124 + 8, 105]})
-check_count("in the general code", far_off, 24, {3: [308, 303 + 24, 203], 8: [337, 325 + 24, 233]})
+check_count("in the general code", far_off, 24, {3: [285, 279 + 24, 203], 8: [310, 300 + 24, 233]})
 check_small_frames("".join(map(text_of, record(300, frames=2, wind=0.01, swirl=0.001))), 3 << 20)
 check_small_frames("1000 2000 3000\n" * 8 + "\n", 3 << 20)

@@ -55,11 +55,15 @@ pub fn unpack(
   spec earlier = past.memory()
   var reader = Reader(draft.bytes), landings = List<Landings>()
   if take motion is some(known) {
-    landings = read_motion(edit reader, draft, known, leads, frame, has_duplicates, edit past)
+    landings = read_motion(edit reader, draft, known, leads, frame, edit past)
     (past.field, past.carry) = (take known.field, known.carry)
 
     // Three lists of slips take turns in two: the old ones, the landings, and the predicted ones.
-    for at, edit strip in past.strips { strip.slips = leads[at].aimed.slips.take() }
+    for at in 0..past.strips.size {
+      invariant every strip, lead in leads { lead.pairs == (old leads)[strip].pairs }
+
+      past.strips[at].slips = leads[at].aimed.slips.take()
+    }
   } else {
     head = Head.read(draft.bytes)
     insist(head.axes == frame.axes and head.predictor is none)
@@ -69,7 +73,7 @@ pub fn unpack(
   past.axes = frame.axes
   spec (movers, position) = (guests_of(landings), reader.position)
   prove is_moved(earlier, draft.bytes, past.axes, past.field, past.carry, movers, position)
-  read_rest(edit reader, draft, landings, frame.keys, has_duplicates, edit past.strips)
+  read_rest(edit reader, draft, leads, landings, frame.keys, has_duplicates, edit past.strips)
   proof frame_is_unpacked(earlier, draft.bytes, past, movers, position)
   for at, landed in take landings { leads[at].aimed.slips = take landed.slips }
 }
@@ -95,7 +99,6 @@ data Runs {
   place_bits: Width,
   table: read ErrorTable,
   frame: [Key],
-  keeps_targets: Bool,
   past: ProofOnly<History>,
 }
 
@@ -104,7 +107,6 @@ data Landings {
   first: Size = 0,
   slips: List<Key>,
   count: Size = 0,
-  targets: List<u32> = [],  // Which those are, in the order of their sources, if that's needed.
   departures: ProofOnly<List<u64>> = proof_only([]),
   errors: ProofOnly<List<Offset>> = proof_only([]),
   guests: ProofOnly<List<Guest>> = proof_only([]),
@@ -117,13 +119,10 @@ fn read_motion(
   motion: Motion,
   leads: [Lead],
   frame: KeyFrame,
-  keeps_targets: Bool,
   edit past: History,
 ) -> List<Landings> {
   proved require past.is_fit(), motion.is_aimed(leads, past), reader.bytes == draft.bytes
-  claim if succeeds {
-    every landed in result { landed.is_fit(frame.keys, keeps_targets) }
-  }
+  claim if succeeds { are_fit(result, leads, frame.keys) }
 
   claim if succeeds {
     is_moved(
@@ -163,7 +162,6 @@ fn read_motion(
     place_bits,
     table,
     frame: frame.keys,
-    keeps_targets,
     past: proof_only(earlier),
   }
 
@@ -233,6 +231,14 @@ simd fn Landings.read(edit self, runs: Runs, strip: Size) {
 
   insist(lead.pairs.targets.size == end - start)
   places = runs.frame[moves.first..moves.end()]
+  for done, index in departures {
+    invariant every earlier in departures[..done] {
+      lead.pairs.targets[Int(earlier) - start] >= places.size
+    }
+
+    insist(lead.pairs.targets[Int(index) - start] >= places.size)
+  }
+
   keys.reuse(edit @slips, places.size, 0)
   @slips.fill(0)
   var errors = List.filled(1024, Offset(0)), position = draft.error_marks[strip], done = 0
@@ -281,8 +287,16 @@ simd fn Landings.read(edit self, runs: Runs, strip: Size) {
   (@first, @count) = (moves.first, sources.size)
   @departures = proof_only(departures)
   @guests = proof_only(guests_from(lead, moves.first, sources, @errors))
-  @targets = if runs.keeps_targets { sources.map(source => lead.pairs.targets[source]) } else { [] }
-  prove @is_fit(runs.frame, runs.keeps_targets)
+  prove every turn, source in sources { lead.pairs.targets[source] < places.size } by {
+    prove places.get(@guests[turn].seat - moves.first) is not none
+  }
+
+  prove every source, target in lead.pairs.targets {
+    if target < places.size { sources.has(u32(source)) }
+  }
+
+  proof sources_have_targets(sources, lead.pairs.targets, moves.first, places.size)
+  prove @is_fit(runs.frame) and @has_targets(lead)
 }
 
 // Checks that each source's error takes it to its target, and notes its slip there.
@@ -335,6 +349,7 @@ inline fn land(
 fn read_rest(
   edit reader: Reader,
   draft: Draft,
+  leads: [Lead],
   landings: [Landings],
   frame: [Key],
   has_duplicates: Bool,
@@ -343,7 +358,7 @@ fn read_rest(
   proved require keys.are_in_order(frame),
     frame.size < sorting.max_items,
     reader.bytes == draft.bytes
-  proved require every landed in landings { landed.is_fit(frame, has_duplicates) }
+  proved require are_fit(landings, leads, frame)
   claim if succeeds {
     (every strip in strips { history.is_fit(strip) })
       and specks_in(strips).map(speck => speck.key) == frame
@@ -370,10 +385,10 @@ fn read_rest(
   strips.truncate(count)
   strips.grow_to(count, Strip {})
   spec guests = guests_of(landings) + arrivals_of(draft.arrivals, frame)
-  proof all_are_guests(landings, draft.arrivals, frame, has_duplicates)
+  proof all_are_guests(landings, draft.arrivals, frame)
   all: ProofOnly<List<Guest>> = proof_only(guests)
   (is_in_turn, is_filled) = parallel.both_complete(
-    () => not has_duplicates or take_turns(landings, draft.arrivals, frame),
+    () => not has_duplicates or take_turns(leads, landings, draft.arrivals, frame),
     () => fill(draft, layout, landings, frame, has_duplicates, edit strips, all),
   )
 
@@ -389,8 +404,8 @@ fn read_rest(
 }
 
 // A stable sort puts a speck after just those duplicates of it that come before it in the bits.
-fn take_turns(landings: [Landings], arrivals: [Arrivals], frame: [Key]) -> Bool {
-  proved require every landed in landings { landed.is_fit(frame, true) }
+fn take_turns(leads: [Lead], landings: [Landings], arrivals: [Arrivals], frame: [Key]) -> Bool {
+  proved require are_fit(landings, leads, frame)
   claim if result {
     are_in_turn(seats_of(guests_of(landings) + arrivals_of(arrivals, frame)), frame)
   }
@@ -400,7 +415,9 @@ fn take_turns(landings: [Landings], arrivals: [Arrivals], frame: [Key]) -> Bool 
     invariant turns.are_kept(frame) and turns.seats == seats_of(guests_of(landings[..done]))
 
     prove landings[..done + 1] == landings[..done] + [landed]
-    if not turns.add(landed.first, landed.targets, frame) { return false }
+    if not turns.add(landed.first, leads[done].pairs.targets, landed.slips.size, frame) {
+      return false
+    }
   }
 
   for done, part in arrivals {
@@ -408,8 +425,8 @@ fn take_turns(landings: [Landings], arrivals: [Arrivals], frame: [Key]) -> Bool 
       and turns.seats == seats_of(guests_of(landings) + arrivals_of(arrivals[..done], frame))
 
     prove arrivals[..done + 1] == arrivals[..done] + [part]
-    prove seats_of(guests_in(part, frame)) == part.indexes.map(index => part.first + index)
-    if not turns.add(part.first, part.indexes, frame) { return false }
+    prove seats_of(guests_in(part, frame)) == seats_below(part.first, part.indexes, 1 << 32)
+    if not turns.add(part.first, part.indexes, 1 << 32, frame) { return false }
   }
 
   true
@@ -417,16 +434,19 @@ fn take_turns(landings: [Landings], arrivals: [Arrivals], frame: [Key]) -> Bool 
 
 data Turns { is_placed: List<Bool>, seats: ProofOnly<List<Int>> }
 
-fn Turns.add(edit self, first: Size, indexes: [u32], frame: [Key]) -> Bool {
+// An index that isn't below the limit stands for a speck that departs.
+fn Turns.add(edit self, first: Size, indexes: [u32], limit: Size, frame: [Key]) -> Bool {
   proved require @are_kept(frame)
   claim if result {
-    @are_kept(frame) and @seats == (old @seats) + indexes.map(index => first + index)
+    @are_kept(frame) and @seats == (old @seats) + seats_below(first, indexes, limit)
   }
 
   for done, index in indexes {
     invariant @are_kept(frame)
-      and @seats == (old @seats) + indexes[..done].map(each => first + each)
+      and @seats == (old @seats) + seats_below(first, indexes[..done], limit)
 
+    prove indexes[..done + 1] == indexes[..done] + [index]
+    if index >= limit { continue }
     at = first + index
     if at > 0 and frame[at - 1] == frame[at] and not @is_placed[at - 1] { return false }
     proof one_more_turn(@seats, at, frame)

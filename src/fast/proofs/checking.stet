@@ -86,11 +86,49 @@ proof fn one_more_lands(guests: [Guest], guest: Guest, first: Int, places: [Key]
   prove (guests + [guest]).has(guest) and every other in guests { (guests + [guest]).has(other) }
 }
 
-spec fn Landings.is_fit(self, frame: [Key], keeps_targets: Bool) -> Bool {
+spec fn Landings.is_fit(self, frame: [Key]) -> Bool {
   @count == @guests.size
     and (every guest in @guests { is_guest(guest, frame) })
     and are_filled_by(@slips, @first, @guests)
-    and if keeps_targets { @targets.map(target => @first + target) == seats_of(@guests) }
+}
+
+spec fn seats_below(first: Size, indexes: [u32], limit: Int) -> [Int] {
+  indexes.filter(index => index < limit).map(index => first + index)
+}
+
+spec fn Landings.has_targets(self, lead: Lead) -> Bool {
+  seats_of(@guests) == seats_below(@first, lead.pairs.targets, @slips.size)
+}
+
+spec fn are_fit(landings: [Landings], leads: [Lead], frame: [Key]) -> Bool {
+  landings.size <= leads.size and every strip, landed in landings {
+    landed.is_fit(frame) and landed.has_targets(leads[strip])
+  }
+}
+
+proof fn sources_have_targets(sources: [u32], targets: [u32], first: Size, limit: Int) {
+  require targets.size < 1 << 32,
+    keys.is_rising(sources),
+    every source in sources { source < targets.size and targets[source] < limit }
+  require every source, target in targets {
+    if target < limit { sources.has(u32(source)) }
+  }
+
+  claim sources.map(source => first + targets[source]) == seats_below(first, targets, limit)
+  decreases targets.size
+
+  if targets.size > 0 {
+    last = targets.size - 1
+    earlier = if targets[last] < limit { sources[..sources.size - 1] } else { sources }
+    prove if targets[last] < limit {
+      sources[sources.size - 1] == last and sources == earlier + [u32(last)]
+    }
+
+    sources_have_targets(earlier, targets[..last], first, limit)
+    prove targets == targets[..last] + [targets[last]]
+    prove earlier.map(source => first + targets[..last][source])
+      == earlier.map(source => first + targets[source])
+  }
 }
 
 // Where some specks of the last frame land, given an error for each.
@@ -148,7 +186,9 @@ spec fn Runs.say(
 }
 
 spec fn Landings.is_read(self, runs: Runs, strip: Int) -> Bool {
-  @is_fit(runs.frame, runs.keeps_targets)
+  0 <= strip < runs.leads.size
+    and @is_fit(runs.frame)
+    and @has_targets(runs.leads[strip])
     and runs.say(strip, strip + 1, @departures, @errors, @guests)
 }
 
@@ -621,13 +661,8 @@ spec fn are_among(landings: [Landings], arrivals: [Arrivals], guests: [Guest]) -
     }
 }
 
-proof fn all_are_guests(
-  landings: [Landings],
-  arrivals: [Arrivals],
-  frame: [Key],
-  keeps_targets: Bool,
-) {
-  require every landed in landings { landed.is_fit(frame, keeps_targets) }
+proof fn all_are_guests(landings: [Landings], arrivals: [Arrivals], frame: [Key]) {
+  require every landed in landings { landed.is_fit(frame) }
 
   spec guests = guests_of(landings) + arrivals_of(arrivals, frame)
   claim are_among(landings, arrivals, guests)
