@@ -138,7 +138,11 @@ pub fn Parser.add<E>(edit self, text: [u8], take sheet: Sheet, visit: fn(AnyFram
 
 // Takes what follows the last line end.
 pub fn Parser.finish<E>(edit self, rest: [u8], visit: fn(AnyFrame) fails E) {
+  spec all = (old self).rows() + if rest.is_empty() { [] } else { [rows.row_in(rest)] }
   claim if succeeds { @held.specks.size == 0 }
+  claim if succeeds and not rest.starts_with(byte_order_mark) {
+    @rows() == all or @rows() == all + [rows.blank()]
+  }
 
   if not rest.is_empty() { @add_line(rest, visit) }
   if not @held.is_empty() { @end_frame(visit) }
