@@ -169,18 +169,15 @@ pub fn Reader.gamma(edit self) -> u64 {
     result == gamma_at(@bytes, old @position) and @position == gamma_end(@bytes, old @position)
   }
 
-  proof meaning.peek_holds(@bytes, @position)
   proof meaning.has_zeros(@peek(), @bytes, @position, 57)
   var zeros = min(@peek().trailing_zeros(), 32)
   if zeros == 32 {
     proof meaning.zeros_go_on(@bytes, @position, 32)
     proof meaning.peek_holds(@bytes, @position + 32)
-    proof meaning.has_zeros(low_bits.peek_at(@bytes, @position + 32), @bytes, @position + 32, 57)
     zeros += low_bits.peek_at(@bytes, @position + 32).trailing_zeros()
   }
 
   width = Width.of(zeros) else fail Malformed {}
-  prove width == meaning.zeros_at(@bytes, @position)
   @skip(width + 1)
   (u64(1) << width) - 1 + @fixed(width)
 }

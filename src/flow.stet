@@ -117,12 +117,6 @@ pub inline fn Lattice.cell(self, point: Vector) -> Cell {
   claim result.node + result.steps[0] + result.steps[1] + result.steps[2] < @size()
 
   (x, y, z) = (@span(point, 0), @span(point, 1), @span(point, 2))
-  proof node_is_inside(self, [x.index, y.index, z.index])
-  proof node_is_inside(self, [
-    x.index + Int(x.weight > 0),
-    y.index + Int(y.weight > 0),
-    z.index + Int(z.weight > 0),
-  ])
   Cell {
     node: @node([x.index, y.index, z.index]),
     steps: [

@@ -55,8 +55,6 @@ fn parse_shares(text: [u8], bounds: [Size], edit sheets: [Sheet]) {
   claim every share, sheet in sheets { sheet.is_from(text[bounds[share]..bounds[share + 1]]) }
 
   parallel.each_index(shares, share => {
-    invariant every done in 0..share { sheets[done].is_from(text[bounds[done]..bounds[done + 1]]) }
-
     sheets[share] = parsing.parse(text, bounds[share], bounds[share + 1], sheets[share].keys.take())
   })
 }

@@ -173,7 +173,6 @@ pub fn read_departures(edit reader: Reader, previous_size: Size) -> List<Int> {
     }
 
     invariant if departures.last() is some(last) { departures.size - 1 <= last < previous_size }
-    invariant are_indexes(departures, previous_size)
 
     cell += reader.gamma_up_to((previous_size >> place_bits) - cell)
     index = (u64(cell) <<% place_bits) | reader.fixed(place_bits)
@@ -269,7 +268,6 @@ pub fn ArrivalCode.write(self, arrivals: [Vector], edit writer: Writer) {
   prove unsorted == arrivals.map(speck => @cell(speck))
   by_cell.sort_by_int(((cell, _)) => cell)
   spec cells = by_cell.map(entry => entry.0)
-  prove is_permutation(cells, unsorted)
   proof is_the_sorted_one(cells, unsorted)
   spec start = writer.length()
   var last_cell = 0
@@ -280,7 +278,6 @@ pub fn ArrivalCode.write(self, arrivals: [Vector], edit writer: Writer) {
     writer.gamma(u64(cell - last_cell))
     last_cell = cell
     @write_place(arrivals[index], edit writer)
-    prove (done + 1) * (@price() - 1) == done * (@price() - 1) + @price() - 1
   }
 }
 

@@ -67,6 +67,7 @@ fn Packer.plan_motion(self, frame: Frame, spread: Survey) -> Plan {
   tariff = choose_tariff(errors, frame, spread)
   var motion = Motion { update, carry, departures: [], errors: [] }
   for source, error in errors {
+    // This is why a Plan has only matches that pay.
     invariant every kept in motion.errors { tariff.pays(kept) }
 
     if error is some(found) and tariff.pays(found) {

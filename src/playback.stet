@@ -174,7 +174,6 @@ fn Player.advance(edit self, take next: List<u8>?) {
       )
     }
 
-    prove size == earlier.unsorted(step, unpacker.past.field).size
     var text = @spare.take()
     (@waiting, _) = parallel.both_complete(
       () => Block.read(upcoming.take(), size, block.change.take()),

@@ -44,14 +44,10 @@ pub fn read_line(line: [u8]) -> Line {
     if count == 3 { fail Problem.wrong_count }
     end = at + line[at..].find_in_or_end(blanks)
     proof rows.word_is_read(line[at..], end - at)
-    prove line[at..][..end - at] == line[at..end] and line[at..][end - at..] == line[end..]
-    spec earlier = speck[..count]
     speck[count] = line[at..end].to_int() else fail Problem.not_a_number
     count += 1
-    prove speck[..count] == earlier + [speck[count - 1]]
     at = line.skip(end, blanks)
     proof rows.blanks_are_skipped(line[end..], at - end)
-    prove line[end..][at - end..] == line[at..]
   }
 
   if count == 0 { return :blank }
@@ -130,7 +126,6 @@ pub fn Parser.add<E>(edit self, text: [u8], take sheet: Sheet, visit: fn(AnyFram
     }
 
     end = at + text[at..].find_or_end('\n')
-    proof rows.one_more_line(text, at, end)
     @add_line(text[at..end].strip_suffix("\r") else text[at..end], visit)
     at = end + 1
   }
@@ -166,7 +161,6 @@ fn Parser.add_sheet<E>(edit self, take sheet: Sheet, visit: fn(AnyFrame) fails E
     @held.add_keys(sheet.keys[start..end])
     prove @rows() == earlier + parsing.rows_of(sheet.keys[start..end], sheet.axes else 2)
     @end_frame(visit)
-    proof parsing.frame_is_ended(sheet, done)
     start = end
   }
 
@@ -257,7 +251,6 @@ fn Held.add_list(edit self, take list: List<Key>, start: Size) {
     proof more_are_held(joined(@lists), @wide, @specks, more)
     @specks = proof_only(@specks + list.map(keys.position))
     @lists.push(list)
-    prove joined(@lists) == joined(old @lists) + more
   } else {
     @add_keys(list[start..])
     @spares.push(list)
@@ -271,7 +264,6 @@ fn Held.take_frame(edit self, axes: Axes) -> AnyFrame {
   spec (found, others) = (joined(lists), wide)
   @specks = proof_only([])
   if wide.is_empty() {
-    proof keys_are_short(lists)
     sorting.sort_keys(edit lists, edit @sorted)
     proof keys_are_in_order(@sorted, found)
     @spares.append(lists)
@@ -281,7 +273,6 @@ fn Held.take_frame(edit self, axes: Axes) -> AnyFrame {
   for done, list in lists {
     invariant wide == others + joined(lists[..done]).map(keys.position)
 
-    prove lists[..done + 1] == lists[..done] + [list]
     wide.append(list.map(keys.position))
   }
 
@@ -304,9 +295,7 @@ pub fn to_text(frame: Frame) -> List<u8> {
   claim result == lines_of(frame.specks, frame.axes) + ['\n']
 
   var text = List<u8>()
-  for done, speck in frame.specks {
-    invariant text == lines_of(frame.specks[..done], frame.axes)
-
+  for speck in frame.specks {
     for axis in 0..frame.axes {
       text.extend_number(speck[axis], 10)
       text.push(if axis + 1 < frame.axes { ' ' } else { '\n' })

@@ -54,8 +54,6 @@ pub proof fn word_is_read(line: [u8], size: Int) {
   require 0 < size <= line.size, every at in 0..size { not is_blank(line[at]) }
   require size == line.size or is_blank(line[size])
   claim numbers_in(line) == [parsed_int(line[..size])] + numbers_in(line[size..])
-
-  prove word_size(line) == size
 }
 
 // The line from `start` has its ending at `end`.
@@ -66,10 +64,6 @@ pub proof fn one_more_line(text: [u8], start: Int, end: Int) {
   spec line = text[start..end]
   claim rows_in(text[..end + 1])
     == rows_in(text[..start]) + [row_in(line.strip_suffix("\r") else line)]
-
-  prove text[..end + 1][..end] == text[..end]
-  prove (text[..end].find_last('\n') else -1) + 1 == start
-  prove text[..end + 1][..start] == text[..start] and text[..end + 1][start..end] == line
 }
 
 pub proof fn lines_join(text: [u8], middle: Int, end: Int) {
@@ -79,12 +73,6 @@ pub proof fn lines_join(text: [u8], middle: Int, end: Int) {
 
   if middle < end {
     start = (text[..end - 1].find_last('\n') else -1) + 1
-    prove middle <= start
     lines_join(text, middle, start)
-    one_more_line(text, start, end - 1)
-    one_more_line(text[middle..], start - middle, end - 1 - middle)
-    prove text[middle..][..end - middle] == text[middle..end]
-      and text[middle..][..start - middle] == text[middle..start]
-    prove text[middle..][start - middle..end - 1 - middle] == text[start..end - 1]
   }
 }

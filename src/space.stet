@@ -73,9 +73,7 @@ pub fn Bounds.around(specks: [Vector]) -> Bounds {
   claim every speck in specks { result.has(speck) }
 
   var low = specks.first() else [0; 3], high = low
-  for at, speck in specks {
-    invariant every done in specks[..at] { Bounds { low, high }.has(done) }
-
+  for speck in specks {
     low = per_axis(axis => min(low[axis], speck[axis]))
     high = per_axis(axis => max(high[axis], speck[axis]))
   }
@@ -129,8 +127,6 @@ pub fn standard_order(specks: [Vector]) -> List<Int> {
 
   // Usually a speck and its index fit in one word, and words sort several times as fast.
   prove every index, speck in specks { packing.holds(speck, index) } by {
-    fits_width(u64(index), u64(specks.size))
-    fits_width(distance_up(bounds.low[0], speck[0]), bounds.extent(0))
     fits_width(distance_up(bounds.low[1], speck[1]), bounds.extent(1))
     fits_width(distance_up(bounds.low[2], speck[2]), bounds.extent(2))
   }
@@ -169,10 +165,6 @@ fn order_by_words(specks: [Vector], packing: Packing) -> List<Int> {
   numbers.sort_u64s(edit words)
   prove every word in words {
     0 <= packing.index_in(word) < specks.size and unsorted[packing.index_in(word)] == word
-  }
-
-  prove every j in 0..words.size {
-    every i in 0..j { words[i] != words[j] }
   }
 
   prove every j in 0..words.size {

@@ -70,7 +70,6 @@ pub fn Unpacker.advance(edit self, bytes: [u8]) {
 
   change = Delta.read(bytes, @frame.specks.size)
   spec (past, step) = (@memory(), change.step())
-  prove Head.read(bytes) returns head and step == Step.of(bytes, head, @frame.specks.size)
   var specks = List<Vector>(), slips = List<Velocity>()
   if change.motion is some(motion) {
     @field = @field.updated(motion.update)

@@ -59,11 +59,7 @@ pub fn unpack(
     (past.field, past.carry) = (take known.field, known.carry)
 
     // Three lists of slips take turns in two: the old ones, the landings, and the predicted ones.
-    for at in 0..past.strips.size {
-      invariant every strip, lead in leads { lead.pairs == (old leads)[strip].pairs }
-
-      past.strips[at].slips = leads[at].aimed.slips.take()
-    }
+    for at in 0..past.strips.size { past.strips[at].slips = leads[at].aimed.slips.take() }
   } else {
     head = Head.read(draft.bytes)
     insist(head.axes == frame.axes and head.predictor is none)
@@ -71,10 +67,11 @@ pub fn unpack(
   }
 
   past.axes = frame.axes
-  spec (movers, position) = (guests_of(landings), reader.position)
-  prove is_moved(earlier, draft.bytes, past.axes, past.field, past.carry, movers, position)
+
+  // So far the bits are known to lead to the landings. What's left is the arrivals and the order.
+  spec movers = guests_of(landings)
+  prove is_moved(earlier, draft.bytes, past.axes, past.field, past.carry, movers, reader.position)
   read_rest(edit reader, draft, leads, landings, frame.keys, has_duplicates, edit past.strips)
-  proof frame_is_unpacked(earlier, draft.bytes, past, movers, position)
   for at, landed in take landings { leads[at].aimed.slips = take landed.slips }
 }
 
@@ -218,12 +215,6 @@ simd fn Landings.read(edit self, runs: Runs, strip: Size) {
     edit departures,
   )
   insist(mark == draft.departure_marks[strip + 1] and (departures.first() else u64(start)) >= start)
-  proof strip_is_ready(runs, strip)
-  prove every j, index in departures {
-    decoding.as_ints(departures)[j] == index
-      and start <= index
-      and every i in 0..j { departures[i] < index }
-  }
 
   stays = key_unpacker.stays_in(departures, 0, start, end - start)
   sources = key_unpacker.indexes_of_set(stays)
@@ -250,7 +241,6 @@ simd fn Landings.read(edit self, runs: Runs, strip: Size) {
       and @errors.size == done
     invariant position
       == meaning.vectors_end(draft.bytes, draft.error_marks[strip], runs.table.code, done)
-    invariant decoding.are_errors(@errors, draft.bytes, draft.error_marks[strip], runs.table.code)
     invariant have_landed(
       guests_from(lead, moves.first, sources[..done], @errors),
       moves.first,
@@ -267,7 +257,6 @@ simd fn Landings.read(edit self, runs: Runs, strip: Size) {
       draft.error_marks[strip],
       runs.table.code,
     )
-    proof guests_go_on(lead, moves.first, sources, @errors, errors[..count])
     land(
       lead,
       moves.first,
@@ -289,10 +278,6 @@ simd fn Landings.read(edit self, runs: Runs, strip: Size) {
   @guests = proof_only(guests_from(lead, moves.first, sources, @errors))
   prove every turn, source in sources { lead.pairs.targets[source] < places.size } by {
     prove places.get(@guests[turn].seat - moves.first) is not none
-  }
-
-  prove every source, target in lead.pairs.targets {
-    if target < places.size { sources.has(u32(source)) }
   }
 
   proof sources_have_targets(sources, lead.pairs.targets, moves.first, places.size)
@@ -326,20 +311,8 @@ inline fn land(
     insist(target < places.size)
     proof none_differs(differences, aims[source] +% errors[at], places[target])
     differences |= (aims[source] +% errors[at]) ^ places[target]
-    prove more[at] == Guest {
-      speck: Speck {
-        key: aims[source] +% errors[at],
-        slip: winds.landed(rests[source], errors[at]),
-      },
-      seat: first + target,
-    }
-
-    proof if differences == 0 {
-      one_more_lands(earlier + more[..at], more[at], first, places, slips)
-    }
 
     slips[target] = winds.landed(rests[source], errors[at]) +% keys.zero
-    prove earlier + more[..at + 1] == earlier + more[..at] + [more[at]]
   }
 
   insist(differences == 0)
@@ -414,7 +387,6 @@ fn take_turns(leads: [Lead], landings: [Landings], arrivals: [Arrivals], frame: 
   for done, landed in landings {
     invariant turns.are_kept(frame) and turns.seats == seats_of(guests_of(landings[..done]))
 
-    prove landings[..done + 1] == landings[..done] + [landed]
     if not turns.add(landed.first, leads[done].pairs.targets, landed.slips.size, frame) {
       return false
     }
@@ -424,7 +396,6 @@ fn take_turns(leads: [Lead], landings: [Landings], arrivals: [Arrivals], frame: 
     invariant turns.are_kept(frame)
       and turns.seats == seats_of(guests_of(landings) + arrivals_of(arrivals[..done], frame))
 
-    prove arrivals[..done + 1] == arrivals[..done] + [part]
     prove seats_of(guests_in(part, frame)) == seats_below(part.first, part.indexes, 1 << 32)
     if not turns.add(part.first, part.indexes, 1 << 32, frame) { return false }
   }
@@ -441,15 +412,10 @@ fn Turns.add(edit self, first: Size, indexes: [u32], limit: Size, frame: [Key]) 
     @are_kept(frame) and @seats == (old @seats) + seats_below(first, indexes, limit)
   }
 
-  for done, index in indexes {
-    invariant @are_kept(frame)
-      and @seats == (old @seats) + seats_below(first, indexes[..done], limit)
-
-    prove indexes[..done + 1] == indexes[..done] + [index]
+  for index in indexes {
     if index >= limit { continue }
     at = first + index
     if at > 0 and frame[at - 1] == frame[at] and not @is_placed[at - 1] { return false }
-    proof one_more_turn(@seats, at, frame)
     @is_placed[at] = true
     @seats = proof_only(@seats + [at])
   }
@@ -481,13 +447,6 @@ fn fill(
   count = strips.size
   var are_filled = List.filled(count, false)
   parallel.each_index(count, share => {
-    invariant every done in 0..share {
-      if are_filled[done] {
-        has_arrived(draft, done, layout, frame)
-          and is_share(strips[done], done, count, frame, has_duplicates, guests)
-      }
-    }
-
     (first, end) = (bound(frame.size, share, count), bound(frame.size, share + 1, count))
     keys.reuse(edit strips[share].keys, end - first, 0)
     strips[share].keys.copy_from(frame[first..end])
@@ -513,13 +472,7 @@ simd fn all_differ(frame: [Key], first: Size, end: Size) -> Bool {
   }
 
   var do_differ = true
-  for at in max(first, 1)..end {
-    invariant if do_differ {
-      every done in max(first, 1)..at { frame[done - 1] != frame[done] }
-    }
-
-    do_differ &= frame[at - 1] != frame[at]
-  }
+  for at in max(first, 1)..end { do_differ &= frame[at - 1] != frame[at] }
 
   do_differ
 }
@@ -570,9 +523,6 @@ simd fn gather(
 
     if part.end <= first or part.first >= end { continue }
     for index in part.indexes {
-      invariant slips.size == end - first + 1 and are_seated(slips[..end - first], first, guests)
-
-      prove is_seated(keys.zero, part.first + index, guests)
       slips[Int(min(u64.wrap(part.first + index - first), u64(end - first)))] = keys.zero
     }
   }
@@ -583,27 +533,16 @@ simd fn gather(
 
     (from, to) = (max(first, landed.first), min(end, landed.first + landed.slips.size))
     if from >= to { continue }
-    spec before = slips
     merge(
       edit slips[from - first..to - first],
       landed.slips[from - landed.first..to - landed.first],
     )
-    prove every at in from..to { is_seated(slips[at - first], at, guests) } by {
-      prove slips[at - first] == before[at - first] | landed.slips[at - landed.first]
-      seats_merge(before[at - first], landed.slips[at - landed.first], at, guests)
-    }
-
-    prove every at, slot in slips { is_seated(slot, first + at, guests) } by {
-      prove from <= first + at < to or slot == before[at]
-    }
   }
 
   // A speck that nothing led to is left with a slip that isn't tame.
   spec slots = slips
   var are_tame = true
   for at in 0..slips.size {
-    invariant slips.size == slots.size
-      and every left in at..slips.size { slips[left] == slots[left] }
     invariant every done in 0..at {
       slips[done] +% keys.zero == slots[done] and if are_tame { winds.is_tame(slips[done]) }
     }

@@ -53,7 +53,6 @@ pub fn ErrorTable.new(code: VectorCode, count: Size) -> ErrorTable {
       invariant entries.size == 1 << bits
         and 0 <= at < 2 << max_table_bits
         and meaning.agree(u64(at), u64(first), length)
-      invariant every other, entry in entries { is_entry(entry, other, bits, errors, code) }
 
       proof same_low_bits(u64(at), u64(first), code)
       entries[at] = own
@@ -104,7 +103,6 @@ pub simd fn ErrorTable.read(self, bytes: [u8], start: Size, edit errors: [Offset
   var position = start, at = 0
   while at < errors.size {
     invariant 0 <= at <= errors.size and are_errors(errors[..at], bytes, start, @code)
-    invariant position == meaning.vectors_end(bytes, start, @code, at)
 
     while at + 4 <= errors.size and position / 8 + 8 <= bytes.size {
       invariant 0 <= at <= errors.size and are_errors(errors[..at], bytes, start, @code)
@@ -226,7 +224,6 @@ pub simd fn read_cells(
   var position: Int = start.position, cell: Int = start.cell
   place_mask = codes.low_part(u64.max_value(), place_bits)
   for at in 0..items.size {
-    invariant 0 <= position <= 1 << 56 and 0 <= cell <= 1 << 56
     invariant Mark { position, cell } == meaning.mark_after(bytes, start.mark(), place_bits, at)
     invariant are_items(items[..at], bytes, start.mark(), place_bits, last_cell)
 
@@ -359,10 +356,8 @@ pub simd fn Layout.read_arrivals(
   (axes, shifts, corner) = (@code.axes, @shifts(), @corner())
   last_cell = (1 << (axes[0].cell_bits + axes[1].cell_bits + axes[2].cell_bits)) - 1
   end = read_cells(bytes, start, @all_place_bits(), last_cell, edit arrivals)
-  spec items = arrivals
   var are_in_range = true
   for at in 0..arrivals.size {
-    invariant every left in at..arrivals.size { arrivals[left] == items[left] }
     invariant if are_in_range { are_arrivals(arrivals[..at], bytes, start.mark(), @code) }
 
     [x, y, z] = space.per_axis(axis => along(arrivals[at], axes[axis], shifts[axis]))

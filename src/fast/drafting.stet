@@ -102,13 +102,6 @@ pub fn Motion.of(
   // Each core needs to read the claims of other strips, while it edits the rest of its own lead.
   var rivals = List<Pairs>()
   for strip in 0..leads.size {
-    invariant rivals.size == strip
-    invariant every done, rival in rivals {
-      pairing.is_one_to_one(leads[done].pairs.targets, rival.claims, rival.claims.size)
-    }
-
-    invariant every left in strip..leads.size { leads[left].pairs.is_valid() }
-
     rivals.push(Pairs { first: leads[strip].pairs.first, claims: leads[strip].pairs.claims.take() })
   }
 
@@ -122,16 +115,10 @@ pub fn Motion.of(
   )
 
   proof winners_are_one_to_one(rivals, all, leads)
-  spec coded = leads
-  for strip in 0..leads.size {
-    invariant every at, lead in leads {
-      lead.pairs.targets == coded[at].pairs.targets and lead.aimed == coded[at].aimed
-    }
+  for strip in 0..leads.size { leads[strip].pairs.claims = rivals[strip].claims.take() }
 
-    leads[strip].pairs.claims = rivals[strip].claims.take()
-  }
-
-  prove are_one_to_one(all, leads) and are_aimed(leads, past, found.field, found.carry)
+  // Lining up only trades partners that are at the same position, so it keeps both of these.
+  prove are_one_to_one(all, leads)
   prove every strip, moves in all { moves.all_pay(leads[strip], frame.keys, tariff) }
   if has_duplicates { line_up_duplicates(edit all, edit leads, frame.keys) }
   Motion {
@@ -175,10 +162,6 @@ fn code_strips(
       )
     }
 
-    invariant every left in strip..leads.size {
-      leads[left].pairs.targets == (old leads)[left].pairs.targets
-    }
-
     edit lead = leads[strip]
     found.wind.aim(found.carry, past.strips[strip].keys, past.strips[strip].slips, edit lead.aimed)
     all[strip] = Moves.of(rivals, strip, edit lead, past.start_of(strip), frame, tariff)
@@ -215,7 +198,6 @@ fn Moves.of(
   )
   nobody = u32(moves.is_taken.size)
   for done, source in departures {
-    invariant moves.is_taken.size == nobody
     invariant every at, target in targets { target == nobody or target == granted[at] }
     invariant every earlier in departures[..done] {
       earlier < targets.size and targets[earlier] == nobody
@@ -240,13 +222,7 @@ simd fn Moves.granted(rivals: [Pairs], strip: Size, edit targets: [u32]) -> Move
   claims = rivals[strip].claims[..]
   var is_taken = claims.map(held => held != pairing.unclaimed)
   lost = pairing.lost_claims(rivals, strip)
-  for done, target in lost {
-    invariant is_taken.size == claims.size
-    invariant every source, left in targets {
-      left == claims.size
-        or left == (old targets)[source] and every earlier in lost[..done] { earlier != left }
-    }
-
+  for target in lost {
     is_taken[target] = false
     targets[pairing.source_of(claims[target])] = u32(claims.size)
   }
@@ -278,11 +254,6 @@ fn line_up_duplicates(edit all: [Moves], edit leads: [Lead], frame: [Key]) {
 
   var seats = Seats.of(frame)
   for strip in 0..all.size {
-    invariant seats.frame == frame
-    invariant every left in strip..all.size {
-      all[left] == (old all)[left] and leads[left] == (old leads)[left]
-    }
-
     invariant every left in strip..all.size {
       every source in 0..leads[left].pairs.targets.size {
         seats.may_ask(all[left].partner(leads[left].pairs.targets, source))
@@ -297,16 +268,6 @@ fn line_up_duplicates(edit all: [Moves], edit leads: [Lead], frame: [Key]) {
     }
 
     invariant are_one_to_one(all[..strip], leads[..strip])
-    invariant every done in 0..strip {
-      leads[done].aimed == (old leads)[done].aimed
-        and keeps_places(
-          (old all)[done],
-          (old leads)[done].pairs.targets,
-          all[done],
-          leads[done].pairs.targets,
-          frame,
-        )
-    }
 
     all[strip].line_up(edit leads[strip].pairs.targets, edit seats)
   }
@@ -331,24 +292,17 @@ fn Moves.line_up(edit self, edit targets: [u32], edit seats: Seats) {
 
   @is_taken.fill(false)
   for source in 0..targets.size {
-    invariant @is_taken.size == old @is_taken.size and seats.frame == old seats.frame
     invariant every left in source..targets.size {
       targets[left] == (old targets)[left] and seats.may_ask(@partner(targets, left))
     }
 
     invariant @has_no_rivals(targets[..source])
-    invariant keeps_places(old self, (old targets)[..source], self, targets[..source], seats.frame)
     invariant every done in 0..source {
       partner = @partner(targets, done)
       partner < 0 or seats.is_given(partner) and not (old seats).is_given(partner)
     }
 
     invariant every at in 0..seats.frame.size { seats.is_given(at) or not (old seats).is_given(at) }
-    invariant every at in 0..seats.frame.size {
-      seats.may_ask(at)
-        or not (old seats).may_ask(at)
-        or any done in 0..source { (old self).partner(old targets, done) == at }
-    }
 
     if targets[source] >= @is_taken.size { continue }
     target = u32(seats.next(@first + targets[source]) - @first)

@@ -324,14 +324,6 @@ simd fn find_errors(
 
   for at, target in targets { errors[at] = frame[min(Int(target), frame.size - 1)] }
   for at, target in targets {
-    invariant every done in 0..at {
-      errors[done] == error_of(aims[done], rests[done], targets[done], frame)
-    }
-
-    invariant every left in at..targets.size {
-      errors[left] == frame[min(Int(targets[left]), frame.size - 1)]
-    }
-
     error = errors[at] -% aims[at]
     excess = keys.excess(winds.landed(rests[at], error), keys.diagonal(winds.max_slip))
       | keys.excess(error, keys.diagonal(winds.max_error))
@@ -345,7 +337,6 @@ simd fn code_errors(edit errors: [u64], code: VectorCode, longest: Int) {
   claim every at, written in errors { is_coded(written, (old errors)[at], code, longest) }
 
   for first in 0..errors.size / 16 {
-    invariant every at in 0..16 * first { is_coded(errors[at], (old errors)[at], code, longest) }
     invariant every at in 16 * first..errors.size { errors[at] == (old errors)[at] }
 
     var row = [u64(0); 16]
@@ -372,8 +363,6 @@ inline fn code_row(edit row: [u64; 16], code: VectorCode, longest: Int) {
   }
 
   for k in 0..16 {
-    invariant every done in 0..k { is_coded(written[done], row[done], code, longest) }
-
     joined = u64(x.bits[k])
       | (u64(y.bits[k]) <<% Int(x.lengths[k] & 63))
       | (u64(z.bits[k]) <<% Int(through_y[k] & 63))

@@ -59,7 +59,6 @@ pub fn History.start_of(self, strip: Size) -> Size {
   for at in 0..strip {
     invariant start == specks_in(@strips[..at]).size
 
-    proof one_more_strip(@strips, at)
     start += @strips[at].keys.size
   }
 
@@ -93,7 +92,6 @@ pub fn History.of(past: Unpacker) -> History? {
       and specks_in(strips).map(winds.widened) == past.memory().specks[..start]
 
     end = specks.size * (share + 1) / count
-    prove start <= end <= specks.size
     strips.push(try strip_of(specks[start..end], past.slips[start..end]))
     prove past.memory().specks[..end]
       == past.memory().specks[..start]

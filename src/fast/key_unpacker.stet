@@ -113,12 +113,9 @@ fn deal(
         scale,
         dealt_before(past, change, field, lots, share),
       )
-      prove hands[..share + 1] == earlier + [hands[share]]
     }
   })
 
-  prove dealt_before(past, change, field, lots, strips + lots)
-    == past.memory().unsorted(change.step(), field)
   fits.all(does => does)
 }
 
@@ -190,9 +187,6 @@ simd fn moved(
   }
 
   size = strip.keys.size
-  prove every j, index in motion.departures {
-    step.departures[j] == index and every i in 0..j { motion.departures[i] < index }
-  }
 
   before = motion.departures.partition_point(index => index < start)
   proof memory.stayers_are_counted(step.departures, past.specks.size, start, before)
@@ -210,9 +204,6 @@ simd fn moved(
     sources = indexes_of_set(flags)
     proof sources_are_stayers(sources, flags, step.departures, start + first)
     proof block_is_next(past, step, motion, wind.field, start, start + first, start + end)
-    prove sources.size == stayers(step.departures, start + first, start + end).size
-    prove done + sources.size <= motion.errors.size
-    prove done >= 0
     proof landings_are_general(
       past,
       step,
@@ -266,8 +257,6 @@ inline fn land(
 
   errors = all[done..done + sources.size]
   for at, source in sources {
-    invariant specks == (old specks) + landings(aimed, sources, errors)[..at]
-
     specks.push(Speck {
       key: aimed.keys[source] +% errors[at],
       slip: winds.landed(aimed.slips[source], errors[at]),
@@ -289,10 +278,6 @@ pub inline fn stays_in(departures: [u64], before: Size, start: Size, size: Size)
 
   var stays = List.filled(size, true)
   for next in before..departures.size {
-    invariant stays.size == size and every at, does in stays {
-      does == not decoding.as_ints(departures)[..next].has(start + at)
-    }
-
     if departures[next] >= start + size { break }
     stays[Int(departures[next]) - start] = false
   }
@@ -313,7 +298,6 @@ pub fn KeyUnpacker.settle(
   claim @past.memory().specks.size == earlier.unsorted(step, old @past.field).size
   claim sorting.joined(text) == lines_of(@past.memory().positions(), @past.axes) + ['\n']
 
-  proof hands_are_ready(@hands, @scale, earlier.unsorted(step, @past.field))
   runs = @scale.runs(@hands, key_of)
   @past.strips.truncate(runs.size)
   @past.strips.grow_to(runs.size, Strip {})
@@ -427,7 +411,6 @@ fn settle_run(
       edit strip.slips[done..done + pile.order.size],
     )
     done += pile.order.size
-    prove strip.specks()[..done] == earlier + more
   }
 
   prove done == run.size and strip.specks()[..done] == strip.specks()

@@ -136,8 +136,6 @@ pub inline fn corners_of<T: Plain>(items: [T], key: fn(T) -> Key) -> (Key, Key) 
     }
   }
 
-  proof fields_read_back(low[0], low[1], low[2])
-  proof fields_read_back(high[0], high[1], high[2])
   (offset(low[0], low[1], low[2]), offset(high[0], high[1], high[2]))
 }
 

@@ -84,11 +84,6 @@ pub fn Pairs.pair_up(edit self, aims: [Key], frame: [Key], spread: Survey) {
   var free = Waiting { keys: [], numbers: numbers_below(targets.size) }
   var chains = Chains { heads: [], links: List.filled(targets.size, 0) }
   for round in 0..chances.size {
-    invariant @targets.size == aims.size and @claims.size == targets.size + 1
-    invariant is_one_to_one(@targets, @claims, targets.size)
-    invariant are_waiting(sources.numbers, @targets, targets.size) and keys.is_rising(free.numbers)
-    invariant round > 0 or sources.numbers.size == aims.size and free.numbers.size == targets.size
-
     if sources.numbers.is_empty() or free.numbers.is_empty() { break }
     (source_keys, free_keys) = if round == 0 {
       (aims, targets)
@@ -234,14 +229,11 @@ simd fn Pairs.grant(
   edit claims = @claims[..]
   edit found = @targets[..]
   for at, pick in picks {
-    invariant is_one_to_one(found, claims, nobody)
     invariant every later in at..sources.size { found[sources[later]] == nobody }
-    invariant are_contested(contested, found, nobody)
     invariant every entry in contested {
       every later in at..sources.size { entry.1 < sources[later] }
     }
 
-    proof claim_reads_back(u32(round), sources[at])
     if claims[pick] != unclaimed {
       contested.push((pick, sources[at]))
       continue
@@ -289,11 +281,8 @@ fn Pairs.settle(
   claim is_one_to_one(@targets, @claims, targets.size)
 
   contested.sort_by_int(((pick, _)) => Int(pick))
-  prove are_contested(contested, @targets, targets.size)
   var spare = 0
   for at, (pick, source) in contested {
-    invariant @targets.size == aims.size and @claims.size == targets.size + 1
-    invariant is_one_to_one(@targets, @claims, targets.size)
     invariant every later in at..contested.size { @targets[contested[later].1] == targets.size }
     invariant at == 0 or spare < targets.size
 
@@ -334,8 +323,6 @@ simd fn still_waiting(
     var count = 0
     left.grow_to(numbers.size + 1, 0)
     for at, number in numbers {
-      invariant 0 <= count <= at and left.size == numbers.size + 1
-      invariant are_waiting(left[..count], states, idle)
       invariant every i in 0..count {
         every later in at..numbers.size { left[i] < numbers[later] }
       }
@@ -375,12 +362,6 @@ pub simd fn lost_claims(all: [Pairs], strip: Size) -> List<Size> {
   own = all[strip]
   var lost = List<Size>()
   for rival_strip, rival in all {
-    invariant every earlier in 0..rival_strip {
-      every target in 0..own.claims.size {
-        if loses_to(all, strip, target, earlier) { lost.has(target) }
-      }
-    }
-
     (first, end) = (max(own.first, rival.first), min(own.end(), rival.end()))
     if rival_strip == strip or first >= end { continue }
     mine = own.claims[first - own.first..end - own.first]
@@ -391,11 +372,6 @@ pub simd fn lost_claims(all: [Pairs], strip: Size) -> List<Size> {
     })
 
     more: List<Size> = found.map(at => first - own.first + at)
-    prove every target in 0..own.claims.size {
-      if loses_to(all, strip, target, rival_strip) { more.has(target) }
-    } by {
-      prove found.has(u32(own.first + target - first))
-    }
 
     lost.append(more)
   }

@@ -71,7 +71,6 @@ pub fn parse(text: [u8], start: Size, end: Size, take room: List<Key>) -> Sheet 
       and sheet.is_fit()
       and (sheet.axes is none or at > start)
     invariant if rows.is_whole(text[start..end]) { at <= end and sheet.has_read(text, start, at) }
-    invariant at == start or at > end or text[at - 1] == '\n'
 
     limit = min(at + batch_bytes, min(end, text.size - margin_after))
     var stop = at + 1
@@ -81,7 +80,6 @@ pub fn parse(text: [u8], start: Size, end: Size, take room: List<Key>) -> Sheet 
         spec earlier = sheet
         batch = text[at - margin_before..stop + margin_after]
         if read_batch(batch, axes, edit words, edit sheet.keys) {
-          prove batch[margin_before..batch.size - margin_after] == text[at..stop]
           proof batch_is_added(earlier, sheet, text, start, at, stop)
           at = stop
         }
@@ -94,13 +92,10 @@ pub fn parse(text: [u8], start: Size, end: Size, take room: List<Key>) -> Sheet 
         and not sheet.is_whole
         and sheet.is_fit()
         and (sheet.axes is none or at > start)
-      invariant if rows.is_whole(text[start..end]) { at <= end and sheet.has_read(text, start, at) }
       invariant at == start or at > end or text[at - 1] == '\n'
 
       line_end = at + text[at..end].find_or_end('\n')
-      spec earlier = sheet
       if not sheet.add_line(text[at..line_end]) { return sheet }
-      proof if line_end < end { line_is_added(earlier, sheet, text, start, at, line_end) }
       at = line_end + 1
     }
   }
@@ -119,7 +114,6 @@ fn Sheet.add_line(edit self, line: [u8]) -> Bool {
   found = recording.read_line(line.strip_suffix("\r") else line) catch _ { return false }
   :speck(axes, position) = found else {
     @ends.push(@keys.size)
-    prove @keys[..@keys.size] == @keys and @ends[..@ends.size - 1] == old @ends
     return true
   }
 
@@ -179,17 +173,11 @@ inline fn convert_all(edit words: [u64; max_numbers], count: Size, axes: Axes) -
   // What comes before each number of a group.
   var separators = [each_byte * ' '; group_size]
   for at in 0..group_size {
-    invariant every k, separator in separators {
-      separator == if k < at { separator_at(k, axes) } else { each_byte * ' ' }
-    }
-
     if at % axes == 0 { separators[at] = each_byte * '\n' }
   }
 
   // The last group is filled up with zeros.
   for at in count..count.round_up(group_size) {
-    invariant every k in 0..count { words[k] == (old words)[k] }
-
     words[at] = (separators[at % group_size] >> 8) | (u64('0') << 56)
   }
 
@@ -265,18 +253,11 @@ inline fn collect_words(batch: [u8], edit words: [u64; max_numbers]) -> Size {
   size = batch.size - margin_before - margin_after
   var count = 0
   for start in 0..size by 64 {
-    invariant 0 <= count <= size and are_collected(words[..count], batch, min(start, size))
-
     block = batch[start..start + 72]
     var ends = masks.bitmask_x64(k => block[margin_before + k] <= ' ')
-    proof if size - start < 64 { low_bits_are_kept(ends, size - start) }
     if size - start < 64 { ends &= (u64(1) << (size - start)) - 1 }
     prove every k in 0..64 {
       has_bit(ends, k) == (start + k < size and batch[margin_before + start + k] <= ' ')
-    }
-
-    prove every at in start..reached(ends, start, size) { batch[margin_before + at] > ' ' } by {
-      prove not has_bit(ends, at - start)
     }
 
     proof no_gaps_between(batch, start, reached(ends, start, size))
@@ -290,7 +271,6 @@ inline fn collect_words(batch: [u8], edit words: [u64; max_numbers]) -> Size {
       proof_only(batch),
       start,
     )
-    prove words[..count + total] == earlier + words[count..count + 64][..total]
     count += total
   }
 
@@ -337,8 +317,6 @@ inline fn collect_block(
       proof next_gap(before, ends, batch, start, size)
       out[first + k] = block.load_le64(masks.first_set_bit(ends))
       prove out[first + k] == batch.load_le64(start + masks.first_set_bit(ends))
-      prove earlier + out[..min(first + k + 1, marks.count_ones())]
-        == if ends == 0 { before } else { before + [out[first + k]] }
       ends = masks.clear_first_set_bit(ends)
     }
 
@@ -373,7 +351,6 @@ inline fn convert(edit numbers: [u64; 8], separators: [u64; 8], edit faults: [u6
 
   sizes = decimal_values(digits)
   for k in 0..8 {
-    invariant every left in k..8 { numbers[left] == (old numbers)[left] }
     invariant every done in 0..k {
       if faults[done] == 0 {
         is_converted((old numbers)[done], separators[done], numbers[done])

@@ -31,9 +31,6 @@ pub simd fn Printer.add_lines(edit self, specks: [Key], axes: Axes, edit text: L
 
   var first = 0
   while first < specks.size {
-    invariant 0 <= first <= specks.size
-      and text == old text + lines_of(specks[..first].map(keys.position), axes)
-
     block = specks[first..min(first + block_size, specks.size)]
     for row in 0..(block.size + 7) / 8 {
       invariant every at in 0..min(8 * row, block.size) { @has_line(at, block[at], axes) }
@@ -46,8 +43,6 @@ pub simd fn Printer.add_lines(edit self, specks: [Key], axes: Axes, edit text: L
 
     size = if axes == 3 { @join_columns(block, 3) } else { @join_columns(block, 2) }
     text.extend(@text[..size])
-    prove specks[..first + block.size].map(keys.position)
-      == specks[..first].map(keys.position) + block.map(keys.position)
     first += block.size
   }
 }
@@ -76,13 +71,10 @@ inline fn Printer.join_columns(edit self, block: [Key], axes: Axes) -> Size {
   var size = 0
   for at in 0..block.size {
     invariant @columns == old @columns and 0 <= size <= longest_line * at
-    invariant @text[..size] == lines_of(block.map(keys.position)[..at], axes)
 
-    spec before = @text[..size]
     add_word(@columns[0], at, edit @text, edit size)
     add_word(@columns[1], at, edit @text, edit size)
     if axes == 3 { add_word(@columns[2], at, edit @text, edit size) }
-    prove @text[..size] == before + line_of(keys.position(block[at]), axes)
   }
 
   size
@@ -94,7 +86,6 @@ inline fn add_word(column: Column, at: Size, edit text: [u8], edit size: Int) {
     and text[..size] == (old text)[..old size] + column.text_at(at)
 
   text.store_le64(size, column.words[at])
-  prove every k in 0..8 { text[size + k] == byte_of(column.words[at], k) }
   size += column.sizes[at]
 }
 
@@ -109,16 +100,6 @@ inline fn spell(specks: [Key; 8], axis: Axis, separator: u8, at: Size, edit colu
 
   digits = digits_of(specks, axis)
   for k in 0..8 {
-    invariant every line in 0..at {
-      column.words[line] == (old column).words[line]
-        and column.sizes[line] == (old column).sizes[line]
-    }
-
-    invariant every line in at..at + k {
-      (column.words[line], column.sizes[line])
-        == spelled(keys.coordinate(specks[line - at], axis), separator)
-    }
-
     (column.words[at + k], column.sizes[at + k]) =
       word_of(digits.load_le64(8 * k), keys.coordinate(specks[k], axis) < 0, separator)
   }

@@ -40,8 +40,6 @@ pub fn Seats.of(frame: [Key]) -> Seats {
 
   var firsts = List.filled(frame.size, u32(0))
   for at in 0..frame.size {
-    invariant firsts.size == frame.size and are_firsts(firsts[..at], frame)
-
     firsts[at] = if at > 0 and frame[at - 1] == frame[at] { firsts[at - 1] } else { u32(at) }
   }
 
@@ -65,7 +63,6 @@ pub inline fn Seats.next(edit self, at: Size) -> Size {
 
   first = @firsts[at]
   seat = Int(first) + @counts[first]
-  prove seat <= @kept[at] and @firsts[seat] == first
   @counts[first] += 1
   @kept = proof_only(
     @kept.map(other => if other == seat { @kept[at] } else { other }).with_item_at(at, -1)

@@ -132,9 +132,6 @@ pub fn Scale.runs<T: Plain>(self, hands: [Hand<T>], key: fn(T) -> Key) -> List<R
     invariant runs.size == share - 1
       and first == start_of(runs, runs.size)
       and (share <= count or first == @buckets)
-    invariant every at, run in runs {
-      run.first == start_of(runs, at) and @is_run(run, given_to(hands), key)
-    }
 
     var end = first, high = @buckets
     while end < high {
@@ -146,7 +143,6 @@ pub fn Scale.runs<T: Plain>(self, hands: [Hand<T>], key: fn(T) -> Key) -> List<R
     }
 
     through = items_before(self, hands, key, end)
-    prove done <= through
     runs.push(Run { first, end, size: through - done })
     (first, done) = (end, through)
   }
@@ -168,7 +164,6 @@ fn items_before<T: Plain>(
   for at, hand in hands {
     invariant count == _scale.count_before(given_to(hands[..at]), _key, bucket)
 
-    proof one_more_hand(hands, at)
     count += hand.starts[bucket]
   }
 
@@ -313,15 +308,9 @@ inline fn break_ties<T: Plain>(pile: [T], key: fn(T) -> Key, mask: u32, edit ord
 
     spec was = order
     if end - start > 1 { sort_plainly(pile, key, mask, edit order[start..end]) }
-    prove is_order(pile.map(key), order[start..end], mask)
     prove every tied in order[start..end] { was[start..end].has(tied) }
     prove every tied in order[start..end] {
       (old order)[start..].has(tied) and tied | mask == was[start] | mask
-    }
-
-    prove every left in (old order)[end..] { was[start] | mask < left | mask }
-    prove every done in order[..start] {
-      every tied in order[start..end] { key(pile[done & mask]) < key(pile[tied & mask]) }
     }
 
     start = end
@@ -334,7 +323,6 @@ inline fn sort_plainly<T: Plain>(pile: [T], key: fn(T) -> Key, mask: u32, edit o
   claim is_order(pile.map(key), order, mask) and is_permutation(order, old order)
 
   order.sort_by(rank => (key(pile[rank & mask]), rank & mask))
-  prove are_indexes(pile.size, order, mask)
 }
 
 // Sets `sorted` to the keys of all the lists, in order. Each list is left in some other order.
@@ -428,6 +416,5 @@ fn Run.sort_into(self, scale: Scale, hands: [Hand<Key>], edit sorted: [Key]) {
     edit out = sorted[done..done + pile.order.size]
     for at, index in pile.order { out[at] = pile.items[index] }
     done += pile.order.size
-    prove sorted[..done] == earlier + more
   }
 }

@@ -85,22 +85,13 @@ pub fn Winds.of(field: Field) -> Winds? {
     if lattice.counts[axis] - 1 > max_extent >> lattice.spacing_bits { return none }
   }
 
-  prove is_near_keys(lattice)
-
   // Beyond the far sides, any speed in the field's range will do, since it has no weight.
   y_step = lattice.counts[2]
   x_step = y_step * lattice.counts[1]
   var fastest = 0
-  for node, [x, y, z] in field.nodes {
-    invariant 0 <= fastest and every done in field.nodes[..node] {
-      every speed in done { -fastest <= speed <= fastest }
-    }
-
-    fastest = max(max(fastest, x.abs()), max(y.abs(), z.abs()))
-  }
+  for [x, y, z] in field.nodes { fastest = max(max(fastest, x.abs()), max(y.abs(), z.abs())) }
 
   if fastest > max_speed { return none }
-  prove 0 < x_step <= field.nodes.size and y_step <= x_step
   var speeds = field.nodes.map(velocity => [
     i32.wrap(velocity[0]),
     i32.wrap(velocity[1]),
@@ -108,9 +99,6 @@ pub fn Winds.of(field: Field) -> Winds? {
     0,
   ])
   speeds.grow_by(x_step + y_step + 1, [0; 4])
-  prove every node, lanes in speeds {
-    every axis in 0..3 { lanes[axis] == field.speed(node, axis) }
-  }
 
   squares = List.filled_by(field.nodes.size + 1, node => {
     square_of(
@@ -174,11 +162,6 @@ pub inline fn locate(lattice: Lattice, specks: [Key], edit cells: Cells) {
     })
 
     node = ((x >> shift) *% counts[1] +% (y >> shift)) *% counts[2] +% (z >> shift)
-    prove if is_near_keys(lattice) {
-      x == depth_of(lattice, key, 0)
-        and y == depth_of(lattice, key, 1)
-        and z == depth_of(lattice, key, 2)
-    }
 
     proof if is_near_keys(lattice) { spot_is_found(lattice, key, x, y, z) }
     cells.nodes[at] = u32.wrap(node)
@@ -221,7 +204,6 @@ pub simd fn Winds.aim(self, carry: Carry, specks: [Key], slips: [Offset], edit a
   var cells = Cells {}, winds = [i32(0); 4 * block_size], first = 0
   while first < specks.size {
     invariant 0 <= first <= specks.size and aimed.keys.size == aimed.slips.size == specks.size
-    invariant every node in cells.nodes { node < @field.nodes.size }
     invariant every at in 0..first {
       aimed.keys[at] == aim_of(@field, carry, specks[at], slips[at])
         and aimed.slips[at] == rest_of(@field, carry, specks[at], slips[at])
@@ -279,16 +261,7 @@ inline fn blend_cells(
     }
 
     row = blend_four(squares, cells, four, bits, is_steep)
-    spec before = winds
-    for k in 0..16 {
-      invariant every at in 0..16 * four { winds[at] == before[at] }
-      invariant every at in 0..k { winds[16 * four + at] == row[at] }
-
-      winds[16 * four + k] = row[k]
-    }
-
-    prove every at in 0..4 * four { wind_in(winds, at) == wind_in(before, at) }
-    prove every speck in 0..4 { wind_in(winds, 4 * four + speck) == wind_in(row, speck) }
+    for k in 0..16 { winds[16 * four + k] = row[k] }
   }
 }
 
@@ -358,13 +331,7 @@ inline fn blend_face(squares: [Row], cells: Cells, at: Size, bits: Int, is_steep
   node = Int(cells.nodes[at])
   (far, near, z) = (squares[node + 1], squares[node], cells.z[at])
   var face: Row = [0; 16]
-  for k in 0..16 {
-    invariant every done in 0..k {
-      face[done] == blend(near[done], far[done], z, bits, is_steep)
-    }
-
-    face[k] = blend(near[k], far[k], z, bits, is_steep)
-  }
+  for k in 0..16 { face[k] = blend(near[k], far[k], z, bits, is_steep) }
 
   face
 }
@@ -444,29 +411,15 @@ inline fn take_steps(
     }
 
     for k in 0..16 {
-      invariant every done in 0..k {
-        (aimed[done], left[done])
-          == stepped(places[done], lags[done], wind_in(winds, 16 * row + done), carry)
-      }
-
-      prove [x[k], y[k], z[k]] == wind_in(winds, 16 * row + k)
       (aimed[k], left[k]) = stepped(places[k], lags[k], [x[k], y[k], z[k]], carry)
     }
 
     for k in 0..16 {
-      invariant every at in 0..16 * row + k {
-        (aims[at], rests[at]) == stepped(specks[at], slips[at], wind_in(winds, at), carry)
-      }
-
       (aims[16 * row + k], rests[16 * row + k]) = (aimed[k], left[k])
     }
   }
 
   for at in specks.size / 16 * 16..specks.size {
-    invariant every done in 0..at {
-      (aims[done], rests[done]) == stepped(specks[done], slips[done], wind_in(winds, done), carry)
-    }
-
     wind = [winds[4 * at], winds[4 * at + 1], winds[4 * at + 2]]
     (aims[at], rests[at]) = stepped(specks[at], slips[at], wind, carry)
   }

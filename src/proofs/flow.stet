@@ -52,6 +52,4 @@ proof fn face_is_blended(field: Field, cell: Cell, node: Int, axis: Int) {
   claim field.on_face(cell, node)[axis] == field.face_speed(node, axis, cell.weights)
 
   prove field.on_edge(cell, node)[axis] == field.edge_speed(node, axis, cell.weights[2])
-  prove field.on_edge(cell, node + cell.steps[1])[axis]
-    == field.edge_speed(node + cell.steps[1], axis, cell.weights[2])
 }

@@ -16,23 +16,12 @@ pub proof fn fewer_agree(a: u64, b: u64, count: Int, fewer: Int) {
 
 pub proof fn shifted_agree(a: u64, b: u64, count: Int, shift: Int) {
   require 0 <= shift <= count < 64, agree(a, b, count)
-  claim agree(a >> shift, b >> shift, count - shift) by { cases shift }
+  claim agree(a >> shift, b >> shift, count - shift)
 }
 
 pub proof fn zeros_agree(a: u64, b: u64, count: Int) {
   require 0 <= count < 64, agree(a, b, count)
-  claim min(a.trailing_zeros(), count) == min(b.trailing_zeros(), count) by { cases count }
-}
-
-proof fn zeros_shift(word: u64, shift: Int) {
-  require 0 <= shift <= word.trailing_zeros(), shift < 64
-  claim if word == 0 {
-    word >> shift == 0
-  } else {
-    (word >> shift).trailing_zeros() == word.trailing_zeros() - shift
-  } by {
-    cases shift
-  }
+  claim min(a.trailing_zeros(), count) == min(b.trailing_zeros(), count)
 }
 
 pub proof fn peek_holds(bytes: [u8], at: Int) {
@@ -87,7 +76,6 @@ pub proof fn zeros_go_on(bytes: [u8], at: Int, skipped: Int) {
     64 - skipped,
   )
   has_zeros(word_at(bytes, at) >> skipped, bytes, at + skipped, 64 - skipped)
-  zeros_shift(word_at(bytes, at), skipped)
 }
 
 pub proof fn has_gamma(word: u64, bytes: [u8], at: Int, count: Int) {
@@ -112,11 +100,7 @@ pub proof fn halves_join(bytes: [u8], at: Int, width: Width) {
   (low, high, word) =
     (low_bits.peek_at(bytes, at), low_bits.peek_at(bytes, at + 32), word_at(bytes, at))
   peek_holds(bytes, at)
-  peek_holds(bytes, at + 32)
   rest_holds(word, bytes, at, 63, 32)
-  fewer_agree(high, word_at(bytes, at + 32), 57, 31)
-  prove agree(high, word >> 32, 31)
-  prove agree(codes.low_part(low, 32) | (high <<% 32), word, 63) by bits
   fewer_agree(whole, word, 63, width)
 }
 

@@ -27,9 +27,7 @@ pub proof fn stayers_are_counted(departures: [Int], size: Int, end: Int, count: 
 
   if end > 0 {
     has_left = count > 0 and departures[count - 1] == end - 1
-    prove departures.has(end - 1) == has_left
     stayers_are_counted(departures, size, end - 1, count - Int(has_left))
-    stayers_join(departures, 0, end - 1, end)
   }
 }
 
@@ -43,9 +41,7 @@ pub proof fn stayers_take_turns(departures: [Int], first: Int, end: Int) {
 
   if first < end {
     stayers_take_turns(departures, first, end - 1)
-    stayers_join(departures, first, end - 1, end)
     stayers_join(departures, 0, first, end - 1)
-    prove stayers(departures, end - 1, end) == if departures.has(end - 1) { [] } else { [end - 1] }
   }
 }
 
@@ -90,15 +86,6 @@ pub proof fn standard_order_sorts(specks: [Speck], order: [Int]) {
   }
 }
 
-proof fn first_is_split_off(specks: [Speck], position: Vector) {
-  require specks.size > 0
-  claim those_at(specks, position)
-    == (if specks[0].position == position { [specks[0]] } else { [] })
-      + those_at(specks[1..], position)
-
-  prove specks == [specks[0]] + specks[1..]
-}
-
 proof fn sorts_agree(one: [Speck], other: [Speck]) {
   require is_in_order(one), is_in_order(other)
   require every position: Vector { those_at(one, position) == those_at(other, position) }
@@ -106,23 +93,8 @@ proof fn sorts_agree(one: [Speck], other: [Speck]) {
   decreases one.size
 
   if one.size > 0 { prove those_at(other, one[0].position).has(one[0]) }
-  if other.size > 0 { prove those_at(one, other[0].position).has(other[0]) }
   if one.size > 0 {
     prove other.has(one[0]) and one.has(other[0])
-    prove one[0].position == other[0].position
-    first_is_split_off(one, one[0].position)
-    first_is_split_off(other, one[0].position)
-    prove those_at(one, one[0].position)[0] == one[0]
-      and those_at(other, one[0].position)[0] == other[0]
-    prove every position: Vector {
-      those_at(one[1..], position) == those_at(other[1..], position)
-    } by {
-      first_is_split_off(one, position)
-      first_is_split_off(other, position)
-      skipped = Int(one[0].position == position)
-      prove those_at(one[1..], position) == those_at(one, position)[skipped..]
-      prove those_at(other[1..], position) == those_at(other, position)[skipped..]
-    }
 
     sorts_agree(one[1..], other[1..])
   }

@@ -4,22 +4,6 @@ part of recording
 proof fn more_are_held(found: [Key], wide: [Vector], specks: [Vector], more: [Key]) {
   require is_permutation(found.map(keys.position) + wide, specks)
   claim is_permutation((found + more).map(keys.position) + wide, specks + more.map(keys.position))
-
-  prove (found + more).map(keys.position) == found.map(keys.position) + more.map(keys.position)
-}
-
-proof fn keys_are_short(lists: [List<Key>]) {
-  require every key in joined(lists) { keys.is_key(key) }
-  claim every list in lists {
-    every key in list { key < 1 << 63 }
-  }
-
-  prove every list in lists {
-    every key in list { key < 1 << 63 }
-  } by {
-    prove joined(lists).has(key)
-    keys.keys_sort_as_positions(key, key)
-  }
 }
 
 proof fn keys_are_in_order(sorted: [Key], found: [Key]) {
@@ -30,9 +14,5 @@ proof fn keys_are_in_order(sorted: [Key], found: [Key]) {
     every i in 0..j {
       not space.comes_before(keys.position(key), keys.position(sorted[i]))
     }
-  } by {
-    keys.keys_sort_as_positions(key, sorted[i])
   }
-
-  prove every key in sorted { found.has(key) }
 }

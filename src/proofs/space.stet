@@ -28,7 +28,6 @@ pub proof fn joined_is_sum(high: u64, low: u64, high_width: BitCount, width: Bit
     and joined(high, low, width) >> width == high
 
   prove joined(high, low, width) >> width == high by bits
-  prove joined(high, low, width) & ((u64(1) <<% width) -% 1) == low by bits
 
   shifts_add(joined(high, low, width), width, high_width)
 }
@@ -47,8 +46,6 @@ pub proof fn joined_sorts(a: u64, x: u64, b: u64, y: u64, high_width: BitCount, 
 
   joined_is_sum(a, x, high_width, width)
   joined_is_sum(b, y, high_width, width)
-  prove if a < b { (a + 1) * (1 << width) <= b * (1 << width) }
-  prove if b < a { (b + 1) * (1 << width) <= a * (1 << width) }
 }
 
 proof fn words_sort(packing: Packing, a: Vector, i: Int, b: Vector, j: Int) {
@@ -74,26 +71,14 @@ proof fn words_sort(packing: Packing, a: Vector, i: Int, b: Vector, j: Int) {
   )
 }
 
-proof fn distinct_are_counted_once(indexes: [Int], index: Int) {
-  require every j in 0..indexes.size {
-    every i in 0..j { indexes[i] != indexes[j] }
-  }
-
-  claim indexes.count_of(index) == Int(indexes.has(index))
-}
-
 proof fn order_is_permutation(specks: [Vector], order: [Int]) {
   require is_standard_order(specks, order)
   claim is_permutation(order.map(index => specks[index]), specks)
 
   all = range_list(0, specks.size)
   pigeonhole_in_range(order, index => index, 0, specks.size)
-  prove every index in all { order.has(index) }
   prove every index in order { all.has(index) } by { prove all[index] == index }
-  prove every index in order + all { order.count_of(index) == 1 and all.count_of(index) == 1 } by {
-    distinct_are_counted_once(order, index)
-    distinct_are_counted_once(all, index)
-  }
+  prove every index in order + all { order.count_of(index) == 1 and all.count_of(index) == 1 }
 
   permutation_map(order, all, index => specks.get(index) else [0; 3])
   prove all.map(index => specks.get(index) else [0; 3]) == specks

@@ -72,20 +72,6 @@ proof fn none_differs(differences: u64, a: u64, b: u64) {
   claim (differences | (a ^ b) == 0) == (differences == 0 and a == b) by bits
 }
 
-proof fn one_more_lands(guests: [Guest], guest: Guest, first: Int, places: [Key], slots: [Key]) {
-  require have_landed(guests, first, places, slots),
-    slots.size == places.size,
-    places.get(guest.seat - first) == guest.speck.key
-  claim have_landed(
-    guests + [guest],
-    first,
-    places,
-    slots.with_item_at(guest.seat - first, guest.speck.slip +% keys.zero),
-  )
-
-  prove (guests + [guest]).has(guest) and every other in guests { (guests + [guest]).has(other) }
-}
-
 spec fn Landings.is_fit(self, frame: [Key]) -> Bool {
   @count == @guests.size
     and (every guest in @guests { is_guest(guest, frame) })
@@ -120,14 +106,8 @@ proof fn sources_have_targets(sources: [u32], targets: [u32], first: Size, limit
   if targets.size > 0 {
     last = targets.size - 1
     earlier = if targets[last] < limit { sources[..sources.size - 1] } else { sources }
-    prove if targets[last] < limit {
-      sources[sources.size - 1] == last and sources == earlier + [u32(last)]
-    }
 
     sources_have_targets(earlier, targets[..last], first, limit)
-    prove targets == targets[..last] + [targets[last]]
-    prove earlier.map(source => first + targets[..last][source])
-      == earlier.map(source => first + targets[source])
   }
 }
 
@@ -196,18 +176,6 @@ proof fn strip_is_ready(runs: Runs, strip: Int) {
   require runs.is_ready(), 0 <= strip < runs.leads.size
   claim key_unpacker.is_part(runs.past.strips[strip], runs.starts[strip], runs.past.memory())
   claim runs.starts[strip + 1] == runs.starts[strip] + runs.past.strips[strip].keys.size
-
-  history.one_more_strip(runs.past.strips, strip)
-}
-
-proof fn guests_go_on(lead: Lead, first: Int, sources: [u32], errors: [Offset], more: [Offset]) {
-  spec (done, end) = (errors.size, errors.size + more.size)
-
-  require end <= sources.size
-
-  claim guests_from(lead, first, sources[..end], errors + more)
-    == guests_from(lead, first, sources[..done], errors)
-      + guests_from(lead, first, sources[done..end], more)
 }
 
 proof fn guests_are_general(runs: Runs, strip: Int, sources: [u32], errors: [Offset]) {
@@ -255,6 +223,12 @@ proof fn guests_are_general(runs: Runs, strip: Int, sources: [u32], errors: [Off
       slip: winds.landed(runs.leads[strip].aimed.slips[source], errors[turn]),
     }
 
+    prove runs.landing(start + source, errors[turn]) == memory.landing(
+      winds.widened(specks[source]),
+      runs.motion.wind.field,
+      runs.motion.carry,
+      keys.displacement(errors[turn]),
+    )
     key_unpacker.one_landing(
       runs.motion.wind,
       runs.motion.carry,
@@ -304,17 +278,6 @@ proof fn departures_go_on(
     == meaning.mark_after(bytes, middle, place_bits, more.size)
 
   meaning.marks_go_on(bytes, start, place_bits, indexes.size, more.size)
-  prove every at, index in indexes + more {
-    index == meaning.item_before(
-      bytes,
-      meaning.mark_after(bytes, start, place_bits, at + 1),
-      place_bits,
-    )
-  } by {
-    if at >= indexes.size {
-      meaning.marks_go_on(bytes, start, place_bits, indexes.size, at + 1 - indexes.size)
-    }
-  }
 }
 
 proof fn same_stayers(one: [Int], other: [Int], first: Int, end: Int) {
@@ -322,12 +285,7 @@ proof fn same_stayers(one: [Int], other: [Int], first: Int, end: Int) {
   claim stayers(one, first, end) == stayers(other, first, end)
   decreases end - first
 
-  if first < end {
-    same_stayers(one, other, first, end - 1)
-    memory.stayers_join(one, first, end - 1, end)
-    memory.stayers_join(other, first, end - 1, end)
-    prove range_list(end - 1, end) == [end - 1]
-  }
+  if first < end { same_stayers(one, other, first, end - 1) }
 }
 
 proof fn stayers_go_on(departures: [Int], more: [Int], middle: Int, end: Int) {
@@ -389,7 +347,6 @@ proof fn one_more_run(
     runs.place_bits,
   )
   errors_go_on(errors, next.errors, runs.draft.bytes, runs.draft.error_marks[0], runs.table.code)
-  prove decoding.as_ints(departures + next.departures) == indexes + more
   stayers_go_on(indexes, more, middle, end)
   landed_go_on(runs, stayers(indexes, 0, middle), errors, stayers(more, middle, end), next.errors)
   prove widened(guests + next.guests) == widened(guests) + widened(next.guests)
@@ -420,7 +377,6 @@ proof fn runs_join(runs: Runs, landings: [Landings]) {
   if landings.size > 0 {
     (earlier, last) = (landings[..landings.size - 1], landings[landings.size - 1])
     runs_join(runs, earlier)
-    strip_is_ready(runs, earlier.size)
     one_more_run(
       runs,
       earlier.size,
@@ -429,10 +385,6 @@ proof fn runs_join(runs: Runs, landings: [Landings]) {
       guests_of(earlier),
       last,
     )
-    prove landings == earlier + [last]
-    prove departures_of(landings) == departures_of(earlier) + last.departures
-      and errors_of(landings) == errors_of(earlier) + last.errors
-    prove guests_of(landings) == guests_of(earlier) + last.guests
   }
 }
 
@@ -468,9 +420,6 @@ proof fn landed_are_moved(runs: Runs, step: Step, errors: [Offset]) {
   claim past.moved(step, runs.motion.field, 0, past.specks.size) == runs.landed(sources, errors)
 
   memory.stayers_take_turns(step.departures, 0, past.specks.size)
-  prove every turn, source in sources {
-    past.landing_of(step, runs.motion.field, source) == runs.landing(source, errors[turn])
-  }
 }
 
 proof fn motion_is_read(runs: Runs, landings: [Landings], head: Head) {
@@ -500,7 +449,6 @@ proof fn motion_is_read(runs: Runs, landings: [Landings], head: Head) {
     (decoding.as_ints(departures_of(landings)), errors_of(landings), past.specks.size)
   prove runs.starts[0] == 0 and runs.starts[landings.size] == size
   memory.stayers_are_counted(departures, size, size, departures.size)
-  prove departures.size == meaning.gamma_at(bytes, count_at)
   prove departures == head.departures(bytes) and meaning.departures_end(bytes, head.end) == code_at
   prove every at, error in errors {
     keys.displacement(error)
@@ -512,8 +460,6 @@ proof fn motion_is_read(runs: Runs, landings: [Landings], head: Head) {
   }
 
   prove errors.map(keys.displacement) == head.errors(bytes, errors.size)
-  prove step.departures == departures
-    and step.errors == errors.map(error => memory.Error { by: keys.displacement(error) })
   landed_are_moved(runs, step, errors)
   prove step.arrivals
     == meaning.arrivals_at(bytes, runs.draft.error_marks[landings.size]).map(memory.arrived)
@@ -550,14 +496,6 @@ spec fn has_arrived(draft: Draft, share: Int, layout: Layout?, frame: [Key]) -> 
     }
 }
 
-proof fn arrival_is_sound(key: Key) {
-  require keys.is_key(key)
-  claim key_unpacker.is_sound(Speck { key, slip: 0 })
-    and winds.widened(Speck { key, slip: 0 }) == memory.arrived(keys.position(key))
-
-  prove winds.velocity_of(0) == [0; 3] and keys.is_offset(0, winds.max_slip)
-}
-
 proof fn arrivals_join(draft: Draft, layout: Layout, frame: [Key], count: Int) {
   require 0 <= count <= draft.arrivals.size,
     count < draft.arrival_marks.size,
@@ -581,7 +519,6 @@ proof fn arrivals_join(draft: Draft, layout: Layout, frame: [Key], count: Int) {
       (arrivals_of(draft.arrivals[..count - 1], frame), guests_in(draft.arrivals[count - 1], frame))
     prove draft.arrivals[..count] == draft.arrivals[..count - 1] + [draft.arrivals[count - 1]]
       and has_arrived(draft, count - 1, layout, frame)
-    prove arrivals_of(draft.arrivals[..count], frame) == earlier + more
     meaning.marks_go_on(draft.bytes, start, layout.code.price() - 1, earlier.size, more.size)
     prove every at, guest in more {
       is_guest(guest, frame)
@@ -589,15 +526,6 @@ proof fn arrivals_join(draft: Draft, layout: Layout, frame: [Key], count: Int) {
           == memory.arrived(meaning.nth_arrival(draft.bytes, start, layout.code, earlier.size + at))
     } by {
       meaning.marks_go_on(draft.bytes, start, layout.code.price() - 1, earlier.size, at + 1)
-      arrival_is_sound(guest.speck.key)
-    }
-
-    prove every at, guest in earlier + more {
-      is_guest(guest, frame)
-        and winds.widened(guest.speck)
-          == memory.arrived(meaning.nth_arrival(draft.bytes, start, layout.code, at))
-    } by {
-      if at >= earlier.size { prove guest == more[at - earlier.size] }
     }
   }
 }
@@ -645,13 +573,6 @@ spec fn are_seated(slots: [Key], first: Int, guests: [Guest]) -> Bool {
 
 spec fn is_slip_at(slip: Offset, at: Int, guests: [Guest]) -> Bool {
   winds.is_tame(slip) and is_seated(slip +% keys.zero, at, guests)
-}
-
-proof fn seats_merge(one: Key, other: Key, at: Int, guests: [Guest]) {
-  require is_seated(one, at, guests), is_seated(other, at, guests)
-  claim is_seated(one | other, at, guests)
-
-  if one != 0 and other != 0 and have_own_seats(guests) { prove one == other }
 }
 
 spec fn are_among(landings: [Landings], arrivals: [Arrivals], guests: [Guest]) -> Bool {
@@ -742,8 +663,6 @@ proof fn strips_are_frame(
 
   if done > 0 {
     strips_are_frame(strips, done - 1, frame, has_duplicates, guests)
-    history.one_more_strip(strips, done - 1)
-    prove is_share(strips[done - 1], done - 1, strips.size, frame, has_duplicates, guests)
   }
 }
 
@@ -765,12 +684,6 @@ spec fn Turns.are_kept(self, frame: [Key]) -> Bool {
     }
 }
 
-proof fn one_more_turn(seats: [Int], seat: Int, frame: [Key]) {
-  require are_in_turn(seats, frame),
-    if 0 < seat < frame.size and frame[seat - 1] == frame[seat] { seats.has(seat - 1) }
-  claim are_in_turn(seats + [seat], frame)
-}
-
 // For each seat, the first guest who has it.
 spec fn order_of(seats: [Int]) -> [Int] {
   range_list(0, seats.size).map(at => seats.find(at) else 0)
@@ -784,26 +697,7 @@ proof fn seats_are_own(seats: [Int]) {
   claim every at, index in order { 0 <= index < seats.size and seats[index] == at }
   claim every index, seat in seats { 0 <= seat < seats.size and order[seat] == index }
 
-  prove every at, index in order { 0 <= index < seats.size and seats[index] == at }
   pigeonhole_in_range(order, index => index, 0, seats.size)
-  prove every index in 0..seats.size { order.has(index) }
-}
-
-proof fn ties_rise(order: [Int], frame: [Key], i: Int, j: Int) {
-  require order.size == frame.size,
-    keys.are_in_order(frame),
-    0 <= i < j < frame.size,
-    frame[i] == frame[j]
-  require every at in 1..frame.size {
-    if frame[at - 1] == frame[at] { order[at - 1] < order[at] }
-  }
-
-  claim order[i] < order[j]
-  decreases j
-
-  prove frame[j - 1] == frame[j]
-
-  if i < j - 1 { ties_rise(order, frame, i, j - 1) }
 }
 
 proof fn order_is_standard(specks: [memory.Speck], order: [Int], frame: [Key]) {
@@ -824,7 +718,6 @@ proof fn order_is_standard(specks: [memory.Speck], order: [Int], frame: [Key]) {
     }
   } by {
     keys.keys_sort_as_positions(frame[i], frame[j])
-    if frame[i] == frame[j] { ties_rise(order, frame, i, j) }
   }
 
   memory.standard_order_sorts(specks, order)
@@ -839,44 +732,16 @@ proof fn guests_are_sorted(sorted: [Speck], guests: [Guest], frame: [Key]) {
     and every speck in sorted { winds.is_fit(speck) }
 
   (seats, order) = (seats_of(guests), order_of(seats_of(guests)))
-  prove not winds.is_tame(0 -% keys.zero)
   prove every at, speck in sorted {
     speck.slip +% keys.zero != 0 and is_seated(speck.slip +% keys.zero, at, guests)
   }
 
+  // An empty slot isn't tame, so every seat has a guest.
+  prove not winds.is_tame(0 -% keys.zero)
   prove every at in 0..frame.size { seats.has(at) } by { prove sorted[at].slip +% keys.zero != 0 }
   seats_are_own(seats)
   prove have_own_seats(guests)
-  prove every at, speck in sorted { speck == guests[order[at]].speck } by {
-    prove every index, guest in guests {
-      if guest.seat == at { index == order[at] }
-    }
-
-    prove speck.slip +% keys.zero == guests[order[at]].speck.slip +% keys.zero
-  }
-
-  prove every at, speck in sorted { winds.is_fit(speck) } by {
-    prove is_guest(guests[order[at]], frame) and keys.is_in_range(speck.key)
-  }
-
-  prove every at in 1..frame.size {
-    if frame[at - 1] == frame[at] { order[at - 1] < order[at] }
-  } by {
-    prove seats[order[at]] == at
-  }
+  prove every at, speck in sorted { speck == guests[order[at]].speck }
 
   order_is_standard(widened(guests), order, frame)
-  prove order.map(index => widened(guests)[index]) == sorted.map(winds.widened)
-}
-
-proof fn frame_is_unpacked(
-  earlier: Memory,
-  bytes: [u8],
-  past: History,
-  movers: [Guest],
-  position: Int,
-) {
-  require is_moved(earlier, bytes, past.axes, past.field, past.carry, movers, position)
-  require memory.is_sorted_from(past.memory().specks, unsorted(movers, bytes, position))
-  claim earlier.unpacks_to(bytes, past.memory())
 }

@@ -26,9 +26,7 @@ proof fn signed_needs_its_own_bits(a: u64, b: u64, count: Int, order: Width) {
   if signed_in(b, order) is some((_, length)) and length <= count {
     zeros = b.trailing_zeros()
     meaning.zeros_agree(a, b, count)
-    prove a.trailing_zeros() == zeros
     if zeros >= codes.escape { parts_agree(a, b, count, zeros + 1, zeros - codes.escape) }
-    parts_agree(a, b, count, length - order, order)
   }
 }
 
@@ -43,11 +41,9 @@ proof fn error_needs_its_own_bits(a: u64, b: u64, count: Int, code: VectorCode) 
       and signed_in(b, code.orders[0]) is some((_, after_x)) {
     signed_needs_its_own_bits(a, b, count, code.orders[0])
     meaning.shifted_agree(a, b, count, after_x)
-    signed_needs_its_own_bits(a >> after_x, b >> after_x, count - after_x, code.orders[1])
     if signed_in(b >> after_x, code.orders[1]) is some((_, y_length)) {
       after_y = after_x + y_length
       meaning.shifted_agree(a, b, count, after_y)
-      signed_needs_its_own_bits(a >> after_y, b >> after_y, count - after_y, code.orders[2])
     }
   }
 }
@@ -60,7 +56,6 @@ proof fn same_low_bits(at: u64, first: u64, code: VectorCode) {
 
   if error_in(first, code) is some((_, length)) and meaning.agree(at, first, length) {
     error_needs_its_own_bits(at, first, length, code)
-    prove meaning.agree(at +% (u64(1) << length), at, length) by { cases length }
   }
 }
 
@@ -78,14 +73,8 @@ proof fn signed_is_read(word: u64, bytes: [u8], at: Int, count: Int, order: Widt
     if zeros >= codes.escape {
       meaning.zeros_go_on(bytes, at, codes.escape)
       meaning.has_fixed(word, bytes, at, count, zeros + 1, zeros - codes.escape)
-      prove meaning.zeros_at(bytes, at + codes.escape) == zeros - codes.escape
-      prove meaning.gamma_at(bytes, at + codes.escape)
-        == (1 << (zeros - codes.escape))
-          - 1
-          + codes.low_part(word >> (zeros + 1), zeros - codes.escape)
     }
 
-    prove meaning.high_end(bytes, at) == at + length - order
     meaning.has_fixed(word, bytes, at, count, length - order, order)
   }
 }
@@ -100,11 +89,9 @@ proof fn error_is_read(word: u64, bytes: [u8], at: Int, count: Int, code: Vector
   if error_in(word, code) is not none and signed_in(word, code.orders[0]) is some((_, after_x)) {
     signed_is_read(word, bytes, at, count, code.orders[0])
     meaning.rest_holds(word, bytes, at, count, after_x)
-    signed_is_read(word >> after_x, bytes, at + after_x, count - after_x, code.orders[1])
     if signed_in(word >> after_x, code.orders[1]) is some((_, y_length)) {
       after_y = after_x + y_length
       meaning.rest_holds(word, bytes, at, count, after_y)
-      signed_is_read(word >> after_y, bytes, at + after_y, count - after_y, code.orders[2])
     }
   }
 }
@@ -120,8 +107,6 @@ proof fn entry_is_read(table: ErrorTable, word: u64, bytes: [u8], at: Int, count
       and at + (entry & 15) == meaning.vector_end(bytes, at, table.code)
 
   index = word & u64(table.entries.size - 1)
-  prove is_entry(entry, Int(index), table.bits, table.errors, table.code)
-  prove meaning.agree(word, index, table.bits) by { cases table.bits }
   error_needs_its_own_bits(word, index, table.bits, table.code)
   error_is_read(word, bytes, at, count, table.code)
 }
@@ -134,10 +119,8 @@ proof fn item_splits(bytes: [u8], mark: Mark, place_bits: Width, cell_bits: Widt
     and holds(item, bytes, mark.position - place_bits, place_bits)
 
   place = meaning.fixed_at(bytes, mark.position - place_bits, place_bits)
-  prove space.is_within(place, place_bits) and space.is_within(u64(mark.cell), cell_bits)
   space.joined_sorts(u64(mark.cell), place, u64(mark.cell), place, cell_bits, place_bits)
   prove space.joined(u64(mark.cell), place, place_bits) == item
-  space.joined_is_sum(u64(mark.cell), place, cell_bits, place_bits)
 }
 
 proof fn along_is_read(item: u64, axis: AxisCode, shifts: Shifts, cell: u64, place: u64) {
@@ -149,10 +132,8 @@ proof fn along_is_read(item: u64, axis: AxisCode, shifts: Shifts, cell: u64, pla
   claim meaning.coordinate_of(axis, cell, place) == axis.origin + along(item, axis, shifts)
 
   own = codes.low_part(cell, axis.cell_bits)
-  prove space.is_within(own, axis.cell_bits) and space.is_within(place, axis.place_bits)
   space.joined_is_sum(own, place, axis.cell_bits, axis.place_bits)
   prove space.joined(own, place, axis.place_bits) < 1 << keys.field_bits
-  prove own == cell & low_bits.low_mask(axis.cell_bits)
 }
 
 proof fn arrival_is_read(layout: Layout, bytes: [u8], mark: Mark, x: Int, y: Int, z: Int) {
@@ -201,8 +182,6 @@ proof fn arrival_is_read(layout: Layout, bytes: [u8], mark: Mark, x: Int, y: Int
     meaning.fixed_at(bytes, start + shifts[2].place, axes[2].place_bits),
   )
   speck: Vector = [axes[0].origin + x, axes[1].origin + y, axes[2].origin + z]
-  prove meaning.arrival_before(bytes, mark, layout.code) == speck
-  keys.offsets_add([axes[0].origin, axes[1].origin, axes[2].origin], [x, y, z])
   prove key == keys.key_at(speck)
   if keys.is_within(speck, keys.max_coordinate) { keys.offset_reads_back(speck) }
 }

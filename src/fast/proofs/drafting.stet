@@ -22,20 +22,6 @@ proof fn winners_are_one_to_one(rivals: [Pairs], all: [Moves], leads: [Lead]) {
   require all.size == leads.size,
     every strip, lead in leads { all[strip].is_won(rivals, strip, lead.pairs.targets) }
   claim are_one_to_one(all, leads)
-
-  prove every a, one in leads {
-    every b, other in leads {
-      every i, mine in one.pairs.targets {
-        every j, theirs in other.pairs.targets {
-          if mine < all[a].is_taken.size and theirs < all[b].is_taken.size {
-            not pairing.loses_to(rivals, a, mine, b)
-              and not pairing.loses_to(rivals, b, theirs, a)
-              and (all[a].first + mine != all[b].first + theirs or a == b and i == j)
-          }
-        }
-      }
-    }
-  }
 }
 
 // Each speck has a partner at the same position as before, or still has none.

@@ -18,8 +18,6 @@ proof fn lane_is_price(error: Offset, axis: keys.Axis, code: VectorCode) {
   }
 
   value = keys.component(error, axis)
-  prove -winds.max_error <= value <= winds.max_error by bits
-  prove folded(lane_of(error, axis)) == leb128.zigzag(value) by bits
   prove leb128.zigzag(value) <= codes.max_short
 }
 
@@ -29,11 +27,7 @@ proof fn lanes_add_up(error: Offset, code: VectorCode) {
     lanes_length(error, code) == code.price(keys.displacement(error))
   }
 
-  if is_small(error) {
-    lane_is_price(error, 0, code)
-    lane_is_price(error, 1, code)
-    lane_is_price(error, 2, code)
-  }
+  if is_small(error) { lane_is_price(error, 0, code) }
 }
 
 proof fn kept_code_is_right(error: Offset, bits: u64, code: VectorCode, longest: Int) {
@@ -48,5 +42,4 @@ proof fn kept_code_is_right(error: Offset, bits: u64, code: VectorCode, longest:
   )
 
   lanes_add_up(error, code)
-  prove length > max_code_bits or length_of(code_of(bits, length)) == length
 }

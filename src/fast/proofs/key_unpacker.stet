@@ -81,8 +81,6 @@ proof fn one_more_is_dealt(
   claim if are_dealt(hands, scale, specks) {
     are_dealt(hands + [hand], scale, specks + hand.given.map(widened))
   }
-
-  prove given_to(hands + [hand]) == given_to(hands) + hand.given
 }
 
 pub proof fn sources_are_stayers(sources: [u32], flags: [Bool], departures: [Int], start: Int) {
@@ -101,7 +99,6 @@ pub proof fn sources_are_stayers(sources: [u32], flags: [Bool], departures: [Int
     prove range_list(start, start + flags.size)[at] == start + at and not departures.has(start + at)
   }
 
-  prove every source in found { wanted.has(source) }
   prove every source in wanted { found.has(source) } by {
     prove flags[source - start] and sources.has(u32(source - start))
   }
@@ -228,15 +225,6 @@ proof fn landings_are_general(
   }
 }
 
-proof fn hands_are_ready(hands: [Hand<Speck>], scale: Scale, specks: [memory.Speck]) {
-  require are_dealt(hands, scale, specks), given_to(hands).size < sorting.max_items
-  claim scale.has_dealt(hands, key_of)
-
-  prove every speck in given_to(hands) { speck.key < 1 << 63 } by {
-    keys.keys_sort_as_positions(speck.key, speck.key)
-  }
-}
-
 proof fn found_by_key(specks: [Speck], position: space.Vector) {
   require are_fit(specks)
   claim memory.those_at(specks.map(widened), position)
@@ -261,8 +249,6 @@ proof fn keys_sort_as_general(sorted: [Speck], specks: [Speck]) {
     every i in 0..j {
       not space.comes_before(keys.position(sorted[j].key), keys.position(sorted[i].key))
     }
-  } by {
-    keys.keys_sort_as_positions(sorted[j].key, sorted[i].key)
   }
 
   prove every position: space.Vector {

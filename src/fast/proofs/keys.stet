@@ -45,10 +45,6 @@ pub proof fn offset_reads_back(vector: Vector) {
   require is_within(vector, bias - 1)
   claim displacement(offset_of(vector)) == vector and position(key_at(vector)) == vector
   claim key_at(vector) < 1 << 63
-
-  [x, y, z] = vector
-  offset_is_sum(x, y, z)
-  prove key_at(vector) == ((x + bias) << (2 * field_bits)) + ((y + bias) << field_bits) + z + bias
 }
 
 pub proof fn fields_read_back(x: Int, y: Int, z: Int) {
@@ -56,8 +52,6 @@ pub proof fn fields_read_back(x: Int, y: Int, z: Int) {
 
   spec key = offset(x, y, z)
   claim key < 1 << 63 and field(key, 0) == x and field(key, 1) == y and field(key, 2) == z
-
-  offset_is_sum(x, y, z)
 }
 
 pub proof fn key_is_sum(key: Key) {
@@ -69,19 +63,9 @@ pub proof fn offsets_add(a: Vector, b: Vector) {
   require is_within(a, 1 << 39), is_within(b, 1 << 39)
   claim offset_of(a) +% offset_of(b) == offset(a[0] + b[0], a[1] + b[1], a[2] + b[2])
   claim offset_of(a) -% offset_of(b) == offset(a[0] - b[0], a[1] - b[1], a[2] - b[2])
-
-  offset_is_sum(a[0], a[1], a[2])
-  offset_is_sum(b[0], b[1], b[2])
-  offset_is_sum(a[0] + b[0], a[1] + b[1], a[2] + b[2])
-  offset_is_sum(a[0] - b[0], a[1] - b[1], a[2] - b[2])
 }
 
 pub proof fn keys_sort_as_positions(a: Key, b: Key) {
   require is_key(a), is_key(b)
   claim a < 1 << 63 and (a < b) == space.comes_before(position(a), position(b))
-
-  offset_reads_back(position(a))
-  offset_reads_back(position(b))
-  key_is_sum(a)
-  key_is_sum(b)
 }

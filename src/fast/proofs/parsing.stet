@@ -83,15 +83,6 @@ spec fn decimal_value(digits: u64) -> Int {
 proof fn sign_is_added(word: u64, separator: u64, digits: u64, is_negative: Bool, size: u64) {
   require is_scanned(word, separator, digits, is_negative), size == decimal_value(digits)
   claim is_converted(word, separator, if is_negative { 0 -% size } else { size })
-
-  prove size == size_of(word) < 1 << 32
-}
-
-proof fn low_bits_are_kept(marks: u64, count: Int) {
-  require 0 <= count < 64
-  claim every k in 0..64 {
-    has_bit(marks & ((u64(1) << count) - 1), k) == (k < count and has_bit(marks, k))
-  }
 }
 
 spec fn is_separator(word: u64) -> Bool { word == each_byte * ' ' or word == each_byte * '\n' }
@@ -160,9 +151,6 @@ proof fn next_gap(words: [u64], left: u64, batch: [u8], start: Int, size: Int) {
   if left != 0 {
     gap = start + masks.first_set_bit(left)
     prove has_bit(left, masks.first_set_bit(left)) and gap < size
-    prove every at in gap + 1..reached(rest, start, size) { batch[margin_before + at] > ' ' } by {
-      prove not has_bit(left, at - start)
-    }
 
     no_gaps_between(batch, gap + 1, reached(rest, start, size))
     prove gaps_in(batch, gap + 1) == gaps_in(batch, gap) + [gap]
@@ -203,9 +191,7 @@ spec fn is_number(batch: [u8], from: Int, to: Int, number: Int) -> Bool {
 
 proof fn word_has_bytes(bytes: [u8], at: Int) {
   require 0 <= at, at + 8 <= bytes.size
-  claim every back in 0..8 { byte_of(bytes.load_le64(at), back) == bytes[at + 7 - back] } by {
-    cases back
-  }
+  claim every back in 0..8 { byte_of(bytes.load_le64(at), back) == bytes[at + 7 - back] }
 }
 
 proof fn digits_have_value(digits: [u8], word: u64) {
@@ -213,49 +199,6 @@ proof fn digits_have_value(digits: [u8], word: u64) {
   require every back in 0..digits.size { byte_of(word, back) == digits[digits.size - 1 - back] }
   claim value_of_digits(digits, 10) == size_of(word) <= keys.max_coordinate
     and every byte in digits { '0' <= byte <= '9' }
-
-  n = digits.size
-  prove every back in 0..n {
-    '0' <= digits[n - 1 - back] <= '9' and digit(word, back) == digit_of(digits[n - 1 - back])
-  } by {
-    cases back
-  }
-
-  prove every at, byte in digits { '0' <= byte <= '9' } by {
-    prove '0' <= digits[n - 1 - (n - 1 - at)] <= '9'
-  }
-
-  prove every back in 0..n {
-    value_of_digits(digits[..n - back], 10)
-      == 10 * value_of_digits(digits[..n - back - 1], 10) + digit(word, back)
-  }
-
-  prove value_of_digits(digits[..n], 10)
-    == 10 * value_of_digits(digits[..n - 1], 10) + digit(word, 0)
-  if n > 1 {
-    prove value_of_digits(digits[..n - 1], 10)
-      == 10 * value_of_digits(digits[..n - 2], 10) + digit(word, 1)
-  }
-
-  if n > 2 {
-    prove value_of_digits(digits[..n - 2], 10)
-      == 10 * value_of_digits(digits[..n - 3], 10) + digit(word, 2)
-  }
-
-  if n > 3 {
-    prove value_of_digits(digits[..n - 3], 10)
-      == 10 * value_of_digits(digits[..n - 4], 10) + digit(word, 3)
-  }
-
-  if n > 4 {
-    prove value_of_digits(digits[..n - 4], 10)
-      == 10 * value_of_digits(digits[..n - 5], 10) + digit(word, 4)
-  }
-
-  if n > 5 {
-    prove value_of_digits(digits[..n - 5], 10)
-      == 10 * value_of_digits(digits[..n - 6], 10) + digit(word, 5)
-  }
 }
 
 proof fn word_is_number(batch: [u8], from: Int, to: Int, separator: u64, number: u64) {
@@ -270,11 +213,6 @@ proof fn word_is_number(batch: [u8], from: Int, to: Int, separator: u64, number:
   word_has_bytes(batch, to - 8)
   digits = batch[to - digit_count(word)..to]
   digits_have_value(digits, word)
-  prove has_minus(word) == (batch[to - 1 - digit_count(word)] == '-')
-  prove batch[to - 1 - length_of(word)] == separator & 255
-  prove every at in to - length_of(word)..to { batch[at] > ' ' }
-  prove from == to - 1 - length_of(word)
-  prove batch[from + 1..to][Int(has_minus(word))..] == digits
 }
 
 // Whether the numbers lie between the gaps, with this many to a line.
@@ -304,12 +242,10 @@ proof fn numbers_are_found(batch: [u8], size: Int, words: [u64], numbers: [u64],
     and cut_at(gaps, gaps.size) == margin_before + size - 1
 
   gaps_are_all(batch, size)
-  prove cut_at(gaps, gaps.size) == margin_before + size - 1
   prove every index, number in numbers {
     is_number(batch, cut_at(gaps, index), cut_at(gaps, index + 1), Int.wrap(number))
       and batch[cut_at(gaps, index)] == separator_at(index, axes) & 255
   } by {
-    prove cut_at(gaps, index + 1) == margin_before + gaps[index]
     word_is_number(
       batch,
       cut_at(gaps, index),
@@ -324,11 +260,6 @@ proof fn number_comes_first(batch: [u8], from: Int, to: Int, end: Int, number: I
   require is_number(batch, from, to, number), to <= end < batch.size, to == end or batch[to] == ' '
   claim rows.numbers_in(batch[from + 1..end])
     == [some(number)] + if to == end { [] } else { rows.numbers_in(batch[to + 1..end]) }
-
-  line = batch[from + 1..end]
-  rows.word_is_read(line, to - from - 1)
-  prove line[..to - from - 1] == batch[from + 1..to] and line[to - from - 1..] == batch[to..end]
-  if to < end { prove batch[to..end][1..] == batch[to + 1..end] }
 }
 
 spec fn speck_at(numbers: [u64], line: Int, axes: Axes) -> Vector {
@@ -361,13 +292,8 @@ proof fn line_is_read(numbers: [u64], batch: [u8], gaps: [Int], axes: Axes, line
   prove is_number(batch, start - 1, after_x, x)
     and is_number(batch, after_x, after_y, y)
     and batch[after_x] == ' '
-  if axes == 3 {
-    prove is_number(batch, after_y, end, z) and batch[after_y] == ' '
-    number_comes_first(batch, after_y, end, end, z)
-  }
 
   number_comes_first(batch, after_x, after_y, end, y)
-  number_comes_first(batch, start - 1, after_x, end, x)
 }
 
 pub spec fn rows_of(found: [Key], axes: Axes) -> [Row] {
@@ -393,11 +319,6 @@ proof fn lines_are_read(numbers: [u64], batch: [u8], gaps: [Int], axes: Axes, fo
     (start, end) = (cut_at(gaps, axes * line) + 1, cut_at(gaps, axes * (line + 1)))
     text = batch[margin_before..]
     rows.one_more_line(text, start - margin_before, end - margin_before)
-    prove text[start - margin_before..end - margin_before] == batch[start..end]
-      and not batch[start..end].ends_with("\r")
-    prove text[..start - margin_before] == batch[margin_before..start]
-      and text[..end + 1 - margin_before] == batch[margin_before..end + 1]
-    prove found == found[..line] + [found[line]]
   }
 }
 
@@ -416,11 +337,6 @@ proof fn keys_are_added(found: [Key], more: [Key], ends: [Size], axes: Axes) {
   require every end in ends { end <= found.size }
   claim rows_between(found + more, ends, axes)
     == rows_between(found, ends, axes) + rows_of(more, axes)
-
-  if ends.size > 0 {
-    last = ends[ends.size - 1]
-    prove (found + more)[..last] == found[..last] and (found + more)[last..] == found[last..] + more
-  }
 }
 
 proof fn batch_is_added(earlier: Sheet, sheet: Sheet, text: [u8], start: Int, at: Int, stop: Int) {
@@ -431,28 +347,8 @@ proof fn batch_is_added(earlier: Sheet, sheet: Sheet, text: [u8], start: Int, at
     == rows.rows_in(text[at..stop])
   claim if earlier.has_read(text, start, at) { sheet.has_read(text, start, stop) }
 
-  prove sheet.keys == earlier.keys + sheet.keys[earlier.keys.size..]
-
   keys_are_added(earlier.keys, sheet.keys[earlier.keys.size..], sheet.ends, sheet.axes else 2)
   rows.lines_join(text[start..], at - start, stop - start)
-  prove text[start..][..at - start] == text[start..at]
-    and text[start..][..stop - start] == text[start..stop]
-  prove text[start..][at - start..stop - start] == text[at..stop]
-}
-
-proof fn line_is_added(earlier: Sheet, sheet: Sheet, text: [u8], start: Int, at: Int, end: Int) {
-  require 0 <= start <= at <= end < text.size,
-    at == start or text[at - 1] == '\n',
-    text[end] == '\n'
-  require every inside in at..end { text[inside] != '\n' }
-  require sheet.rows()
-    == earlier.rows() + [rows.row_in(text[at..end].strip_suffix("\r") else text[at..end])]
-  claim if earlier.has_read(text, start, at) { sheet.has_read(text, start, end + 1) }
-
-  rows.one_more_line(text[start..], at - start, end - start)
-  prove text[start..][..at - start] == text[start..at]
-    and text[start..][..end - start + 1] == text[start..end + 1]
-  prove text[start..][at - start..end - start] == text[at..end]
 }
 
 pub proof fn frame_is_ended(sheet: Sheet, done: Int) {
@@ -463,11 +359,6 @@ pub proof fn frame_is_ended(sheet: Sheet, done: Int) {
     == rows_between(sheet.keys[..start], sheet.ends[..done], axes)
       + rows_of(sheet.keys[start..end], axes)
       + [rows.blank()]
-
-  prove sheet.keys[..end] == sheet.keys[..start] + sheet.keys[start..end]
-    and sheet.keys[..end][..end] == sheet.keys[..end]
-  prove sheet.ends[..done + 1][..done] == sheet.ends[..done]
-  keys_are_added(sheet.keys[..start], sheet.keys[start..end], sheet.ends[..done], axes)
 }
 
 pub proof fn rest_is_added(sheet: Sheet) {
@@ -476,7 +367,4 @@ pub proof fn rest_is_added(sheet: Sheet) {
   spec (start, axes) = (sheet.ends.get(sheet.ends.size - 1) else 0, sheet.axes else 2)
   claim sheet.rows()
     == rows_between(sheet.keys[..start], sheet.ends, axes) + rows_of(sheet.keys[start..], axes)
-
-  prove sheet.keys == sheet.keys[..start] + sheet.keys[start..]
-  keys_are_added(sheet.keys[..start], sheet.keys[start..], sheet.ends, axes)
 }

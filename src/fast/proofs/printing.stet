@@ -49,7 +49,6 @@ proof fn pair_is_split(own: u16, above: u16, pair: Int) {
 
   small = u16(pair)
   prove (small *% 103) >> 10 == pair / 10
-  prove (small <<% 8) -% u16(pair / 10) *% (10 * 256 - 1) == pair_digits(pair)
 }
 
 proof fn lanes_are_digits(size: Int, digits: u64) {
@@ -69,9 +68,6 @@ proof fn lanes_are_digits(size: Int, digits: u64) {
   pair_is_split(lane_of(own, 0), lane_of(above, 0), size / 10_000)
   pair_is_split(lane_of(own, 1), lane_of(above, 1), size / 100 % 100)
   pair_is_split(lane_of(own, 2), lane_of(above, 2), size % 100)
-  prove lane_of(digits, 3) == 0
-  prove digits
-    == Int(lane_of(digits, 0)) + (Int(lane_of(digits, 1)) << 16) + (Int(lane_of(digits, 2)) << 32)
 }
 
 proof fn lanes_read_back(first: u64, second: u64, size: u64) {
@@ -110,24 +106,13 @@ proof fn decimal_is_digits(size: Int) {
   claim every at, c in decimal(size) { c == digit_list(size)[leading_zeros(size) + at] + '0' }
   decreases size
 
-  if size >= 10 {
-    decimal_is_digits(size / 10)
-    prove decimal(size) == decimal(size / 10) + [u8(size % 10) + '0']
-    prove leading_zeros(size / 10) == leading_zeros(size) + 1
-    prove every at in 0..5 { digit_list(size / 10)[at + 1] == digit_list(size)[at] } by { cases at }
-  }
+  if size >= 10 { decimal_is_digits(size / 10) }
 }
 
 proof fn digits_are_bytes(size: Int) {
   require 0 <= size <= keys.max_coordinate
   claim six_digits(size) < 1 << 48
-  claim every at in 0..6 { byte_of(six_digits(size), at) == digit_list(size)[at] < 10 } by {
-    cases at
-  }
-
-  [a, b, c, d, e, f] = digit_list(size) else return
-  prove six_digits(size)
-    == Int(a) + (Int(b) << 8) + (Int(c) << 16) + (Int(d) << 24) + (Int(e) << 32) + (Int(f) << 40)
+  claim every at in 0..6 { byte_of(six_digits(size), at) == digit_list(size)[at] < 10 }
 }
 
 proof fn zeros_are_dropped(padded: u64, is_negative: Bool, separator: u8, zeros: Int) {
@@ -138,16 +123,12 @@ proof fn zeros_are_dropped(padded: u64, is_negative: Bool, separator: u8, zeros:
   spec word = word_of(padded, is_negative, separator).0
   spec size = word_of(padded, is_negative, separator).1
   spec sign = Int(is_negative)
-  claim size == sign + 7 - zeros by { cases zeros }
+  claim size == sign + 7 - zeros
   claim (not is_negative or byte_of(word, 0) == '-')
-      and byte_of(word, sign + 6 - zeros) == separator by {
-    cases zeros
-  }
+    and byte_of(word, sign + 6 - zeros) == separator
 
   claim every at in 0..6 {
     at >= 6 - zeros or byte_of(word, sign + at) == byte_of(padded, zeros + at) + '0'
-  } by {
-    cases zeros
   }
 
   prove (padded | (1 << 40)).trailing_zeros() & 56 == 8 * zeros by bits

@@ -89,8 +89,6 @@ proof fn buckets_are_apart<T: Plain>(scale: Scale, items: [T], key: fn(T) -> Key
   claim every bucket in 0..scale.buckets {
     scale.count_before(items, key, bucket + 1)
       == scale.count_before(items, key, bucket) + scale.in_bucket(items, key, bucket).size
-  } by {
-    buckets_add_up(scale, items, key, bucket)
   }
 
   claim every high in 0..scale.buckets + 1 {
@@ -104,8 +102,6 @@ proof fn one_more_hand<T: Plain>(hands: [Hand<T>], at: Int) {
   require 0 <= at < hands.size
   claim given_to(hands[..at + 1]) == given_to(hands[..at]) + hands[at].given
   claim given_to(hands[..at + 1]).size <= given_to(hands).size
-
-  prove given_to(hands) == given_to(hands[..at + 1]) + given_to(hands[at + 1..])
 }
 
 // Whether the masked bits of these ranks are different indexes in a pile.
@@ -152,18 +148,6 @@ proof fn is_inside(corner: Key, key: Key, far_corner: Key) {
       u64(keys.field(key -% corner, axis)),
       Extent.of(corner, far_corner).widths[axis],
     )
-  } by {
-    space.fits_width(
-      u64(keys.field(key -% corner, axis)),
-      u64(keys.apart(corner, far_corner, axis)),
-    )
-  }
-
-  keys.key_is_sum(key)
-  keys.key_is_sum(corner)
-  prove key -% corner == key - corner
-  prove every axis in 0..3 {
-    keys.field(key -% corner, axis) == keys.field(key, axis) - keys.field(corner, axis)
   }
 }
 
@@ -177,16 +161,7 @@ proof fn places_sort(corner: Key, far_corner: Key, a: Key, b: Key) {
 
   is_inside(corner, a, far_corner)
   is_inside(corner, b, far_corner)
-  keys_compare(a, b)
   fields_sort(box, a, b)
-}
-
-proof fn keys_compare(a: Key, b: Key) {
-  require a < 1 << 63, b < 1 << 63
-  claim (b < a) == fields_precede(b, a)
-
-  keys.key_is_sum(a)
-  keys.key_is_sum(b)
 }
 
 spec fn fields_precede(a: Key, b: Key) -> Bool {
@@ -246,11 +221,6 @@ proof fn leads_sort(a: u64, i: u32, b: u64, j: u32, index_bits: Int) {
   spec second = (u32.wrap(b >> 31) & ~mask) | j
   claim first & mask == i by bits
   claim first | mask <= second | mask or b < a
-
-  (high, other) = (u32.wrap(a >> 31), u32.wrap(b >> 31))
-  prove first | mask == high | mask by bits
-  prove second | mask == other | mask by bits
-  if a <= b { leads_ascend(high, other, index_bits) }
 }
 
 proof fn ranks_sort(
@@ -272,7 +242,6 @@ proof fn ranks_sort(
   claim box.rank(a, i, mask) & mask == i
   claim box.rank(a, i, mask) | mask <= box.rank(b, j, mask) | mask or b < a
 
-  prove size <= mask
   places_sort(corner, far_corner, a, b)
   leads_sort(box.place(a), u32(i), box.place(b), u32(j), index_bits)
 }
@@ -329,11 +298,8 @@ proof fn order_is_stable<T: Plain>(items: [T], key: fn(T) -> Key, order: [u32]) 
   claim every index in order { index < items.size }
   claim is_stable_sort(in_order(items, order), items, key)
 
-  prove every index in order { index & u32.max_value() == index }
-
   indexes = order.map(index => Int(index))
   indexes_are_stable(items, key, indexes)
-  prove in_order(items, order) == indexes.map(index => items[index])
 }
 
 pub proof fn has_the_same_items<T: Plain>(sorted: [T], items: [T], key: fn(T) -> Key) {
@@ -372,11 +338,6 @@ proof fn bucket_has_its_keys<T: Plain>(scale: Scale, all: [T], key: fn(T) -> Key
   if all.size > 0 { bucket_has_its_keys(scale, all[..all.size - 1], key, wanted) }
 }
 
-proof fn buckets_ascend(scale: Scale, a: Key, b: Key) {
-  require a <= b
-  claim scale.bucket(a) <= scale.bucket(b)
-}
-
 pub proof fn ranges_join<T: Plain>(
   scale: Scale,
   low: [T],
@@ -394,15 +355,6 @@ pub proof fn ranges_join<T: Plain>(
 
   prove every a in low {
     every b in high { key(a) <= key(b) }
-  } by {
-    if key(b) < key(a) { buckets_ascend(scale, key(b), key(a)) }
-  }
-
-  prove every each: Key {
-    if first <= scale.bucket(each) < end { having(low + high, key, each) == having(all, key, each) }
-  } by {
-    prove having(low + high, key, each) == having(low, key, each) + having(high, key, each)
-    prove having(if scale.bucket(each) < middle { high } else { low }, key, each).size == 0
   }
 }
 
@@ -414,9 +366,6 @@ pub proof fn all_buckets_are_sorted<T: Plain>(
 ) {
   require scale.is_sorted_range(sorted, all, key, 0, scale.buckets)
   claim is_stable_sort(sorted, all, key)
-
-  prove scale.count_before(all, key, 0) == 0
-    and scale.count_before(all, key, scale.buckets) == all.size
 }
 
 proof fn counted_by_key(all: [Key], wanted: Key) {
@@ -429,7 +378,6 @@ proof fn keys_are_all_there(sorted: [Key], all: [Key]) {
 
   prove every key: Key { sorted.count_of(key) == all.count_of(key) } by {
     counted_by_key(sorted, key)
-    counted_by_key(all, key)
   }
 }
 
@@ -452,5 +400,5 @@ pub proof fn range_has_given_items<T: Plain>(
   end: Int,
 ) {
   require scale.is_sorted_range(sorted, all, key, first, end)
-  claim every item in sorted { all.has(item) } by { prove having(sorted, key, key(item)).has(item) }
+  claim every item in sorted { all.has(item) }
 }

@@ -63,12 +63,10 @@ proof fn span_is_found(lattice: Lattice, key: Key, axis: keys.Axis) {
   spec depth = depth_of(lattice, key, axis)
   spec shift = lattice.spacing_bits
   spec weight = (i32.wrap(depth) & ((i32(1) << shift) - 1)) >> (shift - precision(lattice))
-  claim 0 <= depth <= max_extent and span.index == depth >> shift by { cases shift }
-  claim span.weight == Int(weight) << (weight_bits - precision(lattice)) by { cases shift }
+  claim 0 <= depth <= max_extent and span.index == depth >> shift
+  claim span.weight == Int(weight) << (weight_bits - precision(lattice))
   claim span.weight >> (weight_bits - precision(lattice)) == weight
-      and 0 <= weight < 1 << precision(lattice) by {
-    cases shift
-  }
+    and 0 <= weight < 1 << precision(lattice)
 
   prove keys.position(key)[axis] == keys.coordinate(key, axis)
 }
@@ -102,12 +100,6 @@ proof fn node_fits(lattice: Lattice, x: i32, y: i32, z: i32) {
   require lattice.size() <= max_nodes, lattice.has([Int(x), Int(y), Int(z)])
   claim (x *% i32.wrap(lattice.counts[1]) +% y) *% i32.wrap(lattice.counts[2]) +% z
     == (x * lattice.counts[1] + y) * lattice.counts[2] + z
-
-  flow.node_is_inside(lattice, [Int(x), Int(y), Int(z)])
-  prove lattice.counts[0] * lattice.counts[1] <= max_nodes
-    and lattice.counts[1] <= max_nodes
-    and lattice.counts[2] <= max_nodes
-  prove x *% i32.wrap(lattice.counts[1]) +% y == x * lattice.counts[1] + y
 }
 
 proof fn spot_is_inside(lattice: Lattice, key: Key) {
@@ -115,12 +107,6 @@ proof fn spot_is_inside(lattice: Lattice, key: Key) {
 
   spec point = keys.position(key)
   claim spot_of(lattice, key).node == lattice.cell(point).node < lattice.size()
-
-  flow.node_is_inside(lattice, [
-    lattice.span(point, 0).index,
-    lattice.span(point, 1).index,
-    lattice.span(point, 2).index,
-  ])
 }
 
 spec fn mixed(near: i32, far: i32, weight: i32, bits: Int, is_steep: Bool) -> i32 {
@@ -175,11 +161,6 @@ proof fn gentle_blend(near: i32, far: i32, weight: i32, bits: Int) {
     -max_speed <= far <= max_speed
   require -(1 << 31) < (Int(far) - near) << bits < 1 << 31
   claim blend(near, far, weight, bits, false) == near + (((Int(far) - near) * weight) >> bits)
-
-  gap = Int(far) - near
-  prove -(1 << 31) < gap * weight < 1 << 31 by { cases bits }
-  prove (far -% near) *% weight == gap * weight
-  prove min(gap, 0) <= (Int(gap) * weight) >> bits <= max(gap, 0) by { cases bits }
 }
 
 proof fn steep_blend(near: i32, far: i32, weight: i32, bits: Int) {
@@ -191,18 +172,11 @@ proof fn steep_blend(near: i32, far: i32, weight: i32, bits: Int) {
 
   gap = far -% near
   (high, low) = (gap >> bits, u32.wrap(gap) & ((u32(1) << bits) - 1))
-  prove gap == (Int(high) << bits) + low and low < 1 << bits by { cases bits }
-  prove 0 <= low * weight < 1 << 32
-      and (Int(low) * weight) >> bits <= weight < 1 << weight_bits by {
-    cases bits
-  }
+  prove gap == (Int(high) << bits) + low and low < 1 << bits
+  prove 0 <= low * weight < 1 << 32 and (Int(low) * weight) >> bits <= weight < 1 << weight_bits
 
-  prove -(1 << 26) < high * weight < 1 << 26 by { cases bits }
-  prove (Int(gap) * weight) >> bits == high * weight + ((Int(low) * weight) >> bits) by {
-    cases bits
-  }
-
-  prove high *% weight == high * weight and low *% u32.wrap(weight) == low * weight
+  prove -(1 << 26) < high * weight < 1 << 26
+  prove (Int(gap) * weight) >> bits == high * weight + ((Int(low) * weight) >> bits)
 }
 
 proof fn blend_is_exact(winds: Winds, near: i32, far: i32, weight: i32) {
@@ -220,14 +194,11 @@ proof fn blend_is_exact(winds: Winds, near: i32, far: i32, weight: i32) {
   if winds.is_steep {
     steep_blend(near, far, weight, bits)
   } else {
-    prove -(1 << 31) < (Int(far) - near) << bits < 1 << 31 by { cases bits }
     gentle_blend(near, far, weight, bits)
   }
 
   prove ((Int(far) - near) * weight) >> bits
-      == ((Int(far) - near) * (Int(weight) << (weight_bits - bits))) >> weight_bits by {
-    cases bits
-  }
+    == ((Int(far) - near) * (Int(weight) << (weight_bits - bits))) >> weight_bits
 }
 
 proof fn lane_is_general(winds: Winds, key: Key, axis: keys.Axis) {
@@ -242,7 +213,6 @@ proof fn lane_is_general(winds: Winds, key: Key, axis: keys.Axis) {
   span_is_found(lattice, key, 0)
   span_is_found(lattice, key, 1)
   span_is_found(lattice, key, 2)
-  prove 0 <= spot.x < 1 << bits and 0 <= spot.y < 1 << bits and 0 <= spot.z < 1 << bits
   prove cell.weights[0] == Int(spot.x) << (weight_bits - bits)
   prove cell.weights[1] == Int(spot.y) << (weight_bits - bits)
   prove cell.weights[2] == Int(spot.z) << (weight_bits - bits)
@@ -293,8 +263,6 @@ proof fn steps_as_general(key: Key, slip: Offset, wind: [i32; 3], general: Veloc
   spec step = keys.offset_of(unpacker.expected_step(general, velocity_of(slip), carry))
   claim stepped(key, slip, wind, carry)
     == (key +% step, landed(0 -% keys.offset(general[0], general[1], general[2]), step))
-
-  prove every axis in 0..3 { -(1 << 24) <= keys.component(slip, axis) * carry <= 1 << 24 }
 }
 
 pub proof fn tame_is_within(slip: Offset) {
@@ -311,15 +279,6 @@ proof fn landed_is_sum(wind: Vector, step: Vector, error: Vector) {
       256 * (step[1] + error[1]) - wind[1],
       256 * (step[2] + error[2]) - wind[2],
     )
-
-  keys.offset_is_sum(wind[0], wind[1], wind[2])
-  keys.offset_is_sum(step[0], step[1], step[2])
-  keys.offset_is_sum(error[0], error[1], error[2])
-  keys.offset_is_sum(
-    256 * (step[0] + error[0]) - wind[0],
-    256 * (step[1] + error[1]) - wind[1],
-    256 * (step[2] + error[2]) - wind[2],
-  )
 }
 
 proof fn step_is_small(wind: Velocity, slip: Velocity, carry: Carry, axis: keys.Axis) {
@@ -327,8 +286,6 @@ proof fn step_is_small(wind: Velocity, slip: Velocity, carry: Carry, axis: keys.
 
   spec step = unpacker.expected_step(wind, slip, carry)[axis]
   claim -40_000 <= step <= 40_000 and -max_slip - 256 <= 256 * step - wind[axis] <= max_slip + 256
-
-  prove -16 * max_slip <= slip[axis] * carry <= 16 * max_slip
 }
 
 proof fn key_moves(from: Vector, step: Vector) {
@@ -337,13 +294,6 @@ proof fn key_moves(from: Vector, step: Vector) {
   spec to = keys.key_at([from[0] + step[0], from[1] + step[1], from[2] + step[2]])
   claim keys.key_at(from) +% keys.offset_of(step) == to
     and to -% keys.key_at(from) == keys.offset_of(step)
-
-  keys.offsets_add(from, step)
-  sums_regroup(keys.zero, keys.offset_of(from), keys.offset_of(step))
-}
-
-proof fn sums_regroup(a: u64, b: u64, c: u64) {
-  claim (a +% b) +% c == a +% (b +% c) and (a +% (b +% c)) -% (a +% b) == c
 }
 
 // One sum moves a speck just as the general unpacker does, and another gives its slip.
@@ -366,7 +316,6 @@ pub proof fn lands_as_general(winds: Winds, carry: Carry, speck: Speck, error: O
     lane_is_general(winds, speck.key, axis)
   }
 
-  prove every axis in 0..3 { -max_slip <= lag[axis] <= max_slip }
   step_is_small(wind, lag, carry, 0)
   step_is_small(wind, lag, carry, 1)
   step_is_small(wind, lag, carry, 2)
@@ -379,15 +328,11 @@ pub proof fn lands_as_general(winds: Winds, carry: Carry, speck: Speck, error: O
   ]
   key_moves(from, step)
   key_moves(aim, off)
-  prove aim_of(winds.field, carry, speck.key, speck.slip) == keys.key_at(aim)
-  prove keys.key_at(aim) -% speck.key == keys.offset_of(step)
   landed_is_sum([wind[0], wind[1], wind[2]], step, off)
   prove next.key == keys.key_at(to)
   prove next.slip == keys.offset_of(slip)
   keys.offset_reads_back(to)
   keys.offset_reads_back(slip)
   tame_is_within(next.slip)
-  prove space.plus(space.plus(from, step), off) == to
-  prove every axis in 0..3 { flow.slip(space.minus(to, from), wind)[axis] == slip[axis] }
   prove velocity_of(next.slip) == flow.slip(space.minus(to, from), wind)
 }
