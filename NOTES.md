@@ -5,6 +5,7 @@
 - **Are positions flat or in space?** Both are taken: two coordinates or three, the same all through a recording. A coordinate is any signed 64-bit number.
 - **What's the standard order?** It's taken to be by x, then y, then z, as numbers.
 - **What does a match "cost"?** It's taken to be bits in the packed file, in the codes that its frame uses.
+- **Should clumpy smoke be packed smaller, if that's slower?** The fast code misses matches in tight clumps and beside heaps of duplicates, so such files are up to half as large again as the general code would make them. For now, speed wins.
 - **What counts toward "three frames in memory"?** It's taken to be moments of the recording: the frame in hand, the last one, and each speck's step from the one before that. While unpacking, they're the text that's being written, the frame that's being put together, and the codes of the next. The working space for matching is several times their size, and up to 1 MB of a large file's text is read ahead, however many small frames that holds.
 
 ## Rules that must always hold
@@ -21,5 +22,6 @@
 - Coordinates are separated by spaces or tabs, and may have a sign. The text that comes back has single spaces, LF line ends and a blank line after every frame, whatever went in.
 - A frame has no matches at all if it's no larger that way. That's usual for the first frame, for one of only a few specks, and for one that's unrelated to the last.
 - A frame can only be unpacked after all those before it. On standard output, the frames before any damage are printed, and then the run fails.
-- A packed file must still unpack in later versions. The prediction in flow.stet and unpacker.stet is part of the format, so a change to it needs a new signature. fast/winds.stet has to give exactly the same.
+- A packed file must still unpack in later versions. The prediction in flow.stet and unpacker.stet is part of the format, as are meaning.stet and memory.stet, so a change to what they say needs a new signature.
 - A recording packs to the same bytes on any number of cores, but another version may choose other matches.
+- `pack` may stop at a frame of over four billion specks.
