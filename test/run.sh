@@ -20,6 +20,7 @@ expect_exit() {
 expect_exit 1 "$PROGRAM" unpack recording
 expect_exit 2 "$PROGRAM" pack recording -o recording
 expect_exit 2 "$PROGRAM" pack -o recording < recording
+expect_exit 2 "$PROGRAM" pack recording >> recording
 printf '3 4\n1 2\n\n5 6\n' | cmp - recording
 
 # Frames of different sizes take different ways out, and still come in order.
