@@ -20,6 +20,7 @@
 ## Other rules
 - Every blank line ends a frame, so two in a row make an empty frame. The last frame needn't have one.
 - Coordinates are separated by spaces or tabs, and may have a sign. The text that comes back has single spaces, LF line ends and a blank line after every frame, whatever went in.
+- A run is refused if its input and output are one file, whether it names them or the shell redirects them. It can't see through a pipe, as in `cat f | driftpack pack -o f`, and with `> f` the shell has already emptied the file.
 - A frame has no matches at all if it's no larger that way. That's usual for the first frame, for one of only a few specks, and for one that's unrelated to the last.
 - A frame can only be unpacked after all those before it. On standard output, the frames before any damage are printed, and then the run fails.
 - A packed file must still unpack in later versions. The prediction in flow.stet and unpacker.stet is part of the format, as are meaning.stet and memory.stet, so a change to what they say needs a new signature.

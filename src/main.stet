@@ -66,7 +66,7 @@ fn unpack(source: Path?, target: Path?) {
   if target is some(path) and is_plain_file(path) {
     file_changes.save_by_writer(path, f: (edit file) => {
       playback.play(
-        open_blocks(source, target),
+        open_blocks(source),
         _ => {},
         text => {
           for piece in text { file.add(piece) }
@@ -76,14 +76,14 @@ fn unpack(source: Path?, target: Path?) {
   } else if target is none {
     io.with_stdout(write => {
       playback.play(
-        open_blocks(source, target),
+        open_blocks(source),
         text => if is_short(text) { write(text.flatten()) },
         text => if not is_short(text) { print_now(text) },
       )
     })
   } else {
     io.save_or_print(target, write => {
-      playback.play(open_blocks(source, target), text => write(text.flatten()), _ => {})
+      playback.play(open_blocks(source), text => write(text.flatten()), _ => {})
     })
   }
 }
@@ -101,37 +101,38 @@ fn is_plain_file(path: Path) -> Bool {
   found.kind is :file
 }
 
-fn open_blocks(source: Path?, target: Path?) -> Blocks {
-  Blocks.open(open_input(source, target).into_reader())
-}
+fn open_blocks(source: Path?) -> Blocks { Blocks.open(open_input(source).into_reader()) }
 
-fn open_input(source: Path?, target: Path?) -> Source {
+fn open_input(source: Path?) -> Source {
   if source is some(from) {
-    if target is some(to) and io.is_same_file(from, to) { fail SameFile {} }
     reader = io.reader(from)
     is_large = reader.size() is some(size) and size > input.window_bytes
     return if is_large { :large_file(io.open(from)) } else { :stream(reader) }
   }
 
   redirected = io.open_stdin() else return :stream(io.stdin())
-  if target is some(to) and io.stat(to) is some(output) and output.is_same_file(redirected.stat()) {
-    fail SameFile {}
-  }
-
   is_large = redirected.size() > input.window_bytes
   if is_large { :large_file(redirected) } else { :stream(redirected.into_reader()) }
 }
 
+// The shell may have opened either end. A terminal or a socket can be both, and come to no harm.
+fn would_overwrite(source: Path?, target: Path?) -> Bool {
+  from = io.stat(source else "/dev/stdin") else return false
+  to = io.stat(target else "/dev/stdout") else return false
+  from.is_same_file(to) and from.kind is not :char_device | :socket
+}
+
 fn run(command: Command) {
+  (source, target) = match command {
+    :pack(file, options) => (file?.path(), options.out?.path())
+    :unpack(file, options) => (file?.path(), options.out?.path())
+  }
+
+  if would_overwrite(source, target) { fail SameFile {} }
   match command {
-    :pack(file, options) => {
-      target = options.out?.path()
-      io.save_or_print(
-        target,
-        write => pack(open_input(file?.path(), target), options.stats, write),
-      )
-    }
-    :unpack(file, options) => unpack(file?.path(), options.out?.path())
+    :pack(_, options) =>
+      io.save_or_print(target, write => pack(open_input(source), options.stats, write))
+    :unpack(_, _) => unpack(source, target)
   }
 }
 
