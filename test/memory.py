@@ -5,6 +5,7 @@ Each limit is what three frames and their working space take today, and half a f
 core and without huge pages, a run from a file takes the same memory every time."""
 import ctypes
 import os
+import random
 import shutil
 import subprocess
 import sys
@@ -52,6 +53,24 @@ def check_small_frames(lap, size):
     assert all(more < less + (1 << 20) for less, more in zip(short, long))
 
 
+def box(rng, count, x, depth):
+    return "".join(f"{x + rng.randrange(depth)} {rng.randrange(20_000)} {rng.randrange(20_000)}\n"
+                   for _ in range(count))
+
+
+def check_passing_crowd():
+    """The view slides over still smoke, so that a wall of it is in each strip in turn."""
+    rng = random.Random(1)
+    slices = [box(rng, SPECKS * 3 // 4 // 16, 1000 * step, 1000) for step in range(-16, 16)]
+    wall = box(rng, SPECKS // 4, 0, 8)
+    still, passing = (
+        peaks("".join(wall + "".join(slices[at:at + 16]) + "\n" for at in views).encode())
+        for views in [[8] * 17, range(17)])
+    extra = [(more - less) / SPECKS for less, more in zip(still, passing)]
+    print("a wall that passes: " + ", ".join(f"{size:+.1f}" for size in extra))
+    assert all(size < 24 for size in extra)
+
+
 if sys.platform != "linux" or not shutil.which("time"):
     with open(os.environ["SKIP_FILE"], "w") as reason:
         reason.write("it needs Linux and GNU time")
@@ -67,3 +86,4 @@ check_count("in keys", smoke, 8, {3: [113, 110 + 8, 102], 40: [123, 124 + 8, 105
 check_count("in the general code", far_off, 24, {3: [285, 279 + 24, 203], 8: [310, 300 + 24, 233]})
 check_small_frames("".join(map(text_of, record(300, frames=2, wind=0.01, swirl=0.001))), 3 << 20)
 check_small_frames("1000 2000 3000\n" * 8 + "\n", 3 << 20)
+check_passing_crowd()
