@@ -58,17 +58,31 @@ def box(rng, count, x, depth):
                    for _ in range(count))
 
 
-def check_passing_crowd():
-    """The view slides over still smoke, so that a wall of it is in each strip in turn."""
+def check_passing_crowds():
+    """What a frame takes mustn't depend on where the crowded parts of earlier ones were.
+
+    The view slides over still smoke, so that a crowd is in each strip in turn. The allocator makes
+    that cost a little more than a view that stays put, but not a frame of the general code."""
     rng = random.Random(1)
     slices = [box(rng, SPECKS * 3 // 4 // 16, 1000 * step, 1000) for step in range(-16, 16)]
     wall = box(rng, SPECKS // 4, 0, 8)
-    still, passing = (
-        peaks("".join(wall + "".join(slices[at:at + 16]) + "\n" for at in views).encode())
-        for views in [[8] * 17, range(17)])
-    extra = [(more - less) / SPECKS for less, more in zip(still, passing)]
-    print("a wall that passes: " + ", ".join(f"{size:+.1f}" for size in extra))
-    assert all(size < 24 for size in extra)
+    crowds = {  # Each has what's added to the frames, by turns.
+        "a wall": [wall],
+        "a heap": ["0 5 5\n" * (SPECKS // 4)],
+        "two walls": [box(rng, SPECKS // 6, 0, 8) + box(rng, SPECKS // 12, 3000, 8)],
+        "a wall that comes and goes": [wall, wall, ""],
+    }
+
+    def peaks_of(crowd, views):
+        return peaks("".join(crowd[time % len(crowd)] + "".join(slices[at:at + 16]) + "\n"
+                             for time, at in enumerate(views)).encode())
+
+    for name, crowd in crowds.items():
+        still = peaks_of(crowd, [8] * 17)
+        for way, views in [("downward", range(17)), ("upward", reversed(range(17)))]:
+            extra = [(more - less) / SPECKS for less, more in zip(still, peaks_of(crowd, views))]
+            print(f"{name}, {way}: " + ", ".join(f"{size:+.1f}" for size in extra))
+            assert all(size < 24 for size in extra)
 
 
 if sys.platform != "linux" or not shutil.which("time"):
@@ -86,4 +100,4 @@ check_count("in keys", smoke, 8, {3: [113, 110 + 8, 102], 40: [123, 124 + 8, 105
 check_count("in the general code", far_off, 24, {3: [285, 279 + 24, 203], 8: [310, 300 + 24, 233]})
 check_small_frames("".join(map(text_of, record(300, frames=2, wind=0.01, swirl=0.001))), 3 << 20)
 check_small_frames("1000 2000 3000\n" * 8 + "\n", 3 << 20)
-check_passing_crowd()
+check_passing_crowds()
