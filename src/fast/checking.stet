@@ -72,7 +72,11 @@ pub fn unpack(
   spec movers = guests_of(landings)
   prove is_moved(earlier, draft.bytes, past.axes, past.field, past.carry, movers, reader.position)
   read_rest(edit reader, draft, leads, landings, frame.keys, has_duplicates, edit past.strips)
-  for at, landed in take landings { leads[at].aimed.slips = take landed.slips }
+  for at, landed in take landings {
+    edit aimed = leads[at].aimed
+    aimed.slips = take landed.slips
+    keys.free_if_crowded(edit aimed.slips, aimed.keys.size)
+  }
 }
 
 // Each run is checked to end where the next begins.

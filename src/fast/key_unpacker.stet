@@ -94,8 +94,11 @@ fn deal(
 
   strips = if wind is none { 0 } else { past.strips.size }
   lots = keys.share_count(change.arrivals.size / 2)
-  hands.truncate(strips + lots)
-  hands.grow_to(strips + lots, Hand {})
+  needs: List<Size> = List.filled_by(strips + lots, share => {
+    if share < strips { past.strips[share].keys.size } else { change.arrivals.size / lots }
+  })
+
+  keys.hand_down(edit hands, Hand {}, hand => hand.items.size, needs)
   var fits = List.filled(strips + lots, true)
   parallel.each_index(strips + lots, share => {
     invariant if every done in 0..share { fits[done] } {
@@ -299,10 +302,9 @@ pub fn KeyUnpacker.settle(
   claim sorting.joined(text) == lines_of(@past.memory().positions(), @past.axes) + ['\n']
 
   runs = @scale.runs(@hands, key_of)
-  @past.strips.truncate(runs.size)
-  @past.strips.grow_to(runs.size, Strip {})
-  text.truncate(runs.size)
-  text.grow_to(runs.size, [])
+  needs: List<Size> = runs.map(run => run.size)
+  keys.hand_down(edit @past.strips, Strip {}, strip => strip.keys.size, needs)
+  keys.hand_down(edit text, [], piece => piece.size, needs)
   settle_runs(runs, @scale, @hands, @past.axes, edit @past.strips, edit text)
   proof keys_sort_as_general(specks_in(@past.strips), given_to(@hands))
   spec lines = text

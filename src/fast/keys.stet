@@ -274,3 +274,24 @@ pub fn reuse<T: Plain>(edit list: List<T>, size: Size, filler: T) {
   list.truncate(size)
   list.grow_to(size, filler)
 }
+
+// Leaves one of the used buffers for each need, with the fullest where the need is greatest. If
+// each kept its place, a crowd that passed through the strips would leave them all as large as
+// itself.
+pub fn hand_down<T: Copy>(edit buffers: List<T>, empty: T, held: fn(T) -> Size, needs: [Size]) {
+  from empty
+
+  claim buffers.size == needs.size
+
+  var used = buffers.take()
+  used.sort_by_int(buffer => held(buffer))
+  buffers.grow_to(needs.size, empty)
+  for share in reverse needs.sorted_indexes((a, b) => a < b) {
+    buffers[share] = used.pop() else return
+  }
+}
+
+// Where the needs aren't known in time for that, a list that has held a crowd is freed instead.
+pub fn free_if_crowded<T: Plain>(edit list: List<T>, even_share: Size) {
+  if list.size > 2 * even_share { list = [] }
+}

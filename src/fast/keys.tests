@@ -20,3 +20,11 @@ test "an offset has no excess just when each component is in reach" (by: [i16; 3
   expect (excess(offset(by[0], by[1], by[2]), diagonal(reach)) == 0)
     == by.all(length => Int(length).abs() <= reach)
 }
+
+test "the fullest buffers go to the greatest needs" {
+  var buffers: List<Text> = ["bb", "a", "ccc"]
+  hand_down(edit buffers, "", text => text.size, [5, 90, 0, 7])
+  expect buffers == ["a", "ccc", "", "bb"]
+  hand_down(edit buffers, "", text => text.size, [8, 1])
+  expect buffers == ["ccc", "bb"]
+}

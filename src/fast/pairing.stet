@@ -77,6 +77,7 @@ pub fn Pairs.pair_up(edit self, aims: [Key], frame: [Key], spread: Survey) {
   @first = first
   keys.reuse(edit @targets, aims.size, 0)
   @targets.fill(u32(targets.size))
+  keys.free_if_crowded(edit @claims, aims.size)
   keys.reuse(edit @claims, targets.size + 1, 0)
   @claims.fill(unclaimed)
 
