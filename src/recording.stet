@@ -190,12 +190,19 @@ fn Parser.end_frame<E>(edit self, visit: fn(AnyFrame) fails E) {
   claim @rows() == (old self).rows() + [rows.blank()] and @held.specks.size == 0
   claim @axes == old @axes and @line_number == old @line_number
 
+  // The frame that's handed on is the one that those lines give, and it's handed on once.
+  claim before hand_on(frame, _) { frame.is_made_of(old @held.specks, old @axes else 2) }
+  claim hand_on.calls.size == 1
+
   // Only an empty frame can come before the axes are known, and it's the same with either.
   @ended = proof_only(@rows() + [rows.blank()])
   frame = @held.take_frame(@axes else 2)
-  visit(frame)
+  hand_on(frame, visit)
   if take frame is :keyed(keyed) { @held.keep_room(keyed.into_keys()) }
 }
+
+// A claim can't speak of the calls of a parameter.
+fn hand_on<E>(frame: AnyFrame, visit: fn(AnyFrame) fails E) { visit(frame) }
 
 fn Held.is_empty(self) -> Bool {
   claim if result { @specks.size == 0 }
