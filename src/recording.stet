@@ -80,6 +80,7 @@ pub type Parser {
   ended: ProofOnly<List<Row>> = proof_only([]),  // The lines of the frames that were visited.
 }
   claim @axes is not none or @held.specks.size == 0
+  claim (@ended.last() else rows.blank()) == rows.blank()
 
 // The specks of the frame so far.
 type Held {
@@ -136,7 +137,8 @@ pub fn Parser.finish<E>(edit self, rest: [u8], visit: fn(AnyFrame) fails E) {
   spec all = (old self).rows() + if rest.is_empty() { [] } else { [rows.row_in(rest)] }
   claim if succeeds { @held.specks.size == 0 }
   claim if succeeds and not rest.starts_with(byte_order_mark) {
-    @rows() == all or @rows() == all + [rows.blank()]
+    @rows()
+      == if (all.last() else rows.blank()) == rows.blank() { all } else { all + [rows.blank()] }
   }
 
   if not rest.is_empty() { @add_line(rest, visit) }
@@ -205,9 +207,9 @@ fn Parser.end_frame<E>(edit self, visit: fn(AnyFrame) fails E) {
 fn hand_on<E>(frame: AnyFrame, visit: fn(AnyFrame) fails E) { visit(frame) }
 
 fn Held.is_empty(self) -> Bool {
-  claim if result { @specks.size == 0 }
+  claim result == (@specks.size == 0)
 
-  @lists.is_empty() and @wide.is_empty()
+  @wide.is_empty() and @lists.all(list => list.is_empty())
 }
 
 fn Held.spare_list(edit self) -> List<Key> {
