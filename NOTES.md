@@ -1,29 +1,27 @@
 # Notes
 
 ## Open questions
-- **What do the group's files look like?** The spec gives no format. For now a recording is text, with a line for each speck and a blank line after each frame.
-- **Are positions flat or in space?** Both are taken: two coordinates or three, the same all through a recording. A coordinate is any signed 64-bit number.
-- **What's the standard order?** It's taken to be by x, then y, then z, as numbers.
-- **What does a match "cost"?** It's taken to be bits in the packed file, in the codes that its frame uses.
-- **Should clumpy smoke be packed smaller, if that's slower?** The fast code misses matches in tight clumps and beside heaps of duplicates, so such files can be two or three times as large as the general code would make them. For now, speed wins. Raising `good_share` in recorder.stet to 0.9 wins nearly all of that back for clumps, which then pack about three times as slowly. It also nearly doubles the peak memory for smoke of which a tenth or more is replaced in each frame.
-- **Can two flows pass through each other?** It's taken that they don't, so the field has one velocity at each place. A dense puff that's shot through still smoke comes back exactly, but it spoils the field behind it. Frames then pack about as large as with no matches, and hundreds of times as slowly as usual.
-- **What counts toward "three frames in memory"?** It's taken to be moments of the recording: the frame in hand, the last one, and each speck's step from the one before that. While unpacking, they're the text that's being written, the frame that's being put together, and the codes of the next. The working space for matching is several times their size, or some twenty times for a sheet of smoke that lies across x. Up to 1 MB of a large file's text is read ahead, however many small frames that holds.
+None.
 
 ## Rules that must always hold
-1. Every frame comes back with exactly the positions that went in, duplicates included, in the standard order.
+1. Every frame comes back with exactly the positions that went in, duplicates included, in the standard order. That's by x, then y, then z, as numbers.
 2. A speck is matched to at most one in the next frame, and no two are matched to the same one.
-3. A match is used only when it costs less than a departure plus an arrival.
+3. A match is used only when it costs less than a departure plus an arrival. Cost is bits in the packed file, in the codes that its frame uses.
 4. Matching takes close to linear time, however the specks are placed.
 5. No more than three frames stay in memory, however long the recording is.
 6. A damaged or cut-off packed file is refused, and never unpacks to wrong positions.
 7. A run that fails leaves the output file as it was, and no run overwrites its own input.
 
 ## Other rules
+- A recording is text, with a line for each speck and a blank line after each frame.
+- A speck has two coordinates or three, the same all through a recording. A coordinate is any signed 64-bit number.
 - Every blank line ends a frame, so two in a row make an empty frame. The last frame needn't have one.
 - Coordinates are separated by spaces or tabs, and may have a sign. The text that comes back has single spaces, LF line ends and a blank line after every frame, whatever went in.
 - A run is refused if its input and output are one file, whether it names them or the shell redirects them. It can't see through a pipe, as in `cat f | driftpack pack -o f`, and with `> f` the shell has already emptied the file.
 - A run that's killed leaves a hidden `.saving~` file beside its output, until the next run that writes that output.
 - A line may be of any length, and is read whole. So is a packed frame, before its checksum is tried. A file with no LF, or with a damaged size, can therefore take as much memory as its length before it's refused.
+- The three frames in memory are moments of the recording: the frame in hand, the last one, and each speck's step from the one before that. While unpacking, they're the text that's being written, the frame that's being put together, and the codes of the next. Working space doesn't count. For matching it's several times their size, or some twenty times for a sheet of smoke that lies across x. Up to 1 MB of a large file's text is read ahead, however many small frames that holds.
+- The field has one velocity at each place, so flows that cross need only come back exactly. A dense puff that's shot through still smoke spoils the field behind it. Frames then pack about as large as with no matches, and hundreds of times as slowly as usual.
 - A frame has no matches at all if it's no larger that way. That's usual for the first frame, for one of only a few specks, and for one that's unrelated to the last.
 - A frame can only be unpacked after all those before it. On standard output, the frames before any damage are printed, and then the run fails.
 - A packed file must still unpack in later versions. The prediction in flow.stet and unpacker.stet is part of the format, as are meaning.stet and memory.stet, so a change to what they say needs a new signature.
