@@ -2,7 +2,9 @@
 """Checks that the built program, $PROGRAM, packs each kind of smoke as small as it does today.
 
 A change that makes one larger has to say why, and one that makes it smaller should lower its size
-here. The first version's sizes show what there is to win back."""
+here. None may be over 5% larger than in the first version, commit 9a5cc6b."""
+import math
+import multiprocessing
 import os
 import random
 import subprocess
@@ -13,7 +15,9 @@ from tunnel import record, text_of
 
 PROGRAM = os.environ["PROGRAM"]
 SPECKS = 30_000
+FULL = 100_000
 ALLOWANCE = 1.01
+ALLOWANCE_OVER_FIRST = 1.05
 
 
 def measured(rng, place):
@@ -40,14 +44,33 @@ def cylinder(specks, frames):
             speck[0], speck[1] = speck[0] + velocity.real, speck[1] - velocity.imag
 
 
-def clumps(count, spread, share):
+def drifting(rng, smoke, frames, wind):
+    for time in range(frames):
+        dx, dy, dz = (speed * time for speed in wind)
+        yield [measured(rng, (x + dx, y + dy, z + dz)) for x, y, z in smoke]
+
+
+def clumps(count, spread, share, specks=SPECKS, frames=6, wind=(40, 3, 0)):
     """Smoke that drifts as one, with a share of its specks in clumps."""
     rng = random.Random(1)
     centers = [[rng.randrange(20_000) for _ in range(3)] for _ in range(count)]
     smoke = [[rng.gauss(at, spread) for at in rng.choice(centers)] if rng.random() < share
-             else [rng.randrange(20_000) for _ in range(3)] for _ in range(SPECKS)]
-    for time in range(6):
-        yield [measured(rng, (x + 40 * time, y + 3 * time, z)) for x, y, z in smoke]
+             else [rng.randrange(20_000) for _ in range(3)] for _ in range(specks)]
+    yield from drifting(rng, smoke, frames, wind)
+
+
+def gathering(specks, frames):
+    """Even smoke, of which 30% is replaced by a hundred clumps when half of the frames are over."""
+    even, clumpy = clumps(1, 0, 0.0, specks, frames), clumps(100, 30, 1.0, specks * 3 // 10, frames)
+    for time, (frame, crowds) in enumerate(zip(even, clumpy)):
+        yield frame if 2 * time < frames else crowds + frame[len(crowds):]
+
+
+def cornered(specks, frames):
+    """Smoke that's ever denser toward one corner."""
+    rng = random.Random(1)
+    smoke = [[math.exp(rng.uniform(0, 13.5)) for _ in range(3)] for _ in range(specks)]
+    yield from drifting(rng, smoke, frames, (3, 1, 0))
 
 
 def with_heap(frames):
@@ -56,6 +79,12 @@ def with_heap(frames):
 
 # Each has its size in bytes today, and in the first version.
 RECORDINGS = [
+    ("a still puff", clumps(1, 500, 0.2, FULL, 40, wind=(0, 0, 0)), 2_961_297, 2_961_297),
+    ("a hundred lasting clumps", clumps(100, 30, 0.3, FULL, 40), 3_431_886, 3_431_886),
+    ("a thousand lasting clumps", clumps(1000, 10, 0.3, FULL, 40), 3_007_057, 3_007_057),
+    ("a lasting heap", with_heap(cylinder(FULL, 40)), 3_758_209, 3_758_209),
+    ("smoke in a corner", cornered(50_000, 12), 705_757, 705_757),
+    ("smoke that turns clumpy", gathering(SPECKS, 40), 999_106, 999_106),
     ("a tunnel", record(SPECKS, 6), 233_394, 235_242),
     ("a flat tunnel", record(SPECKS, 6, axes=2), 127_929, 123_595),
     ("a dense flat tunnel", record(100_000, 4, axes=2), 294_244, 283_372),
@@ -70,15 +99,22 @@ RECORDINGS = [
     ("nothing but clumps", clumps(30, 200, 1.0), 193_589, 192_585),
 ]
 
-larger = []
-for name, frames, today, first in RECORDINGS:
-    frames = list(frames)
-    recording = "".join(map(text_of, frames)).encode()
-    packed = subprocess.check_output([PROGRAM, "pack"], input=recording)
-    text = subprocess.check_output([PROGRAM, "unpack"], input=packed).decode()
-    assert text == "".join(text_of(sorted(frame)) for frame in frames), name
-    print(f"{name}: {len(packed):,} bytes, against {today:,} and at first {first:,}")
-    if len(packed) > ALLOWANCE * today:
-        larger.append(name)
 
+def is_small_enough(index):
+    name, frames, today, first = RECORDINGS[index]
+    recording, expected = bytearray(), bytearray()
+    for frame in frames:
+        recording += text_of(frame).encode()
+        expected += text_of(sorted(frame)).encode()
+    packed = subprocess.check_output([PROGRAM, "pack"], input=recording)
+    assert subprocess.check_output([PROGRAM, "unpack"], input=packed) == expected, name
+    print(f"{name}: {len(packed):,} bytes, against {today:,} and at first {first:,}", flush=True)
+    return len(packed) <= min(ALLOWANCE * today, ALLOWANCE_OVER_FIRST * first)
+
+
+# Making the recordings takes most of the time.
+with multiprocessing.get_context("fork").Pool(4) as pool:
+    verdicts = pool.map(is_small_enough, range(len(RECORDINGS)), chunksize=1)
+
+larger = [name for (name, *_), is_small in zip(RECORDINGS, verdicts) if not is_small]
 assert not larger, larger
