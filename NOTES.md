@@ -22,6 +22,7 @@ None.
 - A line may be of any length, and is read whole. So is a packed frame, before its checksum is tried. A file with no LF, or with a damaged size, can therefore take as much memory as its length before it's refused.
 - The three frames in memory are moments of the recording: the frame in hand, the last one, and each speck's step from the one before that. While unpacking, they're the text that's being written, the frame that's being put together, and the codes of the next. Working space doesn't count. For matching it's several times their size, or some twenty times for a sheet of smoke that lies across x. Up to 1 MB of a large file's text is read ahead, however many small frames that holds.
 - The field has one velocity at each place, so flows that cross need only come back exactly. A dense puff that's shot through still smoke spoils the field behind it. Frames then pack about as large as with no matches, and hundreds of times as slowly as usual.
+- Size wins over speed for clumpy smoke. Puffs, clumps and heaps pack to within 5% of the first version's size (commit 9a5cc6b), or smaller, even if they turn up partway, and not noticeably more slowly than it did. Evenly spread smoke pays nothing for that, in size, time or memory.
 - A frame has no matches at all if it's no larger that way. That's usual for the first frame, for one of only a few specks, and for one that's unrelated to the last.
 - A frame can only be unpacked after all those before it. On standard output, the frames before any damage are printed, and then the run fails.
 - A packed file must still unpack in later versions. The prediction in flow.stet and unpacker.stet is part of the format, as are meaning.stet and memory.stet, so a change to what they say needs a new signature.

@@ -50,6 +50,23 @@ test "the text matches a plain model" (frames: List<List<(Int, i8, Bool)>>) with
   })
 }
 
+// Frames of even smoke, with a tight clump and a heap.
+const clumpy: [u8] = embed "../test/clump.txt"
+
+test "a clumpy recording comes back in the standard order" with scenarios {
+  var expected = ""
+  for frame in clumpy.utf8_lossy().trim().split_text("\n\n") {
+    lines = frame.lines().sorted_by(line => line.split(' ').filter_map(word => word.to_int()))
+    expected += "{lines.join("\n")}\n\n"
+  }
+
+  with_tool(() => {
+    write_file("clumpy", clumpy)
+    expect run_command("pack clumpy -o packed") == CommandResult {}
+    expect run_command("unpack packed") == CommandResult { stdout: expected }
+  })
+}
+
 test "a bad recording is refused, and the output is left as it was" with scenarios {
   with_tool(() => {
     write_file("packed", "old")

@@ -1,7 +1,7 @@
 // Packs each frame in keys where it can, and otherwise with the general code. Both write the same
 // format, and either can take over from the other.
 import ./fast/history { History }
-import ./fast/key_packer { KeyPacker }
+import ./fast/key_packer { Attempt, KeyPacker }
 import ./fast/keys { KeyFrame }
 import ./memory { Memory }
 import ./packer { Packed, Packer }
@@ -13,14 +13,14 @@ const fewest_keyed = 256
 // While keys keep failing, they're tried ever less often, down to once in this many frames.
 const longest_wait = 16
 
-// Keys miss more matches in clumpy smoke. So where they match less than this share of a frame, it
-// goes to the general code, unless that did little better the last time that it found any.
+// Where keys match less than this share of a frame, it goes to the general code, unless that did
+// little better the last time that it found any.
 const good_share = 0.6
 const tolerance = 0.9
 
 type Method = keyed(KeyPacker) | general(Packer)
 
-// `failures` counts the frames in a row that keys failed on, or would likely have.
+// `failures` counts the frames in a row that keys failed on or lost, or would likely have.
 pub type Recorder { method: Method, failures: Int, least_share: F64 }
 
 spec fn Method.memory(self) -> Memory {
@@ -44,8 +44,8 @@ pub fn Recorder.pack(edit self, frame: AnyFrame) -> Packed {
 
   if frame is :keyed(keyed) and keyed.keys.size >= fewest_keyed {
     is_due = @failures % longest_wait == 0 or @failures is 1 | 2 | 4 | 8
-    if is_due and @method.pack_in_keys(keyed, @least_share) is some(packed) {
-      @failures = 0
+    if is_due and @method.try_keys(keyed, @least_share) is some(packed) {
+      @failures = if @method is :keyed(_) { 0 } else { @failures + 1 }
       return packed
     }
 
@@ -67,7 +67,9 @@ pub fn Recorder.pack(edit self, frame: AnyFrame) -> Packed {
   packed
 }
 
-fn Method.pack_in_keys(edit self, frame: KeyFrame, least_share: F64) -> Packed? {
+// Keys miss matches in clumps and heaps. Where they may have, the general code packs the frame too,
+// and takes over if its bytes are fewer.
+fn Method.try_keys(edit self, frame: KeyFrame, least_share: F64) -> Packed? {
   claim match result {
     some(packed) => (old self).memory().has_packed(frame.widened(), packed.bytes, @memory())
     none => @memory() == (old self).memory()
@@ -75,5 +77,10 @@ fn Method.pack_in_keys(edit self, frame: KeyFrame, least_share: F64) -> Packed? 
 
   if self is :general(packer) { self = :keyed(KeyPacker.resume(try History.of(packer.past))) }
   :keyed(packer) = edit self else panic("it has just been made keyed")
-  packer.pack(frame, least_share)
+  Attempt { packed, earlier } = try packer.pack(frame, least_share)
+  var rival = Packer.resume((take earlier) else return packed)
+  repacked = rival.pack(frame.widened())
+  if packed.bytes.size <= repacked.bytes.size { return packed }
+  self = :general(rival)
+  repacked
 }

@@ -110,6 +110,30 @@ test "where few specks stay, the general code has a try, and then keys go on" {
   expect results.map(result => Int(result.is_keyed)) == [1, 0, 1, 1, 1]
 }
 
+test "the general code takes over when clumps turn up, and keys go on after they've left" {
+  set_time_limit(120s)
+  clump = Tunnel { axes: 3, specks: 200, spacing: 8.0, turnover: 0.0 }.record(4, seed: 2)
+  var frames = Tunnel { axes: 3, specks: 1000, spacing: 400.0 }.record(10, seed: 1)
+  for at, crowd in clump {
+    frames[2 + at].specks = (frames[2 + at].specks + crowd.specks).sorted()
+  }
+
+  results = record_all(frames)
+  expect results[..2].all(result => result.is_keyed)
+  expect results[3..6].all(result => not result.is_keyed and result.packed.matched > 1150)
+  expect results[8..].all(result => result.is_keyed)
+}
+
+test "even smoke isn't packed twice, however much of it is replaced" {
+  set_time_limit(120s)
+  tunnel = Tunnel { axes: each(2, 3), wind: 100.0, turnover: each(0.02, 0.2) }
+  var packer = KeyPacker.resume(History())
+  for frame in tunnel.record(4, seed: 1) {
+    attempt = try packer.pack(try KeyFrame.of(frame), good_share)
+    expect attempt.earlier is none
+  }
+}
+
 test "a wall or a line of specks is followed in keys" {
   set_time_limit(120s)
   row = each(64, 4200)

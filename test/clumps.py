@@ -3,7 +3,8 @@
 size, however it's bunched and whenever that begins.
 
 The general code packs as the first version did. It gets every frame of a recording that's moved out
-of the range of keys. To draw other recordings, give the first seed and the count."""
+of the range of keys. To draw other recordings, give the first seed and the count. README.md says
+how many of those miss the mark."""
 import math
 import os
 import random

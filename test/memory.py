@@ -2,13 +2,16 @@
 """Checks that the built program, $PROGRAM, has no room for a fourth frame.
 
 Each limit is what three frames and their working space take today, and half a frame more. On one
-core and without huge pages, a run from a file takes the same memory every time."""
+core, without huge pages and at fixed addresses, a run from a file takes the same memory every time.
+"""
 import ctypes
 import os
 import random
 import shutil
 import subprocess
 import sys
+import tempfile
+from concurrent.futures import ThreadPoolExecutor
 
 sys.dont_write_bytecode = True
 from tunnel import record, text_of
@@ -16,24 +19,29 @@ from tunnel import record, text_of
 PROGRAM = os.environ["PROGRAM"]
 SPECKS = 250_000
 PR_SET_THP_DISABLE = 41
+ADDR_NO_RANDOMIZE = 0x40000
 
 
-def peak_bytes(*arguments, piped=None):
+def peak_bytes(folder, *arguments, piped=None):
     """A child's peak starts at its parent's, so it's run by a program that's smaller than this."""
-    subprocess.run(["time", "-o", "peak", "-f", "%M", PROGRAM, *arguments], input=piped, check=True)
-    with open("peak") as peak:
+    command = ["time", "-o", "peak", "-f", "%M", PROGRAM, *arguments]
+
+    # A large pipe seldom runs dry, so its pieces vary less.
+    subprocess.run(command, input=piped, pipesize=1 << 20, cwd=folder, check=True)
+    with open(f"{folder}/peak") as peak:
         return 1024 * int(peak.read())
 
 
 def peaks(text):
     """To pack from a file, to pack from a pipe, and to unpack."""
-    with open("recording", "wb") as recording:
-        recording.write(text)
-    return [
-        peak_bytes("pack", "recording", "-o", "packed"),
-        peak_bytes("pack", "-o", "packed", piped=text),
-        peak_bytes("unpack", "packed", "-o", "recording"),
-    ]
+    with tempfile.TemporaryDirectory(dir=".") as folder:
+        with open(f"{folder}/recording", "wb") as recording:
+            recording.write(text)
+        return [
+            peak_bytes(folder, "pack", "recording", "-o", "packed"),
+            peak_bytes(folder, "pack", "-o", "packed", piped=text),
+            peak_bytes(folder, "unpack", "packed", "-o", "recording"),
+        ]
 
 
 def check_count(name, frames, frame_bytes, limits):
@@ -77,12 +85,16 @@ def check_passing_crowds():
         return peaks("".join(crowd[time % len(crowd)] + "".join(slices[at:at + 16]) + "\n"
                              for time, at in enumerate(views)).encode())
 
-    for name, crowd in crowds.items():
+    def check_crowd(name, crowd):
         still = peaks_of(crowd, [8] * 17)
         for way, views in [("downward", range(17)), ("upward", reversed(range(17)))]:
             extra = [(more - less) / SPECKS for less, more in zip(still, peaks_of(crowd, views))]
             print(f"{name}, {way}: " + ", ".join(f"{size:+.1f}" for size in extra))
             assert all(size < 24 for size in extra)
+
+    # The general code packs most of these frames, which is slow on one core.
+    with ThreadPoolExecutor() as pool:
+        list(pool.map(check_crowd, crowds, crowds.values()))
 
 
 if sys.platform != "linux" or not shutil.which("time"):
@@ -92,6 +104,7 @@ if sys.platform != "linux" or not shutil.which("time"):
 
 os.environ["STET_CORES"] = "1"
 ctypes.CDLL(None).prctl(PR_SET_THP_DISABLE, *map(ctypes.c_ulong, [1, 0, 0, 0]))
+ctypes.CDLL(None).personality(ctypes.c_ulong(ADDR_NO_RANDOMIZE))
 smoke = list(record(SPECKS, frames=3, wind=0.1, swirl=0.001))
 far_off = [[(x + 10**9, y, z) for x, y, z in frame] for frame in smoke]
 

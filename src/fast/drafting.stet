@@ -4,6 +4,7 @@ part proofs/drafting
 import parallel
 import /src/delta { Carry, Tariff }
 import /src/flow { Field, Update }
+import /src/survey
 import ./decoding { Bookmark, Layout }
 import ./encoding { Bits, CellRun }
 import ./history { History }
@@ -395,4 +396,23 @@ pub fn Draft.of(frame: KeyFrame, motion: read Motion?, tariff: Tariff, layout: L
 
   draft.bytes = bits.finish()
   draft
+}
+
+pub fn Draft.arrival_bits(self) -> Size {
+  @arrival_marks[@arrivals.size].position - @arrival_marks[0].position
+}
+
+// At most this many of the arrivals, spread evenly over them, as indexes in the frame.
+pub fn Draft.sample_arrivals(self, count: Size) -> List<Size> {
+  var sample = List<Size>(), share = 0, passed = 0
+  for at in survey.sample_indexes(@arrivals.sum(part => part.indexes.size), count) {
+    while at - passed >= @arrivals[share].indexes.size {
+      passed += @arrivals[share].indexes.size
+      share += 1
+    }
+
+    sample.push(@arrivals[share].first + @arrivals[share].indexes[at - passed])
+  }
+
+  sample
 }

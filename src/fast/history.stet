@@ -128,6 +128,8 @@ pub fn History.widened(self) -> Unpacker {
   claim result.memory() == @memory()
 
   var specks = List<Vector>(), slips = List<Velocity>()
+  specks.reserve(@size())
+  slips.reserve(@size())
   for at, strip in @strips {
     invariant specks.size == slips.size
       and unpacker.specks_of(specks, slips) == specks_in(@strips[..at]).map(winds.widened)

@@ -4,7 +4,9 @@ import /src/learning
 import /src/lists { ArrivalCode, DepartureCode }
 import /src/packer { Packed }
 import /src/survey { Survey }
+import /src/unpacker { Unpacker }
 import ./checking
+import ./crowding
 import ./decoding { Layout }
 import ./drafting { Draft, Motion }
 import ./encoding
@@ -32,14 +34,20 @@ pub fn KeyPacker.resume(take past: History) -> KeyPacker {
   KeyPacker { past, past_spread, tracker: Tracker {}, leads: [] }
 }
 
+// If the general code may well pack the frame smaller, `earlier` is the past for it to try from.
+pub data Attempt { packed: Packed, earlier: Unpacker? }
+
 // Returns none, and leaves the past as it was, if the frame is better left to the general code.
 // That includes when under `least_share` of the specks that could be matched are.
-pub fn KeyPacker.pack(edit self, frame: KeyFrame, least_share: F64) -> Packed? {
+pub fn KeyPacker.pack(edit self, frame: KeyFrame, least_share: F64) -> Attempt? {
   // Whichever code unpacks these bytes, they lead to this very frame.
   claim match result {
-    some(packed) => (old @past).memory().has_packed(frame.widened(), packed.bytes, @past.memory())
+    some(attempt) =>
+      (old @past).memory().has_packed(frame.widened(), attempt.packed.bytes, @past.memory())
     none => @past == old @past
   }
+
+  claim if result?.earlier is some(earlier) { earlier.memory() == (old @past).memory() }
 
   previous_size = @past.size()
   if max(previous_size, frame.keys.size) >= pairing.max_specks { return none }
@@ -63,6 +71,9 @@ pub fn KeyPacker.pack(edit self, frame: KeyFrame, least_share: F64) -> Packed? {
     best = Draft.of(frame, motion, tariff, layout)
   }
 
+  is_doubtful = best is some(tracked) and crowding.has_costly_crowds(tracked, frame.keys, spread)
+  earlier: Unpacker? = if is_doubtful { @past.widened() } else { none }
+
   // Between unrelated frames, chance matches can each pay, and still do worse than having none.
   if 8 * (best?.bytes.size else Int.max_value() / 8)
       >= frame.keys.size * untracked.arrival.price() {
@@ -78,13 +89,16 @@ pub fn KeyPacker.pack(edit self, frame: KeyFrame, least_share: F64) -> Packed? {
     panic("a packed frame doesn't unpack to the same positions")
   }
 
+  if is_doubtful { @leads = [] }  // The general code will need the room.
   @past_spread = spread
-  Packed {
+  packed = Packed {
     bytes: take draft.bytes,
     matched,
     departed: previous_size - matched,
     arrived: frame.keys.size - matched,
   }
+
+  Attempt { packed, earlier }
 }
 
 // Prices depend on how many matches are kept, and that depends on the prices. Two rounds are enough
