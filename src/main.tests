@@ -76,6 +76,30 @@ test "a bad recording is refused, and the output is left as it was" with scenari
   })
 }
 
+const too_long = "this line has more than 4096 bytes"
+
+test "a line may have 4,096 bytes, besides its ending and a byte order mark" with scenarios {
+  (gap, zeros) = (" ".repeat(4094), "0".repeat(4093))
+  with_tool(() => {
+    expect run_command("pack -o packed", input: "\u{feff}1{gap}2\r\n0 5\n{gap}  \n{zeros}7 8")
+      == CommandResult {}
+    expect run_command("pack -o packed", input: "3 4\n1{gap} 2\n5 6\n")
+      == failure(1, "line 2: {too_long}")
+    expect run_command("unpack packed") == CommandResult { stdout: "0 5\n1 2\n\n7 8\n\n" }
+  })
+}
+
+test "a longer line is refused whatever it holds, unless an earlier one is bad" with scenarios {
+  with_tool(() => {
+    write_file("blank", "3 4\n\n{" ".repeat(4097)}")
+    expect run_command("pack blank -o packed") == failure(1, "line 3: {too_long}")
+    write_file("returns", "10 20 30\r".repeat(500))
+    expect run_command("pack returns -o packed") == failure(1, "line 1: {too_long}")
+    expect run_command("pack -o packed", input: "1 2\n3 x\n1{" ".repeat(4998)}2\n")
+      == failure(1, "line 2: a coordinate isn't a whole number that fits in 64 bits")
+  })
+}
+
 test "mistakes on the command line exit with 2" with scenarios {
   with_tool(() => {
     expect run_command("pack x") == failure(2, "\"x\": no such file or folder")
