@@ -13,12 +13,13 @@ fn plain_outcome(path: Path) -> Outcome {
   var outcome = Outcome {}, specks = List<Vector>(), axes: Int? = none, number = 0
   io.reader(path).each_line(line => {
     number += 1
+    if line.size > 4096 { fail BadLine { number, problem: :too_long } }
     words = line.split_in(ascii_set(" \t")).filter(word => not word.is_empty())
     values = words.first_items(3).map(word => {
       word.to_int() else fail BadLine { number, problem: :not_a_number }
     })
 
-    if words.size is 1 | 4..=1000 { fail BadLine { number, problem: :wrong_count } }
+    if words.size == 1 or words.size > 3 { fail BadLine { number, problem: :wrong_count } }
     if words.is_empty() {
       outcome.frames.push(Frame { axes: axes else 2, specks: specks.take().sorted() })
     } else {
@@ -114,7 +115,25 @@ test "so do the odd ends of a recording, and lines that are longer than a window
   text =
     each("", "\u{feff}", "\u{feff}1 2\n", "1 2\r", "1 2\n\r", "1 2\r\r\n", "1 2\n ", "\n\n1 2 3")
   expect_plain_outcome(text, each(1, 2, 100))
-  expect_plain_outcome("1{" ".repeat(9000)}2\n{text}", 16)
+  expect_plain_outcome("1{" ".repeat(each(4000, 9000))}2\n{text}", 16)
+}
+
+test "so do lines around the longest, wherever they are and however they end" {
+  start = each("", "\u{feff}", "1 2\n", "1 2\n\u{feff}", "1 x\n", "1 2\n".repeat(1023))
+  for size in 4095..=4101 {
+    for line in [
+      "1{" ".repeat(size - 2)}2",
+      " ".repeat(size),
+      "1 2\r".repeat(size).first_bytes(size),
+    ] {
+      for ending in ["", "\r", "\n", "\r\n", "\r\n3 4\n"] {
+        // A window of the second size ends between a CR and its LF.
+        for window in [50, start.size + size + 1] {
+          expect_plain_outcome("{start}{line}{ending}", window)
+        }
+      }
+    }
+  }
 }
 
 test "the shortest lines fill a batch" {

@@ -15,6 +15,7 @@ const byte_order_mark: [u8; 3] = [0xef, 0xbb, 0xbf]
 const long_list = 2048
 
 pub table Problem | message: Str {
+  too_long        | "this line has more than 4096 bytes"
   not_a_number    | "a coordinate isn't a whole number that fits in 64 bits"
   wrong_count     | "a speck needs two or three coordinates"
   mixed_axes      | "this speck doesn't have as many coordinates as the first one"

@@ -28,7 +28,10 @@ pub spec fn numbers_in(line: [u8]) -> [Int?] {
   [parsed_int(line[..word_size(line)])] + numbers_in(line[word_size(line)..])
 }
 
-pub spec fn row_in(line: [u8]) -> Row { Row { numbers: numbers_in(line) } }
+// A line that's too long counts as one word that isn't a number, so no parser may accept it.
+pub spec fn row_in(line: [u8]) -> Row {
+  Row { numbers: if line.size > 4096 { [none] } else { numbers_in(line) } }
+}
 
 pub spec fn is_whole(text: [u8]) -> Bool { text.size == 0 or text[text.size - 1] == '\n' }
 
