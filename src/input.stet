@@ -16,6 +16,7 @@ pub fn each_frame_of_stream<E>(take input: io.Reader, visit: fn(AnyFrame) fails 
     text = input.buffered()
     whole = text[searched..].find_last('\n').map(last => searched + last + 1) else 0
     parser.add(text[..whole], parsing.parse(text, 0, whole, parser.spare_list()), visit)
+    parser.check_unfinished(text[whole..])
     searched = text.size - whole
     input.skip(whole)
   }
@@ -44,6 +45,7 @@ pub fn each_frame_of_file<E>(file: io.File, window: Size, visit: fn(AnyFrame) fa
       parser.add(text[bounds[share]..bounds[share + 1]], sheet, visit)
     }
 
+    parser.check_unfinished(text[whole..])
     swap(edit text, edit next)
   }
 

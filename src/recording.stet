@@ -11,6 +11,9 @@ import ./space { Axes, Frame, Vector }
 const blanks = ascii_set(" \t")
 const byte_order_mark: [u8; 3] = [0xef, 0xbb, 0xbf]
 
+// A line's ending doesn't count, nor does a byte order mark at the start of the input.
+const max_line_bytes = 4096
+
 // Each list of keys is a job for the sort, so one that's shorter than this is added to.
 const long_list = 2048
 
@@ -34,6 +37,7 @@ pub fn read_line(line: [u8]) -> Line {
   claim if succeeds { result.row() == rows.row_in(line) }
   claim if succeeds and result is :speck(axes, speck) { axes == 3 or speck[2] == 0 }
 
+  if line.size > max_line_bytes { fail Problem.too_long }
   var speck: Vector = [0; 3], count = 0, at = line.skip(0, blanks)
   proof rows.blanks_are_skipped(line, at)
   while at < line.size {
@@ -130,6 +134,14 @@ pub fn Parser.add<E>(edit self, text: [u8], take sheet: Sheet, visit: fn(AnyFram
     end = at + text[at..].find_or_end('\n')
     @add_line(text[at..end].strip_suffix("\r") else text[at..end], visit)
     at = end + 1
+  }
+}
+
+// Takes as much of the next line as has come. It fails once that's too long even if it begins with
+// a byte order mark and ends with the CR of a CR LF, so that the rest needn't be read.
+pub fn Parser.check_unfinished(self, line: [u8]) {
+  if line.size > byte_order_mark.size + max_line_bytes + 1 {
+    fail BadLine { number: @line_number + 1, problem: :too_long }
   }
 }
 

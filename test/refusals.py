@@ -44,6 +44,6 @@ if sys.platform != "linux" or not shutil.which("time"):
 
 check_endless_line(b"", 1, b"10 20 30\r", 300 * MB)
 check_endless_line(b"", 1, b"\0", 300 * MB)
-for start in [b"\xef\xbb\xbf", b"1 2\n\n3 4\r\n", b"1 2\n" * 200 + b"\n" * MB]:
+for start in [b"\xef\xbb\xbf", b"1 2\n\n3 4\r\n", (b"1 2\n" * 1000 + b"\n") * 200]:
     for filler in [b" ", b"0", b"\r", b"5 6 "]:
         check_endless_line(start, start.count(b"\n") + 1, filler, 30 * MB)

@@ -273,6 +273,7 @@ spec fn speck_at(numbers: [u64], line: Int, axes: Axes) -> Vector {
 
 proof fn line_is_read(numbers: [u64], batch: [u8], gaps: [Int], axes: Axes, line: Int) {
   require are_numbers(numbers, batch, gaps, axes), 0 <= line, axes * (line + 1) <= numbers.size
+  require batch.size <= margin_before + batch_bytes + margin_after  // So no line is too long.
 
   spec (start, end) = (cut_at(gaps, axes * line) + 1, cut_at(gaps, axes * (line + 1)))
   claim keys.is_within(speck_at(numbers, line, axes), keys.max_coordinate)
@@ -302,6 +303,7 @@ pub spec fn rows_of(found: [Key], axes: Axes) -> [Row] {
 
 proof fn lines_are_read(numbers: [u64], batch: [u8], gaps: [Int], axes: Axes, found: [Key]) {
   require are_numbers(numbers, batch, gaps, axes), axes * found.size <= numbers.size
+  require batch.size <= margin_before + batch_bytes + margin_after
   require every line, key in found { key == keys.key_at(speck_at(numbers, line, axes)) }
   claim every key in found {
     keys.is_key(key) and (axes == 3 or keys.position(key)[2] == 0)
