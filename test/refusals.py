@@ -1,9 +1,11 @@
 #!/usr/bin/env python3
 """Checks that the built program, $PROGRAM, refuses a large bad file without holding it."""
 import os
+import random
 import shutil
 import subprocess
 import sys
+import zlib
 
 MB = 1 << 20
 
@@ -13,13 +15,13 @@ NAMED, REDIRECTED, PIPED = "run in", "run < in", "cat in | run"
 
 def run(action, way):
     """Returns the exit code, the message and the peak memory."""
-    script = f'run() {{ command time -qo peak -f %M "$PROGRAM" {action} -o out "$@"; }}; {way}'
+    script = f'run() {{ command time -qo peak -f %M "$PROGRAM" {action} -o /dev/null "$@"; }}; {way}'
     result = subprocess.run(["sh", "-c", script], stderr=subprocess.PIPE, text=True)
     with open("peak") as peak:
         return result.returncode, result.stderr, 1024 * int(peak.read())
 
 
-def write(*pieces):
+def write(pieces):
     with open("in", "wb") as file:
         file.writelines(pieces)
 
@@ -29,12 +31,49 @@ def check_endless_line(start, number, filler, size):
     expected = f"driftpack: line {number}: this line has more than 4096 bytes\n"
     outcomes = []
     for megabytes in [2, size // MB]:
-        write(start, *[filler * (MB // len(filler))] * megabytes)
+        write([start] + [filler * (MB // len(filler))] * megabytes)
         outcomes.append([run("pack", way) for way in [NAMED, REDIRECTED, PIPED]])
     for (_, _, short), (code, message, long) in zip(*outcomes):
         print(f"line {number}, of {filler}: {short:,} bytes, and {long:,} for a longer one")
         assert long < short + 4 * MB
         assert (code, message) == (1, expected)
+
+
+def leb128(number):
+    return bytes([number & 127 | 128]) + leb128(number >> 7) if number > 127 else bytes([number])
+
+
+def packed_frame(specks):
+    """The bytes of a first frame. It has no matches, so it can follow any other."""
+    rng = random.Random(1)
+    write(b"%d %d %d\n" % tuple(rng.randrange(999_999) for _ in range(3)) for _ in range(specks))
+    packed = subprocess.check_output([os.environ["PROGRAM"], "pack", "in"])
+    start = next(at + 1 for at in range(12, 22) if packed[at] < 128)
+    return packed[start:-9]
+
+
+def write_packed(frames, false_sizes):
+    """The checksums are those of the true sizes."""
+    pieces = [b"driftpack 1\n"]
+    checksum = zlib.crc32(pieces[0])
+    for index, frame in enumerate(frames + [b""]):
+        checksum = zlib.crc32(frame, zlib.crc32(leb128(len(frame)), checksum))
+        pieces += [leb128(false_sizes.get(index, len(frame))), frame, checksum.to_bytes(4, "little")]
+    write(pieces)
+
+
+def check_damaged_sizes(frames, damages, ways):
+    """Each may take no more than the undamaged file does."""
+    write_packed(frames, {})
+    undamaged = [run("unpack", way) for way in ways]
+    assert all(code == 0 for code, _, _ in undamaged)
+    for false_sizes, reason in damages:
+        write_packed(frames, false_sizes)
+        for way, (_, _, usual) in zip(ways, undamaged):
+            code, message, peak = run("unpack", way)
+            print(f"sizes {false_sizes}, by `{way}`: {peak:,} bytes, against {usual:,}")
+            assert (code, message) == (1, f"driftpack: the packed file is {reason}\n")
+            assert peak < usual + 4 * MB
 
 
 if sys.platform != "linux" or not shutil.which("time"):
@@ -47,3 +86,6 @@ check_endless_line(b"", 1, b"\0", 300 * MB)
 for start in [b"\xef\xbb\xbf", b"1 2\n\n3 4\r\n", (b"1 2\n" * 1000 + b"\n") * 200]:
     for filler in [b" ", b"0", b"\r", b"5 6 "]:
         check_endless_line(start, start.count(b"\n") + 1, filler, 30 * MB)
+
+frame = packed_frame(20_000)
+check_damaged_sizes([frame] * (153 * MB // len(frame)), [({0: 270 * MB}, "cut off")], [NAMED])
