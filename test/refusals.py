@@ -11,6 +11,13 @@ MB = 1 << 20
 
 # Shell commands that give the file `in` to a run.
 NAMED, REDIRECTED, PIPED = "run in", "run < in", "cat in | run"
+PLAIN_FILES = [
+    NAMED,
+    REDIRECTED,
+    "run /dev/stdin < in",
+    "run 0<> in",
+    "echo | cat - in > headed; exec < headed; read heading; run",
+]
 
 
 def run(action, way):
@@ -89,3 +96,11 @@ for start in [b"\xef\xbb\xbf", b"1 2\n\n3 4\r\n", (b"1 2\n" * 1000 + b"\n") * 20
 
 frame = packed_frame(20_000)
 check_damaged_sizes([frame] * (153 * MB // len(frame)), [({0: 270 * MB}, "cut off")], [NAMED])
+
+# The frames are of 2 KB and 350 KB. The block at `last` is the empty one that ends the file.
+for frame in [packed_frame(300), packed_frame(60_000)]:
+    last = 40 * MB // len(frame)
+    inside = [{index: size} for index in [0, last // 4] for size in [200_000, MB, 29 * MB]]
+    beyond = [{index: size} for index in [0, last // 4, last] for size in [41 * MB, 2**64 - 1]]
+    damages = [(sizes, "damaged") for sizes in inside] + [(sizes, "cut off") for sizes in beyond]
+    check_damaged_sizes([frame] * last, damages, PLAIN_FILES)
