@@ -11,7 +11,8 @@ None.
 5. No more than three frames stay in memory, however long the recording is.
 6. A damaged or cut-off packed file is refused, and never unpacks to wrong positions.
 7. A run that fails leaves the output file as it was, and no run overwrites its own input.
-8. An endless line doesn't make memory grow with the input's length.
+8. Neither an endless line nor a damaged size in a plain file, named or redirected, makes memory grow with the input's length.
+9. A recording packs to the same bytes on any number of cores, from a file or a pipe.
 
 ## Other rules
 - A recording is text, with a line for each speck and a blank line after each frame.
@@ -21,12 +22,11 @@ None.
 - A run is refused if its input and output are one file, whether it names them or the shell redirects them. It can't see through a pipe, as in `cat f | driftpack pack -o f`, and with `> f` the shell has already emptied the file.
 - A run that's killed leaves a hidden `.saving~` file beside its output, until the next run that writes that output.
 - A line may have at most 4,096 bytes. Its LF or CR LF doesn't count, nor does a byte order mark at the start of the input, but a CR with no LF after it does. A longer line is refused as too long whatever it holds, unless an earlier line is bad.
-- A packed frame is read whole before its checksum is tried. A file with a damaged size can therefore take as much memory as its length before it's refused.
 - The three frames in memory are moments of the recording: the frame in hand, the last one, and each speck's step from the one before that. While unpacking, they're the text that's being written, the frame that's being put together, and the codes of the next. Working space doesn't count. For matching it's several times their size, or some twenty times for a sheet of smoke that lies across x. Up to 1 MB of a large file's text is read ahead, however many small frames that holds.
 - The field has one velocity at each place, so flows that cross need only come back exactly. A dense puff that's shot through still smoke spoils the field behind it. Frames then pack about as large as with no matches, and hundreds of times as slowly as usual.
 - Size wins over speed for clumpy smoke. Puffs, clumps and heaps pack to within 5% of the first version's size (commit 9a5cc6b), or smaller, even if they turn up partway, and not noticeably more slowly than it did. Evenly spread smoke pays nothing for that, in size, time or memory.
 - A frame has no matches at all if it's no larger that way. That's usual for the first frame, for one of only a few specks, and for one that's unrelated to the last.
 - A frame can only be unpacked after all those before it. On standard output, the frames before any damage are printed, and then the run fails.
 - A packed file must still unpack in later versions. The prediction in flow.stet and unpacker.stet is part of the format, as are meaning.stet and memory.stet, so a change to what they say needs a new signature.
-- A recording packs to the same bytes on any number of cores, but another version may choose other matches.
+- Another version may choose other matches, and so pack a recording to other bytes.
 - `pack` may stop at a frame of over four billion specks.

@@ -9,6 +9,9 @@ import leb128
 const signature = "driftpack 1\n"
 const read_size = 1 << 16
 
+// A larger block of a plain file has its checksum tried first, and is then read again to be held.
+const max_unchecked = 1 << 18
+
 pub table Damage | message: Str {
   not_packed     | "this isn't a packed recording"
   cut_off        | "the packed file is cut off"
@@ -46,7 +49,7 @@ pub type Blocks { input: io.Reader, checksum: u32 }
 pub fn Blocks.open(take input: io.Reader) -> Blocks {
   _ = input.fill(signature.size)
   if not input.buffered().starts_with(signature) { fail Damage.not_packed }
-  checksum = crc.crc32(0, read_exactly(edit input, u64(signature.size)))
+  checksum = crc.crc32(0, read_exactly(edit input, signature.size))
   Blocks { input, checksum }
 }
 
@@ -65,23 +68,39 @@ fn read_block(edit input: io.Reader, edit checksum: u32) -> List<u8> {
   var size_bytes = 0
   size = leb128.read(input.buffered(), edit size_bytes)
     else fail if has_ended { Damage.cut_off } else { Damage.bad_checksum }
-  checksum = crc.crc32(checksum, read_exactly(edit input, u64(size_bytes)))
+  checksum = crc.crc32(checksum, read_exactly(edit input, size_bytes))
 
-  bytes = read_exactly(edit input, size)
-  checksum = crc.crc32(checksum, bytes)
-  if read_exactly(edit input, 4) != checksum.le_bytes() { fail Damage.bad_checksum }
+  if size > max_unchecked and input.size() is not none {
+    start = input.position()
+    _ = read_checked(edit input, size, checksum, _ => {})
+    if not input.seek(start) { fail Damage.cut_off }
+  }
+
+  var bytes = List<u8>()
+  checksum = read_checked(edit input, size, checksum, piece => bytes.extend(piece))
   bytes
 }
 
-// The size may be damaged, so memory is only taken as the bytes really come.
-fn read_exactly(edit input: io.Reader, size: u64) -> List<u8> {
-  var bytes = List<u8>()
-  while bytes.size < size {
-    wanted = Int(min(size - u64(bytes.size), read_size))
-    if input.fill(wanted) < wanted { fail Damage.cut_off }
-    bytes.extend(input.buffered()[..wanted])
-    input.skip(wanted)
+// Reads a block's bytes and its checksum, and returns that if it follows from the one so far. The
+// size may be damaged, so the bytes are only passed on as they really come.
+fn read_checked(edit input: io.Reader, size: u64, so_far: u32, visit: fn([u8])) -> u32 {
+  var checksum = so_far, left = size
+  while left > 0 {
+    piece = read_exactly(edit input, Int(min(left, read_size)))
+    checksum = crc.crc32(checksum, piece)
+    visit(piece)
+    left -= u64(piece.size)
   }
 
+  if read_exactly(edit input, 4) != checksum.le_bytes() { fail Damage.bad_checksum }
+  checksum
+}
+
+fn read_exactly(edit input: io.Reader, size: Size) -> List<u8> {
+  require size <= read_size
+
+  if input.fill(size) < size { fail Damage.cut_off }
+  bytes = copy input.buffered()[..size]
+  input.skip(size)
   bytes
 }

@@ -101,7 +101,20 @@ fn is_plain_file(path: Path) -> Bool {
   found.kind is :file
 }
 
-fn open_blocks(source: Path?) -> Blocks { Blocks.open(open_input(source).into_reader()) }
+fn open_blocks(source: Path?) -> Blocks {
+  reader = open_input(source).into_reader()
+  Blocks.open(if source is none and reader.size() is none { as_file(reader) } else { reader })
+}
+
+// Standard input comes as a stream if its file is open for writing too, or was partly read. Blocks
+// has to go back in it, so the file is opened again, at the place that the stream's length shows.
+fn as_file(take stdin: io.Reader) -> io.Reader {
+  if io.stat("/dev/stdin")?.kind != :file { return stdin }
+  file = io.open("/dev/stdin") catch io.Error { reason: :denied, .. } { return stdin }
+  _ = stdin.seek(system.no_limit)
+  start = Size.of(file.size() - stdin.position()) else fail file.error(:busy)
+  file.into_reader(at: start)
+}
 
 fn open_input(source: Path?) -> Source {
   if source is some(from) {

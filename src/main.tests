@@ -142,6 +142,23 @@ test "a packed file that has lost a whole frame is refused" with scenarios {
   })
 }
 
+test "a frame that's large enough to be read twice comes back, unless it's damaged" with scenarios {
+  set_time_limit(120s)
+  text = List
+      .filled_by(20_000, at => "{at} {at *% 0x2545_f491_4f6c_dd1d} {at *% 0x5851_f42d_4c95_7f2d}\n")
+      .join("")
+    + "\n"
+  with_tool(() => {
+    write_file("in", text)
+    var packed = packed_sample()
+    expect packed.size > 300_000
+    expect run_command("unpack packed") == CommandResult { stdout: text }
+    expect unpack_bytes(packed[..290_000]) == failure(1, Damage.cut_off.message)
+    packed[290_000] ^= 1
+    expect unpack_bytes(packed) == failure(1, Damage.bad_checksum.message)
+  })
+}
+
 test "the frames before any damage are printed" with scenarios {
   with_tool(() => {
     packed = packed_sample()
