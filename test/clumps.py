@@ -59,8 +59,14 @@ def draw(seed):
 
 
 def packed_size(frames, shift):
+    """The bytes have to be the same from a pipe on all cores as from a file on one."""
     text = "".join(text_of([x + shift, *rest] for x, *rest in frame) for frame in frames)
-    return len(subprocess.check_output([PROGRAM, "pack"], input=text.encode()))
+    packed = subprocess.check_output([PROGRAM, "pack"], input=text.encode())
+    with open("recording", "w") as recording:
+        recording.write(text)
+    one_core = {**os.environ, "STET_CORES": "1"}
+    assert subprocess.check_output([PROGRAM, "pack", "recording"], env=one_core) == packed
+    return len(packed)
 
 
 first, count = map(int, sys.argv[1:] or [0, 40])

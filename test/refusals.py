@@ -22,7 +22,8 @@ PLAIN_FILES = [
 
 def run(action, way):
     """Returns the exit code, the message and the peak memory."""
-    script = f'run() {{ command time -qo peak -f %M "$PROGRAM" {action} -o /dev/null "$@"; }}; {way}'
+    timed = f'command time -qo peak -f %M "$PROGRAM" {action} -o /dev/null "$@"'
+    script = f"run() {{ {timed}; }}; {way}"
     result = subprocess.run(["sh", "-c", script], stderr=subprocess.PIPE, text=True)
     with open("peak") as peak:
         return result.returncode, result.stderr, 1024 * int(peak.read())
@@ -65,7 +66,8 @@ def write_packed(frames, false_sizes):
     checksum = zlib.crc32(pieces[0])
     for index, frame in enumerate(frames + [b""]):
         checksum = zlib.crc32(frame, zlib.crc32(leb128(len(frame)), checksum))
-        pieces += [leb128(false_sizes.get(index, len(frame))), frame, checksum.to_bytes(4, "little")]
+        size = false_sizes.get(index, len(frame))
+        pieces += [leb128(size), frame, checksum.to_bytes(4, "little")]
     write(pieces)
 
 
