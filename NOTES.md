@@ -1,7 +1,7 @@
 # Notes
 
 ## Open questions
-None.
+- **Must all uneven smoke pack to within 5% of the first version's size?** It's taken to be required of the kinds that the owner measured: puffs, clumps, heaps and a dense corner, in space. Flat smoke with faint clumps stays with the fast code, and can be 12% larger. Catching that too would send a smooth plume to the general code, which is ten times as slow and gains nothing there. README.md has the other exceptions.
 
 ## Rules that must always hold
 1. Every frame comes back with exactly the positions that went in, duplicates included, in the standard order. That's by x, then y, then z, as numbers.
@@ -22,7 +22,7 @@ None.
 - A run is refused if its input and output are one file, whether it names them or the shell redirects them. It can't see through a pipe, as in `cat f | driftpack pack -o f`, and with `> f` the shell has already emptied the file.
 - A run that's killed leaves a hidden `.saving~` file beside its output, until the next run that writes that output.
 - A line may have at most 4,096 bytes. Its LF or CR LF doesn't count, nor does a byte order mark at the start of the input, but a CR with no LF after it does. A longer line is refused as too long whatever it holds, unless an earlier line is bad.
-- The three frames in memory are moments of the recording: the frame in hand, the last one, and each speck's step from the one before that. While unpacking, they're the text that's being written, the frame that's being put together, and the codes of the next. Working space doesn't count. For matching it's several times their size, or some twenty times for a sheet of smoke that lies across x. Up to 1 MB of a large file's text is read ahead, however many small frames that holds.
+- The three frames in memory are moments of the recording: the frame in hand, the last one, and each speck's step from the one before that. While unpacking, they're the text that's being written, the frame that's being put together, and the codes of the next. Working space doesn't count. For matching it's several times their size, or some twenty times for clumpy smoke or a sheet that lies across x. Up to 1 MB of a large file's text is read ahead, however many small frames that holds.
 - The field has one velocity at each place, so flows that cross need only come back exactly. A dense puff that's shot through still smoke spoils the field behind it. Frames then pack about as large as with no matches, and hundreds of times as slowly as usual.
 - Size wins over speed for clumpy smoke. Puffs, clumps and heaps pack to within 5% of the first version's size (commit 9a5cc6b), or smaller, even if they turn up partway, and not noticeably more slowly than it did. Evenly spread smoke pays nothing for that, in size, time or memory.
 - A frame has no matches at all if it's no larger that way. That's usual for the first frame, for one of only a few specks, and for one that's unrelated to the last.
