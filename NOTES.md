@@ -1,7 +1,7 @@
 # Notes
 
 ## Open questions
-- **Must all uneven smoke pack to within 5% of the first version's size?** It's taken to be required of the kinds that the owner measured: puffs, clumps, heaps and a dense corner, in space. Flat smoke with faint clumps stays with the fast code, and can be 12% larger. Catching that too would send a smooth plume to the general code, which is ten times as slow and gains nothing there. README.md has the other exceptions.
+- **Do bytes after the end of the file stop a range that runs to the end?** They're taken to, so `--frames A-` refuses two packed files that were joined, as plain `unpack` does, and so does a range that's past the end. A range that ends at the last frame by its number isn't stopped.
 
 ## Rules that must always hold
 1. Every frame comes back with exactly the positions that went in, duplicates included, in the standard order. That's by x, then y, then z, as numbers.
@@ -9,10 +9,15 @@
 3. A match is used only when it costs less than a departure plus an arrival. Cost is bits in the packed file, in the codes that its frame uses.
 4. Matching takes close to linear time, however the specks are placed.
 5. No more than three frames stay in memory, however long the recording is.
-6. A damaged or cut-off packed file is refused, and never unpacks to wrong positions.
-7. A run that fails leaves the output file as it was, and no run overwrites its own input.
+6. Plain `unpack` refuses a damaged or cut-off packed file, including one with whole sections that are lost, repeated, moved or taken from another recording. It never unpacks to wrong positions.
+7. A run that fails leaves the output file as it was, and no run overwrites its own input. A salvage that exits with 3 hasn't failed.
 8. Neither an endless line nor a damaged size in a plain file, named or redirected, makes memory grow with the input's length.
 9. A recording packs to the same bytes on any number of cores, from a file or a pipe.
+10. Whatever is written under a frame's number is exactly that frame, or an empty one that salvage reports as lost. Ranges and salvage needn't tell which recording a section is from.
+11. While sections stay in order, damage in one never costs a frame of another. In its own, it costs no frame before the first that it touches.
+12. Rules 5 and 8 hold for ranges, salvage and checking, however many sections a file has.
+13. Salvage and checking take time that's about linear in their input and output, whatever the file holds.
+14. From a sound plain file, fetching a frame takes about as long as unpacking one section at most.
 
 ## Other rules
 - A recording is text, with a line for each speck and a blank line after each frame.
@@ -24,9 +29,15 @@
 - A line may have at most 4,096 bytes. Its LF or CR LF doesn't count, nor does a byte order mark at the start of the input, but a CR with no LF after it does. A longer line is refused as too long whatever it holds, unless an earlier line is bad.
 - The three frames in memory are moments of the recording: the frame in hand, the last one, and each speck's step from the one before that. While unpacking, they're the text that's being written, the frame that's being put together, and the codes of the next. Working space doesn't count. For matching it's several times their size, or some twenty times for clumpy smoke or a sheet that lies across x. Up to 1 MB of a large file's text is read ahead, however many small frames that holds.
 - The field has one velocity at each place, so flows that cross need only come back exactly. A dense puff that's shot through still smoke spoils the field behind it. Frames then pack about as large as with no matches, and hundreds of times as slowly as usual.
-- Size wins over speed for clumpy smoke. Puffs, clumps and heaps pack to within 5% of the first version's size (commit 9a5cc6b), or smaller, even if they turn up partway, and not noticeably more slowly than it did. Evenly spread smoke pays nothing for that, in size, time or memory.
-- A frame has no matches at all if it's no larger that way. That's usual for the first frame, for one of only a few specks, and for one that's unrelated to the last.
-- A frame can only be unpacked after all those before it. On standard output, the frames before any damage are printed, and then the run fails.
+- Size wins over speed for clumpy smoke. The kinds that the owner measured (puffs, clumps, heaps and a dense corner, in space) pack to within 5% of the first version's size (commit 9a5cc6b), or smaller, at the lengths that were measured. That's so even if they turn up partway, and they pack not noticeably more slowly than it did. The 5% isn't required of other kinds or lengths. Evenly spread smoke pays nothing for that, in size, time or memory.
+- A frame has no matches at all if it's the first of its section, or if it's no larger that way. That's usual for one of only a few specks, and for one that's unrelated to the last.
+- A frame can only be unpacked after all those before it in its section. On standard output, the frames before any damage are printed, and then the run fails.
+- The bytes that open a section count as part of its first frame, as the file's opening bytes count as part of frame 1.
+- A section size or a frame number is written in digits alone, and may have any number of them.
+- Messages that scripts may read keep one form, so a recording `has 1 frames`.
+- Damage that costs no frame, such as a repeated section or bytes after the end, gets no line from salvage or `check`. Only the exit code shows it. If the file's closing bytes are damaged, there's no telling whether frames followed, so it gets `lost any frames after`.
+- For salvage, a later section counts as found only if its first frame survives. A frame whose checksum passes but which makes no sense is damage too.
+- A range that's past the end exits with 1, and not 2, if damage hides how many frames there are.
 - A packed file must still unpack in later versions. The prediction in flow.stet and unpacker.stet is part of the format, as are meaning.stet and memory.stet, so a change to what they say needs a new signature.
 - Another version may choose other matches, and so pack a recording to other bytes.
 - `pack` may stop at a frame of over four billion specks.
