@@ -1,12 +1,22 @@
-// The packed file: the signature, a block for each frame, and then an empty block.
+// The packed file: the signature, and then its sections, with a marker between each two.
 //
-// A block is its size in LEB128, its bytes, and a little-endian CRC-32. The CRC covers all of the
-// file so far except the earlier CRCs, so a block that's lost, repeated or moved is noticed too.
+// A section is a block for its head, and a block for each of its frames. The first of those frames
+// is packed as if it were the recording's first. The file ends with a section that has no frames.
+//
+// A block is its size in LEB128, its escaped bytes, and a little-endian CRC-32. The CRC covers all
+// of the section so far except the earlier CRCs, so a block that's lost, repeated or moved is
+// noticed too. Each head has the last CRC of the section before, which does the same for sections.
+//
+// An old file has its own signature, a block for each frame, and then an empty block. It has no
+// markers, heads or escapes, and its CRCs cover the signature.
 import crc
 import io
 import leb128
+import ./marker
+import ./numbering { Positive }
 
-const signature = "driftpack 1\n"
+const signature = "driftpack 2\n"
+const old_signature = "driftpack 1\n"
 const read_size = 1 << 16
 
 // A larger block of a plain file has its checksum tried first, and is then read again to be held.
@@ -19,49 +29,130 @@ pub table Damage | message: Str {
   trailing_bytes | "there's more data after the end of the packed file"
 }
 
-pub type Writer { checksum: u32 }
+// How many frames come before a section, how many it has room for, and the last CRC before it. The
+// section that ends the file has no room.
+pub data Head { earlier: Size, room: Size, link: u32 }
 
-pub fn Writer.start(write: fn([u8]) fails io.Error) -> Writer {
-  write(signature)
-  Writer { checksum: crc.crc32(0, signature) }
+fn Head.bytes(self) -> List<u8> {
+  var bytes = List<u8>()
+  leb128.put(edit bytes, u64(@earlier))
+  leb128.put(edit bytes, u64(@room))
+  bytes.put_le32(@link)
+  bytes
 }
+
+fn Head.read(bytes: [u8]) -> Head? {
+  claim never panics
+
+  var at = 0
+  earlier = try Size.of(try leb128.read(bytes, edit at))
+  room = try Size.of(try leb128.read(bytes, edit at))
+  link = try bytes.le32(at)
+  if at + 4 == bytes.size { Head { earlier, room, link } } else { none }
+}
+
+pub type Writer { section_size: Positive, pub readonly frames: Size = 0, checksum: u32 = 0 }
+
+pub fn Writer.start(section_size: Positive, write: fn([u8]) fails io.Error) -> Writer {
+  write(signature)
+  Writer { section_size }
+}
+
+// Whether the next frame is the first of a section.
+pub fn Writer.is_between_sections(self) -> Bool { @frames % @section_size == 0 }
 
 pub fn Writer.add(edit self, frame: [u8], write: fn([u8]) fails io.Error) {
   require not frame.is_empty()
 
+  if @is_between_sections() { @begin_section(@section_size, write) }
   write(@block(frame))
+  @frames += 1
 }
 
-pub fn Writer.finish(edit self, write: fn([u8]) fails io.Error) { write(@block([])) }
+pub fn Writer.finish(edit self, write: fn([u8]) fails io.Error) { @begin_section(0, write) }
+
+fn Writer.begin_section(edit self, room: Size, write: fn([u8]) fails io.Error) {
+  if @frames > 0 { write(marker.bytes) }
+  head = Head { earlier: @frames, room, link: @checksum }
+  @checksum = 0
+  write(@block(head.bytes()))
+}
 
 fn Writer.block(edit self, bytes: [u8]) -> List<u8> {
+  stored = marker.escaped(bytes)
   var block = List<u8>()
-  leb128.put(edit block, u64(bytes.size))
-  block.extend(bytes)
+  leb128.put(edit block, u64(stored.size))
+  block.extend(stored)
   @checksum = crc.crc32(@checksum, block)
   block.put_le32(@checksum)
   block
 }
 
-// The frames of a packed file, in turn.
-pub type Blocks { input: io.Reader, checksum: u32 }
-
-pub fn Blocks.open(take input: io.Reader) -> Blocks {
-  _ = input.fill(signature.size)
-  if not input.buffered().starts_with(signature) { fail Damage.not_packed }
-  checksum = crc.crc32(0, read_exactly(edit input, signature.size))
-  Blocks { input, checksum }
+// The sections of a packed file, and the frames of each, in turn.
+pub type Blocks {
+  input: io.Reader,
+  is_old: Bool = false,
+  checksum: u32 = 0,
+  has_ended: Bool = false,
+  pub readonly earlier: Int = 0,  // How many frames come before the next one.
 }
 
-// Returns a frame's bytes once their checksum has passed, or none at the end of the file.
+pub fn Blocks.new(take input: io.Reader) -> Blocks { Blocks { input } }
+
+// Begins the first section.
+pub fn Blocks.open(edit self) {
+  _ = @input.fill(signature.size)
+  @is_old = @input.buffered().starts_with(old_signature)
+  if not @is_old and not @input.buffered().starts_with(signature) { fail Damage.not_packed }
+  @input.skip(signature.size)
+  if @is_old { @checksum = crc.crc32(0, old_signature) } else { @follow_on() }
+}
+
+// Returns a frame's bytes once their checksum has passed, or none at the end of the section.
 pub fn Blocks.next(edit self) -> List<u8>? {
+  if @has_ended or (not @is_old and @is_at_marker()) { return none }
   frame = read_block(edit @input, edit @checksum)
-  if not frame.is_empty() { return frame }
-  if @input.fill(1) > 0 { fail Damage.trailing_bytes }
-  none
+  if @is_old and frame.is_empty() {
+    @has_ended = true
+    return none
+  }
+
+  @earlier += 1
+  if @is_old { frame } else { marker.unescaped(frame) }
+}
+
+// Begins the section after the one that has ended, or returns false at the end of the file.
+pub fn Blocks.next_section(edit self) -> Bool {
+  if @has_ended {
+    if @input.fill(1) > 0 { fail Damage.trailing_bytes }
+    return false
+  }
+
+  if read_exactly(edit @input, marker.bytes.size) != marker.bytes { fail Damage.bad_checksum }
+  @follow_on()
+  true
 }
 
 pub fn Blocks.has_more_at_hand(self) -> Bool { not @input.buffered().is_empty() }
+
+// No size begins as a marker does, so this waits for no more of a pipe than reading a size would.
+fn Blocks.is_at_marker(edit self) -> Bool {
+  _ = @input.fill(leb128.max_size)
+  @input.buffered().starts_with(marker.bytes[..leb128.max_size])
+}
+
+// Begins a section, whose head has to follow from all that has been read.
+fn Blocks.follow_on(edit self) {
+  link = @checksum
+  head = @read_head()
+  if head.earlier != @earlier or head.link != link { fail Damage.bad_checksum }
+  @has_ended = head.room == 0
+}
+
+fn Blocks.read_head(edit self) -> Head {
+  @checksum = 0
+  Head.read(marker.unescaped(read_block(edit @input, edit @checksum))) else fail Damage.bad_checksum
+}
 
 fn read_block(edit input: io.Reader, edit checksum: u32) -> List<u8> {
   has_ended = input.fill(leb128.max_size) < leb128.max_size

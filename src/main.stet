@@ -7,6 +7,8 @@ import system
 import ./archive { Blocks, Damage }
 import ./codes { Malformed }
 import ./input
+import ./numbering { Count }
+import ./packer { Packed }
 import ./playback { Pieces }
 import ./recorder { Recorder }
 import ./recording { AnyFrame, BadLine }
@@ -18,8 +20,9 @@ type Command =
   | unpack(file: cli.FileOrDash?, UnpackOptions)  // write a packed recording out as text
 
 data PackOptions {
-  out: cli.FileOrDash?,  // where to write, in place of standard output
-  stats: Bool,           // print a line about each frame on standard error
+  out: cli.FileOrDash?,                   // where to write, in place of standard output
+  stats: Bool,                            // print a line about each frame on standard error
+  section: Count = Count { value: 250 },  // how many frames to put in each section
 }
 
 data UnpackOptions {
@@ -27,7 +30,7 @@ data UnpackOptions {
 }
 
 Command is cli.Cli
-PackOptions is cli.Cli { out as "-o --out FILE" }
+PackOptions is cli.Cli { out as "-o --out FILE", section as "--section N" }
 UnpackOptions is cli.Cli { out as "-o --out FILE" }
 
 data SameFile {}
@@ -48,13 +51,19 @@ fn Source.each_frame<E>(take self, visit: fn(AnyFrame) fails E) {
   }
 }
 
-fn pack(take source: Source, shows_stats: Bool, write: fn([u8]) fails io.Error) {
-  var frames = Recorder(), output = archive.Writer.start(write), number = 0
+fn pack(take source: Source, options: PackOptions, write: fn([u8]) fails io.Error) {
+  var frames = Recorder(), output = archive.Writer.start(options.section.value, write)
+  var last_size = 0
   source.each_frame(frame => {
+    if output.is_between_sections() { frames = Recorder() }
     packed = frames.pack(frame)
     output.add(packed.bytes, write)
-    number += 1
-    if shows_stats { io.print_error("frame {number}: {packed.summary()}") }
+    if options.stats {
+      // A new recorder doesn't know of the specks that depart with the last section.
+      whole = Packed { ..packed, departed: last_size - packed.matched }
+      io.print_error("frame {output.frames}: {whole.summary()}")
+      last_size = packed.matched + packed.arrived
+    }
   })
 
   output.finish(write)
@@ -103,7 +112,7 @@ fn is_plain_file(path: Path) -> Bool {
 
 fn open_blocks(source: Path?) -> Blocks {
   reader = open_input(source).into_reader()
-  Blocks.open(if source is none and reader.size() is none { as_file(reader) } else { reader })
+  Blocks(if source is none and reader.size() is none { as_file(reader) } else { reader })
 }
 
 // Standard input comes as a stream if its file is open for writing too, or was partly read. Blocks
@@ -143,8 +152,7 @@ fn run(command: Command) {
 
   if would_overwrite(source, target) { fail SameFile {} }
   match command {
-    :pack(_, options) =>
-      io.save_or_print(target, write => pack(open_input(source), options.stats, write))
+    :pack(_, options) => io.save_or_print(target, write => pack(open_input(source), options, write))
     :unpack(_, _) => unpack(source, target)
   }
 }

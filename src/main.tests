@@ -2,6 +2,7 @@
 import server/scenarios {
   CommandResult, check_all_or_nothing, read_file, read_file_bytes, run_command, write_file,
 }
+import ./marker
 
 const recorded = "3 4\n1 2\n3 4\n\n\n-5 6\n"
 const sorted = "1 2\n3 4\n3 4\n\n\n-5 6\n\n"
@@ -133,11 +134,13 @@ test "a packed file with any byte changed is refused" with scenarios {
   })
 }
 
+fn block_end(packed: [u8], start: Int) -> Int { start + 1 + Int(packed[start]) + 4 }
+
 test "a packed file that has lost a whole frame is refused" with scenarios {
   with_tool(() => {
     packed = packed_sample()
-    second_block = 12 + 1 + Int(packed[12]) + 4
-    expect unpack_bytes(packed[..12] + packed[second_block..])
+    first_frame = block_end(packed, 12)
+    expect unpack_bytes(packed[..first_frame] + packed[block_end(packed, first_frame)..])
       == failure(1, Damage.bad_checksum.message)
   })
 }
@@ -162,7 +165,8 @@ test "a frame that's large enough to be read twice comes back, unless it's damag
 test "the frames before any damage are printed" with scenarios {
   with_tool(() => {
     packed = packed_sample()
-    write_file("changed", packed[..packed.size - 6])
+    frames_end = packed.find_bytes(marker.bytes) else panic("the file has no end")
+    write_file("changed", packed[..frames_end - 1])
     expect run_command("unpack changed")
       == CommandResult { ..failure(1, Damage.cut_off.message), stdout: "1 2\n3 4\n3 4\n\n\n" }
   })
@@ -190,6 +194,8 @@ test "--stats has a line for each frame" with scenarios {
     expect stats.size == 2
     expect stats[0].starts_with("frame 1: 0 matched, 0 departed, 50 arrived, ")
     expect stats[1].starts_with("frame 2: 50 matched, 0 departed, 0 arrived, ")
+    apart = run_command("pack --stats --section 1 -o packed", input: "{row}\n{row}").stderr.lines()
+    expect apart[1].starts_with("frame 2: 0 matched, 50 departed, 50 arrived, ")
   })
 }
 
@@ -202,5 +208,63 @@ test "a file that the first version packed still unpacks" with scenarios {
   with_tool(() => {
     write_file("old", old_packed)
     expect run_command("unpack old").stdout.bytes == old_recording
+  })
+}
+
+const five_frames = "3 4\n1 2\n3 4\n\n10 5\n9 5\n\n\n-2 7\n-10 7\n\n6 1\n6 -1\n"
+
+const five_sorted: List<Text> = [
+  "1 2\n3 4\n3 4\n\n", "9 5\n10 5\n\n", "\n", "-10 7\n-2 7\n\n", "6 -1\n6 1\n\n",
+]
+
+// Packs a recording, and returns each section's bytes. The last has no frames, and ends the file.
+fn packed_sections(recording: Str, options: Str = "--section 2") -> List<List<u8>> {
+  expect run_command("pack {options} -o packed", input: recording) == CommandResult {}
+  packed = read_file_bytes("packed") else panic("nothing was packed")
+  parts = packed.split_bytes(marker.bytes).map(part => copy part)
+  List.filled_by(parts.size, at => if at == 0 { parts[0] } else { marker.bytes + parts[at] })
+}
+
+test "a recording comes back in sections of any size" with scenarios {
+  (size, count) = each(("1", 5), ("2", 3), ("05", 1), ("6", 1), ("99999999999999999999", 1))
+  with_tool(() => {
+    expect packed_sections(five_frames, "--section {size}").size == count + 1
+    expect run_command("unpack packed") == CommandResult { stdout: five_sorted.join("") }
+  })
+}
+
+test "a section has 250 frames unless it's told otherwise" with scenarios {
+  with_tool(() => {
+    expect packed_sections("\n".repeat(250), "").size == 1 + 1
+    expect packed_sections("\n".repeat(251), "").size == 2 + 1
+  })
+}
+
+test "a section size has to be a whole number from 1 up" with scenarios {
+  with_tool(() => {
+    for size in ["0", "-1", "1.5", "two", "2-3", "''"] {
+      expect run_command("pack in -o packed --section {size}").exit_code == 2
+    }
+
+    expect read_file("packed") is none
+  })
+}
+
+test "sections that are lost, repeated, moved or another recording's are refused" with scenarios {
+  with_tool(() => {
+    others = packed_sections(five_frames.replace("3 4", "3 5").replace("7", "8").replace("6", "7"))
+    sections = packed_sections(five_frames)
+    for at in 0..sections.size {
+      rest = sections[..at] + sections[at + 1..]
+      expect unpack_bytes(rest.flatten()).exit_code == 1
+      expect unpack_bytes((rest[..at] + [others[at]] + rest[at..]).flatten()).exit_code == 1
+      for to in 0..=sections.size {
+        repeated = sections[..to] + [sections[at]] + sections[to..]
+        expect unpack_bytes(repeated.flatten()).exit_code == 1
+        if to != at and to <= rest.size {
+          expect unpack_bytes((rest[..to] + [sections[at]] + rest[to..]).flatten()).exit_code == 1
+        }
+      }
+    }
   })
 }

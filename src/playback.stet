@@ -93,6 +93,16 @@ pub fn play(
   before: fn(Pieces) fails io.Error,
   beside: nonblocking fn(Pieces) fails io.Error,
 ) {
+  blocks.open()
+  play_section(edit blocks, before, beside)
+  while blocks.next_section() { play_section(edit blocks, before, beside) }
+}
+
+fn play_section(
+  edit blocks: Blocks,
+  before: fn(Pieces) fails io.Error,
+  beside: nonblocking fn(Pieces) fails io.Error,
+) {
   var player = Player {}
   loop {
     // A frame shouldn't be held back because a later one is slow to come, or damaged.

@@ -8,6 +8,7 @@ import sys
 import zlib
 
 MB = 1 << 20
+MARKER = bytes.fromhex("f9c19de6b38ad7acf592cbbee187daa4")
 
 # Shell commands that give the file `in` to a run.
 NAMED, REDIRECTED, PIPED = "run in", "run < in", "cat in | run"
@@ -56,8 +57,9 @@ def packed_frame(specks):
     rng = random.Random(1)
     write(b"%d %d %d\n" % tuple(rng.randrange(999_999) for _ in range(3)) for _ in range(specks))
     packed = subprocess.check_output([os.environ["PROGRAM"], "pack", "in"])
-    start = next(at + 1 for at in range(12, 22) if packed[at] < 128)
-    return packed[start:-9]
+    block = 12 + 1 + packed[12] + 4  # It's after the signature and the section's head.
+    start = next(at + 1 for at in range(block, block + 10) if packed[at] < 128)
+    return packed[start:packed.index(MARKER) - 4]
 
 
 def write_packed(frames, false_sizes):
