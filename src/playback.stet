@@ -93,33 +93,43 @@ pub fn play(
   before: fn(Pieces) fails io.Error,
   beside: nonblocking fn(Pieces) fails io.Error,
 ) {
+  var player = Player {}
   blocks.open()
-  play_section(edit blocks, before, beside)
-  while blocks.next_section() { play_section(edit blocks, before, beside) }
+  player.play_section(edit blocks, before, beside)
+  while blocks.next_section() { player.play_section(edit blocks, before, beside) }
 }
 
-fn play_section(
+// Forgets all that was played, and keeps its lists to use again.
+fn Player.restart(edit self) {
+  claim @past.memory() == memory.at_first() and @waiting is none and @text.is_empty()
+
+  (@waiting, @text) = (none, [])
+  if edit @past is :keyed(unpacker) { unpacker.restart() } else { @past = Past() }
+}
+
+fn Player.play_section(
+  edit self,
   edit blocks: Blocks,
   before: fn(Pieces) fails io.Error,
   beside: nonblocking fn(Pieces) fails io.Error,
 ) {
-  var player = Player {}
+  @restart()
   loop {
     // A frame shouldn't be held back because a later one is slow to come, or damaged.
-    if not blocks.has_more_at_hand() { player.catch_up(before, beside) }
+    if not blocks.has_more_at_hand() { @catch_up(before, beside) }
     bytes = blocks.next() catch failure {
-      player.catch_up(before, beside)
+      @catch_up(before, beside)
       fail failure
     }
 
-    block = (take bytes) else return player.catch_up(before, beside)
-    if block.size < few and player.latest_size() < few {
-      player.catch_up(before, beside)
-      text = player.advance_generally(block)
+    block = (take bytes) else return @catch_up(before, beside)
+    if block.size < few and @latest_size() < few {
+      @catch_up(before, beside)
+      text = @advance_generally(block)
       before(text)
       beside(text)
     } else {
-      player.step(block, before, beside)
+      @step(block, before, beside)
     }
   }
 }

@@ -30,6 +30,13 @@ pub fn KeyUnpacker.resume(take past: History) -> KeyUnpacker {
   KeyUnpacker { past, scale: Scale.around([], 0), hands: [] }
 }
 
+// Forgets the past, and keeps the hands to use again.
+pub fn KeyUnpacker.restart(edit self) {
+  claim @past.memory() == memory.at_first()
+
+  @past = History()
+}
+
 // Whether the hands have the specks that a step leads to from an earlier memory, ready to be
 // sorted.
 pub spec fn KeyUnpacker.has_moved(self, earlier: Memory, step: Step) -> Bool {
