@@ -3,7 +3,7 @@
 
 A round trip would still pass if the packer and both unpackers changed together. So this has a
 writer and a predictor of its own, and makes up files with every kind of lattice. The first version
-of the program agrees with it. Never change it to suit the program."""
+of the program agrees with it, but for sections. Never change it to suit the program."""
 import hashlib
 import itertools
 import os
@@ -14,6 +14,7 @@ import zlib
 PROGRAM = os.environ["PROGRAM"]
 GOLDEN = os.path.join(os.path.dirname(os.path.abspath(__file__)), "golden")
 MAX_SPEED = 1 << 44
+MARKER = bytes.fromhex("f9c19de6b38ad7acf592cbbee187daa4")
 
 
 def fixed(value, width):
@@ -58,18 +59,41 @@ def arrival_list(specks):
     return gamma(len(specks)) + head + cell_list(items)
 
 
-def archive(frames):
-    packed = b"driftpack 1\n"
-    checksum = zlib.crc32(packed)
-    for bits in frames + [""]:
-        size, block = (len(bits) + 7) // 8, b""
-        body = int("0" + bits[::-1], 2).to_bytes(size, "little")
-        while size >= 128:
-            size, block = size >> 7, block + bytes([size % 128 + 128])
-        block += bytes([size]) + body
+def leb128(number):
+    return bytes([number & 127 | 128]) + leb128(number >> 7) if number > 127 else bytes([number])
+
+
+def bytes_of(bits):
+    return int("0" + bits[::-1], 2).to_bytes((len(bits) + 7) // 8, "little")
+
+
+def blocks(bodies, checksum):
+    packed = b""
+    for body in bodies:
+        block = leb128(len(body)) + body
         checksum = zlib.crc32(block, checksum)
         packed += block + checksum.to_bytes(4, "little")
     return packed
+
+
+def archive(frames):
+    """A file from before there were sections."""
+    signature = b"driftpack 1\n"
+    return signature + blocks(map(bytes_of, frames + [""]), zlib.crc32(signature))
+
+
+def section(earlier, room, link, bodies):
+    head = leb128(earlier) + leb128(room) + link
+    return blocks((body.replace(MARKER[:5], MARKER[:5] + b"\0") for body in [head, *bodies]), 0)
+
+
+def sectioned(sections):
+    parts, earlier, link = [], 0, bytes(4)
+    for frames in sections + [[]]:
+        room = len(sections[0]) if frames else 0
+        parts.append(section(earlier, room, link, map(bytes_of, frames)))
+        earlier, link = earlier + len(frames), parts[-1][-4:]
+    return b"driftpack 2\n" + MARKER.join(parts)
 
 
 def wrapped(value):
@@ -145,6 +169,11 @@ def made_up(rng, axes, spacing_bits, counts, step_bits, size):
         yield bits + arrival_list(arrivals), [speck[:axes] for speck, _ in specks]
 
 
+def text_of(frames):
+    return "".join("".join(" ".join(map(str, speck)) + "\n" for speck in specks) + "\n"
+                   for specks in frames).encode()
+
+
 def unpacked(packed):
     return subprocess.check_output([PROGRAM, "unpack"], input=packed)
 
@@ -163,12 +192,34 @@ def check_made_up_files():
         (3, 30, (30, 20, 10), 20, 1000),  # Beyond the range of keys.
     ]
 
+    sections, texts = [], []
     for case in cases:
         frames = list(made_up(rng, *case))
-        text = "".join("".join(" ".join(map(str, speck)) + "\n" for speck in specks) + "\n"
-                       for _, specks in frames)
-        assert unpacked(archive([bits for bits, _ in frames])) == text.encode(), case
+        text = text_of(specks for _, specks in frames)
+        assert unpacked(archive([bits for bits, _ in frames])) == text, case
+        sections.append([bits for bits, _ in frames])
+        texts.append(text)
     print(f"{len(cases)} made-up files")
+
+    # No section's field, carry or slips may carry over to the next.
+    assert unpacked(sectioned(sections)) == b"".join(texts)
+
+
+def check_markers_in_frames():
+    """A speck's place, of 2, 63 and 63 bits, spells a marker. Eight have every alignment."""
+    number, top = int.from_bytes(MARKER, "little"), (1 << 63) - 1
+    specks = [(0, 0, 0)] + [(number & 3, number >> 2 & top, number >> 65)] * 8 + [(127, top, top)]
+    bits, text = fixed(1, 2) + arrival_list(specks), text_of([specks] * 3)
+    assert MARKER in bytes_of(bits)
+    assert unpacked(archive([bits] * 3)) == text
+    assert unpacked(sectioned([[bits] * 2, [bits]])) == text
+
+    # The program's own codes have shorter places, which only have room for a marker's first bytes.
+    specks = [(0, 0)] + [(x, number % (1 << 48) << x % 9) for x in range(99)] + [(99, top)]
+    text = text_of([specks] * 3)
+    packed = subprocess.check_output([PROGRAM, "pack", "--section", "2"], input=text)
+    assert MARKER[:5] + b"\0" + MARKER[5:6] in packed and packed.count(MARKER[:6]) == 2
+    assert unpacked(packed) == text
 
 
 def check_golden_files():
@@ -180,4 +231,5 @@ def check_golden_files():
 
 
 check_made_up_files()
+check_markers_in_frames()
 check_golden_files()
