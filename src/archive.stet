@@ -27,12 +27,18 @@ pub table Damage | message: Str {
   not_packed     | "this isn't a packed recording"
   cut_off        | "the packed file is cut off"
   bad_checksum   | "the packed file is damaged"
+  senseless      | "the packed file has a frame that makes no sense"
   trailing_bytes | "there's more data after the end of the packed file"
 }
 
 // How many frames come before a section, how many it has room for, and the last CRC before it. The
 // section that ends the file has no room.
 pub data Head { earlier: Size, room: Size, link: u32 }
+
+// Whether it's where to read from for this frame, or to learn that there's no such frame.
+pub fn Head.covers(self, frame: Positive) -> Bool {
+  @earlier < frame and (@room == 0 or frame - @earlier <= @room)
+}
 
 fn Head.bytes(self) -> List<u8> {
   var bytes = List<u8>()
@@ -102,11 +108,13 @@ pub type Blocks {
 pub fn Blocks.new(take input: io.Reader) -> Blocks { Blocks { tape: Tape(input) } }
 
 // Begins the first section.
-pub fn Blocks.open(edit self) {
+pub fn Blocks.open(edit self) -> Head {
   @is_old = @tape.is_at(old_signature)
   if not @is_old and not @tape.is_at(signature) { fail Damage.not_packed }
   @tape.skip(signature.size)
-  if @is_old { @checksum = crc.crc32(0, old_signature) } else { @follow_on() }
+  if not @is_old { return @follow_on() }
+  @checksum = crc.crc32(0, old_signature)
+  Head { earlier: 0, room: Size.largest(), link: 0 }
 }
 
 // Returns a frame's bytes once their checksum has passed, or none at the end of the section.
@@ -133,8 +141,20 @@ pub fn Blocks.next_section(edit self) -> Bool {
   if not @tape.fill(marker.bytes.size) { fail Damage.cut_off }
   if not @tape.is_at(marker.bytes) { fail Damage.bad_checksum }
   @tape.skip(marker.bytes.size)
-  @follow_on()
+  _ = @follow_on()
   true
+}
+
+// Passes over any damage, and begins the next section that's wanted, if there's one.
+pub fn Blocks.find_section(edit self, is_wanted: fn(Head) -> Bool) -> Bool {
+  while @find_head(Size.largest()) is some(head) {
+    if is_wanted(head) {
+      @begin(head)
+      return true
+    }
+  }
+
+  false
 }
 
 pub fn Blocks.has_more_at_hand(self) -> Bool { not @tape.ahead().is_empty() }
@@ -143,11 +163,27 @@ pub fn Blocks.has_more_at_hand(self) -> Bool { not @tape.ahead().is_empty() }
 fn Blocks.is_at_marker(edit self) -> Bool { @tape.is_at(marker.bytes[..leb128.max_size]) }
 
 // Begins a section, whose head has to follow from all that has been read.
-fn Blocks.follow_on(edit self) {
+fn Blocks.follow_on(edit self) -> Head {
   link = @checksum
   head = @read_head()
   if head.earlier != @earlier or head.link != link { fail Damage.bad_checksum }
-  @has_ended = head.room == 0
+  @begin(head)
+  head
+}
+
+fn Blocks.begin(edit self, head: Head) { (@earlier, @has_ended) = (head.earlier, head.room == 0) }
+
+// Returns the next sound head after the checkpoint, if there's one by about `limit`.
+fn Blocks.find_head(edit self, limit: Size) -> Head? {
+  // An old file's frames can hold anything, even a section. But damage can give a new file the old
+  // signature, so that isn't trusted until a checksum has followed from it.
+  if @is_old and (@earlier > 0 or @has_ended) { return none }
+  @is_old = false
+  while @tape.find_marker(limit) {
+    return @read_head() catch Damage(_) { continue }
+  }
+
+  none
 }
 
 fn Blocks.read_head(edit self) -> Head {

@@ -5,13 +5,13 @@ import file_details
 import io
 import system
 import ./archive { Blocks, Damage }
-import ./codes { Malformed }
 import ./input
-import ./numbering { Count }
+import ./numbering { Count, Range }
 import ./packer { Packed }
 import ./playback { Pieces }
 import ./recorder { Recorder }
 import ./recording { AnyFrame, BadLine }
+import ./retrieval { PastTheEnd, Request }
 
 // Packs frames of unlabeled particle positions without loss. A recording has a line of two or three
 // whole numbers for each speck, and a blank line after each frame.
@@ -27,11 +27,17 @@ data PackOptions {
 
 data UnpackOptions {
   out: cli.FileOrDash?,  // where to write, in place of standard output
+  // write just frames A to B, counting from 1; A is one frame, and A- runs to the end
+  frames: Range?,
 }
 
 Command is cli.Cli
 PackOptions is cli.Cli { out as "-o --out FILE", section as "--section N" }
-UnpackOptions is cli.Cli { out as "-o --out FILE" }
+UnpackOptions is cli.Cli { out as "-o --out FILE", frames as "--frames A-B" }
+
+fn UnpackOptions.request(self) -> Request {
+  if @frames is some(range) { :range(range) } else { :whole }
+}
 
 data SameFile {}
 
@@ -71,10 +77,10 @@ fn pack(take source: Source, options: PackOptions, write: fn([u8]) fails io.Erro
 
 // The function that save_or_print passes can't be called beside a parallel loop, so plain files and
 // standard output are written in ways that can.
-fn unpack(source: Path?, target: Path?) {
+fn unpack(source: Path?, target: Path?, request: Request) {
   if target is some(path) and is_plain_file(path) {
     file_changes.save_by_writer(path, f: (edit file) => {
-      playback.play(
+      request.serve(
         open_blocks(source),
         _ => {},
         text => {
@@ -84,7 +90,7 @@ fn unpack(source: Path?, target: Path?) {
     })
   } else if target is none {
     io.with_stdout(write => {
-      playback.play(
+      request.serve(
         open_blocks(source),
         text => if is_short(text) { write(text.flatten()) },
         text => if not is_short(text) { print_now(text) },
@@ -92,7 +98,7 @@ fn unpack(source: Path?, target: Path?) {
     })
   } else {
     io.save_or_print(target, write => {
-      playback.play(open_blocks(source), text => write(text.flatten()), _ => {})
+      request.serve(open_blocks(source), text => write(text.flatten()), _ => {})
     })
   }
 }
@@ -153,7 +159,7 @@ fn run(command: Command) {
   if would_overwrite(source, target) { fail SameFile {} }
   match command {
     :pack(_, options) => io.save_or_print(target, write => pack(open_input(source), options, write))
-    :unpack(_, _) => unpack(source, target)
+    :unpack(_, options) => unpack(source, target, options.request())
   }
 }
 
@@ -167,7 +173,7 @@ fn main() -> u8 {
     return match failure {
       BadLine(line) => report(1, "line {line.number}: {line.problem.message}")
       Damage(damage) => report(1, damage.message)
-      Malformed(_) => report(1, "the packed file has a frame that makes no sense")
+      PastTheEnd(end) => report(2, "the recording only has {end.frames} frames")
       SameFile(_) => report(2, "the output would overwrite the input")
       io.Error(error) => report(2, "{error}")
     }

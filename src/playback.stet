@@ -2,7 +2,8 @@
 // then the bits of the one after it are read.
 import io
 import parallel
-import ./archive { Blocks }
+import ./archive { Blocks, Damage }
+import ./codes { Malformed }
 import ./memory { Memory, Step }
 import ./recording { lines_of }
 import ./space { Frame }
@@ -78,25 +79,35 @@ fn Block.read(take bytes: List<u8>?, previous_size: Size, take last: Change?) ->
   Block { change: Change.read(found, previous_size, last), bytes: found }
 }
 
-type Player {
+// A frame's number, how many specks it has, and its lines.
+pub data Played { number: Int, specks: Size, text: Pieces }
+
+pub type Player {
   past: Past = Past(),
   waiting: Block? = none,  // The next frame.
   text: Pieces = [],       // The last frame's, until it's written.
   spare: Pieces = [],      // The one before, whose lists are used again.
+  number: Int = 0,         // That of the last frame that was written.
 }
   claim if @waiting is some(block) { block.follows(@past.memory().specks.size) }
 
-// Each frame's text is passed to `before`, and then to `beside` while other cores work on the next
-// frame. Either may write it.
-pub fn play(
-  take blocks: Blocks,
-  before: fn(Pieces) fails io.Error,
-  beside: nonblocking fn(Pieces) fails io.Error,
+pub fn Player.new() -> Player { Player {} }
+
+// Plays from the section that `blocks` has just begun, up to frame `last` or the end of the file.
+//
+// Each frame is passed to `before`, and then to `beside` while other cores work on the next frame.
+// Either may write it.
+pub fn Player.play(
+  edit self,
+  edit blocks: Blocks,
+  last: Int,
+  before: fn(Played) fails io.Error,
+  beside: nonblocking fn(Played) fails io.Error,
 ) {
-  var player = Player {}
-  blocks.open()
-  player.play_section(edit blocks, before, beside)
-  while blocks.next_section() { player.play_section(edit blocks, before, beside) }
+  loop {
+    @play_section(edit blocks, last, before, beside) catch Malformed(_) { fail Damage.senseless }
+    if blocks.earlier == last or not blocks.next_section() { return }
+  }
 }
 
 // Forgets all that was played, and keeps its lists to use again.
@@ -110,11 +121,13 @@ fn Player.restart(edit self) {
 fn Player.play_section(
   edit self,
   edit blocks: Blocks,
-  before: fn(Pieces) fails io.Error,
-  beside: nonblocking fn(Pieces) fails io.Error,
+  last: Int,
+  before: fn(Played) fails io.Error,
+  beside: nonblocking fn(Played) fails io.Error,
 ) {
   @restart()
-  loop {
+  @number = blocks.earlier
+  while blocks.earlier < last {
     // A frame shouldn't be held back because a later one is slow to come, or damaged.
     if not blocks.has_more_at_hand() { @catch_up(before, beside) }
     bytes = blocks.next() catch failure {
@@ -122,16 +135,25 @@ fn Player.play_section(
       fail failure
     }
 
-    block = (take bytes) else return @catch_up(before, beside)
+    block = (take bytes) else break
     if block.size < few and @latest_size() < few {
       @catch_up(before, beside)
       text = @advance_generally(block)
-      before(text)
-      beside(text)
+      frame = @numbered(text)
+      before(frame)
+      beside(frame)
     } else {
       @step(block, before, beside)
     }
   }
+
+  @catch_up(before, beside)
+}
+
+// Takes the text of the frame that was unpacked last.
+fn Player.numbered(edit self, take text: Pieces) -> Played {
+  @number += 1
+  Played { number: @number, specks: @past.size(), text }
 }
 
 // How many specks the latest frame has, as far as that's known yet.
@@ -145,8 +167,8 @@ fn Player.latest_size(self) -> Size {
 
 fn Player.catch_up(
   edit self,
-  before: fn(Pieces) fails io.Error,
-  beside: nonblocking fn(Pieces) fails io.Error,
+  before: fn(Played) fails io.Error,
+  beside: nonblocking fn(Played) fails io.Error,
 ) {
   claim if succeeds { @waiting is none }
 
@@ -156,14 +178,15 @@ fn Player.catch_up(
 fn Player.step(
   edit self,
   take next: List<u8>?,
-  before: fn(Pieces) fails io.Error,
-  beside: nonblocking fn(Pieces) fails io.Error,
+  before: fn(Played) fails io.Error,
+  beside: nonblocking fn(Played) fails io.Error,
 ) {
-  text = @text.take()
+  if @text.is_empty() { return @advance(next) }
+  frame = @numbered(@text.take())
   var upcoming = next
-  before(text)
-  _ = parallel.both_complete(() => beside(text), () => @advance(upcoming.take()))
-  @spare = text
+  before(frame)
+  _ = parallel.both_complete(() => beside(frame), () => @advance(upcoming.take()))
+  @spare = frame.text
 }
 
 // Unpacks the waiting frame, and reads the bits of the next.
