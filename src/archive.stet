@@ -157,6 +157,31 @@ pub fn Blocks.find_section(edit self, is_wanted: fn(Head) -> Bool) -> Bool {
   false
 }
 
+// Whether `leap_to` and `rewind` can be used.
+pub fn Blocks.can_leap(self) -> Bool { @tape.size() is not none and not @is_old }
+
+// Begins the section that covers a frame, by a binary search. That can miss it if the sections are
+// out of order.
+pub fn Blocks.leap_to(edit self, frame: Positive) -> Bool {
+  var low = @tape.start, high = @tape.size() else panic("only a plain file can be searched")
+  while low < high {
+    middle = (low + high) / 2
+    @tape.start_from(middle)
+    match @find_head(high) {
+      some(head) if head.covers(frame) => {
+        @begin(head)
+        return true
+      }
+      some(head) if head.earlier < frame => low = @tape.position()
+      else => high = middle
+    }
+  }
+
+  false
+}
+
+pub fn Blocks.rewind(edit self) { @tape.start_from(@tape.start) }
+
 pub fn Blocks.has_more_at_hand(self) -> Bool { not @tape.ahead().is_empty() }
 
 // No size begins as a marker does, so this waits for no more of a pipe than reading a size would.
@@ -173,11 +198,13 @@ fn Blocks.follow_on(edit self) -> Head {
 
 fn Blocks.begin(edit self, head: Head) { (@earlier, @has_ended) = (head.earlier, head.room == 0) }
 
+// An old file's frames can hold anything, even a section. But damage can give a new file the old
+// signature, so that isn't trusted until a checksum has followed from it.
+fn Blocks.is_surely_old(self) -> Bool { @is_old and (@earlier > 0 or @has_ended) }
+
 // Returns the next sound head after the checkpoint, if there's one by about `limit`.
 fn Blocks.find_head(edit self, limit: Size) -> Head? {
-  // An old file's frames can hold anything, even a section. But damage can give a new file the old
-  // signature, so that isn't trusted until a checksum has followed from it.
-  if @is_old and (@earlier > 0 or @has_ended) { return none }
+  if @is_surely_old() { return none }
   @is_old = false
   while @tape.find_marker(limit) {
     return @read_head() catch Damage(_) { continue }

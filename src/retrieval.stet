@@ -44,6 +44,10 @@ fn fetch(
   }
 
   if is_in_first and search.play(edit blocks, before, beside) { return }
+  if blocks.can_leap() {
+    if blocks.leap_to(range.first) and search.play(edit blocks, before, beside) { return }
+    blocks.rewind()
+  }
 
   var has_later = false
   while blocks.find_section(head => {

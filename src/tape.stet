@@ -65,6 +65,12 @@ pub fn Tape.go_to(edit self, position: Size) {
   if not @fill(0) { fail io.Error { path: @input.name, reason: :busy } }
 }
 
+// Moves the position and the checkpoint to anywhere in a plain file.
+pub fn Tape.start_from(edit self, position: Size) {
+  @go_to(position)
+  @set_checkpoint()
+}
+
 // Goes just past the first marker after the checkpoint, and sets the checkpoint there. It gives up
 // at the end of the input, or once it has looked as far as `limit`.
 pub fn Tape.find_marker(edit self, limit: Size) -> Bool {
