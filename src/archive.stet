@@ -102,7 +102,8 @@ pub type Blocks {
   is_old: Bool = false,
   checksum: u32 = 0,
   has_ended: Bool = false,
-  pub readonly earlier: Int = 0,  // How many frames come before the next one.
+  pub readonly earlier: Int = 0,          // How many frames come before the next one.
+  pub readonly frame_count: Int? = none,  // How many there are, once the file's end has been read.
 }
 
 pub fn Blocks.new(take input: io.Reader) -> Blocks { Blocks { tape: Tape(input) } }
@@ -123,7 +124,7 @@ pub fn Blocks.next(edit self) -> List<u8>? {
   if @has_ended or (not @is_old and @is_at_marker()) { return none }
   frame = @read_block()
   if @is_old and frame.is_empty() {
-    @has_ended = true
+    (@has_ended, @frame_count) = (true, @earlier)
     return none
   }
 
@@ -196,7 +197,10 @@ fn Blocks.follow_on(edit self) -> Head {
   head
 }
 
-fn Blocks.begin(edit self, head: Head) { (@earlier, @has_ended) = (head.earlier, head.room == 0) }
+fn Blocks.begin(edit self, head: Head) {
+  (@earlier, @has_ended) = (head.earlier, head.room == 0)
+  if @has_ended { @frame_count = @earlier }
+}
 
 // An old file's frames can hold anything, even a section. But damage can give a new file the old
 // signature, so that isn't trusted until a checksum has followed from it.

@@ -27,16 +27,16 @@ data PackOptions {
 
 data UnpackOptions {
   out: cli.FileOrDash?,  // where to write, in place of standard output
-  // write just frames A to B, counting from 1; A is one frame, and A- runs to the end
-  frames: Range?,
-}
+  frames: Range?,        // write just frames A to B, counting from 1, or A alone, or A- to the end
+  salvage: Bool,         // write what survives damage, with an empty frame for each that's lost
+} where frames is none or not salvage, "--frames can't be used with --salvage"
 
 Command is cli.Cli
 PackOptions is cli.Cli { out as "-o --out FILE", section as "--section N" }
 UnpackOptions is cli.Cli { out as "-o --out FILE", frames as "--frames A-B" }
 
 fn UnpackOptions.request(self) -> Request {
-  if @frames is some(range) { :range(range) } else { :whole }
+  if @frames is some(range) { :range(range) } else if @salvage { :salvage } else { :whole }
 }
 
 data SameFile {}
@@ -77,10 +77,11 @@ fn pack(take source: Source, options: PackOptions, write: fn([u8]) fails io.Erro
 
 // The function that save_or_print passes can't be called beside a parallel loop, so plain files and
 // standard output are written in ways that can.
-fn unpack(source: Path?, target: Path?, request: Request) {
+fn unpack(source: Path?, target: Path?, request: Request) -> u8 {
+  var was_damaged = false
   if target is some(path) and is_plain_file(path) {
     file_changes.save_by_writer(path, f: (edit file) => {
-      request.serve(
+      was_damaged = request.serve(
         open_blocks(source),
         _ => {},
         text => {
@@ -90,7 +91,7 @@ fn unpack(source: Path?, target: Path?, request: Request) {
     })
   } else if target is none {
     io.with_stdout(write => {
-      request.serve(
+      was_damaged = request.serve(
         open_blocks(source),
         text => if is_short(text) { write(text.flatten()) },
         text => if not is_short(text) { print_now(text) },
@@ -98,12 +99,14 @@ fn unpack(source: Path?, target: Path?, request: Request) {
     })
   } else {
     io.save_or_print(target, write => {
-      request.serve(open_blocks(source), text => write(text.flatten()), _ => {})
+      was_damaged = request.serve(open_blocks(source), text => write(text.flatten()), _ => {})
     })
   }
+
+  if was_damaged { 3 } else { 0 }
 }
 
-fn is_short(text: Pieces) -> Bool { text.sum(piece => piece.size) < 1 << 16 }
+fn is_short(text: Pieces) -> Bool { text.sum(piece => piece.size) < retrieval.long_text }
 
 fn print_now(text: Pieces) {
   for piece in text { Stdout.write(piece) }
@@ -150,7 +153,8 @@ fn would_overwrite(source: Path?, target: Path?) -> Bool {
   from.is_same_file(to) and from.kind is not :char_device | :socket
 }
 
-fn run(command: Command) {
+// Returns the exit code.
+fn run(command: Command) -> u8 {
   (source, target) = match command {
     :pack(file, options) => (file?.path(), options.out?.path())
     :unpack(file, options) => (file?.path(), options.out?.path())
@@ -158,7 +162,10 @@ fn run(command: Command) {
 
   if would_overwrite(source, target) { fail SameFile {} }
   match command {
-    :pack(_, options) => io.save_or_print(target, write => pack(open_input(source), options, write))
+    :pack(_, options) => {
+      io.save_or_print(target, write => pack(open_input(source), options, write))
+      0
+    }
     :unpack(_, options) => unpack(source, target, options.request())
   }
 }
@@ -170,7 +177,7 @@ fn report(exit_code: u8, message: Str) -> u8 {
 fn main() -> u8 {
   command = cli.read<Command>("driftpack") catch e { return cli.report(e) }
   run(command) catch failure {
-    return match failure {
+    match failure {
       BadLine(line) => report(1, "line {line.number}: {line.problem.message}")
       Damage(damage) => report(1, damage.message)
       PastTheEnd(end) => report(2, "the recording only has {end.frames} frames")
@@ -178,6 +185,4 @@ fn main() -> u8 {
       io.Error(error) => report(2, "{error}")
     }
   }
-
-  0
 }

@@ -400,3 +400,123 @@ test "a range is found among sections that are out of order, or pieces of them" 
       == CommandResult { ..failure(1, Damage.trailing_bytes.message), stdout: five_sorted[4] }
   })
 }
+
+// What salvage should make of the five frames, if these survive.
+fn salvaged(survivors: [Int], knows_end: Bool) -> CommandResult {
+  var result = CommandResult { exit_code: 3 }, last = 0
+  for frame in survivors {
+    if frame > last + 1 { result.stderr += "lost frames {last + 1}-{frame - 1}\n" }
+    result.stdout += "\n".repeat(frame - last - 1) + five_sorted[frame - 1]
+    last = frame
+  }
+
+  if last < 5 or not knows_end { result.stderr += "lost any frames after {last}\n" }
+  result
+}
+
+fn expect_salvage(bytes: [u8], expected: CommandResult) {
+  expect run_on(bytes, "unpack --salvage") == expected
+}
+
+fn is_within_reach(frame: Int, damaged: Int) -> Bool {
+  damaged <= frame < section_start(damaged) + 2
+}
+
+test "salvage writes all of a sound file, and exits with 0" with scenarios {
+  with_tool(() => {
+    expect_salvage(packed_sections(five_frames).flatten(), CommandResult {
+      stdout: five_sorted.join(""),
+    })
+
+    expect_salvage(packed_sections("").flatten(), CommandResult {})
+    expect_salvage(old_three, CommandResult { stdout: "19 36\n25 -15\n\n-36 15\n\n38 -15\n\n" })
+    expect run_on(old_three, "unpack --salvage --frames 1").exit_code == 2
+  })
+}
+
+test "a changed byte costs the rest of its section" with scenarios {
+  with_tool(() => {
+    sections = packed_sections(five_frames)
+    for at, damaged in frame_of_each_byte(sections) {
+      for bit in 0..8 {
+        var changed = sections.flatten()
+        changed[at] ^= u8(1) << bit
+        survivors = [1, 2, 3, 4, 5].filter(frame => not is_within_reach(frame, damaged))
+        expect_salvage(changed, salvaged(survivors, knows_end: damaged < 7))
+      }
+    }
+  })
+}
+
+test "a file that's cut off ends at its last whole frame" with scenarios {
+  with_tool(() => {
+    sections = packed_sections(five_frames)
+    for size, damaged in frame_of_each_byte(sections) {
+      cut = copy sections.flatten()[..size]
+      survivors = [1, 2, 3, 4, 5].filter(frame => frame < damaged)
+      expect_salvage(
+        cut,
+        if damaged == 1 { run_on(cut, "unpack") } else { salvaged(survivors, knows_end: false) },
+      )
+    }
+  })
+}
+
+test "a section that's repeated, or comes after a later one, is skipped" with scenarios {
+  with_tool(() => {
+    [a, b, c, end] = packed_sections(five_frames) else panic("there are three sections")
+    for bytes in [
+      a + a + b + c + end,
+      a + b + b + c + c + end,
+      a + b + c + end + b,
+      a + b + c + end + end,
+      a + end + b + c + end,
+      a + c[..c.size - 1] + b + c + end,
+      a + [0] + b + c + end + [0],
+    ] {
+      expect_salvage(bytes, salvaged([1, 2, 3, 4, 5], knows_end: true))
+    }
+
+    expect_salvage(a + c + b + end, salvaged([1, 2, 5], knows_end: true))
+    expect_salvage(b + a + c + end, salvaged([3, 4, 5], knows_end: true))
+    expect_salvage(a + b[..b.size - 1] + b + c + end, salvaged([1, 2, 3, 5], knows_end: true))
+    expect_salvage(a + end, salvaged([1, 2], knows_end: true))
+  })
+}
+
+test "an old file is salvaged as one section, whatever follows" with scenarios {
+  with_tool(() => {
+    lost = CommandResult {
+      exit_code: 3,
+      stdout: "19 36\n25 -15\n\n-36 15\n\n",
+      stderr: "lost any frames after 2\n",
+    }
+
+    expect_salvage(old_hurt, lost)
+    expect_salvage(old_hurt + packed_sections(five_frames).flatten(), lost)
+  })
+}
+
+test "a new file that damage has given the old signature loses only a section" with scenarios {
+  with_tool(() => {
+    packed = packed_sections(five_frames).flatten()
+    for bytes in [old_three[..12] + packed[12..], old_three[..12] + packed] {
+      expect_salvage(bytes, salvaged([3, 4, 5], knows_end: true))
+      expect run_on(bytes, "unpack --frames 3") == CommandResult { stdout: five_sorted[2] }
+    }
+  })
+}
+
+test "salvage writes its output file, unless no frame survives" with scenarios {
+  with_tool(() => {
+    [a, _, c, end] = packed_sections(five_frames) else panic("there are three sections")
+    expected = salvaged([1, 2, 5], knows_end: true)
+    expect run_on(a + c + end, "unpack --salvage -o out")
+      == CommandResult { ..expected, stdout: "" }
+    for bytes in [a[..30] + end, copy five_frames.bytes, copy old_three[..20]] {
+      expect run_on(bytes, "unpack --salvage -o out") == run_on(bytes, "unpack -o out")
+    }
+
+    expect read_file("out") == expected.stdout
+  })
+}

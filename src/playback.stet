@@ -79,19 +79,22 @@ fn Block.read(take bytes: List<u8>?, previous_size: Size, take last: Change?) ->
   Block { change: Change.read(found, previous_size, last), bytes: found }
 }
 
-// A frame's number, how many specks it has, and its lines.
-pub data Played { number: Int, specks: Size, text: Pieces }
+// `skipped` is how many frames lie between this one and the last that was played.
+pub data Played { number: Int, skipped: Size, specks: Size, text: Pieces }
 
 pub type Player {
   past: Past = Past(),
-  waiting: Block? = none,  // The next frame.
-  text: Pieces = [],       // The last frame's, until it's written.
-  spare: Pieces = [],      // The one before, whose lists are used again.
-  number: Int = 0,         // That of the last frame that was written.
+  waiting: Block? = none,        // The next frame.
+  text: Pieces = [],             // The last frame's, until it's written.
+  spare: Pieces = [],            // The one before, whose lists are used again.
+  pub readonly latest: Int = 0,  // The number of the last frame that was played.
+  skipped: Size = 0,             // How many lie between that and the next.
 }
   claim if @waiting is some(block) { block.follows(@past.memory().specks.size) }
 
 pub fn Player.new() -> Player { Player {} }
+
+pub const no_last = Int.max_value()
 
 // Plays from the section that `blocks` has just begun, up to frame `last` or the end of the file.
 //
@@ -125,8 +128,10 @@ fn Player.play_section(
   before: fn(Played) fails io.Error,
   beside: nonblocking fn(Played) fails io.Error,
 ) {
+  require blocks.earlier >= @latest
+
   @restart()
-  @number = blocks.earlier
+  @skipped = blocks.earlier - @latest
   while blocks.earlier < last {
     // A frame shouldn't be held back because a later one is slow to come, or damaged.
     if not blocks.has_more_at_hand() { @catch_up(before, beside) }
@@ -152,8 +157,11 @@ fn Player.play_section(
 
 // Takes the text of the frame that was unpacked last.
 fn Player.numbered(edit self, take text: Pieces) -> Played {
-  @number += 1
-  Played { number: @number, specks: @past.size(), text }
+  // If an empty frame stands in for each that's skipped, this one comes at its own number.
+  claim old @latest + result.skipped + 1 == result.number == @latest
+
+  @latest += @skipped + 1
+  Played { number: @latest, skipped: replace(edit @skipped, 0), specks: @past.size(), text }
 }
 
 // How many specks the latest frame has, as far as that's known yet.

@@ -2,19 +2,26 @@
 import io
 import ./archive { Blocks, Damage }
 import ./numbering { Range }
-import ./playback { Pieces, Player }
+import ./playback { Pieces, Played, Player, no_last }
+import ./salvage
 
-pub type Request = whole | range(Range)
+// A writer may put off a text of this size from `before` until `beside`. Stand-ins are written in
+// smaller pieces, so that the frame after them can't overtake them.
+pub const long_text = 1 << 16
+const max_blanks = long_text - 1
+
+pub type Request = whole | range(Range) | salvage
 
 pub data PastTheEnd { frames: Int }
 
-// Each frame's text is passed to `before`, and then to `beside`, as `Player.play` has it.
+// Each frame's text is passed to `before`, and then to `beside`, as `Player.play` has it. Returns
+// whether frames were salvaged from a damaged file.
 pub fn Request.serve(
   self,
   take blocks: Blocks,
   before: fn(Pieces) fails io.Error,
   beside: nonblocking fn(Pieces) fails io.Error,
-) {
+) -> Bool {
   match self {
     :whole => {
       var player = Player()
@@ -22,14 +29,33 @@ pub fn Request.serve(
       player.play(edit blocks, no_last, frame => before(frame.text), frame => beside(frame.text))
     }
     :range(range) => fetch(edit blocks, range, before, beside)
+    :salvage => {
+      tally = salvage.play(
+        blocks,
+        line => io.print_error(line),
+        frame => with_stand_ins(frame, before),
+        frame => with_stand_ins(frame, beside),
+      )
+
+      return tally.damage is not none
+    }
   }
+
+  false
 }
 
-const no_last = Int.max_value()
+// An empty frame stands in for each that's lost.
+fn with_stand_ins(frame: Played, write: fn(Pieces) fails io.Error) {
+  for done in 0..frame.skipped by max_blanks {
+    write([List.filled(min(frame.skipped - done, max_blanks), '\n')])
+  }
+
+  write(frame.text)
+}
 
 // Damage elsewhere may have left a piece of the range's section, which looks like the real one. So
 // until a frame has been written, damage is only noted, and the search goes on.
-type Fetch { range: Range, player: Player = Player(), damage: Damage? = none }
+type Fetch { range: Range, damage: Damage? = none }
 
 fn fetch(
   edit blocks: Blocks,
@@ -68,8 +94,8 @@ fn Fetch.play(
   beside: nonblocking fn(Pieces) fails io.Error,
 ) -> Bool {
   Range { first, last } = @range
-  var has_written = false
-  @player.play(
+  var player = Player(), has_written = false
+  player.play(
     edit blocks,
     last else no_last,
     frame => if frame.number >= first {
