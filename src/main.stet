@@ -12,12 +12,14 @@ import ./playback { Pieces }
 import ./recorder { Recorder }
 import ./recording { AnyFrame, BadLine }
 import ./retrieval { PastTheEnd, Request }
+import ./salvage
 
 // Packs frames of unlabeled particle positions without loss. A recording has a line of two or three
 // whole numbers for each speck, and a blank line after each frame.
 type Command =
-  | pack(file: cli.FileOrDash?, PackOptions)      // pack a recording, from FILE or standard input
+  | pack(file: cli.FileOrDash?, PackOptions)  // pack a recording, from FILE or standard input
   | unpack(file: cli.FileOrDash?, UnpackOptions)  // write a packed recording out as text
+  | check(file: cli.FileOrDash?)  // say which frames are lost to damage, and count the rest
 
 data PackOptions {
   out: cli.FileOrDash?,                   // where to write, in place of standard output
@@ -119,6 +121,17 @@ fn is_plain_file(path: Path) -> Bool {
   found.kind is :file
 }
 
+fn check(source: Path?) -> u8 {
+  var is_damaged = false
+  io.with_stdout(write => {
+    tally = salvage.play(open_blocks(source), line => write("{line}\n"), _ => {}, _ => {})
+    write("frames: {tally.frames}, specks: {tally.specks}\n")
+    is_damaged = tally.damage is not none
+  })
+
+  if is_damaged { 1 } else { 0 }
+}
+
 fn open_blocks(source: Path?) -> Blocks {
   reader = open_input(source).into_reader()
   Blocks(if source is none and reader.size() is none { as_file(reader) } else { reader })
@@ -155,9 +168,10 @@ fn would_overwrite(source: Path?, target: Path?) -> Bool {
 
 // Returns the exit code.
 fn run(command: Command) -> u8 {
-  (source, target) = match command {
+  (source, target): (Path?, Path?) = match command {
     :pack(file, options) => (file?.path(), options.out?.path())
     :unpack(file, options) => (file?.path(), options.out?.path())
+    :check(file) => (file?.path(), none)
   }
 
   if would_overwrite(source, target) { fail SameFile {} }
@@ -167,6 +181,7 @@ fn run(command: Command) -> u8 {
       0
     }
     :unpack(_, options) => unpack(source, target, options.request())
+    :check(_) => check(source)
   }
 }
 

@@ -414,8 +414,28 @@ fn salvaged(survivors: [Int], knows_end: Bool) -> CommandResult {
   result
 }
 
+// Checking has to agree with salvage.
 fn expect_salvage(bytes: [u8], expected: CommandResult) {
   expect run_on(bytes, "unpack --salvage") == expected
+  checked = run_on(bytes, "check")
+  if expected.exit_code == 1 {
+    expect checked == expected
+    return
+  }
+
+  lines = expected.stdout.lines()
+  blanks = lines.count(line => line.is_empty())
+  counts = "frames: {blanks - lost_frames(expected).size}, specks: {lines.size - blanks}\n"
+  expect checked
+    == CommandResult { exit_code: Int(expected.exit_code == 3), stdout: expected.stderr + counts }
+}
+
+// Those that it reports in runs.
+fn lost_frames(salvage: CommandResult) -> List<Int> {
+  salvage.stderr.lines().filter_map(line => line.strip_prefix("lost frames ")).flat_map(run => {
+    [first, last] = run.split('-').filter_map(number => number.to_int()) else panic("not a run")
+    List.filled_by(last - first + 1, at => first + at)
+  })
 }
 
 fn is_within_reach(frame: Int, damaged: Int) -> Bool {
@@ -518,5 +538,24 @@ test "salvage writes its output file, unless no frame survives" with scenarios {
     }
 
     expect read_file("out") == expected.stdout
+  })
+}
+
+test "check prints salvage's lines, and counts what survives" with scenarios {
+  with_tool(() => {
+    expect run_on(packed_sections(five_frames).flatten(), "check")
+      == CommandResult { stdout: "frames: 5, specks: 9\n" }
+    expect run_on(old_hurt, "check")
+      == CommandResult { exit_code: 1, stdout: "lost any frames after 2\nframes: 2, specks: 3\n" }
+    expect run_command("check x") == failure(2, "\"x\": no such file or folder")
+  })
+}
+
+test "check notices a section from another recording, though it can't say which" with scenarios {
+  with_tool(() => {
+    var sections = packed_sections(five_frames)
+    sections[1] = packed_sections(five_frames.replace("7", "8"))[1]
+    expect run_on(sections.flatten(), "check")
+      == CommandResult { exit_code: 1, stdout: "frames: 5, specks: 9\n" }
   })
 }
