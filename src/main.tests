@@ -559,3 +559,78 @@ test "check notices a section from another recording, though it can't say which"
       == CommandResult { exit_code: 1, stdout: "frames: 5, specks: 9\n" }
   })
 }
+
+type Harm = change(by: Flip) | remove(size: u8) | insert(bytes: List<u8>) | insert_marker(size: u8)
+type Flip = u8 where it > 0
+
+// Returns the damaged bytes, and the frames that the damage may cost.
+fn harmed(sections: [List<u8>], harms: [(u8, Harm)]) -> (List<u8>, Set<Int>) {
+  frames = frame_of_each_byte(sections)
+  var places = sections.flatten().map(byte => List.filled(1, byte)), at_risk = Set<Int>()
+  for (place, harm) in harms {
+    at = Int(place) % places.size
+    end = if harm is :remove(size) { min(at + 1 + Int(size), places.size) } else { at + 1 }
+    match harm {
+      :change(by) => for edit byte in places[at] { byte ^= by }
+      :remove(_) => for edit bytes in places[at..end] { bytes.clear() }
+      :insert(bytes) => places[at] = bytes + places[at]
+      :insert_marker(size) => places[at] = marker.bytes.first_items(Int(size)) + places[at]
+    }
+
+    for frame in frames[at]..section_start(frames[end - 1]) + 2 { at_risk.add(frame) }
+  }
+
+  (places.flatten(), at_risk)
+}
+
+// Neither salvage nor a range may write a wrong frame, or lose one that the damage didn't reach.
+fn expect_only_harm(sections: [List<u8>], harms: [(u8, Harm)]) {
+  (bytes, at_risk) = harmed(sections, harms)
+  if bytes == sections.flatten() { return }
+  plain = run_on(bytes, "unpack")
+  expect plain.exit_code == 1 and five_sorted.join("").starts_with(plain.stdout)
+
+  result = run_on(bytes, "unpack --salvage")
+  written = result.stdout.lines().count(line => line.is_empty())
+  survivors = [1, 2, 3, 4, 5][..written].filter(frame => not lost_frames(result).has(frame))
+  knows_end = not (at_risk.has(7) and result.stderr.contains("any"))
+  expect_salvage(bytes, if written == 0 { plain } else { salvaged(survivors, knows_end) })
+  for frame in 1..=5 {
+    fetched = run_on(bytes, "unpack --frames {frame}")
+    if survivors.has(frame) {
+      expect fetched == CommandResult { stdout: five_sorted[frame - 1] }
+    } else {
+      expect at_risk.has(frame) and fetched.exit_code == 1 and fetched.stdout == ""
+    }
+  }
+}
+
+test "any damage costs only the frames that it may" (harms: List<(u8, Harm)>) with scenarios {
+  with_tool(() => {
+    sections = packed_sections(five_frames)
+    for count in 1..=harms.size { expect_only_harm(sections, harms[..count]) }
+  })
+}
+
+test "so it is for bytes that are missing or inserted at each place" with scenarios {
+  set_time_limit(120s)
+  harm = each(Harm.remove(0), :remove(20), :remove(60), :insert([0]), :insert_marker(16))
+  with_tool(() => {
+    sections = packed_sections(five_frames)
+    for at in 0..sections.flatten().size { expect_only_harm(sections, [(u8(at), harm)]) }
+  })
+}
+
+test "a byte that's missing between sections costs nothing if either may have lost it"
+    with scenarios {
+  with_tool(() => {
+    for y in 0..10_000 {
+      [a, b, end] = packed_sections("1 {y}\n\n2 3\n", "--section 1") else panic("there are two")
+      if a.last() != b[0] { continue }
+      expect_salvage(a + b[1..] + end, CommandResult { exit_code: 3, stdout: "1 {y}\n\n2 3\n\n" })
+      return
+    }
+
+    panic("no checksum ended as a marker begins")
+  })
+}
