@@ -16,7 +16,7 @@ import ./fast/sorting { joined }
 // A frame of fewer bytes than this, after one of fewer specks, isn't worth sharing out.
 const few = 64
 
-// The last frame is held in keys whenever it fits, unless it's one of those.
+// The last frame is held in keys whenever it fits, unless it's one of those or has a vast field.
 type Past = keyed(KeyUnpacker) | wide(Unpacker)
 
 fn Past.new() -> Past {
@@ -238,7 +238,12 @@ fn Player.advance(edit self, take next: List<u8>?) {
   prove @past.memory() == earlier
   (block.change, @spare) = (none, [])
   @text = @advance_generally(block.bytes)
-  if @past is :wide(general) and History.of(general) is some(past) {
+
+  // Going to keys and back copies the field, which frames with no motion can keep for free. So it
+  // waits for a frame whose bits are enough to pay for that.
+  if @past is :wide(general)
+      and general.field.nodes.size <= 8 * block.bytes.size
+      and History.of(general) is some(past) {
     @past = :keyed(KeyUnpacker.resume(past))
   }
 

@@ -230,6 +230,7 @@ def check_golden_files():
                 assert hashlib.sha256(unpacked(packed.read())).hexdigest() == digest, name
 
 
-check_made_up_files()
-check_markers_in_frames()
-check_golden_files()
+if __name__ == "__main__":
+    check_made_up_files()
+    check_markers_in_frames()
+    check_golden_files()
