@@ -41,6 +41,8 @@ pub fn Head.covers(self, frame: Positive) -> Bool {
 }
 
 fn Head.bytes(self) -> List<u8> {
+  claim Head.read(result) == self
+
   var bytes = List<u8>()
   leb128.put(edit bytes, u64(@earlier))
   leb128.put(edit bytes, u64(@room))
