@@ -98,6 +98,8 @@ for start in [b"\xef\xbb\xbf", b"1 2\n\n3 4\r\n", (b"1 2\n" * 1000 + b"\n") * 20
     for filler in [b" ", b"0", b"\r", b"5 6 "]:
         check_endless_line(start, start.count(b"\n") + 1, filler, 30 * MB)
 
+# On several busy cores, the peak of unpacking one file varies by more than is allowed here.
+os.environ["STET_CORES"] = "1"
 frame = packed_frame(20_000)
 check_damaged_sizes([frame] * (153 * MB // len(frame)), [({0: 270 * MB}, "cut off")], [NAMED])
 
