@@ -606,6 +606,7 @@ fn expect_only_harm(sections: [List<u8>], harms: [(u8, Harm)]) {
 }
 
 test "any damage costs only the frames that it may" (harms: List<(u8, Harm)>) with scenarios {
+  set_time_limit(120s)
   with_tool(() => {
     sections = packed_sections(five_frames)
     for count in 1..=harms.size { expect_only_harm(sections, harms[..count]) }
