@@ -1,7 +1,7 @@
 # Notes
 
 ## Open questions
-- **Do bytes after the end of the file stop a range that runs to the end?** They're taken to, so `--frames A-` refuses two packed files that were joined, as plain `unpack` does, and so does a range that's past the end. A range that ends at the last frame by its number isn't stopped.
+- **May a run be added to a damaged file?** It's taken that it may not, since the result wouldn't unpack. So `--append` tries every checksum in FILE first, and refuses damage with 1, as plain `unpack` does. That includes a FILE that's empty or isn't packed, and two that were joined.
 
 ## Rules that must always hold
 1. Every frame comes back with exactly the positions that went in, duplicates included, in the standard order. That's by x, then y, then z, as numbers.
@@ -18,10 +18,13 @@
 12. Rules 5 and 8 hold for ranges, salvage and checking, however many sections a file has.
 13. Salvage and checking take time that's about linear in their input and output, whatever the file holds.
 14. From a sound plain file, fetching a frame takes about as long as unpacking one section at most.
+15. After any number of additions, a file unpacks to the frames that it had, followed by exactly the new ones. That's so for every run that exits with 0, even if several add at once.
+16. Ranges, salvage and checking work on a file that was added to as on any other, so rules 10 to 14 hold for it.
+17. Adding ten frames to 1,800, of 100,000 specks each, takes less than half the time that `check` takes on that file.
 
 ## Other rules
 - A recording is text, with a line for each speck and a blank line after each frame.
-- A speck has two coordinates or three, the same all through a recording. A coordinate is any signed 64-bit number.
+- A speck has two coordinates or three, the same all through a recording, however many runs it has. Until it has a speck, a run may have either. A coordinate is any signed 64-bit number.
 - Every blank line ends a frame, so two in a row make an empty frame. The last frame needn't have one.
 - Coordinates are separated by spaces or tabs, and may have a sign. The text that comes back has single spaces, LF line ends and a blank line after every frame, whatever went in.
 - A run is refused if its input and output are one file, whether it names them or the shell redirects them. It can't see through a pipe, as in `cat f | driftpack pack -o f`, and with `> f` the shell has already emptied the file.
@@ -37,7 +40,10 @@
 - Messages that scripts may read keep one form, so a recording `has 1 frames`.
 - Damage that costs no frame, such as a repeated section or bytes after the end, gets no line from salvage or `check`. Only the exit code shows it. If the file's closing bytes are damaged, there's no telling whether frames followed, so it gets `lost any frames after`.
 - For salvage, a later section counts as found only if its first frame survives. A frame whose checksum passes but which makes no sense is damage too.
+- Bytes after the end of the file stop a range that runs to the end, but not one that ends at the last frame by its number. Two files that were joined come under the limit on sections from another recording, so `--frames 4-` may write the second one's frames and exit with 0.
 - A range that's past the end exits with 1, and not 2, if damage hides how many frames there are.
+- `--append` doesn't unpack the frames that FILE has, so it may miss one whose checksum passes but which makes no sense.
+- An input with no frames leaves FILE untouched, though a FILE that can't be added to is still refused.
 - A packed file must still unpack in later versions. The prediction in flow.stet and unpacker.stet is part of the format, as are meaning.stet and memory.stet, so a change to what they say needs a new signature.
 - Another version may choose other matches, and so pack a recording to other bytes.
 - `pack` may stop at a frame of over four billion specks.
