@@ -401,6 +401,16 @@ test "a range is found among sections that are out of order, or pieces of them" 
   })
 }
 
+test "a range can't tell that two files were joined, though plain unpack can" with scenarios {
+  with_tool(() => {
+    joined = packed_sample() + packed_sections(five_frames, "--section 3").flatten()
+    expect run_on(joined, "unpack --frames 4-")
+      == CommandResult { stdout: five_sorted[3..].join("") }
+    expect run_on(joined, "unpack")
+      == CommandResult { ..failure(1, Damage.trailing_bytes.message), stdout: sorted }
+  })
+}
+
 // What salvage should make of the five frames, if these survive.
 fn salvaged(survivors: [Int], knows_end: Bool) -> CommandResult {
   var result = CommandResult { exit_code: 3 }, last = 0
