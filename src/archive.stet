@@ -2,6 +2,7 @@
 //
 // A section is a block for its head, and a block for each of its frames. The first of those frames
 // is packed as if it were the recording's first. The file ends with a section that has no frames.
+// Only the section before that may have fewer frames than its head has room for.
 //
 // A block is its size in LEB128, its escaped bytes, and a little-endian CRC-32. The CRC covers all
 // of the section so far except the earlier CRCs, so a block that's lost, repeated or moved is
@@ -60,15 +61,49 @@ fn Head.read(bytes: [u8]) -> Head? {
   if at + 4 == bytes.size { Head { earlier, room, link } } else { none }
 }
 
-pub type Writer { section_size: Positive, pub readonly frames: Size = 0, checksum: u32 = 0 }
+// A file from before there were sections can't be added to.
+pub data TooOld {}
+
+// A point between two blocks, with how many frames come before it, and the CRC so far.
+data Place { position: Size, frames: Size, checksum: u32 }
+
+// `room` is how many more frames the current section can take.
+pub type Writer {
+  section_size: Positive,
+  room: Size = 0,
+  pub readonly frames: Size = 0,
+  checksum: u32 = 0,
+}
 
 pub fn Writer.start(section_size: Positive, write: fn([u8]) fails io.Error) -> Writer {
   write(signature)
   Writer { section_size }
 }
 
+// Writes all of a file but its end, so that more frames can follow in sections of their own. First
+// it tries every checksum, and passes each frame to `visit`.
+pub fn Writer.resume(
+  file: io.File,
+  section_size: Positive,
+  visit: fn([u8]) fails Damage,
+  write: fn([u8]) fails io.Error,
+) -> Writer {
+  var blocks = Blocks(file.reader())
+  (kept, last_start) = blocks.find_last_section(visit)
+  file.read_with(max_bytes: kept.position, f: write)
+  var writer = Writer { section_size, frames: kept.frames, checksum: kept.checksum }
+  if blocks.earlier == 0 { return writer }
+
+  // Ranges go by the heads, so the last section's has to give up any room that it didn't use. That
+  // changes the CRCs of all its blocks.
+  writer.begin_section(blocks.earlier - kept.frames, write)
+  blocks.go_back_to(last_start)
+  while blocks.next() is some(frame) { writer.add(frame, write) }
+  writer
+}
+
 // Whether the next frame is the first of a section.
-pub fn Writer.is_between_sections(self) -> Bool { @frames % @section_size == 0 }
+pub fn Writer.is_between_sections(self) -> Bool { @room == 0 }
 
 pub fn Writer.add(edit self, frame: [u8], write: fn([u8]) fails io.Error) {
   require not frame.is_empty()
@@ -76,6 +111,7 @@ pub fn Writer.add(edit self, frame: [u8], write: fn([u8]) fails io.Error) {
   if @is_between_sections() { @begin_section(@section_size, write) }
   write(@block(frame))
   @frames += 1
+  @room -= 1
 }
 
 pub fn Writer.finish(edit self, write: fn([u8]) fails io.Error) { @begin_section(0, write) }
@@ -83,7 +119,7 @@ pub fn Writer.finish(edit self, write: fn([u8]) fails io.Error) { @begin_section
 fn Writer.begin_section(edit self, room: Size, write: fn([u8]) fails io.Error) {
   if @frames > 0 { write(marker.bytes) }
   head = Head { earlier: @frames, room, link: @checksum }
-  @checksum = 0
+  (@room, @checksum) = (room, 0)
   write(@block(head.bytes()))
 }
 
@@ -186,6 +222,34 @@ pub fn Blocks.leap_to(edit self, frame: Positive) -> Bool {
 pub fn Blocks.rewind(edit self) { @tape.start_from(@tape.start) }
 
 pub fn Blocks.has_more_at_hand(self) -> Bool { not @tape.ahead().is_empty() }
+
+// Reads the whole file. Of its last section that has frames, returns where the frames before it
+// end, and where its own start.
+fn Blocks.find_last_section(edit self, visit: fn([u8]) fails Damage) -> (Place, Place) {
+  if @tape.is_at(old_signature) { fail TooOld {} }
+  _ = @open()
+  var end = Place { position: signature.size, frames: 0, checksum: 0 }
+  var found = (end, end)
+  loop {
+    start = @place()
+    while @next() is some(frame) {
+      if frame.is_empty() { fail Damage.senseless }
+      visit(frame)
+    }
+
+    if @earlier > start.frames { (found, end) = ((end, start), @place()) }
+    if not @next_section() { return found }
+  }
+}
+
+fn Blocks.place(self) -> Place {
+  Place { position: @tape.position(), frames: @earlier, checksum: @checksum }
+}
+
+fn Blocks.go_back_to(edit self, place: Place) {
+  @tape.start_from(place.position)
+  (@earlier, @checksum, @has_ended) = (place.frames, place.checksum, false)
+}
 
 // No size begins as a marker does, so this waits for no more of a pipe than reading a size would.
 fn Blocks.is_at_marker(edit self) -> Bool { @tape.is_at(marker.bytes[..leb128.max_size]) }
