@@ -4,14 +4,15 @@ import parallel
 import ./fast/parsing { Sheet }
 import ./recording { AnyFrame, Parser }
 import ./rows
+import ./space { Axes }
 
 // A large file is read a window at a time, on one core, while the others parse the last window.
 pub const window_bytes = 1 << 19
 const shares = 6
 
-// Calls `visit` with each frame as soon as it has been read.
-pub fn each_frame_of_stream<E>(take input: io.Reader, visit: fn(AnyFrame) fails E) {
-  var parser = Parser(), searched = 0
+// Calls `visit` with each frame as soon as it has been read. `axes` is as for `Parser.new`.
+pub fn each_frame_of_stream<E>(take input: io.Reader, axes: Axes?, visit: fn(AnyFrame) fails E) {
+  var parser = Parser(axes), searched = 0
   while input.fill(searched + 1) > searched {
     text = input.buffered()
     whole = text[searched..].find_last('\n').map(last => searched + last + 1) else 0
@@ -25,11 +26,16 @@ pub fn each_frame_of_stream<E>(take input: io.Reader, visit: fn(AnyFrame) fails 
 }
 
 // As a Reader does, this stops at the size that the file has now, and fails if it gets shorter.
-pub fn each_frame_of_file<E>(file: io.File, window: Size, visit: fn(AnyFrame) fails E) {
+pub fn each_frame_of_file<E>(
+  file: io.File,
+  window: Size,
+  axes: Axes?,
+  visit: fn(AnyFrame) fails E,
+) {
   require window > 0
 
   size = file.size()
-  var parser = Parser(), text = List<u8>(), next = List<u8>(), at = 0
+  var parser = Parser(axes), text = List<u8>(), next = List<u8>(), at = 0
   while at + text.size < size or text.has('\n') {
     whole = text.find_last('\n').map(last => last + 1) else 0
     at += whole

@@ -9,8 +9,8 @@ with Fs, Disk, FileInfo, FileControl = FakeDisk.new()
 data Outcome { frames: List<Frame> = [], bad_line: BadLine? = none }
 
 // The plain version, which takes a line at a time and shares no code with the real one.
-fn plain_outcome(path: Path) -> Outcome {
-  var outcome = Outcome {}, specks = List<Vector>(), axes: Int? = none, number = 0
+fn plain_outcome(path: Path, earlier_axes: Axes?) -> Outcome {
+  var outcome = Outcome {}, specks = List<Vector>(), axes: Int? = earlier_axes, number = 0
   io.reader(path).each_line(line => {
     number += 1
     if line.size > 4096 { fail BadLine { number, problem: :too_long } }
@@ -38,16 +38,16 @@ fn plain_outcome(path: Path) -> Outcome {
   outcome
 }
 
-fn expect_plain_outcome(text: [u8], window: Size) {
+fn expect_plain_outcome(text: [u8], window: Size, axes: Axes? = none) {
   io.save("in", text)
-  expected = plain_outcome("in")
+  expected = plain_outcome("in", axes)
   for is_stream in [true, false] {
     var frames = List<Frame>(), bad_line: BadLine? = none
     {
       if is_stream {
-        each_frame_of_stream(io.reader("in"), frame => frames.push(frame.widened()))
+        each_frame_of_stream(io.reader("in"), axes, frame => frames.push(frame.widened()))
       } else {
-        each_frame_of_file(io.open("in"), window, frame => frames.push(frame.widened()))
+        each_frame_of_file(io.open("in"), window, axes, frame => frames.push(frame.widened()))
       }
     } catch BadLine(line) {
       bad_line = line
@@ -138,4 +138,11 @@ test "so do lines around the longest, wherever they are and however they end" {
 
 test "the shortest lines fill a batch" {
   expect_plain_outcome(each("1 2\n", "1 2 3\n", "\n", " \n").repeat(1500), 10_000)
+}
+
+test "a run that follows earlier specks has to have as many coordinates" (seed: u32, window: u16) {
+  var rng = random.new(seed)
+  text = concat(["\n".repeat(rng.below(3)), simple_text(edit rng, rng.below(400))])
+  expect_plain_outcome(text, 1 + Int(window), 2)
+  expect_plain_outcome(text, 1 + Int(window), 3)
 }

@@ -54,8 +54,8 @@ fn Source.into_reader(take self) -> io.Reader {
 
 fn Source.each_frame<E>(take self, visit: fn(AnyFrame) fails E) {
   match take self {
-    :stream(reader) => input.each_frame_of_stream(reader, visit)
-    :large_file(file) => input.each_frame_of_file(file, input.window_bytes, visit)
+    :stream(reader) => input.each_frame_of_stream(reader, none, visit)
+    :large_file(file) => input.each_frame_of_file(file, input.window_bytes, none, visit)
   }
 }
 

@@ -98,7 +98,8 @@ type Held {
   claim every key in joined(@lists) { keys.is_key(key) }
   claim is_permutation(joined(@lists).map(keys.position) + @wide, @specks)
 
-pub fn Parser.new() -> Parser { Parser {} }
+// `axes` is how many coordinates the recording's earlier specks have, if there are any.
+pub fn Parser.new(axes: Axes? = none) -> Parser { Parser { axes } }
 
 // All the lines that it has taken.
 pub spec fn Parser.rows(self) -> [Row] {
