@@ -4,7 +4,9 @@ import file_changes
 import file_details
 import io
 import system
-import ./archive { Blocks, Damage }
+import ./archive { Blocks, Damage, TooOld }
+import ./codes { Malformed }
+import ./delta { Delta }
 import ./input
 import ./numbering { Count, Range }
 import ./packer { Packed }
@@ -13,6 +15,7 @@ import ./recorder { Recorder }
 import ./recording { AnyFrame, BadLine }
 import ./retrieval { PastTheEnd, Request }
 import ./salvage
+import ./space { Axes }
 
 // Packs frames of unlabeled particle positions without loss. A recording has a line of two or three
 // whole numbers for each speck, and a blank line after each frame.
@@ -25,7 +28,8 @@ data PackOptions {
   out: cli.FileOrDash?,                   // where to write, in place of standard output
   stats: Bool,                            // print a line about each frame on standard error
   section: Count = Count { value: 250 },  // how many frames to put in each section
-}
+  append: Bool,                           // add the frames after those that the output file has
+} where not append or out?.path() is not none, "--append needs -o with a file"
 
 data UnpackOptions {
   out: cli.FileOrDash?,  // where to write, in place of standard output
@@ -42,6 +46,7 @@ fn UnpackOptions.request(self) -> Request {
 }
 
 data SameFile {}
+data NothingToAdd {}
 
 type Source = stream(io.Reader) | large_file(io.File)
 
@@ -52,29 +57,68 @@ fn Source.into_reader(take self) -> io.Reader {
   }
 }
 
-fn Source.each_frame<E>(take self, visit: fn(AnyFrame) fails E) {
+fn Source.each_frame<E>(take self, axes: Axes?, visit: fn(AnyFrame) fails E) {
   match take self {
-    :stream(reader) => input.each_frame_of_stream(reader, none, visit)
-    :large_file(file) => input.each_frame_of_file(file, input.window_bytes, none, visit)
+    :stream(reader) => input.each_frame_of_stream(reader, axes, visit)
+    :large_file(file) => input.each_frame_of_file(file, input.window_bytes, axes, visit)
   }
 }
 
 fn pack(take source: Source, options: PackOptions, write: fn([u8]) fails io.Error) {
-  var frames = Recorder(), output = archive.Writer.start(options.section.value, write)
-  var last_size = 0
-  source.each_frame(frame => {
+  var output = archive.Writer.start(options.section.value, write)
+  add_run(source, none, options.stats, edit output, write)
+  output.finish(write)
+}
+
+fn add_run(
+  take source: Source,
+  axes: Axes?,
+  prints_stats: Bool,
+  edit output: archive.Writer,
+  write: fn([u8]) fails io.Error,
+) {
+  var frames = Recorder(), last_size = 0
+  source.each_frame(axes, frame => {
     if output.is_between_sections() { frames = Recorder() }
     packed = frames.pack(frame)
     output.add(packed.bytes, write)
-    if options.stats {
+    if prints_stats {
       // A new recorder doesn't know of the specks that depart with the last section.
       whole = Packed { ..packed, departed: last_size - packed.matched }
       io.print_error("frame {output.frames}: {whole.summary()}")
       last_size = packed.matched + packed.arrived
     }
   })
+}
 
-  output.finish(write)
+// It adds to a copy, which then takes the file's place. Adding in place would write over the file's
+// end, so a run that's killed would leave it damaged.
+fn append(source: Path?, target: Path, options: PackOptions) {
+  found = io.stat(target)
+    else return io.save_with(target, fill: write => pack(open_input(source), options, write))
+  if found.kind is :folder { fail io.error(target, :is_folder) }
+  if found.kind is not :file { fail io.error(target, :not_file) }
+  file = io.open(target)
+  io.save_with(target, fill: write => {
+    var axes: Axes? = none
+    var output = archive.Writer.resume(
+      file,
+      options.section.value,
+      frame => if axes is none { axes = axes_of_first_specks(frame) },
+      write,
+    )
+
+    earlier = output.frames
+    add_run(open_input(source), axes, options.stats, edit output, write)
+    if output.frames == earlier { fail NothingToAdd {} }
+    output.finish(write)
+  }) catch NothingToAdd(_) {}
+}
+
+// Takes a frame that follows only empty ones. What an empty frame says of its axes means nothing.
+fn axes_of_first_specks(frame: [u8]) -> Axes? {
+  change = Delta.read(frame, 0) catch Malformed(_) { fail Damage.senseless }
+  if change.arrivals.is_empty() { none } else { change.axes }
 }
 
 // The function that save_or_print passes can't be called beside a parallel loop, so plain files and
@@ -177,7 +221,12 @@ fn run(command: Command) -> u8 {
   if would_overwrite(source, target) { fail SameFile {} }
   match command {
     :pack(_, options) => {
-      io.save_or_print(target, write => pack(open_input(source), options, write))
+      if options.append and target is some(path) {
+        append(source, path, options)
+      } else {
+        io.save_or_print(target, write => pack(open_input(source), options, write))
+      }
+
       0
     }
     :unpack(_, options) => unpack(source, target, options.request())
@@ -197,6 +246,7 @@ fn main() -> u8 {
       Damage(damage) => report(1, damage.message)
       PastTheEnd(end) => report(2, "the recording only has {end.frames} frames")
       SameFile(_) => report(2, "the output would overwrite the input")
+      TooOld(_) => report(2, "the file is from before sections, so unpack it and pack it again")
       io.Error(error) => report(2, "{error}")
     }
   }

@@ -645,3 +645,144 @@ test "a byte that's missing between sections costs nothing if either may have lo
     panic("no checksum ended as a marker begins")
   })
 }
+
+fn add(recording: Str, options: Str = "") -> CommandResult {
+  run_command("pack --append {options} -o day", input: recording)
+}
+
+fn day() -> List<u8> { read_file_bytes("day") else panic("nothing was added") }
+
+test "runs are added, and numbered on" with scenarios {
+  with_tool(() => {
+    expect add("3 4\n1 2\n3 4\n\n10 5\n9 5\n\n6 1\n", "--section 2") == CommandResult {}
+    second = add("7 1\n-2 7\n\n8 1\n", "--stats")
+    expect second.exit_code == 0 and second.stdout == ""
+    expect second.stderr.starts_with("frame 4: 0 matched, 0 departed, 2 arrived")
+    expect add("\n0 0\n0 -1\n", "--section 1") == CommandResult {}
+    expect run_on(day(), "unpack").stdout
+      == "1 2\n3 4\n3 4\n\n9 5\n10 5\n\n6 1\n\n-2 7\n7 1\n\n8 1\n\n\n0 -1\n0 0\n\n"
+    expect run_on(day(), "unpack --frames 4-6")
+      == CommandResult { stdout: "-2 7\n7 1\n\n8 1\n\n\n" }
+    expect run_on(day(), "check") == CommandResult { stdout: "frames: 7, specks: 11\n" }
+  })
+}
+
+type FewFrames = List<List<(i8, i8)>> where it.size <= 6
+type FewRuns = List<(FewFrames, Bool, u8)> where it.size <= 6
+
+// Each run has its frames, whether they have a third axis, and what gives its section size.
+test "any runs match a plain model" (runs: FewRuns) with scenarios {
+  with_tool(() => {
+    var expected = List<Text>(), is_solid: Bool? = none
+    expect add("") == CommandResult {}
+    for (frames, has_z, size) in runs {
+      z = if has_z { " 7" } else { "" }
+      texts = frames.map(frame => frame.sorted().map(((x, y)) => "{x} {y}{z}\n").join("") + "\n")
+      first_speck = frames.find_where(frame => not frame.is_empty())
+      (before, result) = (day(), add(texts.join(""), "--section {size % 8 + 1}"))
+      if first_speck is some(blanks) and is_solid == not has_z {
+        expect result == failure(1, "line {blanks + 1}: {recording.Problem.mixed_axes.message}")
+        expect day() == before
+      } else {
+        expect result == CommandResult {} and (day() == before) == frames.is_empty()
+        expected += texts
+        if first_speck is not none { is_solid = has_z }
+      }
+    }
+
+    expect_salvage(day(), CommandResult { stdout: expected.join("") })
+    expect run_on(day(), "unpack") == CommandResult { stdout: expected.join("") }
+    for at in 0..expected.size {
+      expect run_on(day(), "unpack --frames {at + 1}-")
+        == CommandResult { stdout: expected[at..].join("") }
+    }
+
+    expect run_on(day(), "unpack --frames {expected.size + 1}") == past_the_end(expected.size, "")
+  })
+}
+
+test "empty frames neither settle the number of coordinates nor unsettle it" with scenarios {
+  (line, other) = each(("1 2\n", "1 2 3\n"), ("1 2 3\n", "1 2\n"))
+  with_tool(() => {
+    for run in ["\n\n", "\n{line}\n\n", "\n"] { expect add(run, "--section 1") == CommandResult {} }
+    expect add("\n{other}") == failure(1, "line 2: {recording.Problem.mixed_axes.message}")
+    expect add(line) == CommandResult {}
+    expect run_command("unpack day") == CommandResult { stdout: "\n\n\n{line}\n\n\n{line}\n" }
+  })
+}
+
+test "--stats has the new frames' own lines, under their new numbers" with scenarios {
+  with_tool(() => {
+    row = List.filled_by(300, i => "{i * 1000} {i * i * 7919 % 10_007} {i % 7}\n").join("")
+    run = each("", "\n") + "{row}\n".repeat(4)
+    var expected = run_command("pack --stats --section 3 -o packed", input: run)
+    for number in reverse 1..=5 {
+      expected.stderr = expected.stderr.replace("frame {number}:", "frame {number + 2}:")
+    }
+
+    expect add("{row}\n{row}") == CommandResult {}
+    expect add(run, "--stats --section 3") == expected
+  })
+}
+
+// So all that's tested of damage to those sections holds for these.
+test "runs of whole sections make the same file as packing them at once" with scenarios {
+  with_tool(() => {
+    expect add(five_sorted[..2].join(""), "--section 2") == CommandResult {}
+    expect add(five_sorted[2..4].join("")) == CommandResult {}
+    expect add(five_sorted[4], "--section 2") == CommandResult {}
+    expect day() == packed_sections(five_frames).flatten()
+  })
+}
+
+test "a missing file is made as it would be without --append" with scenarios {
+  recording = each("", five_frames, "1 2\n\n1 x\n")
+  with_tool(() => {
+    expect add(recording, "--stats") == run_command("pack --stats -o packed", input: recording)
+    expect read_file_bytes("day") == read_file_bytes("packed")
+  })
+}
+
+test "--append needs a plain file that isn't its input, or from before sections" with scenarios {
+  with_tool(() => {
+    for target in ["", "-o -", "-o .", "-o in"] {
+      result = run_command("pack --append in {target}")
+      expect result.exit_code == 2 and result.stdout == ""
+    }
+
+    write_file("day", old_three)
+    expect add(each("1 2\n", ""))
+      == failure(2, "the file is from before sections, so unpack it and pack it again")
+    expect day() == old_three
+  })
+}
+
+test "a damaged file is refused as plain unpack refuses it, and left as it was" with scenarios {
+  set_time_limit(120s)
+  with_tool(() => {
+    sections = packed_sections(five_frames)
+    packed = sections.flatten()
+    var damaged: List<List<u8>> = [
+      packed + [0],
+      packed + packed,
+      sections[0] + sections[2..].flatten(),
+    ]
+    for at in 0..packed.size {
+      damaged.push(copy packed[..at])
+      damaged.push(packed[..at] + [packed[at] ^ (u8(1) << (at % 8))] + packed[at + 1..])
+    }
+
+    for bytes in damaged {
+      write_file("day", bytes)
+      result = add("1 2\n")
+      expect result.exit_code == 1 and result == unpack_bytes(bytes) and day() == bytes
+    }
+  })
+}
+
+test "whatever fails, a run is added whole or not at all" with scenarios {
+  with_tool(() => {
+    _ = packed_sections(five_frames)
+    check_all_or_nothing("pack --append in -o packed")
+  })
+}
