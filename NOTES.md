@@ -28,7 +28,7 @@
 - Every blank line ends a frame, so two in a row make an empty frame. The last frame needn't have one.
 - Coordinates are separated by spaces or tabs, and may have a sign. The text that comes back has single spaces, LF line ends and a blank line after every frame, whatever went in.
 - A run is refused if its input and output are one file, whether it names them or the shell redirects them. It can't see through a pipe, as in `cat f | driftpack pack -o f`, and with `> f` the shell has already emptied the file.
-- A run that's killed leaves a hidden `.saving~` file beside its output, until the next run that writes that output.
+- A run that's killed leaves a hidden `.saving~` file beside its output, until the next run that writes that output. If it's killed in the instant that `--append` puts a new FILE in place, it may leave an empty FILE too, which has to be removed by hand.
 - A line may have at most 4,096 bytes. Its LF or CR LF doesn't count, nor does a byte order mark at the start of the input, but a CR with no LF after it does. A longer line is refused as too long whatever it holds, unless an earlier line is bad.
 - The three frames in memory are moments of the recording: the frame in hand, the last one, and each speck's step from the one before that. While unpacking, they're the text that's being written, the frame that's being put together, and the codes of the next. Working space doesn't count. For matching it's several times their size, or some twenty times for clumpy smoke or a sheet that lies across x. Up to 1 MB of a large file's text is read ahead, however many small frames that holds.
 - The field has one velocity at each place, so flows that cross need only come back exactly. A dense puff that's shot through still smoke spoils the field behind it. Frames then pack about as large as with no matches, and hundreds of times as slowly as usual.
@@ -43,6 +43,7 @@
 - Bytes after the end of the file stop a range that runs to the end, but not one that ends at the last frame by its number. Two files that were joined come under the limit on sections from another recording, so `--frames 4-` may write the second one's frames and exit with 0.
 - A range that's past the end exits with 1, and not 2, if damage hides how many frames there are.
 - `--append` doesn't unpack the frames that FILE has, so it may miss one whose checksum passes but which makes no sense.
+- Runs that add to one file take turns, and one waits for as long as another's input lasts. If FILE is missing when several begin, the first to finish makes it, and the others exit with 2.
 - An input with no frames leaves FILE untouched, though a FILE that can't be added to is still refused.
 - A packed file must still unpack in later versions. The prediction in flow.stet and unpacker.stet is part of the format, as are meaning.stet and memory.stet, so a change to what they say needs a new signature.
 - Another version may choose other matches, and so pack a recording to other bytes.

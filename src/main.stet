@@ -94,15 +94,16 @@ fn add_run(
 // It adds to a copy, which then takes the file's place. Adding in place would write over the file's
 // end, so a run that's killed would leave it damaged.
 fn append(source: Path?, target: Path, options: PackOptions) {
-  found = io.stat(target)
-    else return io.save_with(target, fill: write => pack(open_input(source), options, write))
+  found = io.stat(target) else return pack_first_run(source, target, options)
   if found.kind is :folder { fail io.error(target, :is_folder) }
   if found.kind is not :file { fail io.error(target, :not_file) }
-  file = io.open(target)
+
+  // Other runs wait until this is dropped, and then open the copy.
+  turn = io.open_appender(target)
   io.save_with(target, fill: write => {
     var axes: Axes? = none
     var output = archive.Writer.resume(
-      file,
+      turn.file,
       options.section.value,
       frame => if axes is none { axes = axes_of_first_specks(frame) },
       write,
@@ -113,6 +114,27 @@ fn append(source: Path?, target: Path, options: PackOptions) {
     if output.frames == earlier { fail NothingToAdd {} }
     output.finish(write)
   }) catch NothingToAdd(_) {}
+}
+
+// There's no file to take turns at yet, so another run may make it meanwhile, and a save would
+// replace that run's frames. So at the last moment, this holds the name with an empty file. Just
+// looking at the name isn't enough, since two runs can look at once.
+fn pack_first_run(source: Path?, target: Path, options: PackOptions) {
+  var held: io.File? = none
+  file_changes.save_by_writer(target, f: (edit file) => {
+    pack(open_input(source), options, bytes => file.add(bytes))
+    file.sync()
+    held = io.open_to_write(target, durable: false)
+    if held is some(empty) { empty.lock() }
+    if not is_held(target, held) { fail io.error(target, :changed) }
+  }) catch failure {
+    if is_held(target, held) and is_plain_file(target) { io.remove(target) }
+    fail failure
+  }
+}
+
+fn is_held(path: Path, by: io.File?) -> Bool {
+  by is some(file) and file.size() == 0 and io.stat(path) == file.stat()
 }
 
 // Takes a frame that follows only empty ones. What an empty frame says of its axes means nothing.

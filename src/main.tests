@@ -1,6 +1,7 @@
 // These tests run the real main on a simulated machine.
 import server/scenarios {
-  CommandResult, check_all_or_nothing, read_file, read_file_bytes, run_command, write_file,
+  CommandResult, check_all_or_nothing, check_concurrent, read_file, read_file_bytes, run_command,
+  write_file,
 }
 import ./marker
 
@@ -784,5 +785,45 @@ test "whatever fails, a run is added whole or not at all" with scenarios {
   with_tool(() => {
     _ = packed_sections(five_frames)
     check_all_or_nothing("pack --append in -o packed")
+  })
+}
+
+test "runs that add at once take turns" with scenarios {
+  with_tool(() => {
+    _ = packed_sections(five_frames)
+    check_concurrent("pack --append in -o packed", "pack --append -o packed", second_input: "7 7\n")
+  })
+}
+
+// The second is refused too if it comes between the making of the empty file and its lock.
+test "of two runs that would make the file, one is refused, and neither is lost" with scenarios {
+  with_tool(() => {
+    check_concurrent(
+      "pack --append in -o packed",
+      "pack --append -o packed",
+      busy: ["changed", "isn't a packed recording"],
+      second_input: "7 7\n",
+    )
+  })
+}
+
+test "a first run that can't be put in place removes its empty file" with scenarios {
+  with_tool(() => {
+    simulate(replay: "error(Disk.publish, 1, failed(other))", () => {
+      expect run_command("pack --append in -o day").exit_code == 2
+    })
+
+    expect read_file("day") is none
+  })
+}
+
+// It takes a kill or a power cut while the name is held, or a disk that fails to remove it too.
+test "whatever fails, a first run leaves at worst an empty file" with scenarios {
+  with_tool(() => {
+    whole = packed_sample()
+    var exit_code: Int? = none
+    simulate(() => { exit_code = run_command("pack --append in -o day").exit_code })
+    left = read_file_bytes("day") else []
+    expect left == whole or (left.is_empty() and exit_code != 0)
   })
 }
