@@ -827,3 +827,33 @@ test "whatever fails, a first run leaves at worst an empty file" with scenarios 
     expect left == whole or (left.is_empty() and exit_code != 0)
   })
 }
+
+test "damage to a run costs only its own frames, however short the run" with scenarios {
+  set_time_limit(120s)
+  with_tool(() => {
+    runs: List<List<Int>> = [[1], [2, 3, 4], [5]]
+    for run in runs {
+      expect add(run.map(frame => five_sorted[frame - 1]).join("")) == CommandResult {}
+    }
+
+    packed = day()
+    var start = 0
+    for index, run in runs {
+      head_start = start + if index == 0 { 12 } else { marker.bytes.size }
+      end = head_start + (packed[head_start..].find_bytes(marker.bytes) else panic("it has no end"))
+      survivors = [1, 2, 3, 4, 5].filter(frame => not run.has(frame))
+      for kept in [start, head_start, block_end(packed, head_start) + 1] {
+        bytes = packed[..kept] + packed[end..]
+        expect run_on(bytes, "unpack").exit_code == 1
+        expect_salvage(bytes, salvaged(survivors, knows_end: true))
+        for frame in 1..=5 {
+          fetched = run_on(bytes, "unpack --frames {frame}")
+          expect (fetched.exit_code, fetched.stdout)
+            == if run.has(frame) { (1, "") } else { (0, five_sorted[frame - 1]) }
+        }
+      }
+
+      start = end
+    }
+  })
+}
