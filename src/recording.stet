@@ -99,7 +99,14 @@ type Held {
   claim is_permutation(joined(@lists).map(keys.position) + @wide, @specks)
 
 // `axes` is how many coordinates the recording's earlier specks have, if there are any.
-pub fn Parser.new(axes: Axes? = none) -> Parser { Parser { axes } }
+pub fn Parser.new(axes: Axes? = none) -> Parser {
+  claim result.known_axes() == axes and result.rows().size == 0
+
+  Parser { axes }
+}
+
+// Once that's known it never changes, so a line with another number can't be among the rows.
+pub spec fn Parser.known_axes(self) -> Axes? { @axes }
 
 // All the lines that it has taken.
 pub spec fn Parser.rows(self) -> [Row] {
@@ -108,7 +115,7 @@ pub spec fn Parser.rows(self) -> [Row] {
 
 // Returns an empty list, for parsing.parse.
 pub fn Parser.spare_list(edit self) -> List<Key> {
-  claim @rows() == (old self).rows()
+  claim @rows() == (old self).rows() and @known_axes() == (old self).known_axes()
 
   @held.spare_list()
 }
@@ -116,6 +123,7 @@ pub fn Parser.spare_list(edit self) -> List<Key> {
 // Takes whole lines, and what parsing.parse made of them.
 pub fn Parser.add<E>(edit self, text: [u8], take sheet: Sheet, visit: fn(AnyFrame) fails E) {
   proved require rows.is_whole(text) and sheet.is_from(text)
+  claim (old self).known_axes() is none or @known_axes() == (old self).known_axes()
   claim if succeeds and not text.starts_with(byte_order_mark) {
     @rows() == (old self).rows() + rows.rows_in(text)
   }
@@ -128,6 +136,7 @@ pub fn Parser.add<E>(edit self, text: [u8], take sheet: Sheet, visit: fn(AnyFram
   var at = 0
   while at < text.size {
     invariant 0 <= at <= text.size and rows.is_whole(text[..at]) and @line_number >= at.clamp(0, 1)
+    invariant old @axes is none or @axes == old @axes
     invariant if not text.starts_with(byte_order_mark) {
       @rows() == (old self).rows() + rows.rows_in(text[..at])
     }
@@ -149,6 +158,7 @@ pub fn Parser.check_unfinished(self, line: [u8]) {
 // Takes what follows the last line end.
 pub fn Parser.finish<E>(edit self, rest: [u8], visit: fn(AnyFrame) fails E) {
   spec all = (old self).rows() + if rest.is_empty() { [] } else { [rows.row_in(rest)] }
+  claim (old self).known_axes() is none or @known_axes() == (old self).known_axes()
   claim if succeeds { @held.specks.size == 0 }
   claim if succeeds and not rest.starts_with(byte_order_mark) {
     @rows()
@@ -161,6 +171,7 @@ pub fn Parser.finish<E>(edit self, rest: [u8], visit: fn(AnyFrame) fails E) {
 
 fn Parser.add_sheet<E>(edit self, take sheet: Sheet, visit: fn(AnyFrame) fails E) {
   proved require sheet.is_fit() and (@axes is none or sheet.axes is none or sheet.axes == @axes)
+  claim old @axes is none or @axes == old @axes
   claim if succeeds { @rows() == (old self).rows() + sheet.rows() }
 
   @line_number += sheet.keys.size + sheet.ends.size
@@ -168,6 +179,7 @@ fn Parser.add_sheet<E>(edit self, take sheet: Sheet, visit: fn(AnyFrame) fails E
   for done, end in sheet.ends {
     invariant start == (sheet.ends.get(done - 1) else 0)
       and (@axes is none or sheet.axes is none or sheet.axes == @axes)
+    invariant old @axes is none or @axes == old @axes
     invariant @rows()
       == (old self).rows()
         + parsing.rows_between(sheet.keys[..start], sheet.ends[..done], sheet.axes else 2)
@@ -188,6 +200,7 @@ fn Parser.add_sheet<E>(edit self, take sheet: Sheet, visit: fn(AnyFrame) fails E
 }
 
 fn Parser.add_line<E>(edit self, text: [u8], visit: fn(AnyFrame) fails E) {
+  claim old @axes is none or @axes == old @axes
   claim if succeeds { @line_number == old @line_number + 1 }
   claim if succeeds and (old @line_number > 0 or not text.starts_with(byte_order_mark)) {
     @rows() == (old self).rows() + [rows.row_in(text)]
