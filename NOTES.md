@@ -2,6 +2,7 @@
 
 ## Open questions
 - **May a run be added to a damaged file?** It's taken that it may not, since the result wouldn't unpack. So `--append` tries every checksum in FILE first, and refuses damage with 1, as plain `unpack` does. That includes a FILE that's empty or isn't packed, and two that were joined.
+- **Is rule 17 meant for frames that hardly pack?** It's taken to be for smoke. Rule 7 makes `--append` work on a copy, and copying 1,800 frames of pure noise can take it past the limit.
 
 ## Rules that must always hold
 1. Every frame comes back with exactly the positions that went in, duplicates included, in the standard order. That's by x, then y, then z, as numbers.
