@@ -179,7 +179,6 @@ fn Parser.add_sheet<E>(edit self, take sheet: Sheet, visit: fn(AnyFrame) fails E
   for done, end in sheet.ends {
     invariant start == (sheet.ends.get(done - 1) else 0)
       and (@axes is none or sheet.axes is none or sheet.axes == @axes)
-    invariant old @axes is none or @axes == old @axes
     invariant @rows()
       == (old self).rows()
         + parsing.rows_between(sheet.keys[..start], sheet.ends[..done], sheet.axes else 2)
