@@ -1,7 +1,7 @@
 // These tests run the real main on a simulated machine.
 import server/scenarios {
-  CommandResult, check_all_or_nothing, check_concurrent, read_file, read_file_bytes, run_command,
-  write_file,
+  CommandResult, HostProcess, check_all_or_nothing, check_concurrent, main_host, read_file,
+  read_file_bytes, run_command, start_command, write_file,
 }
 import ./marker
 
@@ -825,6 +825,41 @@ test "whatever fails, a first run leaves at worst an empty file" with scenarios 
     simulate(() => { exit_code = run_command("pack --append in -o day").exit_code })
     left = read_file_bytes("day") else []
     expect left == whole or (left.is_empty() and exit_code != 0)
+  })
+}
+
+// A run that goes on until it's given its recording.
+fn begin(arguments: Str = "pack --append -o day") -> HostProcess {
+  live = start_command(arguments)
+  scenarios.wait(1s)
+  live
+}
+
+// Returns the exit code, or none if the run is still waiting for another.
+fn end(live: HostProcess, recording: Str) -> Int? {
+  live.type_text(recording)
+  live.close_input()
+  live.wait_for_exit(1s)
+}
+
+fn put_day_away() {
+  main_host().run_function(() => io.rename("day", "monday") catch e { panic("{e}") })
+}
+
+fn unpacked(name: Str) -> Text {
+  result = run_command("unpack {name}")
+  expect result.exit_code == 0
+  result.stdout
+}
+
+test "a run that's waiting its turn makes the file again if it's put away" with scenarios {
+  with_tool(() => {
+    expect add("1 1\n") == CommandResult {}
+    (ahead, waiting) = (begin(), begin())
+    expect end(waiting, "3 3\n") is none
+    put_day_away()
+    expect end(ahead, "bad\n") == 1 and waiting.wait_for_exit(1s) == 0
+    expect unpacked("day") == "3 3\n\n" and unpacked("monday") == "1 1\n\n"
   })
 }
 
