@@ -3,6 +3,7 @@ import server/scenarios {
   CommandResult, HostProcess, check_all_or_nothing, check_concurrent, main_host, read_file,
   read_file_bytes, run_command, start_command, write_file,
 }
+import sim
 import ./marker
 
 const recorded = "3 4\n1 2\n3 4\n\n\n-5 6\n"
@@ -860,6 +861,31 @@ test "a run that's waiting its turn makes the file again if it's put away" with 
     put_day_away()
     expect end(ahead, "bad\n") == 1 and waiting.wait_for_exit(1s) == 0
     expect unpacked("day") == "3 3\n\n" and unpacked("monday") == "1 1\n\n"
+  })
+}
+
+const most_operations = 90
+
+// Pauses a run before one of its file operations, or returns none if it has fewer.
+fn add_around(operation: Int, recording: Str, meanwhile: concurrent fn()) -> CommandResult? {
+  (result, paused) =
+    sim.pause_at_file_operation(operation, 1m, () => add(recording), _ => meanwhile())
+  if operation == most_operations { expect paused is none }
+  if paused is none { none } else { result }
+}
+
+test "whenever the file is put away, only a bad run is refused, and it leaves none" with scenarios {
+  set_time_limit(120s)
+  (recording, exit_code) = each(("2 2\n", 0), ("bad\n", 1))
+  with_tool(() => {
+    expect add("1 1\n") == CommandResult {}
+    result = add_around(each(1..=most_operations), recording, put_day_away) else return
+    expect result.exit_code == exit_code
+    if read_file_bytes("day") is not none {
+      expect exit_code == 0 and unpacked("day").ends_with("2 2\n\n")
+    } else {
+      expect unpacked("monday") == "1 1\n\n" + if exit_code == 0 { "2 2\n\n" } else { "" }
+    }
   })
 }
 
