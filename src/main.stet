@@ -94,16 +94,11 @@ fn add_run(
 // It adds to a copy, which then takes the file's place. Adding in place would write over the file's
 // end, so a run that's killed would leave it damaged.
 fn append(source: Path?, target: Path, options: PackOptions) {
-  found = io.stat(target) else return pack_first_run(source, target, options)
-  if found.kind is :folder { fail io.error(target, :is_folder) }
-  if found.kind is not :file { fail io.error(target, :not_file) }
-
-  // Other runs wait until this is dropped, and then open the copy.
-  turn = io.open_appender(target)
+  turn = wait_for_turn(target) else return pack_first_run(source, target, options)
   io.save_with(target, fill: write => {
     var axes: Axes? = none
     var output = archive.Writer.resume(
-      turn.file,
+      turn,
       options.section.value,
       frame => if axes is none { axes = axes_of_first_specks(frame) },
       write,
@@ -114,6 +109,23 @@ fn append(source: Path?, target: Path, options: PackOptions) {
     if output.frames == earlier { fail NothingToAdd {} }
     output.finish(write)
   }) catch NothingToAdd(_) {}
+}
+
+// Returns the file, or none if it's missing. Other runs wait until it's dropped. io.open_appender
+// won't do, since it would make an empty file if this one were moved during the wait.
+fn wait_for_turn(target: Path) -> io.File? {
+  loop {
+    file = try open_to_add(target)
+    file.lock()
+    if io.stat(target) is some(named) and named.is_same_file(file.stat()) { return file }
+  }
+}
+
+fn open_to_add(target: Path) -> io.File? {
+  found = try io.stat(target)
+  if found.kind is :folder { fail io.error(target, :is_folder) }
+  if found.kind is not :file { fail io.error(target, :not_file) }
+  io.open_to_write(target, create: false) catch io.Error { reason: :missing, .. } { return none }
 }
 
 // There's no file to take turns at yet, so another run may make it meanwhile, and a save would
