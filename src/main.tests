@@ -864,6 +864,17 @@ test "a run that's waiting its turn makes the file again if it's put away" with 
   })
 }
 
+test "a run adds to the file that was begun after the day's was put away" with scenarios {
+  with_tool(() => {
+    expect add("1 1\n") == CommandResult {}
+    live = begin()
+    put_day_away()
+    expect add("3 3\n") == CommandResult {}
+    expect end(live, "2 2\n") == 0
+    expect unpacked("day") == "3 3\n\n2 2\n\n" and unpacked("monday") == "1 1\n\n"
+  })
+}
+
 const most_operations = 90
 
 // Pauses a run before one of its file operations, or returns none if it has fewer.
