@@ -900,6 +900,67 @@ test "whenever the file is put away, only a bad run is refused, and it leaves no
   })
 }
 
+type Happening = begins | ends(u8) | goes_bad(u8) | put_away | packed_over
+type FewHappenings = List<Happening> where it.size <= 12
+
+fn frames_of_day() -> Text {
+  if read_file_bytes("day") is none { "" } else { unpacked("day") }
+}
+
+// Each run has one frame of its own. `gone` has the frames that were put away or packed over.
+test "each good run is kept once, whatever happens while it lasts" (happenings: FewHappenings)
+    with scenarios {
+  set_time_limit(120s)
+  with_tool(() => {
+    var live = List<HostProcess>(), ended = List<(HostProcess, Int)>()
+    var kept = "0 0\n\n", gone = ""
+    expect add(kept) == CommandResult {}
+    for at, happening in happenings + List.filled(happenings.size, Happening.ends(0)) {
+      (frame, before) = ("{at} 1\n\n", frames_of_day())
+      match happening {
+        :begins => live.push(begin())
+        :ends(which) if not live.is_empty() => {
+          run = live.remove(Int(which) % live.size)
+          if end(run, frame) is not none { expect frames_of_day().starts_with(before + frame) }
+          ended.push((run, 0))
+          kept += frame
+        }
+        :goes_bad(which) if not live.is_empty() => {
+          run = live.remove(Int(which) % live.size)
+          _ = end(run, "{frame}bad\n")
+          ended.push((run, 1))
+        }
+        :put_away if not before.is_empty() => {
+          put_day_away()
+          gone += before
+        }
+        :packed_over => {
+          expect run_command("pack -o day", input: frame) == CommandResult {}
+          gone += before
+          kept += frame
+        }
+        else => {}
+      }
+
+      scenarios.wait(1s)
+    }
+
+    for (run, exit_code) in ended { expect run.wait_for_exit(1m) == exit_code }
+    expect (gone + frames_of_day()).lines().sorted() == kept.lines().sorted()
+  })
+}
+
+test "a run and a plain pack at once come out as if one had been first" with scenarios {
+  set_time_limit(120s)
+  (adding, packing) = ("pack --append in -o day", "pack other -o day")
+  (first, second) = each((adding, packing), (packing, adding))
+  with_tool(() => {
+    write_file("other", "7 7\n")
+    if each(true, false) { expect add("1 1\n") == CommandResult {} }
+    check_concurrent(first, second)
+  })
+}
+
 test "damage to a run costs only its own frames, however short the run" with scenarios {
   set_time_limit(120s)
   with_tool(() => {
