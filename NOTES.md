@@ -1,8 +1,7 @@
 # Notes
 
 ## Open questions
-- **May a run be added to a damaged file?** It's taken that it may not, since the result wouldn't unpack. So `--append` tries every checksum in FILE first, and refuses damage with 1, as plain `unpack` does. That includes a FILE that's empty or isn't packed, and two that were joined.
-- **Is rule 17 meant for frames that hardly pack?** It's taken to be for smoke. Rule 7 makes `--append` work on a copy, and copying 1,800 frames of pure noise can take it past the limit.
+None.
 
 ## Rules that must always hold
 1. Every frame comes back with exactly the positions that went in, duplicates included, in the standard order. That's by x, then y, then z, as numbers.
@@ -11,7 +10,7 @@
 4. Matching takes close to linear time, however the specks are placed.
 5. No more than three frames stay in memory, however long the recording is.
 6. Plain `unpack` refuses a damaged or cut-off packed file, including one with whole sections that are lost, repeated, moved or taken from another recording. It never unpacks to wrong positions.
-7. A run that fails leaves the output file as it was, and no run overwrites its own input. A salvage that exits with 3 hasn't failed.
+7. A run that fails leaves the output file as it was, or missing if it was, and no run overwrites its own input. A salvage that exits with 3 hasn't failed.
 8. Neither an endless line nor a damaged size in a plain file, named or redirected, makes memory grow with the input's length.
 9. A recording packs to the same bytes on any number of cores, from a file or a pipe.
 10. Whatever is written under a frame's number is exactly that frame, or an empty one that salvage reports as lost. Ranges and salvage needn't tell which recording a section is from.
@@ -19,9 +18,9 @@
 12. Rules 5 and 8 hold for ranges, salvage and checking, however many sections a file has.
 13. Salvage and checking take time that's about linear in their input and output, whatever the file holds.
 14. From a sound plain file, fetching a frame takes about as long as unpacking one section at most.
-15. After any number of additions, a file unpacks to the frames that it had, followed by exactly the new ones. That's so for every run that exits with 0, even if several add at once.
+15. After any number of additions, a file unpacks to the frames that it had, followed by exactly the new ones. A run that exits with 0 keeps its frames, whatever additions were under way, and even if FILE was put away or replaced meanwhile.
 16. Ranges, salvage and checking work on a file that was added to as on any other, so rules 10 to 14 hold for it.
-17. Adding ten frames to 1,800, of 100,000 specks each, takes less than half the time that `check` takes on that file.
+17. Adding ten frames to 1,800, of 100,000 specks each, takes less than half the time that `check` takes on that file. That's for smoke, and not for noise.
 
 ## Other rules
 - A recording is text, with a line for each speck and a blank line after each frame.
@@ -29,7 +28,7 @@
 - Every blank line ends a frame, so two in a row make an empty frame. The last frame needn't have one.
 - Coordinates are separated by spaces or tabs, and may have a sign. The text that comes back has single spaces, LF line ends and a blank line after every frame, whatever went in.
 - A run is refused if its input and output are one file, whether it names them or the shell redirects them. It can't see through a pipe, as in `cat f | driftpack pack -o f`, and with `> f` the shell has already emptied the file.
-- A run that's killed leaves a hidden `.saving~` file beside its output, until the next run that writes that output. If it's killed in the instant that `--append` puts a new FILE in place, it may leave an empty FILE too, which has to be removed by hand.
+- A run that's killed may leave a hidden `.saving~` file beside its output, until the next run that writes that output. If another run was writing it too, that file may have to be removed by hand.
 - A line may have at most 4,096 bytes. Its LF or CR LF doesn't count, nor does a byte order mark at the start of the input, but a CR with no LF after it does. A longer line is refused as too long whatever it holds, unless an earlier line is bad.
 - The three frames in memory are moments of the recording: the frame in hand, the last one, and each speck's step from the one before that. While unpacking, they're the text that's being written, the frame that's being put together, and the codes of the next. Working space doesn't count. For matching it's several times their size, or some twenty times for clumpy smoke or a sheet that lies across x. Up to 1 MB of a large file's text is read ahead, however many small frames that holds.
 - The field has one velocity at each place, so flows that cross need only come back exactly. A dense puff that's shot through still smoke spoils the field behind it. Frames then pack about as large as with no matches, and hundreds of times as slowly as usual.
@@ -44,7 +43,9 @@
 - Bytes after the end of the file stop a range that runs to the end, but not one that ends at the last frame by its number. Two files that were joined come under the limit on sections from another recording, so `--frames 4-` may write the second one's frames and exit with 0.
 - A range that's past the end exits with 1, and not 2, if damage hides how many frames there are.
 - `--append` doesn't unpack the frames that FILE has, so it may miss one whose checksum passes but which makes no sense.
-- Runs that add to one file take turns, and one waits for as long as another's input lasts. If FILE is missing when several begin, the first to finish makes it, and the others exit with 2.
+- A FILE that's empty, isn't packed or was joined from two counts as damaged, so `--append` refuses it with 1.
+- Runs that began with FILE missing, or whose FILE was put away or replaced, are added in the order that their inputs end.
+- While a run's copy is being put in place, a plain `pack` to FILE waits, and an `unpack` to it exits with 2.
 - An input with no frames leaves FILE untouched, though a FILE that can't be added to is still refused.
 - A packed file must still unpack in later versions. The prediction in flow.stet and unpacker.stet is part of the format, as are meaning.stet and memory.stet, so a change to what they say needs a new signature.
 - Another version may choose other matches, and so pack a recording to other bytes.

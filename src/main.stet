@@ -4,9 +4,9 @@ import file_changes
 import file_details
 import io
 import system
+import ./adding { Target }
 import ./archive { Blocks, Damage, TooOld }
-import ./codes { Malformed }
-import ./delta { Delta }
+import ./drafts
 import ./input
 import ./numbering { Count, Range }
 import ./packer { Packed }
@@ -46,7 +46,6 @@ fn UnpackOptions.request(self) -> Request {
 }
 
 data SameFile {}
-data NothingToAdd {}
 
 type Source = stream(io.Reader) | large_file(io.File)
 
@@ -64,95 +63,51 @@ fn Source.each_frame<E>(take self, axes: Axes?, visit: fn(AnyFrame) fails E) {
   }
 }
 
-fn pack(take source: Source, options: PackOptions, write: fn([u8]) fails io.Error) {
-  var output = archive.Writer.start(options.section.value, write)
-  add_run(source, none, options.stats, edit output, write)
-  output.finish(write)
+// Returns once there's something to read, or the input has ended.
+fn Source.wait_for_start(edit self) {
+  if edit self is :stream(reader) { _ = reader.fill(1) }
 }
 
-fn add_run(
+// `earlier` is how many frames the run follows, and `axes` how many coordinates their specks have.
+fn pack(
   take source: Source,
+  options: PackOptions,
+  earlier: Size,
   axes: Axes?,
-  prints_stats: Bool,
-  edit output: archive.Writer,
   write: fn([u8]) fails io.Error,
 ) {
+  var output = archive.Writer.start(options.section.value, write)
   var frames = Recorder(), last_size = 0
   source.each_frame(axes, frame => {
     if output.is_between_sections() { frames = Recorder() }
     packed = frames.pack(frame)
     output.add(packed.bytes, write)
-    if prints_stats {
+    if options.stats {
       // A new recorder doesn't know of the specks that depart with the last section.
       whole = Packed { ..packed, departed: last_size - packed.matched }
-      io.print_error("frame {output.frames}: {whole.summary()}")
+      io.print_error("frame {earlier + output.frames}: {whole.summary()}")
       last_size = packed.matched + packed.arrived
     }
   })
+
+  output.finish(write)
 }
 
-// It adds to a copy, which then takes the file's place. Adding in place would write over the file's
-// end, so a run that's killed would leave it damaged.
+// A live run can outlast the file that it began with, so it's packed by itself, and only then
+// added. The file is tried first as well, so that a refusal comes before a recording is spent.
 fn append(source: Path?, target: Path, options: PackOptions) {
-  turn = wait_for_turn(target) else return pack_first_run(source, target, options)
-  io.save_with(target, fill: write => {
-    var axes: Axes? = none
-    var output = archive.Writer.resume(
-      turn,
-      options.section.value,
-      frame => if axes is none { axes = axes_of_first_specks(frame) },
-      write,
-    )
+  _turn = adding.wait_for_turn(target)
+  var found = Target.read(target)
+  drafts.with_scratch(target, run => {
+    drafts.write_to(run, write => {
+      var recorded = open_input(source)
+      recorded.wait_for_start()
+      axes = if found.is_current() { found.axes() } else { none }
+      pack(recorded, options, found.frames(), axes, write)
+    })
 
-    earlier = output.frames
-    add_run(open_input(source), axes, options.stats, edit output, write)
-    if output.frames == earlier { fail NothingToAdd {} }
-    output.finish(write)
-  }) catch NothingToAdd(_) {}
-}
-
-// Returns the file, or none if it's missing. Other runs wait until it's dropped. io.open_appender
-// won't do, since it would make an empty file if this one were moved during the wait.
-fn wait_for_turn(target: Path) -> io.File? {
-  loop {
-    file = try open_to_add(target)
-    file.lock()
-    if io.stat(target) is some(named) and named.is_same_file(file.stat()) { return file }
-  }
-}
-
-fn open_to_add(target: Path) -> io.File? {
-  found = try io.stat(target)
-  if found.kind is :folder { fail io.error(target, :is_folder) }
-  if found.kind is not :file { fail io.error(target, :not_file) }
-  io.open_to_write(target, create: false) catch io.Error { reason: :missing, .. } { return none }
-}
-
-// There's no file to take turns at yet, so another run may make it meanwhile, and a save would
-// replace that run's frames. So at the last moment, this holds the name with an empty file. Just
-// looking at the name isn't enough, since two runs can look at once.
-fn pack_first_run(source: Path?, target: Path, options: PackOptions) {
-  var held: io.File? = none
-  file_changes.save_by_writer(target, f: (edit file) => {
-    pack(open_input(source), options, bytes => file.add(bytes))
-    file.sync()
-    held = io.open_to_write(target, durable: false)
-    if held is some(empty) { empty.lock() }
-    if not is_held(target, held) { fail io.error(target, :changed) }
-  }) catch failure {
-    if is_held(target, held) and is_plain_file(target) { io.remove(target) }
-    fail failure
-  }
-}
-
-fn is_held(path: Path, by: io.File?) -> Bool {
-  by is some(file) and file.size() == 0 and io.stat(path) == file.stat()
-}
-
-// Takes a frame that follows only empty ones. What an empty frame says of its axes means nothing.
-fn axes_of_first_specks(frame: [u8]) -> Axes? {
-  change = Delta.read(frame, 0) catch Malformed(_) { fail Damage.senseless }
-  if change.arrivals.is_empty() { none } else { change.axes }
+    found.add(run, options.section.value)
+  })
 }
 
 // The function that save_or_print passes can't be called beside a parallel loop, so plain files and
@@ -258,7 +213,7 @@ fn run(command: Command) -> u8 {
       if options.append and target is some(path) {
         append(source, path, options)
       } else {
-        io.save_or_print(target, write => pack(open_input(source), options, write))
+        drafts.save_or_print(target, write => pack(open_input(source), options, 0, none, write))
       }
 
       0

@@ -747,7 +747,7 @@ test "a missing file is made as it would be without --append" with scenarios {
 
 test "--append needs a plain file that isn't its input, or from before sections" with scenarios {
   with_tool(() => {
-    for target in ["", "-o -", "-o .", "-o in"] {
+    for target in ["", "-o -", "-o .", "-o missing/", "-o in"] {
       result = run_command("pack --append in {target}")
       expect result.exit_code == 2 and result.stdout == ""
     }
@@ -796,19 +796,13 @@ test "runs that add at once take turns" with scenarios {
   })
 }
 
-// The second is refused too if it comes between the making of the empty file and its lock.
-test "of two runs that would make the file, one is refused, and neither is lost" with scenarios {
+test "so do two that would make the file" with scenarios {
   with_tool(() => {
-    check_concurrent(
-      "pack --append in -o packed",
-      "pack --append -o packed",
-      busy: ["changed", "isn't a packed recording"],
-      second_input: "7 7\n",
-    )
+    check_concurrent("pack --append in -o packed", "pack --append -o packed", second_input: "7 7\n")
   })
 }
 
-test "a first run that can't be put in place removes its empty file" with scenarios {
+test "a first run that can't be put in place leaves no file" with scenarios {
   with_tool(() => {
     simulate(replay: "error(Disk.publish, 1, failed(other))", () => {
       expect run_command("pack --append in -o day").exit_code == 2
@@ -818,15 +812,8 @@ test "a first run that can't be put in place removes its empty file" with scenar
   })
 }
 
-// It takes a kill or a power cut while the name is held, or a disk that fails to remove it too.
-test "whatever fails, a first run leaves at worst an empty file" with scenarios {
-  with_tool(() => {
-    whole = packed_sample()
-    var exit_code: Int? = none
-    simulate(() => { exit_code = run_command("pack --append in -o day").exit_code })
-    left = read_file_bytes("day") else []
-    expect left == whole or (left.is_empty() and exit_code != 0)
-  })
+test "whatever fails, a first run makes its whole file or none" with scenarios {
+  with_tool(() => check_all_or_nothing("pack --append in -o day"))
 }
 
 // A run that goes on until it's given its recording.
@@ -872,6 +859,51 @@ test "a run adds to the file that was begun after the day's was put away" with s
     expect add("3 3\n") == CommandResult {}
     expect end(live, "2 2\n") == 0
     expect unpacked("day") == "3 3\n\n2 2\n\n" and unpacked("monday") == "1 1\n\n"
+  })
+}
+
+test "a run is refused if what has replaced its file can't be added to" with scenarios {
+  with_tool(() => {
+    solid = packed_sections("1 2 3\n").flatten()
+    other: List<u8> = each(solid, solid + [0], [], copy old_three)
+    write_file("day", other)
+    usual = add("\n\n2 2\n")
+    write_file("day", packed_sample())
+    live = begin()
+    if each(true, false) { put_day_away() }
+    write_file("day", other)
+    expect end(live, "\n\n2 2\n") == usual.exit_code and usual.exit_code != 0
+    expect live.stderr() == usual.stderr and day() == other
+  })
+}
+
+test "a run needn't suit a file that was put away before its input began" with scenarios {
+  (recording, expected) = each(("1 2 3\n", "1 2 3\n\n"), ("", ""))
+  with_tool(() => {
+    expect add("1 1\n") == CommandResult {}
+    live = begin()
+    put_day_away()
+    expect end(live, recording) == 0 and unpacked("day") == expected
+  })
+}
+
+test "a run that doesn't suit its file is refused before its input ends" with scenarios {
+  with_tool(() => {
+    expect add("1 1\n") == CommandResult {}
+    live = begin()
+    live.type_text("1 2 3\n")
+    expect live.wait_for_exit(1s) == 1
+  })
+}
+
+test "a run that ends during a plain pack waits, and adds to what that leaves" with scenarios {
+  (recording, expected) = each(("3 3\n", "3 3\n\n2 2\n\n"), ("bad\n", "1 1\n\n2 2\n\n"))
+  with_tool(() => {
+    expect add("1 1\n") == CommandResult {}
+    (plain, live) = (begin("pack -o day"), begin())
+    expect end(live, "2 2\n") is none
+    expect end(plain, recording) is not none and live.wait_for_exit(1s) == 0
+    expect unpacked("day") == expected
   })
 }
 

@@ -70,6 +70,8 @@ def check_targets():
     # A link is followed, even before it leads to anything, and the file keeps its mode.
     os.symlink("linked", "link")
     assert add("link", [b"1 1\n"]) == 0
+    open("plain", "wb").close()
+    assert os.stat("linked").st_mode == os.stat("plain").st_mode
     os.chmod("linked", 0o640)
     assert add("link", [b"2 2\n"]) == 0
     assert os.path.islink("link") and os.stat("linked").st_mode & 0o777 == 0o640
@@ -92,22 +94,35 @@ def check_kills():
 
 
 def check_runs_at_once():
-    """Those that find no file may be refused, but no run is lost or split."""
+    """No run is refused, lost or split, whether or not it finds a file."""
     texts = [b"%d 1\n\n%d 2\n\n" % (number, number) for number in range(8)]
     for number, text in enumerate(texts):
         with open(f"run{number}", "wb") as file:
             file.write(text)
     for trial in range(100):
         name, had = f"shared{trial}", b""
-        for is_missing in [True, False]:
+        for _ in range(2):
             runs = [start(name, f"run{number}") for number in range(len(texts))]
             messages = [run.communicate()[1] for run in runs]
-            added = [text for text, run in zip(texts, runs) if run.returncode == 0]
-            assert added and (is_missing or added == texts), messages
+            assert all(run.returncode == 0 for run in runs), messages
             has = output("unpack", name)
-            assert has.startswith(had) and len(has) == len(had + b"".join(added))
-            assert all(text in has[len(had):] for text in added)
+            assert has.startswith(had) and len(has) == len(had + b"".join(texts))
+            assert all(text in has[len(had):] for text in texts)
             had = has
+
+
+def is_plain_pack_kept(name):
+    runs = [start(name, "run0"), subprocess.Popen([PROGRAM, "pack", "run1", "-o", name])]
+    assert [run.wait() for run in runs] == [0, 0]
+    has = output("unpack", name)
+    assert add(name, [b"9 9\n"]) == 0
+    return has in [read("run1"), read("run1") + read("run0")]
+
+
+def check_plain_pack_at_once():
+    """Where there's a file already, README.md's limit costs about one in 20,000 of these."""
+    assert all(is_plain_pack_kept(f"first{trial}") for trial in range(100))
+    assert sum(not is_plain_pack_kept("first0") for _ in range(200)) <= 1
 
 
 def check_day(there, options):
@@ -131,6 +146,7 @@ check_format()
 check_targets()
 check_kills()
 check_runs_at_once()
+check_plain_pack_at_once()
 smoke = [text_of(sorted(frame)).encode() for frame in record(100_000, 8, wind=0.1, swirl=0.001)]
 check_day(smoke, [])
 check_day(smoke, ["--section", "1000000"])

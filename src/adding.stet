@@ -1,0 +1,90 @@
+// Adds a packed run to whatever file has a name by then.
+import io
+import ./archive { Damage, Ending, Writer }
+import ./codes { Malformed }
+import ./delta { Delta }
+import ./drafts
+import ./numbering { Positive }
+import ./recording { BadLine }
+import ./space { Axes }
+
+// Keeps runs in the order that they began, while the file stays put. Others wait until the result
+// is dropped. io.open_appender won't do, since it makes an empty file if there's none.
+pub fn wait_for_turn(path: Path) -> io.File? {
+  loop {
+    file = try open_to_add(path)
+    file.lock()
+    if io.stat(path) is some(named) and named.is_same_file(file.stat()) { return file }
+  }
+}
+
+fn open_to_add(path: Path) -> io.File? {
+  found = try io.stat(path)
+  if found.kind is :folder { fail io.error(path, :is_folder) }
+  if found.kind is not :file { fail io.error(path, :not_file) }
+  io.open_to_write(path, create: false) catch io.Error { reason: :missing, .. } { return none }
+}
+
+// What a sound packed file holds. `blanks` counts the empty frames before its first speck.
+type Contents { ending: Ending, axes: Axes?, blanks: Size }
+
+fn Contents.of(file: io.File) -> Contents {
+  var axes: Axes? = none, blanks = 0
+  ending = Ending.of(file, frame => if axes is none {
+    axes = axes_of_first_specks(frame)
+    blanks += Int(axes is none)
+  })
+
+  Contents { ending, axes, blanks }
+}
+
+// Takes a frame that follows only empty ones. What an empty frame says of its axes means nothing.
+fn axes_of_first_specks(frame: [u8]) -> Axes? {
+  change = Delta.read(frame, 0) catch Malformed(_) { fail Damage.senseless }
+  if change.arrivals.is_empty() { none } else { change.axes }
+}
+
+// The file is kept open, so that no other can be mistaken for it.
+type Version { file: io.File, stat: io.Stat, contents: Contents }
+
+// A name, and the file that it had when it was last read, if any.
+pub type Target { path: Path, seen: Version? }
+
+// Fails if there's a file that can't be added to.
+pub fn Target.read(path: Path) -> Target {
+  file = open_to_add(path) else return Target { path, seen: none }
+  stat = file.stat()
+  contents = Contents.of(file)
+  Target { path, seen: Version { file, stat, contents } }
+}
+
+pub fn Target.is_current(self) -> Bool { io.stat(@path) == @seen?.stat }
+
+pub fn Target.frames(self) -> Size { @seen?.contents.ending.frames else 0 }
+
+pub fn Target.axes(self) -> Axes? { @seen?.contents.axes }
+
+// It adds to a copy, which then takes the file's place. Adding in place would write over the file's
+// end, so a run that's killed would leave it damaged.
+pub fn Target.add(edit self, run: io.File, section_size: Positive) {
+  more = Contents.of(run)
+  loop {
+    if not @is_current() { self = Target.read(@path) }
+    if @axes() is some(axes) and more.axes is some(own) and own != axes {
+      fail BadLine { number: more.blanks + 1, problem: :mixed_axes }
+    }
+
+    if more.ending.frames == 0 and @seen is not none { return }
+    is_added = drafts.save_if_unchanged(@path, @seen?.stat, write => {
+      var output = match @seen {
+        some(seen) => Writer.resume(seen.file, seen.contents.ending, section_size, write)
+        none => Writer.start(section_size, write)
+      }
+
+      output.add_file(run, write)
+      output.finish(write)
+    })
+
+    if is_added { return }
+  }
+}
