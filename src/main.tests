@@ -669,6 +669,22 @@ test "runs are added, and numbered on" with scenarios {
   })
 }
 
+test "a recording that's just a byte order mark has no frames" with scenarios {
+  with_tool(() => {
+    expect run_command("pack -o day", input: "\u{feff}") == CommandResult {}
+    expect run_command("check day") == CommandResult { stdout: "frames: 0, specks: 0\n" }
+    first = add("\u{feff}2 2\n1 1\n", "--stats")
+    expect first.exit_code == 0 and first.stdout == ""
+    expect first.stderr.starts_with("frame 1: 0 matched, 0 departed, 2 arrived")
+    for run in ["\u{feff}", "\u{feff}\n3 3"] { expect add(run) == CommandResult {} }
+    expect run_command("unpack day") == CommandResult { stdout: "1 1\n2 2\n\n\n3 3\n\n" }
+
+    write_file("empty.txt", "\u{feff}")
+    expect run_command("pack --append empty.txt -o other") == CommandResult {}
+    expect run_command("unpack other --frames 1") == past_the_end(0, "")
+  })
+}
+
 type FewFrames = List<List<(i8, i8)>> where it.size <= 6
 type FewRuns = List<(FewFrames, Bool, u8)> where it.size <= 6
 
