@@ -10,6 +10,7 @@ data Outcome { frames: List<Frame> = [], bad_line: BadLine? = none }
 
 // The plain version, which takes a line at a time and shares no code with the real one.
 fn plain_outcome(path: Path, earlier_axes: Axes?) -> Outcome {
+  if io.read(path) == "\u{feff}" { return Outcome {} }  // each_line would give it an empty line.
   var outcome = Outcome {}, specks = List<Vector>(), axes: Int? = earlier_axes, number = 0
   io.reader(path).each_line(line => {
     number += 1

@@ -113,6 +113,11 @@ pub spec fn Parser.rows(self) -> [Row] {
   @ended + @held.specks.map(speck => rows.row_of(speck, @axes else 2))
 }
 
+// What counts of the next line. A byte order mark at the start of the input doesn't.
+spec fn Parser.unmarked(self, line: [u8]) -> [u8] {
+  if @line_number == 0 and line.starts_with(byte_order_mark) { line[3..] } else { line }
+}
+
 // Returns an empty list, for parsing.parse.
 pub fn Parser.spare_list(edit self) -> List<Key> {
   claim @rows() == (old self).rows() and @known_axes() == (old self).known_axes()
@@ -157,10 +162,11 @@ pub fn Parser.check_unfinished(self, line: [u8]) {
 
 // Takes what follows the last line end.
 pub fn Parser.finish<E>(edit self, rest: [u8], visit: fn(AnyFrame) fails E) {
-  spec all = (old self).rows() + if rest.is_empty() { [] } else { [rows.row_in(rest)] }
+  spec last = (old self).unmarked(rest)
+  spec all = (old self).rows() + if last.is_empty() { [] } else { [rows.row_in(last)] }
   claim (old self).known_axes() is none or @known_axes() == (old self).known_axes()
   claim if succeeds { @held.specks.size == 0 }
-  claim if succeeds and not rest.starts_with(byte_order_mark) {
+  claim if succeeds {
     @rows()
       == if (all.last() else rows.blank()) == rows.blank() { all } else { all + [rows.blank()] }
   }
@@ -201,8 +207,8 @@ fn Parser.add_sheet<E>(edit self, take sheet: Sheet, visit: fn(AnyFrame) fails E
 fn Parser.add_line<E>(edit self, text: [u8], visit: fn(AnyFrame) fails E) {
   claim old @axes is none or @axes == old @axes
   claim if succeeds { @line_number == old @line_number + 1 }
-  claim if succeeds and (old @line_number > 0 or not text.starts_with(byte_order_mark)) {
-    @rows() == (old self).rows() + [rows.row_in(text)]
+  claim if succeeds {
+    @rows() == (old self).rows() + [rows.row_in((old self).unmarked(text))]
   }
 
   @line_number += 1
