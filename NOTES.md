@@ -25,7 +25,7 @@ None.
 ## Other rules
 - A recording is text, with a line for each speck and a blank line after each frame.
 - A speck has two coordinates or three, the same all through a recording, however many runs it has. Until it has a speck, a run may have either. A coordinate is any signed 64-bit number.
-- Every blank line ends a frame, so two in a row make an empty frame. The last frame needn't have one.
+- Every blank line ends a frame, so two in a row make an empty frame. The last frame needn't have one. An input of no bytes, or of just a byte order mark, has no frames.
 - Coordinates are separated by spaces or tabs, and may have a sign. The text that comes back has single spaces, LF line ends and a blank line after every frame, whatever went in.
 - A run is refused if its input and output are one file, whether it names them or the shell redirects them. It can't see through a pipe, as in `cat f | driftpack pack -o f`, and with `> f` the shell has already emptied the file.
 - A run that's killed may leave a hidden `.saving~` file beside its output, until the next run that writes that output. If another run was writing it too, that file may have to be removed by hand.

@@ -171,7 +171,8 @@ pub fn Parser.finish<E>(edit self, rest: [u8], visit: fn(AnyFrame) fails E) {
       == if (all.last() else rows.blank()) == rows.blank() { all } else { all + [rows.blank()] }
   }
 
-  if not rest.is_empty() { @add_line(rest, visit) }
+  has_line = not rest.is_empty() and (@line_number > 0 or rest != byte_order_mark)
+  if has_line { @add_line(rest, visit) }
   if not @held.is_empty() { @end_frame(visit) }
 }
 
