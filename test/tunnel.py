@@ -41,6 +41,27 @@ def record(specks=100_000, frames=10, axes=3, wind=1.5, swirl=0.06, noise=0.4, o
                 smoke[index] = new_speck(rng.uniform(0, size[0]))
 
 
+def even_smoke(frames, width, height, depth, tilt, wind, turnover, specks=100_000, seed=1):
+    """Yields frames of evenly spread smoke in a steady wind, measured with half a unit of noise.
+
+    With no `depth` it's flat, and otherwise z rises by `tilt` for each unit of y.
+    """
+    rng = random.Random(seed)
+
+    def new_speck(x):
+        return [x, rng.uniform(0, height), rng.uniform(0, depth)]
+
+    smoke = [new_speck(rng.uniform(0, width)) for _ in range(specks)]
+    for _ in range(frames):
+        yield [tuple(round(rng.gauss(at, 0.5)) for at in (x, y, z + tilt * y)[:3 if depth else 2])
+               for x, y, z in smoke]
+        for speck in smoke:
+            speck[0] += wind
+        smoke = [new_speck(speck[0] - width) if speck[0] > width
+                 else new_speck(rng.uniform(0, width)) if rng.random() < turnover else speck
+                 for speck in smoke]
+
+
 def text_of(frame):
     return "".join(" ".join(map(str, speck)) + "\n" for speck in frame) + "\n"
 
