@@ -1,6 +1,10 @@
 #!/usr/bin/env python3
-"""Checks that the built program, $PROGRAM, packs evenly spread smoke properly, even if it's dense."""
+"""Checks that the built program, $PROGRAM, packs evenly spread smoke properly, even if it's dense.
+
+To draw other recordings, give the first seed and the count."""
+import multiprocessing
 import os
+import random
 import subprocess
 import sys
 
@@ -8,6 +12,7 @@ sys.dont_write_bytecode = True
 from tunnel import even_smoke, text_of
 
 PROGRAM = os.environ["PROGRAM"]
+FAR_OFF = 1 << 21  # This leaves a recording to the general code.
 
 
 def frame_sizes(frames, shift=0):
@@ -24,4 +29,29 @@ def check_camera():
         assert max(sizes[2:]) <= 1.1 * sizes[1] and sum(sizes) < 75 * sizes[0], sizes
 
 
+def worsening(seed):
+    """For drawn smoke, the most by which twenty frames are larger than any twenty before them."""
+    rng = random.Random(seed)
+    specks, is_flat = 5000, rng.random() < 0.6
+    spacing = 3.5 * 4 ** rng.random()
+    side = spacing * specks ** (1 / 2 if is_flat else 1 / 3)
+    wind, turnover = rng.choice([0, rng.uniform(0, 2 * spacing)]), rng.choice([0, 0.02, 0.1])
+    frames = list(even_smoke(121, side, side, 0 if is_flat else side, 0, wind, turnover, specks, seed))
+    worst = 1
+    for shift in [0, FAR_OFF]:
+        sizes = frame_sizes(frames, shift)
+        totals = [sum(sizes[first:first + 20]) for first in range(1, len(sizes), 20)]
+        worst = max(worst, *(total / min(totals[:at + 1]) for at, total in enumerate(totals)))
+    return worst
+
+
+def check_drawn(first=0, count=24):
+    seeds = range(first, first + count)
+    with multiprocessing.get_context("fork").Pool(4) as pool:
+        factors = pool.map(worsening, seeds, chunksize=1)
+    worse = {seed: round(factor, 2) for seed, factor in zip(seeds, factors) if factor > 1.05}
+    assert not worse, f"these seeds pack worse as they go on, by these factors: {worse}"
+
+
+check_drawn(*map(int, sys.argv[1:]))
 check_camera()
