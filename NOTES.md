@@ -21,6 +21,7 @@ None.
 15. After any number of additions, a file unpacks to the frames that it had, followed by exactly the new ones. A run that exits with 0 keeps its frames, whatever additions were under way, and even if FILE was put away or replaced meanwhile.
 16. Ranges, salvage and checking work on a file that was added to as on any other, so rules 10 to 14 hold for it.
 17. Adding ten frames to 1,800, of 100,000 specks each, takes less than half the time that `check` takes on that file. That's for smoke, and not for noise.
+18. Even smoke in a steady wind doesn't pack worse as its section goes on.
 
 ## Other rules
 - A recording is text, with a line for each speck and a blank line after each frame.

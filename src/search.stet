@@ -27,8 +27,16 @@ const cells_far = 1400
 const specks_per_far_search = 8000
 const fewest_far_searches = 4
 
+// In dense smoke, noise makes many patches seem lost, and some then turn up elsewhere by chance. A
+// wrong velocity would stay in the field for good, so other specks have to bear a find out. Where
+// the field already follows the flow in one patch of so many, they have to do so by a clear lead.
+const max_witnesses = 64
+const followed_one_in = 16
+const clear_lead = 8
+
 // The predicted places of the specks in the middle of a node's part of the frame, innermost first.
-data Patch { places: [Vector; patch_size], tolerance_squared: F64 }
+// The witnesses are the indexes of those around them.
+data Patch { places: [Vector; patch_size], tolerance_squared: F64, witnesses: List<Size> }
 
 type Search {
   lattice: Lattice,
@@ -54,6 +62,7 @@ pub fn find_offsets(
     }
   }
 
+  least_lead = if followed_one_in * found.size > search.patch_count() { clear_lead } else { 0 }
   for node in found { search.offsets[node] = [0; 3] }
   _ = search.spread_from(found, grid)
 
@@ -67,6 +76,7 @@ pub fn find_offsets(
     )
   }
 
+  search.drop_doubtful(least_lead, grid, predict)
   search.filled_offsets()
 }
 
@@ -118,6 +128,19 @@ fn Search.spread_from(edit self, take found: List<Int>, grid: Grid) -> List<Int>
   }
 
   found
+}
+
+// Forgets each find whose witnesses don't land `least_lead` more often there than as predicted.
+fn Search.drop_doubtful(edit self, least_lead: Int, grid: Grid, predict: pure fn(Size) -> Vector) {
+  for node, patch in @patches {
+    (some(known), some(offset)) = (patch, @offsets[node]) else continue
+    if offset == [0; 3] { continue }
+    lead = known.witnesses.map(predict).sum(place => {
+      Int(known.lands(space.plus(place, offset), grid)) - Int(known.lands(place, grid))
+    })
+
+    if lead < least_lead { @offsets[node] = none }
+  }
 }
 
 // A node that wasn't found takes the offset of the nearest that was.
@@ -184,6 +207,10 @@ fn Patch.probe(self, offset: Vector, hits_needed: Int, grid: Grid) -> Sighting? 
   Sighting { offset: space.plus(offset, mean), hits, squared_errors }
 }
 
+fn Patch.lands(self, point: Vector, grid: Grid) -> Bool {
+  grid.nearest_within(point, @tolerance_squared, _ => true) is not none
+}
+
 fn find_patches(
   lattice: Lattice,
   sources: [Vector],
@@ -226,5 +253,9 @@ fn Patch.of(
   shrink = (chance_per_target / F64(patch_size)).pow(2.0 / F64(wide_axes))
   var places = [[0; 3]; patch_size]
   for rank in 0..patch_size { places[rank] = predict(by_distance[rank].1) }
-  Patch { places, tolerance_squared: by_distance[patch_size - 1].0 * shrink }
+  Patch {
+    places,
+    tolerance_squared: by_distance[patch_size - 1].0 * shrink,
+    witnesses: by_distance[patch_size..].first_items(max_witnesses).map(((_, source)) => source),
+  }
 }

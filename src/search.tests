@@ -1,5 +1,6 @@
 import random
 import ./learning
+import ./tunnel { Tunnel }
 
 fn cloud(seed: Int, axes: Int) -> List<Vector> {
   var rng = random.new(seed)
@@ -34,4 +35,11 @@ test "two streams that slide past each other are both found" {
 test "nothing is found between unrelated clouds" {
   axes = each(2, 3)
   expect offsets_between(cloud(3, axes), cloud(4, axes)).all(offset => offset == [0, 0, 0])
+}
+
+test "noise in dense smoke isn't taken for a move" {
+  set_time_limit(120s)
+  frames = Tunnel { axes: 2, specks: 12_000, spacing: 4.5 }.record(2, seed: each(1, 2))
+  offsets = offsets_between(frames[0].specks, frames[1].specks)
+  expect offsets.all(offset => space.length_squared(offset) <= 2.0)
 }

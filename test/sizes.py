@@ -80,7 +80,7 @@ def with_heap(frames):
 # Each has its size in bytes today, and in the first version.
 RECORDINGS = [
     ("a still puff", clumps(1, 500, 0.2, FULL, 40, wind=(0, 0, 0)), 2_966_618, 2_961_297),
-    ("a hundred lasting clumps", clumps(100, 30, 0.3, FULL, 40), 3_426_075, 3_431_886),
+    ("a hundred lasting clumps", clumps(100, 30, 0.3, FULL, 40), 3_192_322, 3_431_886),
     ("a thousand lasting clumps", clumps(1000, 10, 0.3, FULL, 40), 3_007_057, 3_007_057),
     ("a lasting heap", with_heap(cylinder(FULL, 40)), 3_758_209, 3_758_209),
     ("smoke in a corner", cornered(50_000, 12), 705_757, 705_757),
@@ -90,11 +90,11 @@ RECORDINGS = [
     ("a dense flat tunnel", record(100_000, 4, axes=2), 294_244, 283_372),
     ("a plume", record(SPECKS, 6, plume=True), 215_217, 229_646),
     ("heavy specks", record(SPECKS, 6, own_speed=3.0), 285_417, 281_939),
-    ("a tunnel with a heap", with_heap(record(SPECKS, 6)), 279_408, 297_750),
+    ("a tunnel with a heap", with_heap(record(SPECKS, 6)), 264_477, 297_750),
     ("a cylinder", cylinder(SPECKS, 6), 244_980, 277_347),
     ("a cylinder with a heap", with_heap(cylinder(100_000, 12)), 1_333_495, 1_333_495),
     ("ten clumps", clumps(10, 100, 0.6), 216_179, 295_704),
-    ("a hundred clumps", clumps(100, 30, 0.3), 249_300, 249_300),
+    ("a hundred clumps", clumps(100, 30, 0.3), 244_004, 249_300),
     ("a thousand clumps", clumps(1000, 10, 0.3), 234_558, 234_558),
     ("nothing but clumps", clumps(30, 200, 1.0), 193_589, 192_585),
 ]
