@@ -8,7 +8,7 @@ import sys
 
 sys.dont_write_bytecode = True
 from format import MARKER, arrival_list, bytes_of, section
-from tunnel import record, text_of
+from tunnel import even_smoke, record, text_of
 
 PROGRAM = os.environ["PROGRAM"]
 
@@ -150,3 +150,5 @@ check_plain_pack_at_once()
 smoke = [text_of(sorted(frame)).encode() for frame in record(100_000, 8, wind=0.1, swirl=0.001)]
 check_day(smoke, [])
 check_day(smoke, ["--section", "1000000"])
+cube = even_smoke(8, 256, 256, 256, 0, 2, 0.02)
+check_day([text_of(sorted(frame)).encode() for frame in cube], [])

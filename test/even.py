@@ -5,6 +5,7 @@ To draw other recordings, give the first seed and the count."""
 import multiprocessing
 import os
 import random
+import resource
 import subprocess
 import sys
 
@@ -45,6 +46,35 @@ def worsening(seed):
     return worst
 
 
+def write_smoke(name, *smoke):
+    with open(name, "w") as file:
+        file.writelines(map(text_of, even_smoke(30, *smoke)))
+
+
+def work_of(name):
+    """The least CPU time that it takes to pack, which other scripts hardly disturb."""
+    def once():
+        before = resource.getrusage(resource.RUSAGE_CHILDREN)
+        subprocess.run([PROGRAM, "pack", name, "-o", f"{name}.packed"], check=True)
+        after = resource.getrusage(resource.RUSAGE_CHILDREN)
+        return after.ru_utime + after.ru_stime - before.ru_utime - before.ru_stime
+
+    seconds = min(once() for _ in range(5))
+    print(f"{name}: {seconds:.2f} s, {os.path.getsize(f'{name}.packed'):,} bytes", flush=True)
+    return seconds
+
+
+def check_speed():
+    """The size is the general code's."""
+    with multiprocessing.get_context("fork").Pool(4) as pool:
+        pool.starmap(write_smoke, [
+            ("roomy", 20_000, 10_000, 0, 0, 10, 0.02),
+            ("dense", 3840, 2160, 0, 0, 10, 0.02),
+        ])
+    assert work_of("dense") <= 3 * work_of("roomy")
+    assert os.path.getsize("dense.packed") <= 1.05 * 1_613_269
+
+
 def check_drawn(first=0, count=24):
     seeds = range(first, first + count)
     with multiprocessing.get_context("fork").Pool(4) as pool:
@@ -53,5 +83,6 @@ def check_drawn(first=0, count=24):
     assert not worse, f"these seeds pack worse as they go on, by these factors: {worse}"
 
 
+check_speed()
 check_drawn(*map(int, sys.argv[1:]))
 check_camera()
