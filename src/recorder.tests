@@ -134,6 +134,21 @@ test "even smoke isn't packed twice, however much of it is replaced" {
   }
 }
 
+// So few specks make sizes vary. test/even.py holds full frames to 5%.
+test "even smoke stays in keys, and packs well, however small its units" (
+  seed: u16,
+  axes: Axes,
+  knobs: [u8; 2],
+) {
+  set_time_limit(120s)
+  spacing = 4.0 + F64(knobs[0]) / 64.0
+  tunnel = Tunnel { axes, spacing, wind: spacing * F64(knobs[1]) / 256.0 }
+  frames = tunnel.record(4, seed)
+  results = record_all(frames)
+  expect results.all(result => result.is_keyed)
+  expect 100 * results.sum(result => result.packed.bytes.size) < 110 * general_size(frames)
+}
+
 test "a wall or a line of specks is followed in keys" {
   set_time_limit(120s)
   row = each(64, 4200)

@@ -65,14 +65,17 @@ def work_of(name):
 
 
 def check_speed():
-    """The size is the general code's."""
+    """The sizes are the general code's."""
     with multiprocessing.get_context("fork").Pool(4) as pool:
         pool.starmap(write_smoke, [
             ("roomy", 20_000, 10_000, 0, 0, 10, 0.02),
             ("dense", 3840, 2160, 0, 0, 10, 0.02),
+            ("cube", 256, 256, 256, 0, 2, 0.02),
         ])
     assert work_of("dense") <= 3 * work_of("roomy")
     assert os.path.getsize("dense.packed") <= 1.05 * 1_613_269
+    assert work_of("cube") <= 5 * work_of("roomy")
+    assert os.path.getsize("cube.packed") <= 1.05 * 2_415_102
 
 
 def check_drawn(first=0, count=24):
