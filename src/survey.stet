@@ -52,6 +52,12 @@ pub fn Survey.side_holding(self, specks: F64) -> F64 {
   2.0 * F64(max(@radius, 1)) * (specks / F64(neighbor_count)).pow(1.0 / F64(@wide_axes()))
 }
 
+// The chance that a place has a speck within a unit along each axis, as near as rounding allows.
+pub fn Survey.fluke_chance(self) -> F64 {
+  [x, y, z] = space.per_axis(axis => min(F64(@bounds.extent(axis)) + 1.0, 3.0))
+  1.0 - (-x * y * z / 2.0.pow(@room_bits())).exp()
+}
+
 fn bulk_of(places: [Vector]) -> Bounds {
   var bulk = Bounds { low: [0; 3], high: [0; 3] }
   if places.is_empty() { return bulk }

@@ -4,6 +4,7 @@
 // of cubes, and each speck that's still waiting looks at the last two in the cube where it's
 // predicted to be. That takes no branch and a fixed time. It misses a speck that's just over the
 // side of a cube, or in a crowded one, so each round has its cubes somewhere else.
+import /src/space
 import /src/survey { Survey }
 import ./keys { Key, Offset }
 import ./winds
@@ -14,7 +15,15 @@ const chances = [0.0005, 0.005, 0.03, 0.2]
 const grid_shifts = [0, 8, 5, 11]
 
 // A match from a later round than this may well be chance.
-pub const last_sure_round = 2
+const last_sure_round = 2
+
+// In dense smoke, those rounds wouldn't even reach as far as rounding and noise move a speck. So it
+// has more, which take the nearer speck, up to these squared distances. Each leaves fewer specks
+// free, and so the next can reach farther without being fooled.
+const dense_squares = [0, 1, 2, 3, 5, 6, 9, 12, 14, 20, 27, 27]
+
+// Smoke is dense where the last of the usual rounds would reach less far than this.
+const least_reach = 3
 
 // A cube has no more than this many free specks, on average.
 const specks_per_cube = 0.6
@@ -56,11 +65,19 @@ pub fn reach_of(round: Int, spread: Survey) -> Int {
   (spread.side_holding(chances[round]) / 2.0).to_int_clamped(0, winds.max_error)
 }
 
+// How far a speck can be from its prediction, and still suggest that the prediction was good.
+pub fn sure_reach(spread: Survey) -> Int { max(reach_of(last_sure_round, spread), 1) }
+
+// Surveys vary from frame to frame, so smoke that was dense has to thin a good deal.
+pub fn is_dense(spread: Survey, was_dense: Bool) -> Bool {
+  reach_of(chances.size - 1, spread) < least_reach + Int(was_dense)
+}
+
 // Specks that have no partner yet, and their numbers.
 data Waiting { keys: List<Key>, numbers: List<u32> }
 
 // Takes the predicted places of the strip's specks, and the whole of the next frame.
-pub fn Pairs.pair_up(edit self, aims: [Key], frame: [Key], spread: Survey) {
+pub fn Pairs.pair_up(edit self, aims: [Key], frame: [Key], spread: Survey, is_dense: Bool) {
   require aims.size < max_specks, frame.size < max_specks
 
   // No speck of either frame has two partners.
@@ -72,7 +89,8 @@ pub fn Pairs.pair_up(edit self, aims: [Key], frame: [Key], spread: Survey) {
 
   claim @is_valid() and @targets.size == aims.size
 
-  (first, end) = range_in_reach(aims, frame, reach_of(chances.size - 1, spread))
+  margin = if is_dense { least_reach } else { reach_of(chances.size - 1, spread) }
+  (first, end) = range_in_reach(aims, frame, margin)
   targets = frame[first..end]
   @first = first
   keys.reuse(edit @targets, aims.size, 0)
@@ -84,7 +102,8 @@ pub fn Pairs.pair_up(edit self, aims: [Key], frame: [Key], spread: Survey) {
   var sources = Waiting { keys: [], numbers: numbers_below(aims.size) }
   var free = Waiting { keys: [], numbers: numbers_below(targets.size) }
   var chains = Chains { heads: [], links: List.filled(targets.size, 0) }
-  for round in 0..chances.size {
+  rounds = if is_dense { dense_squares.size } else { chances.size }
+  for round in 0..rounds {
     if sources.numbers.is_empty() or free.numbers.is_empty() { break }
     (source_keys, free_keys) = if round == 0 {
       (aims, targets)
@@ -92,12 +111,23 @@ pub fn Pairs.pair_up(edit self, aims: [Key], frame: [Key], spread: Survey) {
       (sources.keys[..], free.keys[..])
     }
 
-    crowding = F64(free_keys.size) / F64(targets.size)
-    grid = Grid.new(round, spread.side_holding(specks_per_cube / crowding), free_keys.size)
-    chains.fill(grid, free_keys, free.numbers)
-    picks = chains.pick(grid, source_keys, targets, keys.diagonal(reach_of(round, spread)))
+    picks = if is_dense {
+      // A strip is so thin that most of its free specks are in its margins, and don't crowd it.
+      roomy = spread.side_holding(specks_per_cube * F64(aims.size) / F64(source_keys.size))
+      side = max(roomy, 3.0 * F64(dense_squares[round]).sqrt())
+      grid = Grid.new(round * 11 % 16, side, free_keys.size)
+      chains.fill(grid, free_keys, free.numbers)
+      chains.pick_nearer(grid, source_keys, targets, F32(dense_squares[round]))
+    } else {
+      crowding = F64(free_keys.size) / F64(targets.size)
+      side = spread.side_holding(specks_per_cube / crowding)
+      grid = Grid.new(grid_shifts[round], side, free_keys.size)
+      chains.fill(grid, free_keys, free.numbers)
+      chains.pick_in_reach(grid, source_keys, targets, keys.diagonal(reach_of(round, spread)))
+    }
+
     @grant(round, picks, sources.numbers, aims, targets)
-    if round + 1 == chances.size { break }
+    if round + 1 == rounds { break }
 
     nobody = u32(targets.size)
     sources = still_waiting(round, sources.numbers, aims, @targets, nobody)
@@ -143,10 +173,10 @@ simd fn range_in_reach(aims: [Key], frame: [Key], reach: Int) -> (Size, Size) {
 // Hashes cubes whose side is a power of two.
 data Grid { shift: Offset, cube_mask: u64, slot_bits: Int where 1 <= it <= 32 }
 
-fn Grid.new(round: Int, longest_side: F64, specks: Size) -> Grid {
+fn Grid.new(sixteenths: Int, longest_side: F64, specks: Size) -> Grid {
   side = 1 << (u64(longest_side.to_int_clamped(1, 1 << 16)).bit_width() - 1)
   Grid {
-    shift: keys.diagonal(side * grid_shifts[round] / 16),
+    shift: keys.diagonal(side * sixteenths / 16),
     cube_mask: ~keys.diagonal(side - 1),
     slot_bits: u64(specks).bit_width() + 1,
   }
@@ -181,8 +211,44 @@ simd fn Chains.fill(edit self, grid: Grid, specks: [Key], numbers: [u32]) {
   }
 }
 
-// Returns a target for each aim, or the count of targets where neither of the two is in reach.
-simd fn Chains.pick(self, grid: Grid, aims: [Key], targets: [Key], reach: Offset) -> List<u32> {
+simd fn Chains.pick_in_reach(
+  self,
+  grid: Grid,
+  aims: [Key],
+  targets: [Key],
+  reach: Offset,
+) -> List<u32> {
+  @pick(grid, aims, targets, (last, other) => {
+    (keys.excess(last, reach) == 0, keys.excess(other, reach) == 0)
+  })
+}
+
+simd fn Chains.pick_nearer(
+  self,
+  grid: Grid,
+  aims: [Key],
+  targets: [Key],
+  max_square: F32,
+) -> List<u32> {
+  @pick(grid, aims, targets, (last, other) => {
+    (square(last) <= min(square(other), max_square), square(other) <= max_square)
+  })
+}
+
+inline fn square(by: Offset) -> F32 {
+  [x, y, z] = space.per_axis(axis => F32(i32(keys.component(by, axis))))
+  x * x + y * y + z * z
+}
+
+// Returns a target for each aim, or the count of targets where neither of the two will do. `judge`
+// gets their offsets from the aim, and says whether to take the last, and if not, the other.
+inline fn Chains.pick(
+  self,
+  grid: Grid,
+  aims: [Key],
+  targets: [Key],
+  judge: fn(Offset, Offset) -> (Bool, Bool),
+) -> List<u32> {
   require @links.size == targets.size
 
   (heads, links, nobody) = (@heads[..], @links[..], u32(targets.size))
@@ -200,8 +266,9 @@ simd fn Chains.pick(self, grid: Grid, aims: [Key], targets: [Key], reach: Offset
 
     edit picked = picks[first..first + block.size]
     for at, aim in block {
-      second = if keys.excess(other_keys[at] -% aim, reach) == 0 { others[at] } else { nobody }
-      picked[at] = if keys.excess(last_keys[at] -% aim, reach) == 0 { lasts[at] } else { second }
+      (takes_last, takes_other) = judge(last_keys[at] -% aim, other_keys[at] -% aim)
+      second = if takes_other { others[at] } else { nobody }
+      picked[at] = if takes_last { lasts[at] } else { second }
     }
   }
 

@@ -7,7 +7,7 @@ fn keyed(specks: [Vector]) -> List<Key> { keys.keys_of(specks) else panic("a spe
 
 fn pair_up(aims: [Key], frame: [Key], spread: Survey) -> Pairs {
   var stale = Pairs { first: 7, targets: [0, 0], claims: [0, 0, 0] }
-  stale.pair_up(aims, frame, spread)
+  stale.pair_up(aims, frame, spread, is_dense(spread, was_dense: false))
   stale
 }
 
@@ -63,4 +63,24 @@ test "a speck that several strips claim stays with just one" (seed: u16) {
   }
 
   expect holders == is_claimed.map(claimed => Int(claimed))
+}
+
+test "in dense smoke, nearly every speck finds one that's about as near as its own" {
+  tunnel = Tunnel { axes: each(2, 3), specks: 3000, spacing: each(3.5, 5.5, 8.0), turnover: 0.0 }
+  frames = tunnel.record(2, 1).map(frame => keyed(frame.specks))
+  var near = 0
+  for source, partner in partners(frames[0], frames[1]) {
+    near += Int(partner is some(at) and keys.distance(frames[0][source], frames[1][at]) <= 2)
+  }
+
+  expect near > 2800
+}
+
+test "smoke that was dense has to thin more before it isn't" {
+  verdicts = [10.0, 15.0, 20.0].map(spacing => {
+    spread = surveying.survey_of(keyed(Tunnel { axes: 2, spacing }.record(1, 1)[0].specks))
+    (is_dense(spread, was_dense: false), is_dense(spread, was_dense: true))
+  })
+
+  expect verdicts == [(true, true), (false, true), (false, false)]
 }

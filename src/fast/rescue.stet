@@ -10,12 +10,14 @@ import ./pairing
 import ./scouting
 import ./winds { Cells, Winds, block_size }
 
-// A place has lost the flow if under a quarter of the specks around it are found.
-const found_one_in = 4
+// A place has lost the flow if under this share of the specks around it are found, beyond flukes.
+const least_found = 0.25
 const fewest_to_judge = 12
 
 const scouts = 16
-const specks_per_scout = 48.0
+
+// A scout picks its patch from this many times as many specks.
+const choice = 1.5
 
 // Of some specks, how many were predicted to be in view, and how many of those were found.
 // The second count is in the high half, so that tallies add up in one sum.
@@ -34,7 +36,7 @@ pub simd fn Census.of(lattice: Lattice, sample: Sample, aims: [Key], spread: Sur
   if aims.is_empty() { return Census.empty() }
   (first, end) = winds.cells_around(lattice, sample.keys)
   (low, high) = (keys.key_at(spread.bounds.low), keys.key_at(spread.bounds.high))
-  reach = keys.diagonal(pairing.reach_of(pairing.last_sure_round, spread))
+  reach = keys.diagonal(pairing.sure_reach(spread))
   var tallies = List.filled(end - first, Tally(0)), cells = Cells {}, marks = [Tally(0); block_size]
   for start in 0..aims.size by block_size {
     stop = min(start + block_size, aims.size)
@@ -57,10 +59,10 @@ pub simd fn Census.of(lattice: Lattice, sample: Sample, aims: [Key], spread: Sur
   Census { first, tallies }
 }
 
-// A tally for each node, of the cells that it's a corner of.
-pub type Standing { tallies: List<Tally> }
+// A tally for each node, of the cells that it's a corner of, and how many in 256 have to be found.
+pub type Standing { tallies: List<Tally>, needed: Int where 0 <= it <= 256 }
 
-pub simd fn Standing.of(lattice: Lattice, strips: [Census]) -> Standing {
+pub simd fn Standing.of(lattice: Lattice, strips: [Census], spread: Survey) -> Standing {
   var tallies = List.filled(lattice.size(), Tally(0))
   for corner, step in lattice.corner_steps() {
     // A lattice that's one node thick has no far side.
@@ -73,16 +75,19 @@ pub simd fn Standing.of(lattice: Lattice, strips: [Census]) -> Standing {
     }
   }
 
-  Standing { tallies }
+  share = least_found + (1.0 - least_found) * spread.fluke_chance()
+  Standing { tallies, needed: (256.0 * share).to_int_clamped(0, 256) }
 }
 
-inline fn is_lost(tally: Tally) -> Bool { Int(tally >> 32) * found_one_in < sought(tally) }
+inline fn Standing.is_lost(self, tally: Tally) -> Bool {
+  Int(tally >> 32) * 256 < sought(tally) * @needed
+}
 
 // The share of the smoke that's around lost nodes. With none in view, that's all of it.
 pub simd fn Standing.lost_share(self) -> F64 {
   var lost = 0, all = 0
   for tally in @tallies {
-    lost +%= if is_lost(tally) { sought(tally) } else { 0 }
+    lost +%= if @is_lost(tally) { sought(tally) } else { 0 }
     all +%= sought(tally)
   }
 
@@ -90,7 +95,7 @@ pub simd fn Standing.lost_share(self) -> F64 {
 }
 
 // The two frames that are being matched.
-pub data Scene { past: read History, frame: [Key], spread: Survey }
+pub data Scene { past: read History, frame: [Key], spread: Survey, is_dense: Bool = false }
 
 // Sends scouts to some of the lost nodes, which depend on the pass. Then each node that isn't found
 // is taken to be as far from `expected` as the nearest that are. Returns false if none is found.
@@ -104,8 +109,10 @@ pub fn Scene.rescue(
   wind = Winds.of(field) else return false
   expected_wind = Winds.of(expected) else return false
   var is_found =
-    standing.tallies.map(tally => sought(tally) >= fewest_to_judge and not is_lost(tally))
-  lost = List.filled_by(is_found.size, node => node).filter(node => is_lost(standing.tallies[node]))
+    standing.tallies.map(tally => sought(tally) >= fewest_to_judge and not standing.is_lost(tally))
+  lost = List
+    .filled_by(is_found.size, node => node)
+    .filter(node => standing.is_lost(standing.tallies[node]))
   chosen = survey.sample_indexes(lost.size, scouts).map(at => lost[(at + 7 * pass) % lost.size])
   sightings = parallel.filled_by(chosen.size, at => {
     (node, place) = (chosen[at], field.lattice.position(chosen[at]))
@@ -134,7 +141,9 @@ fn Scene.scout(self, place: Vector, wind: Winds) -> Offset? {
   center = try keys.key_of(
     per_axis(axis => place[axis].clamp(@spread.bounds.low[axis], @spread.bounds.high[axis]))
   )
-  reach = (@spread.side_holding(specks_per_scout) / 2.0).to_int_clamped(1, keys.max_reach / 4)
+  patch_size = scouting.patch_size(@spread)
+  reach =
+    (@spread.side_holding(choice * F64(patch_size)) / 2.0).to_int_clamped(1, keys.max_reach / 4)
   var specks = List<Key>(), slips = List<Offset>()
   for strip in @past.strips {
     for at in scouting.indexes_near(center, strip.keys, reach) {
@@ -144,7 +153,7 @@ fn Scene.scout(self, place: Vector, wind: Winds) -> Offset? {
   }
 
   aims = wind.aimed(@past.carry, specks, slips).keys
-  patch = survey.sample_indexes(specks.size, scouting.patch_size).map(at => aims[at])
+  patch = survey.sample_indexes(specks.size, patch_size).map(at => aims[at])
   scouting.find_offset(patch, @frame, @spread, scouting.far)
 }
 

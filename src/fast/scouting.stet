@@ -4,7 +4,6 @@ import /src/space
 import /src/survey { Survey }
 import ./keys { Key, Offset }
 
-pub const patch_size = 32
 const fewest_hits = 8
 
 // The speck that's asked first may have departed, so this many are asked.
@@ -21,9 +20,15 @@ const max_votes = 512
 pub const near = 0.5
 pub const far = 3.0
 
+// The more flukes there are, the more specks it takes to tell an offset from them.
+pub fn patch_size(spread: Survey) -> Size {
+  32 + (200.0 * spread.fluke_chance()).to_int_clamped(0, 200)
+}
+
 pub fn find_offset(aims: [Key], frame: [Key], spread: Survey, spacings: F64) -> Offset? {
   reach = (spacings * spread.side_holding(1.0)).to_int_clamped(1, keys.max_reach / 4)
-  tolerance = (spread.side_holding(chance_per_hit) / 2.0).to_int_clamped(0, reach)
+  tolerance = (spread.side_holding(chance_per_hit) / 2.0).to_int_clamped(1, reach)
+  flukes = (spread.fluke_chance() * F64(aims.size)).to_int_clamped(0, aims.size)
   votes = aims.map(aim => indexes_near(aim, frame, reach).map(at => frame[at] -% aim))
   var best = List<Offset>()
   for suggestions in votes.first_items(anchors) {
@@ -32,10 +37,10 @@ pub fn find_offset(aims: [Key], frame: [Key], spread: Survey, spacings: F64) -> 
       if found.size > best.size { best = found }
     }
 
-    if 2 * best.size > aims.size { break }
+    if 2 * best.size > aims.size + flukes { break }
   }
 
-  if best.size < max(fewest_hits, 3 * aims.size / 8) { return none }
+  if best.size - flukes < max(fewest_hits, 3 * (aims.size - flukes) / 8) { return none }
   [x, y, z] =
     space.per_axis(axis => best.map(hit => keys.component(hit, axis)).sorted()[best.size / 2])
   keys.offset(x, y, z)

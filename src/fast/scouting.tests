@@ -8,8 +8,9 @@ fn offset_found(axes: Axes, shift: Offset, turnover: F64) -> Offset? {
   frames = Tunnel { axes, turnover, noise: 0.0 }.record(2, seed: 1)
   before = try keys.keys_of(frames[0].specks)
   after = (try keys.keys_of(frames[1].specks)).map(key => key +% shift)
-  aims = survey.sample_indexes(before.size, patch_size).map(at => before[at])
-  find_offset(aims, after, surveying.survey_of(after), 3.0)
+  spread = surveying.survey_of(after)
+  aims = survey.sample_indexes(before.size, patch_size(spread)).map(at => before[at])
+  find_offset(aims, after, spread, 3.0)
 }
 
 test "a cloud that has moved past its neighbors is found, though some specks have left" {

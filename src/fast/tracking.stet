@@ -147,7 +147,7 @@ fn follow(
       shift = fitting.fit(edit field, pulls)
     }
 
-    standing = Standing.of(field.lattice, reports.map(report => report.census))
+    standing = Standing.of(field.lattice, reports.map(report => report.census), scene.spread)
     (typical_miss, lost_share) = (typical_of(pulls), standing.lost_share())
     matched = min(reports.sum(report => report.matched) * sample_step(scene), scene.past.size())
     outcome = Outcome { typical_miss, lost_share, matched }
@@ -201,15 +201,16 @@ fn Tracker.remember(edit self, known: Field, expected: Field, field: Field, reac
 fn gust(scene: Scene, wind: Winds) -> Offset? {
   proved require scene.past.is_fit()
 
-  sample = scene.past.sample(scouting.patch_size)
+  sample = scene.past.sample(scouting.patch_size(scene.spread))
   patch = wind.aimed(scene.past.carry, sample.keys, sample.slips)
   scouting.find_offset(patch.keys, scene.frame, scene.spread, scouting.near)
     else scouting.find_offset(patch.keys, scene.frame, scene.spread, scouting.far)
 }
 
-// The field is fitted to one speck in this many.
+// The field is fitted to one speck in this many. Dense smoke has so many wrong matches that it
+// needs them all.
 fn sample_step(scene: Scene) -> Int {
-  if scene.frame.size < 16_384 { 1 } else { 4 }
+  if scene.frame.size < 16_384 or scene.is_dense { 1 } else { 4 }
 }
 
 // Specks that are in order along x are scattered along the other axes, so a sample can take them a
@@ -232,7 +233,7 @@ simd fn Lead.follow(edit self, scene: Scene, strip: Strip, wind: Winds, leeway: 
   claim @pairs.is_valid()
 
   wind.aim(scene.past.carry, strip.keys, strip.slips, edit @aimed)
-  @pairs.pair_up(@aimed.keys, scene.frame, scene.spread)
+  @pairs.pair_up(@aimed.keys, scene.frame, scene.spread, scene.is_dense)
 
   step = sample_step(scene)
   var aimed = Strip {}, found = List<u32>()
