@@ -1,11 +1,13 @@
 #!/usr/bin/env python3
-"""Checks that the built program, $PROGRAM, packs evenly spread smoke properly, even if it's dense.
+"""Checks that the built program, $PROGRAM, packs evenly spread smoke properly, even if it's dense
+or tilted.
 
 To draw other recordings, give the first seed and the count."""
 import multiprocessing
 import os
 import random
 import resource
+import shutil
 import subprocess
 import sys
 
@@ -71,11 +73,18 @@ def check_speed():
             ("roomy", 20_000, 10_000, 0, 0, 10, 0.02),
             ("dense", 3840, 2160, 0, 0, 10, 0.02),
             ("cube", 256, 256, 256, 0, 2, 0.02),
+            ("level", 20_000, 10_000, 200, 0, 100, 0.02),
+            ("tilted", 20_000, 10_000, 200, 0.3, 100, 0.02),
         ])
     assert work_of("dense") <= 3 * work_of("roomy")
     assert os.path.getsize("dense.packed") <= 1.05 * 1_613_269
     assert work_of("cube") <= 5 * work_of("roomy")
     assert os.path.getsize("cube.packed") <= 1.05 * 2_415_102
+    assert work_of("tilted") <= 2 * work_of("level")
+    assert os.path.getsize("tilted.packed") <= 1.02 * 2_529_046
+    if sys.platform == "linux" and shutil.which("time"):
+        command = ["time", "-f", "%M", PROGRAM, "pack", "tilted", "-o", "tilted.packed"]
+        assert int(subprocess.run(command, capture_output=True, check=True).stderr) < 30_000
 
 
 def check_drawn(first=0, count=24):
