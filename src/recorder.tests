@@ -134,6 +134,26 @@ test "even smoke isn't packed twice, however much of it is replaced" {
   }
 }
 
+// Each axis is slanted along the ones before it, and then they're taken in some order.
+test "even smoke isn't packed twice, however its sheet is tilted" (
+  seed: u16,
+  slopes: [i8; 3],
+  knobs: [u8; 2],
+) {
+  set_time_limit(120s)
+  thinning = 1 << (knobs[0] % 8)
+  var packer = KeyPacker.resume(History())
+  for frame in Tunnel { axes: 3, spacing: 1000.0, turnover: 0.2 }.record(2, seed) {
+    specks: List<Vector> = frame.specks.map(([x, y, z]) => {
+      tilted = [x, y + x * slopes[0] / 64, z / thinning + (x * slopes[1] + y * slopes[2]) / 64]
+      space.per_axis(axis => tilted[(axis + knobs[1]) % 3])
+    })
+
+    keyed = try KeyFrame.of(Frame { axes: 3, specks: specks.sorted() })
+    expect (try packer.pack(keyed, good_share)).earlier is none
+  }
+}
+
 // So few specks make sizes vary. test/even.py holds full frames to 5%.
 test "even smoke stays in keys, and packs well, however small its units" (
   seed: u16,
