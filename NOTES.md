@@ -33,7 +33,7 @@ None.
 - A line may have at most 4,096 bytes. Its LF or CR LF doesn't count, nor does a byte order mark at the start of the input, but a CR with no LF after it does. A longer line is refused as too long whatever it holds, unless an earlier line is bad.
 - The three frames in memory are moments of the recording: the frame in hand, the last one, and each speck's step from the one before that. While unpacking, they're the text that's being written, the frame that's being put together, and the codes of the next. Working space doesn't count. For matching it's several times their size, or some twenty times for clumpy smoke or a sheet that lies across x. Up to 1 MB of a large file's text is read ahead, however many small frames that holds.
 - The field has one velocity at each place, so flows that cross need only come back exactly. A dense puff that's shot through still smoke spoils the field behind it. Frames then pack about as large as with no matches, and hundreds of times as slowly as usual.
-- Size wins over speed for clumpy smoke. The kinds that the owner measured (puffs, clumps, heaps and a dense corner, in space) pack to within 5% of the first version's size (commit 9a5cc6b), or smaller, at the lengths that were measured. That's so even if they turn up partway, and they pack not noticeably more slowly than it did. The 5% isn't required of other kinds or lengths. Evenly spread smoke pays nothing for that, in size, time or memory.
+- Size wins over speed for clumpy smoke. The kinds that the owner measured (puffs, clumps, heaps and a dense corner, in space) pack to within 5% of the first version's size (commit 9a5cc6b), or smaller, at the lengths that were measured. That's so even if they turn up partway, and they pack not noticeably more slowly than it did. The 5% isn't required of other kinds or lengths. Evenly spread smoke pays nothing for that, in size, time or memory, even in a tilted sheet. A curved sheet may be taken for clumpy.
 - A frame has no matches at all if it's the first of its section, or if it's no larger that way. That's usual for one of only a few specks, and for one that's unrelated to the last.
 - A frame can only be unpacked after all those before it in its section. On standard output, the frames before any damage are printed, and then the run fails.
 - The bytes that open a section count as part of its first frame, as the file's opening bytes count as part of frame 1.

@@ -4,7 +4,7 @@ import ./surveying
 
 fn crowded_count(specks: [Vector]) -> Int {
   frame = keys.keys_of(specks.sorted()) else panic("a speck has no key")
-  cube = Cube.for_smoke(frame.size, surveying.survey_of(frame).bulk)
+  cube = Cube.for_smoke(frame, surveying.survey_of(frame).bulk)
   frame.count(key => cube.is_crowded(key, frame))
 }
 
