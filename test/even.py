@@ -8,6 +8,7 @@ import os
 import random
 import resource
 import shutil
+import statistics
 import subprocess
 import sys
 
@@ -39,7 +40,8 @@ def worsening(seed):
     spacing = 3.5 * 4 ** rng.random()
     side = spacing * specks ** (1 / 2 if is_flat else 1 / 3)
     wind, turnover = rng.choice([0, rng.uniform(0, 2 * spacing)]), rng.choice([0, 0.02, 0.1])
-    frames = list(even_smoke(121, side, side, 0 if is_flat else side, 0, wind, turnover, specks, seed))
+    depth = 0 if is_flat else side
+    frames = list(even_smoke(121, side, side, depth, 0, wind, turnover, specks, seed))
     worst = 1
     for shift in [0, FAR_OFF]:
         sizes = frame_sizes(frames, shift)
@@ -54,16 +56,19 @@ def write_smoke(name, *smoke):
 
 
 def work_of(name):
-    """The least CPU time that it takes to pack, which other scripts hardly disturb."""
-    def once():
-        before = resource.getrusage(resource.RUSAGE_CHILDREN)
-        subprocess.run([PROGRAM, "pack", name, "-o", f"{name}.packed"], check=True)
-        after = resource.getrusage(resource.RUSAGE_CHILDREN)
-        return after.ru_utime + after.ru_stime - before.ru_utime - before.ru_stime
+    """The CPU time that it takes to pack, which other scripts hardly disturb."""
+    before = resource.getrusage(resource.RUSAGE_CHILDREN)
+    subprocess.run([PROGRAM, "pack", name, "-o", f"{name}.packed"], check=True)
+    after = resource.getrusage(resource.RUSAGE_CHILDREN)
+    return after.ru_utime + after.ru_stime - before.ru_utime - before.ru_stime
 
-    seconds = min(once() for _ in range(5))
-    print(f"{name}: {seconds:.2f} s, {os.path.getsize(f'{name}.packed'):,} bytes", flush=True)
-    return seconds
+
+def check_cost(name, usual, most_times, most_bytes):
+    """The two are packed by turns, since a machine's speed varies."""
+    times = statistics.median(work_of(name) / work_of(usual) for _ in range(7))
+    size = os.path.getsize(f"{name}.packed")
+    print(f"{name}: {times:.2f} times as long as {usual}, {size:,} bytes", flush=True)
+    assert times <= most_times and size <= most_bytes
 
 
 def check_speed():
@@ -76,12 +81,9 @@ def check_speed():
             ("level", 20_000, 10_000, 200, 0, 100, 0.02),
             ("tilted", 20_000, 10_000, 200, 0.3, 100, 0.02),
         ])
-    assert work_of("dense") <= 3 * work_of("roomy")
-    assert os.path.getsize("dense.packed") <= 1.05 * 1_613_269
-    assert work_of("cube") <= 5 * work_of("roomy")
-    assert os.path.getsize("cube.packed") <= 1.05 * 2_415_102
-    assert work_of("tilted") <= 2 * work_of("level")
-    assert os.path.getsize("tilted.packed") <= 1.02 * 2_529_046
+    check_cost("dense", "roomy", 3, 1.05 * 1_613_269)
+    check_cost("cube", "roomy", 5, 1.05 * 2_415_102)
+    check_cost("tilted", "level", 2, 1.02 * 2_529_046)
     if sys.platform == "linux" and shutil.which("time"):
         command = ["time", "-f", "%M", PROGRAM, "pack", "tilted", "-o", "tilted.packed"]
         assert int(subprocess.run(command, capture_output=True, check=True).stderr) < 30_000
