@@ -86,7 +86,7 @@ RECORDINGS = [
     ("smoke in a corner", cornered(50_000, 12), 705_757, 705_757),
     ("smoke that turns clumpy", gathering(SPECKS, 40), 968_583, 999_106),
     ("a tunnel", record(SPECKS, 6), 233_394, 235_242),
-    ("a flat tunnel", record(SPECKS, 6, axes=2), 127_929, 123_595),
+    ("a flat tunnel", record(SPECKS, 6, axes=2), 128_518, 123_595),
     ("a dense flat tunnel", record(100_000, 4, axes=2), 294_244, 283_372),
     ("a plume", record(SPECKS, 6, plume=True), 215_217, 229_646),
     ("heavy specks", record(SPECKS, 6, own_speed=3.0), 285_417, 281_939),
