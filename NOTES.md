@@ -1,30 +1,22 @@
 # Notes
 
-## Open questions
-None.
-
 ## Rules that must always hold
 1. Every frame comes back with exactly the positions that went in, duplicates included, in the standard order. That's by x, then y, then z, as numbers.
 2. A speck is matched to at most one in the next frame, and no two are matched to the same one.
 3. A match is used only when it costs less than a departure plus an arrival. Cost is bits in the packed file, in the codes that its frame uses.
-4. Matching takes close to linear time, however the specks are placed.
-5. No more than three frames stay in memory, however long the recording is.
-6. Plain `unpack` refuses a damaged or cut-off packed file, including one with whole sections that are lost, repeated, moved or taken from another recording. It never unpacks to wrong positions.
-7. A run that fails leaves the output file as it was, or missing if it was, and no run overwrites its own input. A salvage that exits with 3 hasn't failed.
-8. Neither an endless line nor a damaged size in a plain file, named or redirected, makes memory grow with the input's length.
-9. A recording packs to the same bytes on any number of cores, from a file or a pipe.
-10. Whatever is written under a frame's number is exactly that frame, or an empty one that salvage reports as lost. Ranges and salvage needn't tell which recording a section is from.
-11. While sections stay in order, damage in one never costs a frame of another. In its own, it costs no frame before the first that it touches.
-12. Rules 5 and 8 hold for ranges, salvage and checking, however many sections a file has.
-13. Salvage and checking take time that's about linear in their input and output, whatever the file holds.
-14. From a sound plain file, fetching a frame takes about as long as unpacking one section at most.
-15. After any number of additions, a file unpacks to the frames that it had, followed by exactly the new ones. A run that exits with 0 keeps its frames, whatever additions were under way, and even if FILE was put away or replaced meanwhile.
-16. Ranges, salvage and checking work on a file that was added to as on any other, so rules 10 to 14 hold for it.
-17. Adding ten frames to 1,800, of 100,000 specks each, takes less than half the time that `check` takes on that file. That's for smoke, and not for noise.
-18. Even smoke in a steady wind doesn't pack worse as its section goes on.
+4. Time is about linear. That holds for matching however the specks are placed, and for salvage and checking, in their input and output, whatever the file holds.
+5. No more than three frames stay in memory, in any command, however many frames or sections there are. Nor does an endless line make memory grow with the input's length, or a damaged size in a plain file, named or redirected.
+6. Whatever is written under a frame's number is exactly that frame, or an empty one that salvage reports as lost. Plain `unpack` refuses a damaged or cut-off file, including one with whole sections that are lost, repeated, moved or taken from another recording. Ranges and salvage needn't tell which recording a section is from.
+7. A run that fails leaves the output file as it was, or missing if it was, and no run overwrites its own input. A salvage that exits with 3 hasn't failed. The known limit is [a last sync that fails](README.md#limits).
+8. A recording packs to the same bytes on any number of cores, from a file or a pipe.
+9. While sections stay in order, damage in one never costs a frame of another. In its own, it costs no frame before the first that it touches.
+10. From a sound plain file, fetching a frame takes about as long as unpacking one section at most.
+11. After any number of additions, a file unpacks to the frames that it had, followed by exactly the new ones, and all these rules hold for it. A run that exits with 0 keeps its frames, whatever additions were under way, and even if FILE was put away or replaced meanwhile. The known limit is [a change to FILE just as a run replaces it](README.md#limits).
+12. Adding ten frames to 1,800, of 100,000 specks each, takes less than half the time that `check` takes on that file. That's for smoke, and not for noise. The known limit is [smoke that's slow to pack](README.md#limits).
+13. Even smoke in a steady wind doesn't pack worse as its section goes on.
+14. A packed file still unpacks in later versions. The prediction in flow.stet and unpacker.stet is part of the format, as are meaning.stet and memory.stet, so a change to what they say needs a new signature. Another version may still choose other matches, and so pack a recording to other bytes.
 
 ## Other rules
-- A recording is text, with a line for each speck and a blank line after each frame.
 - A speck has two coordinates or three, the same all through a recording, however many runs it has. Until it has a speck, a run may have either. A coordinate is any signed 64-bit number.
 - Every blank line ends a frame, so two in a row make an empty frame. The last frame needn't have one. An input of no bytes, or of just a byte order mark, has no frames.
 - Coordinates are separated by spaces or tabs, and may have a sign. The text that comes back has single spaces, LF line ends and a blank line after every frame, whatever went in.
@@ -41,13 +33,11 @@ None.
 - Messages that scripts may read keep one form, so a recording `has 1 frames`.
 - Damage that costs no frame, such as a repeated section or bytes after the end, gets no line from salvage or `check`. Only the exit code shows it. If the file's closing bytes are damaged, there's no telling whether frames followed, so it gets `lost any frames after`.
 - For salvage, a later section counts as found only if its first frame survives. A frame whose checksum passes but which makes no sense is damage too.
-- Bytes after the end of the file stop a range that runs to the end, but not one that ends at the last frame by its number. Two files that were joined come under the limit on sections from another recording, so `--frames 4-` may write the second one's frames and exit with 0.
+- Bytes after the end of the file stop a range that runs to the end, but not one that ends at the last frame by its number.
 - A range that's past the end exits with 1, and not 2, if damage hides how many frames there are.
 - `--append` doesn't unpack the frames that FILE has, so it may miss one whose checksum passes but which makes no sense.
 - A FILE that's empty, isn't packed or was joined from two counts as damaged, so `--append` refuses it with 1.
 - Runs that began with FILE missing, or whose FILE was put away or replaced, are added in the order that their inputs end.
 - While a run's copy is being put in place, a plain `pack` to FILE waits, and an `unpack` to it exits with 2.
 - An input with no frames leaves FILE untouched, though a FILE that can't be added to is still refused.
-- A packed file must still unpack in later versions. The prediction in flow.stet and unpacker.stet is part of the format, as are meaning.stet and memory.stet, so a change to what they say needs a new signature.
-- Another version may choose other matches, and so pack a recording to other bytes.
 - `pack` may stop at a frame of over four billion specks.
