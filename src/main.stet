@@ -5,17 +5,15 @@ import file_details
 import io
 import system
 import ./adding { Target }
-import ./archive { Blocks, Damage, TooOld }
+import ./archive { Damage, TooOld }
 import ./drafts
-import ./input
 import ./numbering { Count, Range }
-import ./packer { Packed }
+import ./opening { Source, open_blocks }
+import ./packing
 import ./playback { Pieces }
-import ./recorder { Recorder }
-import ./recording { AnyFrame, BadLine }
+import ./recording { BadLine }
 import ./retrieval { PastTheEnd, Request }
 import ./salvage
-import ./space { Axes }
 
 // Packs frames of unlabeled particle positions without loss. A recording has a line of two or three
 // whole numbers for each speck, and a blank line after each frame.
@@ -47,66 +45,31 @@ fn UnpackOptions.request(self) -> Request {
 
 data SameFile {}
 
-type Source = stream(io.Reader) | large_file(io.File)
-
-fn Source.into_reader(take self) -> io.Reader {
-  match take self {
-    :stream(reader) => reader
-    :large_file(file) => file.into_reader()
+fn pack(source: Path?, target: Path?, given: PackOptions) -> u8 {
+  options = packing.Options { section_size: given.section.value, prints_stats: given.stats }
+  if given.append and target is some(path) {
+    append(source, path, options)
+  } else {
+    drafts.save_or_print(target, write => packing.pack(Source.open(source), options, write))
   }
-}
 
-fn Source.each_frame<E>(take self, axes: Axes?, visit: fn(AnyFrame) fails E) {
-  match take self {
-    :stream(reader) => input.each_frame_of_stream(reader, axes, visit)
-    :large_file(file) => input.each_frame_of_file(file, input.window_bytes, axes, visit)
-  }
-}
-
-// Returns once there's something to read, or the input has ended.
-fn Source.wait_for_start(edit self) {
-  if edit self is :stream(reader) { _ = reader.fill(1) }
-}
-
-// `earlier` is how many frames the run follows, and `axes` how many coordinates their specks have.
-fn pack(
-  take source: Source,
-  options: PackOptions,
-  earlier: Size,
-  axes: Axes?,
-  write: fn([u8]) fails io.Error,
-) {
-  var output = archive.Writer.start(options.section.value, write)
-  var frames = Recorder(), last_size = 0
-  source.each_frame(axes, frame => {
-    if output.is_between_sections() { frames = Recorder() }
-    packed = frames.pack(frame)
-    output.add(packed.bytes, write)
-    if options.stats {
-      // A new recorder doesn't know of the specks that depart with the last section.
-      whole = Packed { ..packed, departed: last_size - packed.matched }
-      io.print_error("frame {earlier + output.frames}: {whole.summary()}")
-      last_size = packed.matched + packed.arrived
-    }
-  })
-
-  output.finish(write)
+  0
 }
 
 // A live run can outlast the file that it began with, so it's packed by itself, and only then
 // added. The file is tried first as well, so that a refusal comes before a recording is spent.
-fn append(source: Path?, target: Path, options: PackOptions) {
+fn append(source: Path?, target: Path, options: packing.Options) {
   _turn = adding.wait_for_turn(target)
   var found = Target.read(target)
   drafts.with_scratch(target, run => {
     drafts.write_to(run, write => {
-      var recorded = open_input(source)
+      var recorded = Source.open(source)
       recorded.wait_for_start()
       axes = if found.is_current() { found.axes() } else { none }
-      pack(recorded, options, found.frames(), axes, write)
+      packing.pack(recorded, options, write, found.frames(), axes)
     })
 
-    found.add(run, options.section.value)
+    found.add(run, options.section_size)
   })
 }
 
@@ -165,33 +128,6 @@ fn check(source: Path?) -> u8 {
   if is_damaged { 1 } else { 0 }
 }
 
-fn open_blocks(source: Path?) -> Blocks {
-  reader = open_input(source).into_reader()
-  Blocks(if source is none and reader.size() is none { as_file(reader) } else { reader })
-}
-
-// Standard input comes as a stream if its file is open for writing too, or was partly read. Blocks
-// has to go back in it, so the file is opened again, at the place that the stream's length shows.
-fn as_file(take stdin: io.Reader) -> io.Reader {
-  if io.stat("/dev/stdin")?.kind != :file { return stdin }
-  file = io.open("/dev/stdin") catch io.Error { reason: :denied, .. } { return stdin }
-  _ = stdin.seek(system.no_limit)
-  start = Size.of(file.size() - stdin.position()) else fail file.error(:busy)
-  file.into_reader(at: start)
-}
-
-fn open_input(source: Path?) -> Source {
-  if source is some(from) {
-    reader = io.reader(from)
-    is_large = reader.size() is some(size) and size > input.window_bytes
-    return if is_large { :large_file(io.open(from)) } else { :stream(reader) }
-  }
-
-  redirected = io.open_stdin() else return :stream(io.stdin())
-  is_large = redirected.size() > input.window_bytes
-  if is_large { :large_file(redirected) } else { :stream(redirected.into_reader()) }
-}
-
 // The shell may have opened either end. A terminal or a socket can be both, and come to no harm.
 fn would_overwrite(source: Path?, target: Path?) -> Bool {
   from = io.stat(source else "/dev/stdin") else return false
@@ -209,15 +145,7 @@ fn run(command: Command) -> u8 {
 
   if would_overwrite(source, target) { fail SameFile {} }
   match command {
-    :pack(_, options) => {
-      if options.append and target is some(path) {
-        append(source, path, options)
-      } else {
-        drafts.save_or_print(target, write => pack(open_input(source), options, 0, none, write))
-      }
-
-      0
-    }
+    :pack(_, options) => pack(source, target, options)
     :unpack(_, options) => unpack(source, target, options.request())
     :check(_) => check(source)
   }
