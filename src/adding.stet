@@ -1,16 +1,35 @@
-// Adds a packed run to whatever file has a name by then.
+// All of `pack --append`, which adds a run to whatever file has a name when the run's input ends.
 import io
 import ./archive { Damage, Ending, Writer }
 import ./codes { Malformed }
 import ./delta { Delta }
 import ./drafts
 import ./numbering { Positive }
+import ./opening { Source }
+import ./packing
 import ./recording { BadLine }
 import ./space { Axes }
 
+// A live run can outlast the file that it began with, so it's packed by itself, and only then
+// added. The file is tried first as well, so that a refusal comes before a recording is spent.
+pub fn add_run(source: Path?, path: Path, options: packing.Options) {
+  _turn = wait_for_turn(path)
+  var target = Target.read(path)
+  drafts.with_scratch(path, run => {
+    drafts.write_to(run, write => {
+      var recorded = Source.open(source)
+      recorded.wait_for_start()
+      axes = if target.is_current() { target.axes() } else { none }
+      packing.pack(recorded, options, write, target.frames(), axes)
+    })
+
+    target.add(run, options.section_size)
+  })
+}
+
 // Keeps runs in the order that they began, while the file stays put. Others wait until the result
 // is dropped. io.open_appender won't do, since it makes an empty file if there's none.
-pub fn wait_for_turn(path: Path) -> io.File? {
+fn wait_for_turn(path: Path) -> io.File? {
   loop {
     file = try open_to_add(path)
     file.lock()
@@ -48,25 +67,25 @@ fn axes_of_first_specks(frame: [u8]) -> Axes? {
 type Version { file: io.File, stat: io.Stat, contents: Contents }
 
 // A name, and the file that it had when it was last read, if any.
-pub type Target { path: Path, seen: Version? }
+type Target { path: Path, seen: Version? }
 
 // Fails if there's a file that can't be added to.
-pub fn Target.read(path: Path) -> Target {
+fn Target.read(path: Path) -> Target {
   file = open_to_add(path) else return Target { path, seen: none }
   stat = file.stat()
   contents = Contents.of(file)
   Target { path, seen: Version { file, stat, contents } }
 }
 
-pub fn Target.is_current(self) -> Bool { io.stat(@path) == @seen?.stat }
+fn Target.is_current(self) -> Bool { io.stat(@path) == @seen?.stat }
 
-pub fn Target.frames(self) -> Size { @seen?.contents.ending.frames else 0 }
+fn Target.frames(self) -> Size { @seen?.contents.ending.frames else 0 }
 
-pub fn Target.axes(self) -> Axes? { @seen?.contents.axes }
+fn Target.axes(self) -> Axes? { @seen?.contents.axes }
 
 // It adds to a copy, which then takes the file's place. Adding in place would write over the file's
 // end, so a run that's killed would leave it damaged.
-pub fn Target.add(edit self, run: io.File, section_size: Positive) {
+fn Target.add(edit self, run: io.File, section_size: Positive) {
   more = Contents.of(run)
   loop {
     if not @is_current() { self = Target.read(@path) }

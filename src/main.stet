@@ -4,7 +4,7 @@ import file_changes
 import file_details
 import io
 import system
-import ./adding { Target }
+import ./adding
 import ./archive { Damage, TooOld }
 import ./drafts
 import ./numbering { Count, Range }
@@ -48,29 +48,12 @@ data SameFile {}
 fn pack(source: Path?, target: Path?, given: PackOptions) -> u8 {
   options = packing.Options { section_size: given.section.value, prints_stats: given.stats }
   if given.append and target is some(path) {
-    append(source, path, options)
+    adding.add_run(source, path, options)
   } else {
     drafts.save_or_print(target, write => packing.pack(Source.open(source), options, write))
   }
 
   0
-}
-
-// A live run can outlast the file that it began with, so it's packed by itself, and only then
-// added. The file is tried first as well, so that a refusal comes before a recording is spent.
-fn append(source: Path?, target: Path, options: packing.Options) {
-  _turn = adding.wait_for_turn(target)
-  var found = Target.read(target)
-  drafts.with_scratch(target, run => {
-    drafts.write_to(run, write => {
-      var recorded = Source.open(source)
-      recorded.wait_for_start()
-      axes = if found.is_current() { found.axes() } else { none }
-      packing.pack(recorded, options, write, found.frames(), axes)
-    })
-
-    found.add(run, options.section_size)
-  })
 }
 
 // The function that save_or_print passes can't be called beside a parallel loop, so plain files and
