@@ -3,11 +3,11 @@ import io
 import ./archive { Damage, Ending, Writer }
 import ./codes { Malformed }
 import ./delta { Delta }
-import ./drafts
 import ./numbering { Positive }
 import ./opening { Source }
 import ./packing
 import ./recording { BadLine }
+import ./saving
 import ./space { Axes }
 
 // A live run can outlast the file that it began with, so it's packed by itself, and only then
@@ -15,8 +15,8 @@ import ./space { Axes }
 pub fn add_run(source: Path?, path: Path, options: packing.Options) {
   _turn = wait_for_turn(path)
   var target = Target.read(path)
-  drafts.with_scratch(path, run => {
-    drafts.write_to(run, write => {
+  saving.with_scratch(path, run => {
+    saving.write_to(run, write => {
       var recorded = Source.open(source)
       recorded.wait_for_start()
       axes = if target.is_current() { target.axes() } else { none }
@@ -94,7 +94,7 @@ fn Target.add(edit self, run: io.File, section_size: Positive) {
     }
 
     if more.ending.frames == 0 and @seen is not none { return }
-    is_added = drafts.save_if_unchanged(@path, @seen?.stat, write => {
+    is_added = saving.save_if_unchanged(@path, @seen?.stat, write => {
       var output = match @seen {
         some(seen) => Writer.resume(seen.file, seen.contents.ending, section_size, write)
         none => Writer.start(section_size, write)

@@ -6,7 +6,6 @@ import io
 import system
 import ./adding
 import ./archive { Damage, TooOld }
-import ./drafts
 import ./numbering { Count, Range }
 import ./opening { Source, open_blocks }
 import ./packing
@@ -14,6 +13,7 @@ import ./playback { Pieces }
 import ./recording { BadLine }
 import ./retrieval { PastTheEnd, Request }
 import ./salvage
+import ./saving
 
 // Packs frames of unlabeled particle positions without loss. A recording has a line of two or three
 // whole numbers for each speck, and a blank line after each frame.
@@ -50,7 +50,7 @@ fn pack(source: Path?, target: Path?, given: PackOptions) -> u8 {
   if given.append and target is some(path) {
     adding.add_run(source, path, options)
   } else {
-    drafts.save_or_print(target, write => packing.pack(Source.open(source), options, write))
+    saving.save_or_print(target, write => packing.pack(Source.open(source), options, write))
   }
 
   0

@@ -1,50 +1,13 @@
-// Hidden files beside the one that's being added to. They're what io.save_with is made of, but that
-// can't read back what it has written, and replaces whatever has the name by the time it ends.
+// Saves packed files, so that a plain `pack` and the runs that add to the same file take turns.
+//
+// A plain `pack` needs only `save_or_print`. Adding makes its own hidden files beside the target.
+// They're what io.save_with is made of, but that can't read back what it has written, and replaces
+// whatever has the name by the time it ends.
 import file_changes
 import file_details
 import io
 import system { OpenFile, Overwrite }
 import tasks
-
-// A scratch file is never put in place. The others take turns with every save of the name, and a
-// first version can't replace anything.
-type Purpose = scratch | first_version | next_version
-
-// The folder has to stay open for as long as the file does.
-type Draft { folder: OpenFile, file: io.File }
-
-// Calls `work` with a file that has no name, so that nothing is left of it even after a kill.
-pub fn with_scratch<E>(target: Path, work: fn(io.File) fails E | io.Error) {
-  draft = Draft(file_details.resolve_link(target), :scratch)
-  if Disk.unlink(draft.file.handle) is :failed(reason) { fail draft.file.error(reason) }
-  work(draft.file)
-}
-
-// Saves what `fill` writes, unless the target is no longer as it was seen. None is for a target
-// that was missing.
-pub fn save_if_unchanged<E>(
-  target: Path,
-  seen: io.Stat?,
-  fill: fn(fn([u8]) fails io.Error) fails E | io.Error,
-) -> Bool {
-  path = file_details.resolve_link(target)
-  draft = Draft(path, if seen is none { :first_version } else { :next_version })
-  is_saved = {
-    write_to(draft.file, fill)
-    draft.file.sync()
-    io.stat(target) == seen and draft.publish()
-  } catch failure {
-    draft.discard()
-    fail failure
-  }
-
-  if is_saved { io.sync_parent(path) } else { draft.discard() }
-  is_saved
-}
-
-pub fn write_to<E>(file: io.File, fill: fn(fn([u8]) fails io.Error) fails E | io.Error) {
-  file_changes.write_from(file, 0, (edit writer) => fill(bytes => writer.add(bytes)))
-}
 
 // As io.save_or_print, but it waits for a version that's being put in place, where that would fail.
 pub fn save_or_print<E>(target: Path?, fill: fn(fn([u8]) fails io.Error) fails E | io.Error) {
@@ -61,9 +24,49 @@ pub fn save_or_print<E>(target: Path?, fill: fn(fn([u8]) fails io.Error) fails E
   }
 }
 
+// A scratch file is never put in place. The others take turns with every save of the name, and a
+// first version can't replace anything.
+type Purpose = scratch | first_version | next_version
+
+// The folder has to stay open for as long as the file does.
+type HiddenFile { folder: OpenFile, file: io.File }
+
+// Calls `work` with a file that has no name, so that nothing is left of it even after a kill.
+pub fn with_scratch<E>(target: Path, work: fn(io.File) fails E | io.Error) {
+  hidden = HiddenFile(file_details.resolve_link(target), :scratch)
+  if Disk.unlink(hidden.file.handle) is :failed(reason) { fail hidden.file.error(reason) }
+  work(hidden.file)
+}
+
+// Saves what `fill` writes, unless the target is no longer as it was seen. None is for a target
+// that was missing.
+pub fn save_if_unchanged<E>(
+  target: Path,
+  seen: io.Stat?,
+  fill: fn(fn([u8]) fails io.Error) fails E | io.Error,
+) -> Bool {
+  path = file_details.resolve_link(target)
+  hidden = HiddenFile(path, if seen is none { :first_version } else { :next_version })
+  is_saved = {
+    write_to(hidden.file, fill)
+    hidden.file.sync()
+    io.stat(target) == seen and hidden.publish()
+  } catch failure {
+    hidden.discard()
+    fail failure
+  }
+
+  if is_saved { io.sync_parent(path) } else { hidden.discard() }
+  is_saved
+}
+
+pub fn write_to<E>(file: io.File, fill: fn(fn([u8]) fails io.Error) fails E | io.Error) {
+  file_changes.write_from(file, 0, (edit writer) => fill(bytes => writer.add(bytes)))
+}
+
 fn pause() { _ = tasks.sleep(10ms) }
 
-fn Draft.new(path: Path, purpose: Purpose) -> Draft {
+fn HiddenFile.new(path: Path, purpose: Purpose) -> HiddenFile {
   if path.display().ends_with("/") { fail io.error(path, :invalid) }
   name = path.name() else fail io.error(path, :invalid)
   folder = match Disk.open_to_change(:path(path)) {
@@ -72,19 +75,19 @@ fn Draft.new(path: Path, purpose: Purpose) -> Draft {
   }
 
   loop {
-    handle = open_draft(folder, name.bytes, purpose) catch reason {
+    handle = open_hidden(folder, name.bytes, purpose) catch reason {
       if reason is not :busy { fail io.error(path, reason) }
       pause()
       continue
     }
 
-    return Draft { folder, file: io.File.of(handle, path.display()) }
+    return HiddenFile { folder, file: io.File.of(handle, path.display()) }
   }
 }
 
-// A save that begins beside a plain draft misses its turn, so even a scratch file takes one if it
+// A save that begins beside a `Disk.draft` misses its turn, so even a scratch file takes one if it
 // can. But it doesn't wait for a save, which may last as long as a recording.
-fn open_draft(folder: OpenFile, name: [u8], purpose: Purpose) -> OpenFile {
+fn open_hidden(folder: OpenFile, name: [u8], purpose: Purpose) -> OpenFile {
   overwrite: Overwrite = if purpose is :first_version { :nothing } else { :writable }
   match Disk.draft_in_turn(folder, name, overwrite, none) {
     :ok(handle) => handle
@@ -97,7 +100,7 @@ fn open_draft(folder: OpenFile, name: [u8], purpose: Purpose) -> OpenFile {
 }
 
 // Returns false if it's a first version, and the name has been taken.
-fn Draft.publish(self) -> Bool {
+fn HiddenFile.publish(self) -> Bool {
   match Disk.publish(@file.handle, even_if_canceled: false, stays_open: true) {
     :done => true
     :failed(:exists) => false
@@ -107,4 +110,4 @@ fn Draft.publish(self) -> Bool {
 }
 
 // If this fails, the next save of the name removes it.
-fn Draft.discard(self) { _ = Disk.unlink(@file.handle) }
+fn HiddenFile.discard(self) { _ = Disk.unlink(@file.handle) }
