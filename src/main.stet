@@ -1,15 +1,13 @@
-// The command line, and the files and streams.
+// The command line, the messages and the exit codes.
 import cli
-import file_changes
-import file_details
 import io
 import system
 import ./adding
 import ./archive { Damage, TooOld }
 import ./numbering { Count, Range }
 import ./opening { Source, open_blocks }
+import ./output
 import ./packing
-import ./playback { Pieces }
 import ./recording { BadLine }
 import ./retrieval { PastTheEnd, Request }
 import ./salvage
@@ -56,54 +54,15 @@ fn pack(source: Path?, target: Path?, given: PackOptions) -> u8 {
   0
 }
 
-// The function that save_or_print passes can't be called beside a parallel loop, so plain files and
-// standard output are written in ways that can.
-fn unpack(source: Path?, target: Path?, request: Request) -> u8 {
-  var was_damaged = false
-  if target is some(path) and is_plain_file(path) {
-    file_changes.save_by_writer(path, f: (edit file) => {
-      was_damaged = request.serve(
-        open_blocks(source),
-        _ => {},
-        text => {
-          for piece in text { file.add(piece) }
-        },
-      )
-    })
-  } else if target is none {
-    io.with_stdout(write => {
-      was_damaged = request.serve(
-        open_blocks(source),
-        text => if is_short(text) { write(text.flatten()) },
-        text => if not is_short(text) { print_now(text) },
-      )
-    })
-  } else {
-    io.save_or_print(target, write => {
-      was_damaged = request.serve(open_blocks(source), text => write(text.flatten()), _ => {})
-    })
-  }
-
+fn unpack(source: Path?, target: Path?, options: UnpackOptions) -> u8 {
+  was_damaged = output.unpack(source, target, options.request())
   if was_damaged { 3 } else { 0 }
-}
-
-fn is_short(text: Pieces) -> Bool { text.sum(piece => piece.size) < retrieval.long_text }
-
-fn print_now(text: Pieces) {
-  for piece in text { Stdout.write(piece) }
-  if Stdout.flush() is :failed(reason) { fail io.Error { path: "standard output", reason } }
-}
-
-// Whether it's one now, or will be created as one.
-fn is_plain_file(path: Path) -> Bool {
-  found = file_details.metadata(path, follow: false) else return true
-  found.kind is :file
 }
 
 fn check(source: Path?) -> u8 {
   var is_damaged = false
   io.with_stdout(write => {
-    tally = salvage.play(open_blocks(source), line => write("{line}\n"), _ => {}, _ => {})
+    tally = salvage.play(open_blocks(source), line => write("{line}\n"), (_, edit _) => {})
     write("frames: {tally.frames}, specks: {tally.specks}\n")
     is_damaged = tally.damage is not none
   })
@@ -129,7 +88,7 @@ fn run(command: Command) -> u8 {
   if would_overwrite(source, target) { fail SameFile {} }
   match command {
     :pack(_, options) => pack(source, target, options)
-    :unpack(_, options) => unpack(source, target, options.request())
+    :unpack(_, options) => unpack(source, target, options)
     :check(_) => check(source)
   }
 }

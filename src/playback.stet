@@ -79,8 +79,11 @@ fn Block.read(take bytes: List<u8>?, previous_size: Size, take last: Change?) ->
   Block { change: Change.read(found, previous_size, last), bytes: found }
 }
 
-// `skipped` is how many frames lie between this one and the last that was played.
+// `skipped` is how many frames were lost between this one and the last that was played.
 pub data Played { number: Int, skipped: Size, specks: Size, text: Pieces }
+
+// A call of `Player.advance` that's put off, so that it can run while a frame is written.
+data Chore { next: List<u8>? }
 
 pub type Player {
   past: Past = Past(),
@@ -89,27 +92,36 @@ pub type Player {
   spare: Pieces = [],            // The one before, whose lists are used again.
   pub readonly latest: Int = 0,  // The number of the last frame that was played.
   skipped: Size = 0,             // How many lie between that and the next.
+  chore: Chore? = none,
 }
   claim if @waiting is some(block) { block.follows(@past.memory().specks.size) }
 
-pub fn Player.new() -> Player { Player {} }
+// The frames up to `after` aren't wanted, so they won't count as lost.
+pub fn Player.new(after: Int = 0) -> Player { Player { latest: after } }
 
 pub const no_last = Int.max_value()
 
 // Plays from the section that `blocks` has just begun, up to frame `last` or the end of the file.
 //
-// Each frame is passed to `before`, and then to `beside` while other cores work on the next frame.
-// Either may write it.
+// Each frame is passed to `visit` in turn, along with this player, for its `work_beside`.
 pub fn Player.play(
   edit self,
   edit blocks: Blocks,
   last: Int,
-  before: fn(Played) fails io.Error,
-  beside: nonblocking fn(Played) fails io.Error,
+  visit: fn(Played, edit Player) fails io.Error | Damage,
 ) {
   loop {
-    @play_section(edit blocks, last, before, beside) catch Malformed(_) { fail Damage.senseless }
+    @play_section(edit blocks, last, visit) catch Malformed(_) { fail Damage.senseless }
     if blocks.earlier == last or not blocks.next_section() { return }
+  }
+}
+
+// Calls `write` while other cores work on the next frame. That may turn out to make no sense, so a
+// visit should end with this call.
+pub fn Player.work_beside(edit self, write: nonblocking fn() fails io.Error) {
+  var chore = @chore.take() else return write()
+  _ = parallel.both_complete(write, () => @advance(chore.next.take())) catch Malformed(_) {
+    fail Damage.senseless
   }
 }
 
@@ -125,8 +137,7 @@ fn Player.play_section(
   edit self,
   edit blocks: Blocks,
   last: Int,
-  before: fn(Played) fails io.Error,
-  beside: nonblocking fn(Played) fails io.Error,
+  visit: fn(Played, edit Player) fails io.Error | Damage,
 ) {
   require blocks.earlier >= @latest
 
@@ -134,25 +145,24 @@ fn Player.play_section(
   @skipped = blocks.earlier - @latest
   while blocks.earlier < last {
     // A frame shouldn't be held back because a later one is slow to come, or damaged.
-    if not blocks.has_more_at_hand() { @catch_up(before, beside) }
+    if not blocks.has_more_at_hand() { @catch_up(visit) }
     bytes = blocks.next() catch failure {
-      @catch_up(before, beside)
+      @catch_up(visit)
       fail failure
     }
 
     block = (take bytes) else break
     if block.size < few and @latest_size() < few {
-      @catch_up(before, beside)
+      @catch_up(visit)
       text = @advance_generally(block)
       frame = @numbered(text)
-      before(frame)
-      beside(frame)
+      visit(frame, edit self)
     } else {
-      @step(block, before, beside)
+      @step(block, visit)
     }
   }
 
-  @catch_up(before, beside)
+  @catch_up(visit)
 }
 
 // Takes the text of the frame that was unpacked last.
@@ -173,27 +183,22 @@ fn Player.latest_size(self) -> Size {
   }
 }
 
-fn Player.catch_up(
-  edit self,
-  before: fn(Played) fails io.Error,
-  beside: nonblocking fn(Played) fails io.Error,
-) {
+fn Player.catch_up(edit self, visit: fn(Played, edit Player) fails io.Error | Damage) {
   claim if succeeds { @waiting is none }
 
-  while @waiting is not none or not @text.is_empty() { @step(none, before, beside) }
+  while @waiting is not none or not @text.is_empty() { @step(none, visit) }
 }
 
 fn Player.step(
   edit self,
   take next: List<u8>?,
-  before: fn(Played) fails io.Error,
-  beside: nonblocking fn(Played) fails io.Error,
+  visit: fn(Played, edit Player) fails io.Error | Damage,
 ) {
   if @text.is_empty() { return @advance(next) }
   frame = @numbered(@text.take())
-  var upcoming = next
-  before(frame)
-  _ = parallel.both_complete(() => beside(frame), () => @advance(upcoming.take()))
+  @chore = Chore { next }
+  visit(frame, edit self)
+  @work_beside(() => {})
   @spare = frame.text
 }
 

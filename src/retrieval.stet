@@ -2,55 +2,34 @@
 import io
 import ./archive { Blocks, Damage }
 import ./numbering { Range }
-import ./playback { Pieces, Played, Player, no_last }
+import ./playback { Played, Player, no_last }
 import ./salvage
-
-// A writer may put off a text of this size from `before` until `beside`. Stand-ins are written in
-// smaller pieces, so that the frame after them can't overtake them.
-pub const long_text = 1 << 16
-const max_blanks = long_text - 1
 
 pub type Request = whole | range(Range) | salvage
 
 pub data PastTheEnd { frames: Int }
 
-// Each frame's text is passed to `before`, and then to `beside`, as `Player.play` has it. Returns
-// whether frames were salvaged from a damaged file.
+// Passes each frame to `visit`, as `Player.play` does. Returns whether frames were salvaged from a
+// damaged file.
 pub fn Request.serve(
   self,
   take blocks: Blocks,
-  before: fn(Pieces) fails io.Error,
-  beside: nonblocking fn(Pieces) fails io.Error,
+  visit: fn(Played, edit Player) fails io.Error | Damage,
 ) -> Bool {
   match self {
     :whole => {
       var player = Player()
       _ = blocks.open()
-      player.play(edit blocks, no_last, frame => before(frame.text), frame => beside(frame.text))
+      player.play(edit blocks, no_last, visit)
     }
-    :range(range) => fetch(edit blocks, range, before, beside)
+    :range(range) => fetch(edit blocks, range, visit)
     :salvage => {
-      tally = salvage.play(
-        blocks,
-        line => io.print_error(line),
-        frame => with_stand_ins(frame, before),
-        frame => with_stand_ins(frame, beside),
-      )
-
+      tally = salvage.play(blocks, line => io.print_error(line), visit)
       return tally.damage is not none
     }
   }
 
   false
-}
-
-// An empty frame stands in for each that's lost.
-fn with_stand_ins(frame: Played, write: fn(Pieces) fails io.Error) {
-  for done in 0..frame.skipped by max_blanks {
-    write([List.filled(min(frame.skipped - done, max_blanks), '\n')])
-  }
-
-  write(frame.text)
 }
 
 // Damage elsewhere may have left a piece of the range's section, which looks like the real one. So
@@ -60,8 +39,7 @@ type Fetch { range: Range, damage: Damage? = none }
 fn fetch(
   edit blocks: Blocks,
   range: Range,
-  before: fn(Pieces) fails io.Error,
-  beside: nonblocking fn(Pieces) fails io.Error,
+  visit: fn(Played, edit Player) fails io.Error | Damage,
 ) {
   var search = Fetch { range }
   is_in_first = blocks.open().covers(range.first) catch Damage(damage) {
@@ -69,9 +47,9 @@ fn fetch(
     false
   }
 
-  if is_in_first and search.play(edit blocks, before, beside) { return }
+  if is_in_first and search.play(edit blocks, visit) { return }
   if blocks.can_leap() {
-    if blocks.leap_to(range.first) and search.play(edit blocks, before, beside) { return }
+    if blocks.leap_to(range.first) and search.play(edit blocks, visit) { return }
     blocks.rewind()
   }
 
@@ -80,7 +58,7 @@ fn fetch(
     has_later |= head.earlier >= range.first
     head.covers(range.first)
   }) {
-    if search.play(edit blocks, before, beside) { return }
+    if search.play(edit blocks, visit) { return }
   }
 
   fail search.damage else if has_later { Damage.bad_checksum } else { Damage.cut_off }
@@ -90,20 +68,14 @@ fn fetch(
 fn Fetch.play(
   edit self,
   edit blocks: Blocks,
-  before: fn(Pieces) fails io.Error,
-  beside: nonblocking fn(Pieces) fails io.Error,
+  visit: fn(Played, edit Player) fails io.Error | Damage,
 ) -> Bool {
   Range { first, last } = @range
-  var player = Player(), has_written = false
-  player.play(
-    edit blocks,
-    last else no_last,
-    frame => if frame.number >= first {
-      has_written = true
-      before(frame.text)
-    },
-    frame => if frame.number >= first { beside(frame.text) },
-  ) catch Damage(damage) {
+  var player = Player(after: blocks.earlier), has_written = false
+  player.play(edit blocks, last else no_last, (frame, edit playing) => if frame.number >= first {
+    has_written = true
+    visit(frame, edit playing)
+  }) catch Damage(damage) {
     if has_written { fail damage }
     @damage = damage
     return false

@@ -11,22 +11,21 @@ pub data Tally { frames: Int = 0, specks: Int = 0, damage: Damage? = none }
 pub fn play(
   take blocks: Blocks,
   report: fn(Str) fails io.Error,
-  before: fn(Played) fails io.Error,
-  beside: nonblocking fn(Played) fails io.Error,
+  visit: fn(Played, edit Player) fails io.Error | Damage,
 ) -> Tally {
   var tally = Tally {}, player = Player()
   loop {
     {
       if tally.damage is none { _ = blocks.open() }
-      player.play(edit blocks, no_last, frame => {
+      player.play(edit blocks, no_last, (frame, edit playing) => {
         if frame.skipped > 0 {
           report("lost frames {frame.number - frame.skipped}-{frame.number - 1}")
         }
 
         tally.frames += 1
         tally.specks += frame.specks
-        before(frame)
-      }, beside)
+        visit(frame, edit playing)
+      })
 
       break
     } catch Damage(damage) {
