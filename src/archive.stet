@@ -7,10 +7,7 @@
 // A block is its size in LEB128, its escaped bytes, and a little-endian CRC-32. The CRC covers all
 // of the section so far except the earlier CRCs, so a block that's lost, repeated or moved is
 // noticed too. Each head has the last CRC of the section before, which does the same for sections.
-//
-// An old file has its own signature, a block for each frame, and then an empty block. It has no
-// markers, heads or escapes, and its CRCs cover the signature.
-part archive/reading, archive/resuming, archive/searching, archive/writing
+part archive/old_format, archive/reading, archive/resuming, archive/searching, archive/writing
 
 import crc
 import io
@@ -20,7 +17,6 @@ import ./numbering { Positive }
 import ./tape { Tape }
 
 const signature = "driftpack 2\n"
-const old_signature = "driftpack 1\n"
 
 pub table Damage | message: Str {
   not_packed     | "this isn't a packed recording"

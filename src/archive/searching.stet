@@ -3,6 +3,8 @@ part of archive
 
 // Passes over any damage, and begins the next section that's wanted, if there's one.
 pub fn Blocks.find_section(edit self, is_wanted: fn(Head) -> Bool) -> Bool {
+  if @format is :old { return false }  // Its frames can hold anything, even a section.
+  @format = :sections
   while @find_head(Size.largest()) is some(head) {
     if is_wanted(head) {
       @begin(head)
@@ -14,7 +16,7 @@ pub fn Blocks.find_section(edit self, is_wanted: fn(Head) -> Bool) -> Bool {
 }
 
 // Whether `leap_to` and `rewind` can be used.
-pub fn Blocks.can_leap(self) -> Bool { @tape.size() is not none and not @is_old }
+pub fn Blocks.can_leap(self) -> Bool { @tape.size() is not none and @format is :sections }
 
 // Begins the section that covers a frame, by a binary search. That can miss it if the sections are
 // out of order.
@@ -38,14 +40,8 @@ pub fn Blocks.leap_to(edit self, frame: Positive) -> Bool {
 
 pub fn Blocks.rewind(edit self) { @tape.start_from(@tape.start) }
 
-// An old file's frames can hold anything, even a section. But damage can give a new file the old
-// signature, so that isn't trusted until a checksum has followed from it.
-fn Blocks.is_surely_old(self) -> Bool { @is_old and (@earlier > 0 or @has_ended) }
-
 // Returns the next sound head after the checkpoint, if there's one by about `limit`.
 fn Blocks.find_head(edit self, limit: Size) -> Head? {
-  if @is_surely_old() { return none }
-  @is_old = false
   while @tape.find_marker(limit) {
     return @read_head() catch Damage(_) { continue }
   }
