@@ -1,6 +1,6 @@
 // All of `pack --append`, which adds a run to whatever file has a name when the run's input ends.
 import io
-import ./archive { Damage, Ending, Writer }
+import ./archive { Damage, Extent, Writer }
 import ./codes { Malformed }
 import ./delta { Delta }
 import ./numbering { Positive }
@@ -45,16 +45,16 @@ fn open_to_add(path: Path) -> io.File? {
 }
 
 // What a sound packed file holds. `blanks` counts the empty frames before its first speck.
-type Contents { ending: Ending, axes: Axes?, blanks: Size }
+type Contents { extent: Extent, axes: Axes?, blanks: Size }
 
 fn Contents.of(file: io.File) -> Contents {
   var axes: Axes? = none, blanks = 0
-  ending = Ending.of(file, frame => if axes is none {
+  extent = archive.read_through(file, frame => if axes is none {
     axes = axes_of_first_specks(frame)
     blanks += Int(axes is none)
   })
 
-  Contents { ending, axes, blanks }
+  Contents { extent, axes, blanks }
 }
 
 // Takes a frame that follows only empty ones. What an empty frame says of its axes means nothing.
@@ -79,7 +79,7 @@ fn Target.read(path: Path) -> Target {
 
 fn Target.is_current(self) -> Bool { io.stat(@path) == @seen?.stat }
 
-fn Target.frames(self) -> Size { @seen?.contents.ending.frames else 0 }
+fn Target.frames(self) -> Size { @seen?.contents.extent.frames else 0 }
 
 fn Target.axes(self) -> Axes? { @seen?.contents.axes }
 
@@ -93,10 +93,10 @@ fn Target.add(edit self, run: io.File, section_size: Positive) {
       fail BadLine { number: more.blanks + 1, problem: :mixed_axes }
     }
 
-    if more.ending.frames == 0 and @seen is not none { return }
+    if more.extent.frames == 0 and @seen is not none { return }
     is_added = saving.save_if_unchanged(@path, @seen?.stat, write => {
       var output = match @seen {
-        some(seen) => Writer.resume(seen.file, seen.contents.ending, section_size, write)
+        some(seen) => Writer.resume(seen.file, seen.contents.extent, section_size, write)
         none => Writer.start(section_size, write)
       }
 

@@ -35,8 +35,8 @@ fn made_up_frame(size: u16) -> List<u8> { marker.bytes.repeat(1 + Int(size / 512
 fn add_run(frames: [List<u8>], section_size: Positive) -> List<List<u8>> {
   var file = List<u8>(), visited = List<List<u8>>()
   packed = io.open("packed")
-  ending = Ending.of(packed, frame => visited.push(copy frame))
-  var writer = Writer.resume(packed, ending, section_size, bytes => file.extend(bytes))
+  extent = read_through(packed, frame => visited.push(copy frame))
+  var writer = Writer.resume(packed, extent, section_size, bytes => file.extend(bytes))
 
   for frame in frames { writer.add(frame, bytes => file.extend(bytes)) }
   writer.finish(bytes => file.extend(bytes))

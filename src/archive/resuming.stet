@@ -7,50 +7,53 @@ pub data TooOld {}
 // A point between two blocks, with how many frames come before it, and the CRC so far.
 data Place { position: Size, frames: Size, checksum: u32 }
 
-// Of a file's last section that has frames, where the frames before it end, and where its own
-// start. `frames` counts the whole file's.
-pub type Ending { kept: Place, last_start: Place, pub readonly frames: Size }
+// Where a section's first frame begins, and where the frames before it end. Between the two there
+// are only markers and heads.
+data Section { end_of_earlier_frames: Place, first_frame: Place }
 
-// Tries every checksum, and passes each frame to `visit`.
-pub fn Ending.of(file: io.File, visit: fn([u8]) fails Damage) -> Ending {
+// How many frames a sound file has, and where the last of its sections with any is.
+pub type Extent { pub readonly frames: Size, last_section: Section? }
+
+// Tries every checksum of a file, and passes each frame to `visit`.
+pub fn read_through<E>(file: io.File, visit: fn([u8]) fails E) -> Extent {
   var blocks = Blocks(file.reader())
   if blocks.tape.is_at(old_signature) { fail TooOld {} }
   _ = blocks.open()
-  var end = Place { position: signature.size, frames: 0, checksum: 0 }
-  var ending = Ending { kept: end, last_start: end, frames: 0 }
+  var end_of_frames = Place { position: signature.size, frames: 0, checksum: 0 }
+  var last_section: Section? = none
   loop {
-    start = blocks.place()
+    first_frame = blocks.place()
     while blocks.next() is some(frame) {
       if frame.is_empty() { fail Damage.senseless }
       visit(frame)
     }
 
-    if blocks.earlier > start.frames {
-      ending = Ending { kept: end, last_start: start, frames: blocks.earlier }
-      end = blocks.place()
+    if blocks.earlier > first_frame.frames {
+      last_section = Section { end_of_earlier_frames: end_of_frames, first_frame }
+      end_of_frames = blocks.place()
     }
 
-    if not blocks.next_section() { return ending }
+    if not blocks.next_section() { return Extent { frames: end_of_frames.frames, last_section } }
   }
 }
 
 // Writes all of a file but its end, so that more frames can follow in sections of their own.
 pub fn Writer.resume(
   file: io.File,
-  ending: Ending,
+  extent: Extent,
   section_size: Positive,
   write: fn([u8]) fails io.Error,
 ) -> Writer {
-  kept = ending.kept
-  file.read_with(max_bytes: kept.position, f: write)
-  var writer = Writer { section_size, frames: kept.frames, checksum: kept.checksum }
-  if ending.frames == 0 { return writer }
+  last = extent.last_section else return Writer.start(section_size, write)
+  copied = last.end_of_earlier_frames
+  file.read_with(max_bytes: copied.position, f: write)
+  var writer = Writer { section_size, frames: copied.frames, checksum: copied.checksum }
 
   // Ranges go by the heads, so the last section's has to give up any room that it didn't use. That
   // changes the CRCs of all its blocks.
-  writer.begin_section(ending.frames - kept.frames, write)
+  writer.begin_section(extent.frames - copied.frames, write)
   var blocks = Blocks(file.reader())
-  blocks.go_to(ending.last_start)
+  blocks.go_to(last.first_frame)
   while blocks.next() is some(frame) { writer.add(frame, write) }
   writer
 }
@@ -59,12 +62,7 @@ pub fn Writer.resume(
 pub fn Writer.add_file(edit self, file: io.File, write: fn([u8]) fails io.Error) {
   require @is_between_sections()
 
-  var blocks = Blocks(file.reader())
-  _ = blocks.open()
-  loop {
-    while blocks.next() is some(frame) { @add(frame, write) }
-    if not blocks.next_section() { return }
-  }
+  _ = read_through(file, frame => @add(frame, write))
 }
 
 fn Blocks.place(self) -> Place {
