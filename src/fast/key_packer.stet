@@ -23,7 +23,6 @@ pub type KeyPacker {
   past_spread: Survey,
   tracker: Tracker,
   leads: List<Lead>,
-  is_dense: Bool = false,
 }
   claim @past.is_fit()
 
@@ -60,8 +59,7 @@ pub fn KeyPacker.pack(edit self, frame: KeyFrame, least_share: F64) -> Attempt? 
   var best: Draft? = none, motion: Motion? = none
   if previous_size > 0 and not frame.keys.is_empty() and @past.axes == frame.axes {
     lattice = learning.choose_lattice(@past_spread, @past.field.lattice.spacing_bits)
-    @is_dense = pairing.is_dense(spread, @is_dense)
-    scene = Scene { past: @past, frame: frame.keys, spread, is_dense: @is_dense }
+    scene = Scene { past: @past, frame: frame.keys, spread }
     found = try @tracker.track(scene, lattice, edit @leads)
     tariff = choose_tariff(found, previous_size, frame, spread)
     layout = Layout.of(tariff.arrival) catch _ { return none }

@@ -1,32 +1,14 @@
 // Works out which speck became which, for one strip of the last frame.
 //
-// It goes in rounds that reach ever farther. Each hashes the specks that are still free into a grid
-// of cubes, and each speck that's still waiting looks at the last two in the cube where it's
-// predicted to be. That takes no branch and a fixed time. It misses a speck that's just over the
-// side of a cube, or in a crowded one, so each round has its cubes somewhere else.
+// It goes in rounds that reach ever farther, as rounds.stet plans them. Each hashes the specks that
+// are still free into a grid of cubes, and each speck that's still waiting looks at the last two in
+// the cube where it's predicted to be. That takes no branch and a fixed time. It misses a speck
+// that's just over the side of a cube, or in a crowded one, so each round has its cubes somewhere
+// else.
 import /src/space
 import /src/survey { Survey }
 import ./keys { Key, Offset }
-import ./winds
-
-// For each round, how many specks would be in reach by chance, and the fraction of a cube by which
-// its grid is moved, in 16ths.
-const chances = [0.0005, 0.005, 0.03, 0.2]
-const grid_shifts = [0, 8, 5, 11]
-
-// A match from a later round than this may well be chance.
-const last_sure_round = 2
-
-// In dense smoke, those rounds wouldn't even reach as far as rounding and noise move a speck. So it
-// has more, which take the nearer speck, up to these squared distances. Each leaves fewer specks
-// free, and so the next can reach farther without being fooled.
-const dense_squares = [0, 1, 2, 3, 5, 6, 9, 12, 14, 20, 27, 27]
-
-// Smoke is dense where the last of the usual rounds would reach less far than this.
-const least_reach = 3
-
-// A cube has no more than this many free specks, on average.
-const specks_per_cube = 0.6
+import ./rounds { Rule, Schedule, Unpaired }
 
 const block_size = 256
 const source_bits = 28
@@ -61,23 +43,11 @@ pub spec fn is_one_to_one(targets: [u32], claims: [Claim], nobody: Int) -> Bool 
 
 pub spec fn Pairs.is_valid(self) -> Bool { is_one_to_one(@targets, @claims, @claims.size) }
 
-pub fn reach_of(round: Int, spread: Survey) -> Int {
-  (spread.side_holding(chances[round]) / 2.0).to_int_clamped(0, winds.max_error)
-}
-
-// How far a speck can be from its prediction, and still suggest that the prediction was good.
-pub fn sure_reach(spread: Survey) -> Int { max(reach_of(last_sure_round, spread), 1) }
-
-// Surveys vary from frame to frame, so smoke that was dense has to thin a good deal.
-pub fn is_dense(spread: Survey, was_dense: Bool) -> Bool {
-  reach_of(chances.size - 1, spread) < least_reach + Int(was_dense)
-}
-
 // Specks that have no partner yet, and their numbers.
 data Waiting { keys: List<Key>, numbers: List<u32> }
 
 // Takes the predicted places of the strip's specks, and the whole of the next frame.
-pub fn Pairs.pair_up(edit self, aims: [Key], frame: [Key], spread: Survey, is_dense: Bool) {
+pub fn Pairs.pair_up(edit self, aims: [Key], frame: [Key], spread: Survey, schedule: Schedule) {
   require aims.size < max_specks, frame.size < max_specks
 
   // No speck of either frame has two partners.
@@ -89,8 +59,7 @@ pub fn Pairs.pair_up(edit self, aims: [Key], frame: [Key], spread: Survey, is_de
 
   claim @is_valid() and @targets.size == aims.size
 
-  margin = if is_dense { least_reach } else { reach_of(chances.size - 1, spread) }
-  (first, end) = range_in_reach(aims, frame, margin)
+  (first, end) = range_in_reach(aims, frame, schedule.margin)
   targets = frame[first..end]
   @first = first
   keys.reuse(edit @targets, aims.size, 0)
@@ -102,8 +71,7 @@ pub fn Pairs.pair_up(edit self, aims: [Key], frame: [Key], spread: Survey, is_de
   var sources = Waiting { keys: [], numbers: numbers_below(aims.size) }
   var free = Waiting { keys: [], numbers: numbers_below(targets.size) }
   var chains = Chains { heads: [], links: List.filled(targets.size, 0) }
-  rounds = if is_dense { dense_squares.size } else { chances.size }
-  for round in 0..rounds {
+  for round, plan in schedule.rounds {
     if sources.numbers.is_empty() or free.numbers.is_empty() { break }
     (source_keys, free_keys) = if round == 0 {
       (aims, targets)
@@ -111,23 +79,17 @@ pub fn Pairs.pair_up(edit self, aims: [Key], frame: [Key], spread: Survey, is_de
       (sources.keys[..], free.keys[..])
     }
 
-    picks = if is_dense {
-      // A strip is so thin that most of its free specks are in its margins, and don't crowd it.
-      roomy = spread.side_holding(specks_per_cube * F64(aims.size) / F64(source_keys.size))
-      side = max(roomy, 3.0 * F64(dense_squares[round]).sqrt())
-      grid = Grid.new(round * 11 % 16, side, free_keys.size)
-      chains.fill(grid, free_keys, free.numbers)
-      chains.pick_nearer(grid, source_keys, targets, F32(dense_squares[round]))
-    } else {
-      crowding = F64(free_keys.size) / F64(targets.size)
-      side = spread.side_holding(specks_per_cube / crowding)
-      grid = Grid.new(grid_shifts[round], side, free_keys.size)
-      chains.fill(grid, free_keys, free.numbers)
-      chains.pick_in_reach(grid, source_keys, targets, keys.diagonal(reach_of(round, spread)))
-    }
+    side = plan.longest_side(
+      spread,
+      Unpaired { count: source_keys.size, out_of: aims.size },
+      Unpaired { count: free_keys.size, out_of: targets.size },
+    )
 
+    grid = Grid.new(plan.grid_shift, side, free_keys.size)
+    chains.fill(grid, free_keys, free.numbers)
+    picks = chains.pick_by(plan.rule, grid, source_keys, targets)
     @grant(round, picks, sources.numbers, aims, targets)
-    if round + 1 == rounds { break }
+    if round + 1 == schedule.rounds.size { break }
 
     nobody = u32(targets.size)
     sources = still_waiting(round, sources.numbers, aims, @targets, nobody)
@@ -208,6 +170,13 @@ simd fn Chains.fill(edit self, grid: Grid, specks: [Key], numbers: [u32]) {
     end = min(first + block_size, specks.size)
     grid.hash(specks[first..end], edit slots)
     for at, number in numbers[first..end] { links[number] = replace(edit heads[slots[at]], number) }
+  }
+}
+
+fn Chains.pick_by(self, rule: Rule, grid: Grid, aims: [Key], targets: [Key]) -> List<u32> {
+  match rule {
+    :in_reach(reach) => @pick_in_reach(grid, aims, targets, reach)
+    :nearer(max_square) => @pick_nearer(grid, aims, targets, F32(max_square))
   }
 }
 

@@ -1,13 +1,14 @@
 import random
 import /src/space { Vector }
 import /src/tunnel { Tunnel }
+import ./rounds { Density }
 import ./surveying
 
 fn keyed(specks: [Vector]) -> List<Key> { keys.keys_of(specks) else panic("a speck has no key") }
 
 fn pair_up(aims: [Key], frame: [Key], spread: Survey) -> Pairs {
   var stale = Pairs { first: 7, targets: [0, 0], claims: [0, 0, 0] }
-  stale.pair_up(aims, frame, spread, is_dense(spread, was_dense: false))
+  stale.pair_up(aims, frame, spread, Schedule(spread, Density.of(spread, last: :roomy)))
   stale
 }
 
@@ -74,13 +75,4 @@ test "in dense smoke, nearly every speck finds one that's about as near as its o
   }
 
   expect near > 2800
-}
-
-test "smoke that was dense has to thin more before it isn't" {
-  verdicts = [10.0, 15.0, 20.0].map(spacing => {
-    spread = surveying.survey_of(keyed(Tunnel { axes: 2, spacing }.record(1, 1)[0].specks))
-    (is_dense(spread, was_dense: false), is_dense(spread, was_dense: true))
-  })
-
-  expect verdicts == [(true, true), (false, true), (false, false)]
 }

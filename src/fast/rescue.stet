@@ -6,7 +6,7 @@ import /src/survey { Survey }
 import ./fitting { Sample }
 import ./history { History }
 import ./keys { Key, Offset }
-import ./pairing
+import ./rounds
 import ./scouting
 import ./winds { Cells, Winds, block_size }
 
@@ -36,7 +36,7 @@ pub simd fn Census.of(lattice: Lattice, sample: Sample, aims: [Key], spread: Sur
   if aims.is_empty() { return Census.empty() }
   (first, end) = winds.cells_around(lattice, sample.keys)
   (low, high) = (keys.key_at(spread.bounds.low), keys.key_at(spread.bounds.high))
-  reach = keys.diagonal(pairing.sure_reach(spread))
+  reach = keys.diagonal(rounds.sure_reach(spread))
   var tallies = List.filled(end - first, Tally(0)), cells = Cells {}, marks = [Tally(0); block_size]
   for start in 0..aims.size by block_size {
     stop = min(start + block_size, aims.size)
@@ -95,7 +95,7 @@ pub simd fn Standing.lost_share(self) -> F64 {
 }
 
 // The two frames that are being matched.
-pub data Scene { past: read History, frame: [Key], spread: Survey, is_dense: Bool = false }
+pub data Scene { past: read History, frame: [Key], spread: Survey }
 
 // Sends scouts to some of the lost nodes, which depend on the pass. Then each node that isn't found
 // is taken to be as far from `expected` as the nearest that are. Returns false if none is found.

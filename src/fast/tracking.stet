@@ -10,6 +10,7 @@ import ./history { History }
 import ./keys { Offset, Strip }
 import ./pairing { Pairs }
 import ./rescue { Census, Scene, Standing }
+import ./rounds { Density, Schedule }
 import ./scouting
 import ./winds { Winds }
 
@@ -32,6 +33,7 @@ pub data Tracker {
   change: List<[F32; 3]> = [],  // How each of its nodes changed in the last frame,
   momentum: F32 = 0.0,          // and the share of that which is likely to be repeated.
   is_gusty: Bool = true,        // Whether the last guess was far off.
+  density: Density = :roomy,
   lost_share: F64 = 0.0,
   frames: Int = 0,
 }
@@ -74,6 +76,8 @@ pub fn Tracker.track(
       and every lead in leads { lead.pairs.is_valid() }
   }
 
+  @density = Density.of(scene.spread, last: @density)
+  schedule = Schedule(scene.spread, @density)
   leads.truncate(scene.past.strips.size)
   leads.grow_to(scene.past.strips.size, Lead {})
   known = scene.past.field.resampled(lattice)
@@ -90,7 +94,7 @@ pub fn Tracker.track(
 
   bearable = if @frames % frames_between_searches == 0 { 0.0 } else { @lost_share }
   Outcome { typical_miss, lost_share, matched } =
-    try follow(scene, edit leads, edit fitted, expected, bearable + tolerance)
+    try follow(scene, schedule, edit leads, edit fitted, expected, bearable + tolerance)
   if lost_share > most_lost { return none }
 
   update = learning.update_between(known, fitted, F64(typical_miss))
@@ -98,7 +102,7 @@ pub fn Tracker.track(
   wind = try Winds.of(field)
   @remember(known, expected, field, first_reach(scene))
   (@lost_share, @frames) = (lost_share, @frames + 1)
-  sample = thinned(leads, matched / sample_step(scene))
+  sample = thinned(leads, matched / sample_step(scene, schedule))
   Tracking {
     update,
     carry: sample.best_carry(wind, scene.past.carry),
@@ -112,6 +116,7 @@ pub fn Tracker.track(
 // Matches and fits until the field stays put. In a steady flow, that takes one pass.
 fn follow(
   scene: Scene,
+  schedule: Schedule,
   edit leads: [Lead],
   edit field: Field,
   expected: Field,
@@ -130,7 +135,7 @@ fn follow(
     parallel.each_index(leads.size, strip => {
       invariant every done in 0..strip { leads[done].pairs.is_valid() }
 
-      reports[strip] = leads[strip].follow(scene, scene.past.strips[strip], wind, leeway)
+      reports[strip] = leads[strip].follow(scene, schedule, scene.past.strips[strip], wind, leeway)
     })
 
     var pulls = List.filled_by(reports.size, strip => replace(edit reports[strip].pulls, Pulls {}))
@@ -149,7 +154,8 @@ fn follow(
 
     standing = Standing.of(field.lattice, reports.map(report => report.census), scene.spread)
     (typical_miss, lost_share) = (typical_of(pulls), standing.lost_share())
-    matched = min(reports.sum(report => report.matched) * sample_step(scene), scene.past.size())
+    matched =
+      min(reports.sum(report => report.matched) * sample_step(scene, schedule), scene.past.size())
     outcome = Outcome { typical_miss, lost_share, matched }
     pass += 1
     if pass == max_passes { return outcome }
@@ -169,7 +175,7 @@ fn follow(
 }
 
 // How far the first round of pairing reaches, in the field's units.
-fn first_reach(scene: Scene) -> F32 { F32(pairing.reach_of(0, scene.spread) + 1) * unit }
+fn first_reach(scene: Scene) -> F32 { F32(rounds.reach_of(0, scene.spread) + 1) * unit }
 
 fn typical_of(strips: [Pulls]) -> F32 {
   max(strips.map(pulls => pulls.typical).sorted_by(typical => typical)[strips.size / 2], unit / 4.0)
@@ -209,8 +215,8 @@ fn gust(scene: Scene, wind: Winds) -> Offset? {
 
 // The field is fitted to one speck in this many. Dense smoke has so many wrong matches that it
 // needs them all.
-fn sample_step(scene: Scene) -> Int {
-  if scene.frame.size < 16_384 or scene.is_dense { 1 } else { 4 }
+fn sample_step(scene: Scene, schedule: Schedule) -> Int {
+  if scene.frame.size < 16_384 or schedule.density is :dense { 1 } else { 4 }
 }
 
 // Specks that are in order along x are scattered along the other axes, so a sample can take them a
@@ -229,13 +235,20 @@ inline fn take_sample<T: Plain>(items: [T], step: Int, edit sample: List<T>) {
   }
 }
 
-simd fn Lead.follow(edit self, scene: Scene, strip: Strip, wind: Winds, leeway: F32) -> Report {
+simd fn Lead.follow(
+  edit self,
+  scene: Scene,
+  schedule: Schedule,
+  strip: Strip,
+  wind: Winds,
+  leeway: F32,
+) -> Report {
   claim @pairs.is_valid()
 
   wind.aim(scene.past.carry, strip.keys, strip.slips, edit @aimed)
-  @pairs.pair_up(@aimed.keys, scene.frame, scene.spread, scene.is_dense)
+  @pairs.pair_up(@aimed.keys, scene.frame, scene.spread, schedule)
 
-  step = sample_step(scene)
+  step = sample_step(scene, schedule)
   var aimed = Strip {}, found = List<u32>()
   take_sample(strip.keys, step, edit @sample.keys)
   take_sample(strip.slips, step, edit @sample.slips)
