@@ -4,7 +4,17 @@ import /src/space
 import /src/survey { Survey }
 import ./keys { Key, Offset }
 
+// Beyond flukes, an offset needs this many hits, and three eighths of the rest of the patch. That's
+// under a half, since many specks may have departed or be too far off, but far more than a wrong
+// offset gets.
 const fewest_hits = 8
+const least_eighths = 3
+
+// A patch has this many specks, and up to this many more as flukes get likelier. Where half of all
+// places are flukes, those keep the hits that are needed four standard deviations above what a
+// wrong offset gets. Without them, it would be two.
+const smallest_patch = 32
+const most_added = 200
 
 // The speck that's asked first may have departed, so this many are asked.
 const anchors = 5
@@ -20,9 +30,8 @@ const max_votes = 512
 pub const near = 0.5
 pub const far = 3.0
 
-// The more flukes there are, the more specks it takes to tell an offset from them.
 pub fn patch_size(spread: Survey) -> Size {
-  32 + (200.0 * spread.fluke_chance()).to_int_clamped(0, 200)
+  smallest_patch + (F64(most_added) * spread.fluke_chance()).to_int_clamped(0, most_added)
 }
 
 pub fn find_offset(aims: [Key], frame: [Key], spread: Survey, spacings: F64) -> Offset? {
@@ -40,7 +49,8 @@ pub fn find_offset(aims: [Key], frame: [Key], spread: Survey, spacings: F64) -> 
     if 2 * best.size > aims.size + flukes { break }
   }
 
-  if best.size - flukes < max(fewest_hits, 3 * (aims.size - flukes) / 8) { return none }
+  needed = flukes + max(fewest_hits, least_eighths * (aims.size - flukes) / 8)
+  if best.size < needed { return none }
   [x, y, z] =
     space.per_axis(axis => best.map(hit => keys.component(hit, axis)).sorted()[best.size / 2])
   keys.offset(x, y, z)
