@@ -49,56 +49,92 @@ pub fn KeyPacker.pack(edit self, frame: KeyFrame, least_share: F64) -> Attempt? 
 
   claim if result?.earlier is some(earlier) { earlier.memory() == (old @past).memory() }
 
-  previous_size = @past.size()
-  if max(previous_size, frame.keys.size) >= pairing.max_specks { return none }
+  if max(@past.size(), frame.keys.size) >= pairing.max_specks { return none }
   spread = surveying.survey_of(frame.keys)
-  untracked = tariff_for([], 0, 0, frame, spread)
-  untracked_layout = Layout.of(untracked.arrival) catch _ { return none }
-
-  has_duplicates = spread.places < frame.keys.size
-  var best: Draft? = none, motion: Motion? = none
-  if previous_size > 0 and not frame.keys.is_empty() and @past.axes == frame.axes {
-    lattice = learning.choose_lattice(@past_spread, @past.field.lattice.spacing_bits)
-    scene = Scene { past: @past, frame: frame.keys, spread }
-    found = try @tracker.track(scene, lattice, edit @leads)
-    tariff = choose_tariff(found, previous_size, frame, spread)
-    layout = Layout.of(tariff.arrival) catch _ { return none }
-    motion = Motion.of(@past, edit @leads, found, frame, has_duplicates, tariff)
-    if F64(motion?.matched() else 0) < least_share * F64(min(previous_size, frame.keys.size)) {
-      return none
-    }
-
-    best = Draft.of(frame, motion, tariff, layout)
+  untracked_codes = try Codes.of(tariff_for([], 0, 0, frame, spread))
+  var tracked: Candidate? = none
+  if @past.size() > 0 and not frame.keys.is_empty() and @past.axes == frame.axes {
+    tracked = try @tracked(frame, spread, least_share)
   }
 
-  is_doubtful = best is some(tracked) and crowding.has_costly_crowds(tracked, frame.keys, spread)
+  is_doubtful =
+    tracked is some(found) and crowding.has_costly_crowds(found.draft, frame.keys, spread)
   earlier: Unpacker? = if is_doubtful { @past.widened() } else { none }
+  packed = @accept(smaller(tracked, frame, untracked_codes), frame, spread)
+  if is_doubtful { @leads = [] }  // The general code will need the room.
+  Attempt { packed, earlier }
+}
 
-  // Between unrelated frames, chance matches can each pay, and still do worse than having none.
-  if 8 * (best?.bytes.size else Int.max_value() / 8)
-      >= frame.keys.size * untracked.arrival.price() {
-    draft = Draft.of(frame, none, untracked, untracked_layout)
-    if draft.bytes.size <= (best?.bytes.size else Int.max_value()) {
-      (best, motion) = (draft, none)
-    }
-  }
+// Follows the flow, and packs the frame with the matches that pay. Returns none as `pack` does.
+fn KeyPacker.tracked(edit self, frame: KeyFrame, spread: Survey, least_share: F64) -> Candidate? {
+  claim @past == old @past and if result is some(found) { found.is_aimed(@leads, @past) }
 
-  var draft = (take best) else panic("there's always a draft")
-  matched = motion?.matched() else 0
-  checking.unpack(draft, motion, edit @leads, frame, has_duplicates, edit @past) catch _ {
+  lattice = learning.choose_lattice(@past_spread, @past.field.lattice.spacing_bits)
+  found = try @tracker.track(Scene { past: @past, frame: frame.keys, spread }, lattice, edit @leads)
+  codes = try Codes.of(choose_tariff(found, @past.size(), frame, spread))
+  motion = Motion.of(@past, edit @leads, found, frame, has_duplicates(frame, spread), codes.tariff)
+  if F64(motion.matched()) < least_share * F64(min(@past.size(), frame.keys.size)) { return none }
+  Candidate(frame, motion, codes)
+}
+
+// Between unrelated frames, chance matches can each pay, and still do worse than having none.
+fn smaller(take tracked: Candidate?, frame: KeyFrame, untracked_codes: Codes) -> Candidate {
+  claim result.motion is none or result == tracked
+
+  rival = (take tracked) else return Candidate(frame, none, untracked_codes)
+  fewest_bits_untracked = frame.keys.size * untracked_codes.tariff.arrival.price()
+  if 8 * rival.draft.bytes.size < fewest_bits_untracked { return rival }
+  untracked = Candidate(frame, none, untracked_codes)
+  if rival.draft.bytes.size < untracked.draft.bytes.size { rival } else { untracked }
+}
+
+// Checks the bytes by unpacking them, which makes the frame the past.
+fn KeyPacker.accept(edit self, take chosen: Candidate, frame: KeyFrame, spread: Survey) -> Packed {
+  proved require chosen.is_aimed(@leads, @past)
+  claim (old @past).memory().has_packed(frame.widened(), result.bytes, @past.memory())
+
+  Candidate { draft, motion } = take chosen
+  (previous_size, matched) = (@past.size(), motion?.matched() else 0)
+  checking.unpack(
+    draft,
+    motion,
+    edit @leads,
+    frame,
+    has_duplicates(frame, spread),
+    edit @past,
+  ) catch _ {
     panic("a packed frame doesn't unpack to the same positions")
   }
 
-  if is_doubtful { @leads = [] }  // The general code will need the room.
   @past_spread = spread
-  packed = Packed {
+  Packed {
     bytes: take draft.bytes,
     matched,
     departed: previous_size - matched,
     arrived: frame.keys.size - matched,
   }
+}
 
-  Attempt { packed, earlier }
+fn has_duplicates(frame: KeyFrame, spread: Survey) -> Bool { spread.places < frame.keys.size }
+
+// One way to pack a frame, with matches or without.
+data Candidate { draft: Draft, motion: Motion? }
+
+fn Candidate.new(frame: KeyFrame, take motion: Motion?, codes: Codes) -> Candidate {
+  claim result.motion == motion
+
+  Candidate { draft: Draft.of(frame, motion, codes.tariff, codes.layout), motion }
+}
+
+spec fn Candidate.is_aimed(self, leads: [Lead], past: History) -> Bool {
+  if @motion is some(motion) { motion.is_aimed(leads, past) }
+}
+
+data Codes { tariff: Tariff, layout: Layout }
+
+// Returns none if the tariff's arrivals can't be written from keys.
+fn Codes.of(tariff: Tariff) -> Codes? {
+  Codes { tariff, layout: Layout.of(tariff.arrival) catch _ { return none } }
 }
 
 // Prices depend on how many matches are kept, and that depends on the prices. Two rounds are enough
