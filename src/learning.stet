@@ -55,7 +55,7 @@ pub fn track(past: Unpacker, lattice: Lattice, specks: [Vector], spread: Survey)
   grid = Grid(specks, spread)
   known = past.field.resampled(lattice)
   var model = Model { field: known, carry: past.carry }
-  offsets = search.find_offsets(lattice, past.frame.specks, spread, grid, source => {
+  offsets = search.find_offsets(lattice, past.frame.specks, specks, spread, grid, source => {
     past.predict(source, known.at(past.frame.specks[source]), past.carry)
   })
 

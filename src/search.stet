@@ -49,6 +49,7 @@ type Search {
 pub fn find_offsets(
   lattice: Lattice,
   sources: [Vector],
+  targets: [Vector],
   next: Survey,
   grid: Grid,
   predict: pure fn(Size) -> Vector,
@@ -68,7 +69,8 @@ pub fn find_offsets(
 
   // Some nodes are always lost, such as those at the outlet, and aren't worth a wide search.
   if 4 * search.lost_nodes().size > search.patch_count() {
-    cloud_shift = space.minus(next.center, space.center_of(List.filled_by(sources.size, predict)))
+    cloud_shift =
+      space.minus(space.center_of(targets), space.center_of(List.filled_by(sources.size, predict)))
     search.search_far(
       max(sources.size / specks_per_far_search, fewest_far_searches),
       cloud_shift,

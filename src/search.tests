@@ -14,7 +14,7 @@ fn cloud(seed: Int, axes: Int) -> List<Vector> {
 fn offsets_between(before: [Vector], after: [Vector]) -> List<Vector> {
   lattice = learning.choose_lattice(Survey.of(before), 0)
   next = Survey.of(after)
-  find_offsets(lattice, before, next, Grid(after, next), source => before[source])
+  find_offsets(lattice, before, after, next, Grid(after, next), source => before[source])
 }
 
 test "a cloud that has moved is found, at every node" {

@@ -10,7 +10,6 @@ pub const bulk_samples = 1024
 pub data Survey {
   bounds: Bounds,
   bulk: Bounds,  // A box around all but the outermost specks.
-  center: Vector,
   places: Size,  // How many different positions there are.
   radius: u64,   // Half the side of the cube around a typical speck that holds its 8 nearest.
 }
@@ -26,7 +25,6 @@ pub fn Survey.of(specks: [Vector]) -> Survey {
   Survey {
     bounds: Bounds.around(places),
     bulk: bulk_of(places),
-    center: space.center_of(specks),
     places: places.size,
     radius: if radii.is_empty() { 0 } else { radii[radii.size / 2] },
   }

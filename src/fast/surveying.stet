@@ -41,7 +41,6 @@ pub fn survey_of(specks: [Key]) -> Survey {
   Survey {
     bounds: Bounds.around(shares.flat_map(share => [share.bounds.low, share.bounds.high])),
     bulk: Bounds { low: corners[0], high: corners[1] },
-    center: space.center_of(corners),
     places: specks.size - repeats,
     radius: u64(radii[radii.size / 2]),
   }

@@ -5,15 +5,13 @@ import /src/tunnel { Tunnel }
 test "a sheet measures as the general survey has it, even with a stray and a heap" {
   sheet: List<Vector> = List.filled_by(900, i => [i / 30 * 10, i % 30 * 10, 0])
   specks = each(sheet, List.filled(2000, [-5000, 0, 0]) + sheet + [[999_999, -999_999, 7]])
-  found = survey_of(try keys.keys_of(specks))
-  expect found == Survey { ..Survey.of(specks), center: found.center }
+  expect survey_of(try keys.keys_of(specks)) == Survey.of(specks)
 }
 
 test "tiny frames do too" (small: List<(i16, i8, Bool)>) {
   specks: List<Vector> =
     small.first_items(31).map(((x, y, z)) => [Int(x) * 30, Int(y), Int(z)]).sorted()
-  found = survey_of(try keys.keys_of(specks))
-  expect found == Survey { ..Survey.of(specks), center: found.center }
+  expect survey_of(try keys.keys_of(specks)) == Survey.of(specks)
 }
 
 test "smoke that's shared out measures about the same" {
