@@ -105,7 +105,8 @@ pub fn Parser.new(axes: Axes? = none) -> Parser {
   Parser { axes }
 }
 
-// Once that's known it never changes, so a line with another number can't be among the rows.
+// The claims say that this never changes once it's known. That a line with another number of
+// coordinates is refused is only tested.
 pub spec fn Parser.known_axes(self) -> Axes? { @axes }
 
 // All the lines that it has taken.
@@ -171,8 +172,7 @@ pub fn Parser.finish<E>(edit self, rest: [u8], visit: fn(AnyFrame) fails E) {
       == if (all.last() else rows.blank()) == rows.blank() { all } else { all + [rows.blank()] }
   }
 
-  has_line = not rest.is_empty() and (@line_number > 0 or rest != byte_order_mark)
-  if has_line { @add_line(rest, visit) }
+  if not @without_mark(rest).is_empty() { @add_line(rest, visit) }
   if not @held.is_empty() { @end_frame(visit) }
 }
 
@@ -212,13 +212,20 @@ fn Parser.add_line<E>(edit self, text: [u8], visit: fn(AnyFrame) fails E) {
     @rows() == (old self).rows() + [rows.row_in((old self).unmarked(text))]
   }
 
+  line = @without_mark(text)
   @line_number += 1
-  line = if @line_number == 1 { text.strip_prefix(byte_order_mark) else text } else { text }
   found = read_line(line) catch problem { fail @bad_line(problem) }
   :speck(axes, speck) = found else return @end_frame(visit)
   if @axes is some(first) and first != axes { fail @bad_line(:mixed_axes) }
   @axes = axes
   @held.add(speck)
+}
+
+// Takes the next line. Only the first can begin with a byte order mark.
+fn Parser.without_mark(self, line: [u8]) -> [u8] {
+  from line
+
+  if @line_number == 0 { line.strip_prefix(byte_order_mark) else line } else { line }
 }
 
 fn Parser.end_frame<E>(edit self, visit: fn(AnyFrame) fails E) {
