@@ -1,5 +1,6 @@
 import ./codes { Reader }
 import ./delta { Delta, Tariff }
+import ./fast/keys { keyed_frame }
 import ./flow { Update }
 import ./lists { ArrivalCode, DepartureCode, VectorCode }
 import ./space { Axes, Frame, Vector }
@@ -12,7 +13,7 @@ data Result { packed: Packed, is_keyed: Bool }
 fn record_all(frames: [Frame]) -> List<Result> {
   var recorder = Recorder(), general = Unpacker()
   frames.map(frame => {
-    packed = recorder.pack(KeyFrame.of(frame).map(keyed => AnyFrame.keyed(keyed)) else :wide(frame))
+    packed = recorder.pack(keyed_frame(frame).map(keyed => AnyFrame.keyed(keyed)) else :wide(frame))
     expect packed.matched + packed.departed == general.frame.specks.size
     expect packed.matched + packed.arrived == frame.specks.size
     expect_matches_to_pay(packed, general.frame.specks.size)
@@ -129,7 +130,7 @@ test "even smoke isn't packed twice, however much of it is replaced" {
   tunnel = Tunnel { axes: each(2, 3), wind: 100.0, turnover: each(0.02, 0.2) }
   var packer = KeyPacker.resume(History())
   for frame in tunnel.record(4, seed: 1) {
-    attempt = try packer.pack(try KeyFrame.of(frame), good_share)
+    attempt = try packer.pack(try keyed_frame(frame), good_share)
     expect attempt.earlier is none
   }
 }
@@ -149,7 +150,7 @@ test "even smoke isn't packed twice, however its sheet is tilted" (
       space.per_axis(axis => tilted[(axis + knobs[1]) % 3])
     })
 
-    keyed = try KeyFrame.of(Frame { axes: 3, specks: specks.sorted() })
+    keyed = try keyed_frame(Frame { axes: 3, specks: specks.sorted() })
     expect (try packer.pack(keyed, good_share)).earlier is none
   }
 }

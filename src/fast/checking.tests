@@ -19,7 +19,7 @@ data Trial {
 // Each frame ends with two specks in one place.
 fn trial() -> Trial? {
   frames = Tunnel { axes: 3, specks: 100, turnover: 0.1 }.record(2, seed: 1).filter_map(frame => {
-    KeyFrame.of(space.Frame { axes: 3, specks: frame.specks + [[500, 9, 9], [500, 9, 9]] })
+    keys.keyed_frame(space.Frame { axes: 3, specks: frame.specks + [[500, 9, 9], [500, 9, 9]] })
   })
 
   (before, frame) = (frames[0].keys, frames[1])

@@ -170,12 +170,6 @@ pub fn KeyFrame.new(axes: Axes, take keys: List<Key>) -> KeyFrame {
   KeyFrame { axes, keys }
 }
 
-// Returns none if a speck has no key, or they're out of order.
-pub fn KeyFrame.of(frame: Frame) -> KeyFrame? {
-  keys = try keys_of(frame.specks)
-  if keys.is_sorted() { KeyFrame(frame.axes, keys) } else { none }
-}
-
 pub fn KeyFrame.into_keys(take self) -> List<Key> { take @keys }
 
 pub fn KeyFrame.widened(self) -> Frame { Frame { axes: @axes, specks: @keys.map(position) } }

@@ -3,6 +3,12 @@ type Reach = Int where 0 <= it < 1 << 19
 
 fn key(x: Int, y: Int, z: Int) -> Key { key_of([x, y, z]) else panic("out of range") }
 
+// For the tests of other modules. Returns none if a speck has no key, or they're out of order.
+pub fn keyed_frame(frame: Frame) -> KeyFrame? {
+  found = try keys_of(frame.specks)
+  if found.is_sorted() { KeyFrame(frame.axes, found) } else { none }
+}
+
 test "keys read back, and sort in the standard order" (a: [Coordinate; 3], b: [Coordinate; 3]) {
   (first, second) = (key(a[0], a[1], a[2]), key(b[0], b[1], b[2]))
   expect position(first) == [a[0], a[1], a[2]]
