@@ -1,16 +1,8 @@
-// Why a cell is inside its lattice, and what is blended from it.
+// What is blended from a cell of the lattice.
 part of flow
 
 pub spec fn Lattice.has(self, indexes: Vector) -> Bool {
   0 <= indexes[0] < @counts[0] and 0 <= indexes[1] < @counts[1] and 0 <= indexes[2] < @counts[2]
-}
-
-pub proof fn node_is_inside(lattice: Lattice, indexes: Vector) {
-  require lattice.has(indexes)
-  claim 0 <= indexes[0] * lattice.counts[1] + indexes[1] < lattice.counts[0] * lattice.counts[1]
-  claim 0
-    <= (indexes[0] * lattice.counts[1] + indexes[1]) * lattice.counts[2] + indexes[2]
-    < lattice.size()
 }
 
 pub spec fn Field.speed(self, node: Int, axis: Int) -> Speed {

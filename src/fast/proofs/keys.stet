@@ -1,4 +1,4 @@
-// Why positions_where lists just the positions that pass, and why offsets add as vectors do.
+// Why positions_where lists just the positions that pass, and why keys stand for positions.
 part of keys
 
 spec fn is_marked(marks: [u64], at: Int) -> Bool {
@@ -36,33 +36,10 @@ proof fn next_mark(found: [u32], marks: [u64], block: Int, left: u64) {
   }
 }
 
-pub proof fn offset_is_sum(x: Int, y: Int, z: Int) {
-  require -(1 << 40) <= x <= 1 << 40, -(1 << 40) <= y <= 1 << 40, -(1 << 40) <= z <= 1 << 40
-  claim offset(x, y, z) == ((x << (2 * field_bits)) + (y << field_bits) + z).floor_mod(1 << 64)
-}
-
 pub proof fn offset_reads_back(vector: Vector) {
   require is_within(vector, bias - 1)
   claim displacement(offset_of(vector)) == vector and position(key_at(vector)) == vector
   claim key_at(vector) < 1 << 63
-}
-
-pub proof fn fields_read_back(x: Int, y: Int, z: Int) {
-  require 0 <= x <= max_field, 0 <= y <= max_field, 0 <= z <= max_field
-
-  spec key = offset(x, y, z)
-  claim key < 1 << 63 and field(key, 0) == x and field(key, 1) == y and field(key, 2) == z
-}
-
-pub proof fn key_is_sum(key: Key) {
-  require key < 1 << 63
-  claim key == (field(key, 0) << (2 * field_bits)) + (field(key, 1) << field_bits) + field(key, 2)
-}
-
-pub proof fn offsets_add(a: Vector, b: Vector) {
-  require is_within(a, 1 << 39), is_within(b, 1 << 39)
-  claim offset_of(a) +% offset_of(b) == offset(a[0] + b[0], a[1] + b[1], a[2] + b[2])
-  claim offset_of(a) -% offset_of(b) == offset(a[0] - b[0], a[1] - b[1], a[2] - b[2])
 }
 
 pub proof fn keys_sort_as_positions(a: Key, b: Key) {

@@ -353,16 +353,6 @@ proof fn batch_is_added(earlier: Sheet, sheet: Sheet, text: [u8], start: Int, at
   rows.lines_join(text[start..], at - start, stop - start)
 }
 
-pub proof fn frame_is_ended(sheet: Sheet, done: Int) {
-  require sheet.is_fit(), 0 <= done < sheet.ends.size
-
-  spec (start, end, axes) = (sheet.ends.get(done - 1) else 0, sheet.ends[done], sheet.axes else 2)
-  claim rows_between(sheet.keys[..end], sheet.ends[..done + 1], axes)
-    == rows_between(sheet.keys[..start], sheet.ends[..done], axes)
-      + rows_of(sheet.keys[start..end], axes)
-      + [rows.blank()]
-}
-
 pub proof fn rest_is_added(sheet: Sheet) {
   require sheet.is_fit()
 
