@@ -4,34 +4,21 @@ import server/scenarios {
   read_file_bytes, run_command, start_command, write_file,
 }
 import sim
+import ./end_to_end/helpers {
+  add, block_end, bytes_in, expect_salvage, failure, five_frames, sections_of_two, five_sorted,
+  frame_of_each_byte, lost_frames, old_hurt, old_three, pack_text, past_the_end, recorded,
+  refusal_of, run_on, salvaged, section_start, sections_of, signature_size, sorted, unpacked,
+}
 import ./marker
 
-const recorded = "3 4\n1 2\n3 4\n\n\n-5 6\n"
-const sorted = "1 2\n3 4\n3 4\n\n\n-5 6\n\n"
-
-fn with_tool(scene: fn()) {
+// Calls `scene` on a machine that has `recorded` in the file "in".
+pub fn with_tool(scene: fn()) {
   scenarios.run(main, autostart: false, files: [("in", recorded)], scene)
-}
-
-fn failure(exit_code: Int, message: Str) -> CommandResult {
-  CommandResult { exit_code, stderr: "driftpack: {message}\n" }
-}
-
-fn packed_sample() -> List<u8> {
-  expect run_command("pack in -o packed") == CommandResult {}
-  read_file_bytes("packed") else panic("nothing was packed")
-}
-
-fn unpack_bytes(bytes: [u8]) -> CommandResult {
-  write_file("changed", bytes)
-  result = run_command("unpack changed -o out")
-  expect read_file("out") is none
-  result
 }
 
 test "a recording comes back in the standard order" with scenarios {
   with_tool(() => {
-    _ = packed_sample()
+    _ = pack_text(recorded)
     expect run_command("unpack packed") == CommandResult { stdout: sorted }
     expect run_command("unpack packed --out out") == CommandResult {}
     expect read_file("out") == sorted
@@ -115,34 +102,32 @@ test "mistakes on the command line exit with 2" with scenarios {
 
 test "a packed file that's cut off anywhere, or runs on, is refused" with scenarios {
   with_tool(() => {
-    packed = packed_sample()
+    packed = pack_text(recorded)
     for size in 0..packed.size {
-      reason = if size < 12 { Damage.not_packed } else { Damage.cut_off }
-      expect unpack_bytes(packed[..size]) == failure(1, reason.message)
+      reason = if size < signature_size { Damage.not_packed } else { Damage.cut_off }
+      expect refusal_of(packed[..size]) == failure(1, reason.message)
     }
 
-    expect unpack_bytes(packed + [0]) == failure(1, Damage.trailing_bytes.message)
+    expect refusal_of(packed + [0]) == failure(1, Damage.trailing_bytes.message)
   })
 }
 
 test "a packed file with any byte changed is refused" with scenarios {
   with_tool(() => {
-    packed = packed_sample()
+    packed = pack_text(recorded)
     for at in 0..packed.size {
       var changed = copy packed
       changed[at] ^= u8(1) << (at % 8)
-      expect unpack_bytes(changed).exit_code == 1
+      expect refusal_of(changed).exit_code == 1
     }
   })
 }
 
-fn block_end(packed: [u8], start: Int) -> Int { start + 1 + Int(packed[start]) + 4 }
-
 test "a packed file that has lost a whole frame is refused" with scenarios {
   with_tool(() => {
-    packed = packed_sample()
-    first_frame = block_end(packed, 12)
-    expect unpack_bytes(packed[..first_frame] + packed[block_end(packed, first_frame)..])
+    packed = pack_text(recorded)
+    first_frame = block_end(packed, signature_size)
+    expect refusal_of(packed[..first_frame] + packed[block_end(packed, first_frame)..])
       == failure(1, Damage.bad_checksum.message)
   })
 }
@@ -154,19 +139,18 @@ test "a frame that's large enough to be read twice comes back, unless it's damag
       .join("")
     + "\n"
   with_tool(() => {
-    write_file("in", text)
-    var packed = packed_sample()
+    var packed = pack_text(text)
     expect packed.size > 300_000
     expect run_command("unpack packed") == CommandResult { stdout: text }
-    expect unpack_bytes(packed[..290_000]) == failure(1, Damage.cut_off.message)
+    expect refusal_of(packed[..290_000]) == failure(1, Damage.cut_off.message)
     packed[290_000] ^= 1
-    expect unpack_bytes(packed) == failure(1, Damage.bad_checksum.message)
+    expect refusal_of(packed) == failure(1, Damage.bad_checksum.message)
   })
 }
 
 test "the frames before any damage are printed" with scenarios {
   with_tool(() => {
-    packed = packed_sample()
+    packed = pack_text(recorded)
     frames_end = packed.find_bytes(marker.bytes) else panic("the file has no end")
     write_file("changed", packed[..frames_end - 1])
     expect run_command("unpack changed")
@@ -183,7 +167,7 @@ test "whatever fails, the output is the old file or the new one" with scenarios 
 
 test "so it is when unpacking" with scenarios {
   with_tool(() => {
-    _ = packed_sample()
+    _ = pack_text(recorded)
     write_file("out", "old")
     check_all_or_nothing("unpack packed -o out")
   })
@@ -213,32 +197,18 @@ test "a file that the first version packed still unpacks" with scenarios {
   })
 }
 
-const five_frames = "3 4\n1 2\n3 4\n\n10 5\n9 5\n\n\n-2 7\n-10 7\n\n6 1\n6 -1\n"
-
-const five_sorted: List<Text> = [
-  "1 2\n3 4\n3 4\n\n", "9 5\n10 5\n\n", "\n", "-10 7\n-2 7\n\n", "6 -1\n6 1\n\n",
-]
-
-// Packs a recording, and returns each section's bytes. The last has no frames, and ends the file.
-fn packed_sections(recording: Str, options: Str = "--section 2") -> List<List<u8>> {
-  expect run_command("pack {options} -o packed", input: recording) == CommandResult {}
-  packed = read_file_bytes("packed") else panic("nothing was packed")
-  parts = packed.split_bytes(marker.bytes).map(part => copy part)
-  List.filled_by(parts.size, at => if at == 0 { parts[0] } else { marker.bytes + parts[at] })
-}
-
 test "a recording comes back in sections of any size" with scenarios {
   (size, count) = each(("1", 5), ("2", 3), ("05", 1), ("6", 1), ("99999999999999999999", 1))
   with_tool(() => {
-    expect packed_sections(five_frames, "--section {size}").size == count + 1
+    expect sections_of(pack_text(five_frames, "--section {size}")).size == count + 1
     expect run_command("unpack packed") == CommandResult { stdout: five_sorted.join("") }
   })
 }
 
 test "a section has 250 frames unless it's told otherwise" with scenarios {
   with_tool(() => {
-    expect packed_sections("\n".repeat(250), "").size == 1 + 1
-    expect packed_sections("\n".repeat(251), "").size == 2 + 1
+    expect sections_of(pack_text("\n".repeat(250))).size == 1 + 1
+    expect sections_of(pack_text("\n".repeat(251))).size == 2 + 1
   })
 }
 
@@ -254,50 +224,27 @@ test "a section size has to be a whole number from 1 up" with scenarios {
 
 test "sections that are lost, repeated, moved or another recording's are refused" with scenarios {
   with_tool(() => {
-    others = packed_sections(five_frames.replace("3 4", "3 5").replace("7", "8").replace("6", "7"))
-    sections = packed_sections(five_frames)
+    others = sections_of_two(five_frames.replace("3 4", "3 5").replace("7", "8").replace("6", "7"))
+    sections = sections_of_two()
     for at in 0..sections.size {
       rest = sections[..at] + sections[at + 1..]
-      expect unpack_bytes(rest.flatten()).exit_code == 1
-      expect unpack_bytes((rest[..at] + [others[at]] + rest[at..]).flatten()).exit_code == 1
+      expect refusal_of(rest.flatten()).exit_code == 1
+      expect refusal_of((rest[..at] + [others[at]] + rest[at..]).flatten()).exit_code == 1
       for to in 0..=sections.size {
         repeated = sections[..to] + [sections[at]] + sections[to..]
-        expect unpack_bytes(repeated.flatten()).exit_code == 1
+        expect refusal_of(repeated.flatten()).exit_code == 1
         if to != at and to <= rest.size {
-          expect unpack_bytes((rest[..to] + [sections[at]] + rest[to..]).flatten()).exit_code == 1
+          expect refusal_of((rest[..to] + [sections[at]] + rest[to..]).flatten()).exit_code == 1
         }
       }
     }
   })
 }
 
-// The owner's file from before sections, and the same with a bit flipped in its third frame.
-const old_three: List<u8> = concat([
-  "driftpack 1\n",
-  "\n\u{18}\0C\u{2}@\u{14}\}\u{3}a\u{2}Z|ij",
-  "\u{6}\u{8}\0\n\u{3}0\u{7f}R\u{15}\u{14}[",
-  "\u{6}\u{8}\0\u{1e}\u{3}\u{10}\u{7f}wZ*D",
-  "\0H!'\u{1c}",
-])
-
-const old_hurt: List<u8> = old_three.replace([0x1e], [0x1f])
-
-// Runs a command on these bytes, which has to do the same from a file as from a pipe.
-fn run_on(bytes: [u8], arguments: Str) -> CommandResult {
-  write_file("given", bytes)
-  result = run_command("{arguments} given")
-  expect run_command(arguments, input: bytes) == result
-  result
-}
-
-fn past_the_end(frames: Int, stdout: Str) -> CommandResult {
-  CommandResult { ..failure(2, "the recording only has {frames} frames"), stdout }
-}
-
 test "a range has just its frames, or those of them that exist" with scenarios {
   size = each(1, 2, 5, 250)
   with_tool(() => {
-    packed = packed_sections(five_frames, "--section {size}").flatten()
+    packed = pack_text(five_frames, "--section {size}")
     for first in 1..=7 {
       for last in first..=7 {
         stdout = five_sorted[min(first - 1, 5)..min(last, 5)].join("")
@@ -312,13 +259,13 @@ test "a range has just its frames, or those of them that exist" with scenarios {
 
     expect run_on(packed, "unpack --frames 5-99999999999999999999")
       == past_the_end(5, five_sorted[4])
-    expect run_on(packed_sections("").flatten(), "unpack --frames 1-") == past_the_end(0, "")
+    expect run_on(pack_text(""), "unpack --frames 1-") == past_the_end(0, "")
   })
 }
 
 test "a range that's past the end leaves the output file as it was" with scenarios {
   with_tool(() => {
-    _ = packed_sections(five_frames)
+    _ = sections_of_two()
     expect run_command("unpack packed --frames 5 -o out") == CommandResult {}
     expect run_command("unpack packed --frames 4-6 -o out") == past_the_end(5, "")
     expect read_file("out") == five_sorted[4]
@@ -327,7 +274,7 @@ test "a range that's past the end leaves the output file as it was" with scenari
 
 test "a range has to be of whole numbers from 1 up, in order" with scenarios {
   with_tool(() => {
-    _ = packed_sample()
+    _ = pack_text(recorded)
     for range in ["0", "0-1", "1-0", "3-2", "-2", "-", "1-2-3", "1--", "1.5", "a", "1-b", "''"] {
       result = run_command("unpack packed --frames={range}")
       expect result.exit_code == 2 and result.stdout == "" and result.stderr.contains("--frames")
@@ -345,27 +292,11 @@ test "an old file is one section" with scenarios {
   })
 }
 
-// The frame that each byte counts as part of. The bytes that end the file are frame 7, as if they
-// were a fourth section of two.
-fn frame_of_each_byte(sections: [List<u8>]) -> List<Int> {
-  var frames = List<Int>()
-  for index, section in sections {
-    head_end = block_end(section, if index == 0 { 12 } else { marker.bytes.size })
-    first_end = if head_end == section.size { head_end } else { block_end(section, head_end) }
-    frames.grow_by(first_end, 2 * index + 1)
-    frames.grow_by(section.size - first_end, 2 * index + 2)
-  }
-
-  frames
-}
-
-fn section_start(frame: Int) -> Int { frame - (frame - 1) % 2 }
-
 test "a range is stopped by damage in its own sections, up to its last frame" with scenarios {
   set_time_limit(120s)
   (first, last) = each((1, 1), (2, 2), (3, 3), (2, 4), (4, 5), (5, 5))
   with_tool(() => {
-    sections = packed_sections(five_frames)
+    sections = sections_of_two()
     for at, frame in frame_of_each_byte(sections) {
       var changed = sections.flatten()
       changed[at] ^= u8(1) << (at % 8)
@@ -380,7 +311,7 @@ test "a range is stopped by damage in its own sections, up to its last frame" wi
 
 test "a range is found among sections that are out of order, or pieces of them" with scenarios {
   with_tool(() => {
-    [a, b, c, end] = packed_sections(five_frames) else panic("there are three sections")
+    [a, b, c, end] = sections_of_two() else panic("there are three sections")
     piece = copy b[..b.size - 1]
     for bytes in [
       b,
@@ -405,48 +336,11 @@ test "a range is found among sections that are out of order, or pieces of them" 
 
 test "a range can't tell that two files were joined, though plain unpack can" with scenarios {
   with_tool(() => {
-    joined = packed_sample() + packed_sections(five_frames, "--section 3").flatten()
+    joined = pack_text(recorded) + pack_text(five_frames, "--section 3")
     expect run_on(joined, "unpack --frames 4-")
       == CommandResult { stdout: five_sorted[3..].join("") }
     expect run_on(joined, "unpack")
       == CommandResult { ..failure(1, Damage.trailing_bytes.message), stdout: sorted }
-  })
-}
-
-// What salvage should make of the five frames, if these survive.
-fn salvaged(survivors: [Int], knows_end: Bool) -> CommandResult {
-  var result = CommandResult { exit_code: 3 }, last = 0
-  for frame in survivors {
-    if frame > last + 1 { result.stderr += "lost frames {last + 1}-{frame - 1}\n" }
-    result.stdout += "\n".repeat(frame - last - 1) + five_sorted[frame - 1]
-    last = frame
-  }
-
-  if last < 5 or not knows_end { result.stderr += "lost any frames after {last}\n" }
-  result
-}
-
-// Checking has to agree with salvage.
-fn expect_salvage(bytes: [u8], expected: CommandResult) {
-  expect run_on(bytes, "unpack --salvage") == expected
-  checked = run_on(bytes, "check")
-  if expected.exit_code == 1 {
-    expect checked == expected
-    return
-  }
-
-  lines = expected.stdout.lines()
-  blanks = lines.count(line => line.is_empty())
-  counts = "frames: {blanks - lost_frames(expected).size}, specks: {lines.size - blanks}\n"
-  expect checked
-    == CommandResult { exit_code: Int(expected.exit_code == 3), stdout: expected.stderr + counts }
-}
-
-// Those that it reports in runs.
-fn lost_frames(salvage: CommandResult) -> List<Int> {
-  salvage.stderr.lines().filter_map(line => line.strip_prefix("lost frames ")).flat_map(run => {
-    [first, last] = run.split('-').filter_map(number => number.to_int()) else panic("not a run")
-    List.filled_by(last - first + 1, at => first + at)
   })
 }
 
@@ -456,11 +350,9 @@ fn is_within_reach(frame: Int, damaged: Int) -> Bool {
 
 test "salvage writes all of a sound file, and exits with 0" with scenarios {
   with_tool(() => {
-    expect_salvage(packed_sections(five_frames).flatten(), CommandResult {
-      stdout: five_sorted.join(""),
-    })
+    expect_salvage(sections_of_two().flatten(), CommandResult { stdout: five_sorted.join("") })
 
-    expect_salvage(packed_sections("").flatten(), CommandResult {})
+    expect_salvage(pack_text(""), CommandResult {})
     expect_salvage(old_three, CommandResult { stdout: "19 36\n25 -15\n\n-36 15\n\n38 -15\n\n" })
     expect run_on(old_three, "unpack --salvage --frames 1").exit_code == 2
   })
@@ -468,7 +360,7 @@ test "salvage writes all of a sound file, and exits with 0" with scenarios {
 
 test "a changed byte costs the rest of its section" with scenarios {
   with_tool(() => {
-    sections = packed_sections(five_frames)
+    sections = sections_of_two()
     for at, damaged in frame_of_each_byte(sections) {
       for bit in 0..8 {
         var changed = sections.flatten()
@@ -482,7 +374,7 @@ test "a changed byte costs the rest of its section" with scenarios {
 
 test "a file that's cut off ends at its last whole frame" with scenarios {
   with_tool(() => {
-    sections = packed_sections(five_frames)
+    sections = sections_of_two()
     for size, damaged in frame_of_each_byte(sections) {
       cut = copy sections.flatten()[..size]
       survivors = [1, 2, 3, 4, 5].filter(frame => frame < damaged)
@@ -496,7 +388,7 @@ test "a file that's cut off ends at its last whole frame" with scenarios {
 
 test "a section that's repeated, or comes after a later one, is skipped" with scenarios {
   with_tool(() => {
-    [a, b, c, end] = packed_sections(five_frames) else panic("there are three sections")
+    [a, b, c, end] = sections_of_two() else panic("there are three sections")
     for bytes in [
       a + a + b + c + end,
       a + b + b + c + c + end,
@@ -525,14 +417,17 @@ test "an old file is salvaged as one section, whatever follows" with scenarios {
     }
 
     expect_salvage(old_hurt, lost)
-    expect_salvage(old_hurt + packed_sections(five_frames).flatten(), lost)
+    expect_salvage(old_hurt + sections_of_two().flatten(), lost)
   })
 }
 
 test "a new file that damage has given the old signature loses only a section" with scenarios {
   with_tool(() => {
-    packed = packed_sections(five_frames).flatten()
-    for bytes in [old_three[..12] + packed[12..], old_three[..12] + packed] {
+    packed = sections_of_two().flatten()
+    for bytes in [
+      old_three[..signature_size] + packed[signature_size..],
+      old_three[..signature_size] + packed,
+    ] {
       expect_salvage(bytes, salvaged([3, 4, 5], knows_end: true))
       expect run_on(bytes, "unpack --frames 3") == CommandResult { stdout: five_sorted[2] }
     }
@@ -541,7 +436,7 @@ test "a new file that damage has given the old signature loses only a section" w
 
 test "salvage writes its output file, unless no frame survives" with scenarios {
   with_tool(() => {
-    [a, _, c, end] = packed_sections(five_frames) else panic("there are three sections")
+    [a, _, c, end] = sections_of_two() else panic("there are three sections")
     expected = salvaged([1, 2, 5], knows_end: true)
     expect run_on(a + c + end, "unpack --salvage -o out")
       == CommandResult { ..expected, stdout: "" }
@@ -555,7 +450,7 @@ test "salvage writes its output file, unless no frame survives" with scenarios {
 
 test "check prints salvage's lines, and counts what survives" with scenarios {
   with_tool(() => {
-    expect run_on(packed_sections(five_frames).flatten(), "check")
+    expect run_on(sections_of_two().flatten(), "check")
       == CommandResult { stdout: "frames: 5, specks: 9\n" }
     expect run_on(old_hurt, "check")
       == CommandResult { exit_code: 1, stdout: "lost any frames after 2\nframes: 2, specks: 3\n" }
@@ -565,8 +460,8 @@ test "check prints salvage's lines, and counts what survives" with scenarios {
 
 test "check notices a section from another recording, though it can't say which" with scenarios {
   with_tool(() => {
-    var sections = packed_sections(five_frames)
-    sections[1] = packed_sections(five_frames.replace("7", "8"))[1]
+    var sections = sections_of_two()
+    sections[1] = sections_of_two(five_frames.replace("7", "8"))[1]
     expect run_on(sections.flatten(), "check")
       == CommandResult { exit_code: 1, stdout: "frames: 5, specks: 9\n" }
   })
@@ -620,7 +515,7 @@ fn expect_only_harm(sections: [List<u8>], harms: [(u8, Harm)]) {
 test "any damage costs only the frames that it may" (harms: List<(u8, Harm)>) with scenarios {
   set_time_limit(120s)
   with_tool(() => {
-    sections = packed_sections(five_frames)
+    sections = sections_of_two()
     for count in 1..=harms.size { expect_only_harm(sections, harms[..count]) }
   })
 }
@@ -629,7 +524,7 @@ test "so it is for bytes that are missing or inserted at each place" with scenar
   set_time_limit(120s)
   harm = each(Harm.remove(0), :remove(20), :remove(60), :insert([0]), :insert_marker(16))
   with_tool(() => {
-    sections = packed_sections(five_frames)
+    sections = sections_of_two()
     for at in 0..sections.flatten().size { expect_only_harm(sections, [(u8(at), harm)]) }
   })
 }
@@ -638,7 +533,8 @@ test "a byte that's missing between sections costs nothing if either may have lo
     with scenarios {
   with_tool(() => {
     for y in 0..10_000 {
-      [a, b, end] = packed_sections("1 {y}\n\n2 3\n", "--section 1") else panic("there are two")
+      [a, b, end] =
+        sections_of(pack_text("1 {y}\n\n2 3\n", "--section 1")) else panic("there are two")
       if a.last() != b[0] { continue }
       expect_salvage(a + b[1..] + end, CommandResult { exit_code: 3, stdout: "1 {y}\n\n2 3\n\n" })
       return
@@ -648,12 +544,6 @@ test "a byte that's missing between sections costs nothing if either may have lo
   })
 }
 
-fn add(recording: Str, options: Str = "") -> CommandResult {
-  run_command("pack --append {options} -o day", input: recording)
-}
-
-fn day() -> List<u8> { read_file_bytes("day") else panic("nothing was added") }
-
 test "runs are added, and numbered on" with scenarios {
   with_tool(() => {
     expect add("3 4\n1 2\n3 4\n\n10 5\n9 5\n\n6 1\n", "--section 2") == CommandResult {}
@@ -661,11 +551,11 @@ test "runs are added, and numbered on" with scenarios {
     expect second.exit_code == 0 and second.stdout == ""
     expect second.stderr.starts_with("frame 4: 0 matched, 0 departed, 2 arrived")
     expect add("\n0 0\n0 -1\n", "--section 1") == CommandResult {}
-    expect run_on(day(), "unpack").stdout
+    expect run_on(bytes_in("day"), "unpack").stdout
       == "1 2\n3 4\n3 4\n\n9 5\n10 5\n\n6 1\n\n-2 7\n7 1\n\n8 1\n\n\n0 -1\n0 0\n\n"
-    expect run_on(day(), "unpack --frames 4-6")
+    expect run_on(bytes_in("day"), "unpack --frames 4-6")
       == CommandResult { stdout: "-2 7\n7 1\n\n8 1\n\n\n" }
-    expect run_on(day(), "check") == CommandResult { stdout: "frames: 7, specks: 11\n" }
+    expect run_on(bytes_in("day"), "check") == CommandResult { stdout: "frames: 7, specks: 11\n" }
   })
 }
 
@@ -697,25 +587,26 @@ test "any runs match a plain model" (runs: FewRuns) with scenarios {
       z = if has_z { " 7" } else { "" }
       texts = frames.map(frame => frame.sorted().map(((x, y)) => "{x} {y}{z}\n").join("") + "\n")
       first_speck = frames.find_where(frame => not frame.is_empty())
-      (before, result) = (day(), add(texts.join(""), "--section {size % 8 + 1}"))
+      (before, result) = (bytes_in("day"), add(texts.join(""), "--section {size % 8 + 1}"))
       if first_speck is some(blanks) and is_solid == not has_z {
         expect result == failure(1, "line {blanks + 1}: {recording.Problem.mixed_axes.message}")
-        expect day() == before
+        expect bytes_in("day") == before
       } else {
-        expect result == CommandResult {} and (day() == before) == frames.is_empty()
+        expect result == CommandResult {} and (bytes_in("day") == before) == frames.is_empty()
         expected += texts
         if first_speck is not none { is_solid = has_z }
       }
     }
 
-    expect_salvage(day(), CommandResult { stdout: expected.join("") })
-    expect run_on(day(), "unpack") == CommandResult { stdout: expected.join("") }
+    expect_salvage(bytes_in("day"), CommandResult { stdout: expected.join("") })
+    expect run_on(bytes_in("day"), "unpack") == CommandResult { stdout: expected.join("") }
     for at in 0..expected.size {
-      expect run_on(day(), "unpack --frames {at + 1}-")
+      expect run_on(bytes_in("day"), "unpack --frames {at + 1}-")
         == CommandResult { stdout: expected[at..].join("") }
     }
 
-    expect run_on(day(), "unpack --frames {expected.size + 1}") == past_the_end(expected.size, "")
+    expect run_on(bytes_in("day"), "unpack --frames {expected.size + 1}")
+      == past_the_end(expected.size, "")
   })
 }
 
@@ -749,7 +640,7 @@ test "runs of whole sections make the same file as packing them at once" with sc
     expect add(five_sorted[..2].join(""), "--section 2") == CommandResult {}
     expect add(five_sorted[2..4].join("")) == CommandResult {}
     expect add(five_sorted[4], "--section 2") == CommandResult {}
-    expect day() == packed_sections(five_frames).flatten()
+    expect bytes_in("day") == sections_of_two().flatten()
   })
 }
 
@@ -771,14 +662,14 @@ test "--append needs a plain file that isn't its input, or from before sections"
     write_file("day", old_three)
     expect add(each("1 2\n", ""))
       == failure(2, "the file is from before sections, so unpack it and pack it again")
-    expect day() == old_three
+    expect bytes_in("day") == old_three
   })
 }
 
 test "a damaged file is refused as plain unpack refuses it, and left as it was" with scenarios {
   set_time_limit(120s)
   with_tool(() => {
-    sections = packed_sections(five_frames)
+    sections = sections_of_two()
     packed = sections.flatten()
     var damaged: List<List<u8>> = [
       packed + [0],
@@ -793,21 +684,21 @@ test "a damaged file is refused as plain unpack refuses it, and left as it was" 
     for bytes in damaged {
       write_file("day", bytes)
       result = add("1 2\n")
-      expect result.exit_code == 1 and result == unpack_bytes(bytes) and day() == bytes
+      expect result.exit_code == 1 and result == refusal_of(bytes) and bytes_in("day") == bytes
     }
   })
 }
 
 test "whatever fails, a run is added whole or not at all" with scenarios {
   with_tool(() => {
-    _ = packed_sections(five_frames)
+    _ = sections_of_two()
     check_all_or_nothing("pack --append in -o packed")
   })
 }
 
 test "runs that add at once take turns" with scenarios {
   with_tool(() => {
-    _ = packed_sections(five_frames)
+    _ = sections_of_two()
     check_concurrent("pack --append in -o packed", "pack --append -o packed", second_input: "7 7\n")
   })
 }
@@ -850,12 +741,6 @@ fn put_day_away() {
   main_host().run_function(() => io.rename("day", "monday") catch e { panic("{e}") })
 }
 
-fn unpacked(name: Str) -> Text {
-  result = run_command("unpack {name}")
-  expect result.exit_code == 0
-  result.stdout
-}
-
 test "a run that's waiting its turn makes the file again if it's put away" with scenarios {
   with_tool(() => {
     expect add("1 1\n") == CommandResult {}
@@ -880,16 +765,16 @@ test "a run adds to the file that was begun after the day's was put away" with s
 
 test "a run is refused if what has replaced its file can't be added to" with scenarios {
   with_tool(() => {
-    solid = packed_sections("1 2 3\n").flatten()
+    solid = pack_text("1 2 3\n")
     other: List<u8> = each(solid, solid + [0], [], copy old_three)
     write_file("day", other)
     usual = add("\n\n2 2\n")
-    write_file("day", packed_sample())
+    write_file("day", pack_text(recorded))
     live = begin()
     if each(true, false) { put_day_away() }
     write_file("day", other)
     expect end(live, "\n\n2 2\n") == usual.exit_code and usual.exit_code != 0
-    expect live.stderr() == usual.stderr and day() == other
+    expect live.stderr() == usual.stderr and bytes_in("day") == other
   })
 }
 
@@ -940,8 +825,8 @@ test "whenever the file is put away, only a bad run is refused, and it leaves no
     expect add("1 1\n") == CommandResult {}
     result = add_around(each(1..=most_operations), recording, put_day_away) else return
     expect result.exit_code == exit_code
-    if read_file_bytes("day") is not none {
-      expect exit_code == 0 and unpacked("day").ends_with("2 2\n\n")
+    if unpacked("day") is some(text) {
+      expect exit_code == 0 and text.ends_with("2 2\n\n")
     } else {
       expect unpacked("monday") == "1 1\n\n" + if exit_code == 0 { "2 2\n\n" } else { "" }
     }
@@ -950,10 +835,6 @@ test "whenever the file is put away, only a bad run is refused, and it leaves no
 
 type Happening = begins | ends(u8) | goes_bad(u8) | put_away | packed_over
 type FewHappenings = List<Happening> where it.size <= 12
-
-fn frames_of_day() -> Text {
-  if read_file_bytes("day") is none { "" } else { unpacked("day") }
-}
 
 // Each run has one frame of its own. `gone` has the frames that were put away or packed over.
 test "each good run is kept once, whatever happens while it lasts" (happenings: FewHappenings)
@@ -964,12 +845,15 @@ test "each good run is kept once, whatever happens while it lasts" (happenings: 
     var kept = "0 0\n\n", gone = ""
     expect add(kept) == CommandResult {}
     for at, happening in happenings + List.filled(happenings.size, Happening.ends(0)) {
-      (frame, before) = ("{at} 1\n\n", frames_of_day())
+      (frame, before) = ("{at} 1\n\n", unpacked("day") else "")
       match happening {
         :begins => live.push(begin())
         :ends(which) if not live.is_empty() => {
           run = live.remove(Int(which) % live.size)
-          if end(run, frame) is not none { expect frames_of_day().starts_with(before + frame) }
+          if end(run, frame) is not none {
+            expect (unpacked("day") else "").starts_with(before + frame)
+          }
+
           ended.push((run, 0))
           kept += frame
         }
@@ -994,7 +878,7 @@ test "each good run is kept once, whatever happens while it lasts" (happenings: 
     }
 
     for (run, exit_code) in ended { expect run.wait_for_exit(1m) == exit_code }
-    expect (gone + frames_of_day()).lines().sorted() == kept.lines().sorted()
+    expect (gone + (unpacked("day") else "")).lines().sorted() == kept.lines().sorted()
   })
 }
 
@@ -1017,10 +901,10 @@ test "damage to a run costs only its own frames, however short the run" with sce
       expect add(run.map(frame => five_sorted[frame - 1]).join("")) == CommandResult {}
     }
 
-    packed = day()
+    packed = bytes_in("day")
     var start = 0
     for index, run in runs {
-      head_start = start + if index == 0 { 12 } else { marker.bytes.size }
+      head_start = start + if index == 0 { signature_size } else { marker.bytes.size }
       end = head_start + (packed[head_start..].find_bytes(marker.bytes) else panic("it has no end"))
       survivors = [1, 2, 3, 4, 5].filter(frame => not run.has(frame))
       for kept in [start, head_start, block_end(packed, head_start) + 1] {
