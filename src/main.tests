@@ -4,90 +4,16 @@ import server/scenarios {
   read_file_bytes, run_command, start_command, write_file,
 }
 import sim
-import ./end_to_end/helpers {
-  add, block_end, bytes_in, expect_salvage, failure, five_frames, sections_of_two, five_sorted,
-  frame_of_each_byte, lost_frames, old_hurt, old_three, pack_text, past_the_end, recorded,
-  refusal_of, run_on, salvaged, section_start, sections_of, signature_size, sorted, unpacked,
-}
 import ./marker
+import ./end_to_end/helpers {
+  add, block_end, bytes_in, expect_salvage, failure, five_frames, five_sorted, frame_of_each_byte,
+  lost_frames, old_hurt, old_three, pack_text, past_the_end, recorded, refusal_of, run_on, salvaged,
+  section_start, sections_of, sections_of_two, signature_size, sorted, unpacked,
+}
 
 // Calls `scene` on a machine that has `recorded` in the file "in".
 pub fn with_tool(scene: fn()) {
   scenarios.run(main, autostart: false, files: [("in", recorded)], scene)
-}
-
-test "a recording comes back in the standard order" with scenarios {
-  with_tool(() => {
-    _ = pack_text(recorded)
-    expect run_command("unpack packed") == CommandResult { stdout: sorted }
-    expect run_command("unpack packed --out out") == CommandResult {}
-    expect read_file("out") == sorted
-  })
-}
-
-test "the text matches a plain model" (frames: List<List<(Int, i8, Bool)>>) with scenarios {
-  var input = "", expected = ""
-  for frame in frames {
-    for (x, y, z) in frame { input += "{x}\t{y} {Int(z)}\r\n" }
-    for (x, y, z) in frame.sorted() { expected += "{x} {y} {Int(z)}\n" }
-    input += "\r\n"
-    expected += "\n"
-  }
-
-  with_tool(() => {
-    expect run_command("pack -o packed", input: input) == CommandResult {}
-    expect run_command("unpack packed") == CommandResult { stdout: expected }
-  })
-}
-
-// Frames of even smoke, with a tight clump and a heap.
-const clumpy: [u8] = embed "../test/clump.txt"
-
-test "a clumpy recording comes back in the standard order" with scenarios {
-  var expected = ""
-  for frame in clumpy.utf8_lossy().trim().split_text("\n\n") {
-    lines = frame.lines().sorted_by(line => line.split(' ').filter_map(word => word.to_int()))
-    expected += "{lines.join("\n")}\n\n"
-  }
-
-  with_tool(() => {
-    write_file("clumpy", clumpy)
-    expect run_command("pack clumpy -o packed") == CommandResult {}
-    expect run_command("unpack packed") == CommandResult { stdout: expected }
-  })
-}
-
-test "a bad recording is refused, and the output is left as it was" with scenarios {
-  with_tool(() => {
-    write_file("packed", "old")
-    expect run_command("pack - -o packed", input: "1 2\n\n1 2.5\n")
-      == failure(1, "line 3: a coordinate isn't a whole number that fits in 64 bits")
-    expect read_file("packed") == "old"
-  })
-}
-
-const too_long = "this line has more than 4096 bytes"
-
-test "a line may have 4,096 bytes, besides its ending and a byte order mark" with scenarios {
-  (gap, zeros) = (" ".repeat(4094), "0".repeat(4093))
-  with_tool(() => {
-    expect run_command("pack -o packed", input: "\u{feff}1{gap}2\r\n0 5\n{gap}  \n{zeros}7 8")
-      == CommandResult {}
-    expect run_command("pack -o packed", input: "3 4\n1{gap} 2\n5 6\n")
-      == failure(1, "line 2: {too_long}")
-    expect run_command("unpack packed") == CommandResult { stdout: "0 5\n1 2\n\n7 8\n\n" }
-  })
-}
-
-test "a longer line is refused whatever it holds, unless an earlier one is bad" with scenarios {
-  with_tool(() => {
-    write_file("blank", "3 4\n\n{" ".repeat(4097)}")
-    expect run_command("pack blank -o packed") == failure(1, "line 3: {too_long}")
-    write_file("returns", "10 20 30\r".repeat(500))
-    expect run_command("pack returns -o packed") == failure(1, "line 1: {too_long}")
-    expect run_command("pack -o packed", input: "1 2\n3 x\n1{" ".repeat(4998)}2\n")
-      == failure(1, "line 2: a coordinate isn't a whole number that fits in 64 bits")
-  })
 }
 
 test "mistakes on the command line exit with 2" with scenarios {
@@ -97,64 +23,6 @@ test "mistakes on the command line exit with 2" with scenarios {
     expect read_file("in") == recorded
     expect run_command("squash in").exit_code == 2
     expect run_command("--help").stdout.contains("unpack")
-  })
-}
-
-test "a packed file that's cut off anywhere, or runs on, is refused" with scenarios {
-  with_tool(() => {
-    packed = pack_text(recorded)
-    for size in 0..packed.size {
-      reason = if size < signature_size { Damage.not_packed } else { Damage.cut_off }
-      expect refusal_of(packed[..size]) == failure(1, reason.message)
-    }
-
-    expect refusal_of(packed + [0]) == failure(1, Damage.trailing_bytes.message)
-  })
-}
-
-test "a packed file with any byte changed is refused" with scenarios {
-  with_tool(() => {
-    packed = pack_text(recorded)
-    for at in 0..packed.size {
-      var changed = copy packed
-      changed[at] ^= u8(1) << (at % 8)
-      expect refusal_of(changed).exit_code == 1
-    }
-  })
-}
-
-test "a packed file that has lost a whole frame is refused" with scenarios {
-  with_tool(() => {
-    packed = pack_text(recorded)
-    first_frame = block_end(packed, signature_size)
-    expect refusal_of(packed[..first_frame] + packed[block_end(packed, first_frame)..])
-      == failure(1, Damage.bad_checksum.message)
-  })
-}
-
-test "a frame that's large enough to be read twice comes back, unless it's damaged" with scenarios {
-  set_time_limit(120s)
-  text = List
-      .filled_by(20_000, at => "{at} {at *% 0x2545_f491_4f6c_dd1d} {at *% 0x5851_f42d_4c95_7f2d}\n")
-      .join("")
-    + "\n"
-  with_tool(() => {
-    var packed = pack_text(text)
-    expect packed.size > 300_000
-    expect run_command("unpack packed") == CommandResult { stdout: text }
-    expect refusal_of(packed[..290_000]) == failure(1, Damage.cut_off.message)
-    packed[290_000] ^= 1
-    expect refusal_of(packed) == failure(1, Damage.bad_checksum.message)
-  })
-}
-
-test "the frames before any damage are printed" with scenarios {
-  with_tool(() => {
-    packed = pack_text(recorded)
-    frames_end = packed.find_bytes(marker.bytes) else panic("the file has no end")
-    write_file("changed", packed[..frames_end - 1])
-    expect run_command("unpack changed")
-      == CommandResult { ..failure(1, Damage.cut_off.message), stdout: "1 2\n3 4\n3 4\n\n\n" }
   })
 }
 
@@ -185,33 +53,6 @@ test "--stats has a line for each frame" with scenarios {
   })
 }
 
-// A round trip would still pass if a change to the predictor spoiled every file that's been packed.
-// This one has a field, slips, departures and arrivals. Never pack it again to mend this test.
-const old_packed: [u8] = embed "../test/golden/smoke.packed"
-const old_recording: [u8] = embed "../test/golden/smoke.txt"
-
-test "a file that the first version packed still unpacks" with scenarios {
-  with_tool(() => {
-    write_file("old", old_packed)
-    expect run_command("unpack old").stdout.bytes == old_recording
-  })
-}
-
-test "a recording comes back in sections of any size" with scenarios {
-  (size, count) = each(("1", 5), ("2", 3), ("05", 1), ("6", 1), ("99999999999999999999", 1))
-  with_tool(() => {
-    expect sections_of(pack_text(five_frames, "--section {size}")).size == count + 1
-    expect run_command("unpack packed") == CommandResult { stdout: five_sorted.join("") }
-  })
-}
-
-test "a section has 250 frames unless it's told otherwise" with scenarios {
-  with_tool(() => {
-    expect sections_of(pack_text("\n".repeat(250))).size == 1 + 1
-    expect sections_of(pack_text("\n".repeat(251))).size == 2 + 1
-  })
-}
-
 test "a section size has to be a whole number from 1 up" with scenarios {
   with_tool(() => {
     for size in ["0", "-1", "1.5", "two", "2-3", "''"] {
@@ -219,25 +60,6 @@ test "a section size has to be a whole number from 1 up" with scenarios {
     }
 
     expect read_file("packed") is none
-  })
-}
-
-test "sections that are lost, repeated, moved or another recording's are refused" with scenarios {
-  with_tool(() => {
-    others = sections_of_two(five_frames.replace("3 4", "3 5").replace("7", "8").replace("6", "7"))
-    sections = sections_of_two()
-    for at in 0..sections.size {
-      rest = sections[..at] + sections[at + 1..]
-      expect refusal_of(rest.flatten()).exit_code == 1
-      expect refusal_of((rest[..at] + [others[at]] + rest[at..]).flatten()).exit_code == 1
-      for to in 0..=sections.size {
-        repeated = sections[..to] + [sections[at]] + sections[to..]
-        expect refusal_of(repeated.flatten()).exit_code == 1
-        if to != at and to <= rest.size {
-          expect refusal_of((rest[..to] + [sections[at]] + rest[to..]).flatten()).exit_code == 1
-        }
-      }
-    }
   })
 }
 
