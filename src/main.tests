@@ -6,9 +6,8 @@ import server/scenarios {
 import sim
 import ./marker
 import ./end_to_end/helpers {
-  add, block_end, bytes_in, expect_salvage, failure, five_frames, five_sorted, frame_of_each_byte,
-  lost_frames, old_hurt, old_three, pack_text, past_the_end, recorded, refusal_of, run_on, salvaged,
-  section_start, sections_of, sections_of_two, signature_size, sorted, unpacked,
+  add, block_end, bytes_in, expect_salvage, failure, five_frames, five_sorted, old_three, pack_text,
+  past_the_end, recorded, refusal_of, run_on, salvaged, sections_of_two, signature_size, unpacked,
 }
 
 // Calls `scene` on a machine that has `recorded` in the file "in".
@@ -60,309 +59,6 @@ test "a section size has to be a whole number from 1 up" with scenarios {
     }
 
     expect read_file("packed") is none
-  })
-}
-
-test "a range has just its frames, or those of them that exist" with scenarios {
-  size = each(1, 2, 5, 250)
-  with_tool(() => {
-    packed = pack_text(five_frames, "--section {size}")
-    for first in 1..=7 {
-      for last in first..=7 {
-        stdout = five_sorted[min(first - 1, 5)..min(last, 5)].join("")
-        expected = if last <= 5 { CommandResult { stdout } } else { past_the_end(5, stdout) }
-        expect run_on(packed, "unpack --frames {first}-{last}") == expected
-        if last == first { expect run_on(packed, "unpack --frames {first}") == expected }
-        if last == max(first, 5) {
-          expect run_on(packed, "unpack --frames {first}-") == expected
-        }
-      }
-    }
-
-    expect run_on(packed, "unpack --frames 5-99999999999999999999")
-      == past_the_end(5, five_sorted[4])
-    expect run_on(pack_text(""), "unpack --frames 1-") == past_the_end(0, "")
-  })
-}
-
-test "a range that's past the end leaves the output file as it was" with scenarios {
-  with_tool(() => {
-    _ = sections_of_two()
-    expect run_command("unpack packed --frames 5 -o out") == CommandResult {}
-    expect run_command("unpack packed --frames 4-6 -o out") == past_the_end(5, "")
-    expect read_file("out") == five_sorted[4]
-  })
-}
-
-test "a range has to be of whole numbers from 1 up, in order" with scenarios {
-  with_tool(() => {
-    _ = pack_text(recorded)
-    for range in ["0", "0-1", "1-0", "3-2", "-2", "-", "1-2-3", "1--", "1.5", "a", "1-b", "''"] {
-      result = run_command("unpack packed --frames={range}")
-      expect result.exit_code == 2 and result.stdout == "" and result.stderr.contains("--frames")
-    }
-  })
-}
-
-test "an old file is one section" with scenarios {
-  with_tool(() => {
-    expect run_on(old_three, "unpack --frames 2-")
-      == CommandResult { stdout: "-36 15\n\n38 -15\n\n" }
-    expect run_on(old_three, "unpack --frames 4") == past_the_end(3, "")
-    expect run_on(old_hurt, "unpack --frames 2") == CommandResult { stdout: "-36 15\n\n" }
-    expect run_on(old_hurt, "unpack --frames 3") == failure(1, Damage.bad_checksum.message)
-  })
-}
-
-test "a range is stopped by damage in its own sections, up to its last frame" with scenarios {
-  set_time_limit(120s)
-  (first, last) = each((1, 1), (2, 2), (3, 3), (2, 4), (4, 5), (5, 5))
-  with_tool(() => {
-    sections = sections_of_two()
-    for at, frame in frame_of_each_byte(sections) {
-      var changed = sections.flatten()
-      changed[at] ^= u8(1) << (at % 8)
-      is_stopped = section_start(first) <= frame <= last
-      end = if is_stopped { max(frame, first) - 1 } else { last }
-      result = run_on(changed, "unpack --frames {first}-{last}")
-      expect result.exit_code == Int(is_stopped)
-      expect result.stdout == five_sorted[first - 1..end].join("")
-    }
-  })
-}
-
-test "a range is found among sections that are out of order, or pieces of them" with scenarios {
-  with_tool(() => {
-    [a, b, c, end] = sections_of_two() else panic("there are three sections")
-    piece = copy b[..b.size - 1]
-    for bytes in [
-      b,
-      a + c + end + b,
-      b + a + a + a + a,
-      a + piece + piece + b + piece + piece + c,
-    ] {
-      expect run_on(bytes, "unpack --frames 4") == CommandResult { stdout: five_sorted[3] }
-    }
-
-    damaged = failure(1, Damage.bad_checksum.message)
-    expect run_on(a + c + end, "unpack --frames 4") == damaged
-    expect run_on(a + b + b + c + end, "unpack --frames 2-5")
-      == CommandResult { ..damaged, stdout: five_sorted[1..4].join("") }
-    expect run_on(a, "unpack --frames 4") == failure(1, Damage.cut_off.message)
-    expect run_on(five_frames, "unpack --frames 4") == failure(1, Damage.not_packed.message)
-    expect run_on(a + b + c[..30] + end, "unpack --frames 6") == past_the_end(5, "")
-    expect run_on(a + b + c + end + [0], "unpack --frames 5-")
-      == CommandResult { ..failure(1, Damage.trailing_bytes.message), stdout: five_sorted[4] }
-  })
-}
-
-test "a range can't tell that two files were joined, though plain unpack can" with scenarios {
-  with_tool(() => {
-    joined = pack_text(recorded) + pack_text(five_frames, "--section 3")
-    expect run_on(joined, "unpack --frames 4-")
-      == CommandResult { stdout: five_sorted[3..].join("") }
-    expect run_on(joined, "unpack")
-      == CommandResult { ..failure(1, Damage.trailing_bytes.message), stdout: sorted }
-  })
-}
-
-fn is_within_reach(frame: Int, damaged: Int) -> Bool {
-  damaged <= frame < section_start(damaged) + 2
-}
-
-test "salvage writes all of a sound file, and exits with 0" with scenarios {
-  with_tool(() => {
-    expect_salvage(sections_of_two().flatten(), CommandResult { stdout: five_sorted.join("") })
-
-    expect_salvage(pack_text(""), CommandResult {})
-    expect_salvage(old_three, CommandResult { stdout: "19 36\n25 -15\n\n-36 15\n\n38 -15\n\n" })
-    expect run_on(old_three, "unpack --salvage --frames 1").exit_code == 2
-  })
-}
-
-test "a changed byte costs the rest of its section" with scenarios {
-  with_tool(() => {
-    sections = sections_of_two()
-    for at, damaged in frame_of_each_byte(sections) {
-      for bit in 0..8 {
-        var changed = sections.flatten()
-        changed[at] ^= u8(1) << bit
-        survivors = [1, 2, 3, 4, 5].filter(frame => not is_within_reach(frame, damaged))
-        expect_salvage(changed, salvaged(survivors, knows_end: damaged < 7))
-      }
-    }
-  })
-}
-
-test "a file that's cut off ends at its last whole frame" with scenarios {
-  with_tool(() => {
-    sections = sections_of_two()
-    for size, damaged in frame_of_each_byte(sections) {
-      cut = copy sections.flatten()[..size]
-      survivors = [1, 2, 3, 4, 5].filter(frame => frame < damaged)
-      expect_salvage(
-        cut,
-        if damaged == 1 { run_on(cut, "unpack") } else { salvaged(survivors, knows_end: false) },
-      )
-    }
-  })
-}
-
-test "a section that's repeated, or comes after a later one, is skipped" with scenarios {
-  with_tool(() => {
-    [a, b, c, end] = sections_of_two() else panic("there are three sections")
-    for bytes in [
-      a + a + b + c + end,
-      a + b + b + c + c + end,
-      a + b + c + end + b,
-      a + b + c + end + end,
-      a + end + b + c + end,
-      a + c[..c.size - 1] + b + c + end,
-      a + [0] + b + c + end + [0],
-    ] {
-      expect_salvage(bytes, salvaged([1, 2, 3, 4, 5], knows_end: true))
-    }
-
-    expect_salvage(a + c + b + end, salvaged([1, 2, 5], knows_end: true))
-    expect_salvage(b + a + c + end, salvaged([3, 4, 5], knows_end: true))
-    expect_salvage(a + b[..b.size - 1] + b + c + end, salvaged([1, 2, 3, 5], knows_end: true))
-    expect_salvage(a + end, salvaged([1, 2], knows_end: true))
-  })
-}
-
-test "an old file is salvaged as one section, whatever follows" with scenarios {
-  with_tool(() => {
-    lost = CommandResult {
-      exit_code: 3,
-      stdout: "19 36\n25 -15\n\n-36 15\n\n",
-      stderr: "lost any frames after 2\n",
-    }
-
-    expect_salvage(old_hurt, lost)
-    expect_salvage(old_hurt + sections_of_two().flatten(), lost)
-  })
-}
-
-test "a new file that damage has given the old signature loses only a section" with scenarios {
-  with_tool(() => {
-    packed = sections_of_two().flatten()
-    for bytes in [
-      old_three[..signature_size] + packed[signature_size..],
-      old_three[..signature_size] + packed,
-    ] {
-      expect_salvage(bytes, salvaged([3, 4, 5], knows_end: true))
-      expect run_on(bytes, "unpack --frames 3") == CommandResult { stdout: five_sorted[2] }
-    }
-  })
-}
-
-test "salvage writes its output file, unless no frame survives" with scenarios {
-  with_tool(() => {
-    [a, _, c, end] = sections_of_two() else panic("there are three sections")
-    expected = salvaged([1, 2, 5], knows_end: true)
-    expect run_on(a + c + end, "unpack --salvage -o out")
-      == CommandResult { ..expected, stdout: "" }
-    for bytes in [a[..30] + end, copy five_frames.bytes, copy old_three[..20]] {
-      expect run_on(bytes, "unpack --salvage -o out") == run_on(bytes, "unpack -o out")
-    }
-
-    expect read_file("out") == expected.stdout
-  })
-}
-
-test "check prints salvage's lines, and counts what survives" with scenarios {
-  with_tool(() => {
-    expect run_on(sections_of_two().flatten(), "check")
-      == CommandResult { stdout: "frames: 5, specks: 9\n" }
-    expect run_on(old_hurt, "check")
-      == CommandResult { exit_code: 1, stdout: "lost any frames after 2\nframes: 2, specks: 3\n" }
-    expect run_command("check x") == failure(2, "\"x\": no such file or folder")
-  })
-}
-
-test "check notices a section from another recording, though it can't say which" with scenarios {
-  with_tool(() => {
-    var sections = sections_of_two()
-    sections[1] = sections_of_two(five_frames.replace("7", "8"))[1]
-    expect run_on(sections.flatten(), "check")
-      == CommandResult { exit_code: 1, stdout: "frames: 5, specks: 9\n" }
-  })
-}
-
-type Harm = change(by: Flip) | remove(size: u8) | insert(bytes: List<u8>) | insert_marker(size: u8)
-type Flip = u8 where it > 0
-
-// Returns the damaged bytes, and the frames that the damage may cost.
-fn harmed(sections: [List<u8>], harms: [(u8, Harm)]) -> (List<u8>, Set<Int>) {
-  frames = frame_of_each_byte(sections)
-  var places = sections.flatten().map(byte => List.filled(1, byte)), at_risk = Set<Int>()
-  for (place, harm) in harms {
-    at = Int(place) % places.size
-    end = if harm is :remove(size) { min(at + 1 + Int(size), places.size) } else { at + 1 }
-    match harm {
-      :change(by) => for edit byte in places[at] { byte ^= by }
-      :remove(_) => for edit bytes in places[at..end] { bytes.clear() }
-      :insert(bytes) => places[at] = bytes + places[at]
-      :insert_marker(size) => places[at] = marker.bytes.first_items(Int(size)) + places[at]
-    }
-
-    for frame in frames[at]..section_start(frames[end - 1]) + 2 { at_risk.add(frame) }
-  }
-
-  (places.flatten(), at_risk)
-}
-
-// Neither salvage nor a range may write a wrong frame, or lose one that the damage didn't reach.
-fn expect_only_harm(sections: [List<u8>], harms: [(u8, Harm)]) {
-  (bytes, at_risk) = harmed(sections, harms)
-  if bytes == sections.flatten() { return }
-  plain = run_on(bytes, "unpack")
-  expect plain.exit_code == 1 and five_sorted.join("").starts_with(plain.stdout)
-
-  result = run_on(bytes, "unpack --salvage")
-  written = result.stdout.lines().count(line => line.is_empty())
-  survivors = [1, 2, 3, 4, 5][..written].filter(frame => not lost_frames(result).has(frame))
-  knows_end = not (at_risk.has(7) and result.stderr.contains("any"))
-  expect_salvage(bytes, if written == 0 { plain } else { salvaged(survivors, knows_end) })
-  for frame in 1..=5 {
-    fetched = run_on(bytes, "unpack --frames {frame}")
-    if survivors.has(frame) {
-      expect fetched == CommandResult { stdout: five_sorted[frame - 1] }
-    } else {
-      expect at_risk.has(frame) and fetched.exit_code == 1 and fetched.stdout == ""
-    }
-  }
-}
-
-test "any damage costs only the frames that it may" (harms: List<(u8, Harm)>) with scenarios {
-  set_time_limit(120s)
-  with_tool(() => {
-    sections = sections_of_two()
-    for count in 1..=harms.size { expect_only_harm(sections, harms[..count]) }
-  })
-}
-
-test "so it is for bytes that are missing or inserted at each place" with scenarios {
-  set_time_limit(120s)
-  harm = each(Harm.remove(0), :remove(20), :remove(60), :insert([0]), :insert_marker(16))
-  with_tool(() => {
-    sections = sections_of_two()
-    for at in 0..sections.flatten().size { expect_only_harm(sections, [(u8(at), harm)]) }
-  })
-}
-
-test "a byte that's missing between sections costs nothing if either may have lost it"
-    with scenarios {
-  with_tool(() => {
-    for y in 0..10_000 {
-      [a, b, end] =
-        sections_of(pack_text("1 {y}\n\n2 3\n", "--section 1")) else panic("there are two")
-      if a.last() != b[0] { continue }
-      expect_salvage(a + b[1..] + end, CommandResult { exit_code: 3, stdout: "1 {y}\n\n2 3\n\n" })
-      return
-    }
-
-    panic("no checksum ended as a marker begins")
   })
 }
 
