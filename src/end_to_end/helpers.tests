@@ -1,5 +1,5 @@
-// The samples and helpers that several of the tests in this folder share. Those run the real main
-// on a simulated machine, inside main.tests's `with_tool`.
+// The samples and helpers that this folder's tests share. Those run the real main on a simulated
+// machine, inside the `with_tool` of main.tests.
 import server/scenarios { CommandResult, read_file, read_file_bytes, run_command, write_file }
 import /src/marker
 
