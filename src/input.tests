@@ -103,7 +103,7 @@ test "a recording with a few blemishes reads as the plain version has it" (seed:
   expect_plain_outcome(text, 1 + Int(window))
 }
 
-test "so does one with any byte in the middle of a batch" {
+test "any byte in the middle of a batch reads as the plain version has it" {
   var text = copy "12 -345 678901\n".repeat(12).bytes
   at = each(30, 31, 32, 33, 36, 37, 44)
   for byte in 0..256 {
@@ -112,14 +112,14 @@ test "so does one with any byte in the middle of a batch" {
   }
 }
 
-test "so do the odd ends of a recording, and lines that are longer than a window" {
+test "odd endings, and lines that are longer than a window, read as the plain version has them" {
   text =
     each("", "\u{feff}", "\u{feff}1 2\n", "1 2\r", "1 2\n\r", "1 2\r\r\n", "1 2\n ", "\n\n1 2 3")
   expect_plain_outcome(text, each(1, 2, 100))
   expect_plain_outcome("1{" ".repeat(each(4000, 9000))}2\n{text}", 16)
 }
 
-test "so do lines around the longest, wherever they are and however they end" {
+test "lines of about the longest size read as the plain version has them, however they end" {
   start = each("", "\u{feff}", "1 2\n", "1 2\n\u{feff}", "1 x\n", "1 2\n".repeat(1023))
   for size in 4095..=4101 {
     for line in [

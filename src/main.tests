@@ -18,14 +18,14 @@ test "mistakes on the command line exit with 2" with scenarios {
   })
 }
 
-test "whatever fails, the output is the old file or the new one" with scenarios {
+test "whatever fails in packing, the output is the old file or the new one" with scenarios {
   with_tool(() => {
     write_file("packed", "old")
     check_all_or_nothing("pack in -o packed")
   })
 }
 
-test "so it is when unpacking" with scenarios {
+test "whatever fails in unpacking, the output is the old file or the new one" with scenarios {
   with_tool(() => {
     _ = pack_text(recorded)
     write_file("out", "old")

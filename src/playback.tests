@@ -34,7 +34,7 @@ test "frames and slips are those of the general unpacker" (
   expect play_all(tunnel.record(4, seed)) == [true; 4]
 }
 
-test "so are those of frames that are shared out" {
+test "frames that are shared out, and their slips, are those of the general unpacker" {
   set_time_limit(120s)
   expect play_all(Tunnel { axes: 3, specks: 4200, wind: 30.0 }.record(3, seed: 1)) == [true; 3]
 }

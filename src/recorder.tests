@@ -78,7 +78,7 @@ test "keys take the usual flows, and pack them about as well as the general code
   expect 100 * results.sum(result => result.packed.bytes.size) < 105 * general_size(frames)
 }
 
-test "so they do when frames are shared out, and have duplicates with different slips" {
+test "keys take frames that are shared out, and have duplicates with different slips" {
   set_time_limit(120s)
   frames = Tunnel { axes: each(2, 3), specks: 3200, wind: 150.0 }.record(3, seed: 5).map(frame => {
     twins = frame.specks.filter(speck => speck[1] % 2 == 0)

@@ -18,7 +18,7 @@ test "specks that fit in a word sort as a plain sort has them" (small: List<(i8,
   expect standard_order(specks) == plain_order(specks)
 }
 
-test "boxes on both sides of the largest that fits in a word" {
+test "specks sort in boxes on both sides of the largest that fits in a word" {
   far = 1 << each(56..63)
   specks: List<Vector> = [[far, 0, 1], [0, 1, 0], [far, 0, 0], [0, 0, 1]]
   expect standard_order(specks) == [3, 1, 2, 0]

@@ -10,7 +10,7 @@ test "a stray speck and a heap of duplicates don't change the radius or the bulk
   expect survey.bulk == Bounds { low: [0, 0, 0], high: [290, 290, 0] } and survey.wide_axes() == 2
 }
 
-test "tiny frames have a radius too" {
+test "tiny frames have a radius" {
   expect Survey.of([]).radius == 0
   expect Survey.of([[1, 2, 3], [1, 2, 3]]).radius == 0
   expect Survey.of([[Int.min_value(), 0, 0], [Int.max_value(), 0, 0]]).radius == u64.max_value()

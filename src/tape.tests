@@ -20,7 +20,7 @@ test "a marker is found wherever the input's pieces end" {
   expect not tape.find_marker(Size.largest())
 }
 
-test "it's found from the checkpoint, however far past it the tape has been read" {
+test "a marker is found from the checkpoint, however far past that the tape has been read" {
   var tape = tape_of([1, 2] + marker.bytes + List.filled(200_000, u8(0)))
   pass(edit tape, each(0, 2, 3, 17))
   tape.set_checkpoint()

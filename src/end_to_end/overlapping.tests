@@ -45,7 +45,7 @@ test "runs that add at once take turns" with scenarios {
   })
 }
 
-test "so do two that would make the file" with scenarios {
+test "two runs that would each make the file take turns" with scenarios {
   with_tool(() => {
     check_concurrent("pack --append in -o packed", "pack --append -o packed", second_input: "7 7\n")
   })

@@ -140,7 +140,7 @@ test "any damage costs only the frames that it may" (harms: List<(u8, Harm)>) wi
   })
 }
 
-test "so it is for bytes that are missing or inserted at each place" with scenarios {
+test "bytes that are missing or inserted at any place cost only what they may" with scenarios {
   set_time_limit(120s)
   harm = each(Harm.remove(0), :remove(20), :remove(60), :insert([0]), :insert_marker(16))
   with_tool(() => {

@@ -70,7 +70,7 @@ test "a draft with any bit changed is caught" {
   }
 }
 
-test "so is a frame that differs from the draft, and a hint that's wrong" {
+test "a frame that differs from its draft is caught, and so is a wrong hint" {
   var wrong = try trial()
   var specks = copy wrong.frame.keys
   match each(0..6) {

@@ -31,7 +31,11 @@ test "departures are written as the general code writes them, however they're sp
   expect_same(bits, (edit writer) => DepartureCode { place_bits }.write(departures, edit writer))
 }
 
-test "so are arrivals" (first: (i16, i16, i8), others: List<(i16, i16, i8)>, count: u32) {
+test "arrivals are written as the general code writes them" (
+  first: (i16, i16, i8),
+  others: List<(i16, i16, i8)>,
+  count: u32,
+) {
   specks: List<Vector> =
     ([first] + others).map(((x, y, z)) => [Int(x) * 30, Int(y), Int(z)]).sorted()
   code = ArrivalCode.for_count(count, Survey.of(specks))
@@ -42,7 +46,11 @@ test "so are arrivals" (first: (i16, i16, i8), others: List<(i16, i16, i8)>, cou
   expect order.sorted() == List.filled_by(specks.size, at => u32(at))
 }
 
-test "so are errors, just where they pay and fit" (seed: u32, axes: Axes, place_bits: Width) {
+test "errors are written as the general code writes them, just where they pay and fit" (
+  seed: u32,
+  axes: Axes,
+  place_bits: Width,
+) {
   var rng = random.new(seed)
   sizes = [rng.below(12), rng.below(12), rng.below(12)]
   errors: List<Vector> = List.filled_by(rng.below(300), _ => space.per_axis(axis => {

@@ -13,7 +13,7 @@ test "keys print as the general code prints them" (specks: List<[Coordinate; 3]>
   expect_plain_text(specks.map([x, y, z] => keys.key_at([x, y, z])), axes)
 }
 
-test "so do the numbers on both sides of every hundred, and the longest lines" {
+test "numbers beside every hundred, and the longest lines, print as in the general code" {
   hundreds = List.filled_by(10_000, n => keys.zero +% keys.offset(100 * n, 100 * n + 99, n))
   longest = List.filled(300, keys.zero -% keys.diagonal(keys.max_coordinate))
   expect_plain_text(hundreds + longest, each(2, 3))

@@ -21,7 +21,7 @@ test "keys sort as a plain sort has them" (seed: u32, sizes: [u8; 3]) {
   expect sorted_keys(lists) == lists.flatten().sorted()
 }
 
-test "so does a frame that's large enough to share out" {
+test "a frame that's large enough to share out sorts as a plain sort has it" {
   lists = List.filled(3, scattered(each(0..6), 3000))
   expect sorted_keys(lists) == lists.flatten().sorted()
 }

@@ -8,13 +8,13 @@ test "a sheet measures as the general survey has it, even with a stray and a hea
   expect survey_of(try keys.keys_of(specks)) == Survey.of(specks)
 }
 
-test "tiny frames do too" (small: List<(i16, i8, Bool)>) {
+test "tiny frames measure as the general survey has them" (small: List<(i16, i8, Bool)>) {
   specks: List<Vector> =
     small.first_items(31).map(((x, y, z)) => [Int(x) * 30, Int(y), Int(z)]).sorted()
   expect survey_of(try keys.keys_of(specks)) == Survey.of(specks)
 }
 
-test "smoke that's shared out measures about the same" {
+test "smoke that's shared out measures about as the general survey has it" {
   specks = Tunnel { axes: each(2, 3), specks: 7000 }.record(1, seed: 1)[0].specks
   (found, general) = (survey_of(try keys.keys_of(specks)), Survey.of(specks))
   expect found.bounds == general.bounds and found.places == general.places
