@@ -54,3 +54,13 @@ test "a section size has to be a whole number from 1 up" with scenarios {
     expect read_file("packed") is none
   })
 }
+
+test "an empty file or a recording isn't taken for a packed file" with scenarios {
+  with_tool(() => {
+    refusal = failure(1, "this isn't a packed recording")
+    write_file("empty", "")
+    expect run_command("pack --append -o empty", input: "1 2\n") == refusal
+    write_file("smoke", "1 2\n3 4\n\n5 6\n7 8\n")
+    expect run_command("check smoke") == refusal
+  })
+}

@@ -1,7 +1,9 @@
 // What is packed comes back, and a bad recording is refused.
 import server/scenarios { CommandResult, read_file, run_command, write_file }
 import /src/main { with_tool }
-import ./helpers { failure, five_frames, five_sorted, pack_text, recorded, sections_of, sorted }
+import ./helpers {
+  bytes_in, failure, five_frames, five_sorted, pack_text, recorded, sections_of, sorted,
+}
 
 // Frames of even smoke, with a tight clump and a heap.
 const clumpy: [u8] = embed "../../test/clump.txt"
@@ -11,6 +13,12 @@ const clumpy: [u8] = embed "../../test/clump.txt"
 const old_packed: [u8] = embed "../../test/golden/smoke.packed"
 const old_recording: [u8] = embed "../../test/golden/smoke.txt"
 
+const loose = "+7\t-9223372036854775808 0\r\n-1 9223372036854775807 005\r\n"
+  + "  7 -9223372036854775808 -0\r\n \t\r\n\r\n10 2 3\n9 2 3\n9 2 -3"
+
+const tidy = "-1 9223372036854775807 5\n7 -9223372036854775808 0\n7 -9223372036854775808 0\n\n"
+  + "\n9 2 -3\n9 2 3\n10 2 3\n\n"
+
 const too_long = "this line has more than 4096 bytes"
 
 test "a recording comes back in the standard order" with scenarios {
@@ -19,6 +27,28 @@ test "a recording comes back in the standard order" with scenarios {
     expect run_command("unpack packed") == CommandResult { stdout: sorted }
     expect run_command("unpack packed --out out") == CommandResult {}
     expect read_file("out") == sorted
+  })
+}
+
+test "a loosely written recording comes back tidy, after commands that are refused" with scenarios {
+  with_tool(() => {
+    expect run_command("pack -o packed", input: loose) == CommandResult {}
+    packed = bytes_in("packed")
+    for (arguments, input, exit_code, message) in [
+      ("pack --append -o packed", "\n1 2\n", 1, "line 2"),
+      ("pack -o packed", "1 2\n\n9223372036854775808 0\n", 1, "line 3"),
+      ("unpack packed -o packed", "", 2, "overwrite"),
+      ("unpack packed --salvage --frames 1", "", 2, "--salvage"),
+    ] {
+      result = run_command(arguments, input: input)
+      expect result.exit_code == exit_code
+        and result.stdout == ""
+        and result.stderr.contains(message)
+      expect bytes_in("packed") == packed
+    }
+
+    expect run_command("unpack packed --salvage") == CommandResult { stdout: tidy }
+    expect bytes_in("packed") == packed
   })
 }
 
