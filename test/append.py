@@ -2,15 +2,13 @@
 """Adds runs with the built program, $PROGRAM: to a day's worth of frames, several at once, and to
 what isn't a plain file."""
 import os
-import resource
 import subprocess
 import sys
 
 sys.dont_write_bytecode = True
 from format import MARKER, arrival_list, bytes_of, section
-from tunnel import even_smoke, record, text_of
-
-PROGRAM = os.environ["PROGRAM"]
+from helpers import PROGRAM, read, with_cpu_time
+from tunnel import even_smoke, record, text_of, there_and_back
 
 
 def start(target, *options, **streams):
@@ -27,19 +25,6 @@ def add(target, frames, *options, **streams):
 
 def output(*arguments):
     return subprocess.check_output([PROGRAM, *arguments])
-
-
-def read(name):
-    with open(name, "rb") as file:
-        return file.read()
-
-
-def work(action):
-    """Returns what the action does, and its CPU time, which other scripts hardly disturb."""
-    before = resource.getrusage(resource.RUSAGE_CHILDREN)
-    result = action()
-    after = resource.getrusage(resource.RUSAGE_CHILDREN)
-    return result, after.ru_utime + after.ru_stime - before.ru_utime - before.ru_stime
 
 
 def check_format():
@@ -127,13 +112,13 @@ def check_plain_pack_at_once():
 
 def check_day(there, options):
     """Adding is mostly one core's work, and checking is shared by four."""
-    frames = ((there + there[-2:0:-1]) * 200)[:1810]
+    frames = there_and_back(there, 1810)
     assert add("day", frames[:1800], *options) == 0
     with open("ten", "wb") as file:
         file.writelines(frames[1800:])
-    code, adding = work(lambda: add("day", [], "ten", "--section", "2"))
-    counts, checking = work(lambda: output("check", "day"))
-    last, fetching = work(lambda: output("unpack", "day", "--frames", "1801-"))
+    code, adding = with_cpu_time(lambda: add("day", [], "ten", "--section", "2"))
+    counts, checking = with_cpu_time(lambda: output("check", "day"))
+    last, fetching = with_cpu_time(lambda: output("unpack", "day", "--frames", "1801-"))
     print(f"CPU time: {adding:.2f} s to add, {checking:.2f} s to check, {fetching:.2f} s to fetch")
     assert code == 0 and counts == b"frames: 1810, specks: 181000000\n"
     assert last == b"".join(frames[1800:])

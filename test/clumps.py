@@ -12,13 +12,12 @@ import subprocess
 import sys
 
 sys.dont_write_bytecode = True
+from helpers import FAR_OFF, PROGRAM
 from tunnel import text_of
 
-PROGRAM = os.environ["PROGRAM"]
 ALLOWANCE = 1.05
 SIDE = 10_000
 FRAMES = 10
-FAR_OFF = 1 << 21
 
 
 def between(rng, low, high):

@@ -6,17 +6,14 @@ To draw other recordings, give the first seed and the count."""
 import multiprocessing
 import os
 import random
-import resource
 import shutil
 import statistics
 import subprocess
 import sys
 
 sys.dont_write_bytecode = True
+from helpers import FAR_OFF, PROGRAM, with_cpu_time
 from tunnel import even_smoke, text_of
-
-PROGRAM = os.environ["PROGRAM"]
-FAR_OFF = 1 << 21  # This leaves a recording to the general code.
 
 
 def frame_sizes(frames, shift=0):
@@ -55,17 +52,14 @@ def write_smoke(name, *smoke):
         file.writelines(map(text_of, even_smoke(30, *smoke)))
 
 
-def work_of(name):
-    """The CPU time that it takes to pack, which other scripts hardly disturb."""
-    before = resource.getrusage(resource.RUSAGE_CHILDREN)
-    subprocess.run([PROGRAM, "pack", name, "-o", f"{name}.packed"], check=True)
-    after = resource.getrusage(resource.RUSAGE_CHILDREN)
-    return after.ru_utime + after.ru_stime - before.ru_utime - before.ru_stime
+def seconds_to_pack(name):
+    command = [PROGRAM, "pack", name, "-o", f"{name}.packed"]
+    return with_cpu_time(lambda: subprocess.run(command, check=True))[1]
 
 
 def check_cost(name, usual, most_times, most_bytes):
     """The two are packed by turns, since a machine's speed varies."""
-    times = statistics.median(work_of(name) / work_of(usual) for _ in range(7))
+    times = statistics.median(seconds_to_pack(name) / seconds_to_pack(usual) for _ in range(7))
     size = os.path.getsize(f"{name}.packed")
     print(f"{name}: {times:.2f} times as long as {usual}, {size:,} bytes", flush=True)
     assert times <= most_times and size <= most_bytes

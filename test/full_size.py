@@ -4,20 +4,14 @@ Python's own sort. It also checks the size, how the time grows, and that memory 
 import filecmp
 import os
 import random
-import resource
 import subprocess
 import sys
 
 sys.dont_write_bytecode = True
-from tunnel import record, text_of
+from helpers import PROGRAM, with_cpu_time
+from tunnel import record, text_of, there_and_back
 
-PROGRAM = os.environ["PROGRAM"]
 FULL = 100_000
-
-
-def cpu_seconds():
-    usage = resource.getrusage(resource.RUSAGE_CHILDREN)
-    return usage.ru_utime + usage.ru_stime
 
 
 def run(action, data):
@@ -26,9 +20,8 @@ def run(action, data):
 
 def round_trip(frames):
     """Returns the packed size in bits a speck, and the CPU time that packing took."""
-    start = cpu_seconds()
-    packed = run("pack", "".join(map(text_of, frames)).encode())
-    seconds = cpu_seconds() - start
+    text = "".join(map(text_of, frames)).encode()
+    packed, seconds = with_cpu_time(lambda: run("pack", text))
     assert run("unpack", packed).decode() == "".join(text_of(sorted(frame)) for frame in frames)
     return 8 * len(packed) / sum(map(len, frames)), seconds
 
@@ -73,9 +66,8 @@ def check_awkward_frames():
 
 
 def check_long_file():
-    """A file is read in windows, unlike a pipe. This one is the ticket's size, at 300 frames."""
-    there = list(record(FULL, frames=4, wind=0.1, swirl=0.001))
-    lap = there + there[-2:0:-1]
+    """A file is read in windows, unlike a pipe. This one has 300 frames, and over 400 MB."""
+    lap = there_and_back(list(record(FULL, frames=4, wind=0.1, swirl=0.001)), 6)
     with open("long", "wb") as recording:
         recording.writelines(["".join(map(text_of, lap)).encode()] * 50)
     subprocess.run([PROGRAM, "pack", "long", "-o", "long.packed"], check=True)
@@ -108,10 +100,9 @@ def peak_memory(action, pieces, out):
 def check_memory():
     """Keeping every frame would add 2.4 MB for each."""
     there = [text_of(frame).encode() for frame in record(FULL, frames=4, wind=0.1, swirl=0.001)]
-    there_and_back = there + there[-2:0:-1]
     peaks = []
-    for laps in [2, 10]:
-        packing = peak_memory("pack", there_and_back * laps, "packed")
+    for count in [12, 60]:
+        packing = peak_memory("pack", there_and_back(there, count), "packed")
         with open("packed", "rb") as packed:
             peaks.append((packing, peak_memory("unpack", [packed.read()], "unpacked")))
     print(f"peak KB to pack and unpack: {peaks[0]} for 12 frames, {peaks[1]} for 60")

@@ -1,15 +1,13 @@
 #!/usr/bin/env python3
 """Checks that the built program, $PROGRAM, gets through files that are made to slow it down in
 about linear time, whether it salvages them, checks them or looks for a frame."""
-import os
-import resource
 import subprocess
 import sys
 
 sys.dont_write_bytecode = True
 from format import MARKER, archive, arrival_list, bytes_of, fixed, gamma, leb128, section, signed
+from helpers import PROGRAM, with_cpu_time
 
-PROGRAM = os.environ["PROGRAM"]
 SIGNATURE = b"driftpack 2\n"
 EMPTY_FRAME = "00" + arrival_list([])
 SMALL_FRAME = "00" + arrival_list([(9999 * at, 7777 * at, 0) for at in range(20)])
@@ -58,11 +56,6 @@ HOSTILE = [
 ]
 
 
-def cpu_seconds():
-    usage = resource.getrusage(resource.RUSAGE_CHILDREN)
-    return usage.ru_utime + usage.ru_stime
-
-
 def times(packed, codes):
     """For each command, from a file and from a pipe."""
     with open("packed", "wb") as file:
@@ -70,11 +63,10 @@ def times(packed, codes):
     commands = [["check"], ["unpack", "--salvage"], ["unpack", "--frames", "1000000"]]
     for command, code in zip(commands, codes):
         for operands, piped in [(["packed"], b""), ([], packed)]:
-            start = cpu_seconds()
-            run = subprocess.run([PROGRAM, *command, *operands], input=piped, capture_output=True,
-                                 timeout=300)
+            run, seconds = with_cpu_time(lambda: subprocess.run(
+                [PROGRAM, *command, *operands], input=piped, capture_output=True, timeout=300))
             assert run.returncode == code, (command, run.returncode, run.stderr[-200:])
-            yield cpu_seconds() - start
+            yield seconds
 
 
 def check_far_section():

@@ -14,9 +14,9 @@ import tempfile
 from concurrent.futures import ThreadPoolExecutor
 
 sys.dont_write_bytecode = True
-from tunnel import record, text_of
+from helpers import PROGRAM
+from tunnel import record, text_of, there_and_back
 
-PROGRAM = os.environ["PROGRAM"]
 SPECKS = 250_000
 PR_SET_THP_DISABLE = 41
 ADDR_NO_RANDOMIZE = 0x40000
@@ -47,9 +47,8 @@ def peaks(text):
 def check_count(name, frames, frame_bytes, limits):
     """The limits are for recordings of some lengths. All sizes are in bytes a speck."""
     there = [text_of(frame).encode() for frame in frames]
-    lap = there + there[-2:0:-1]
     for count, most in limits.items():
-        found = [peak / SPECKS for peak in peaks(b"".join((lap * count)[:count]))]
+        found = [peak / SPECKS for peak in peaks(b"".join(there_and_back(there, count)))]
         print(f"{count} frames {name}: " + ", ".join(f"{size:.1f}" for size in found))
         assert all(size < limit + frame_bytes / 2 for size, limit in zip(found, most))
 

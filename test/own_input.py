@@ -6,8 +6,10 @@ import os
 import pty
 import socket
 import subprocess
+import sys
 
-PROGRAM = os.environ["PROGRAM"]
+sys.dont_write_bytecode = True
+from helpers import PROGRAM, read
 
 # Shell commands that lead to the file $from, and endings for them that lead to $to.
 INPUTS = [
@@ -39,11 +41,6 @@ def make(name, contents):
         file.write(contents)
     os.symlink(name, f"{name}.link")
     os.link(name, f"{name}.twin")
-
-
-def read(name):
-    with open(name, "rb") as file:
-        return file.read()
 
 
 def check_files(action, given, expected):

@@ -3,16 +3,15 @@
 salvage write, how quick a range is, and that neither damage nor sections add to the memory."""
 import os
 import random
-import resource
 import shutil
 import subprocess
 import sys
 
 sys.dont_write_bytecode = True
 from format import MARKER, archive, arrival_list, bytes_of, leb128, section
-from tunnel import record, text_of
+from helpers import PROGRAM, read, with_cpu_time
+from tunnel import record, text_of, there_and_back
 
-PROGRAM = os.environ["PROGRAM"]
 MB = 1 << 20
 
 # Shell commands that give the file `in` to a run.
@@ -31,11 +30,6 @@ def give(packed):
             file.writelines([heading, packed])
 
 
-def cpu_seconds():
-    usage = resource.getrusage(resource.RUSAGE_CHILDREN)
-    return usage.ru_utime + usage.ru_stime
-
-
 def run(arguments, way="run in"):
     """Returns the exit code, the output and the messages."""
     script = f'run() {{ command time -qo peak -f %M "$PROGRAM" {arguments} "$@"; }}; {way}'
@@ -44,9 +38,9 @@ def run(arguments, way="run in"):
 
 
 def seconds(arguments, way, expected):
-    start = cpu_seconds()
-    assert run(arguments, way) == (0, expected, ""), (arguments, way)
-    return cpu_seconds() - start
+    answer, taken = with_cpu_time(lambda: run(arguments, way))
+    assert answer == (0, expected, ""), (arguments, way)
+    return taken
 
 
 def peak(arguments, way, code):
@@ -58,7 +52,7 @@ def peak(arguments, way, code):
 def smoke(specks, count):
     """The text of each frame, as it's unpacked."""
     there = [text_of(sorted(frame)).encode() for frame in record(specks, 8, wind=0.1, swirl=0.001)]
-    return ((there + there[-2:0:-1]) * count)[:count]
+    return there_and_back(there, count)
 
 
 def pack(frames, *options):
@@ -103,8 +97,7 @@ def check_long_recording():
              "lost any frames after 1789\n")
     for way in PLAIN_FILES + [PIPED]:
         assert run("unpack --salvage -o out", way) == (3, b"", lines)
-        with open("out", "rb") as out:
-            assert out.read() == b"".join(expected)
+        assert read("out") == b"".join(expected)
         assert run("check", way) == (1, f"{lines}frames: 1251, specks: 6255000\n".encode(), "")
 
 

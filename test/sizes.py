@@ -5,15 +5,14 @@ A change that makes one larger has to say why, and one that makes it smaller sho
 here. None may be over 5% larger than in the first version, commit 9a5cc6b."""
 import math
 import multiprocessing
-import os
 import random
 import subprocess
 import sys
 
 sys.dont_write_bytecode = True
+from helpers import PROGRAM
 from tunnel import record, text_of
 
-PROGRAM = os.environ["PROGRAM"]
 SPECKS = 30_000
 FULL = 100_000
 ALLOWANCE = 1.01

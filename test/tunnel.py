@@ -62,6 +62,12 @@ def even_smoke(frames, width, height, depth, tilt, wind, turnover, specks=100_00
                  for speck in smoke]
 
 
+def there_and_back(frames, count):
+    """Makes `count` frames from a few, by playing them forward and backward in turn."""
+    lap = frames + frames[-2:0:-1]
+    return [lap[at % len(lap)] for at in range(count)]
+
+
 def text_of(frame):
     return "".join(" ".join(map(str, speck)) + "\n" for speck in frame) + "\n"
 
