@@ -7,7 +7,7 @@ import sys
 
 sys.dont_write_bytecode = True
 from format import MARKER, arrival_list, bytes_of, section
-from helpers import PROGRAM, read, with_cpu_time
+from helpers import PROGRAM, read, with_cpu_time, write
 from tunnel import even_smoke, record, text_of, there_and_back
 
 
@@ -31,8 +31,7 @@ def check_format():
     """A section that a run follows has room for just its frames."""
     bodies = [bytes_of("00" + arrival_list([(x, 5, 0)])) for x in range(3)]
     first = section(0, 250, bytes(4), bodies)
-    with open("made", "wb") as file:
-        file.write(b"driftpack 2\n" + first + MARKER + section(3, 0, first[-4:], []))
+    write("made", [b"driftpack 2\n" + first + MARKER + section(3, 0, first[-4:], [])])
     assert add("made", [b"\n\n"], "--section", "7") == 0
     first = section(0, 3, bytes(4), bodies)
     second = section(3, 7, first[-4:], [bytes_of("00" + arrival_list([]))] * 2)
@@ -42,8 +41,7 @@ def check_format():
     # Its first frame makes no sense, so there's no telling how many coordinates it has.
     first = section(0, 1, bytes(4), [b"\xff"])
     senseless = b"driftpack 2\n" + first + MARKER + section(1, 0, first[-4:], [])
-    with open("made", "wb") as file:
-        file.write(senseless)
+    write("made", [senseless])
     assert add("made", [b"1 2\n"]) == 1 and read("made") == senseless
 
 
@@ -82,8 +80,7 @@ def check_runs_at_once():
     """No run is refused, lost or split, whether or not it finds a file."""
     texts = [b"%d 1\n\n%d 2\n\n" % (number, number) for number in range(8)]
     for number, text in enumerate(texts):
-        with open(f"run{number}", "wb") as file:
-            file.write(text)
+        write(f"run{number}", [text])
     for trial in range(100):
         name, had = f"shared{trial}", b""
         for _ in range(2):
@@ -114,8 +111,7 @@ def check_day(there, options):
     """Adding is mostly one core's work, and checking is shared by four."""
     frames = there_and_back(there, 1810)
     assert add("day", frames[:1800], *options) == 0
-    with open("ten", "wb") as file:
-        file.writelines(frames[1800:])
+    write("ten", frames[1800:])
     code, adding = with_cpu_time(lambda: add("day", [], "ten", "--section", "2"))
     counts, checking = with_cpu_time(lambda: output("check", "day"))
     last, fetching = with_cpu_time(lambda: output("unpack", "day", "--frames", "1801-"))

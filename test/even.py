@@ -6,13 +6,12 @@ To draw other recordings, give the first seed and the count."""
 import multiprocessing
 import os
 import random
-import shutil
 import statistics
 import subprocess
 import sys
 
 sys.dont_write_bytecode = True
-from helpers import FAR_OFF, PROGRAM, with_cpu_time
+from helpers import FAR_OFF, HAS_GNU_TIME, PROGRAM, run_measured, with_cpu_time
 from tunnel import even_smoke, text_of
 
 
@@ -78,9 +77,9 @@ def check_speed():
     check_cost("dense", "roomy", 3, 1.05 * 1_613_269)
     check_cost("cube", "roomy", 5, 1.05 * 2_415_102)
     check_cost("tilted", "level", 2, 1.02 * 2_529_046)
-    if sys.platform == "linux" and shutil.which("time"):
-        command = ["time", "-f", "%M", PROGRAM, "pack", "tilted", "-o", "tilted.packed"]
-        assert int(subprocess.run(command, capture_output=True, check=True).stderr) < 30_000
+    if HAS_GNU_TIME:
+        run = run_measured("pack tilted -o tilted.packed")
+        assert run.code == 0 and run.peak < 30_000 * 1024, run
 
 
 def check_drawn(first=0, count=24):

@@ -6,7 +6,7 @@ import sys
 
 sys.dont_write_bytecode = True
 from format import MARKER, archive, arrival_list, bytes_of, fixed, gamma, leb128, section, signed
-from helpers import PROGRAM, with_cpu_time
+from helpers import PROGRAM, with_cpu_time, write
 
 SIGNATURE = b"driftpack 2\n"
 EMPTY_FRAME = "00" + arrival_list([])
@@ -58,8 +58,7 @@ HOSTILE = [
 
 def times(packed, codes):
     """For each command, from a file and from a pipe."""
-    with open("packed", "wb") as file:
-        file.write(packed)
+    write("packed", [packed])
     commands = [["check"], ["unpack", "--salvage"], ["unpack", "--frames", "1000000"]]
     for command, code in zip(commands, codes):
         for operands, piped in [(["packed"], b""), ([], packed)]:

@@ -7,14 +7,12 @@ core, without huge pages and at fixed addresses, a run from a file takes the sam
 import ctypes
 import os
 import random
-import shutil
-import subprocess
 import sys
 import tempfile
 from concurrent.futures import ThreadPoolExecutor
 
 sys.dont_write_bytecode = True
-from helpers import PROGRAM
+from helpers import MB, run_measured, skip_without_gnu_time, write
 from tunnel import record, text_of, there_and_back
 
 SPECKS = 250_000
@@ -22,25 +20,21 @@ PR_SET_THP_DISABLE = 41
 ADDR_NO_RANDOMIZE = 0x40000
 
 
-def peak_bytes(folder, *arguments, piped=None):
-    """A child's peak starts at its parent's, so it's run by a program that's smaller than this."""
-    command = ["time", "-o", "peak", "-f", "%M", PROGRAM, *arguments]
-
+def peak_bytes(folder, arguments, piped=None):
     # A large pipe seldom runs dry, so its pieces vary less.
-    subprocess.run(command, input=piped, pipesize=1 << 20, cwd=folder, check=True)
-    with open(f"{folder}/peak") as peak:
-        return 1024 * int(peak.read())
+    run = run_measured(arguments, folder=folder, input=piped, pipesize=MB)
+    assert run.code == 0, run
+    return run.peak
 
 
 def peaks(text):
     """To pack from a file, to pack from a pipe, and to unpack."""
     with tempfile.TemporaryDirectory(dir=".") as folder:
-        with open(f"{folder}/recording", "wb") as recording:
-            recording.write(text)
+        write(f"{folder}/recording", [text])
         return [
-            peak_bytes(folder, "pack", "recording", "-o", "packed"),
-            peak_bytes(folder, "pack", "-o", "packed", piped=text),
-            peak_bytes(folder, "unpack", "packed", "-o", "recording"),
+            peak_bytes(folder, "pack recording -o packed"),
+            peak_bytes(folder, "pack -o packed", piped=text),
+            peak_bytes(folder, "unpack packed -o recording"),
         ]
 
 
@@ -96,11 +90,7 @@ def check_passing_crowds():
         list(pool.map(check_crowd, crowds, crowds.values()))
 
 
-if sys.platform != "linux" or not shutil.which("time"):
-    with open(os.environ["SKIP_FILE"], "w") as reason:
-        reason.write("it needs Linux and GNU time")
-    sys.exit()
-
+skip_without_gnu_time()
 os.environ["STET_CORES"] = "1"
 ctypes.CDLL(None).prctl(PR_SET_THP_DISABLE, *map(ctypes.c_ulong, [1, 0, 0, 0]))
 ctypes.CDLL(None).personality(ctypes.c_ulong(ADDR_NO_RANDOMIZE))

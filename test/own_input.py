@@ -9,7 +9,7 @@ import subprocess
 import sys
 
 sys.dont_write_bytecode = True
-from helpers import PROGRAM, read
+from helpers import PROGRAM, read, write
 
 # Shell commands that lead to the file $from, and endings for them that lead to $to.
 INPUTS = [
@@ -37,8 +37,7 @@ def make(name, contents):
     for old in [name, f"{name}.link", f"{name}.twin"]:
         if os.path.lexists(old):
             os.remove(old)
-    with open(name, "wb") as file:
-        file.write(contents)
+    write(name, [contents])
     os.symlink(name, f"{name}.link")
     os.link(name, f"{name}.twin")
 

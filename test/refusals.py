@@ -2,37 +2,18 @@
 """Checks that the built program, $PROGRAM, refuses a large bad file without holding it."""
 import os
 import random
-import shutil
 import subprocess
 import sys
 import zlib
 
-MB = 1 << 20
-MARKER = bytes.fromhex("f9c19de6b38ad7acf592cbbee187daa4")
-
-# Shell commands that give the file `in` to a run.
-NAMED, REDIRECTED, PIPED = "run in", "run < in", "cat in | run"
-PLAIN_FILES = [
-    NAMED,
-    REDIRECTED,
-    "run /dev/stdin < in",
-    "run 0<> in",
-    "echo | cat - in > headed; exec < headed; read heading; run",
-]
+sys.dont_write_bytecode = True
+from format import MARKER, leb128
+from helpers import (MB, NAMED, PIPED, PLAIN_FILES, PROGRAM, REDIRECTED, give, run_measured,
+                     skip_without_gnu_time, write)
 
 
 def run(action, way):
-    """Returns the exit code, the message and the peak memory."""
-    timed = f'command time -qo peak -f %M "$PROGRAM" {action} -o /dev/null "$@"'
-    script = f"run() {{ {timed}; }}; {way}"
-    result = subprocess.run(["sh", "-c", script], stderr=subprocess.PIPE, text=True)
-    with open("peak") as peak:
-        return result.returncode, result.stderr, 1024 * int(peak.read())
-
-
-def write(pieces):
-    with open("in", "wb") as file:
-        file.writelines(pieces)
+    return run_measured(f"{action} -o /dev/null", way)
 
 
 def check_endless_line(start, number, filler, size):
@@ -40,23 +21,20 @@ def check_endless_line(start, number, filler, size):
     expected = f"driftpack: line {number}: this line has more than 4096 bytes\n"
     outcomes = []
     for megabytes in [2, size // MB]:
-        write([start] + [filler * (MB // len(filler))] * megabytes)
+        write("in", [start] + [filler * (MB // len(filler))] * megabytes)
         outcomes.append([run("pack", way) for way in [NAMED, REDIRECTED, PIPED]])
-    for (_, _, short), (code, message, long) in zip(*outcomes):
-        print(f"line {number}, of {filler}: {short:,} bytes, and {long:,} for a longer one")
-        assert long < short + 4 * MB
-        assert (code, message) == (1, expected)
-
-
-def leb128(number):
-    return bytes([number & 127 | 128]) + leb128(number >> 7) if number > 127 else bytes([number])
+    for short, long in zip(*outcomes):
+        print(f"line {number}, of {filler}: {short.peak:,} bytes, and {long.peak:,} if it's longer")
+        assert long.peak < short.peak + 4 * MB
+        assert (long.code, long.messages) == (1, expected)
 
 
 def packed_frame(specks):
     """The bytes of a first frame. It has no matches, so it can follow any other."""
     rng = random.Random(1)
-    write(b"%d %d %d\n" % tuple(rng.randrange(999_999) for _ in range(3)) for _ in range(specks))
-    packed = subprocess.check_output([os.environ["PROGRAM"], "pack", "in"])
+    places = (tuple(rng.randrange(999_999) for _ in range(3)) for _ in range(specks))
+    write("in", (b"%d %d %d\n" % place for place in places))
+    packed = subprocess.check_output([PROGRAM, "pack", "in"])
     block = 12 + 1 + packed[12] + 4  # It's after the signature and the section's head.
     start = next(at + 1 for at in range(block, block + 10) if packed[at] < 128)
     return packed[start:packed.index(MARKER) - 4]
@@ -70,28 +48,24 @@ def write_packed(frames, false_sizes):
         checksum = zlib.crc32(frame, zlib.crc32(leb128(len(frame)), checksum))
         size = false_sizes.get(index, len(frame))
         pieces += [leb128(size), frame, checksum.to_bytes(4, "little")]
-    write(pieces)
+    give(pieces)
 
 
 def check_damaged_sizes(frames, damages, ways):
     """Each may take no more than the undamaged file does."""
     write_packed(frames, {})
     undamaged = [run("unpack", way) for way in ways]
-    assert all(code == 0 for code, _, _ in undamaged)
+    assert all(usual.code == 0 for usual in undamaged)
     for false_sizes, reason in damages:
         write_packed(frames, false_sizes)
-        for way, (_, _, usual) in zip(ways, undamaged):
-            code, message, peak = run("unpack", way)
-            print(f"sizes {false_sizes}, by `{way}`: {peak:,} bytes, against {usual:,}")
-            assert (code, message) == (1, f"driftpack: the packed file is {reason}\n")
-            assert peak < usual + 4 * MB
+        for way, usual in zip(ways, undamaged):
+            code, _, messages, peak = run("unpack", way)
+            print(f"sizes {false_sizes}, by `{way}`: {peak:,} bytes, against {usual.peak:,}")
+            assert (code, messages) == (1, f"driftpack: the packed file is {reason}\n")
+            assert peak < usual.peak + 4 * MB
 
 
-if sys.platform != "linux" or not shutil.which("time"):
-    with open(os.environ["SKIP_FILE"], "w") as reason:
-        reason.write("it needs Linux and GNU time")
-    sys.exit()
-
+skip_without_gnu_time()
 check_endless_line(b"", 1, b"10 20 30\r", 300 * MB)
 check_endless_line(b"", 1, b"\0", 300 * MB)
 for start in [b"\xef\xbb\xbf", b"1 2\n\n3 4\r\n", (b"1 2\n" * 1000 + b"\n") * 200]:

@@ -3,38 +3,19 @@
 salvage write, how quick a range is, and that neither damage nor sections add to the memory."""
 import os
 import random
-import shutil
 import subprocess
 import sys
 
 sys.dont_write_bytecode = True
 from format import MARKER, archive, arrival_list, bytes_of, leb128, section
-from helpers import PROGRAM, read, with_cpu_time
+from helpers import (MB, NAMED, PIPED, PLAIN_FILES, PROGRAM, give, read, run_measured,
+                     skip_without_gnu_time, with_cpu_time)
 from tunnel import record, text_of, there_and_back
 
-MB = 1 << 20
 
-# Shell commands that give the file `in` to a run.
-PLAIN_FILES = [
-    "run in",
-    "run < in",
-    "run 0<> in",
-    "exec < headed; read heading; run",
-]
-PIPED = "cat in | run"
-
-
-def give(packed):
-    for name, heading in [("in", b""), ("headed", b"a heading\n")]:
-        with open(name, "wb") as file:
-            file.writelines([heading, packed])
-
-
-def run(arguments, way="run in"):
+def run(arguments, way=NAMED):
     """Returns the exit code, the output and the messages."""
-    script = f'run() {{ command time -qo peak -f %M "$PROGRAM" {arguments} "$@"; }}; {way}'
-    result = subprocess.run(["sh", "-c", script], capture_output=True)
-    return result.returncode, result.stdout, result.stderr.decode()
+    return run_measured(arguments, way)[:3]
 
 
 def seconds(arguments, way, expected):
@@ -44,9 +25,9 @@ def seconds(arguments, way, expected):
 
 
 def peak(arguments, way, code):
-    assert run(arguments, f"{way} > /dev/null")[0] == code, (arguments, way)
-    with open("peak") as kilobytes:
-        return 1024 * int(kilobytes.read())
+    measured = run_measured(arguments, f"{way} > /dev/null")
+    assert measured.code == code, (arguments, way)
+    return measured.peak
 
 
 def smoke(specks, count):
@@ -80,7 +61,7 @@ def check_long_recording():
     packed = bytearray(pack(frames))
     places = [start_of(packed, frame, 250) + 99 for frame in [15, 700, 990, 1500, 1790]]
     packed[places[0]] ^= 1
-    give(packed)
+    give([packed])
     expected = frames[:14] + [b"\n"] * 236 + frames[250:]
     for way in PLAIN_FILES + [PIPED]:
         assert run("unpack --salvage", way) == (3, b"".join(expected), "lost frames 15-250\n")
@@ -91,7 +72,7 @@ def check_long_recording():
     packed[places[4]] ^= 128
     packed[places[3]:places[3]] = bytes(MB)
     del packed[places[1]:places[2]]
-    give(packed)
+    give([packed])
     expected[699:1000], expected[1499], expected[1789:] = [b"\n"] * 301, b"\n", []
     lines = ("lost frames 15-250\nlost frames 700-1000\nlost frames 1500-1500\n"
              "lost any frames after 1789\n")
@@ -107,14 +88,14 @@ def check_senseless_frames():
         bits = "00" + arrival_list([(at, 7 * at, 0) for at in range(specks)])
         text = text_of((at, 7 * at) for at in range(specks)).encode()
         good, bad = bytes_of(bits), b"\xff" * len(bytes_of(bits))
-        give(archive([bits, bits, "1" * len(bits), bits]))
+        give([archive([bits, bits, "1" * len(bits), bits])])
         assert run("unpack --salvage") == (3, text * 2, "lost any frames after 2\n")
         assert run("unpack --frames 2") == (0, text, "")
         assert run("unpack --frames 4")[:2] == (1, b"")
 
         # The run that's lost is longer than a piece of stand-ins.
         heads = [(0, [good, bad, good]), (3, [bad]), (6, [good, good, bad]), (200_000, [good])]
-        give(b"".join(MARKER + section(earlier, 3, bytes(4), bodies) for earlier, bodies in heads))
+        give([MARKER + section(earlier, 3, bytes(4), bodies) for earlier, bodies in heads])
         expected = text + b"\n" * 5 + text * 2 + b"\n" * 199_992 + text
         lines = "lost frames 2-6\nlost frames 9-200000\nlost any frames after 200001\n"
         for target in ["", "-o /dev/stdout"]:
@@ -123,10 +104,10 @@ def check_senseless_frames():
 
 def check_speed(frames, size):
     """Any frame takes about as long as a section, and a small part of the time for them all."""
-    give(pack(frames[:size]))
-    one_section = min(seconds("unpack", "run in", b"".join(frames[:size])) for _ in range(3))
-    give(pack(frames, "--section", str(size)))
-    whole = seconds("unpack -o /dev/null", "run in", b"")
+    give([pack(frames[:size])])
+    one_section = min(seconds("unpack", NAMED, b"".join(frames[:size])) for _ in range(3))
+    give([pack(frames, "--section", str(size))])
+    whole = seconds("unpack -o /dev/null", NAMED, b"")
     for way in PLAIN_FILES:
         for number in [size, len(frames) // 3, len(frames) - 1, len(frames)]:
             arguments = f"unpack --frames {number}"
@@ -139,10 +120,10 @@ def check_speed(frames, size):
 def check_memory(name, sound, others, ways):
     """Each of the others may take no more than the sound file does."""
     commands = ["unpack --salvage", "check", "unpack --frames 40"]
-    give(sound)
+    give([sound])
     usual = [peak("unpack", way, 0) for way in ways]
     for packed, codes in others:
-        give(packed)
+        give([packed])
         extra = [peak(command, way, code) - less
                  for command, code in zip(commands, codes) for way, less in zip(ways, usual)]
         print(f"{name}: up to {max(extra):+,} bytes, on {max(usual):,}", flush=True)
@@ -161,7 +142,7 @@ def check_all_memory():
 
     frames = smoke(100_000, 60)
     whole, apart = pack(frames), pack(frames, "--section", "3")
-    check_memory("full frames", whole, [(apart, [0, 0, 0])], ["run in", PIPED])
+    check_memory("full frames", whole, [(apart, [0, 0, 0])], [NAMED, PIPED])
 
     # The size is of a frame, of a head, and of an old file's first frame.
     for opening in [tiny[:block_end(tiny, 12)], tiny[:12] + MARKER, b"driftpack 1\n"]:
@@ -169,11 +150,7 @@ def check_all_memory():
         check_memory("a damaged size", tiny, others, PLAIN_FILES)
 
 
-if sys.platform != "linux" or not shutil.which("time"):
-    with open(os.environ["SKIP_FILE"], "w") as reason:
-        reason.write("it needs Linux and GNU time")
-    sys.exit()
-
+skip_without_gnu_time()
 os.environ["STET_CORES"] = "1"
 check_long_recording()
 check_senseless_frames()
